@@ -1,0 +1,20 @@
+# Notes
+
+## Open questions
+- **How should a caller pass a not-a-number whose bits matter?** Stet's `F64` and `F32` have only one
+  NaN, so a sign or a payload is gone before this package sees it. A field can therefore also be
+  given as IEEE 754 bit patterns, in `u64` or `u32`, and then every pattern comes back.
+- **May a neighbor across a boundary fill a spare place?** SPEC.md only says that the same material
+  comes first. We take it that one such neighbor beats any number across the boundary, since
+  materials warm at different rates and mixing them spoils the prediction.
+
+## Rules that must always hold
+1. Every float comes back bit for bit, including negative zero and not-a-number values.
+2. Every value comes back at the point number that I gave it, however my mesh is connected.
+3. A point is predicted only from connected points that are decoded before it.
+4. A neighbor across a material boundary is never chosen ahead of one in the same material.
+5. The same mesh always gives the same plan, so I can read tomorrow what I packed today.
+6. A step that's damaged, out of order or from another mesh is refused, and never gives wrong numbers.
+7. A call that's refused changes nothing, so I can carry on with the right input.
+
+## Other rules

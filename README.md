@@ -1,0 +1,3 @@
+# meshpack
+
+A lossless float compressor for simulation results on irregular meshes. SPEC.md describes it.
