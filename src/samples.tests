@@ -1,0 +1,37 @@
+// Meshes for the other tests.
+import random
+
+pub data Sample { materials: List<u32>, connections: List<(u32, u32)> }
+
+// Up to 40 points of up to three materials, connected at random. It may be empty or in pieces, and
+// may have repeated connections and points that are connected to themselves.
+pub fn tangle(seed: u64) -> Sample {
+  var rng = random.new(seed)
+  count = rng.below(41)
+  kinds = 1 + rng.below(3)
+  Sample {
+    materials: List.filled_by(count, _ => u32(rng.below(kinds))),
+    connections: List.filled_by(
+      rng.below(6 * count + 1),
+      _ => (u32(rng.below(count)), u32(rng.below(count))),
+    ),
+  }
+}
+
+// The same mesh, with its connections shuffled, some reversed or repeated, and its materials
+// renamed.
+pub fn Sample.restated(self, seed: u64) -> Sample {
+  var rng = random.new(seed), connections = List<(u32, u32)>()
+  for (a, b) in @connections {
+    for _ in 0..=rng.below(2) {
+      connections.push(if rng.chance(0.5) { (a, b) } else { (b, a) })
+    }
+  }
+
+  rng.shuffle(edit connections)
+  Sample { materials: @materials.map(material => ~material), connections }
+}
+
+pub fn Sample.connects(self, a: u32, b: u32) -> Bool {
+  @connections.has((a, b)) or @connections.has((b, a))
+}
