@@ -1,0 +1,82 @@
+// Works out, once for a mesh, the order of its points and what each is predicted from.
+//
+// A point's *number* is the caller's, and its *position* is where it comes in the visiting order.
+import crc
+import parallel
+import ./mesh { Mesh, MeshError }
+
+// The positions of the four neighbors that predict a point. If it has fewer, they repeat. If it has
+// none, all four are the number of points, which is a position whose change is always zero.
+pub type Predictors = [u32; 4]
+
+// A copy of a plan shares its tables, so any number of fields can use one at no cost.
+pub type Plan {
+  // The number of the point at each position, and the position of each number.
+  internal readonly order: Frozen<List<u32>>,
+  internal readonly positions: Frozen<List<u32>>,
+
+  internal readonly predictors: Frozen<List<Predictors>>,
+  internal readonly fingerprint: u64,
+}
+
+// Plans a mesh whose points are numbered from 0, with one item of `materials` for each. A
+// connection joins two points both ways. Their order doesn't matter, and they may repeat.
+pub fn Plan.new(materials: [u32], connections: [(u32, u32)]) -> Plan fails MeshError {
+  mesh = Mesh.new(materials, connections)
+  order = mesh.visiting_order()
+  var visits = List.filled(order.size, Visit { position: 0, material: 0 })
+  for position, point in order {
+    visits[point] = Visit { position: u32(position), material: materials[point] }
+  }
+
+  predictors = parallel.map(order, point => {
+    neighbors = mesh.neighbors(point).map(neighbor => visits[neighbor])
+    earliest(candidates(visits[point], neighbors)) else [u32(order.size); 4]
+  })
+
+  fingerprint = fingerprint_of(order, predictors)
+  Plan {
+    order: Frozen.of(order),
+    positions: Frozen.of(visits.map(visit => visit.position)),
+    predictors: Frozen.of(predictors),
+    fingerprint,
+  }
+}
+
+pub fn Plan.point_count(self) -> Size { @order.size }
+
+data Visit { position: u32, material: u32 }
+
+// Returns the positions of the neighbors that may predict a point: those of its own material that
+// come before it, or if there are none, those of any material that do.
+fn candidates(point: Visit, neighbors: [Visit]) -> List<u32> {
+  visited = neighbors.filter(neighbor => neighbor.position < point.position)
+  alike = visited.filter(neighbor => neighbor.material == point.material)
+  (if alike.is_empty() { visited } else { alike }).map(neighbor => neighbor.position)
+}
+
+// Picks the four lowest positions. The latest would predict about as well, but then unpacking would
+// often have to wait for the point that it had only just worked out.
+fn earliest(take positions: List<u32>) -> Predictors? {
+  positions.sort()
+  positions.dedup()
+  match positions {
+    [] => none
+    [a] => [a, a, a, a]
+    [a, b] => [a, b, a, b]
+    [a, b, c] => [a, b, c, a]
+    [a, b, c, d, ..] => [a, b, c, d]
+  }
+}
+
+// Each packed step carries this, so that it's only ever unpacked by the plan that packed it.
+fn fingerprint_of(order: [u32], predictors: [Predictors]) -> u64 {
+  var fingerprint = u64(0), row = [u8(0); 20]
+  for position, point in order {
+    row.store_le32(0, point)
+    for k, predictor in predictors[position] { row.store_le32(4 + 4 * k, predictor) }
+    fingerprint = crc.crc64(fingerprint, row)
+  }
+
+  fingerprint
+}
