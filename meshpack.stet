@@ -1,3 +1,137 @@
 // Compresses the floats that a simulation saves on an irregular mesh, without losing a bit.
+//
+// Make a Plan once for a mesh, and then a Packer or an Unpacker for each field on it.
 
 pub module
+
+import parallel
+import ./src/block
+import ./src/mesh
+import ./src/ordered { Value, Word }
+import ./src/plan as planning
+import ./src/prediction
+import ./src/step { Header }
+
+pub type Plan = planning.Plan
+pub type MeshError = mesh.MeshError
+pub type UnpackError = step.UnpackError
+
+pub data WrongValueCount { points: Size, values: Size }
+
+WrongValueCount is Shown {
+  fn text(self) -> Text { "there are {@values} values for a mesh of {@points} points" }
+}
+
+// Packs the steps of one field. T is F64 or F32, or else u64 or u32 for the bits of those floats.
+// Stet's own floats have only one NaN, so pass bits if a NaN's sign or payload matters.
+pub type Packer<T: Value> {
+  plan: Plan,
+
+  // The last step's values in visiting order, and its checksum.
+  last: List<T.Integer>,
+  last_checksum: u64?,
+
+  // Scratch space, which is kept to save allocating it at every step.
+  changes: List<T.Integer>,
+}
+
+pub fn Packer.new(take plan: Plan) -> Packer<T> {
+  count = plan.point_count()
+  Packer { plan, last: zeros(count), last_checksum: none, changes: zeros(count + 1) }
+}
+
+// Packs the next step, given one value for each point in the caller's numbering. The first is a key
+// step, which stands alone. Any other can only be unpacked right after the one before it.
+pub fn Packer.pack(edit self, values: [T]) -> List<u8> fails WrongValueCount {
+  count = @plan.point_count()
+  if values.size != count { fail WrongValueCount { points: count, values: values.size } }
+
+  find_changes(values, @plan.order, edit @last, edit @changes[..count])
+  blocks = parallel.filled_by(block_count(count), k => {
+    predictors = @plan.predictors.chunk_up_to(k, block.max_errors)
+    block.encode(prediction.errors(@changes, k * block.max_errors, predictors))
+  })
+
+  header = Header {
+    width: width_of<T.Integer>(),
+    fingerprint: @plan.fingerprint,
+    follows: @last_checksum,
+  }
+
+  (packed, checksum) = step.write(header, blocks)
+  @last_checksum = checksum
+  packed
+}
+
+// Unpacks the steps of one field. T has to be as wide as the Packer's was.
+pub type Unpacker<T: Value> {
+  plan: Plan,
+
+  // The last step's values in the caller's numbering, and its checksum.
+  last: List<T.Integer>,
+  last_checksum: u64?,
+
+  // Scratch space. A step is decoded here in full before anything else is changed.
+  changes: List<T.Integer>,
+}
+
+pub fn Unpacker.new(take plan: Plan) -> Unpacker<T> {
+  count = plan.point_count()
+  Unpacker { plan, last: zeros(count), last_checksum: none, changes: zeros(count + 1) }
+}
+
+// Returns a step's values in the caller's numbering. It has to be a key step, or follow the last
+// one that was unpacked. A step that's refused changes nothing.
+pub fn Unpacker.unpack(edit self, packed: [u8]) -> List<T> fails UnpackError {
+  step.Step { header, blocks, checksum } = step.parse(packed)
+  if header.width != width_of<T.Integer>() { fail :wrong_width(header.width) }
+  if header.fingerprint != @plan.fingerprint { fail :wrong_mesh }
+  if header.follows is not none and header.follows != @last_checksum { fail :out_of_order }
+
+  decode_errors(blocks, edit @changes[..@plan.point_count()])
+  prediction.restore(edit @changes, @plan.predictors)
+  if header.follows is none { @last = zeros(@last.size) }
+  @last_checksum = checksum
+  apply_changes<T>(@changes, @plan.positions, edit @last)
+}
+
+// Puts each point's change in visiting order, and brings `last` up to date.
+fn find_changes<T: Value>(
+  values: [T],
+  order: [u32],
+  edit last: [T.Integer],
+  edit changes: [T.Integer],
+) {
+  parallel.each_index(block_count(order.size), k => {
+    edit block_last = last.chunk_up_to(k, block.max_errors)
+    edit block_changes = changes.chunk_up_to(k, block.max_errors)
+    for i, point in order.chunk_up_to(k, block.max_errors) {
+      now = values[point].to_ordered()
+      block_changes[i] = now.minus(block_last[i])
+      block_last[i] = now
+    }
+  })
+}
+
+fn decode_errors<W: Word>(blocks: [[u8]], edit errors: [W]) fails UnpackError {
+  if blocks.size != block_count(errors.size) { fail :damaged }
+  parallel.each_index(blocks.size, k => {
+    if not block.decode(blocks[k], edit errors.chunk_up_to(k, block.max_errors)) {
+      fail UnpackError.damaged
+    }
+  })
+}
+
+// Adds each point's change to `last`, and returns the values that this gives.
+fn apply_changes<T: Value>(
+  changes: [T.Integer],
+  positions: [u32],
+  edit last: [T.Integer],
+) -> List<T> {
+  last.parallel_each((point, edit value) => { value = value.plus(changes[positions[point]]) })
+  parallel.map(last, value => T.from_ordered(value))
+}
+
+fn block_count(point_count: Size) -> Size { point_count.ceil_div(block.max_errors) }
+fn width_of<W: Word>() -> u8 { u8(W.width) }
+fn zeros<W: Word>(count: Size) -> List<W> { List.filled(count, W.narrow(0)) }

@@ -8,6 +8,9 @@ pub trait Word: Plain {
   narrow(number: Int) -> Self uses nothing
 }
 
+pub fn Word.plus(self, other: Self) -> Self { Self.narrow(@widen() +% other.widen()) }
+pub fn Word.minus(self, other: Self) -> Self { Self.narrow(@widen() -% other.widen()) }
+
 pub Int is Word {
   width = 64
   fn widen(self) -> Int { self }

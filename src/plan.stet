@@ -12,11 +12,11 @@ pub type Predictors = [u32; 4]
 // A copy of a plan shares its tables, so any number of fields can use one at no cost.
 pub type Plan {
   // The number of the point at each position, and the position of each number.
-  internal readonly order: Frozen<List<u32>>,
-  internal readonly positions: Frozen<List<u32>>,
+  pub readonly order: Frozen<List<u32>>,
+  pub readonly positions: Frozen<List<u32>>,
 
-  internal readonly predictors: Frozen<List<Predictors>>,
-  internal readonly fingerprint: u64,
+  pub readonly predictors: Frozen<List<Predictors>>,
+  pub readonly fingerprint: u64,
 }
 
 // Plans a mesh whose points are numbered from 0, with one item of `materials` for each. A

@@ -1,0 +1,59 @@
+fn triangle() -> Plan { Plan.new([0, 0, 0], [(0, 1), (1, 2), (2, 0)]) }
+
+const warming = [[20.0, 21.0, 22.0], [20.5, 21.5, 22.75], [21.0, 22.25, 23.0]]
+
+fn packed_run(steps: [[F64; 3]]) -> List<List<u8>> {
+  var packer = Packer<F64>.new(triangle())
+  steps.map(values => packer.pack(values))
+}
+
+test "the wrong number of values is refused, and changes nothing" {
+  var packer = Packer<F64>.new(triangle())
+  _ = packer.pack(warming[0])
+  expect packer.pack([1.0, 2.0]) fails WrongValueCount { points: 3, values: 2 }
+  expect packer.pack([1.0, 2.0, 3.0, 4.0]) fails WrongValueCount { points: 3, values: 4 }
+  expect packer.pack(warming[1]) == packed_run(warming)[1]
+}
+
+test "a step that's early, repeated or from another run is refused, and changes nothing" {
+  steps = packed_run(warming)
+  var unpacker = Unpacker<F64>.new(triangle())
+  expect unpacker.unpack(steps[1]) fails :out_of_order
+  expect unpacker.unpack(steps[0]) == warming[0]
+  expect unpacker.unpack(steps[2]) fails :out_of_order
+  expect unpacker.unpack(packed_run(warming[1..])[1]) fails :out_of_order
+  expect unpacker.unpack(steps[1]) == warming[1]
+  expect unpacker.unpack(steps[1]) fails :out_of_order
+  expect unpacker.unpack(steps[2]) == warming[2]
+}
+
+test "a step for other connections, materials or points is refused" {
+  plans = [
+    Plan.new([0, 0, 0], [(0, 1), (1, 2)]),
+    Plan.new([0, 1, 0], [(0, 1), (1, 2), (2, 0)]),
+    Plan.new([0, 0, 0, 0], [(0, 1), (1, 2), (2, 0)]),
+  ]
+
+  for plan in plans {
+    var unpacker = Unpacker<F64>.new(plan)
+    expect unpacker.unpack(packed_run(warming)[0]) fails :wrong_mesh
+  }
+}
+
+test "a step of wider floats is refused" {
+  var unpacker = Unpacker<F32>.new(triangle())
+  expect unpacker.unpack(packed_run(warming)[0]) fails :wrong_width(64)
+}
+
+test "bad blocks under a good checksum are refused, and change nothing" {
+  steps = packed_run(warming)
+  var unpacker = Unpacker<F64>.new(triangle())
+  _ = unpacker.unpack(steps[0])
+
+  header = step.parse(steps[1]).header
+  good = block.encode([5, -6, 700])
+  expect unpacker.unpack(step.write(header, []).0) fails :damaged
+  expect unpacker.unpack(step.write(header, [good, good]).0) fails :damaged
+  expect unpacker.unpack(step.write(header, [good + [0]]).0) fails :damaged
+  expect unpacker.unpack(steps[1]) == warming[1]
+}
