@@ -63,6 +63,18 @@ pub fn Packer.pack(edit self, values: [T]) -> List<u8> fails WrongValueCount {
   packed
 }
 
+// Makes the next step a key step. Call this now and then, so that a reader can start partway
+// through a run, and whenever a packed step couldn't be saved.
+pub fn Packer.restart(edit self) {
+  @last = zeros(@last.size)
+  @last_checksum = none
+}
+
+// Whether a packed step can be unpacked without any before it.
+pub fn is_key_step(packed: [u8]) -> Bool fails UnpackError {
+  step.parse(packed).header.follows is none
+}
+
 // Unpacks the steps of one field. T has to be as wide as the Packer's was.
 pub type Unpacker<T: Value> {
   plan: Plan,

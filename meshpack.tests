@@ -57,3 +57,19 @@ test "bad blocks under a good checksum are refused, and change nothing" {
   expect unpacker.unpack(step.write(header, [good + [0]]).0) fails :damaged
   expect unpacker.unpack(steps[1]) == warming[1]
 }
+
+test "a reader can start at, skip to or go back to any key step" {
+  var packer = Packer<F64>.new(triangle())
+  first = packer.pack(warming[0])
+  packer.restart()
+  second = packer.pack(warming[1])
+  third = packer.pack(warming[2])
+  expect is_key_step(first) and is_key_step(second) and not is_key_step(third)
+
+  var unpacker = Unpacker<F64>.new(triangle())
+  for _ in 0..2 {
+    expect unpacker.unpack(second) == warming[1]
+    expect unpacker.unpack(third) == warming[2]
+    expect unpacker.unpack(first) == warming[0]
+  }
+}
