@@ -7,11 +7,12 @@ pub module
 import parallel
 import ./src/block
 import ./src/mesh
-import ./src/ordered { Value, Word }
+import ./src/ordered { Word }
 import ./src/plan as planning
 import ./src/prediction
 import ./src/step { Header }
 
+pub trait Value = ordered.Value
 pub type Plan = planning.Plan
 pub type MeshError = mesh.MeshError
 pub type UnpackError = step.UnpackError
