@@ -96,6 +96,13 @@ pub fn Unpacker.new(take plan: Plan) -> Unpacker<T> {
 // Returns a step's values in the caller's numbering. It has to be a key step, or follow the last
 // one that was unpacked. A step that's refused changes nothing.
 pub fn Unpacker.unpack(edit self, packed: [u8]) -> List<T> fails UnpackError {
+  var values = List<T>()
+  @unpack_into(packed, edit values)
+  values
+}
+
+// The same, but replaces the contents of `values`, which saves allocating a list for each step.
+pub fn Unpacker.unpack_into(edit self, packed: [u8], edit values: List<T>) fails UnpackError {
   step.Step { header, blocks, checksum } = step.parse(packed)
   if header.width != width_of<T.Integer>() { fail :wrong_width(header.width) }
   if header.fingerprint != @plan.fingerprint { fail :wrong_mesh }
@@ -105,7 +112,9 @@ pub fn Unpacker.unpack(edit self, packed: [u8]) -> List<T> fails UnpackError {
   prediction.restore(edit @changes, @plan.predictors)
   if header.follows is none { @last = zeros(@last.size) }
   @last_checksum = checksum
-  apply_changes<T>(@changes, @plan.positions, edit @last)
+  values.truncate(@last.size)
+  values.grow_to(@last.size, T.from_ordered(T.Integer.narrow(0)))
+  apply_changes(@changes, @plan.positions, edit @last, edit values)
 }
 
 // Puts each point's change in visiting order, and brings `last` up to date.
@@ -135,14 +144,22 @@ fn decode_errors<W: Word>(blocks: [[u8]], edit errors: [W]) fails UnpackError {
   })
 }
 
-// Adds each point's change to `last`, and returns the values that this gives.
+// Adds each point's change to `last`, and puts the value that this gives in `values`.
 fn apply_changes<T: Value>(
   changes: [T.Integer],
   positions: [u32],
   edit last: [T.Integer],
-) -> List<T> {
-  last.parallel_each((point, edit value) => { value = value.plus(changes[positions[point]]) })
-  parallel.map(last, value => T.from_ordered(value))
+  edit values: [T],
+) {
+  parallel.each_index(block_count(positions.size), k => {
+    edit block_last = last.chunk_up_to(k, block.max_errors)
+    edit block_values = values.chunk_up_to(k, block.max_errors)
+    for i, position in positions.chunk_up_to(k, block.max_errors) {
+      now = block_last[i].plus(changes[position])
+      block_last[i] = now
+      block_values[i] = T.from_ordered(now)
+    }
+  })
 }
 
 fn block_count(point_count: Size) -> Size { point_count.ceil_div(block.max_errors) }

@@ -73,3 +73,13 @@ test "a reader can start at, skip to or go back to any key step" {
     expect unpacker.unpack(first) == warming[0]
   }
 }
+
+test "unpack_into resizes the caller's list, and leaves it alone if the step is refused" {
+  steps = packed_run(warming)
+  before = List.filled(each(0, 3, 5), -1.0)
+  var unpacker = Unpacker<F64>.new(triangle()), values = copy before
+  expect unpacker.unpack_into(steps[1], edit values) fails :out_of_order
+  expect values == before
+  unpacker.unpack_into(steps[0], edit values)
+  expect values == warming[0]
+}

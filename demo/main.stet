@@ -47,6 +47,7 @@ fn side_from_arguments() -> Size? {
 type Trial<T: Value> {
   packer: Packer<T>,
   unpacker: Unpacker<T>,
+  unpacked: List<T> = [],
   packed_bytes: Int = 0,
   packing: Duration = 0s,
   unpacking: Duration = 0s,
@@ -60,11 +61,11 @@ fn Trial.add_step<T: Value + Equal>(edit self, values: [T]) {
   start = Clock.monotonic()
   packed = @packer.pack(values)
   middle = Clock.monotonic()
-  unpacked = @unpacker.unpack(packed)
+  @unpacker.unpack_into(packed, edit @unpacked)
   @unpacking += Clock.monotonic() - middle
   @packing += middle - start
   @packed_bytes += packed.size
-  if unpacked != values { panic("a step didn't come back") }
+  if @unpacked != values { panic("a step didn't come back") }
 }
 
 fn Trial.summary(self, point_count: Size) -> Text {

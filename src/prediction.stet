@@ -6,10 +6,18 @@
 import ./ordered { Word }
 import ./plan { Predictors }
 
+// How many points ahead to prefetch. The predictors of a large mesh don't stay in the cache.
+const lookahead = 128
+
 // Returns the errors of the points that have these predictors, the first of which is at `start`.
-pub simd fn errors<W: Word>(changes: [W], start: Size, predictors: [Predictors]) -> List<W> {
-  own = changes[start..start + predictors.size]
-  List.filled_by(own.size, i => W.narrow(own[i].widen() -% predict(changes, predictors[i])))
+pub fn errors<W: Word>(changes: [W], start: Size, predictors: [Predictors]) -> List<W> {
+  var errors = copy changes[start..start + predictors.size]
+  for i, chosen in predictors {
+    predictors.prefetch(i + lookahead)
+    errors[i] = W.narrow(errors[i].widen() -% predict(changes, chosen))
+  }
+
+  errors
 }
 
 // Replaces each error by its change. A point's predictors come before it, so they're changes by
@@ -18,6 +26,8 @@ pub fn restore<W: Word>(edit changes: [W], predictors: [Predictors]) {
   require changes.size == predictors.size + 1
 
   for position, chosen in predictors {
+    predictors.prefetch(position + lookahead)
+    changes.prefetch(position + lookahead)
     changes[position] = W.narrow(changes[position].widen() +% predict(changes, chosen))
   }
 }
