@@ -63,3 +63,9 @@ test "no damage to a block makes the decoder panic" (seed: u64) {
 
   expect decoded<Int>(block, max_errors) is none
 }
+
+test "errors that are all of one size, which fill each store as far as it goes" {
+  for shift in 0..64 {
+    expect_coded([1] + List.filled(25, Int.min_value() >> shift))
+  }
+}
