@@ -18,6 +18,11 @@ pub type Plan {
   pub readonly predictors: Frozen<List<Predictors>>,
   pub readonly fingerprint: u64,
 }
+  // A point is predicted only from points that are decoded before it, or else from nothing.
+  claim @predictors.size == @order.size
+  claim every position in 0..@predictors.size {
+    every chosen in @predictors[position] { chosen < position or chosen == @order.size }
+  }
 
 // Plans a mesh whose points are numbered from 0, with one item of `materials` for each. A
 // connection joins two points both ways. Their order doesn't matter, and they may repeat.
@@ -29,9 +34,10 @@ pub fn Plan.new(materials: [u32], connections: [(u32, u32)]) -> Plan fails MeshE
     visits[point] = Visit { position: u32(position), material: materials[point] }
   }
 
-  predictors = parallel.map(order, point => {
-    neighbors = mesh.neighbors(point).map(neighbor => visits[neighbor])
-    earliest(candidates(visits[point], neighbors)) else [u32(order.size); 4]
+  predictors = parallel.filled_by(order.size, position => {
+    point = Visit { position: u32(position), material: materials[order[position]] }
+    neighbors = mesh.neighbors(order[position]).map(neighbor => visits[neighbor])
+    choose(point, neighbors) else [u32(order.size); 4]
   })
 
   fingerprint = fingerprint_of(order, predictors)
@@ -47,6 +53,26 @@ pub fn Plan.point_count(self) -> Size { @order.size }
 
 data Visit { position: u32, material: u32 }
 
+fn choose(point: Visit, neighbors: [Visit]) -> Predictors? {
+  spec has_visited = any other in neighbors { other.position < point.position }
+  spec has_alike = any other in neighbors {
+    other.position < point.position and other.material == point.material
+  }
+
+  claim (result is not none) == has_visited
+
+  // Each is a visited neighbor, and none is across a boundary while there's one on this side.
+  claim if result is some(predictors) {
+    every chosen in predictors {
+      chosen < point.position and any other in neighbors {
+        other.position == chosen and (other.material == point.material or not has_alike)
+      }
+    }
+  }
+
+  earliest(candidates(point, neighbors))
+}
+
 // Returns the positions of the neighbors that may predict a point: those of its own material that
 // come before it, or if there are none, those of any material that do.
 fn candidates(point: Visit, neighbors: [Visit]) -> List<u32> {
@@ -58,6 +84,11 @@ fn candidates(point: Visit, neighbors: [Visit]) -> List<u32> {
 // Picks the four lowest positions. The latest would predict about as well, but then unpacking would
 // often have to wait for the point that it had only just worked out.
 fn earliest(take positions: List<u32>) -> Predictors? {
+  claim (result is none) == (old positions).is_empty()
+  claim if result is some(picked) {
+    every position in picked { (old positions).has(position) }
+  }
+
   positions.sort()
   positions.dedup()
   match positions {
