@@ -1,6 +1,7 @@
 // A slow and obvious writer of the format, which the fast one is compared with. A round trip alone
 // would still pass if packing and unpacking shared a mistake.
 import ./huffman { Code, symbol_count }
+import ./plan { Plan }
 
 pub fn block(errors: [i128]) -> List<u8> {
   folded = errors.map(error => if error >= 0 { 2 * error } else { -2 * error - 1 })
@@ -40,3 +41,20 @@ fn to_bytes(bits: [Bool]) -> List<u8> {
   for i, bit in bits { bytes[i / 8] |= u8(bit) << (i % 8) }
   bytes
 }
+
+// The errors of a step of 64-bit floats in visiting order, given the bits of it and of the last.
+pub fn errors(plan: Plan, last: [u64], now: [u64]) -> List<i128> {
+  changes = plan.order.map(point => wrapped(ordered(now[point]) - ordered(last[point])))
+  List.filled_by(changes.size, position => {
+    theirs = plan.predictors[position].map(chosen => changes.get(chosen) else 0)
+    mean = theirs[0] + wrapped(theirs.sum() - 4 * theirs[0] + 2).floor_div(4)
+    wrapped(changes[position] - mean)
+  })
+}
+
+fn ordered(bits: u64) -> i128 {
+  magnitude = i128(bits % (1 << 63))
+  if bits >= 1 << 63 { -1 - magnitude } else { magnitude }
+}
+
+fn wrapped(number: i128) -> i128 { Int.wrap(number) }

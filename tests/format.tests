@@ -1,0 +1,59 @@
+// Saved steps have to stay readable, so these fail if the format or the planning ever changes.
+import codec
+import meshpack { Packer, Plan, Unpacker }
+import random
+import /src/plain
+import /src/samples
+import /src/step
+
+fn expect_plain_blocks(plan: Plan, seed: u64) {
+  var rng = random.new(seed), packer = Packer<u64>.new(plan)
+  var last = List.filled(plan.point_count(), u64(0))
+  for _ in 0..2 {
+    now = last.map(bits => bits ^ (rng.next() >> rng.below(64)))
+    expected = plain.errors(plan, last, now).chunks(8192).map(errors => plain.block(errors))
+    packed = packer.pack(now)
+    expect step.parse(packed).blocks.map(block => block.list()) == expected
+    last = now
+  }
+}
+
+test "a step has the blocks that the plain version writes" (seed: u64) {
+  sample = samples.tangle(seed)
+  expect_plain_blocks(Plan.new(sample.materials, sample.connections), seed)
+}
+
+// Three materials in stripes, with each point joined to four that are scattered through the mesh.
+fn scattered(count: u32) -> Plan {
+  points = List.filled_by(count, point => u32(point))
+  Plan.new(
+    points.map(point => point / 7 % 3),
+    points.flat_map(
+      point => [u32(2), 3, 5, 11].map(factor => (point, (point * factor + 1) % count))
+    ),
+  )
+}
+
+test "so does one whose points are predicted from another block" {
+  expect_plain_blocks(scattered(8300), 1)
+}
+
+test "a mesh is planned as the first version planned it" {
+  expect scattered(100).fingerprint.hex(16) == "62192018e82629d6"
+}
+
+test "steps that the first version packed still unpack" {
+  saved = [
+    "4d504b3120f5cda63e3f6bb8a00021042033002203000000000000000000"
+      + "000303002f714c00002c07c0039703fc19147491c19017c94628",
+    "4d504b3120f5cda63e3f6bb8a0017491c19017c9462814000a0300330022"
+      + "03030019f55c80072e07f83328d7065f1ac4499cc4",
+  ]
+
+  var unpacker = Unpacker<F32>.new(scattered(9))
+  for index, hex in saved {
+    packed = codec.from_hex(hex) else panic("it's hex")
+    expected = List.filled_by(9, point => 300.0 + F32(point * point * (index + 1)) / 4096.0)
+    expect unpacker.unpack(packed) == expected
+  }
+}
