@@ -9,7 +9,6 @@
 //   the low bits of each error
 //
 // The last two parts go lowest bit first, and each is padded with zeros to a whole byte.
-import arrays
 import cursor
 import cursor/low_bits { flush_bytes, peek_at }
 import ./huffman { Code, Codeword, Match, Symbol, symbol_count, table_size }
@@ -26,10 +25,17 @@ const codewords_per_run = max_run / huffman.max_length
 // The leading 1 of a folded error of each size, and the bits below it. Size 0 has neither.
 data Shape { leading_one: u64, low_mask: u64, low_count: Int where 0 <= it < 64 }
 
-const shapes: [Shape; symbol_count] = arrays.filled_by(size => {
-  low_count = max(size - 1, 0)
-  Shape { leading_one: u64(size > 0) << low_count, low_mask: (u64(1) << low_count) - 1, low_count }
-})
+const shapes = all_shapes()
+
+fn all_shapes() -> [Shape; symbol_count] {
+  var all = [Shape { leading_one: 0, low_mask: 0, low_count: 0 }; symbol_count]
+  for size in 1..symbol_count {
+    leading_one = u64(1) << (size - 1)
+    all[size] = Shape { leading_one, low_mask: leading_one - 1, low_count: size - 1 }
+  }
+
+  all
+}
 
 pub simd fn encode<W: Word>(errors: [W]) -> List<u8> {
   require 1 <= errors.size <= max_errors
