@@ -83,3 +83,11 @@ test "unpack_into resizes the caller's list, and leaves it alone if the step is 
   unpacker.unpack_into(steps[0], edit values)
   expect values == warming[0]
 }
+
+test "a failure's message has its numbers the right way round" {
+  expect WrongValueCount { points: 3, values: 2 }.text()
+    == "there are 2 values for a mesh of 3 points"
+  expect MeshError.no_such_point(4, 9).text()
+    == "connection 4 names point 9, which isn't in the mesh"
+  expect UnpackError.wrong_width(64).text() == "the step was packed from 64-bit floats"
+}
