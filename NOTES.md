@@ -14,7 +14,17 @@
 3. A point is predicted only from connected points that are decoded before it.
 4. A neighbor across a material boundary is never chosen ahead of one in the same material.
 5. The same mesh always gives the same plan, so I can read tomorrow what I packed today.
-6. A step that's damaged, out of order or from another mesh is refused, and never gives wrong numbers.
+6. A step that's damaged, out of order or from another plan is refused, and never gives wrong numbers.
 7. A call that's refused changes nothing, so I can carry on with the right input.
 
 ## Other rules
+- A step doesn't hold its plan. The reader plans again, so the planner's choices are part of the
+  format, and changing them needs a new signature in src/step.stet.
+- Two meshes that give the same plan can read each other's steps.
+- A material's number means nothing, except that points with the same number are of one material.
+- A mesh may be empty or in several pieces. The first point of each piece is predicted from its own
+  last step alone.
+- A point's connection to itself is ignored, and one to a point that isn't there is refused.
+- A mesh has at most 2^32 - 1 points.
+- A lost or damaged step makes those after it unreadable, up to the next key step.
+- The checksum is for accidents. It doesn't stop someone from forging a step.
