@@ -1,0 +1,107 @@
+// Times a writer that packs a long run into files, and then a reader that unpacks all of it.
+//
+// Its arguments are the number of points along each side of the mesh, and the number of steps.
+import crc
+import io
+import meshpack { Packer, Plan, Unpacker }
+import ./tetrahedra { Tetrahedra }
+
+const steps_per_key = 50
+
+// The time spent inside the package, by one side.
+data Times { planning: Duration = 0s, doubles: Duration = 0s, singles: Duration = 0s }
+
+fn main() -> u8 {
+  (side, step_count) = size_from_arguments() else {
+    Log.line("usage: bench [POINTS_PER_SIDE STEPS], with a side from 2 to 800")
+    return 2
+  }
+
+  mesh = Tetrahedra.new(side)
+  Console.print(
+    "{mesh.materials.size.with_commas()} points, {mesh.connections.size.with_commas()} pairs"
+  )
+
+  io.with_temp_folder(folder => {
+    writer = write_run(mesh, step_count, folder)
+    reader = read_run(mesh, step_count, folder)
+    Console.print("all {step_count} steps came back exactly")
+    Log.line("writer: {writer.summary(step_count)}")
+    Log.line("reader: {reader.summary(step_count)}")
+    Log.line("in the package: {(writer.total() + reader.total()).ms()} ms")
+  })
+
+  0
+}
+
+fn size_from_arguments() -> (Size, Size)? {
+  match Env.args() {
+    [] => (100, 500)
+    [a, b]
+      if a.to_int() is some(side)
+        and 2 <= side <= 800
+        and b.to_int() is some(steps)
+        and 1 <= steps <= 1_000_000 => (side, steps)
+    else => none
+  }
+}
+
+fn write_run(mesh: Tetrahedra, step_count: Size, folder: Path) -> Times {
+  var times = Times {}, byte_count = 0, digest = u64(0)
+  plan = timed(edit times.planning, () => Plan.new(mesh.materials, mesh.connections))
+  var wide = Packer<F64>.new(plan), doubles = List.filled(plan.point_count(), 0.0)
+  var narrow = Packer<F32>.new(plan), singles = List.filled(plan.point_count(), F32(0))
+  for step in 0..step_count {
+    mesh.temperatures(step, edit doubles, edit singles)
+    if step % steps_per_key == 0 {
+      timed(edit times.doubles, () => wide.restart())
+      timed(edit times.singles, () => narrow.restart())
+    }
+
+    packed_doubles = timed(edit times.doubles, () => wide.pack(doubles))
+    io.save("{folder}/{step}.f64", packed_doubles, durable: false)
+    packed_singles = timed(edit times.singles, () => narrow.pack(singles))
+    io.save("{folder}/{step}.f32", packed_singles, durable: false)
+
+    // A step ends with its checksum, so the digest shows whether two builds wrote the same bytes.
+    byte_count += packed_doubles.size + packed_singles.size
+    digest = crc.crc64(digest, concat([packed_doubles.last_items(8), packed_singles.last_items(8)]))
+  }
+
+  Console.print("packed into {byte_count.with_commas()} bytes, with digest {digest.hex(16)}")
+  times
+}
+
+fn read_run(mesh: Tetrahedra, step_count: Size, folder: Path) -> Times {
+  var times = Times {}
+  plan = timed(edit times.planning, () => Plan.new(mesh.materials, mesh.connections))
+  var wide = Unpacker<F64>.new(plan), doubles = List<F64>()
+  var narrow = Unpacker<F32>.new(plan), singles = List<F32>()
+  var true_doubles = List.filled(plan.point_count(), 0.0)
+  var true_singles = List.filled(plan.point_count(), F32(0))
+  for step in 0..step_count {
+    packed_doubles = io.read("{folder}/{step}.f64")
+    timed(edit times.doubles, () => wide.unpack_into(packed_doubles, edit doubles))
+    packed_singles = io.read("{folder}/{step}.f32")
+    timed(edit times.singles, () => narrow.unpack_into(packed_singles, edit singles))
+
+    mesh.temperatures(step, edit true_doubles, edit true_singles)
+    if doubles != true_doubles or singles != true_singles { panic("a step didn't come back") }
+  }
+
+  times
+}
+
+fn timed<R: Owned, E>(edit total: Duration, work: fn() -> R fails E) -> R fails E {
+  start = Clock.monotonic()
+  answer = work()
+  total += Clock.monotonic() - start
+  answer
+}
+
+fn Times.total(self) -> Duration { @planning + @doubles + @singles }
+
+fn Times.summary(self, step_count: Size) -> LogLine {
+  (doubles, singles) = (@doubles.micros() / step_count, @singles.micros() / step_count)
+  "{@planning.micros()} us to plan, then {doubles} us an F64 step and {singles} us an F32 step"
+}
