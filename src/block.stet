@@ -10,7 +10,8 @@
 //
 // The last two parts go lowest bit first, and each is padded with zeros to a whole byte.
 import cursor
-import cursor/low_bits { flush_bytes, peek_at }
+import cursor/low_bits { peek_at }
+import ./bit_fields { Writer, row_size }
 import ./huffman { Code, Codeword, Match, Symbol, symbol_count, table_size }
 import ./ordered { Word }
 
@@ -37,10 +38,10 @@ fn all_shapes() -> [Shape; symbol_count] {
   all
 }
 
-pub simd fn encode<W: Word>(errors: [W]) -> List<u8> {
+pub fn encode<W: Word>(errors: [W]) -> List<u8> {
   require 1 <= errors.size <= max_errors
 
-  sizes = errors.map(error => Symbol(fold(error.widen()).bit_width()))
+  sizes = sizes_of(errors)
   counts = count_sizes(sizes)
   code = Code.for_counts(counts)
   codewords = code.codewords()
@@ -48,21 +49,20 @@ pub simd fn encode<W: Word>(errors: [W]) -> List<u8> {
   var size_bits = 0, low_bits = 0
   for size, count in counts {
     size_bits += Int(count) * codewords[size].length
-    low_bits += Int(count) * shapes[size].low_count
+    low_bits += Int(count) * low_count(u8(size))
   }
 
-  var block = List<u8>()
-  code.write(edit block)
-  block.put_le16(u16(size_bits.ceil_div(8)))
-  sizes_start = block.size
-  lows_start = sizes_start + size_bits.ceil_div(8)
+  var header = List<u8>()
+  code.write(edit header)
+  header.put_le16(u16(size_bits.ceil_div(8)))
+  lows_start = header.size + size_bits.ceil_div(8)
   end = lows_start + low_bits.ceil_div(8)
 
-  // Each store is of eight bytes, so it needs spare room, and the parts have to be written in
-  // order.
-  block.grow_to(end + 8, 0)
-  write_sizes(sizes, codewords, edit block[sizes_start..])
-  write_low_bits(errors, sizes, code.last, edit block[lows_start..])
+  // A writer spills into the next eight bytes, so the parts have to be written in order.
+  var block = List.filled(end + 8, u8(0))
+  block[..header.size].copy_from(header)
+  if size_bits > 0 { write_sizes(sizes, codewords, edit block[header.size..]) }
+  if low_bits > 0 { write_low_bits(errors, sizes, edit block[lows_start..]) }
   block.truncate(end)
   block
 }
@@ -100,65 +100,98 @@ fn fold(error: Int) -> u64 {
 
 fn unfold(folded: u64) -> Int { Int.wrap((folded >> 1) ^ (u64(0) -% (folded & 1))) }
 
-fn count_sizes(sizes: [Symbol]) -> [u32; symbol_count] {
-  var counts = [u32(0); symbol_count]
-  for size in sizes { counts[size] += 1 }
+inline fn size_of<W: Word>(error: W) -> u8 { u8(fold(error.widen()).bit_width()) }
+inline fn low_count(size: u8) -> u8 { max(size, 1) - 1 }
+
+inline fn low_bits_of<W: Word>(error: W, count: u8) -> u64 {
+  fold(error.widen()) & ~(u64.max_value() <<% (count & 63))
+}
+
+simd fn sizes_of<W: Word>(errors: [W]) -> List<u8> {
+  var sizes = List.filled(errors.size, u8(0)), at: Size = 0
+  while at + row_size <= errors.size {
+    var row = [u8(0); row_size]
+    for k in 0..row_size { row[k] = size_of(errors[at + k]) }
+    for k in 0..row_size { sizes[at + k] = row[k] }
+    at += row_size
+  }
+
+  for i in at..errors.size { sizes[i] = size_of(errors[i]) }
+  sizes
+}
+
+// A block's sizes are mostly close together, so a vector pass for each beats counting them singly.
+simd fn count_sizes(sizes: [u8]) -> [u32; symbol_count] {
+  require sizes.size <= max_errors
+
+  whole = sizes.size / row_size * row_size
+  var counts = [u32(0); symbol_count], least = u8(64), most = u8(0)
+  for size in sizes[whole..] { counts[size] += 1 }
+  for size in sizes[..whole] { (least, most) = (min(least, size), max(most, size)) }
+  for size in least..=most {
+    // A block has 128 rows, so a byte can hold a lane's count.
+    var lanes = [u8(0); row_size], at: Size = 0
+    while at + row_size <= sizes.size {
+      for k in 0..row_size { lanes[k] +%= u8(sizes[at + k] == size) }
+      at += row_size
+    }
+
+    var count = u32(0)
+    for k in 0..row_size { count += lanes[k] }
+    counts[size] += count
+  }
+
   counts
 }
 
-inline fn write_sizes(sizes: [Symbol], codewords: [Codeword; symbol_count], edit output: [u8]) {
-  write_fields<codewords_per_run>(sizes.size, edit output, i => {
-    Codeword { bits, length } = codewords[sizes[i]]
-    (u64(bits), Int(length))
-  })
-}
+simd fn write_sizes(sizes: [u8], codewords: [Codeword; symbol_count], edit output: [u8]) {
+  // One shuffle can look up a row in a table of 64 bytes, which leaves out only the last size.
+  var low_bytes = [u8(0); 64], high_bytes = [u8(0); 64], lengths = [u8(0); 64]
+  for size, Codeword { bits, length } in codewords[..64] {
+    (low_bytes[size], high_bytes[size], lengths[size]) = (u8.wrap(bits), u8(bits >> 8), length)
+  }
 
-// The smaller a block's errors are, the more of them can share a store.
-inline fn write_low_bits<W: Word>(
-  errors: [W],
-  sizes: [Symbol],
-  largest: Symbol,
-  edit output: [u8],
-) {
-  require sizes.size == errors.size
+  last = codewords[64]
+  (last_low, last_high) = (u8.wrap(last.bits), u8(last.bits >> 8))
+  var writer = Writer.new(), at: Size = 0
+  while at + row_size <= sizes.size {
+    var low = [u8(0); row_size], high = [u8(0); row_size], widths = [u8(0); row_size]
+    for k in 0..row_size {
+      size = sizes[at + k]
+      (a, b, c) = (low_bytes[size & 63], high_bytes[size & 63], lengths[size & 63])
+      low[k] = if size == 64 { last_low } else { a }
+      high[k] = if size == 64 { last_high } else { b }
+      widths[k] = if size == 64 { last.length } else { c }
+    }
 
-  widest = shapes[largest].low_count
-  if 3 * widest <= max_run {
-    write_fields<3>(errors.size, edit output, i => low_bits_of(errors[i].widen(), sizes[i]))
-  } else if widest <= max_run {
-    write_fields<1>(errors.size, edit output, i => low_bits_of(errors[i].widen(), sizes[i]))
-  } else {
-    // These may not fit in one store, so each is written in two halves.
-    write_fields<1>(2 * errors.size, edit output, half => {
-      (bits, count) = low_bits_of(errors[half / 2].widen(), sizes[half / 2])
-      if half % 2 == 0 {
-        (bits & 0xffff_ffff, min(count, 32))
-      } else {
-        (bits >> 32, max(count - 32, 0))
-      }
-    })
+    var narrow = [u16(0); row_size], bits = [u64(0); row_size]
+    for k in 0..row_size { narrow[k] = u16(low[k]) | (u16(high[k]) << 8) }
+    for k in 0..row_size { bits[k] = narrow[k] }
+    writer.put_row(edit output, bits, widths)
+    at += row_size
+  }
+
+  for size in sizes[at..] {
+    writer.put(edit output, codewords[size].bits, codewords[size].length)
   }
 }
 
-// Returns an error's low bits, and how many there are.
-inline fn low_bits_of(error: Int, size: Symbol) -> (u64, Int) {
-  (fold(error) & shapes[size].low_mask, shapes[size].low_count)
-}
+simd fn write_low_bits<W: Word>(errors: [W], sizes: [u8], edit output: [u8]) {
+  require sizes.size == errors.size
 
-// Writes `count` bit fields, `per_store` at a time. `field` gives the value and the width of each.
-inline fn write_fields<per_store>(count: Size, edit output: [u8], field: fn(Int) -> (u64, Int)) {
-  var at = 0, pending = u64(0), pending_count = 0
-  in_runs<per_store>(count, (i, begins_run) => {
-    if begins_run {
-      flush_bytes(edit output, edit at, edit pending, edit pending_count)
-    }
+  var writer = Writer.new(), at: Size = 0
+  while at + row_size <= sizes.size {
+    var bits = [u64(0); row_size], widths = [u8(0); row_size]
+    for k in 0..row_size { widths[k] = low_count(sizes[at + k]) }
+    for k in 0..row_size { bits[k] = low_bits_of(errors[at + k], widths[k]) }
+    writer.put_row(edit output, bits, widths)
+    at += row_size
+  }
 
-    (bits, width) = field(i)
-    pending |= bits <<% pending_count
-    pending_count += width
-  })
-
-  flush_bytes(edit output, edit at, edit pending, edit pending_count)
+  for i in at..sizes.size {
+    width = low_count(sizes[i])
+    writer.put(edit output, low_bits_of(errors[i], width), width)
+  }
 }
 
 // Reads the low bits that start at bit `at`, and puts their leading 1 back.

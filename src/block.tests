@@ -69,3 +69,22 @@ test "errors that are all of one size, which fill each store as far as it goes" 
     expect_coded([1] + List.filled(25, Int.min_value() >> shift))
   }
 }
+
+test "rows of errors of any spread are coded as the plain version codes them" (seed: u64) {
+  var rng = random.new(seed)
+  (least, spread) = (rng.below(64), 1 + rng.below(1 << rng.below(7)))
+  errors = List.filled_by(
+    64 + rng.below(200),
+    _ => Int.wrap(rng.next()) >> min(least + rng.below(spread), 63),
+  )
+
+  expect_coded(errors)
+  expect_coded(errors.map(error => i32.wrap(error >> 32)))
+}
+
+test "a row of each size, which is joined as far as it can be, at every place in a byte" {
+  shift = each(0..64)
+  for offset in 0..8 {
+    expect_coded([-1 << offset] + List.filled(63, 0) + List.filled(66, Int.min_value() >> shift))
+  }
+}

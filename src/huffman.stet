@@ -39,24 +39,41 @@ pub fn Code.for_counts(counts: [u32; symbol_count]) -> Code {
   Code { first: u8(first), last: u8(last), lengths }
 }
 
-data Tree { weight: Int, symbols: List<Int> }
-
-// Joins the two lightest trees until one is left, and returns each symbol's depth in it.
+// Joins the two lightest trees until one is left, and returns each symbol's depth in it. Ties are
+// part of the format: a leaf goes before a joined tree, a higher symbol before a lower one, and an
+// older tree before a newer one.
 fn tree_depths(counts: [u32; symbol_count], least_count: Int) -> [u8; symbol_count] {
-  var trees = List<Tree>(), depths = [u8(0); symbol_count]
+  // The leaves come first, from the lightest. Joined trees follow, and are made in order of weight.
+  var weights = [0; 2 * symbol_count], symbols = [0; symbol_count], leaf_count = 0
   for symbol, count in counts {
-    if count > 0 {
-      trees.push(Tree { weight: max(Int(count), least_count), symbols: [symbol] })
+    if count == 0 { continue }
+    weight = max(Int(count), least_count)
+    var at = leaf_count
+    while at > 0 and weights[at - 1] >= weight {
+      (weights[at], symbols[at]) = (weights[at - 1], symbols[at - 1])
+      at -= 1
+    }
+
+    (weights[at], symbols[at]) = (weight, symbol)
+    leaf_count += 1
+  }
+
+  root = 2 * leaf_count - 2
+  var parents = [0; 2 * symbol_count], next_leaf = 0, next_joined = leaf_count
+  for parent in leaf_count..=root {
+    for _ in 0..2 {
+      is_leaf = next_leaf < leaf_count
+        and (next_joined == parent or weights[next_leaf] <= weights[next_joined])
+      child = if is_leaf { next_leaf } else { next_joined }
+      if is_leaf { next_leaf += 1 } else { next_joined += 1 }
+      weights[parent] += weights[child]
+      parents[child] = parent
     }
   }
 
-  trees.sort_by(tree => -tree.weight)
-  while trees.pop() is some(a) and trees.pop() is some(b) {
-    joined = Tree { weight: a.weight + b.weight, symbols: a.symbols + b.symbols }
-    for symbol in joined.symbols { depths[symbol] += 1 }
-    trees.insert(trees.partition_point(tree => tree.weight > joined.weight), joined)
-  }
-
+  var node_depths = [u8(0); 2 * symbol_count], depths = [u8(0); symbol_count]
+  for node in reverse 0..root { node_depths[node] = node_depths[parents[node]] + 1 }
+  for leaf in 0..leaf_count { depths[symbols[leaf]] = node_depths[leaf] }
   depths
 }
 
@@ -89,18 +106,16 @@ pub fn Code.read(edit input: Cursor) -> Code? {
 
 // Codewords count up through the symbols of each length, starting with the shortest.
 pub fn Code.codewords(self) -> [Codeword; symbol_count] {
-  var codewords = [Codeword { bits: 0, length: 0 }; symbol_count], next = u16(0)
-  for length in 1..=max_length {
-    next <<= 1
-    for symbol in @first..=@last {
-      if @lengths[symbol] != length { continue }
-      codewords[symbol] = Codeword {
-        bits: next.reverse_bits() >> (16 - length),
-        length: u8(length),
-      }
+  var counts = [u16(0); max_length + 1], next = [u16(0); max_length + 1]
+  for symbol in @first..=@last { counts[@lengths[symbol]] += 1 }
+  for length in 1..max_length { next[length + 1] = (next[length] + counts[length]) << 1 }
 
-      next += 1
-    }
+  var codewords = [Codeword { bits: 0, length: 0 }; symbol_count]
+  for symbol in @first..=@last {
+    length = @lengths[symbol]
+    if length == 0 { continue }
+    codewords[symbol] = Codeword { bits: next[length].reverse_bits() >> (16 - length), length }
+    next[length] += 1
   }
 
   codewords

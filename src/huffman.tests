@@ -52,3 +52,50 @@ test "an impossible code is refused" {
   expect read_code([0, 2, 0x11, 0x01]) is none  // Some match two.
   expect read_code([0, 2, 0x11, 0x0b]) is none  // A codeword is too long.
 }
+
+data Tree { weight: Int, symbols: List<Int> }
+
+// Joins the two lightest trees until one is left, and returns each symbol's depth in it.
+fn plain_depths(counts: [u32; symbol_count], least_count: Int) -> [u8; symbol_count] {
+  var trees = List<Tree>(), depths = [u8(0); symbol_count]
+  for symbol, count in counts {
+    if count > 0 {
+      trees.push(Tree { weight: max(Int(count), least_count), symbols: [symbol] })
+    }
+  }
+
+  trees.sort_by(tree => -tree.weight)
+  while trees.pop() is some(a) and trees.pop() is some(b) {
+    joined = Tree { weight: a.weight + b.weight, symbols: a.symbols + b.symbols }
+    for symbol in joined.symbols { depths[symbol] += 1 }
+    trees.insert(trees.partition_point(tree => tree.weight > joined.weight), joined)
+  }
+
+  depths
+}
+
+// Codewords count up through the symbols of each length, starting with the shortest.
+fn Code.plain_codewords(self) -> [Codeword; symbol_count] {
+  var codewords = [Codeword { bits: 0, length: 0 }; symbol_count], next = u16(0)
+  for length in u8(1)..=max_length {
+    next <<= 1
+    for symbol in @first..=@last {
+      if @lengths[symbol] != length { continue }
+      codewords[symbol] = Codeword { bits: next.reverse_bits() >> (16 - length), length }
+      next += 1
+    }
+  }
+
+  codewords
+}
+
+test "a tree and its codewords are those of the plain version, even with many ties" (seed: u64) {
+  var rng = random.new(seed), counts = [u32(0); symbol_count]
+  most = 1 << rng.below(12)
+  for _ in 0..=rng.below(200) { counts[rng.below(symbol_count)] = u32(1 + rng.below(most)) }
+  least_count = 1 + rng.below(4)
+  expect tree_depths(counts, least_count) == plain_depths(counts, least_count)
+
+  code = Code.for_counts(counts)
+  expect code.codewords() == code.plain_codewords()
+}
