@@ -137,8 +137,9 @@ fn find_changes<T: Value>(
 
 fn decode_errors<W: Word>(blocks: [[u8]], edit errors: [W]) fails UnpackError {
   if blocks.size != block_count(errors.size) { fail :damaged }
-  parallel.each_index(blocks.size, k => {
-    if not block.decode(blocks[k], edit errors.chunk_up_to(k, block.max_errors)) {
+  parallel.each_index(blocks.size.ceil_div(block.blocks_at_once), k => {
+    edit some_errors = errors.chunk_up_to(k, block.blocks_at_once * block.max_errors)
+    if not block.decode(blocks.chunk_up_to(k, block.blocks_at_once), edit some_errors) {
       fail UnpackError.damaged
     }
   })

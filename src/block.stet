@@ -10,33 +10,16 @@
 //
 // The last two parts go lowest bit first, and each is padded with zeros to a whole byte.
 import cursor
-import cursor/low_bits { peek_at }
-import ./bit_fields { Writer, row_size }
-import ./huffman { Code, Codeword, Match, Symbol, symbol_count, table_size }
+import ./bit_fields { Reader, Writer, row_size }
+import ./huffman { Code, Codeword, Decoder, symbol_count }
 import ./ordered { Word }
 
 // Each block has its own code, so it can follow the errors as they vary across a mesh, and can be
 // coded on any core. Blocks of this size stay in a core's cache.
 pub const max_errors = 8192
 
-// The most bits that one 64-bit load or store can move, wherever in a byte they start.
-const max_run = 56
-const codewords_per_run = max_run / huffman.max_length
-
-// The leading 1 of a folded error of each size, and the bits below it. Size 0 has neither.
-data Shape { leading_one: u64, low_mask: u64, low_count: Int where 0 <= it < 64 }
-
-const shapes = all_shapes()
-
-fn all_shapes() -> [Shape; symbol_count] {
-  var all = [Shape { leading_one: 0, low_mask: 0, low_count: 0 }; symbol_count]
-  for size in 1..symbol_count {
-    leading_one = u64(1) << (size - 1)
-    all[size] = Shape { leading_one, low_mask: leading_one - 1, low_count: size - 1 }
-  }
-
-  all
-}
+// This many Huffman decoders keep a core busy, and their tables fit in its first cache.
+pub const blocks_at_once = 3
 
 pub fn encode<W: Word>(errors: [W]) -> List<u8> {
   require 1 <= errors.size <= max_errors
@@ -67,29 +50,40 @@ pub fn encode<W: Word>(errors: [W]) -> List<u8> {
   block
 }
 
-// Fills `errors` from a block, and returns false if the block doesn't hold just that many.
-pub simd fn decode<W: Word>(block: [u8], edit errors: [W]) -> Bool {
-  require errors.size <= max_errors
+// Fills `errors` from a few blocks in a row, and returns false unless they hold just that many.
+// It's fastest with `blocks_at_once` of them.
+pub fn decode<W: Word>(blocks: [[u8]], edit errors: [W]) -> Bool {
+  require blocks.size == errors.size.ceil_div(max_errors)
 
-  var input = cursor.new(block)
-  code = Code.read(edit input) else return false
-  if code.last > W.width { return false }
-  sizes = input.bytes(input.le16()) catch _ { return false }
-  lows = input.rest
-  matches = code.matches()
+  var decoders = List<Decoder>(), lows = List<[u8]>()
+  for k, block in blocks {
+    var input = cursor.new(block)
+    code = Code.read(edit input) else return false
+    if code.last > W.width { return false }
+    codewords = input.bytes(input.le16()) catch _ { return false }
+    decoders.push(Decoder.new(code, codewords, errors.chunk_up_to(k, max_errors).size))
+    lows.push(input.rest)
+  }
 
-  // Past the end of a part, `peek_at` gives zeros, so the lengths are checked only once.
-  var sizes_at = 0, lows_at = 0, upcoming = u64(0)
-  in_runs<codewords_per_run>(errors.size, (i, begins_run) => {
-    if begins_run { upcoming = peek_at(sizes, sizes_at) }
-    Match { symbol: size, length } = matches[upcoming % table_size]
-    upcoming >>= length
-    sizes_at += length
-    errors[i] = W.narrow(unfold(read_folded(lows, lows_at, size)))
-    lows_at += shapes[size].low_count
-  })
+  take_turns(edit decoders)
+  for k, decoder in take decoders {
+    sizes = decoder.finish() else return false
+    edit block_errors = errors.chunk_up_to(k, max_errors)
+    if not read_low_bits(sizes, lows[k], edit block_errors) { return false }
+    complete_errors(sizes, edit block_errors)
+  }
 
-  sizes_at.ceil_div(8) == sizes.size and lows_at.ceil_div(8) == lows.size
+  true
+}
+
+simd fn take_turns(edit decoders: [Decoder]) {
+  var has_advanced = true
+  while has_advanced {
+    has_advanced = false
+    for edit decoder in decoders {
+      if decoder.advance() { has_advanced = true }
+    }
+  }
 }
 
 fn fold(error: Int) -> u64 {
@@ -194,25 +188,50 @@ simd fn write_low_bits<W: Word>(errors: [W], sizes: [u8], edit output: [u8]) {
   }
 }
 
-// Reads the low bits that start at bit `at`, and puts their leading 1 back.
-inline fn read_folded(lows: [u8], at: Int, size: Symbol) -> u64 {
-  shape = shapes[size]
-  var bits = peek_at(lows, at)
-  if shape.low_count > max_run {
-    bits = (bits & 0xffff_ffff) | (peek_at(lows, at + 32) <<% 32)
+// Returns false unless the low bits take up just the whole of `lows`.
+simd fn read_low_bits<W: Word>(sizes: [u8], lows: [u8], edit fields: [W]) -> Bool {
+  require sizes.size == fields.size
+
+  var reader = Reader.new(lows), at: Size = 0
+  while at + row_size <= sizes.size {
+    var widths = [u8(0); row_size]
+    for k in 0..row_size { widths[k] = low_count(sizes[at + k]) }
+    reader.read_row(widths, edit fields[at..at + row_size])
+    if reader.is_past_end() { return false }
+    at += row_size
   }
 
-  shape.leading_one | (bits & shape.low_mask)
+  for i in at..sizes.size {
+    fields[i] = W.narrow(Int.wrap(reader.read(low_count(sizes[i]))))
+  }
+
+  reader.is_in_last_byte()
 }
 
-// Visits 0 up to `count`, and says which numbers begin a run. The loop over a whole run is
-// unrolled, so that costs no branch.
-inline fn in_runs<run_size>(count: Size, visit: fn(Int, Bool)) {
-  var start: Size = 0
-  while start + run_size <= count {
-    for k in 0..run_size { visit(start + k, k == 0) }
-    start += run_size
+// Replaces each field of low bits by its error.
+simd fn complete_errors<W: Word>(sizes: [u8], edit errors: [W]) {
+  require sizes.size == errors.size
+
+  var at: Size = 0
+  while at + 16 <= sizes.size {
+    var row = [W.narrow(0); 16]
+    for k in 0..16 { row[k] = error_of(sizes[at + k], errors[at + k]) }
+    for k in 0..16 { errors[at + k] = row[k] }
+    at += 16
   }
 
-  for i in start..count { visit(i, i == start) }
+  for i in at..sizes.size { errors[i] = error_of(sizes[i], errors[i]) }
+}
+
+// Puts the leading 1 back above an error's low bits, in place of whatever is there.
+inline fn error_of<W: Word>(size: u8, low_bits: W) -> W {
+  if W.width == 32 {
+    spare = (u32(0) -% u32(size)) & 31
+    folded = ((u32.wrap(low_bits.widen()) <<% spare) | (1 << 31)) >> spare
+    W.narrow(i32.wrap(if u32(size) == 0 { 0 } else { (folded >> 1) ^ (u32(0) -% (folded & 1)) }))
+  } else {
+    spare = (u64(0) -% u64(size)) & 63
+    folded = ((u64.wrap(low_bits.widen()) <<% spare) | (1 << 63)) >> spare
+    W.narrow(unfold(if u64(size) == 0 { 0 } else { folded }))
+  }
 }

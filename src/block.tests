@@ -3,7 +3,7 @@ import ./plain
 
 fn decoded<W: Word>(block: [u8], count: Size) -> List<W>? {
   var errors = List.filled(count, W.narrow(0))
-  if decode(block, edit errors) { errors } else { none }
+  if decode([block], edit errors) { errors } else { none }
 }
 
 fn expect_coded<W: Word + Equal>(errors: [W]) {
@@ -58,7 +58,7 @@ test "no damage to a block makes the decoder panic" (seed: u64) {
   var block = encode(List.filled_by(40, _ => Int.wrap(rng.next()) >> rng.below(64)))
   for _ in 0..20 {
     block[rng.below(block.size)] = u8.wrap(rng.next())
-    _ = decoded<Int>(block, rng.below(100))
+    _ = decoded<Int>(block, 1 + rng.below(200))
   }
 
   expect decoded<Int>(block, max_errors) is none
@@ -87,4 +87,39 @@ test "a row of each size, which is joined as far as it can be, at every place in
   for offset in 0..8 {
     expect_coded([-1 << offset] + List.filled(63, 0) + List.filled(66, Int.min_value() >> shift))
   }
+}
+
+// Sizes from a few to many, and from even to very skewed, so that a lookup finds one to five.
+fn skewed_errors(seed: u64, count: Size) -> List<Int> {
+  var rng = random.new(seed)
+  (least, draws) = (rng.below(40), 1 + rng.below(3))
+  List.filled_by(count, _ => {
+    var size = least
+    for _ in 0..draws { size += rng.next().trailing_zeros() }
+    Int.wrap(rng.next()) >> max(63 - size, 0)
+  })
+}
+
+test "errors with short codewords come back, and are refused if a byte is missing" (seed: u64) {
+  errors = skewed_errors(seed, 300)
+  expect_coded(errors)
+  block = encode(errors)
+  expect decoded<Int>(block[..block.size - 1], errors.size) is none
+}
+
+test "several blocks that are decoded together each come back, or are refused" {
+  errors = skewed_errors(1, max_errors) + List.filled(max_errors, 0) + skewed_errors(2, 500)
+  blocks = errors.chunks(max_errors).map(chunk => encode(chunk))
+  var found = List.filled(errors.size, 0)
+  expect decode(blocks.map(block => block[..]), edit found) and found == errors
+
+  for spoiled in 0..blocks.size {
+    cut = List.filled_by(blocks.size, k => blocks[k][..blocks[k].size - Int(k == spoiled)])
+    expect not decode(cut, edit found)
+  }
+}
+
+test "a block that runs out long before its errors do is refused" {
+  expect decoded<Int>([64, 64, 0, 0, 7], max_errors) is none
+  expect decoded<Int>([0, 1, 0x11, 1, 0, 7], max_errors) is none
 }

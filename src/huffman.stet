@@ -5,6 +5,7 @@
 //   the rest  a 4-bit codeword length for each symbol from first to last, low half of a byte first.
 //             An unused symbol's is 0
 import cursor { Cursor }
+import ./bit_fields { Reader }
 
 pub const symbol_count = 65
 
@@ -19,7 +20,6 @@ pub type Code { first: Symbol, pub readonly last: Symbol, lengths: [Length; symb
 
 // The first bit to be written is the lowest.
 pub data Codeword { bits: u16, length: Length }
-pub data Match { symbol: Symbol, length: Length }
 
 // Returns a short code for symbols that occur this often.
 pub fn Code.for_counts(counts: [u32; symbol_count]) -> Code {
@@ -121,13 +121,86 @@ pub fn Code.codewords(self) -> [Codeword; symbol_count] {
   codewords
 }
 
-// Returns what each value of a stream's next `max_length` bits starts with.
-pub fn Code.matches(self) -> [Match; table_size] {
-  var matches = [Match { symbol: @first, length: 0 }; table_size]
-  for symbol, codeword in @codewords() {
-    if codeword.length == 0 { continue }
-    for bits in Int(codeword.bits)..table_size by 1 << codeword.length {
-      matches[bits] = Match { symbol: u8(symbol), length: codeword.length }
+// Decodes a known number of symbols. `advance` does most of them and `finish` does the rest, so
+// that a caller can have several decoders take turns. Each lookup has to wait for the one before,
+// and the processor can then work on another's in the meantime.
+pub type Decoder {
+  lengths: [Length; symbol_count],
+  matches: List<Match>,
+  input: Reader,
+  symbols: List<u8>,
+  decoded: Size,
+}
+
+// What some bits start with. Its lowest byte is how many of them that takes, the next is a count of
+// up to five symbols, and those follow.
+type Match = u64
+
+// Five lookups take at most 50 bits, so they can share a load. Each stores eight bytes.
+const lookups_per_turn = 5
+const room_for_turn = 8 * lookups_per_turn
+
+pub fn Decoder.new(code: Code, input: [u8], count: Size) -> Decoder {
+  is_lone = code.first == code.last
+  Decoder {
+    lengths: code.lengths,
+    matches: if is_lone { [] } else { code.matches() },
+    input: Reader.new(input),
+    symbols: List.filled(count, u8(code.first)),
+    decoded: if is_lone { count } else { 0 },
+  }
+}
+
+// Returns false, and does nothing, if it's too near the end.
+pub inline fn Decoder.advance(edit self) -> Bool {
+  if @decoded + room_for_turn > @symbols.size or @input.is_past_end() { return false }
+  matches = @matches[table_size..2 * table_size]
+  edit next = @symbols[@decoded..@decoded + room_for_turn]
+  var upcoming = @input.peek(), total = u64(0)
+  for _ in 0..lookups_per_turn {
+    found = matches[upcoming % table_size]
+    upcoming >>= found & 63
+    next.store_le64(Int((total >> 8) & 31), found >> 16)
+
+    // This adds up the bits and the counts at once. What it makes of the symbols isn't used.
+    total +%= found
+  }
+
+  @input.skip(u8.wrap(total))
+  @decoded += Int((total >> 8) & 31)
+  true
+}
+
+// Returns the symbols, or none unless their codewords take up just the whole input.
+pub fn Decoder.finish(take self) -> List<u8>? {
+  for edit symbol in @symbols[@decoded..] {
+    if @input.is_past_end() { return none }
+    symbol = u8.wrap(@matches[table_size + @input.peek() % table_size] >> 16)
+    @input.skip(@lengths[symbol])
+  }
+
+  if @input.is_in_last_byte() { take @symbols } else { none }
+}
+
+// Returns a table for each number of bits, where the one for n bits starts at 2^n. An entry is a
+// first symbol followed by an entry of a smaller table.
+fn Code.matches(self) -> List<Match> {
+  var matches = List.filled(2 * table_size, u64(0))
+  codewords = @codewords()
+  for width in 1..=max_length {
+    // Each codeword is taken to use up at least two bits, which keeps an entry to five symbols. So
+    // nothing would read this table.
+    if width == max_length - 1 { continue }
+    for symbol in @first..=@last {
+      Codeword { bits, length } = codewords[symbol]
+      if length == 0 or length > width { continue }
+      rest_size = 1 << max(width - max(Int(length), 2), 0)
+      head = (u64(symbol) << 16) | (1 << 8) | u64(length)
+      for i in 0..1 << (width - length) {
+        rest = matches[rest_size + (i & (rest_size - 1))]
+        matches[(1 << width) + bits + (i << length)] =
+          head +% (rest & 0xffff) +% ((rest >> 16) <<% 24)
+      }
     }
   }
 

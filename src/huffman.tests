@@ -1,4 +1,5 @@
 import random
+import cursor/low_bits
 
 fn code_for(counts: [(Int, u32)]) -> Code {
   var all = [u32(0); symbol_count]
@@ -10,6 +11,12 @@ fn Code.written(self) -> List<u8> {
   var output = List<u8>()
   @write(edit output)
   output
+}
+
+fn Code.decoded(self, input: [u8], count: Size) -> List<u8>? {
+  var decoder = Decoder.new(self, input, count)
+  while decoder.advance() {}
+  decoder.finish()
 }
 
 fn read_code(bytes: [u8]) -> Code? {
@@ -27,7 +34,7 @@ test "a code, worked by hand" {
 test "a lone symbol takes no bits" {
   code = code_for([(64, 9)])
   expect code.written() == [64, 64] and read_code([64, 64]) == code
-  expect code.matches().all(found => found == Match { symbol: 64, length: 0 })
+  expect code.decoded([], 3) == [64, 64, 64] and code.decoded([0], 3) is none
 }
 
 test "however skewed the counts, a code reads back and decodes each codeword" (seed: u64) {
@@ -37,12 +44,12 @@ test "however skewed the counts, a code reads back and decodes each codeword" (s
   code = code_for(counts)
   expect read_code(code.written()) == code
 
-  (codewords, matches) = (code.codewords(), code.matches())
-  for (symbol, _) in counts {
-    Codeword { bits, length } = codewords[symbol]
-    followed = (Int(bits) | (rng.below(table_size) << length)) % table_size
-    expect matches[followed] == Match { symbol: u8(symbol), length }
-  }
+  // Each symbol is there, and is followed by others at random.
+  symbols = counts.flat_map(((symbol, _)) => [u8(symbol), u8(counts[rng.below(counts.size)].0)])
+  codewords = code.codewords()
+  var writer = low_bits.Writer.new()
+  for symbol in symbols { writer.put(codewords[symbol].bits, codewords[symbol].length) }
+  expect code.decoded(writer.finish(), symbols.size) == symbols
 }
 
 test "an impossible code is refused" {
