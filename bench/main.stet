@@ -3,13 +3,13 @@
 // Its arguments are the number of points along each side of the mesh, and the number of steps.
 import crc
 import io
-import meshpack { Packer, Plan, Unpacker }
+import meshpack { Packer, Plan, Unpacker, Value }
 import ./tetrahedra { Tetrahedra }
 
 const steps_per_key = 50
 
-// The time spent inside the package, by one side.
-data Times { planning: Duration = 0s, doubles: Duration = 0s, singles: Duration = 0s }
+// How many microseconds each of one side's calls to the package took.
+data Times { planning: List<Int> = [], doubles: List<Int> = [], singles: List<Int> = [] }
 
 fn main() -> u8 {
   (side, step_count) = size_from_arguments() else {
@@ -26,9 +26,9 @@ fn main() -> u8 {
     writer = write_run(mesh, step_count, folder)
     reader = read_run(mesh, step_count, folder)
     Console.print("all {step_count} steps came back exactly")
-    Log.line("writer: {writer.summary(step_count)}")
-    Log.line("reader: {reader.summary(step_count)}")
-    Log.line("in the package: {(writer.total() + reader.total()).ms()} ms")
+    Log.line("writer: {writer.summary()}")
+    Log.line("reader: {reader.summary()}")
+    Log.line("in the package: {(writer.total() + reader.total()) / 1000} ms")
   })
 
   0
@@ -53,14 +53,10 @@ fn write_run(mesh: Tetrahedra, step_count: Size, folder: Path) -> Times {
   var narrow = Packer<F32>.new(plan), singles = List.filled(plan.point_count(), F32(0))
   for step in 0..step_count {
     mesh.temperatures(step, edit doubles, edit singles)
-    if step % steps_per_key == 0 {
-      timed(edit times.doubles, () => wide.restart())
-      timed(edit times.singles, () => narrow.restart())
-    }
-
-    packed_doubles = timed(edit times.doubles, () => wide.pack(doubles))
+    is_key = step % steps_per_key == 0
+    packed_doubles = timed(edit times.doubles, () => pack(edit wide, doubles, is_key))
     io.save("{folder}/{step}.f64", packed_doubles, durable: false)
-    packed_singles = timed(edit times.singles, () => narrow.pack(singles))
+    packed_singles = timed(edit times.singles, () => pack(edit narrow, singles, is_key))
     io.save("{folder}/{step}.f32", packed_singles, durable: false)
 
     // A step ends with its checksum, so the digest shows whether two builds wrote the same bytes.
@@ -70,6 +66,11 @@ fn write_run(mesh: Tetrahedra, step_count: Size, folder: Path) -> Times {
 
   Console.print("packed into {byte_count.with_commas()} bytes, with digest {digest.hex(16)}")
   times
+}
+
+fn pack<T: Value>(edit packer: Packer<T>, values: [T], is_key: Bool) -> List<u8> {
+  if is_key { packer.restart() }
+  packer.pack(values)
 }
 
 fn read_run(mesh: Tetrahedra, step_count: Size, folder: Path) -> Times {
@@ -92,16 +93,19 @@ fn read_run(mesh: Tetrahedra, step_count: Size, folder: Path) -> Times {
   times
 }
 
-fn timed<R: Owned, E>(edit total: Duration, work: fn() -> R fails E) -> R fails E {
+fn timed<R: Owned, E>(edit micros: List<Int>, work: fn() -> R fails E) -> R fails E {
   start = Clock.monotonic()
   answer = work()
-  total += Clock.monotonic() - start
+  micros.push((Clock.monotonic() - start).micros())
   answer
 }
 
-fn Times.total(self) -> Duration { @planning + @doubles + @singles }
+fn Times.total(self) -> Int { @planning.sum() + @doubles.sum() + @singles.sum() }
 
-fn Times.summary(self, step_count: Size) -> LogLine {
-  (doubles, singles) = (@doubles.micros() / step_count, @singles.micros() / step_count)
-  "{@planning.micros()} us to plan, then {doubles} us an F64 step and {singles} us an F32 step"
+// A median says more than a mean on a shared machine, where a few steps are held up for long.
+fn Times.summary(self) -> LogLine {
+  (doubles, singles) = (median(@doubles), median(@singles))
+  "{@planning.sum()} us to plan, and medians of {doubles} us for F64 and {singles} us for F32"
 }
+
+fn median(numbers: [Int]) -> Int { numbers.sorted()[numbers.size / 2] }
