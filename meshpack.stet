@@ -49,8 +49,8 @@ pub fn Packer.pack(edit self, values: [T]) -> List<u8> fails WrongValueCount {
 
   find_changes(values, @plan.order, edit @last, edit @changes[..count])
   blocks = parallel.filled_by(block_count(count), k => {
-    predictors = @plan.predictors.chunk_up_to(k, block.max_errors)
-    block.encode(prediction.errors(@changes, k * block.max_errors, predictors))
+    start = k * block.max_errors
+    block.encode(prediction.errors(@changes, @plan, start, min(start + block.max_errors, count)))
   })
 
   header = Header {
@@ -109,7 +109,7 @@ pub fn Unpacker.unpack_into(edit self, packed: [u8], edit values: List<T>) fails
   if header.follows is not none and header.follows != @last_checksum { fail :out_of_order }
 
   decode_errors(blocks, edit @changes[..@plan.point_count()])
-  prediction.restore(edit @changes, @plan.predictors)
+  prediction.restore(edit @changes, @plan)
   if header.follows is none { @last = zeros(@last.size) }
   @last_checksum = checksum
   values.truncate(@last.size)

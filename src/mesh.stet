@@ -49,10 +49,12 @@ pub fn Mesh.neighbors(self, point: u32) -> [u32] {
   @adjacent[@starts[point]..@starts[Int(point) + 1]]
 }
 
+pub data VisitingOrder { points: List<u32>, region_starts: List<u32> }
+
 // Returns each point once. A region, which is a connected stretch of one material, is finished
 // before the next is begun, so only its first point lacks a visited neighbor of its own material.
 // That point is reached across a boundary wherever there's one to cross.
-pub fn Mesh.visiting_order(self) -> List<u32> {
+pub fn Mesh.visiting_order(self) -> VisitingOrder {
   var walk = Walk { is_visited: List.filled(@point_count(), false) }
   for start in 0..@point_count() {
     walk.entrances.push_back(u32(start))
@@ -61,17 +63,23 @@ pub fn Mesh.visiting_order(self) -> List<u32> {
     }
   }
 
-  walk.order
+  VisitingOrder { points: take walk.order, region_starts: take walk.region_starts }
 }
 
 // The entrances are points that were seen across a boundary, where a later region may begin.
-type Walk { is_visited: List<Bool>, order: List<u32> = [], entrances: Deque<u32> = Deque() }
+type Walk {
+  is_visited: List<Bool>,
+  order: List<u32> = [],
+  region_starts: List<u32> = [],
+  entrances: Deque<u32> = Deque(),
+}
 
 // Visits a region breadth first. What each point leads to is sorted, so that the order doesn't
 // depend on how the connections were listed.
 fn Walk.visit_region(edit self, mesh: Mesh, entrance: u32) {
   material = mesh.materials[entrance]
   var next = @order.size, across = List<u32>()
+  @region_starts.push(u32(@order.size))
   @visit(entrance)
   while next < @order.size {
     first_found = @order.size

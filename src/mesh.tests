@@ -1,7 +1,7 @@
 import ./samples
 
 fn order_of(materials: [u32], connections: [(u32, u32)]) -> List<u32> {
-  Mesh.new(materials, connections).visiting_order()
+  Mesh.new(materials, connections).visiting_order().points
 }
 
 test "a region is finished before its boundary is crossed" {

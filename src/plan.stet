@@ -3,7 +3,8 @@
 // A point's *number* is the caller's, and its *position* is where it comes in the visiting order.
 import crc
 import parallel
-import ./mesh { Mesh, MeshError }
+import ./mesh { Mesh, MeshError, VisitingOrder }
+import ./regions { Region, SpanSize, large_regions, usual_span_size }
 
 // The positions of the four neighbors that predict a point. If it has fewer, they repeat. If it has
 // none, all four are the number of points, which is a position whose change is always zero.
@@ -17,6 +18,7 @@ pub type Plan {
 
   pub readonly predictors: Frozen<List<Predictors>>,
   pub readonly fingerprint: u64,
+  internal readonly regions: Frozen<List<Region>>,
 }
   // A point is predicted only from points that are decoded before it, or else from nothing.
   claim @predictors.size == @order.size
@@ -24,11 +26,22 @@ pub type Plan {
     every chosen in @predictors[position] { chosen < position or chosen == @order.size }
   }
 
+pub Plan is Equal
+
 // Plans a mesh whose points are numbered from 0, with one item of `materials` for each. A
 // connection joins two points both ways. Their order doesn't matter, and they may repeat.
 pub fn Plan.new(materials: [u32], connections: [(u32, u32)]) -> Plan fails MeshError {
+  Plan.with_spans(materials, connections, usual_span_size)
+}
+
+// The size of spans changes no packed byte. Tests choose small ones.
+internal fn Plan.with_spans(
+  materials: [u32],
+  connections: [(u32, u32)],
+  span_size: SpanSize,
+) -> Plan fails MeshError {
   mesh = Mesh.new(materials, connections)
-  order = mesh.visiting_order()
+  VisitingOrder { points: order, region_starts } = mesh.visiting_order()
   var visits = List.filled(order.size, Visit { position: 0, material: 0 })
   for position, point in order {
     visits[point] = Visit { position: u32(position), material: materials[point] }
@@ -41,11 +54,13 @@ pub fn Plan.new(materials: [u32], connections: [(u32, u32)]) -> Plan fails MeshE
   })
 
   fingerprint = fingerprint_of(order, predictors)
+  regions = large_regions(region_starts, predictors, span_size)
   Plan {
     order: Frozen.of(order),
     positions: Frozen.of(visits.map(visit => visit.position)),
     predictors: Frozen.of(predictors),
     fingerprint,
+    regions: Frozen.of(regions),
   }
 }
 

@@ -3,39 +3,156 @@
 // A point's *change* is its ordered integer less the one that it had at the last step. A list of
 // changes is in visiting order, and ends with an extra zero for the points that have no predictor.
 // Changes and errors wrap at the float's width, so even a jump from one NaN to another fits.
+import parallel
 import ./ordered { Word }
-import ./plan { Predictors }
+import ./plan { Plan, Predictors }
+import ./regions { Offsets, window_size }
 
 // How many points ahead to prefetch. The predictors of a large mesh don't stay in the cache.
-const lookahead = 128
+const lookahead = 256
 
-// Returns the errors of the points that have these predictors, the first of which is at `start`.
-pub fn errors<W: Word>(changes: [W], start: Size, predictors: [Predictors]) -> List<W> {
-  var errors = copy changes[start..start + predictors.size]
-  for i, chosen in predictors {
-    predictors.prefetch(i + lookahead)
-    errors[i] = W.narrow(errors[i].widen() -% predict(changes, chosen))
+// Returns the errors of the points from `start` up to `end`.
+pub fn errors<W: Word>(changes: [W], plan: Plan, start: Size, end: Size) -> List<W> {
+  var errors = List.filled(end - start, W.narrow(0)), done = start
+  for region in plan.regions[plan.regions.partition_point(region => region.end <= start)..] {
+    if region.entrance >= end { break }
+    for span in max(start - region.entrance - 1, 0) / region.span_size..region.span_count() {
+      (span_start, span_end) = region.span(span)
+      (from, to) = (max(span_start, start), min(span_end, end))
+      if from >= to { break }
+      if region.offsets[span].is_empty() { continue }
+
+      subtract_far(
+        changes,
+        done,
+        plan.predictors[done..from],
+        edit errors[done - start..from - start],
+      )
+      base = region.window_start(span)
+      offsets = region.offsets[span][from - span_start..to - span_start]
+      subtract_near(
+        changes[base..base + window_size],
+        from - base,
+        offsets,
+        edit errors[from - start..to - start],
+      )
+      done = to
+    }
   }
 
+  subtract_far(changes, done, plan.predictors[done..end], edit errors[done - start..])
   errors
 }
 
-// Replaces each error by its change. A point's predictors come before it, so they're changes by
+// Replaces each error by its change. A point's predictors are done before it, so they're changes by
 // then.
-pub fn restore<W: Word>(edit changes: [W], predictors: [Predictors]) {
-  require changes.size == predictors.size + 1
+pub fn restore<W: Word>(edit changes: [W], plan: Plan) {
+  require changes.size == plan.predictors.size + 1
 
-  for position, chosen in predictors {
-    predictors.prefetch(position + lookahead)
-    changes.prefetch(position + lookahead)
-    changes[position] = W.narrow(changes[position].widen() +% predict(changes, chosen))
+  var time: Size = 0, done: Size = 0
+  for region in plan.regions {
+    restore_spans(edit changes, plan, time, region.delay)
+    add_far(edit changes, 0, done, plan.predictors[done..region.entrance + 1])
+    (time, done) = (region.delay, region.end)
+  }
+
+  finish = plan.regions.map(region => region.delay + region.span_count()).max() else 0
+  restore_spans(edit changes, plan, time, finish)
+  add_far(edit changes, 0, done, plan.predictors[done..])
+}
+
+// Does the spans that are due from one time up to another, with a core for each region.
+fn restore_spans<W: Word>(edit changes: [W], plan: Plan, from: Size, to: Size) {
+  if from == to { return }
+  bounds = plan.regions.map(region => Int(region.entrance)) + [changes.size]
+  parallel.parts(edit changes, bounds, (k, edit part) => {
+    region = plan.regions[k]
+    for span in max(from - region.delay, 0)..min(to - region.delay, region.span_count()) {
+      (start, end) = region.span(span)
+      if region.offsets[span].is_empty() {
+        add_far(edit part, region.entrance, start - region.entrance, plan.predictors[start..end])
+      } else {
+        base = region.window_start(span)
+        add_near(
+          edit part[base - region.entrance..][..window_size],
+          start - base,
+          region.offsets[span],
+        )
+      }
+    }
+  })
+}
+
+// These four work on the points that have these predictors, the first of which is at `start`.
+fn subtract_far<W: Word>(changes: [W], start: Size, predictors: [Predictors], edit errors: [W]) {
+  require errors.size == predictors.size
+
+  own = changes[start..start + errors.size]
+  for i, chosen in predictors {
+    predictors.prefetch(i + lookahead)
+    errors[i] = W.narrow(own[i].widen() -% predict(k => changes[chosen[k]]))
   }
 }
 
-// The rounded mean of four changes. It's worked out from their differences, because in a key step
-// the changes are whole floats, and their sum would overflow.
-inline fn predict<W: Word>(changes: [W], chosen: Predictors) -> Int {
-  first = changes[chosen[0]].widen()
-  others = changes[chosen[1]].widen() +% changes[chosen[2]].widen() +% changes[chosen[3]].widen()
-  first +% ((others -% 3 *% first +% 2) >> 2)
+fn subtract_near<W: Word>(window: [W], start: Size, offsets: [Offsets], edit errors: [W]) {
+  require window.size == window_size, start + offsets.size <= window_size
+  require errors.size == offsets.size
+
+  in_eights(offsets.size, (i, is_first) => {
+    if is_first {
+      offsets.prefetch(i + lookahead)
+      window.prefetch(start + i + lookahead)
+    }
+
+    errors[i] = W.narrow(window[start + i].widen() -% predict(k => window[offsets[i][k]]))
+  })
+}
+
+// Here `changes` begins at position `base`.
+fn add_far<W: Word>(edit changes: [W], base: Size, start: Size, predictors: [Predictors]) {
+  require start + predictors.size <= changes.size
+
+  for i, chosen in predictors {
+    predictors.prefetch(i + lookahead)
+    changes.prefetch(start + i + lookahead)
+    predicted = predict(k => changes[Int(chosen[k]) - base])
+    changes[start + i] = W.narrow(changes[start + i].widen() +% predicted)
+  }
+}
+
+fn add_near<W: Word>(edit window: [W], start: Size, offsets: [Offsets]) {
+  require window.size == window_size, start + offsets.size <= window_size
+
+  in_eights(offsets.size, (i, is_first) => {
+    if is_first {
+      offsets.prefetch(i + lookahead)
+      window.prefetch(start + i + lookahead)
+    }
+
+    window[start + i] = W.narrow(window[start + i].widen() +% predict(k => window[offsets[i][k]]))
+  })
+}
+
+// Visits 0 up to `count`, and says which numbers begin a whole eight. The loop over those is
+// unrolled, so that costs no branch.
+inline fn in_eights(count: Size, visit: fn(Int, Bool)) {
+  var at: Size = 0
+  while at + 8 <= count {
+    for k in 0..8 { visit(at + k, k == 0) }
+    at += 8
+  }
+
+  for i in at..count { visit(i, false) }
+}
+
+// The rounded mean of four changes. For 64 bits it's worked out from their differences, because in
+// a key step the changes are whole floats, and their sum would overflow.
+inline fn predict<W: Word>(change: fn(Int) -> W) -> Int {
+  first = change(0).widen()
+  others = change(1).widen() +% change(2).widen() +% change(3).widen()
+  if W.width == 32 {
+    (first +% others +% 2) >> 2
+  } else {
+    first +% ((others -% 3 *% first +% 2) >> 2)
+  }
 }

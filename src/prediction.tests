@@ -2,7 +2,7 @@ import random
 import ./plan { Plan }
 import ./samples
 
-fn mean(changes: [Int]) -> Int { predict(changes, [0, 1, 2, 3]) }
+fn mean(changes: [Int]) -> Int { predict(k => changes[k]) }
 
 test mean {
   [10, 20, 30, 40]                           => 25
@@ -14,16 +14,51 @@ test mean {
 
 test "a point with no predictor is expected to stay as it was" {
   plan = Plan.new([0, 0, 0], [(0, 1)])
-  expect errors([50, 53, 7, 0], 0, plan.predictors) == [50, 3, 7]
-  expect errors([50, 53, 7, 0], 1, plan.predictors[1..]) == [3, 7]
+  expect errors([50, 53, 7, 0], plan, 0, 3) == [50, 3, 7]
+  expect errors([50, 53, 7, 0], plan, 1, 3) == [3, 7]
 }
 
-test "any changes are restored from their errors" (seed: u64) {
-  sample = samples.tangle(seed)
-  plan = Plan.new(sample.materials, sample.connections)
+// One point after another, as the first version did it.
+fn plain_errors<W: Word>(changes: [W], plan: Plan) -> List<W> {
+  List.filled_by(plan.point_count(), position => {
+    theirs = plan.predictors[position].map(chosen => changes[chosen].widen())
+    mean = theirs[0] +% ((theirs[1] +% theirs[2] +% theirs[3] -% 3 *% theirs[0] +% 2) >> 2)
+    W.narrow(changes[position].widen() -% mean)
+  })
+}
+
+fn expect_predicted<W: Word + Equal>(plan: Plan, seed: u64) {
   var rng = random.new(seed)
-  changes = List.filled_by(plan.point_count(), _ => Int.wrap(rng.next())) + [0]
-  var restored = errors(changes, 0, plan.predictors) + [0]
-  restore(edit restored, plan.predictors)
+  count = plan.point_count()
+  changes = List.filled_by(count, _ => W.narrow(Int.wrap(rng.next()))) + [W.narrow(0)]
+  cut = rng.below(count + 1)
+  found = errors(changes, plan, 0, cut) + errors(changes, plan, cut, count)
+  expect found == plain_errors(changes, plan)
+
+  var restored = found + [W.narrow(0)]
+  restore(edit restored, plan)
   expect restored == changes
+}
+
+test "any changes give the plain version's errors, and are restored from them" (seed: u64) {
+  sample = samples.tangle(seed)
+  for span_size in [1, 2, 5, 8192] {
+    plan = Plan.with_spans(sample.materials, sample.connections, span_size)
+    expect_predicted<Int>(plan, seed)
+    expect_predicted<i32>(plan, seed)
+  }
+}
+
+test "so do those of a region that's longer than a window, with a span that doesn't fit one" {
+  // Three points, a strip of 70,000, and three more. Point 4 predicts most of the strip.
+  count = 70_006
+  materials = List.filled_by(count, point => u32(point < 3 or point >= count - 3))
+  strip = List.filled_by(count - 1, i => (u32(i), u32(i + 1)))
+  fan = List.filled_by(66_000, i => (u32(4), u32(5 + i)))
+  plan = Plan.new(materials, strip + fan)
+
+  [region] = plan.regions[..] else panic("there's one large region")
+  expect region.offsets.size == 9 and region.offsets.find_where(offsets => offsets.is_empty()) == 8
+  expect_predicted<Int>(plan, 1)
+  expect_predicted<i32>(plan, 2)
 }
