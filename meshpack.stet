@@ -6,6 +6,7 @@ pub module
 
 import parallel
 import ./src/block
+import ./src/changes
 import ./src/mesh
 import ./src/ordered { Word }
 import ./src/plan as planning
@@ -47,7 +48,7 @@ pub fn Packer.pack(edit self, values: [T]) -> List<u8> fails WrongValueCount {
   count = @plan.point_count()
   if values.size != count { fail WrongValueCount { points: count, values: values.size } }
 
-  find_changes(values, @plan.order, edit @last, edit @changes[..count])
+  changes.find(values, @plan.order, @last_checksum is none, edit @last, edit @changes[..count])
   blocks = parallel.filled_by(block_count(count), k => {
     start = k * block.max_errors
     block.encode(prediction.errors(@changes, @plan, start, min(start + block.max_errors, count)))
@@ -66,10 +67,7 @@ pub fn Packer.pack(edit self, values: [T]) -> List<u8> fails WrongValueCount {
 
 // Makes the next step a key step. Call this now and then, so that a reader can start partway
 // through a run, and whenever a packed step couldn't be saved.
-pub fn Packer.restart(edit self) {
-  @last = zeros(@last.size)
-  @last_checksum = none
-}
+pub fn Packer.restart(edit self) { @last_checksum = none }
 
 // Whether a packed step can be unpacked without any before it.
 pub fn is_key_step(packed: [u8]) -> Bool fails UnpackError {
@@ -110,29 +108,10 @@ pub fn Unpacker.unpack_into(edit self, packed: [u8], edit values: List<T>) fails
 
   decode_errors(blocks, edit @changes[..@plan.point_count()])
   prediction.restore(edit @changes, @plan)
-  if header.follows is none { @last = zeros(@last.size) }
   @last_checksum = checksum
   values.truncate(@last.size)
   values.grow_to(@last.size, T.from_ordered(T.Integer.narrow(0)))
-  apply_changes(@changes, @plan.positions, edit @last, edit values)
-}
-
-// Puts each point's change in visiting order, and brings `last` up to date.
-fn find_changes<T: Value>(
-  values: [T],
-  order: [u32],
-  edit last: [T.Integer],
-  edit changes: [T.Integer],
-) {
-  parallel.each_index(block_count(order.size), k => {
-    edit block_last = last.chunk_up_to(k, block.max_errors)
-    edit block_changes = changes.chunk_up_to(k, block.max_errors)
-    for i, point in order.chunk_up_to(k, block.max_errors) {
-      now = values[point].to_ordered()
-      block_changes[i] = now.minus(block_last[i])
-      block_last[i] = now
-    }
-  })
+  changes.apply(@changes, @plan.positions, header.follows is none, edit @last, edit values)
 }
 
 fn decode_errors<W: Word>(blocks: [[u8]], edit errors: [W]) fails UnpackError {
@@ -141,24 +120,6 @@ fn decode_errors<W: Word>(blocks: [[u8]], edit errors: [W]) fails UnpackError {
     edit some_errors = errors.chunk_up_to(k, block.blocks_at_once * block.max_errors)
     if not block.decode(blocks.chunk_up_to(k, block.blocks_at_once), edit some_errors) {
       fail UnpackError.damaged
-    }
-  })
-}
-
-// Adds each point's change to `last`, and puts the value that this gives in `values`.
-fn apply_changes<T: Value>(
-  changes: [T.Integer],
-  positions: [u32],
-  edit last: [T.Integer],
-  edit values: [T],
-) {
-  parallel.each_index(block_count(positions.size), k => {
-    edit block_last = last.chunk_up_to(k, block.max_errors)
-    edit block_values = values.chunk_up_to(k, block.max_errors)
-    for i, position in positions.chunk_up_to(k, block.max_errors) {
-      now = block_last[i].plus(changes[position])
-      block_last[i] = now
-      block_values[i] = T.from_ordered(now)
     }
   })
 }

@@ -1,7 +1,7 @@
 // Turns changes into prediction errors, and back.
 //
-// A point's *change* is its ordered integer less the one that it had at the last step. A list of
-// changes is in visiting order, and ends with an extra zero for the points that have no predictor.
+// A list of changes is in visiting order, and ends with an extra zero for the points that have no
+// predictor.
 // Changes and errors wrap at the float's width, so even a jump from one NaN to another fits.
 import parallel
 import ./ordered { Word }
