@@ -1,7 +1,12 @@
 // A mesh's points and connections, and the order in which to visit them.
+import parallel
+import ./adjacency { Adjacency, row_size }
 
 // Points are numbered by u32s, and a plan keeps one number to stand for no point.
 const max_points = (1 << 32) - 1
+
+// How many points ahead to prefetch their neighbors.
+const lookahead = 16
 
 pub type MeshError = too_many_points(count: Size) | no_such_point(connection: Size, point: u32)
 
@@ -15,39 +20,25 @@ MeshError is Shown {
   }
 }
 
-// Point p's neighbors are `adjacent[starts[p]..starts[p + 1]]`.
-pub type Mesh { pub readonly materials: [u32], starts: List<Int>, adjacent: List<u32> }
+pub type Mesh { pub readonly materials: [u32], pub readonly adjacency: Adjacency }
 
 pub fn Mesh.new(materials: [u32], connections: [(u32, u32)]) -> Mesh fails MeshError {
   count = materials.size
   if count > max_points { fail :too_many_points(count) }
-
-  var starts = List.filled(count + 1, 0)
-  for index, (a, b) in connections {
-    if max(a, b) >= count { fail :no_such_point(index, max(a, b)) }
-    starts[a] += 1
-    starts[b] += 1
+  highest = parallel.reduce(
+    connections,
+    u32(0),
+    (most, (a, b)) => max(most, max(a, b)),
+    (a, b) => max(a, b),
+  )
+  if highest >= count and connections.find_where(((a, b)) => max(a, b) >= count) is some(index) {
+    fail :no_such_point(index, max(connections[index].0, connections[index].1))
   }
 
-  // Each start begins at its row's end, and moves back as the row is filled.
-  for point in 1..=count { starts[point] += starts[point - 1] }
-  var adjacent = List.filled(2 * connections.size, u32(0))
-  for (a, b) in connections {
-    starts[a] -= 1
-    adjacent[starts[a]] = b
-    starts[b] -= 1
-    adjacent[starts[b]] = a
-  }
-
-  Mesh { materials, starts, adjacent }
+  Mesh { materials, adjacency: Adjacency.new(u32(count), connections) }
 }
 
 pub fn Mesh.point_count(self) -> Size { @materials.size }
-
-// These are in no particular order, and may include repeats and the point itself.
-pub fn Mesh.neighbors(self, point: u32) -> [u32] {
-  @adjacent[@starts[point]..@starts[Int(point) + 1]]
-}
 
 pub data VisitingOrder { points: List<u32>, region_starts: List<u32> }
 
@@ -55,20 +46,31 @@ pub data VisitingOrder { points: List<u32>, region_starts: List<u32> }
 // before the next is begun, so only its first point lacks a visited neighbor of its own material.
 // That point is reached across a boundary wherever there's one to cross.
 pub fn Mesh.visiting_order(self) -> VisitingOrder {
-  var walk = Walk { is_visited: List.filled(@point_count(), false) }
+  spread = (@materials.max() else 0) - (@materials.min() else 0)
+  var walk = Walk { tags: @materials.map(tag_of), are_tags_exact: spread < 128 }
+  walk.order.reserve_exact(@point_count())
   for start in 0..@point_count() {
+    if walk.tags[start] == visited { continue }
     walk.entrances.push_back(u32(start))
     while walk.entrances.pop_front() is some(entrance) {
-      if not walk.is_visited[entrance] { walk.visit_region(self, entrance) }
+      if walk.tags[entrance] != visited { walk.visit_region(self, entrance) }
     }
   }
 
   VisitingOrder { points: take walk.order, region_starts: take walk.region_starts }
 }
 
+const visited = u8(0)
+
+fn tag_of(material: u32) -> u8 { u8.wrap(material) | 128 }
+
 // The entrances are points that were seen across a boundary, where a later region may begin.
 type Walk {
-  is_visited: List<Bool>,
+  // Each point has a byte, which is `visited` or else stands for its material. Bytes stay in the
+  // cache where materials wouldn't. Tags are exact if no two materials share one.
+  tags: List<u8>,
+  are_tags_exact: Bool,
+
   order: List<u32> = [],
   region_starts: List<u32> = [],
   entrances: Deque<u32> = Deque(),
@@ -76,27 +78,47 @@ type Walk {
 
 // Visits a region breadth first. What each point leads to is sorted, so that the order doesn't
 // depend on how the connections were listed.
-fn Walk.visit_region(edit self, mesh: Mesh, entrance: u32) {
+simd fn Walk.visit_region(edit self, mesh: Mesh, entrance: u32) {
   material = mesh.materials[entrance]
-  var next = @order.size, across = List<u32>()
+  var next = @order.size, found = [u32(0); row_size], many = List<u32>()
   @region_starts.push(u32(@order.size))
   @visit(entrance)
   while next < @order.size {
-    first_found = @order.size
-    for neighbor in mesh.neighbors(@order[next]) {
-      if @is_visited[neighbor] { continue }
-      if mesh.materials[neighbor] == material { @visit(neighbor) } else { across.push(neighbor) }
+    if @order.get(next + lookahead) is some(later) { mesh.adjacency.prefetch(later) }
+    point = @order[next]
+    var count = 0
+    for neighbor in mesh.adjacency.first_neighbors(point) {
+      found[count] = neighbor
+      count += Int(@tags[neighbor] != visited)
     }
 
-    @order[first_found..].sort()
-    across.sort()
-    for neighbor in across { @entrances.push_back(neighbor) }
-    across.clear()
+    more = mesh.adjacency.more_neighbors(point)
+    if more.is_empty() {
+      @reach(mesh, material, edit found[..count])
+    } else {
+      many.clear()
+      many.extend(found[..count])
+      for neighbor in more {
+        if @tags[neighbor] != visited { many.push(neighbor) }
+      }
+
+      @reach(mesh, material, edit many)
+    }
+
     next += 1
   }
 }
 
-fn Walk.visit(edit self, point: u32) {
-  @is_visited[point] = true
+inline fn Walk.reach(edit self, mesh: Mesh, material: u32, edit points: [u32]) {
+  if points.size > 1 { points.sort() }
+  for point in points {
+    is_alike =
+      @tags[point] == tag_of(material) and (@are_tags_exact or mesh.materials[point] == material)
+    if is_alike { @visit(point) } else { @entrances.push_back(point) }
+  }
+}
+
+inline fn Walk.visit(edit self, point: u32) {
+  @tags[point] = visited
   @order.push(point)
 }

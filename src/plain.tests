@@ -1,5 +1,6 @@
-// A slow and obvious writer of the format, which the fast one is compared with. A round trip alone
-// would still pass if packing and unpacking shared a mistake.
+// A slow and obvious planner and writer of the format, which the fast ones are compared with. A
+// round trip alone would still pass if packing and unpacking shared a mistake.
+import crc
 import ./huffman { Code, symbol_count }
 import ./plan { Plan }
 
@@ -58,3 +59,70 @@ fn ordered(bits: u64) -> i128 {
 }
 
 fn wrapped(number: i128) -> i128 { Int.wrap(number) }
+
+// Each point's other neighbors, in order of their numbers.
+pub fn neighbors(count: Size, connections: [(u32, u32)]) -> List<List<u32>> {
+  var all = List.filled(count, List<u32>())
+  for (a, b) in connections {
+    if a == b { continue }
+    all[a].push_unique(b)
+    all[b].push_unique(a)
+  }
+
+  all.map(some_points => some_points.sorted())
+}
+
+// Breadth first through each region, and then on to the first point that was seen across a
+// boundary.
+pub fn order(materials: [u32], connections: [(u32, u32)]) -> List<u32> {
+  adjacent = neighbors(materials.size, connections)
+  var visited = Set<u32>(), entrances = Deque<u32>(), queue = Deque<u32>()
+  for start in 0..materials.size {
+    entrances.push_back(u32(start))
+    while entrances.pop_front() is some(entrance) {
+      if visited.has(entrance) { continue }
+      visited.add(entrance)
+      queue.push_back(entrance)
+      while queue.pop_front() is some(point) {
+        for other in adjacent[point] {
+          if visited.has(other) { continue }
+          if materials[other] == materials[point] {
+            visited.add(other)
+            queue.push_back(other)
+          } else {
+            entrances.push_back(other)
+          }
+        }
+      }
+    }
+  }
+
+  visited.keys()
+}
+
+pub fn predictors(materials: [u32], connections: [(u32, u32)], visits: [u32]) -> List<[u32; 4]> {
+  adjacent = neighbors(materials.size, connections)
+  var positions = List.filled(visits.size, u32(0))
+  for position, point in visits { positions[point] = u32(position) }
+  visits.map(point => {
+    earlier = adjacent[point].filter(other => positions[other] < positions[point])
+    alike = earlier.filter(other => materials[other] == materials[point])
+    match (if alike.is_empty() { earlier } else { alike }).map(other => positions[other]).sorted() {
+      [] => [u32(visits.size); 4]
+      [a] => [a, a, a, a]
+      [a, b] => [a, b, a, b]
+      [a, b, c] => [a, b, c, a]
+      [a, b, c, d, ..] => [a, b, c, d]
+    }
+  })
+}
+
+pub fn fingerprint(plan: Plan) -> u64 {
+  var bytes = List<u8>()
+  for position, point in plan.order {
+    bytes.put_le32(point)
+    for predictor in plan.predictors[position] { bytes.put_le32(predictor) }
+  }
+
+  crc.crc64(0, bytes)
+}

@@ -3,12 +3,16 @@
 // A point's *number* is the caller's, and its *position* is where it comes in the visiting order.
 import crc
 import parallel
+import ./adjacency { Adjacency, row_size }
 import ./mesh { Mesh, MeshError, VisitingOrder }
 import ./regions { Region, SpanSize, large_regions, usual_span_size }
 
 // The positions of the four neighbors that predict a point. If it has fewer, they repeat. If it has
 // none, all four are the number of points, which is a position whose change is always zero.
 pub type Predictors = [u32; 4]
+
+// How many points ahead to prefetch their neighbors.
+const lookahead = 16
 
 // A copy of a plan shares its tables, so any number of fields can use one at no cost.
 pub type Plan {
@@ -21,8 +25,8 @@ pub type Plan {
   internal readonly regions: Frozen<List<Region>>,
 }
   // A point is predicted only from points that are decoded before it, or else from nothing.
-  claim @predictors.size == @order.size
-  claim every position in 0..@predictors.size {
+  tested claim @predictors.size == @order.size
+  tested claim every position in 0..@predictors.size {
     every chosen in @predictors[position] { chosen < position or chosen == @order.size }
   }
 
@@ -48,9 +52,9 @@ internal fn Plan.with_spans(
   }
 
   predictors = parallel.filled_by(order.size, position => {
+    if order.get(position + lookahead) is some(later) { mesh.adjacency.prefetch(later) }
     point = Visit { position: u32(position), material: materials[order[position]] }
-    neighbors = mesh.neighbors(order[position]).map(neighbor => visits[neighbor])
-    choose(point, neighbors) else [u32(order.size); 4]
+    choose_for(point, order[position], mesh.adjacency, visits) else [u32(order.size); 4]
   })
 
   fingerprint = fingerprint_of(order, predictors)
@@ -68,16 +72,33 @@ pub fn Plan.point_count(self) -> Size { @order.size }
 
 data Visit { position: u32, material: u32 }
 
-fn choose(point: Visit, neighbors: [Visit]) -> Predictors? {
+simd fn choose_for(
+  point: Visit,
+  number: u32,
+  adjacency: Adjacency,
+  visits: [Visit],
+) -> Predictors? {
+  first = adjacency.first_neighbors(number)
+  more = adjacency.more_neighbors(number)
+  if not more.is_empty() {
+    return choose(point, (first[..] + more).map(other => visits[other]))
+  }
+
+  var neighbors = [point; row_size]
+  for k in 0..row_size { neighbors[k] = visits[first[k]] }
+  choose(point, neighbors)
+}
+
+inline fn choose(point: Visit, neighbors: [Visit]) -> Predictors? {
   spec has_visited = any other in neighbors { other.position < point.position }
   spec has_alike = any other in neighbors {
     other.position < point.position and other.material == point.material
   }
 
-  claim (result is not none) == has_visited
+  tested claim (result is not none) == has_visited
 
   // Each is a visited neighbor, and none is across a boundary while there's one on this side.
-  claim if result is some(predictors) {
+  tested claim if result is some(predictors) {
     every chosen in predictors {
       chosen < point.position and any other in neighbors {
         other.position == chosen and (other.material == point.material or not has_alike)
@@ -85,43 +106,44 @@ fn choose(point: Visit, neighbors: [Visit]) -> Predictors? {
     }
   }
 
-  earliest(candidates(point, neighbors))
+  earliest(point, neighbors, true) else earliest(point, neighbors, false)
 }
 
-// Returns the positions of the neighbors that may predict a point: those of its own material that
-// come before it, or if there are none, those of any material that do.
-fn candidates(point: Visit, neighbors: [Visit]) -> List<u32> {
-  visited = neighbors.filter(neighbor => neighbor.position < point.position)
-  alike = visited.filter(neighbor => neighbor.material == point.material)
-  (if alike.is_empty() { visited } else { alike }).map(neighbor => neighbor.position)
-}
-
-// Picks the four lowest positions. The latest would predict about as well, but then unpacking would
-// often have to wait for the point that it had only just worked out.
-fn earliest(take positions: List<u32>) -> Predictors? {
-  claim (result is none) == (old positions).is_empty()
-  claim if result is some(picked) {
-    every position in picked { (old positions).has(position) }
+// Picks the four lowest positions before a point's own, from neighbors that don't repeat. The
+// latest would predict about as well, but then unpacking would often have to wait for the point
+// that it had only just worked out.
+inline fn earliest(point: Visit, neighbors: [Visit], must_be_alike: Bool) -> Predictors? {
+  // These are kept in order, with the point's own position for a place that isn't filled.
+  own = point.position
+  var a = own, b = own, c = own, d = own
+  for other in neighbors {
+    position = if must_be_alike & (other.material != point.material) { own } else { other.position }
+    (a, b, c, d) = (
+      min(a, position),
+      min(b, max(a, position)),
+      min(c, max(b, position)),
+      min(d, max(c, position)),
+    )
   }
 
-  positions.sort()
-  positions.dedup()
-  match positions {
-    [] => none
-    [a] => [a, a, a, a]
-    [a, b] => [a, b, a, b]
-    [a, b, c] => [a, b, c, a]
-    [a, b, c, d, ..] => [a, b, c, d]
-  }
+  if a == own { return none }
+  second = if b == own { a } else { b }
+  third = if c == own { a } else { c }
+  [a, second, third, if d != own { d } else if c != own { a } else { second }]
 }
 
 // Each packed step carries this, so that it's only ever unpacked by the plan that packed it.
 fn fingerprint_of(order: [u32], predictors: [Predictors]) -> u64 {
-  var fingerprint = u64(0), row = [u8(0); 20]
-  for position, point in order {
-    row.store_le32(0, point)
-    for k, predictor in predictors[position] { row.store_le32(4 + 4 * k, predictor) }
-    fingerprint = crc.crc64(fingerprint, row)
+  var fingerprint = u64(0), rows = List.filled(20 * min(order.size, 1024), u8(0))
+  for start in 0..order.size by 1024 {
+    count = min(order.size - start, 1024)
+    for i in 0..count {
+      edit row = rows.chunk(i, 20)
+      row.store_le32(0, order[start + i])
+      for k, predictor in predictors[start + i] { row.store_le32(4 + 4 * k, predictor) }
+    }
+
+    fingerprint = crc.crc64(fingerprint, rows[..20 * count])
   }
 
   fingerprint

@@ -1,4 +1,5 @@
-import ./samples
+import ./plain
+import ./samples { Sample }
 
 // The numbers of the points that predict a point, each listed once.
 fn Plan.chosen_for(self, point: u32) -> List<u32> {
@@ -53,4 +54,25 @@ test "the fingerprint covers both the order and the predictors" {
   ring = Plan.new([0, 0, 0], [(0, 1), (1, 2), (2, 0)])
   expect chain.predictors == renumbered.predictors and chain.fingerprint != renumbered.fingerprint
   expect chain.order == ring.order and chain.fingerprint != ring.fingerprint
+}
+
+fn expect_plain_plan(sample: Sample) {
+  plan = Plan.new(sample.materials, sample.connections)
+  order = plain.order(sample.materials, sample.connections)
+  expect plan.order[..] == order
+  expect plan.predictors[..] == plain.predictors(sample.materials, sample.connections, order)
+  expect plan.fingerprint == plain.fingerprint(plan)
+}
+
+test "a plan is the plain version's" (seed: u64) {
+  expect_plain_plan(samples.tangle(seed))
+  expect_plain_plan(samples.crowd(seed))
+}
+
+test "so is one that's fingerprinted in several pieces" {
+  count = each(1024, 2500)
+  expect_plain_plan(Sample {
+    materials: List.filled_by(count, point => u32(point / 300)),
+    connections: List.filled_by(count, point => (u32(point), u32((point * 7 + 1) % count))),
+  })
 }

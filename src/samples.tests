@@ -18,6 +18,21 @@ pub fn tangle(seed: u64) -> Sample {
   }
 }
 
+// Up to 600 points, of which a few have many neighbors. Its materials' numbers may be far apart.
+pub fn crowd(seed: u64) -> Sample {
+  var rng = random.new(seed)
+  count = 1 + rng.below(600)
+  (kinds, gap) = (1 + rng.below(4), [1, 127, 128, 256, 1 << 30][rng.below(5)])
+  hubs = List.filled_by(1 + rng.below(12), _ => u32(rng.below(count)))
+  Sample {
+    materials: List.filled_by(count, _ => u32(gap * rng.below(kinds))),
+    connections: List.filled_by(rng.below(2 * count), _ => {
+      from = if rng.chance(0.4) { hubs[rng.below(hubs.size)] } else { u32(rng.below(count)) }
+      (from, u32(rng.below(count)))
+    }),
+  }
+}
+
 // The same mesh, with its connections shuffled, some reversed or repeated, and its materials
 // renamed.
 pub fn Sample.restated(self, seed: u64) -> Sample {
