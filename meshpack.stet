@@ -6,7 +6,7 @@ pub module
 
 import parallel
 import ./src/block
-import ./src/changes
+import ./src/changes { zeros }
 import ./src/mesh
 import ./src/ordered { Word }
 import ./src/plan as planning
@@ -29,17 +29,24 @@ WrongValueCount is Shown {
 pub type Packer<T: Value> {
   plan: Plan,
 
-  // The last step's values in visiting order, and its checksum.
+  // The last step's values in the caller's numbering, and its checksum.
   last: List<T.Integer>,
   last_checksum: u64?,
 
   // Scratch space, which is kept to save allocating it at every step.
+  grouped: List<T.Integer>,
   changes: List<T.Integer>,
 }
 
 pub fn Packer.new(take plan: Plan) -> Packer<T> {
   count = plan.point_count()
-  Packer { plan, last: zeros(count), last_checksum: none, changes: zeros(count + 1) }
+  Packer {
+    plan,
+    last: zeros(count),
+    last_checksum: none,
+    grouped: zeros(count),
+    changes: zeros(count + 1),
+  }
 }
 
 // Packs the next step, given one value for each point in the caller's numbering. The first is a key
@@ -48,7 +55,14 @@ pub fn Packer.pack(edit self, values: [T]) -> List<u8> fails WrongValueCount {
   count = @plan.point_count()
   if values.size != count { fail WrongValueCount { points: count, values: values.size } }
 
-  changes.find(values, @plan.order, @last_checksum is none, edit @last, edit @changes[..count])
+  changes.find(
+    values,
+    @plan,
+    @last_checksum is none,
+    edit @last,
+    edit @grouped,
+    edit @changes[..count],
+  )
   blocks = parallel.filled_by(block_count(count), k => {
     start = k * block.max_errors
     block.encode(prediction.errors(@changes, @plan, start, min(start + block.max_errors, count)))
@@ -111,7 +125,7 @@ pub fn Unpacker.unpack_into(edit self, packed: [u8], edit values: List<T>) fails
   @last_checksum = checksum
   values.truncate(@last.size)
   values.grow_to(@last.size, T.from_ordered(T.Integer.narrow(0)))
-  changes.apply(@changes, @plan.positions, header.follows is none, edit @last, edit values)
+  changes.apply(edit @changes[..@last.size], @plan, header.follows is none, edit @last, edit values)
 }
 
 fn decode_errors<W: Word>(blocks: [[u8]], edit errors: [W]) fails UnpackError {
@@ -126,4 +140,3 @@ fn decode_errors<W: Word>(blocks: [[u8]], edit errors: [W]) fails UnpackError {
 
 fn block_count(point_count: Size) -> Size { point_count.ceil_div(block.max_errors) }
 fn width_of<W: Word>() -> u8 { u8(W.width) }
-fn zeros<W: Word>(count: Size) -> List<W> { List.filled(count, W.narrow(0)) }

@@ -1,100 +1,94 @@
 // Moves between a step's values, in the caller's numbering, and their changes, in visiting order.
 //
 // A point's *change* is its ordered integer less the one that it had at the last step. In a key
-// step, that one is taken to be zero.
+// step, that one is taken to be zero. Those of the last step are kept in the caller's numbering.
 import parallel
-import ./ordered { Value }
+import ./loops { in_runs }
+import ./ordered { Value, Word }
+import ./plan { Plan }
 
-const points_per_pass = 8192
+// How many points ahead to prefetch.
+const lookahead = 512
 
-// Points are picked into a tile that stays in the first cache, and vector code does the rest.
-const tile_size = 512
-
-// How many points ahead to prefetch. The two numberings are unrelated, so nearly every read misses.
-const lookahead = 128
-
-// Fills in `changes`, and brings `last` up to date. Both are in visiting order.
+// Fills in `changes`, and brings `last` up to date. `grouped` is scratch space.
 pub fn find<T: Value>(
   values: [T],
-  order: [u32],
+  plan: Plan,
   is_key: Bool,
   edit last: [T.Integer],
+  edit grouped: [T.Integer],
   edit changes: [T.Integer],
 ) {
-  parallel.each_index(order.size.ceil_div(points_per_pass), k => {
-    edit some_last = last.chunk_up_to(k, points_per_pass)
-    edit some_changes = changes.chunk_up_to(k, points_per_pass)
-    if is_key { some_last.fill(T.Integer.narrow(0)) }
-    subtract_last(values, order[k * points_per_pass..], edit some_last, edit some_changes)
+  size = plan.shuffle.tile_size()
+  parallel.each_index(plan.shuffle.tile_count(), k => {
+    edit tile_last = last.chunk_up_to(k, size)
+    if is_key { tile_last.fill(T.Integer.narrow(0)) }
+    var tile = zeros<T.Integer>(tile_last.size)
+    subtract_last(values.chunk_up_to(k, size), edit tile_last, edit tile)
+    plan.shuffle.send(:to_positions, k, tile, edit grouped.chunk_up_to(k, size))
+  })
+
+  parallel.each_index(plan.shuffle.tile_count(), k => {
+    edit tile = changes.chunk_up_to(k, size)
+    for i in 0..tile.size by 8 { tile.prefetch(i) }
+    plan.shuffle.receive(:to_positions, k, grouped, edit tile)
   })
 }
 
-// Fills in `values`, and brings `last` up to date. Both are in the caller's numbering.
+// Fills in `values`, and brings `last` up to date. It leaves `changes` in another order.
 pub fn apply<T: Value>(
-  changes: [T.Integer],
-  positions: [u32],
+  edit changes: [T.Integer],
+  plan: Plan,
   is_key: Bool,
   edit last: [T.Integer],
   edit values: [T],
 ) {
-  parallel.each_index(positions.size.ceil_div(points_per_pass), k => {
-    edit some_last = last.chunk_up_to(k, points_per_pass)
-    edit some_values = values.chunk_up_to(k, points_per_pass)
-    if is_key { some_last.fill(T.Integer.narrow(0)) }
-    add_to_last(changes, positions[k * points_per_pass..], edit some_last, edit some_values)
+  size = plan.shuffle.tile_size()
+  parallel.each_index(plan.shuffle.tile_count(), k => {
+    edit grouped = changes.chunk_up_to(k, size)
+    tile = copy grouped
+    plan.shuffle.send(:to_numbers, k, tile, edit grouped)
+  })
+
+  parallel.each_index(plan.shuffle.tile_count(), k => {
+    edit tile_last = last.chunk_up_to(k, size)
+    if is_key { tile_last.fill(T.Integer.narrow(0)) }
+    var tile = zeros<T.Integer>(tile_last.size)
+    plan.shuffle.receive(:to_numbers, k, changes, edit tile)
+    add_to_last(tile, edit tile_last, edit values.chunk_up_to(k, size))
   })
 }
 
-simd fn subtract_last<T: Value>(
-  values: [T],
-  order: [u32],
-  edit last: [T.Integer],
-  edit changes: [T.Integer],
-) {
-  require last.size == changes.size
+pub fn zeros<W: Word>(count: Size) -> List<W> { List.filled(count, W.narrow(0)) }
 
-  var tile = [T.from_ordered(T.Integer.narrow(0)); tile_size]
-  for start in 0..last.size by tile_size {
-    count = min(tile_size, last.size - start)
-    pick(values, order[start..], edit tile[..count])
-    for i in 0..count {
-      now = tile[i].to_ordered()
-      changes[start + i] = now.minus(last[start + i])
-      last[start + i] = now
-    }
-  }
+simd fn subtract_last<T: Value>(values: [T], edit last: [T.Integer], edit changes: [T.Integer]) {
+  require last.size == values.size, changes.size == values.size
+
+  in_runs<16>(values.size, (i, begins_run) => {
+    if begins_run { prefetch_run(values, last, i + lookahead) }
+    now = values[i].to_ordered()
+    changes[i] = now.minus(last[i])
+    last[i] = now
+  })
 }
 
-simd fn add_to_last<T: Value>(
-  changes: [T.Integer],
-  positions: [u32],
-  edit last: [T.Integer],
-  edit values: [T],
-) {
-  require last.size == values.size
+simd fn add_to_last<T: Value>(changes: [T.Integer], edit last: [T.Integer], edit values: [T]) {
+  require last.size == changes.size, values.size == changes.size
 
-  var tile = [T.Integer.narrow(0); tile_size]
-  for start in 0..last.size by tile_size {
-    count = min(tile_size, last.size - start)
-    pick(changes, positions[start..], edit tile[..count])
-    for i in 0..count {
-      now = last[start + i].plus(tile[i])
-      last[start + i] = now
-      values[start + i] = T.from_ordered(now)
-    }
-  }
+  in_runs<16>(values.size, (i, begins_run) => {
+    if begins_run { prefetch_run(values, last, i + lookahead) }
+    now = last[i].plus(changes[i])
+    last[i] = now
+    values[i] = T.from_ordered(now)
+  })
 }
 
-// Any indexes after those that are needed are used to prefetch for the next call.
-inline fn pick<T: Plain>(items: [T], indexes: [u32], edit picked: [T]) {
-  require picked.size <= indexes.size
-
-  if picked.size + lookahead <= indexes.size {
-    for i in 0..picked.size {
-      items.prefetch(indexes[i + lookahead])
-      picked[i] = items[indexes[i]]
-    }
-  } else {
-    for i in 0..picked.size { picked[i] = items[indexes[i]] }
+// Sixteen values take one cache line, or two.
+inline fn prefetch_run<T: Value>(values: [T], last: [T.Integer], at: Int) {
+  values.prefetch(at)
+  last.prefetch(at)
+  if T.Integer.width == 64 {
+    values.prefetch(at + 8)
+    last.prefetch(at + 8)
   }
 }

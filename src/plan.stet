@@ -6,6 +6,7 @@ import parallel
 import ./adjacency { Adjacency, row_size }
 import ./mesh { Mesh, MeshError, VisitingOrder }
 import ./regions { Region, SpanSize, large_regions, usual_span_size }
+import ./shuffle { Shuffle, usual_tile_bits }
 
 // The positions of the four neighbors that predict a point. If it has fewer, they repeat. If it has
 // none, all four are the number of points, which is a position whose change is always zero.
@@ -22,6 +23,7 @@ pub type Plan {
 
   pub readonly predictors: Frozen<List<Predictors>>,
   pub readonly fingerprint: u64,
+  internal readonly shuffle: Frozen<Shuffle>,
   internal readonly regions: Frozen<List<Region>>,
 }
   // A point is predicted only from points that are decoded before it, or else from nothing.
@@ -59,9 +61,11 @@ internal fn Plan.with_spans(
 
   fingerprint = fingerprint_of(order, predictors)
   regions = large_regions(region_starts, predictors, span_size)
+  positions = visits.map(visit => visit.position)
   Plan {
+    shuffle: Frozen.of(Shuffle.new(order, usual_tile_bits(order.size))),
     order: Frozen.of(order),
-    positions: Frozen.of(visits.map(visit => visit.position)),
+    positions: Frozen.of(positions),
     predictors: Frozen.of(predictors),
     fingerprint,
     regions: Frozen.of(regions),

@@ -4,6 +4,7 @@
 // predictor.
 // Changes and errors wrap at the float's width, so even a jump from one NaN to another fits.
 import parallel
+import ./loops { in_runs }
 import ./ordered { Word }
 import ./plan { Plan, Predictors }
 import ./regions { Offsets, window_size }
@@ -98,8 +99,8 @@ fn subtract_near<W: Word>(window: [W], start: Size, offsets: [Offsets], edit err
   require window.size == window_size, start + offsets.size <= window_size
   require errors.size == offsets.size
 
-  in_eights(offsets.size, (i, is_first) => {
-    if is_first {
+  in_runs<8>(offsets.size, (i, begins_run) => {
+    if begins_run {
       offsets.prefetch(i + lookahead)
       window.prefetch(start + i + lookahead)
     }
@@ -123,26 +124,14 @@ fn add_far<W: Word>(edit changes: [W], base: Size, start: Size, predictors: [Pre
 fn add_near<W: Word>(edit window: [W], start: Size, offsets: [Offsets]) {
   require window.size == window_size, start + offsets.size <= window_size
 
-  in_eights(offsets.size, (i, is_first) => {
-    if is_first {
+  in_runs<8>(offsets.size, (i, begins_run) => {
+    if begins_run {
       offsets.prefetch(i + lookahead)
       window.prefetch(start + i + lookahead)
     }
 
     window[start + i] = W.narrow(window[start + i].widen() +% predict(k => window[offsets[i][k]]))
   })
-}
-
-// Visits 0 up to `count`, and says which numbers begin a whole eight. The loop over those is
-// unrolled, so that costs no branch.
-inline fn in_eights(count: Size, visit: fn(Int, Bool)) {
-  var at: Size = 0
-  while at + 8 <= count {
-    for k in 0..8 { visit(at + k, k == 0) }
-    at += 8
-  }
-
-  for i in at..count { visit(i, false) }
 }
 
 // The rounded mean of four changes. For 64 bits it's worked out from their differences, because in
