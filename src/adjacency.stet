@@ -14,6 +14,9 @@ pub type Row = [u32; row_size]
 
 const range_count = 256
 
+// The number of points in a range, as a power of two.
+type RangeBits = Int where 0 <= it < 32
+
 // A piece is sorted inside a core's cache. Each batch of them sweeps all the rows, so a larger
 // batch is faster, but takes more memory.
 const usual_piece_size = 1 << 15
@@ -36,11 +39,7 @@ type Piece { entries: List<Entry> = [], starts: [Int; range_count + 1] = [0; ran
 // `points[starts[i]..starts[i + 1]]`.
 type Overflow { points: List<u32>, starts: List<Int> }
 
-pub type Adjacency {
-  range_bits: Int where 0 <= it < 32,
-  rows: List<Row>,
-  overflows: List<Overflow>,
-}
+pub type Adjacency { range_bits: RangeBits, rows: List<Row>, overflows: List<Overflow> }
 
 // The connections have to be between points that are in the mesh.
 pub fn Adjacency.new(
@@ -66,7 +65,7 @@ pub fn Adjacency.new(
     table.add(pieces)
   }
 
-  table.tidy_spills()
+  table.drop_repeated_spills()
   for first in 0..table.spills.size by pieces_per_batch {
     resize(edit pieces, min(pieces_per_batch, table.spills.size - first))
     pieces.parallel_each((k, edit piece) => piece.fill(table.other_ends(first + k), range_bits))
@@ -74,8 +73,12 @@ pub fn Adjacency.new(
   }
 
   pieces.clear()
-  table.tidy_spills()
-  overflows = parallel.map(table.spills, spill => Overflow.of(spill, range_bits))
+  var overflows = List.filled(table.spills.size, Overflow { points: [], starts: [] })
+  edit spills = table.spills[..]
+  parallel.each_index(spills.size, range => {
+    overflows[range] = Overflow.of(spills[range].take(), range_bits)
+  })
+
   Adjacency { range_bits, rows: take table.rows, overflows }
 }
 
@@ -98,7 +101,7 @@ pub inline fn Adjacency.more_neighbors(self, point: u32) -> [u32] {
 pub inline fn Adjacency.prefetch(self, point: u32) { @rows.prefetch(point) }
 
 // What an Adjacency is while it's being filled. Each range has a list of spilled entries.
-type Table { range_bits: Int where 0 <= it < 32, rows: List<Row>, spills: List<List<Entry>> }
+type Table { range_bits: RangeBits, rows: List<Row>, spills: List<List<Entry>> }
 
 fn Table.add(edit self, pieces: [Piece]) {
   range_size = 1 << @range_bits
@@ -115,7 +118,7 @@ fn Table.add(edit self, pieces: [Piece]) {
   })
 }
 
-fn Table.tidy_spills(edit self) {
+fn Table.drop_repeated_spills(edit self) {
   @spills.parallel_each((_, edit spill) => {
     spill.sort_by_int(entry => Int.wrap(entry))
     spill.dedup()
@@ -161,9 +164,7 @@ simd fn owners_entries(connections: [(u32, u32)]) -> List<Entry> {
 }
 
 // Sorts entries into a piece, by range.
-simd fn Piece.fill(edit self, entries: [Entry], range_bits: Int) {
-  require 0 <= range_bits < 32
-
+simd fn Piece.fill(edit self, entries: [Entry], range_bits: RangeBits) {
   var next = [0; range_count + 1]
   for entry in entries { next[Int(entry >> (32 + range_bits)) + 1] += 1 }
   for range in 0..range_count { next[range + 1] += next[range] }
@@ -230,14 +231,21 @@ simd fn insert(
   }
 }
 
-// `spill` has to be in order of its points.
-fn Overflow.of(spill: [Entry], range_bits: Int) -> Overflow {
+fn Overflow.of(spill: [Entry], range_bits: RangeBits) -> Overflow {
   if spill.is_empty() { return Overflow { points: [], starts: [] } }
   range_size = 1 << range_bits
-  var starts = List.filled(range_size + 1, 0)
-  for entry in spill { starts[Int(point_of(entry)) % range_size + 1] += 1 }
+  var starts = List.filled(range_size + 1, 0), points = List.filled(spill.size, u32(0))
+  for entry in spill { starts[Int(point_of(entry)) & (range_size - 1)] += 1 }
+
+  // Each start begins at its point's end, and moves back as that's filled.
   for i in 0..range_size { starts[i + 1] += starts[i] }
-  Overflow { points: spill.map(entry => point_of(entry) ^ key_of(entry)), starts }
+  for entry in spill {
+    edit start = starts[Int(point_of(entry)) & (range_size - 1)]
+    start -= 1
+    points[start] = point_of(entry) ^ key_of(entry)
+  }
+
+  Overflow { points, starts }
 }
 
 // Each point owns about half of its connections, however the mesh is numbered.

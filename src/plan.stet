@@ -12,8 +12,8 @@ import ./shuffle { Shuffle, usual_tile_bits }
 // none, all four are the number of points, which is a position whose change is always zero.
 pub type Predictors = [u32; 4]
 
-// How many points ahead to prefetch their neighbors.
-const lookahead = 16
+// How many points ahead to prefetch.
+const lookahead = 32
 
 // A copy of a plan shares its tables, so any number of fields can use one at no cost.
 pub type Plan {
@@ -48,20 +48,24 @@ internal fn Plan.with_spans(
 ) -> Plan fails MeshError {
   mesh = Mesh.new(materials, connections)
   VisitingOrder { points: order, region_starts } = mesh.visiting_order()
-  var visits = List.filled(order.size, Visit { position: 0, material: 0 })
-  for position, point in order {
-    visits[point] = Visit { position: u32(position), material: materials[point] }
-  }
+  positions = inverse(order)
+  visits = parallel.filled_by(order.size, number => {
+    Visit { position: positions[number], material: materials[number] }
+  })
 
   predictors = parallel.filled_by(order.size, position => {
-    if order.get(position + lookahead) is some(later) { mesh.adjacency.prefetch(later) }
-    point = Visit { position: u32(position), material: materials[order[position]] }
-    choose_for(point, order[position], mesh.adjacency, visits) else [u32(order.size); 4]
+    if order.get(position + lookahead) is some(later) {
+      mesh.adjacency.prefetch(later)
+      visits.prefetch(later)
+    }
+
+    number = order[position]
+    point = Visit { position: u32(position), material: visits[number].material }
+    choose_for(point, number, mesh.adjacency, visits) else [u32(order.size); 4]
   })
 
   fingerprint = fingerprint_of(order, predictors)
   regions = large_regions(region_starts, predictors, span_size)
-  positions = visits.map(visit => visit.position)
   Plan {
     shuffle: Frozen.of(Shuffle.new(order, usual_tile_bits(order.size))),
     order: Frozen.of(order),
@@ -74,6 +78,16 @@ internal fn Plan.with_spans(
 
 pub fn Plan.point_count(self) -> Size { @order.size }
 
+fn inverse(order: [u32]) -> List<u32> {
+  var positions = List.filled(order.size, u32(0))
+  for position, number in order {
+    if order.get(position + lookahead) is some(later) { positions.prefetch(later) }
+    positions[number] = u32(position)
+  }
+
+  positions
+}
+
 data Visit { position: u32, material: u32 }
 
 simd fn choose_for(
@@ -84,13 +98,17 @@ simd fn choose_for(
 ) -> Predictors? {
   first = adjacency.first_neighbors(number)
   more = adjacency.more_neighbors(number)
-  if not more.is_empty() {
-    return choose(point, (first[..] + more).map(other => visits[other]))
+  if more.is_empty() {
+    var neighbors = [point; row_size]
+    for k in 0..row_size { neighbors[k] = visits[first[k]] }
+    return choose(point, neighbors)
   }
 
-  var neighbors = [point; row_size]
-  for k in 0..row_size { neighbors[k] = visits[first[k]] }
-  choose(point, neighbors)
+  var many = List<Visit>()
+  many.reserve_exact(row_size + more.size)
+  for other in first { many.push(visits[other]) }
+  for other in more { many.push(visits[other]) }
+  choose(point, many)
 }
 
 inline fn choose(point: Visit, neighbors: [Visit]) -> Predictors? {
