@@ -27,8 +27,8 @@ pub type Plan {
   internal readonly regions: Frozen<List<Region>>,
 }
   // A point is predicted only from points that are decoded before it, or else from nothing.
-  tested claim @predictors.size == @order.size
-  tested claim every position in 0..@predictors.size {
+  claim @predictors.size == @order.size
+  claim every position in 0..@predictors.size {
     every chosen in @predictors[position] { chosen < position or chosen == @order.size }
   }
 
@@ -96,6 +96,10 @@ simd fn choose_for(
   adjacency: Adjacency,
   visits: [Visit],
 ) -> Predictors? {
+  claim if result is some(predictors) {
+    every chosen in predictors { chosen < point.position }
+  }
+
   first = adjacency.first_neighbors(number)
   more = adjacency.more_neighbors(number)
   if more.is_empty() {
@@ -117,10 +121,10 @@ inline fn choose(point: Visit, neighbors: [Visit]) -> Predictors? {
     other.position < point.position and other.material == point.material
   }
 
-  tested claim (result is not none) == has_visited
+  claim (result is not none) == has_visited
 
   // Each is a visited neighbor, and none is across a boundary while there's one on this side.
-  tested claim if result is some(predictors) {
+  claim if result is some(predictors) {
     every chosen in predictors {
       chosen < point.position and any other in neighbors {
         other.position == chosen and (other.material == point.material or not has_alike)
@@ -135,23 +139,44 @@ inline fn choose(point: Visit, neighbors: [Visit]) -> Predictors? {
 // latest would predict about as well, but then unpacking would often have to wait for the point
 // that it had only just worked out.
 inline fn earliest(point: Visit, neighbors: [Visit], must_be_alike: Bool) -> Predictors? {
+  claim (result is not none) == any other in neighbors { may_predict(other, point, must_be_alike) }
+  claim if result is some(picked) {
+    every chosen in picked { is_candidate(chosen, point, neighbors, must_be_alike) }
+  }
+
   // These are kept in order, with the point's own position for a place that isn't filled.
   own = point.position
   var a = own, b = own, c = own, d = own
-  for other in neighbors {
-    position = if must_be_alike & (other.material != point.material) { own } else { other.position }
-    (a, b, c, d) = (
-      min(a, position),
-      min(b, max(a, position)),
-      min(c, max(b, position)),
-      min(d, max(c, position)),
-    )
+  for i, other in neighbors {
+    invariant a <= b <= c <= d <= own
+    invariant (a != own) == any k in 0..i { may_predict(neighbors[k], point, must_be_alike) }
+    invariant a == own or is_candidate(a, point, neighbors, must_be_alike)
+    invariant b == own or is_candidate(b, point, neighbors, must_be_alike)
+    invariant c == own or is_candidate(c, point, neighbors, must_be_alike)
+    invariant d == own or is_candidate(d, point, neighbors, must_be_alike)
+
+    is_barred = must_be_alike & (other.material != point.material)
+    position = if is_barred { own } else { other.position }
+    d = min(d, max(c, position))
+    c = min(c, max(b, position))
+    b = min(b, max(a, position))
+    a = min(a, position)
   }
 
   if a == own { return none }
   second = if b == own { a } else { b }
   third = if c == own { a } else { c }
   [a, second, third, if d != own { d } else if c != own { a } else { second }]
+}
+
+spec fn may_predict(other: Visit, point: Visit, must_be_alike: Bool) -> Bool {
+  other.position < point.position and (other.material == point.material or not must_be_alike)
+}
+
+spec fn is_candidate(position: u32, point: Visit, neighbors: [Visit], must_be_alike: Bool) -> Bool {
+  any other in neighbors {
+    other.position == position and may_predict(other, point, must_be_alike)
+  }
 }
 
 // Each packed step carries this, so that it's only ever unpacked by the plan that packed it.
