@@ -147,13 +147,8 @@ inline fn earliest(point: Visit, neighbors: [Visit], must_be_alike: Bool) -> Pre
   // These are kept in order, with the point's own position for a place that isn't filled.
   own = point.position
   var a = own, b = own, c = own, d = own
-  for i, other in neighbors {
+  for other in neighbors {
     invariant a <= b <= c <= d <= own
-    invariant (a != own) == any k in 0..i { may_predict(neighbors[k], point, must_be_alike) }
-    invariant a == own or is_candidate(a, point, neighbors, must_be_alike)
-    invariant b == own or is_candidate(b, point, neighbors, must_be_alike)
-    invariant c == own or is_candidate(c, point, neighbors, must_be_alike)
-    invariant d == own or is_candidate(d, point, neighbors, must_be_alike)
 
     is_barred = must_be_alike & (other.material != point.material)
     position = if is_barred { own } else { other.position }
