@@ -94,6 +94,13 @@ fn fold(error: Int) -> u64 {
 
 fn unfold(folded: u64) -> Int { Int.wrap((folded >> 1) ^ (u64(0) -% (folded & 1))) }
 
+// The same in narrower lanes, of which a vector has twice as many.
+fn unfold_32(folded: u32) -> i32 {
+  claim result == unfold(folded) by bits
+
+  i32.wrap((folded >> 1) ^ (u32(0) -% (folded & 1)))
+}
+
 inline fn size_of<W: Word>(error: W) -> u8 { u8(fold(error.widen()).bit_width()) }
 inline fn low_count(size: u8) -> u8 { max(size, 1) - 1 }
 
@@ -228,7 +235,7 @@ inline fn error_of<W: Word>(size: u8, low_bits: W) -> W {
   if W.width == 32 {
     spare = (u32(0) -% u32(size)) & 31
     folded = ((u32.wrap(low_bits.widen()) <<% spare) | (1 << 31)) >> spare
-    W.narrow(i32.wrap(if u32(size) == 0 { 0 } else { (folded >> 1) ^ (u32(0) -% (folded & 1)) }))
+    W.narrow(unfold_32(if u32(size) == 0 { 0 } else { folded }))
   } else {
     spare = (u64(0) -% u64(size)) & 63
     folded = ((u64.wrap(low_bits.widen()) <<% spare) | (1 << 63)) >> spare

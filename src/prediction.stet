@@ -1,8 +1,8 @@
 // Turns changes into prediction errors, and back.
 //
 // A list of changes is in visiting order, and ends with an extra zero for the points that have no
-// predictor.
-// Changes and errors wrap at the float's width, so even a jump from one NaN to another fits.
+// predictor. Changes and errors wrap at the float's width, so even a jump from one NaN to another
+// fits.
 import parallel
 import ./loops { in_runs }
 import ./ordered { Word }
