@@ -47,32 +47,49 @@ It simulates a battery module warming up, packs 50 steps and checks that each co
 
     stet build demo/main.stet -o tmp/demo && tmp/demo 100
 
-That's a million points, numbered at random, with 6.9 million connections. On four shared cores,
-planning takes under a second, and the times vary with the machine's load.
-
-| Floats | Bits a value | To pack a step | To unpack it |
-|-|-|-|-|
-| F64 | 35.1 | 4 to 9 ms | 5 to 9 ms |
-| F32 | 6.1 | 3 to 7 ms | 4 to 8 ms |
+That's a million points, numbered at random, with 6.9 million connections. They take 35.1 bits a value
+as F64, and 6.1 as F32.
 
 Doubles shrink less because their low bits are close to noise. Pure noise grows by about 0.03%, and a
 step in which nothing changed takes 645 bytes.
 
+## Speed
+
+The benchmark has a million points in tetrahedra, given as 35 million pairs. A writer packs 500 steps
+of an F64 field and an F32 field into temporary files (2.5 GB), and a reader unpacks them all.
+
+    stet build bench/main.stet -o tmp/bench && tmp/bench
+
+These are typical times on four shared cores. They vary with the machine's load.
+
+| Job | F64 | F32 |
+|-|-|-|
+| To pack a step | 1.9 ms | 1.1 ms |
+| To unpack it | 1.9 ms | 1.4 ms |
+
+Planning takes 0.18 s, and the whole run spends 3.6 s in the package. Unpacking is fastest if the mesh
+has several large regions of one material each, since those are restored side by side.
+
+A plan keeps about 36 bytes a point. Making one needs about 110 at its peak, and more where points have
+over 16 neighbors. A Packer keeps three values a point, and an Unpacker two.
+
 ## What's proved
 
-- No plan predicts a point from itself, or from one that comes later in the visiting order.
+- No plan predicts a point from itself, or from one that comes later in the visiting order. The
+  shorter copy of the predictors that packing mostly reads is only tested, and so is the timetable
+  by which regions are unpacked side by side.
 - Given a point's neighbors, only visited ones are chosen, some are chosen if there are any, and none
   across a material boundary is chosen if one in the same material has been visited. Finding a
   point's neighbors, with their materials and places in the order, is only tested.
 - Every 32-bit or 64-bit pattern can be recovered from its ordered integer, and every error from the
-  unsigned number that's coded for it.
+  unsigned number that's coded for it. Splitting that number into a size and low bits is only tested.
 
 ## What's only tested
 
 - The round trip of whole steps, bit for bit and in the caller's numbering: on generated meshes and
   values, on zeros, infinities and NaNs, and on the demo's million points.
-- That the errors and their bits match a slow, plain version (src/plain.tests), and that saved steps
-  stay readable.
+- That plans, errors and their bits match a slow, plain version (src/plain.tests), that saved steps
+  stay readable, and that the benchmark's steps have the bytes that the first version gave them.
 - That each point is visited once, and that a mesh gives one plan however it's written down.
 - That bad steps are refused, and that a refused call changes nothing.
 
