@@ -23,19 +23,29 @@ MeshError is Shown {
 pub type Mesh { pub readonly materials: [u32], pub readonly adjacency: Adjacency }
 
 pub fn Mesh.new(materials: [u32], connections: [(u32, u32)]) -> Mesh fails MeshError {
-  count = materials.size
-  if count > max_points { fail :too_many_points(count) }
-  highest = parallel.reduce(
-    connections,
-    u32(0),
-    (most, (a, b)) => max(most, max(a, b)),
-    (a, b) => max(a, b),
-  )
-  if highest >= count and connections.find_where(((a, b)) => max(a, b) >= count) is some(index) {
-    fail :no_such_point(index, max(connections[index].0, connections[index].1))
+  claim succeeds == is_mesh(materials.size, connections)
+
+  check(materials.size, connections)
+  Mesh { materials, adjacency: Adjacency.new(u32(materials.size), connections) }
+}
+
+// There are fewer than 2^32 points, and each connection is between two of them.
+pub spec fn is_mesh(point_count: Int, connections: [(u32, u32)]) -> Bool {
+  point_count < 1 << 32
+    and every pair in connections { pair.0 < point_count and pair.1 < point_count }
+}
+
+fn check(count: Size, connections: [(u32, u32)]) fails MeshError {
+  claim succeeds == is_mesh(count, connections)
+  claim if fails :too_many_points(reported) { reported == count and count >= 1 << 32 }
+  claim if fails :no_such_point(index, point) {
+    point >= count and connections.get(index) is some((a, b)) and (point == a or point == b)
   }
 
-  Mesh { materials, adjacency: Adjacency.new(u32(count), connections) }
+  if count > max_points { fail :too_many_points(count) }
+  if parallel.find_where(connections, ((a, b)) => max(a, b) >= count) is some(index) {
+    fail :no_such_point(index, max(connections[index].0, connections[index].1))
+  }
 }
 
 pub fn Mesh.point_count(self) -> Size { @materials.size }

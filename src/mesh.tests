@@ -15,6 +15,13 @@ test "a connection to a point that isn't there is refused" {
   expect order_of([], [(0, 0)]) fails :no_such_point(0, 0)
 }
 
+test "the most points that fit are accepted, and one more is refused" {
+  most = 0xffff_ffff
+  expect check(most, [(0, 0xffff_fffe)]) succeeds
+  expect check(most, [(0, 0xffff_ffff)]) fails :no_such_point(0, 0xffff_ffff)
+  expect check(most + 1, []) fails :too_many_points(0x1_0000_0000)
+}
+
 test "each point is visited once" (seed: u64) {
   sample = samples.tangle(seed)
   order = order_of(sample.materials, sample.connections)

@@ -4,7 +4,7 @@
 import crc
 import parallel
 import ./adjacency { Adjacency, row_size }
-import ./mesh { Mesh, MeshError, VisitingOrder }
+import ./mesh { Mesh, MeshError, VisitingOrder, is_mesh }
 import ./regions { Region, SpanSize, large_regions, usual_span_size }
 import ./shuffle { Shuffle, usual_tile_bits }
 
@@ -37,6 +37,8 @@ pub Plan is Equal
 // Plans a mesh whose points are numbered from 0, with one item of `materials` for each. A
 // connection joins two points both ways. Their order doesn't matter, and they may repeat.
 pub fn Plan.new(materials: [u32], connections: [(u32, u32)]) -> Plan fails MeshError {
+  claim succeeds == is_mesh(materials.size, connections)
+
   Plan.with_spans(materials, connections, usual_span_size)
 }
 
@@ -46,6 +48,8 @@ internal fn Plan.with_spans(
   connections: [(u32, u32)],
   span_size: SpanSize,
 ) -> Plan fails MeshError {
+  claim succeeds == is_mesh(materials.size, connections)
+
   mesh = Mesh.new(materials, connections)
   VisitingOrder { points: order, region_starts } = mesh.visiting_order()
   positions = inverse(order)
