@@ -52,6 +52,16 @@ pub fn Packer.new(take plan: Plan) -> Packer<T> {
 // Packs the next step, given one value for each point in the caller's numbering. The first is a key
 // step, which stands alone. Any other can only be unpacked right after the one before it.
 pub fn Packer.pack(edit self, values: [T]) -> List<u8> fails WrongValueCount {
+  claim fails == (values.size != @plan.point_count())
+  claim if fails { identical(self, old self) }
+
+  // The step names its width, its plan and the step before it, and the next one will name it.
+  claim if succeeds {
+    step.is_intact(result)
+      and step.has_header(result, header_for<T>(@plan, old @last_checksum))
+      and @last_checksum == step.checksum_in(result)
+  }
+
   count = @plan.point_count()
   if values.size != count { fail WrongValueCount { points: count, values: values.size } }
 
@@ -81,10 +91,16 @@ pub fn Packer.pack(edit self, values: [T]) -> List<u8> fails WrongValueCount {
 
 // Makes the next step a key step. Call this now and then, so that a reader can start partway
 // through a run, and whenever a packed step couldn't be saved.
-pub fn Packer.restart(edit self) { @last_checksum = none }
+pub fn Packer.restart(edit self) {
+  claim identical(self, Packer { ..old self, last_checksum: none })
+
+  @last_checksum = none
+}
 
 // Whether a packed step can be unpacked without any before it.
 pub fn is_key_step(packed: [u8]) -> Bool fails UnpackError {
+  claim if succeeds { step.is_intact(packed) and result == (packed[13] == 0) }
+
   step.parse(packed).header.follows is none
 }
 
@@ -108,6 +124,12 @@ pub fn Unpacker.new(take plan: Plan) -> Unpacker<T> {
 // Returns a step's values in the caller's numbering. It has to be a key step, or follow the last
 // one that was unpacked. A step that's refused changes nothing.
 pub fn Unpacker.unpack(edit self, packed: [u8]) -> List<T> fails UnpackError {
+  claim if succeeds {
+    (old self).may_accept(packed) and @last_checksum == step.checksum_in(packed)
+  }
+
+  claim if fails { @remembers_the_same_as(old self) }
+
   var values = List<T>()
   @unpack_into(packed, edit values)
   values
@@ -115,12 +137,23 @@ pub fn Unpacker.unpack(edit self, packed: [u8]) -> List<T> fails UnpackError {
 
 // The same, but replaces the contents of `values`, which saves allocating a list for each step.
 pub fn Unpacker.unpack_into(edit self, packed: [u8], edit values: List<T>) fails UnpackError {
+  claim if succeeds {
+    (old self).may_accept(packed) and @last_checksum == step.checksum_in(packed)
+  }
+
+  claim if fails {
+    @remembers_the_same_as(old self) and identical(values, old values)
+  }
+
+  // A step that has the right header is only refused for what its blocks hold.
+  claim if (old self).may_accept(packed) { succeeds or fails :damaged }
+
   step.Step { header, blocks, checksum } = step.parse(packed)
   if header.width != width_of<T.Integer>() { fail :wrong_width(header.width) }
   if header.fingerprint != @plan.fingerprint { fail :wrong_mesh }
   if header.follows is not none and header.follows != @last_checksum { fail :out_of_order }
 
-  decode_errors(blocks, edit @changes[..@plan.point_count()])
+  if not decode_errors(blocks, edit @changes[..@plan.point_count()]) { fail :damaged }
   prediction.restore(edit @changes, @plan)
   @last_checksum = checksum
   values.truncate(@last.size)
@@ -128,14 +161,34 @@ pub fn Unpacker.unpack_into(edit self, packed: [u8], edit values: List<T>) fails
   changes.apply(edit @changes[..@last.size], @plan, header.follows is none, edit @last, edit values)
 }
 
-fn decode_errors<W: Word>(blocks: [[u8]], edit errors: [W]) fails UnpackError {
-  if blocks.size != block_count(errors.size) { fail :damaged }
-  parallel.each_index(blocks.size.ceil_div(block.blocks_at_once), k => {
+// The step is intact, is of this width and plan, and is a key step or follows the last one.
+spec fn Unpacker.may_accept(self, packed: [u8]) -> Bool {
+  step.is_intact(packed)
+    and (step.has_header(packed, header_for<T>(@plan, none))
+      or step.has_header(packed, header_for<T>(@plan, @last_checksum)))
+}
+
+// Only the scratch space may differ.
+spec fn Unpacker.remembers_the_same_as(self, other: Unpacker<T>) -> Bool {
+  identical(@plan, other.plan)
+    and identical(@last, other.last)
+    and @last_checksum == other.last_checksum
+}
+
+spec fn header_for<T: Value>(plan: Plan, follows: u64?) -> Header {
+  Header { width: width_of<T.Integer>(), fingerprint: plan.fingerprint, follows }
+}
+
+// Returns false unless the blocks hold just that many errors.
+fn decode_errors<W: Word>(blocks: [[u8]], edit errors: [W]) -> Bool {
+  if blocks.size != block_count(errors.size) { return false }
+  var are_valid = List.filled(blocks.size.ceil_div(block.blocks_at_once), false)
+  parallel.each_index(are_valid.size, k => {
     edit some_errors = errors.chunk_up_to(k, block.blocks_at_once * block.max_errors)
-    if not block.decode(blocks.chunk_up_to(k, block.blocks_at_once), edit some_errors) {
-      fail UnpackError.damaged
-    }
+    are_valid[k] = block.decode(blocks.chunk_up_to(k, block.blocks_at_once), edit some_errors)
   })
+
+  not are_valid.has(false)
 }
 
 fn block_count(point_count: Size) -> Size { point_count.ceil_div(block.max_errors) }

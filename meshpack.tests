@@ -58,6 +58,24 @@ test "bad blocks under a good checksum are refused, and change nothing" {
   expect unpacker.unpack(steps[1]) == warming[1]
 }
 
+test "a step that's refused after some of its blocks were decoded changes nothing" {
+  count = block.blocks_at_once * block.max_errors + 5
+  plan = Plan.new(List.filled(count, u32(0)), [(0, 1)])
+  (first, second) = (List.filled_by(count, i => u32(i)), List.filled_by(count, i => u32(3 * i)))
+  var packer = Packer<u32>.new(plan), unpacker = Unpacker<u32>.new(plan), values = List<u32>()
+  unpacker.unpack_into(packer.pack(first), edit values)
+
+  // A key step is the worst case, since accepting one forgets the last step.
+  var other_packer = Packer<u32>.new(plan)
+  key_step = other_packer.pack(second)
+  parsed = step.parse(key_step)
+  var blocks = parsed.blocks.map(block => block.list())
+  blocks[block.blocks_at_once].push(0)
+  expect unpacker.unpack_into(step.write(parsed.header, blocks).0, edit values) fails :damaged
+  expect values == first
+  expect unpacker.unpack(packer.pack(second)) == second
+}
+
 test "a reader can start at, skip to or go back to any key step" {
   var packer = Packer<F64>.new(triangle())
   first = packer.pack(warming[0])

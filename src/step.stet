@@ -37,8 +37,26 @@ UnpackError is Shown {
 pub data Header { width: u8, fingerprint: u64, follows: u64? }
 pub data Step { header: Header, blocks: List<[u8]>, checksum: u64 }
 
+// The bytes begin with the signature, and end with the checksum of all the others.
+pub spec fn is_intact(bytes: [u8]) -> Bool {
+  bytes.size >= 22
+    and bytes[..4] == "MPK1".bytes
+    and checksum_in(bytes) == crc.crc64_of(0, bytes[..bytes.size - 8])
+}
+
+pub spec fn checksum_in(bytes: [u8]) -> u64 { bytes.le64(bytes.size - 8) else 0 }
+
+pub spec fn has_header(bytes: [u8], header: Header) -> Bool {
+  bytes.get(4) == header.width
+    and bytes.le64(5) == header.fingerprint
+    and bytes.get(13) == u8(header.follows is not none)
+    and (header.follows is none or bytes.le64(14) == header.follows)
+}
+
 // Returns a step's bytes and its checksum.
 pub fn write(header: Header, blocks: [List<u8>]) -> (List<u8>, u64) {
+  claim is_intact(result.0) and has_header(result.0, header) and checksum_in(result.0) == result.1
+
   var bytes = copy signature.bytes
   bytes.push(header.width)
   bytes.put_le64(header.fingerprint)
@@ -54,6 +72,14 @@ pub fn write(header: Header, blocks: [List<u8>]) -> (List<u8>, u64) {
 }
 
 pub fn parse(bytes: [u8]) -> Step fails UnpackError {
+  claim if fails {
+    fails :damaged or (fails :not_a_step and not is_intact(bytes))
+  }
+
+  claim if succeeds {
+    is_intact(bytes) and has_header(bytes, result.header) and checksum_in(bytes) == result.checksum
+  }
+
   if not bytes.starts_with(signature) { fail :not_a_step }
   end = bytes.size - checksum_size
   if end < signature.size { fail :damaged }
