@@ -9,10 +9,12 @@
 //   the low bits of each error
 //
 // The last two parts go lowest bit first, and each is padded with zeros to a whole byte.
+part proofs/block
+
 import cursor
 import ./bit_fields { Reader, Writer, row_size }
 import ./huffman { Code, Codeword, Decoder, symbol_count }
-import ./ordered { Word }
+import ./ordered { Word, wrapped }
 
 // Each block has its own code, so it can follow the errors as they vary across a mesh, and can be
 // coded on any core. Blocks of this size stay in a core's cache.
@@ -104,9 +106,8 @@ fn unfold_32(folded: u32) -> i32 {
 inline fn size_of<W: Word>(error: W) -> u8 { u8(fold(error.widen()).bit_width()) }
 inline fn low_count(size: u8) -> u8 { max(size, 1) - 1 }
 
-inline fn low_bits_of<W: Word>(error: W, count: u8) -> u64 {
-  fold(error.widen()) & ~(u64.max_value() <<% (count & 63))
-}
+inline fn low_bits_of<W: Word>(error: W, count: u8) -> u64 { lowest(fold(error.widen()), count) }
+inline fn lowest(bits: u64, count: u8) -> u64 { bits & ~(u64.max_value() <<% (count & 63)) }
 
 simd fn sizes_of<W: Word>(errors: [W]) -> List<u8> {
   var sizes = List.filled(errors.size, u8(0)), at: Size = 0
@@ -232,13 +233,36 @@ simd fn complete_errors<W: Word>(sizes: [u8], edit errors: [W]) {
 
 // Puts the leading 1 back above an error's low bits, in place of whatever is there.
 inline fn error_of<W: Word>(size: u8, low_bits: W) -> W {
-  if W.width == 32 {
-    spare = (u32(0) -% u32(size)) & 31
-    folded = ((u32.wrap(low_bits.widen()) <<% spare) | (1 << 31)) >> spare
-    W.narrow(unfold_32(if u32(size) == 0 { 0 } else { folded }))
-  } else {
-    spare = (u64(0) -% u64(size)) & 63
-    folded = ((u64.wrap(low_bits.widen()) <<% spare) | (1 << 63)) >> spare
-    W.narrow(unfold(if u64(size) == 0 { 0 } else { folded }))
+  // An error comes back from its size and its low bits, whatever bits are read in above those.
+  claim every error: Int {
+    if error == wrapped(error, W.width) and is_split(error, size, low_bits.widen()) {
+      result.widen() == error
+    }
   }
+
+  if W.width == 32 {
+    W.narrow(error_of_32(size, u32.wrap(low_bits.widen())))
+  } else {
+    W.narrow(error_of_64(size, u64.wrap(low_bits.widen())))
+  }
+}
+
+inline fn error_of_64(size: u8, low_bits: u64) -> Int {
+  spare = (u64(0) -% u64(size)) & 63
+  folded = ((low_bits <<% spare) | (1 << 63)) >> spare
+  unfold(if u64(size) == 0 { 0 } else { folded })
+}
+
+inline fn error_of_32(size: u8, low_bits: u32) -> i32 {
+  spare = (u32(0) -% u32(size)) & 31
+  folded = ((low_bits <<% spare) | (1 << 31)) >> spare
+  unfold_32(if u32(size) == 0 { 0 } else { folded })
+}
+
+// The size is the error's, and the field has its low bits, under any others.
+spec fn is_split(error: Int, size: u8, field: Int) -> Bool {
+  opaque
+
+  size == fold(error).bit_width()
+    and lowest(u64.wrap(field), low_count(size)) == lowest(fold(error), low_count(size))
 }

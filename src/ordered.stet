@@ -4,12 +4,30 @@
 // A signed integer as wide as a float. Arithmetic is done on Ints, and `narrow` wraps the answer.
 pub trait Word: Plain {
   const width: Int
+
   widen(self) -> Int uses nothing
+    claim Self.width == 64 or (Self.width == 32 and -(1 << 31) <= result < 1 << 31)
+    claim never panics
+    claim terminates
+
   narrow(number: Int) -> Self uses nothing
+    claim result.widen() == wrapped(number, Self.width)
+    claim never panics
+    claim terminates
+}
+
+// The signed number of this width that has the same low bits.
+pub spec fn wrapped(number: Int, width: Int) -> Int {
+  if width == 32 { Int(i32.wrap(number)) } else { Int.wrap(number) }
 }
 
 pub fn Word.plus(self, other: Self) -> Self { Self.narrow(@widen() +% other.widen()) }
-pub fn Word.minus(self, other: Self) -> Self { Self.narrow(@widen() -% other.widen()) }
+
+pub fn Word.minus(self, other: Self) -> Self {
+  claim other.plus(result).widen() == @widen()
+
+  Self.narrow(@widen() -% other.widen())
+}
 
 pub Int is Word {
   width = 64
@@ -26,8 +44,16 @@ pub i32 is Word {
 // What a field holds at each point: an F64 or an F32, or the bits of one in a u64 or a u32.
 pub trait Value: Plain {
   type Integer: Word
+
   to_ordered(self) -> Self.Integer uses nothing
+    claim never panics
+    claim terminates
+
   from_ordered(ordered: Self.Integer) -> Self uses nothing
+    // A value comes back from its ordered integer, bit for bit.
+    claim every value: Self {
+      if value.to_ordered().widen() == ordered.widen() { identical(result, value) }
+    }
 }
 
 pub u64 is Value {
