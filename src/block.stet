@@ -125,25 +125,66 @@ simd fn sizes_of<W: Word>(errors: [W]) -> List<u8> {
 // A block's sizes are mostly close together, so a vector pass for each beats counting them singly.
 simd fn count_sizes(sizes: [u8]) -> [u32; symbol_count] {
   require sizes.size <= max_errors
+  claim every size in 0..symbol_count { result[size] == sizes.count_of(u8(size)) }
 
   whole = sizes.size / row_size * row_size
+  (rows, rest) = (sizes[..whole], sizes[whole..])
   var counts = [u32(0); symbol_count], least = u8(64), most = u8(0)
-  for size in sizes[whole..] { counts[size] += 1 }
-  for size in sizes[..whole] { (least, most) = (min(least, size), max(most, size)) }
-  for size in least..=most {
-    // A block has 128 rows, so a byte can hold a lane's count.
-    var lanes = [u8(0); row_size], at: Size = 0
-    while at + row_size <= sizes.size {
-      for k in 0..row_size { lanes[k] +%= u8(sizes[at + k] == size) }
-      at += row_size
-    }
+  for i, size in rest {
+    invariant every other in 0..symbol_count { counts[other] == rest[..i].count_of(u8(other)) }
 
-    var count = u32(0)
-    for k in 0..row_size { count += lanes[k] }
-    counts[size] += count
+    counts[size] += 1
   }
 
+  for i, size in rows {
+    invariant every j in 0..i { least <= rows[j] <= most }
+
+    (least, most) = (min(least, size), max(most, size))
+  }
+
+  prove every size in 0..symbol_count { least <= size <= most or rows.count_of(u8(size)) == 0 }
+  for size in Int(least)..Int(most) + 1 {
+    invariant every other in 0..symbol_count {
+      counts[other]
+        == rest.count_of(u8(other)) + if other < size { rows.count_of(u8(other)) } else { 0 }
+    }
+
+    counts[size] += count_in_rows(rows, u8(size))
+  }
+
+  prove sizes == rows + rest
   counts
+}
+
+// Each lane counts in a byte, which is proved not to wrap.
+inline fn count_in_rows(sizes: [u8], size: u8) -> u32 {
+  proved require sizes.size <= max_errors and sizes.size % row_size == 0
+  claim result == sizes.count_of(size)
+
+  var lanes = [u8(0); row_size], at: Size = 0
+  while at + row_size <= sizes.size {
+    invariant at <= sizes.size and at % row_size == 0
+    invariant every k in 0..row_size { lanes[k] <= at / row_size }
+    invariant lanes[..].sum() == sizes[..at].count_of(size)
+
+    for k in 0..row_size {
+      invariant every j in 0..row_size { lanes[j] <= at / row_size + Int(j < k) }
+      invariant lanes[..].sum() == sizes[..at + k].count_of(size)
+
+      lanes[k] +%= u8(sizes[at + k] == size)
+    }
+
+    at += row_size
+  }
+
+  var count = u32(0)
+  for k in 0..row_size {
+    invariant count == lanes[..k].sum()
+
+    count += lanes[k]
+  }
+
+  count
 }
 
 simd fn write_sizes(sizes: [u8], codewords: [Codeword; symbol_count], edit output: [u8]) {
