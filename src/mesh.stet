@@ -56,13 +56,23 @@ pub data VisitingOrder { points: List<u32>, region_starts: List<u32> }
 // before the next is begun, so only its first point lacks a visited neighbor of its own material.
 // That point is reached across a boundary wherever there's one to cross.
 pub fn Mesh.visiting_order(self) -> VisitingOrder {
+  claim result.points.size == @materials.size and has_each_once(result.points)
+  claim are_rising_below(result.region_starts, @materials.size)
+
   spread = (@materials.max() else 0) - (@materials.min() else 0)
   var walk = Walk { tags: @materials.map(tag_of), are_tags_exact: spread < 128 }
   walk.order.reserve_exact(@point_count())
   for start in 0..@point_count() {
+    invariant walk.tags.size == @materials.size
+    invariant every point in 0..start { walk.tags[point] == visited }
+
     if walk.tags[start] == visited { continue }
     walk.entrances.push_back(u32(start))
     while walk.entrances.pop_front() is some(entrance) {
+      invariant walk.tags.size == @materials.size
+      invariant every point in 0..start { walk.tags[point] == visited }
+      invariant walk.tags[start] == visited or walk.entrances.items().has(u32(start))
+
       if walk.tags[entrance] != visited { walk.visit_region(self, entrance) }
     }
   }
@@ -70,9 +80,34 @@ pub fn Mesh.visiting_order(self) -> VisitingOrder {
   VisitingOrder { points: take walk.order, region_starts: take walk.region_starts }
 }
 
+// The list has each number that's below its size, just once.
+pub spec fn has_each_once(points: [u32]) -> Bool {
+  (every point in points { point < points.size })
+    and are_distinct(points)
+    and every number in 0..points.size {
+      any point in points { point == number }
+    }
+}
+
+spec fn are_distinct(points: [u32]) -> Bool {
+  every j in 0..points.size {
+    every i in 0..j { points[i] != points[j] }
+  }
+}
+
+pub spec fn are_rising_below(starts: [u32], limit: Int) -> Bool {
+  every j in 0..starts.size {
+    starts[j] < limit and every i in 0..j { starts[i] < starts[j] }
+  }
+}
+
 const visited = u8(0)
 
-fn tag_of(material: u32) -> u8 { u8.wrap(material) | 128 }
+fn tag_of(material: u32) -> u8 {
+  claim result == 128 + material % 128 by bits
+
+  u8.wrap(material) | 128
+}
 
 // The entrances are points that were seen across a boundary, where a later region may begin.
 type Walk {
@@ -85,15 +120,33 @@ type Walk {
   region_starts: List<u32> = [],
   entrances: Deque<u32> = Deque(),
 }
+  claim are_distinct(@order) and @order.size == @tags.count_of(visited)
+  claim every point in @order { @tags.get(point) == visited }
+  claim every number, tag in @tags {
+    tag != visited or any point in @order { point == number }
+  }
+  claim are_rising_below(@region_starts, @order.size)
+
+// The walk has only gone on: what was visited still is, and no entrance was dropped.
+spec fn Walk.continues(self, earlier: Walk) -> Bool {
+  @tags.size == earlier.tags.size
+    and (every point, tag in earlier.tags { tag != visited or @tags[point] == visited })
+    and earlier.entrances.items().is_prefix_of(@entrances.items())
+}
 
 // Visits a region breadth first. What each point leads to is sorted, so that the order doesn't
 // depend on how the connections were listed.
 simd fn Walk.visit_region(edit self, mesh: Mesh, entrance: u32) {
+  proved require @tags.get(entrance) != visited
+  claim @continues(old self) and @tags[entrance] == visited
+
   material = mesh.materials[entrance]
   var next = @order.size, found = [u32(0); row_size], many = List<u32>()
-  @region_starts.push(u32(@order.size))
   @visit(entrance)
+  @region_starts.push(u32(next))
   while next < @order.size {
+    invariant @continues(old self) and @tags[entrance] == visited
+
     if @order.get(next + lookahead) is some(later) { mesh.adjacency.prefetch(later) }
     point = @order[next]
     var count = 0
@@ -120,8 +173,12 @@ simd fn Walk.visit_region(edit self, mesh: Mesh, entrance: u32) {
 }
 
 inline fn Walk.reach(edit self, mesh: Mesh, material: u32, edit points: [u32]) {
+  claim @continues(old self)
+
   if points.size > 1 { points.sort() }
   for point in points {
+    invariant @continues(old self)
+
     is_alike =
       @tags[point] == tag_of(material) and (@are_tags_exact or mesh.materials[point] == material)
     if is_alike { @visit(point) } else { @entrances.push_back(point) }
@@ -129,6 +186,8 @@ inline fn Walk.reach(edit self, mesh: Mesh, material: u32, edit points: [u32]) {
 }
 
 inline fn Walk.visit(edit self, point: u32) {
+  proved require @tags.get(point) != visited
+
   @tags[point] = visited
   @order.push(point)
 }

@@ -4,7 +4,7 @@
 import crc
 import parallel
 import ./adjacency { Adjacency, row_size }
-import ./mesh { Mesh, MeshError, VisitingOrder, is_mesh }
+import ./mesh { Mesh, MeshError, VisitingOrder, has_each_once, is_mesh }
 import ./regions { Region, SpanSize, large_regions, usual_span_size }
 import ./shuffle { Shuffle, usual_tile_bits }
 
@@ -26,6 +26,9 @@ pub type Plan {
   internal readonly shuffle: Frozen<Shuffle>,
   internal readonly regions: Frozen<List<Region>>,
 }
+  // Each point is visited once, and `positions` says when.
+  claim has_each_once(@order) and is_inverse(@positions, @order)
+
   // A point is predicted only from points that are decoded before it, or else from nothing.
   claim @predictors.size == @order.size
   claim every position in 0..@predictors.size {
@@ -83,13 +86,24 @@ internal fn Plan.with_spans(
 pub fn Plan.point_count(self) -> Size { @order.size }
 
 fn inverse(order: [u32]) -> List<u32> {
+  proved require has_each_once(order)
+  claim is_inverse(result, order)
+
   var positions = List.filled(order.size, u32(0))
   for position, number in order {
+    invariant every done in 0..position { positions[order[done]] == done }
+
     if order.get(position + lookahead) is some(later) { positions.prefetch(later) }
     positions[number] = u32(position)
   }
 
   positions
+}
+
+spec fn is_inverse(positions: [u32], order: [u32]) -> Bool {
+  positions.size == order.size
+    and (every position, number in order { positions.get(number) == position })
+    and every number, position in positions { order.get(position) == number }
 }
 
 data Visit { position: u32, material: u32 }
