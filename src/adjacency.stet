@@ -8,6 +8,7 @@
 // are then copied to their other ends. Both times, the work is sorted by *range* of points, so that
 // each core has rows of its own to write.
 import parallel
+import ./groups { sorted_into_groups }
 
 pub const row_size = 16
 pub type Row = [u32; row_size]
@@ -165,19 +166,12 @@ simd fn owners_entries(connections: [(u32, u32)]) -> List<Entry> {
 
 // Sorts entries into a piece, by range.
 simd fn Piece.fill(edit self, entries: [Entry], range_bits: RangeBits) {
-  var next = [0; range_count + 1]
-  for entry in entries { next[Int(entry >> (32 + range_bits)) + 1] += 1 }
-  for range in 0..range_count { next[range + 1] += next[range] }
-  @starts = next
+  ranges = entries.map(entry => u32(entry >> (32 + range_bits)))
+  var starts = [0; range_count + 1]
+  sorted = sorted_into_groups(entries, ranges, 0, edit starts)
 
   // The piece's own list was last read by other cores, so it's written in order afterward.
-  var sorted = List.filled(entries.size, u64(0))
-  for entry in entries {
-    range = Int(entry >> (32 + range_bits))
-    sorted[next[range]] = entry
-    next[range] += 1
-  }
-
+  @starts = starts
   @entries.clear()
   @entries.extend(sorted)
 }
@@ -234,17 +228,10 @@ simd fn insert(
 fn Overflow.of(spill: [Entry], range_bits: RangeBits) -> Overflow {
   if spill.is_empty() { return Overflow { points: [], starts: [] } }
   range_size = 1 << range_bits
-  var starts = List.filled(range_size + 1, 0), points = List.filled(spill.size, u32(0))
-  for entry in spill { starts[Int(point_of(entry)) & (range_size - 1)] += 1 }
-
-  // Each start begins at its point's end, and moves back as that's filled.
-  for i in 0..range_size { starts[i + 1] += starts[i] }
-  for entry in spill {
-    edit start = starts[Int(point_of(entry)) & (range_size - 1)]
-    start -= 1
-    points[start] = point_of(entry) ^ key_of(entry)
-  }
-
+  places = spill.map(entry => u32(Int(point_of(entry)) & (range_size - 1)))
+  neighbors = spill.map(entry => point_of(entry) ^ key_of(entry))
+  var starts = List.filled(range_size + 1, 0)
+  points = sorted_into_groups(neighbors, places, 0, edit starts)
   Overflow { points, starts }
 }
 

@@ -8,6 +8,7 @@
 // items are grouped by the tile that they're bound for. Then each tile of the other order
 // *receives* a group from every sender, and puts those items in their places.
 import parallel
+import ./groups { sorted_into_groups }
 import ./loops { in_runs }
 
 // An offset in a tile is a u16.
@@ -36,17 +37,10 @@ pub fn Shuffle.new(order: [u32], tile_bits: TileBits) -> Shuffle {
   count = order.size.ceil_div(size)
   by_position = parallel.filled_by(count, k => {
     numbers = order.chunk_up_to(k, size)
-    var starts = List.filled(count + 1, u32(0)), offsets = List.filled(numbers.size, u16(0))
-    for number in numbers { starts[number >> tile_bits] += 1 }
-
-    // Each start begins at its group's end, and moves back as the group is filled.
-    for group in 0..count { starts[group + 1] += starts[group] }
-    for offset, number in reverse numbers {
-      starts[number >> tile_bits] -= 1
-      offsets[starts[number >> tile_bits]] = u16(offset)
-    }
-
-    Tile { offsets, starts }
+    tiles = numbers.map(number => number >> tile_bits)
+    var starts = List.filled(count + 1, 0)
+    offsets = sorted_into_groups(List.filled_by(numbers.size, i => u16(i)), tiles, 0, edit starts)
+    Tile { offsets, starts: starts.map(start => u32(start)) }
   })
 
   by_number = parallel.filled_by(count, k => {
