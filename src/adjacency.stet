@@ -7,8 +7,10 @@
 // A connection is first added at one end only, its *owner*. The distinct ones, which are far fewer,
 // are then copied to their other ends. Both times, the work is sorted by *range* of points, so that
 // each core has rows of its own to write.
+part proofs/adjacency
+
 import parallel
-import ./groups { sorted_into_groups }
+import ./groups { are_starts, group_has, is_item_of, sorted_into_groups }
 
 pub const row_size = 16
 pub type Row = [u32; row_size]
@@ -35,6 +37,7 @@ type Entry = u64
 
 // Range r's entries are `entries[starts[r]..starts[r + 1]]`.
 type Piece { entries: List<Entry> = [], starts: [Int; range_count + 1] = [0; range_count + 1] }
+  claim are_starts(@starts, @entries.size)
 
 // The neighbors that didn't fit in a range's rows. Its point i has
 // `points[starts[i]..starts[i + 1]]`.
@@ -110,8 +113,7 @@ fn Table.add(edit self, pieces: [Piece]) {
   edit spills = @spills[..]
   parallel.each_index(spills.size, range => {
     insert(
-      pieces,
-      range,
+      gathered(pieces, range),
       range * range_size,
       edit rows.chunk_up_to(range, range_size),
       edit spills[range],
@@ -150,9 +152,20 @@ simd fn Table.other_ends(self, range: Size) -> List<Entry> {
 
 // Returns an entry for the owner of each connection, less those that were seen only lately.
 simd fn owners_entries(connections: [(u32, u32)]) -> List<Entry> {
-  var entries = connections.map(((a, b)) => entry_of(owner(a, b), a ^ b))
+  claim every entry: Entry {
+    entry == 0 or has_entry(result, entry) == is_owners(connections, entry)
+  }
+
+  var entries = connections.map(((a, b)) => owners_entry(a, b))
+  spec all = entries
   var recent = [u64(0); 1 << recent_bits], count = 0
   for i in 0..entries.size {
+    invariant entries.size == all.size and 0 <= count <= i
+    invariant every j in i..all.size { entries[j] == all[j] }
+    invariant every j in 0..count { has_entry(all, entries[j]) }
+    invariant every j in 0..i { all[j] == 0 or has_entry(entries[..count], all[j]) }
+    invariant every seen in recent { seen == 0 or has_entry(entries[..count], seen) }
+
     entry = entries[i]
     slot = Int((entry *% 0x9e37_79b9_7f4a_7c15) >> (64 - recent_bits))
     entries[count] = entry
@@ -166,7 +179,13 @@ simd fn owners_entries(connections: [(u32, u32)]) -> List<Entry> {
 
 // Sorts entries into a piece, by range.
 simd fn Piece.fill(edit self, entries: [Entry], range_bits: RangeBits) {
-  ranges = entries.map(entry => u32(entry >> (32 + range_bits)))
+  claim every entry: Entry {
+    @has(range_of(entry, range_bits), entry) == has_entry(entries, entry)
+  }
+
+  claim @is_sorted_by(range_bits)
+
+  ranges = entries.map(entry => range_of(entry, range_bits))
   var starts = [0; range_count + 1]
   sorted = sorted_into_groups(entries, ranges, 0, edit starts)
 
@@ -174,22 +193,27 @@ simd fn Piece.fill(edit self, entries: [Entry], range_bits: RangeBits) {
   @starts = starts
   @entries.clear()
   @entries.extend(sorted)
+  prove @entries == sorted
 }
 
-fn Piece.entries_for(self, range: Size) -> [Entry] { @entries[@starts[range]..@starts[range + 1]] }
+fn Piece.entries_for(self, range: Size) -> [Entry] {
+  claim every entry: Entry { has_entry(result, entry) == @has(range, entry) }
 
-// Adds the pieces' entries for one range, whose rows begin with that of point `first`.
-simd fn insert(
-  pieces: [Piece],
-  range: Size,
-  first: Size,
-  edit rows: [Row],
-  edit spill: List<Entry>,
-) {
-  // Most pieces come from other cores, and are fetched fastest by copying them.
+  @entries[@starts[range]..@starts[range + 1]]
+}
+
+// Returns the pieces' entries for one range. Most pieces come from other cores, and are fetched
+// fastest by copying them.
+inline fn gathered(pieces: [Piece], range: Size) -> List<Entry> {
+  claim every entry: Entry { has_entry(result, entry) == any_has(pieces, range, entry) }
+
   var entries = List<Entry>()
   entries.reserve(pieces.sum(piece => piece.entries_for(range).size))
   for k, piece in pieces {
+    invariant every entry: Entry {
+      has_entry(entries, entry) == any_has(pieces[..k], range, entry)
+    }
+
     if pieces.get(k + 2) is some(later) {
       soon = later.entries_for(range)
       for i in 0..min(soon.size, 256) by 8 { soon.prefetch(i) }
@@ -198,31 +222,97 @@ simd fn insert(
     entries.extend(piece.entries_for(range))
   }
 
+  entries
+}
+
+// Adds the entries for one range, whose rows begin with that of point `first`.
+simd fn insert(entries: [Entry], first: Size, edit rows: [Row], edit spill: List<Entry>) {
+  claim every entry: Entry {
+    key_of(entry) == 0
+      or is_kept(rows, spill, first, entry)
+        == (is_kept(old rows, old spill, first, entry) or has_entry(entries, entry))
+  }
+
+  claim if spills_from(old rows, old spill, first) { spills_from(rows, spill, first) }
+
   for i, entry in entries {
+    invariant every other: Entry {
+      key_of(other) == 0
+        or is_kept(rows, spill, first, other)
+          == (is_kept(old rows, old spill, first, other) or has_entry(entries[..i], other))
+    }
+
+    invariant if spills_from(old rows, old spill, first) { spills_from(rows, spill, first) }
+
     if entries.get(i + lookahead) is some(later) { rows.prefetch(Int(point_of(later)) - first) }
-    key = key_of(entry)
-    at = Int(point_of(entry)) - first
-    var row = rows[at], pushed = [u32(0); row_size], matches = u32(0)
-    for k in 0..row_size {
-      matches |= if row[k] == key { u32(1) << k } else { 0 }
-    }
+    insert_one(entry, first, edit rows, edit spill)
+  }
+}
 
-    is_new = (matches == 0) & (key != 0)
-    if is_new & (row[row_size - 1] != 0) {
-      spill.push(entry)
-      continue
-    }
+inline fn insert_one(entry: Entry, first: Size, edit rows: [Row], edit spill: List<Entry>) {
+  claim every other: Entry {
+    key_of(other) == 0
+      or is_kept(rows, spill, first, other)
+        == (is_kept(old rows, old spill, first, other) or other == entry)
+  }
 
+  claim if spills_from(old rows, old spill, first) { spills_from(rows, spill, first) }
+
+  key = key_of(entry)
+  at = Int(point_of(entry)) - first
+  row = rows[at]
+  is_new = (not is_in_row(row, key)) & (key != 0)
+  if is_new & (row[row_size - 1] != 0) {
+    spill.push(entry)
+  } else {
     // The whole row is stored, new key or not. A branch would be hard to predict, and the next load
     // would have to wait for a store to one slot to know its address.
-    mask = u32(0) -% u32(is_new)
-    for k in 0..row_size {
-      pushed[k] = if k >= 1 { row[k - 1] } else { key }
+    rows[at] = pushed_if(is_new, row, key)
+  }
+}
+
+inline fn is_in_row(row: Row, key: u32) -> Bool {
+  claim result == has_key(row, key)
+
+  var matches = u32(0)
+  for k in 0..row_size {
+    invariant (matches != 0) == any j in 0..k { row[j] == key }
+
+    matches |= if row[k] == key { u32(1) << k } else { 0 }
+  }
+
+  matches != 0
+}
+
+// Puts a key at the front of a row, which drops its last.
+inline fn pushed_if(is_new: Bool, take row: Row, key: u32) -> Row {
+  claim if not is_new { result == row }
+  claim if is_new and row[row_size - 1] == 0 {
+    every other: u32 {
+      other == 0 or has_key(result, other) == (has_key(row, other) or other == key)
+    }
+  }
+
+  spec before = row
+  var pushed = [u32(0); row_size]
+  mask = u32(0) -% u32(is_new)
+  for k in 0..row_size {
+    pushed[k] = if k >= 1 { row[k - 1] } else { key }
+  }
+
+  for k in 0..row_size {
+    invariant every j in 0..row_size {
+      row[j] == if is_new and j < k { pushed[j] } else { before[j] }
     }
 
-    for k in 0..row_size { row[k] ^= (row[k] ^ pushed[k]) & mask }
-    rows[at] = row
+    row[k] ^= (row[k] ^ pushed[k]) & mask
   }
+
+  prove if is_new {
+    row[0] == key and every k in 0..row_size - 1 { before[k] == row[k + 1] }
+  }
+
+  row
 }
 
 fn Overflow.of(spill: [Entry], range_bits: RangeBits) -> Overflow {
@@ -240,7 +330,14 @@ inline fn owner(a: u32, b: u32) -> u32 {
   if (a ^ b) & 1 == 0 { min(a, b) } else { max(a, b) }
 }
 
-inline fn entry_of(point: u32, key: u32) -> Entry { (u64(point) << 32) | u64(key) }
+inline fn entry_of(point: u32, key: u32) -> Entry {
+  claim point_of(result) == point and key_of(result) == key by bits
+
+  (u64(point) << 32) | u64(key)
+}
+
+inline fn owners_entry(a: u32, b: u32) -> Entry { entry_of(owner(a, b), a ^ b) }
+inline fn range_of(entry: Entry, range_bits: RangeBits) -> u32 { point_of(entry) >> range_bits }
 inline fn point_of(entry: Entry) -> u32 { u32(entry >> 32) }
 inline fn key_of(entry: Entry) -> u32 { u32.wrap(entry) }
 
