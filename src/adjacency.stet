@@ -42,63 +42,81 @@ type Piece { entries: List<Entry> = [], starts: [Int; range_count + 1] = [0; ran
 // The neighbors that didn't fit in a range's rows. Its point i has
 // `points[starts[i]..starts[i + 1]]`.
 type Overflow { points: List<u32>, starts: List<Int> }
+  claim @points.is_empty() or are_starts(@starts, @points.size)
 
 pub type Adjacency { range_bits: RangeBits, rows: List<Row>, overflows: List<Overflow> }
 
-// The connections have to be between points that are in the mesh.
+// Whether one of the connections joins these two points, either way round.
+pub spec fn connects(connections: [(u32, u32)], point: u32, other: u32) -> Bool {
+  opaque
+
+  any pair in connections { pair == (point, other) or pair == (other, point) }
+}
+
+pub spec fn are_within(connections: [(u32, u32)], point_count: Int) -> Bool {
+  every pair in connections { pair.0 < point_count and pair.1 < point_count }
+}
+
 pub fn Adjacency.new(
   point_count: u32,
   connections: [(u32, u32)],
   piece_size: Size = usual_piece_size,
 ) -> Adjacency {
-  // A small mesh has fewer ranges, rather than tiny ones.
-  range_bits = max(point_count.bit_width() - range_count.trailing_zeros(), 8)
-  var table = Table {
-    range_bits,
-    rows: List.filled(point_count, [u32(0); row_size]),
-    spills: List.filled(Int(point_count).ceil_div(1 << range_bits), List<Entry>()),
+  proved require are_within(connections, point_count)
+
+  // A point's neighbors are just the other points that it's connected to.
+  claim every point: u32 {
+    every other: u32 {
+      other == point or result.lists(point, other) == connects(connections, point, other)
+    }
   }
 
-  var pieces = List<Piece>()
-  for batch in connections.chunks(piece_size * pieces_per_batch) {
-    resize(edit pieces, batch.size.ceil_div(piece_size))
-    pieces.parallel_each((k, edit piece) => {
-      piece.fill(owners_entries(batch.chunk_up_to(k, piece_size)), range_bits)
-    })
-
-    table.add(pieces)
-  }
-
+  var table = Table.new(point_count), pieces = List<Piece>()
+  table.add_owners(connections, piece_size, edit pieces)
   table.drop_repeated_spills()
-  for first in 0..table.spills.size by pieces_per_batch {
-    resize(edit pieces, min(pieces_per_batch, table.spills.size - first))
-    pieces.parallel_each((k, edit piece) => piece.fill(table.other_ends(first + k), range_bits))
-    table.add(pieces)
-  }
-
+  spec owners = table
+  table.add_other_ends(edit pieces)
   pieces.clear()
-  var overflows = List.filled(table.spills.size, Overflow { points: [], starts: [] })
-  edit spills = table.spills[..]
-  parallel.each_index(spills.size, range => {
-    overflows[range] = Overflow.of(spills[range].take(), range_bits)
-  })
+  proof both_ends_are_listed(connections, owners, table)
+  table.finish()
+}
 
-  Adjacency { range_bits, rows: take table.rows, overflows }
+// Whether one of the next two functions gives `other` for this point.
+pub spec fn Adjacency.lists(self, point: u32, other: u32) -> Bool {
+  opaque
+
+  point < @rows.size and (has_key(@rows[point], point ^ other) or @has_more(point, other))
 }
 
 // A point's first neighbors, in no order. If it has fewer, the point itself fills the rest.
 pub inline fn Adjacency.first_neighbors(self, point: u32) -> Row {
+  claim every other: u32 {
+    @lists(point, other) == (has_key(result, other) or @has_more(point, other))
+  }
+
   var neighbors = @rows[point]
-  for k in 0..row_size { neighbors[k] ^= point }
+  for k in 0..row_size {
+    invariant every j in 0..row_size {
+      neighbors[j] == @rows[point][j] ^ if j < k { point } else { 0 }
+    }
+
+    neighbors[k] ^= point
+  }
+
+  proof row_gives_neighbors(@rows[point], neighbors, point)
   neighbors
 }
 
 // Any others that it has.
 pub inline fn Adjacency.more_neighbors(self, point: u32) -> [u32] {
+  claim every other: u32 {
+    @has_more(point, other) == any more in result { more == other }
+  }
+
   if @rows[point][row_size - 1] == 0 { return [] }
   overflow = @overflows[point >> @range_bits]
   if overflow.points.is_empty() { return [] }
-  i = Int(point) & ((1 << @range_bits) - 1)
+  i = place_of(point, @range_bits)
   overflow.points[overflow.starts[i]..overflow.starts[i + 1]]
 }
 
@@ -106,12 +124,138 @@ pub inline fn Adjacency.prefetch(self, point: u32) { @rows.prefetch(point) }
 
 // What an Adjacency is while it's being filled. Each range has a list of spilled entries.
 type Table { range_bits: RangeBits, rows: List<Row>, spills: List<List<Entry>> }
+  claim @rows.size <= @spills.size * (1 << @range_bits)
+  claim every range, spill in @spills { is_spill_of(@rows, @range_bits, range, spill) }
+
+fn Table.new(point_count: u32) -> Table {
+  claim result.rows.size == point_count
+  claim every entry: Entry { key_of(entry) == 0 or not result.has(entry) }
+
+  // A small mesh has fewer ranges, rather than tiny ones.
+  range_bits = max(point_count.bit_width() - range_count.trailing_zeros(), 8)
+  Table {
+    range_bits,
+    rows: List.filled(point_count, [u32(0); row_size]),
+    spills: List.filled(Int(point_count).ceil_div(1 << range_bits), List<Entry>()),
+  }
+}
+
+// `pieces` is scratch space, here and in `add_other_ends`.
+fn Table.add_owners(
+  edit self,
+  connections: [(u32, u32)],
+  piece_size: Size,
+  edit pieces: List<Piece>,
+) {
+  claim @rows.size == old @rows.size
+  claim every entry: Entry {
+    not @may_have(entry) or @has(entry) == ((old self).has(entry) or is_owners(connections, entry))
+  }
+
+  var done: Size = 0
+  while done < connections.size {
+    invariant @rows.size == old @rows.size and done <= connections.size
+    invariant every entry: Entry {
+      not @may_have(entry)
+        or @has(entry) == ((old self).has(entry) or is_owners(connections[..done], entry))
+    }
+
+    batch = connections[done..].first_items(piece_size * pieces_per_batch)
+    sort_owners(batch, piece_size, @range_bits, edit pieces)
+    @add(pieces)
+    prove connections[..done + batch.size] == connections[..done] + batch
+    done += batch.size
+  }
+}
+
+fn sort_owners(
+  batch: [(u32, u32)],
+  piece_size: Size,
+  range_bits: RangeBits,
+  edit pieces: List<Piece>,
+) {
+  claim every piece in pieces { piece.is_sorted_by(range_bits) }
+  claim every entry: Entry {
+    entry == 0 or any_has(pieces, range_of(entry, range_bits), entry) == is_owners(batch, entry)
+  }
+
+  resize(edit pieces, batch.size.ceil_div(piece_size))
+  pieces.parallel_each((k, edit piece) => {
+    invariant every j in 0..k { pieces[j].is_sorted_by(range_bits) }
+    invariant every entry: Entry {
+      entry == 0
+        or any_has(pieces[..k], range_of(entry, range_bits), entry)
+          == is_owners(batch[..min(k * piece_size, batch.size)], entry)
+    }
+
+    piece.fill(owners_entries(batch.chunk_up_to(k, piece_size)), range_bits)
+  })
+}
+
+fn Table.add_other_ends(edit self, edit pieces: List<Piece>) {
+  claim @has_other_ends_of(old self, @spills.size)
+
+  var done: Size = 0
+  while done < @spills.size {
+    invariant @has_other_ends_of(old self, done)
+
+    count = min(pieces_per_batch, @spills.size - done)
+    @sort_other_ends(done, count, edit pieces)
+    @add(pieces)
+    done += count
+  }
+}
+
+fn Table.sort_other_ends(self, first: Size, count: Size, edit pieces: List<Piece>) {
+  claim every piece in pieces { piece.is_sorted_by(@range_bits) }
+  claim every entry: Entry {
+    any_has(pieces, range_of(entry, @range_bits), entry)
+      == @owns_other_end(entry, first, first + count)
+  }
+
+  resize(edit pieces, count)
+  pieces.parallel_each((k, edit piece) => {
+    invariant every j in 0..k { pieces[j].is_sorted_by(@range_bits) }
+    invariant every entry: Entry {
+      any_has(pieces[..k], range_of(entry, @range_bits), entry)
+        == @owns_other_end(entry, first, first + k)
+    }
+
+    piece.fill(@other_ends(first + k), @range_bits)
+  })
+}
 
 fn Table.add(edit self, pieces: [Piece]) {
+  claim @is_shaped_like(old self)
+  claim every entry: Entry {
+    not @may_have(entry)
+      or @has(entry)
+        == ((old self).has(entry) or any_has(pieces, range_of(entry, @range_bits), entry))
+  }
+
   range_size = 1 << @range_bits
+  spec (bits, old_rows, old_spills) = (@range_bits, @rows, @spills)
   edit rows = @rows[..]
   edit spills = @spills[..]
   parallel.each_index(spills.size, range => {
+    invariant every r in 0..spills.size {
+      if r < range {
+        are_added(
+          rows_in(rows, bits, r),
+          spills[r],
+          rows_in(old_rows, bits, r),
+          old_spills[r],
+          r * range_size,
+          pieces,
+          r,
+        )
+      } else {
+        spills[r] == old_spills[r]
+      }
+    }
+
+    invariant every point in range * range_size..rows.size { rows[point] == old_rows[point] }
+
     insert(
       gathered(pieces, range),
       range * range_size,
@@ -122,32 +266,113 @@ fn Table.add(edit self, pieces: [Piece]) {
 }
 
 fn Table.drop_repeated_spills(edit self) {
+  claim @is_shaped_like(old self)
+  claim every entry: Entry { @has(entry) == (old self).has(entry) }
+
+  spec before = @spills
   @spills.parallel_each((_, edit spill) => {
-    spill.sort_by_int(entry => Int.wrap(entry))
-    spill.dedup()
+    invariant every r in 0..@spills.size { have_same_entries(@spills[r], before[r]) }
+
+    drop_repeats(edit spill)
   })
+}
+
+fn drop_repeats(edit entries: List<Entry>) {
+  claim have_same_entries(entries, old entries)
+
+  entries.sort_by_int(entry => Int.wrap(entry))
+  entries.dedup()
 }
 
 // Returns an entry for the other end of each connection that a range's points own.
 simd fn Table.other_ends(self, range: Size) -> List<Entry> {
+  claim every entry: Entry {
+    has_entry(result, entry) == @owns_other_end(entry, range, range + 1)
+  }
+
   rows = @rows.chunk_up_to(range, 1 << @range_bits)
-  var entries = List.filled(rows.size * row_size + @spills[range].size, u64(0)), count = 0
+  spill = @spills[range]
+  first = range * (1 << @range_bits)
+  var entries = List.filled(rows.size * row_size + spill.size, u64(0)), count = 0
   for i, row in rows {
-    point = u32((range << @range_bits) + i)
-    for key in row {
-      entries[count] = entry_of(point ^ key, key)
-      count += Int(owner(point, point ^ key) != (point ^ key))
+    invariant 0 <= count <= entries.size
+    invariant every entry: Entry {
+      has_entry(entries[..count], flipped(entry))
+        == (is_owned(entry) and is_kept(rows[..i], [], first, entry))
+    }
+
+    point = u32(first + i)
+    for k, key in row {
+      invariant 0 <= count <= entries.size
+      invariant every entry: Entry {
+        has_entry(entries[..count], flipped(entry))
+          == (is_owned(entry)
+            and (is_kept(rows[..i], [], first, entry)
+              or point_of(entry) == point and any j in 0..k { row[j] == key_of(entry) }))
+      }
+
+      put_other_end(point, key, edit entries, edit count)
     }
   }
 
-  for entry in @spills[range] {
-    (point, key) = (point_of(entry), key_of(entry))
-    entries[count] = entry_of(point ^ key, key)
-    count += Int(owner(point, point ^ key) != (point ^ key))
+  for i, spilled in spill {
+    invariant 0 <= count <= entries.size
+    invariant every entry: Entry {
+      has_entry(entries[..count], flipped(entry))
+        == (is_owned(entry) and (is_kept(rows, [], first, entry) or has_entry(spill[..i], entry)))
+    }
+
+    put_other_end(point_of(spilled), key_of(spilled), edit entries, edit count)
   }
 
   entries.truncate(count)
+  proof range_has_its_entries(self, range)
   entries
+}
+
+// Adds to the first `count` entries, if the point owns this connection.
+inline fn put_other_end(point: u32, key: u32, edit entries: [Entry], edit count: Int) {
+  claim 0 <= old count <= count <= entries.size
+  claim every entry: Entry {
+    has_entry(entries[..count], flipped(entry))
+      == (has_entry((old entries)[..old count], flipped(entry))
+        or is_owned(entry) and point_of(entry) == point and key_of(entry) == key)
+  }
+
+  prove entry_of(point ^ key, key) == flipped(entry_of(point, key)) by {
+    unfold flipped(entry_of(point, key))
+  }
+
+  entries[count] = entry_of(point ^ key, key)
+  count += Int(owner(point, point ^ key) != (point ^ key))
+}
+
+fn Table.finish(take self) -> Adjacency {
+  claim every point: u32 {
+    every other: u32 { result.lists(point, other) == @has(link(point, other)) }
+  }
+
+  spec table = self
+  Table { range_bits, rows, spills: all_spills } = take self
+  var spills = take all_spills
+  var overflows = List.filled(spills.size, Overflow { points: [], starts: [] })
+  parallel.each_index(spills.size, range => {
+    invariant every r in 0..range { overflows[r].holds_just(table.spills[r], range_bits) }
+    invariant every r in range..spills.size { spills[r] == table.spills[r] }
+
+    overflows[range] = Overflow.of(spills[range].take(), range_bits)
+  })
+
+  adjacency = Adjacency { range_bits, rows, overflows }
+  prove every point: u32 {
+    every other: u32 {
+      adjacency.lists(point, other) == table.has(link(point, other))
+    }
+  } by {
+    lists_the_same(adjacency, table, point, other)
+  }
+
+  adjacency
 }
 
 // Returns an entry for the owner of each connection, less those that were seen only lately.
@@ -316,10 +541,12 @@ inline fn pushed_if(is_new: Bool, take row: Row, key: u32) -> Row {
 }
 
 fn Overflow.of(spill: [Entry], range_bits: RangeBits) -> Overflow {
+  claim result.holds_just(spill, range_bits)
+
   if spill.is_empty() { return Overflow { points: [], starts: [] } }
   range_size = 1 << range_bits
-  places = spill.map(entry => u32(Int(point_of(entry)) & (range_size - 1)))
-  neighbors = spill.map(entry => point_of(entry) ^ key_of(entry))
+  places = spill.map(entry => u32(place_of(point_of(entry), range_bits)))
+  neighbors = spill.map(other_of)
   var starts = List.filled(range_size + 1, 0)
   points = sorted_into_groups(neighbors, places, 0, edit starts)
   Overflow { points, starts }
@@ -338,6 +565,13 @@ inline fn entry_of(point: u32, key: u32) -> Entry {
 
 inline fn owners_entry(a: u32, b: u32) -> Entry { entry_of(owner(a, b), a ^ b) }
 inline fn range_of(entry: Entry, range_bits: RangeBits) -> u32 { point_of(entry) >> range_bits }
+
+// Where a point is in its range.
+inline fn place_of(point: u32, range_bits: RangeBits) -> Int {
+  Int(point) & ((1 << range_bits) - 1)
+}
+
+inline fn other_of(entry: Entry) -> u32 { point_of(entry) ^ key_of(entry) }
 inline fn point_of(entry: Entry) -> u32 { u32(entry >> 32) }
 inline fn key_of(entry: Entry) -> u32 { u32.wrap(entry) }
 

@@ -1,6 +1,6 @@
 // A mesh's points and connections, and the order in which to visit them.
 import parallel
-import ./adjacency { Adjacency, row_size }
+import ./adjacency { Adjacency, are_within, connects, row_size }
 
 // Points are numbered by u32s, and a plan keeps one number to stand for no point.
 const max_points = (1 << 32) - 1
@@ -31,8 +31,7 @@ pub fn Mesh.new(materials: [u32], connections: [(u32, u32)]) -> Mesh fails MeshE
 
 // There are fewer than 2^32 points, and each connection is between two of them.
 pub spec fn is_mesh(point_count: Int, connections: [(u32, u32)]) -> Bool {
-  point_count < 1 << 32
-    and every pair in connections { pair.0 < point_count and pair.1 < point_count }
+  point_count < 1 << 32 and are_within(connections, point_count)
 }
 
 fn check(count: Size, connections: [(u32, u32)]) fails MeshError {

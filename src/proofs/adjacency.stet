@@ -43,3 +43,254 @@ spec fn spills_from(rows: [Row], spill: [Entry], first: Int) -> Bool {
     0 <= point_of(entry) - first < rows.size and rows[point_of(entry) - first][row_size - 1] != 0
   }
 }
+
+spec fn have_same_entries(a: [Entry], b: [Entry]) -> Bool {
+  every entry: Entry { has_entry(a, entry) == has_entry(b, entry) }
+}
+
+// The entry that gives a point this neighbor.
+spec fn link(point: u32, other: u32) -> Entry {
+  opaque
+
+  claim point_of(result) == point and key_of(result) == point ^ other and other_of(result) == other
+  claim (key_of(result) == 0) == (point == other)
+
+  entry_of(point, point ^ other)
+}
+
+// The entry for the other end of the same connection.
+spec fn flipped(entry: Entry) -> Entry {
+  opaque
+
+  claim point_of(result) == other_of(entry) and key_of(result) == key_of(entry)
+
+  entry_of(other_of(entry), key_of(entry))
+}
+
+spec fn is_owned(entry: Entry) -> Bool {
+  owner(point_of(entry), other_of(entry)) != other_of(entry)
+}
+
+proof fn entries_differ_in_a_half(a: Entry, b: Entry) {
+  require point_of(a) == point_of(b), key_of(a) == key_of(b)
+  claim a == b by bits
+}
+
+proof fn flipping_twice_changes_nothing(entry: Entry) {
+  about flipped(entry)
+  claim flipped(flipped(entry)) == entry and other_of(flipped(entry)) == point_of(entry)
+  claim not (is_owned(entry) and is_owned(flipped(entry)))
+
+  entries_differ_in_a_half(flipped(flipped(entry)), entry)
+}
+
+spec fn rows_in(rows: [Row], range_bits: RangeBits, range: Int) -> [Row] {
+  require range >= 0
+
+  rows[
+    min(range * (1 << range_bits), rows.size)..min(
+      range * (1 << range_bits) + (1 << range_bits),
+      rows.size,
+    )
+  ]
+}
+
+spec fn is_spill_of(rows: [Row], range_bits: RangeBits, range: Int, spill: [Entry]) -> Bool {
+  every entry in spill {
+    range_of(entry, range_bits) == range
+      and point_of(entry) < rows.size
+      and rows[point_of(entry)][row_size - 1] != 0
+  }
+}
+
+spec fn are_added(
+  rows: [Row],
+  spill: [Entry],
+  old_rows: [Row],
+  old_spill: [Entry],
+  first: Int,
+  pieces: [Piece],
+  range: Int,
+) -> Bool {
+  (every entry: Entry {
+    key_of(entry) == 0
+      or is_kept(rows, spill, first, entry)
+        == (is_kept(old_rows, old_spill, first, entry) or any_has(pieces, range, entry))
+  }) and (spills_from(rows, spill, first) or not spills_from(old_rows, old_spill, first))
+}
+
+spec fn Table.has(self, entry: Entry) -> Bool {
+  range = range_of(entry, @range_bits)
+  point_of(entry) < @rows.size
+    and (has_key(@rows[point_of(entry)], key_of(entry))
+      or range < @spills.size and has_entry(@spills[range], entry))
+}
+
+spec fn Table.may_have(self, entry: Entry) -> Bool {
+  key_of(entry) != 0 and point_of(entry) < @rows.size
+}
+
+spec fn Table.is_shaped_like(self, other: Table) -> Bool {
+  @range_bits == other.range_bits
+    and @rows.size == other.rows.size
+    and @spills.size == other.spills.size
+}
+
+// The connection's other end is its owner, is in the table, and is in one of these ranges.
+spec fn Table.owns_other_end(self, entry: Entry, from: Int, to: Int) -> Bool {
+  is_owned(flipped(entry))
+    and @has(flipped(entry))
+    and from <= range_of(flipped(entry), @range_bits) < to
+}
+
+spec fn Table.has_other_ends_of(self, owners: Table, ranges: Int) -> Bool {
+  @is_shaped_like(owners) and every entry: Entry {
+    not @may_have(entry)
+      or @has(entry) == (owners.has(entry) or owners.owns_other_end(entry, 0, ranges))
+  }
+}
+
+proof fn range_has_its_entries(table: Table, range: Int) {
+  spec rows = rows_in(table.rows, table.range_bits, range)
+  spec first = range * (1 << table.range_bits)
+
+  require 0 <= range < table.spills.size
+
+  claim spills_from(rows, table.spills[range], first)
+  claim every entry: Entry {
+    (table.has(entry) and range_of(entry, table.range_bits) == range)
+      == is_kept(rows, table.spills[range], first, entry)
+  }
+}
+
+proof fn both_ends_are_listed(connections: [(u32, u32)], owners: Table, table: Table) {
+  require are_within(connections, table.rows.size)
+  require table.has_other_ends_of(owners, table.spills.size)
+  require every entry: Entry {
+    not owners.may_have(entry) or owners.has(entry) == is_owners(connections, entry)
+  }
+
+  claim every point: u32 {
+    every other: u32 {
+      other == point or table.has(link(point, other)) == connects(connections, point, other)
+    }
+  }
+
+  prove every point: u32 {
+    every other: u32 {
+      other == point or table.has(link(point, other)) == connects(connections, point, other)
+    }
+  } by {
+    (here, there) = (link(point, other), link(other, point))
+    entries_differ_in_a_half(flipped(here), there)
+    owners_entry_is_a_link(connections, point, other)
+    owners_entry_is_a_link(connections, other, point)
+    prove connects(connections, point, other) == connects(connections, other, point) by {
+      unfold connects(connections, point, other)
+      unfold connects(connections, other, point)
+    }
+
+    prove if connects(connections, point, other) {
+      point < table.rows.size and other < table.rows.size
+    } by {
+      unfold connects(connections, point, other)
+    }
+
+    prove is_owned(here) != is_owned(there)
+    if other < table.rows.size { range_is_in_table(owners, there) }
+  }
+}
+
+proof fn range_is_in_table(table: Table, entry: Entry) {
+  require point_of(entry) < table.rows.size
+  claim range_of(entry, table.range_bits) < table.spills.size
+}
+
+proof fn owners_entry_is_a_link(connections: [(u32, u32)], point: u32, other: u32) {
+  require point != other
+  claim is_owners(connections, link(point, other))
+    == (is_owned(link(point, other)) and connects(connections, point, other))
+
+  unfold connects(connections, point, other)
+  prove every pair in connections {
+    (owners_entry(pair.0, pair.1) == link(point, other))
+      == (owner(point, other) == point and (pair == (point, other) or pair == (other, point)))
+  } by {
+    owners_entry_names_its_pair(pair.0, pair.1, point, other)
+  }
+}
+
+proof fn owners_entry_names_its_pair(a: u32, b: u32, point: u32, other: u32) {
+  claim (owners_entry(a, b) == link(point, other))
+    == (owner(point, other) == point and (a == point and b == other or a == other and b == point))
+
+  unfold link(point, other)
+  prove (owners_entry(a, b) == entry_of(point, point ^ other))
+    == (owner(point, other) == point
+      and (a == point and b == other or a == other and b == point)) by bits
+}
+
+spec fn Overflow.has(self, place: Int, other: u32) -> Bool {
+  group_has(@points, @starts, place, other)
+}
+
+spec fn Overflow.holds_just(self, spill: [Entry], range_bits: RangeBits) -> Bool {
+  every place: Int {
+    every other: u32 {
+      @has(place, other) == any entry in spill {
+        place_of(point_of(entry), range_bits) == place and other_of(entry) == other
+      }
+    }
+  }
+}
+
+pub spec fn Adjacency.has_more(self, point: u32, other: u32) -> Bool {
+  range = point >> @range_bits
+  point < @rows.size
+    and @rows[point][row_size - 1] != 0
+    and range < @overflows.size
+    and @overflows[range].has(place_of(point, @range_bits), other)
+}
+
+proof fn row_gives_neighbors(keys: Row, neighbors: Row, point: u32) {
+  require every k in 0..row_size { neighbors[k] == keys[k] ^ point }
+  claim every other: u32 { has_key(neighbors, other) == has_key(keys, point ^ other) }
+}
+
+proof fn lists_the_same(adjacency: Adjacency, table: Table, point: u32, other: u32) {
+  spec bits = table.range_bits
+
+  require adjacency.range_bits == bits, adjacency.rows == table.rows
+  require adjacency.overflows.size == table.spills.size
+  require every r in 0..table.spills.size {
+    adjacency.overflows[r].holds_just(table.spills[r], bits)
+  }
+
+  claim adjacency.lists(point, other) == table.has(link(point, other))
+
+  unfold adjacency.lists(point, other)
+  if point >> bits < table.spills.size {
+    spill = table.spills[point >> bits]
+    prove is_spill_of(table.rows, bits, point >> bits, spill)
+    prove every entry in spill {
+      (place_of(point_of(entry), bits) == place_of(point, bits) and other_of(entry) == other)
+        == (entry == link(point, other))
+    } by {
+      place_names_a_point(entry, point, other, bits)
+    }
+
+    prove adjacency.overflows[point >> bits].has(place_of(point, bits), other)
+      == has_entry(spill, link(point, other))
+  }
+}
+
+proof fn place_names_a_point(entry: Entry, point: u32, other: u32, bits: RangeBits) {
+  require range_of(entry, bits) == point >> bits
+  claim (place_of(point_of(entry), bits) == place_of(point, bits) and other_of(entry) == other)
+    == (entry == link(point, other))
+
+  if place_of(point_of(entry), bits) == place_of(point, bits) and other_of(entry) == other {
+    prove point_of(entry) == point
+    entries_differ_in_a_half(entry, link(point, other))
+  }
+}
