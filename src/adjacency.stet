@@ -63,13 +63,7 @@ pub fn Adjacency.new(
   piece_size: Size = usual_piece_size,
 ) -> Adjacency {
   proved require are_within(connections, point_count)
-
-  // A point's neighbors are just the other points that it's connected to.
-  claim every point: u32 {
-    every other: u32 {
-      other == point or result.lists(point, other) == connects(connections, point, other)
-    }
-  }
+  claim result.is_of(connections)
 
   var table = Table.new(point_count), pieces = List<Piece>()
   table.add_owners(connections, piece_size, edit pieces)
@@ -79,6 +73,15 @@ pub fn Adjacency.new(
   pieces.clear()
   proof both_ends_are_listed(connections, owners, table)
   table.finish()
+}
+
+// A point's neighbors are just the other points that it's connected to.
+pub spec fn Adjacency.is_of(self, connections: [(u32, u32)]) -> Bool {
+  every point: u32 {
+    every other: u32 {
+      other == point or @lists(point, other) == connects(connections, point, other)
+    }
+  }
 }
 
 // Whether one of the next two functions gives `other` for this point.

@@ -1,6 +1,6 @@
 // A mesh's points and connections, and the order in which to visit them.
 import parallel
-import ./adjacency { Adjacency, are_within, connects, row_size }
+import ./adjacency { Adjacency, are_within, row_size }
 
 // Points are numbered by u32s, and a plan keeps one number to stand for no point.
 const max_points = (1 << 32) - 1
@@ -24,6 +24,9 @@ pub type Mesh { pub readonly materials: [u32], pub readonly adjacency: Adjacency
 
 pub fn Mesh.new(materials: [u32], connections: [(u32, u32)]) -> Mesh fails MeshError {
   claim succeeds == is_mesh(materials.size, connections)
+  claim if succeeds {
+    result.materials == materials and result.adjacency.is_of(connections)
+  }
 
   check(materials.size, connections)
   Mesh { materials, adjacency: Adjacency.new(u32(materials.size), connections) }

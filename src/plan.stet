@@ -3,7 +3,7 @@
 // A point's *number* is the caller's, and its *position* is where it comes in the visiting order.
 import crc
 import parallel
-import ./adjacency { Adjacency, row_size }
+import ./adjacency { Adjacency, connects, row_size }
 import ./mesh { Mesh, MeshError, VisitingOrder, has_each_once, is_mesh }
 import ./regions { Region, SpanSize, large_regions, usual_span_size }
 import ./shuffle { Shuffle, usual_tile_bits }
@@ -41,8 +41,45 @@ pub Plan is Equal
 // connection joins two points both ways. Their order doesn't matter, and they may repeat.
 pub fn Plan.new(materials: [u32], connections: [(u32, u32)]) -> Plan fails MeshError {
   claim succeeds == is_mesh(materials.size, connections)
+  claim if succeeds { result.is_for(materials, connections) }
 
   Plan.with_spans(materials, connections, usual_span_size)
+}
+
+// The plan has the mesh's points, and each has the right predictors.
+pub spec fn Plan.is_for(self, materials: [u32], connections: [(u32, u32)]) -> Bool {
+  @order.size == materials.size and every position, predictors in @predictors {
+    are_well_chosen(predictors, position, @order, materials, connections)
+  }
+}
+
+// If the point is connected to any that come before it, each predictor is one of those, and is of
+// the point's own material if any of those is. Otherwise the point is predicted from nothing.
+pub spec fn are_well_chosen(
+  predictors: Predictors,
+  position: Int,
+  order: [u32],
+  materials: [u32],
+  connections: [(u32, u32)],
+) -> Bool {
+  opaque
+
+  point = order.get(position) else return false
+  has_visited = any earlier in 0..position { connects(connections, point, order[earlier]) }
+  has_alike = any earlier in 0..position {
+    connects(connections, point, order[earlier])
+      and materials.get(order[earlier]) == materials.get(point)
+  }
+
+  every chosen in predictors {
+    if not has_visited {
+      chosen == order.size
+    } else {
+      chosen < position
+        and connects(connections, point, order[chosen])
+        and (materials.get(order[chosen]) == materials.get(point) or not has_alike)
+    }
+  }
 }
 
 // The size of spans changes no packed byte. Tests choose small ones.
@@ -52,25 +89,12 @@ internal fn Plan.with_spans(
   span_size: SpanSize,
 ) -> Plan fails MeshError {
   claim succeeds == is_mesh(materials.size, connections)
+  claim if succeeds { result.is_for(materials, connections) }
 
   mesh = Mesh.new(materials, connections)
   VisitingOrder { points: order, region_starts } = mesh.visiting_order()
   positions = inverse(order)
-  visits = parallel.filled_by(order.size, number => {
-    Visit { position: positions[number], material: materials[number] }
-  })
-
-  predictors = parallel.filled_by(order.size, position => {
-    if order.get(position + lookahead) is some(later) {
-      mesh.adjacency.prefetch(later)
-      visits.prefetch(later)
-    }
-
-    number = order[position]
-    point = Visit { position: u32(position), material: visits[number].material }
-    choose_for(point, number, mesh.adjacency, visits) else [u32(order.size); 4]
-  })
-
+  predictors = choose_all(mesh, order, positions, proof_only(connections))
   fingerprint = fingerprint_of(order, predictors)
   regions = large_regions(region_starts, predictors, span_size)
   Plan {
@@ -108,14 +132,57 @@ spec fn is_inverse(positions: [u32], order: [u32]) -> Bool {
 
 data Visit { position: u32, material: u32 }
 
+fn choose_all(
+  mesh: Mesh,
+  order: [u32],
+  positions: [u32],
+  connections: ProofOnly<[(u32, u32)]>,
+) -> List<Predictors> {
+  proved require order.size == mesh.materials.size and is_inverse(positions, order)
+  proved require mesh.adjacency.is_of(connections)
+  claim result.size == order.size
+  claim every position, predictors in result {
+    are_well_chosen(predictors, position, order, mesh.materials, connections)
+  }
+
+  claim every position, predictors in result {
+    every chosen in predictors { chosen < position or chosen == order.size }
+  }
+
+  visits = parallel.filled_by(order.size, number => {
+    Visit { position: positions[number], material: mesh.materials[number] }
+  })
+
+  parallel.filled_by(order.size, position => {
+    if order.get(position + lookahead) is some(later) {
+      mesh.adjacency.prefetch(later)
+      visits.prefetch(later)
+    }
+
+    number = order[position]
+    point = Visit { position: u32(position), material: visits[number].material }
+    choose_for(point, number, mesh.adjacency, visits) else [u32(order.size); 4]
+  })
+}
+
 simd fn choose_for(
   point: Visit,
   number: u32,
   adjacency: Adjacency,
   visits: [Visit],
 ) -> Predictors? {
+  spec has_visited = has_candidate(point, number, adjacency, visits, false)
+  spec has_alike = has_candidate(point, number, adjacency, visits, true)
+
+  claim (result is not none) == has_visited
   claim if result is some(predictors) {
-    every chosen in predictors { chosen < point.position }
+    every chosen in predictors {
+      chosen < point.position and any other, visit in visits {
+        visit.position == chosen
+          and is_listed(adjacency, number, other)
+          and may_predict(visit, point, has_alike)
+      }
+    }
   }
 
   first = adjacency.first_neighbors(number)
@@ -123,6 +190,7 @@ simd fn choose_for(
   if more.is_empty() {
     var neighbors = [point; row_size]
     for k in 0..row_size { neighbors[k] = visits[first[k]] }
+    prove are_neighbors(neighbors, number, adjacency, visits)
     return choose(point, neighbors)
   }
 
@@ -130,7 +198,41 @@ simd fn choose_for(
   many.reserve_exact(row_size + more.size)
   for other in first { many.push(visits[other]) }
   for other in more { many.push(visits[other]) }
+  prove many.size == row_size + more.size
+  prove every k in 0..row_size { many[k] == visits[first[k]] }
+  prove every k in 0..more.size { many[row_size + k] == visits[more[k]] }
+  prove are_neighbors(many, number, adjacency, visits)
   choose(point, many)
+}
+
+spec fn is_listed(adjacency: Adjacency, number: u32, other: Int) -> Bool {
+  0 <= other < 1 << 32 and adjacency.lists(number, u32(other))
+}
+
+spec fn are_neighbors(
+  neighbors: [Visit],
+  number: u32,
+  adjacency: Adjacency,
+  visits: [Visit],
+) -> Bool {
+  (every neighbor in neighbors {
+    any other, visit in visits { visit == neighbor and is_listed(adjacency, number, other) }
+  })
+    and every other, visit in visits {
+      not is_listed(adjacency, number, other) or any neighbor in neighbors { neighbor == visit }
+    }
+}
+
+spec fn has_candidate(
+  point: Visit,
+  number: u32,
+  adjacency: Adjacency,
+  visits: [Visit],
+  must_be_alike: Bool,
+) -> Bool {
+  any other, visit in visits {
+    is_listed(adjacency, number, other) and may_predict(visit, point, must_be_alike)
+  }
 }
 
 inline fn choose(point: Visit, neighbors: [Visit]) -> Predictors? {
