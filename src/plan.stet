@@ -5,7 +5,7 @@ import crc
 import parallel
 import ./adjacency { Adjacency, connects, row_size }
 import ./mesh { Mesh, MeshError, VisitingOrder, has_each_once, is_mesh }
-import ./regions { Region, SpanSize, large_regions, usual_span_size }
+import ./regions { Region, SpanSize, is_timetable, large_regions, usual_span_size }
 import ./shuffle { Shuffle, usual_tile_bits }
 
 // The positions of the four neighbors that predict a point. If it has fewer, they repeat. If it has
@@ -34,6 +34,9 @@ pub type Plan {
   claim every position in 0..@predictors.size {
     every chosen in @predictors[position] { chosen < position or chosen == @order.size }
   }
+
+  // That also holds when they're read as offsets, and when regions are unpacked side by side.
+  claim is_timetable(@regions, @predictors)
 
 pub Plan is Equal
 
