@@ -12,6 +12,7 @@ pub trait Word: Plain {
 
   narrow(number: Int) -> Self uses nothing
     claim result.widen() == wrapped(number, Self.width)
+    claim every word: Self { word.widen() != result.widen() or identical(word, result) }
     claim never panics
     claim terminates
 }

@@ -31,14 +31,18 @@ pub type Plan {
 
   // A point is predicted only from points that are decoded before it, or else from nothing.
   claim @predictors.size == @order.size
-  claim every position in 0..@predictors.size {
-    every chosen in @predictors[position] { chosen < position or chosen == @order.size }
-  }
+  claim look_back(@predictors)
 
   // That also holds when they're read as offsets, and when regions are unpacked side by side.
   claim is_timetable(@regions, @predictors)
 
 pub Plan is Equal
+
+pub spec fn look_back(predictors: [Predictors]) -> Bool {
+  every position in 0..predictors.size {
+    every chosen in predictors[position] { chosen < position or chosen == predictors.size }
+  }
+}
 
 // Plans a mesh whose points are numbered from 0, with one item of `materials` for each. A
 // connection joins two points both ways. Their order doesn't matter, and they may repeat.
@@ -143,13 +147,9 @@ fn choose_all(
 ) -> List<Predictors> {
   proved require order.size == mesh.materials.size and is_inverse(positions, order)
   proved require mesh.adjacency.is_of(connections)
-  claim result.size == order.size
+  claim result.size == order.size and look_back(result)
   claim every position, predictors in result {
     are_well_chosen(predictors, position, order, mesh.materials, connections)
-  }
-
-  claim every position, predictors in result {
-    every chosen in predictors { chosen < position or chosen == order.size }
   }
 
   visits = parallel.filled_by(order.size, number => {

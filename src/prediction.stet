@@ -8,8 +8,11 @@ part proofs/prediction
 import parallel
 import ./loops { in_runs }
 import ./ordered { Word, wrapped }
-import ./plan { Plan, Predictors }
-import ./regions { Offsets, Region, is_waiting, stand_for, window_size }
+import ./plan { Plan, Predictors, look_back }
+import ./regions {
+  Offsets, Region, are_in_order, end_of, is_timetable, is_waiting, may_start, stand_for,
+  window_size,
+}
 
 // How many points ahead to prefetch. The predictors of a large mesh don't stay in the cache.
 const lookahead = 256
@@ -18,8 +21,13 @@ const lookahead = 256
 pub spec fn error_at<W: Word>(changes: [W], position: Int, chosen: Predictors) -> W {
   opaque
 
-  own = change_at(changes, position)
-  W.narrow(own.widen() -% predict(k => change_at(changes, chosen.get(k) else 0)))
+  W.narrow(change_at(changes, position).widen() -% prediction(changes, chosen))
+}
+
+spec fn prediction<W: Word>(changes: [W], chosen: Predictors) -> Int {
+  claim Int.min_value() <= result <= Int.max_value()
+
+  predict(k => change_at(changes, chosen.get(k) else 0))
 }
 
 pub spec fn change_at<W: Word>(changes: [W], position: Int) -> W {
@@ -93,39 +101,170 @@ pub fn errors<W: Word>(changes: [W], plan: Plan, start: Size, end: Size) -> List
 // then.
 pub fn restore<W: Word>(edit changes: [W], plan: Plan) {
   require changes.size == plan.predictors.size + 1
+  claim identical(changes, restored(old changes, plan.predictors))
 
+  // The helpers are given the answer, to prove that they read only points that already have it.
+  goal: ProofOnly<List<W>> = proof_only(restored(changes, plan.predictors))
   var time: Size = 0, done: Size = 0
-  for region in plan.regions {
-    restore_spans(edit changes, plan, time, region.delay)
-    add_far(edit changes, 0, done, plan.predictors[done..region.entrance + 1])
+  for k, region in plan.regions {
+    invariant done == end_of(plan.regions[..k]) and has_progress(changes, goal, plan, done, time)
+    invariant every later in k..plan.regions.size { time <= plan.regions[later].delay }
+
+    spec before = changes
+    proof spans_may_run(changes, goal, plan, k, time, region.delay)
+    restore_spans(edit changes, plan, time, region.delay, goal)
+    proof spans_have_run(changes, before, goal, plan, k, time, region.delay)
+
+    spec between = changes
+    proof gap_may_run(changes, goal, plan, k)
+    add_far(edit changes, 0, done, plan.predictors[done..region.entrance + 1], goal)
+    proof gap_has_run(changes, between, goal, plan, k)
     (time, done) = (region.delay, region.end)
   }
 
-  finish = plan.regions.map(region => region.delay + region.span_count()).max() else 0
-  restore_spans(edit changes, plan, time, finish)
-  add_far(edit changes, 0, done, plan.predictors[done..])
+  finish = finishing_time(plan.regions, time)
+  spec before = changes
+  proof spans_may_run(changes, goal, plan, plan.regions.size, time, finish)
+  restore_spans(edit changes, plan, time, finish, goal)
+  proof spans_have_run(changes, before, goal, plan, plan.regions.size, time, finish)
+  prove every position in 0..done { identical(changes[position], goal[position]) }
+  add_far(edit changes, 0, done, plan.predictors[done..], goal)
+}
+
+// The plain version of `restore`, which does one point after another.
+pub spec fn restored<W: Word>(errors: [W], predictors: [Predictors]) -> [W] {
+  opaque
+
+  require errors.size == predictors.size + 1, look_back(predictors)
+  claim result.size == errors.size and identical(result[predictors.size], errors[predictors.size])
+  claim are_errors(errors[..predictors.size], result, 0, predictors)
+
+  var changes = errors
+  for position, chosen in predictors {
+    invariant changes.size == errors.size
+    invariant every later in position..errors.size { identical(changes[later], errors[later]) }
+    invariant every done in 0..position {
+      identical(errors[done], error_at(changes, done, predictors[done]))
+    }
+
+    spec before = changes
+    changes = changes.with_item_at(position, change_for(errors[position], changes, chosen))
+    proof errors_ignore_later_points(before, changes, predictors, position)
+    proof error_is_taken_back(errors[position], before, changes, position, chosen)
+  }
+
+  changes
+}
+
+// Restoring undoes predicting.
+pub proof fn changes_come_back<W: Word>(changes: [W], errors: [W], predictors: [Predictors]) {
+  spec count = predictors.size
+
+  require look_back(predictors), changes.size == count + 1, errors.size == count + 1
+  require are_errors(errors[..count], changes, 0, predictors),
+    identical(errors[count], changes[count])
+
+  claim identical(restored(errors, predictors), changes)
+
+  found = restored(errors, predictors)
+  prove every position in 0..count { identical(found[position], changes[position]) } by {
+    change_comes_back(found, position, predictors[position])
+    change_comes_back(changes, position, predictors[position])
+    prove prediction(found, predictors[position]) == prediction(changes, predictors[position])
+  }
+}
+
+// When every span is done, which is no sooner than `time`.
+fn finishing_time(regions: [Region], time: Size) -> Size {
+  claim result >= time and every region in regions { region.reached(result) == region.end }
+
+  var finish = time
+  for k, region in regions {
+    invariant finish >= time and every j in 0..k { regions[j].reached(finish) == regions[j].end }
+
+    finish = max(finish, region.delay + region.span_count())
+  }
+
+  finish
 }
 
 // Does the spans that are due from one time up to another, with a core for each region.
-fn restore_spans<W: Word>(edit changes: [W], plan: Plan, from: Size, to: Size) {
+fn restore_spans<W: Word>(
+  edit changes: [W],
+  plan: Plan,
+  from: Size,
+  to: Size,
+  goal: ProofOnly<List<W>>,
+) {
+  proved require from <= to and are_spans_ready(changes, goal, plan, from, to)
+  claim are_spans_done(changes, old changes, goal, plan.regions, from, to, changes.size)
+
   if from == to { return }
   bounds = plan.regions.map(region => Int(region.entrance)) + [changes.size]
+  prove bounds.size == plan.regions.size + 1 and bounds[plan.regions.size] == changes.size
+  prove every k, region in plan.regions {
+    bounds[k] == region.entrance and region.end <= bounds[k + 1] <= changes.size
+  }
+
   parallel.parts(edit changes, bounds, (k, edit part) => {
-    region = plan.regions[k]
-    for span in max(from - region.delay, 0)..min(to - region.delay, region.span_count()) {
-      (start, end) = region.span(span)
-      if region.offsets[span].is_empty() {
-        add_far(edit part, region.entrance, start - region.entrance, plan.predictors[start..end])
-      } else {
-        base = region.window_start(span)
-        add_near(
-          edit part[base - region.entrance..][..window_size],
-          start - base,
-          region.offsets[span],
-        )
-      }
-    }
+    invariant are_spans_done(changes, old changes, goal, plan.regions, from, to, bounds[k])
+
+    proof part_is_ready(part, old changes, goal, plan, k, from, to)
+    proof only_own_spans_are_due(plan.regions, k, bounds[k + 1], from, to)
+    restore_region(edit part, plan.regions[k], plan.predictors, from, to, goal)
   })
+}
+
+// Here `part` begins at the region's entrance.
+inline fn restore_region<W: Word>(
+  edit part: [W],
+  region: Region,
+  predictors: [Predictors],
+  from: Size,
+  to: Size,
+  goal: ProofOnly<List<W>>,
+) {
+  spec was_ready = is_part_ready(old part, goal, region, predictors, from, to)
+
+  proved require from <= to and region.entrance < region.end <= predictors.size
+  proved require look_back(predictors) and region.has_true_offsets(predictors)
+  claim if was_ready {
+    is_filled_in(part, old part, goal, region.entrance, region.reached(from), region.reached(to))
+  }
+
+  for span in max(from - region.delay, 0)..min(to - region.delay, region.span_count()) {
+    invariant if was_ready {
+      is_filled_in(
+        part,
+        old part,
+        goal,
+        region.entrance,
+        region.reached(from),
+        region.span_start(span),
+      )
+    }
+
+    (start, end) = region.span(span)
+    prove start == region.span_start(span) and start <= end <= region.reached(to)
+    prove if was_ready {
+      is_ready(part, goal, region.entrance, start, predictors[start..end])
+    }
+
+    if region.offsets[span].is_empty() {
+      add_far(edit part, region.entrance, start - region.entrance, predictors[start..end], goal)
+    } else {
+      base = region.window_start(span)
+      prove region.are_offsets_of(span, region.offsets[span], predictors)
+      add_near(
+        edit part[base - region.entrance..][..window_size],
+        start - base,
+        region.offsets[span],
+        proof_only(base),
+        proof_only(predictors[start..end]),
+        goal,
+      )
+    }
+  }
 }
 
 // These four work on the points that have these predictors, the first of which is at `start`.
@@ -166,27 +305,76 @@ fn subtract_near<W: Word>(window: [W], start: Size, offsets: [Offsets], edit err
 }
 
 // Here `changes` begins at position `base`.
-fn add_far<W: Word>(edit changes: [W], base: Size, start: Size, predictors: [Predictors]) {
+fn add_far<W: Word>(
+  edit changes: [W],
+  base: Size,
+  start: Size,
+  predictors: [Predictors],
+  goal: ProofOnly<List<W>>,
+) {
+  spec was_ready = is_ready(old changes, goal, base, base + start, predictors)
+
   require start + predictors.size <= changes.size
+  claim if was_ready {
+    is_filled_in(changes, old changes, goal, base, base + start, base + start + predictors.size)
+  }
 
   for i, chosen in predictors {
+    invariant if was_ready {
+      is_filled_in(changes, old changes, goal, base, base + start, base + start + i)
+    }
+
     predictors.prefetch(i + lookahead)
     changes.prefetch(start + i + lookahead)
     predicted = predict(k => changes[Int(chosen[k]) - base])
+    prove if was_ready {
+      every k in 0..4 {
+        identical(changes[chosen[k] - base], change_at(goal, chosen[k]))
+      }
+    }
+
+    prove if was_ready { predicted == prediction(goal, chosen) }
+    proof change_comes_back(goal, base + start + i, chosen)
     changes[start + i] = W.narrow(changes[start + i].widen() +% predicted)
   }
 }
 
-fn add_near<W: Word>(edit window: [W], start: Size, offsets: [Offsets]) {
+fn add_near<W: Word>(
+  edit window: [W],
+  start: Size,
+  offsets: [Offsets],
+  base: ProofOnly<Int>,
+  predictors: ProofOnly<List<Predictors>>,
+  goal: ProofOnly<List<W>>,
+) {
+  spec was_ready = is_ready(old window, goal, base, base + start, predictors)
+
   require window.size == window_size, start + offsets.size <= window_size
+  proved require stand_for(offsets, base, predictors)
+  claim if was_ready {
+    is_filled_in(window, old window, goal, base, base + start, base + start + offsets.size)
+  }
 
   in_runs<8>(offsets.size, (i, begins_run) => {
+    invariant if was_ready {
+      is_filled_in(window, old window, goal, base, base + start, base + start + i)
+    }
+
     if begins_run {
       offsets.prefetch(i + lookahead)
       window.prefetch(start + i + lookahead)
     }
 
-    window[start + i] = W.narrow(window[start + i].widen() +% predict(k => window[offsets[i][k]]))
+    predicted = predict(k => window[offsets[i][k]])
+    prove if was_ready {
+      every k in 0..4 {
+        identical(window[offsets[i][k]], change_at(goal, predictors[i][k]))
+      }
+    }
+
+    prove if was_ready { predicted == prediction(goal, predictors[i]) }
+    proof change_comes_back(goal, base + start + i, predictors[i])
+    window[start + i] = W.narrow(window[start + i].widen() +% predicted)
   })
 }
 
@@ -200,4 +388,16 @@ inline fn predict<W: Word>(change: fn(Int) -> W) -> Int {
   } else {
     first +% ((others -% 3 *% first +% 2) >> 2)
   }
+}
+
+// No sum wraps for 32 bits. For 64, none does if the changes are within 2^61 of the first.
+pub proof fn prediction_is_the_rounded_mean(narrow: [i32; 4], wide: [Int; 4]) {
+  claim is_rounded_mean(predict(k => narrow[k & 3]), narrow[0], narrow[1], narrow[2], narrow[3])
+  claim if every change in wide { -(1 << 61) <= change - wide[0] <= 1 << 61 } {
+    is_rounded_mean(predict(k => wide[k & 3]), wide[0], wide[1], wide[2], wide[3])
+  }
+}
+
+spec fn is_rounded_mean(mean: Int, a: Int, b: Int, c: Int, d: Int) -> Bool {
+  4 * mean - 2 <= a + b + c + d < 4 * mean + 2
 }

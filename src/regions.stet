@@ -99,8 +99,10 @@ pub spec fn Region.are_offsets_of(
   predictors: [Predictors],
 ) -> Bool {
   (start, end) = (@span_start(span), @span_start(span + 1))
+  base = max(end - window_size, @entrance)
   start <= end <= predictors.size
-    and stand_for(offsets, max(end - window_size, @entrance), predictors[start..end])
+    and base + window_size <= @end
+    and stand_for(offsets, base, predictors[start..end])
 }
 
 // The offsets are these predictors, counted from `base`.

@@ -29,3 +29,280 @@ proof fn window_gives_the_same_errors<W: Word>(
     unfold error_at(changes[base..base + window_size], start - base + i, widened(offsets[i]))
   }
 }
+
+spec fn change_for<W: Word>(error: W, changes: [W], chosen: Predictors) -> W {
+  W.narrow(error.widen() +% prediction(changes, chosen))
+}
+
+// The points that have these predictors, the first of which is at position `start`, hold their
+// errors. Each predictor is an earlier one of those points, or else is already restored. Here and
+// below, `changes` begins at position `base`, and reading outside it would panic.
+spec fn is_ready<W: Word>(
+  changes: [W],
+  goal: [W],
+  base: Int,
+  start: Int,
+  predictors: [Predictors],
+) -> Bool {
+  0 <= base <= start
+    and start + predictors.size <= base + changes.size <= goal.size
+    and every i in 0..predictors.size {
+      identical(changes[start + i - base], error_at(goal, start + i, predictors[i]))
+        and every chosen in predictors[i] {
+          if start <= chosen < start + predictors.size {
+            chosen < start + i
+          } else {
+            not (base <= chosen < base + changes.size)
+              or identical(changes[chosen - base], goal[chosen])
+          }
+        }
+    }
+}
+
+// The positions from `start` up to `end` have been restored, and no other has changed.
+spec fn is_filled_in<W: Word>(
+  changes: [W],
+  before: [W],
+  goal: [W],
+  base: Int,
+  start: Int,
+  end: Int,
+) -> Bool {
+  changes.size == before.size
+    and 0 <= base
+    and base + changes.size <= goal.size
+    and every i in 0..changes.size {
+      identical(changes[i], if start <= base + i < end { goal[base + i] } else { before[i] })
+    }
+}
+
+// If the region has spans to do, it's restored up to the first of them.
+spec fn is_part_ready<W: Word>(
+  part: [W],
+  goal: [W],
+  region: Region,
+  predictors: [Predictors],
+  from: Int,
+  to: Int,
+) -> Bool {
+  opaque
+
+  base = region.entrance
+  goal.size == predictors.size + 1
+    and region.end <= base + part.size <= goal.size
+    and region.end <= predictors.size
+    and (base + part.size < goal.size
+      or part.size == 0
+      or identical(part[part.size - 1], goal[goal.size - 1]))
+    and (region.reached(from) >= region.reached(to) or every i in 0..region.end - base {
+      identical(
+        part[i],
+        if base + i < region.reached(from) {
+          goal[base + i]
+        } else {
+          error_at(goal, base + i, predictors[base + i])
+        },
+      )
+    })
+}
+
+spec fn are_spans_ready<W: Word>(changes: [W], goal: [W], plan: Plan, from: Int, to: Int) -> Bool {
+  count = plan.predictors.size
+  changes.size == count + 1
+    and goal.size == count + 1
+    and identical(changes[count], goal[count])
+    and every region in plan.regions {
+      region.reached(from) >= region.reached(to)
+        or every position in region.entrance..min(region.end, count) {
+          identical(
+            changes[position],
+            if position < region.reached(from) {
+              goal[position]
+            } else {
+              error_at(goal, position, plan.predictors[position])
+            },
+          )
+        }
+    }
+}
+
+spec fn is_due(regions: [Region], from: Int, to: Int, position: Int) -> Bool {
+  opaque
+
+  any region in regions { region.reached(from) <= position < region.reached(to) }
+}
+
+// The points below `limit` that are due have been restored, and no other has changed.
+spec fn are_spans_done<W: Word>(
+  changes: [W],
+  before: [W],
+  goal: [W],
+  regions: [Region],
+  from: Int,
+  to: Int,
+  limit: Int,
+) -> Bool {
+  changes.size == before.size and changes.size == goal.size and every position in 0..changes.size {
+    identical(
+      changes[position],
+      if position < limit and is_due(regions, from, to, position) {
+        goal[position]
+      } else {
+        before[position]
+      },
+    )
+  }
+}
+
+// The points below `done` are restored, except for those whose spans come after this time.
+spec fn has_progress<W: Word>(changes: [W], goal: [W], plan: Plan, done: Int, time: Int) -> Bool {
+  count = plan.predictors.size
+  changes.size == count + 1
+    and goal.size == count + 1
+    and identical(changes[count], goal[count])
+    and every position in 0..count {
+      identical(
+        changes[position],
+        if position < done and not is_waiting(plan.regions, time, position) {
+          goal[position]
+        } else {
+          error_at(goal, position, plan.predictors[position])
+        },
+      )
+    }
+}
+
+proof fn part_is_ready<W: Word>(
+  part: [W],
+  changes: [W],
+  goal: [W],
+  plan: Plan,
+  k: Int,
+  from: Int,
+  to: Int,
+) {
+  spec region = plan.regions[k]
+
+  require 0 <= k < plan.regions.size
+
+  claim if are_spans_ready(changes, goal, plan, from, to)
+      and region.end <= region.entrance + part.size <= changes.size
+      and every i in 0..part.size { identical(part[i], changes[region.entrance + i]) } {
+    is_part_ready(part, goal, region, plan.predictors, from, to)
+  }
+}
+
+proof fn only_own_spans_are_due(regions: [Region], k: Int, limit: Int, from: Int, to: Int) {
+  require are_in_order(regions), 0 <= k < regions.size
+  require k + 1 == regions.size or limit == regions[k + 1].entrance
+  claim every position in regions[k].entrance..limit {
+    is_due(regions, from, to, position)
+      == (regions[k].reached(from) <= position < regions[k].reached(to))
+  }
+}
+
+proof fn spans_may_run<W: Word>(
+  changes: [W],
+  goal: [W],
+  plan: Plan,
+  started: Int,
+  from: Int,
+  to: Int,
+) {
+  require 0 <= started <= plan.regions.size, from <= to
+  require every k in started..plan.regions.size { to <= plan.regions[k].delay }
+  require has_progress(changes, goal, plan, end_of(plan.regions[..started]), from)
+  claim are_spans_ready(changes, goal, plan, from, to)
+}
+
+proof fn spans_have_run<W: Word>(
+  changes: [W],
+  before: [W],
+  goal: [W],
+  plan: Plan,
+  started: Int,
+  from: Int,
+  to: Int,
+) {
+  require 0 <= started <= plan.regions.size, from <= to
+  require every k in started..plan.regions.size { to <= plan.regions[k].delay }
+  require has_progress(before, goal, plan, end_of(plan.regions[..started]), from)
+  require are_spans_done(changes, before, goal, plan.regions, from, to, changes.size)
+  claim has_progress(changes, goal, plan, end_of(plan.regions[..started]), to)
+}
+
+// A region's gap is the points from the end of the one before up to and including its entrance.
+proof fn gap_may_run<W: Word>(changes: [W], goal: [W], plan: Plan, k: Int) {
+  spec done = end_of(plan.regions[..k])
+
+  require 0 <= k < plan.regions.size
+  require has_progress(changes, goal, plan, done, plan.regions[k].delay)
+
+  claim done <= plan.regions[k].entrance < plan.predictors.size
+  claim is_ready(changes, goal, 0, done, plan.predictors[done..plan.regions[k].entrance + 1])
+
+  unfold may_start(
+    plan.regions[..k],
+    plan.regions[k].entrance,
+    plan.regions[k].delay,
+    plan.predictors,
+  )
+}
+
+proof fn gap_has_run<W: Word>(changes: [W], before: [W], goal: [W], plan: Plan, k: Int) {
+  spec done = end_of(plan.regions[..k])
+
+  require 0 <= k < plan.regions.size
+  require has_progress(before, goal, plan, done, plan.regions[k].delay)
+  require is_filled_in(changes, before, goal, 0, done, plan.regions[k].entrance + 1)
+
+  claim has_progress(changes, goal, plan, plan.regions[k].end, plan.regions[k].delay)
+}
+
+proof fn change_comes_back<W: Word>(changes: [W], position: Int, chosen: Predictors) {
+  claim identical(
+    change_for(error_at(changes, position, chosen), changes, chosen),
+    change_at(changes, position),
+  )
+
+  unfold error_at(changes, position, chosen)
+}
+
+proof fn errors_ignore_later_points<W: Word>(
+  before: [W],
+  changes: [W],
+  predictors: [Predictors],
+  position: Int,
+) {
+  require look_back(predictors),
+    0 <= position < predictors.size,
+    before.size == predictors.size + 1,
+    changes.size == before.size
+  require every other in 0..before.size {
+    other == position or identical(changes[other], before[other])
+  }
+
+  claim every done in 0..position {
+    identical(error_at(changes, done, predictors[done]), error_at(before, done, predictors[done]))
+  }
+
+  claim prediction(changes, predictors[position]) == prediction(before, predictors[position])
+
+  prove every done in 0..position + 1 {
+    prediction(changes, predictors[done]) == prediction(before, predictors[done])
+  }
+}
+
+proof fn error_is_taken_back<W: Word>(
+  error: W,
+  before: [W],
+  changes: [W],
+  position: Int,
+  chosen: Predictors,
+) {
+  require prediction(changes, chosen) == prediction(before, chosen)
+  require identical(change_at(changes, position), change_for(error, before, chosen))
+  claim identical(error_at(changes, position, chosen), error)
+
+  unfold error_at(changes, position, chosen)
+}
