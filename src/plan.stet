@@ -28,6 +28,7 @@ pub type Plan {
 }
   // Each point is visited once, and `positions` says when.
   claim has_each_once(@order) and is_inverse(@positions, @order)
+  claim @shuffle.is_for(@order)
 
   // A point is predicted only from points that are decoded before it, or else from nothing.
   claim @predictors.size == @order.size
@@ -131,7 +132,7 @@ fn inverse(order: [u32]) -> List<u32> {
   positions
 }
 
-spec fn is_inverse(positions: [u32], order: [u32]) -> Bool {
+pub spec fn is_inverse(positions: [u32], order: [u32]) -> Bool {
   positions.size == order.size
     and (every position, number in order { positions.get(number) == position })
     and every number, position in positions { order.get(position) == number }
