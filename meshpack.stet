@@ -37,6 +37,8 @@ pub type Packer<T: Value> {
   grouped: List<T.Integer>,
   changes: List<T.Integer>,
 }
+  claim @last.size == @plan.order.size and @grouped.size == @last.size
+  claim ends_with_zero(@changes, @last.size)
 
 pub fn Packer.new(take plan: Plan) -> Packer<T> {
   count = plan.point_count()
@@ -115,6 +117,7 @@ pub type Unpacker<T: Value> {
   // Scratch space. A step is decoded here in full before anything else is changed.
   changes: List<T.Integer>,
 }
+  claim @last.size == @plan.order.size and ends_with_zero(@changes, @last.size)
 
 pub fn Unpacker.new(take plan: Plan) -> Unpacker<T> {
   count = plan.point_count()
@@ -173,6 +176,11 @@ spec fn Unpacker.remembers_the_same_as(self, other: Unpacker<T>) -> Bool {
   identical(@plan, other.plan)
     and identical(@last, other.last)
     and @last_checksum == other.last_checksum
+}
+
+// A point that has no predictors is predicted from this extra change.
+spec fn ends_with_zero<W: Word>(changes: [W], point_count: Int) -> Bool {
+  changes.size - 1 == point_count >= 0 and identical(changes[point_count], W.narrow(0))
 }
 
 spec fn header_for<T: Value>(plan: Plan, follows: u64?) -> Header {

@@ -25,7 +25,7 @@ pub spec fn wrapped(number: Int, width: Int) -> Int {
 pub fn Word.plus(self, other: Self) -> Self { Self.narrow(@widen() +% other.widen()) }
 
 pub fn Word.minus(self, other: Self) -> Self {
-  claim other.plus(result).widen() == @widen()
+  claim identical(other.plus(result), self)
 
   Self.narrow(@widen() -% other.widen())
 }
@@ -55,6 +55,8 @@ pub trait Value: Plain {
     claim every value: Self {
       if value.to_ordered().widen() == ordered.widen() { identical(result, value) }
     }
+    claim never panics
+    claim terminates
 }
 
 pub u64 is Value {

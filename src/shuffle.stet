@@ -197,6 +197,13 @@ pub fn Shuffle.receive<T: Plain>(
   }
 }
 
+pub proof fn Shuffle.tiles_cover(self, order: [u32]) {
+  require @is_for(order)
+  claim order.size <= @tile_count() * @tile_size()
+
+  unfold @is_for(order)
+}
+
 // If every tile of `source` was sent, a tile that has received its groups has just its own items.
 pub proof fn Shuffle.moves_each_item<T: Plain>(
   self,
