@@ -4,6 +4,8 @@
 //   1 byte    the last one. If it's the first again, the symbol takes no bits and nothing follows
 //   the rest  a 4-bit codeword length for each symbol from first to last, low half of a byte first.
 //             An unused symbol's is 0
+part proofs/huffman
+
 import cursor { Cursor }
 import ./bit_fields { Reader }
 
@@ -17,12 +19,57 @@ pub type Symbol = u8 where it < symbol_count
 pub type Length = u8 where it <= max_length
 
 pub type Code { first: Symbol, pub readonly last: Symbol, lengths: [Length; symbol_count] }
+  claim is_complete(@first, @last, @lengths)
+
+// Only the symbols from first to last have codewords, and any bits start with just one of those.
+// A lone symbol has none.
+spec fn is_complete(first: Int, last: Int, lengths: [Length; symbol_count]) -> Bool {
+  first <= last
+    and (every symbol in 0..symbol_count {
+      lengths[symbol] == 0 or first <= symbol <= last and first < last
+    })
+    and (first == last or covered_by(lengths, symbol_count) == table_size)
+}
+
+// Returns none unless the lengths make a complete code.
+fn Code.of(first: Symbol, last: Symbol, lengths: [Length; symbol_count]) -> Code? {
+  claim (result is not none) == is_complete(first, last, lengths)
+  claim if result is some(code) {
+    code.first == first and code.last == last and code.lengths == lengths
+  }
+
+  var covered = 0
+  for symbol, length in lengths {
+    invariant covered == covered_by(lengths, symbol)
+    invariant every other in 0..symbol {
+      lengths[other] == 0 or first <= other <= last and first < last
+    }
+
+    if length == 0 { continue }
+    if symbol < first or symbol > last or first == last { return none }
+    covered += table_size >> length
+  }
+
+  if first == last or (first < last and covered == table_size) {
+    Code { first, last, lengths }
+  } else {
+    none
+  }
+}
+
+// Whether the code can stand for this symbol.
+pub fn Code.has(self, symbol: Int) -> Bool {
+  if @first == @last { symbol == @first } else { (@lengths.get(symbol) else 0) > 0 }
+}
 
 // The first bit to be written is the lowest.
 pub data Codeword { bits: u16, length: Length }
 
 // Returns a short code for symbols that occur this often.
 pub fn Code.for_counts(counts: [u32; symbol_count]) -> Code {
+  claim every symbol, count in counts { count == 0 or result.has(symbol) }
+  claim counts[result.last] > 0
+
   first = counts.find_where(count => count > 0) else panic("a code needs a symbol")
   last = counts.find_last_where(count => count > 0) else panic("a code needs a symbol")
 
@@ -36,7 +83,14 @@ pub fn Code.for_counts(counts: [u32; symbol_count]) -> Code {
 
   var lengths: [Length; symbol_count] = [0; symbol_count]
   for symbol, depth in depths { lengths[symbol] = depth }
-  Code { first: u8(first), last: u8(last), lengths }
+
+  // The tree isn't proved, so it's checked, since a bad code would lose a step without a word.
+  code = Code.of(u8(first), u8(last), lengths) else panic("a Huffman code is complete")
+  for symbol, count in counts {
+    if count > 0 and not code.has(symbol) { panic("a Huffman code has each symbol") }
+  }
+
+  code
 }
 
 // Joins the two lightest trees until one is left, and returns each symbol's depth in it. Ties are
@@ -77,48 +131,169 @@ fn tree_depths(counts: [u32; symbol_count], least_count: Int) -> [u8; symbol_cou
   depths
 }
 
+pub spec fn Code.written_size(self) -> Int {
+  if @first == @last { 2 } else { 3 + (@last - @first) / 2 }
+}
+
+// The bytes begin with this code.
+pub spec fn Code.is_written_in(self, bytes: [u8]) -> Bool {
+  bytes.size >= @written_size()
+    and bytes[0] == @first
+    and bytes[1] == @last
+    and (@first == @last or every i in 0..@last - @first + 1 {
+      half_byte(bytes[2 + i / 2], i) == @lengths[@first + i]
+    })
+}
+
+inline fn half_byte(byte: u8, i: Int) -> u8 { (byte >> ((i & 1) * 4)) & 15 }
+
 pub fn Code.write(self, edit output: List<u8>) {
+  claim if (old output).is_empty() { @is_written_in(output) and output.size == @written_size() }
+
   output.extend([@first, @last])
   if @first == @last { return }
-  for pair in @lengths[@first..@last + 1].chunks(2) {
-    output.push(pair[0] | ((pair.get(1) else 0) << 4))
+  used = @lengths[@first..@last + 1]
+  for k in 0..used.size.ceil_div(2) {
+    invariant if (old output).is_empty() {
+      output.size == 2 + k
+        and output[0] == @first
+        and output[1] == @last
+        and every i in 0..min(2 * k, used.size) { half_byte(output[2 + i / 2], i) == used[i] }
+    }
+
+    output.push(used[2 * k] | ((used.get(2 * k + 1) else 0) << 4))
   }
 }
 
-// Returns none unless the code is complete, which means that any bits start with just one codeword.
+// Returns none unless the code is complete.
 pub fn Code.read(edit input: Cursor) -> Code? {
+  spec bytes = old input.rest
+
+  // Any code reads back.
+  claim every code: Code {
+    if code.is_written_in(bytes) {
+      result == code and input.rest == bytes[code.written_size()..]
+    }
+  }
+
   first = try Symbol.of(input.u8() catch _ { return none })
   last = try Symbol.of(input.u8() catch _ { return none })
   var lengths: [Length; symbol_count] = [0; symbol_count]
-  if first == last { return Code { first, last, lengths } }
-  if first > last { return none }
+  if first < last {
+    pairs = input.bytes((last - first) / 2 + 1) catch _ { return none }
+    for i in 0..Int(last - first) + 1 {
+      invariant every symbol in 0..symbol_count {
+        lengths[symbol]
+          == if first <= symbol < first + i {
+            half_byte(pairs[(symbol - first) / 2], symbol - first)
+          } else {
+            0
+          }
+      }
 
-  pairs = input.bytes((last - first) / 2 + 1) catch _ { return none }
-  var covered = 0
-  for i in 0..=Int(last - first) {
-    length = try Length.of((pairs[i / 2] >> (i % 2 * 4)) & 15)
-    lengths[first + i] = length
-    if length > 0 { covered += table_size >> length }
+      lengths[first + i] = try Length.of(half_byte(pairs[i / 2], i))
+    }
   }
 
-  if covered == table_size { Code { first, last, lengths } } else { none }
+  prove every code: Code {
+    if code.is_written_in(bytes) { code.lengths == lengths }
+  }
+
+  Code.of(first, last, lengths)
+}
+
+pub spec fn Code.length_of(self, symbol: Int) -> u8 {
+  claim result <= max_length
+
+  @lengths.get(symbol) else 0
 }
 
 // Codewords count up through the symbols of each length, starting with the shortest.
+pub spec fn Code.bits_of(self, symbol: Int) -> u16 {
+  opaque
+
+  claim result >> @length_of(symbol) == 0
+
+  length = @length_of(symbol)
+  if length == 0 { return 0 }
+  proof number_fits(self, symbol)
+  backward(u16(number_at(@lengths, length, symbol)), length)
+}
+
+inline fn backward(number: u16, length: u8) -> u16 { number.reverse_bits() >> (16 - length) }
+
+pub spec fn Code.has_codewords(self, codewords: [Codeword; symbol_count]) -> Bool {
+  every symbol in 0..symbol_count {
+    codewords[symbol].bits == @bits_of(symbol) and codewords[symbol].length == @length_of(symbol)
+  }
+}
+
 pub fn Code.codewords(self) -> [Codeword; symbol_count] {
+  claim @has_codewords(result)
+
   var counts = [u16(0); max_length + 1], next = [u16(0); max_length + 1]
-  for symbol in @first..=@last { counts[@lengths[symbol]] += 1 }
-  for length in 1..max_length { next[length + 1] = (next[length] + counts[length]) << 1 }
+  for symbol in Int(@first)..Int(@last) + 1 {
+    invariant every length in 1..max_length + 1 {
+      counts[length] == tally(@lengths, length, symbol)
+    }
+
+    counts[@lengths[symbol]] += 1
+  }
+
+  prove every length in 1..max_length + 1 {
+    counts[length] == tally(@lengths, length, symbol_count)
+  } by {
+    unused_add_nothing(@lengths, length, @last + 1, symbol_count)
+  }
+
+  for length in 1..max_length {
+    invariant every shorter in 1..length + 1 { next[shorter] == number_at(@lengths, shorter, 0) }
+
+    next[length + 1] = (next[length] + counts[length]) << 1
+  }
 
   var codewords = [Codeword { bits: 0, length: 0 }; symbol_count]
-  for symbol in @first..=@last {
+  for symbol in Int(@first)..Int(@last) + 1 {
+    invariant every length in 1..max_length + 1 {
+      next[length] == number_at(@lengths, length, symbol)
+    }
+
+    invariant every other in 0..symbol_count {
+      codewords[other].bits == (if other < symbol { @bits_of(other) } else { 0 })
+        and codewords[other].length == if other < symbol { @length_of(other) } else { 0 }
+    }
+
     length = @lengths[symbol]
     if length == 0 { continue }
-    codewords[symbol] = Codeword { bits: next[length].reverse_bits() >> (16 - length), length }
+    codewords[symbol] = Codeword { bits: backward(next[length], length), length }
+    proof unfold @bits_of(symbol)
     next[length] += 1
   }
 
   codewords
+}
+
+// No codeword starts with another.
+pub proof fn Code.is_prefix_free(self, a: Int, b: Int) {
+  require a != b, 0 < @length_of(a) <= @length_of(b)
+  claim @bits_of(b) & ((1 << @length_of(a)) - 1) != @bits_of(a)
+
+  (short, long) = (@length_of(a), @length_of(b))
+  (first, second) = (number_at(@lengths, short, a), number_at(@lengths, long, b))
+  number_fits(self, a)
+  number_fits(self, b)
+  if short == long {
+    tally_grows(@lengths, short, min(a, b) + 1, max(a, b))
+    prove first != second
+  } else {
+    tally_grows(@lengths, short, a + 1, symbol_count)
+    longer_numbers_come_later(@lengths, short, long)
+    prove second >= (first + 1) << (long - short)
+  }
+
+  prefixes_differ(u16(first), short, u16(second), long)
+  unfold @bits_of(a)
+  unfold @bits_of(b)
 }
 
 // Decodes a known number of symbols. `advance` does most of them and `finish` does the rest, so
