@@ -3,6 +3,9 @@
 // A field's place depends on all those before it, so fields are stored one at a time. To do that
 // less often, vector code first joins a *row* of them in pairs, for as long as the pairs fit. A
 // reader likewise loads short fields together, and then splits them.
+part proofs/bit_fields
+
+import cursor/low_bits { bit_at, word_matches }
 import ./ordered { Word }
 
 pub const row_size = 64
@@ -10,19 +13,98 @@ pub const row_size = 64
 // The most bits that one 64-bit load or store can move, wherever in a byte they start.
 const max_run = 56
 
+// The bytes have the field's lowest bits, starting at this bit.
+pub spec fn has_field(bytes: [u8], position: Int, field: u64, width: Int) -> Bool {
+  word_matches(field, bytes, position, 0, width)
+}
+
+// The same for fields that follow one another.
+pub spec fn has_fields(bytes: [u8], position: Int, fields: [u64], widths: [u8]) -> Bool {
+  opaque
+
+  fields.size == widths.size and every k in 0..fields.size {
+    has_field(bytes, position + widths[..k].sum(), fields[k], widths[k])
+  }
+}
+
+pub spec fn fits(field: u64, width: Int) -> Bool { 0 <= width < 64 and field >> width == 0 }
+
+pub spec fn all_fit(fields: [u64], widths: [u8]) -> Bool {
+  fields.size == widths.size and every k in 0..fields.size { fits(fields[k], widths[k]) }
+}
+
 // A store is of eight bytes, so the output needs that many to spare. It's always up to date, and is
 // padded with zeros to a whole byte.
 pub type Writer { at: Int = 0, pending: u64 = 0, pending_count: Int where 0 <= it < 8 = 0 }
 
 pub fn Writer.new() -> Writer { Writer {} }
 
-// `bits` has to fit in `width`.
+pub spec fn Writer.position(self) -> Int { 8 * @at + @pending_count }
+
+// The pending bits are those that the output has in its last byte.
+pub spec fn Writer.is_in_step_with(self, output: [u8]) -> Bool {
+  @at >= 0
+    and fits(@pending, @pending_count)
+    and has_field(output, 8 * @at, @pending, @pending_count)
+}
+
+// The writer has moved on by this many bits, and has left the earlier ones alone.
+pub spec fn Writer.has_advanced(
+  self,
+  output: [u8],
+  earlier: Writer,
+  before: [u8],
+  width: Int,
+) -> Bool {
+  @is_in_step_with(output)
+    and @position() == earlier.position() + width
+    and output.size == before.size
+    and have_same_bits(output, before, earlier.position())
+}
+
+// The output has just the first few of these fields so far.
+pub spec fn Writer.has_written(
+  self,
+  output: [u8],
+  fields: [u64],
+  widths: [u8],
+  count: Int,
+) -> Bool {
+  0 <= count <= fields.size == widths.size
+    and @is_in_step_with(output)
+    and @position() == widths[..count].sum()
+    and has_fields(output, 0, fields[..count], widths[..count])
+}
+
 pub inline fn Writer.put(edit self, edit output: [u8], bits: u64, width: u8) {
+  proved require @is_in_step_with(output) and fits(bits, width)
+  claim @has_advanced(output, old self, old output, width)
+  claim has_field(output, (old self).position(), bits, width)
+
   if width <= max_run {
     @put_run(edit output, bits, width)
   } else {
+    proof halves_fit(bits, width)
     @put_run(edit output, bits & 0xffff_ffff, 32)
+    spec halfway = output
     @put_run(edit output, bits >> 32, width - 32)
+    proof field_stays(
+      output,
+      halfway,
+      (old self).position() + 32,
+      (old self).position(),
+      bits & 0xffff_ffff,
+      32,
+    )
+    proof field_has_two_parts(
+      output,
+      (old self).position(),
+      bits,
+      bits & 0xffff_ffff,
+      32,
+      bits >> 32,
+      width - 32,
+    )
   }
 }
 
@@ -32,35 +114,63 @@ pub inline fn Writer.put_row(
   bits: [u64; row_size],
   widths: [u8; row_size],
 ) {
+  proved require @is_in_step_with(output) and all_fit(bits, widths)
+  claim @has_advanced(output, old self, old output, widths[..].sum())
+  claim has_fields(output, (old self).position(), bits, widths)
+
   twos = paired_widths<64, 32>(widths)
   if not are_within(twos, max_run) {
     if are_within(widths, max_run) {
       @put_runs(edit output, bits, widths)
     } else {
-      for k in 0..row_size { @put(edit output, bits[k], widths[k]) }
+      for k in 0..row_size {
+        invariant @has_advanced(output, old self, old output, widths[..k].sum())
+        invariant has_fields(output, (old self).position(), bits[..k], widths[..k])
+
+        spec before = output
+        @put(edit output, bits[k], widths[k])
+        proof one_more_field(output, before, (old self).position(), bits, widths, k)
+      }
     }
 
     return
   }
 
-  bits_in_twos = joined<64, 32>(bits, widths)
+  bits_in_twos = joined<64, 32>(bits, widths, proof_only(twos))
   fours = paired_widths<32, 16>(twos)
   if not are_within(fours, max_run) { return @put_runs(edit output, bits_in_twos, twos) }
 
-  bits_in_fours = joined<32, 16>(bits_in_twos, twos)
+  bits_in_fours = joined<32, 16>(bits_in_twos, twos, proof_only(fours))
   eights = paired_widths<16, 8>(fours)
   if not are_within(eights, max_run) { return @put_runs(edit output, bits_in_fours, fours) }
-  @put_runs(edit output, joined<16, 8>(bits_in_fours, fours), eights)
+  @put_runs(edit output, joined<16, 8>(bits_in_fours, fours, proof_only(eights)), eights)
 }
 
 inline fn Writer.put_runs<n>(edit self, edit output: [u8], bits: [u64; n], widths: [u8; n]) {
-  for k in 0..n { @put_run(edit output, bits[k], widths[k]) }
+  proved require @is_in_step_with(output) and all_fit(bits, widths)
+  proved require every width in widths { width <= max_run }
+  claim @has_advanced(output, old self, old output, widths[..].sum())
+  claim has_fields(output, (old self).position(), bits, widths)
+
+  for k in 0..n {
+    invariant @has_advanced(output, old self, old output, widths[..k].sum())
+    invariant has_fields(output, (old self).position(), bits[..k], widths[..k])
+
+    spec before = output
+    @put_run(edit output, bits[k], widths[k])
+    proof one_more_field(output, before, (old self).position(), bits, widths, k)
+  }
 }
 
 inline fn Writer.put_run(edit self, edit output: [u8], bits: u64, width: u8) {
+  proved require @is_in_step_with(output) and fits(bits, width) and width <= max_run
+  claim @has_advanced(output, old self, old output, width)
+  claim has_field(output, (old self).position(), bits, width)
+
   word = @pending | (bits <<% @pending_count)
   count = @pending_count + width
   output.store_le64(@at, word)
+  proof word_is_stored(output, old output, @at, @pending, @pending_count, bits, width, word)
   @at += count >> 3
   @pending = word >> (count & 56)
   @pending_count = count & 7
@@ -147,25 +257,46 @@ inline fn load_run(bytes: [u8], position: Int) -> u64 {
 }
 
 inline fn are_within<n>(widths: [u8; n], limit: u8) -> Bool {
+  claim result == every width in widths { width <= limit }
+
   var too_wide = u64(0)
   for k in 0..n {
+    invariant (too_wide == 0) == every j in 0..k { widths[j] <= limit }
+
     too_wide |= if widths[k] > limit { u64(1) << k } else { 0 }
   }
 
   too_wide == 0
 }
 
-// The widths are under 64, so their sums fit.
 inline fn paired_widths<n, half>(widths: [u8; n]) -> [u8; half] {
+  proved require n == 2 * half and every width in widths { width < 128 }
+  claim are_sums(result, widths) and result[..].sum() == widths[..].sum()
+
   var sums = [u8(0); half]
   for k in 0..half { sums[k] = widths[2 * k] +% widths[2 * k + 1] }
+  proof pairs_start_together(sums, widths, half)
   sums
 }
 
-inline fn joined<n, half>(bits: [u64; n], widths: [u8; n]) -> [u64; half] {
+inline fn joined<n, half>(
+  bits: [u64; n],
+  widths: [u8; n],
+  sums: ProofOnly<[u8; half]>,
+) -> [u64; half] {
+  proved require all_fit(bits, widths) and are_sums(sums, widths)
+  proved require every sum in sums { sum <= max_run }
+  claim all_fit(result, sums) and are_joined(result, sums, bits, widths)
+
   var pairs = [u64(0); half]
   for k in 0..half {
+    invariant every j in 0..k {
+      fits(pairs[j], sums[j])
+        and is_joined(pairs[j], bits[2 * j], widths[2 * j], bits[2 * j + 1], widths[2 * j + 1])
+    }
+
     pairs[k] = bits[2 * k] | (bits[2 * k + 1] <<% (widths[2 * k] & 63))
+    proof parts_join(pairs[k], bits[2 * k], widths[2 * k], bits[2 * k + 1], widths[2 * k + 1])
   }
 
   pairs

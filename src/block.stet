@@ -12,7 +12,9 @@
 part proofs/block
 
 import cursor
-import ./bit_fields { Reader, Writer, row_size }
+import ./bit_fields {
+  Reader, Writer, all_fit, fits, has_field, has_fields, more_fields, one_more_field, row_size,
+}
 import ./huffman { Code, Codeword, Decoder, symbol_count }
 import ./ordered { Word, wrapped }
 
@@ -46,7 +48,10 @@ pub fn encode<W: Word>(errors: [W]) -> List<u8> {
   // A writer spills into the next eight bytes, so the parts have to be written in order.
   var block = List.filled(end + 8, u8(0))
   block[..header.size].copy_from(header)
-  if size_bits > 0 { write_sizes(sizes, codewords, edit block[header.size..]) }
+  if size_bits > 0 {
+    write_sizes(sizes, codewords, edit block[header.size..], proof_only(code))
+  }
+
   if low_bits > 0 { write_low_bits(errors, sizes, edit block[lows_start..]) }
   block.truncate(end)
   block
@@ -107,11 +112,21 @@ inline fn size_of<W: Word>(error: W) -> u8 { u8(fold(error.widen()).bit_width())
 inline fn low_count(size: u8) -> u8 { max(size, 1) - 1 }
 
 inline fn low_bits_of<W: Word>(error: W, count: u8) -> u64 { lowest(fold(error.widen()), count) }
-inline fn lowest(bits: u64, count: u8) -> u64 { bits & ~(u64.max_value() <<% (count & 63)) }
+
+inline fn lowest(bits: u64, count: u8) -> u64 {
+  claim if count < 64 { fits(result, count) } by bits
+
+  bits & ~(u64.max_value() <<% (count & 63))
+}
 
 simd fn sizes_of<W: Word>(errors: [W]) -> List<u8> {
+  claim result == size_of_each(errors)
+
   var sizes = List.filled(errors.size, u8(0)), at: Size = 0
   while at + row_size <= errors.size {
+    invariant at <= sizes.size == errors.size
+      and every i in 0..at { sizes[i] == size_of(errors[i]) }
+
     var row = [u8(0); row_size]
     for k in 0..row_size { row[k] = size_of(errors[at + k]) }
     for k in 0..row_size { sizes[at + k] = row[k] }
@@ -187,10 +202,26 @@ inline fn count_in_rows(sizes: [u8], size: u8) -> u32 {
   count
 }
 
-simd fn write_sizes(sizes: [u8], codewords: [Codeword; symbol_count], edit output: [u8]) {
+simd fn write_sizes(
+  sizes: [u8],
+  codewords: [Codeword; symbol_count],
+  edit output: [u8],
+  code: ProofOnly<Code>,
+) {
+  spec fields = code.bits_of_each(sizes)
+  spec all_widths = code.length_of_each(sizes)
+
+  proved require code.has_codewords(codewords) and every size in sizes { size < symbol_count }
+  claim has_fields(output, 0, fields, all_widths)
+
   // One shuffle can look up a row in a table of 64 bytes, which leaves out only the last size.
   var low_bytes = [u8(0); 64], high_bytes = [u8(0); 64], lengths = [u8(0); 64]
   for size, Codeword { bits, length } in codewords[..64] {
+    invariant every s in 0..size {
+      256 * Int(high_bytes[s]) + low_bytes[s] == codewords[s].bits
+        and lengths[s] == codewords[s].length
+    }
+
     (low_bytes[size], high_bytes[size], lengths[size]) = (u8.wrap(bits), u8(bits >> 8), length)
   }
 
@@ -198,8 +229,14 @@ simd fn write_sizes(sizes: [u8], codewords: [Codeword; symbol_count], edit outpu
   (last_low, last_high) = (u8.wrap(last.bits), u8(last.bits >> 8))
   var writer = Writer.new(), at: Size = 0
   while at + row_size <= sizes.size {
+    invariant writer.has_written(output, fields, all_widths, at)
+
     var low = [u8(0); row_size], high = [u8(0); row_size], widths = [u8(0); row_size]
     for k in 0..row_size {
+      invariant every j in 0..k {
+        256 * Int(high[j]) + low[j] == fields[at + j] and widths[j] == all_widths[at + j]
+      }
+
       size = sizes[at + k]
       (a, b, c) = (low_bytes[size & 63], high_bytes[size & 63], lengths[size & 63])
       low[k] = if size == 64 { last_low } else { a }
@@ -210,30 +247,51 @@ simd fn write_sizes(sizes: [u8], codewords: [Codeword; symbol_count], edit outpu
     var narrow = [u16(0); row_size], bits = [u64(0); row_size]
     for k in 0..row_size { narrow[k] = u16(low[k]) | (u16(high[k]) << 8) }
     for k in 0..row_size { bits[k] = narrow[k] }
+    prove bits[..] == fields[at..at + row_size] and widths[..] == all_widths[at..at + row_size]
+    spec before = output
     writer.put_row(edit output, bits, widths)
-    at += row_size
-  }
-
-  for size in sizes[at..] {
-    writer.put(edit output, codewords[size].bits, codewords[size].length)
-  }
-}
-
-simd fn write_low_bits<W: Word>(errors: [W], sizes: [u8], edit output: [u8]) {
-  require sizes.size == errors.size
-
-  var writer = Writer.new(), at: Size = 0
-  while at + row_size <= sizes.size {
-    var bits = [u64(0); row_size], widths = [u8(0); row_size]
-    for k in 0..row_size { widths[k] = low_count(sizes[at + k]) }
-    for k in 0..row_size { bits[k] = low_bits_of(errors[at + k], widths[k]) }
-    writer.put_row(edit output, bits, widths)
+    proof more_fields(output, before, 0, fields, all_widths, at, at + row_size)
     at += row_size
   }
 
   for i in at..sizes.size {
+    invariant writer.has_written(output, fields, all_widths, i)
+
+    spec before = output
+    writer.put(edit output, codewords[sizes[i]].bits, codewords[sizes[i]].length)
+    proof one_more_field(output, before, 0, fields, all_widths, i)
+  }
+}
+
+simd fn write_low_bits<W: Word>(errors: [W], sizes: [u8], edit output: [u8]) {
+  spec fields = low_bits_of_each(errors)
+  spec all_widths = low_counts(sizes)
+
+  require sizes.size == errors.size
+  proved require sizes == size_of_each(errors)
+  claim has_fields(output, 0, fields, all_widths)
+
+  var writer = Writer.new(), at: Size = 0
+  while at + row_size <= sizes.size {
+    invariant writer.has_written(output, fields, all_widths, at)
+
+    var bits = [u64(0); row_size], widths = [u8(0); row_size]
+    for k in 0..row_size { widths[k] = low_count(sizes[at + k]) }
+    for k in 0..row_size { bits[k] = low_bits_of(errors[at + k], widths[k]) }
+    prove bits[..] == fields[at..at + row_size] and widths[..] == all_widths[at..at + row_size]
+    spec before = output
+    writer.put_row(edit output, bits, widths)
+    proof more_fields(output, before, 0, fields, all_widths, at, at + row_size)
+    at += row_size
+  }
+
+  for i in at..sizes.size {
+    invariant writer.has_written(output, fields, all_widths, i)
+
     width = low_count(sizes[i])
+    spec before = output
     writer.put(edit output, low_bits_of(errors[i], width), width)
+    proof one_more_field(output, before, 0, fields, all_widths, i)
   }
 }
 

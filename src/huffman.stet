@@ -7,7 +7,7 @@
 part proofs/huffman
 
 import cursor { Cursor }
-import ./bit_fields { Reader }
+import ./bit_fields { Reader, all_fit, has_field, has_fields }
 
 pub const symbol_count = 65
 
@@ -218,6 +218,25 @@ pub spec fn Code.bits_of(self, symbol: Int) -> u16 {
   if length == 0 { return 0 }
   proof number_fits(self, symbol)
   backward(u16(number_at(@lengths, length, symbol)), length)
+}
+
+pub spec fn Code.bits_of_each(self, symbols: [u8]) -> [u64] {
+  opaque
+
+  claim result.size == symbols.size
+    and every i in 0..symbols.size { result[i] == @bits_of(symbols[i]) }
+  claim all_fit(result, @length_of_each(symbols))
+
+  symbols.map(symbol => u64(@bits_of(symbol)))
+}
+
+pub spec fn Code.length_of_each(self, symbols: [u8]) -> [u8] {
+  opaque
+
+  claim result.size == symbols.size
+    and every i in 0..symbols.size { result[i] == @length_of(symbols[i]) }
+
+  symbols.map(symbol => @length_of(symbol))
 }
 
 inline fn backward(number: u16, length: u8) -> u16 { number.reverse_bits() >> (16 - length) }

@@ -38,3 +38,33 @@ proof fn widths_agree(size: u8, field: u64) {
 }
 
 proof fn size_fits(error: i32) { claim fold(error).bit_width() <= 32 by bits }
+
+spec fn size_of_each<W: Word>(errors: [W]) -> [u8] {
+  opaque
+
+  claim result.size == errors.size
+  claim every i in 0..errors.size { result[i] == size_of(errors[i]) and result[i] < symbol_count }
+
+  errors.map(error => size_of(error))
+}
+
+spec fn low_counts(sizes: [u8]) -> [u8] {
+  opaque
+
+  claim result.size == sizes.size and every i in 0..sizes.size { result[i] == low_count(sizes[i]) }
+
+  sizes.map(size => low_count(size))
+}
+
+spec fn low_bits_of_each<W: Word>(errors: [W]) -> [u64] {
+  opaque
+
+  claim result.size == errors.size
+  claim every i in 0..errors.size {
+    result[i] == low_bits_of(errors[i], low_count(size_of(errors[i])))
+  }
+
+  claim all_fit(result, low_counts(size_of_each(errors)))
+
+  errors.map(error => low_bits_of(error, low_count(size_of(error))))
+}

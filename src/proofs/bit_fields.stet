@@ -1,0 +1,267 @@
+// The words and lemmas for bit_fields.stet's proofs.
+part of bit_fields
+
+pub spec fn have_same_bits(a: [u8], b: [u8], count: Int) -> Bool {
+  every position in 0..count { bit_at(a, position) == bit_at(b, position) }
+}
+
+// The whole has one field in its lowest bits, and the other above it.
+spec fn is_joined(whole: u64, low: u64, low_width: Int, high: u64, high_width: Int) -> Bool {
+  opaque
+
+  0 <= low_width
+    and 0 <= high_width
+    and low_width + high_width <= 64
+    and (every i in 0..low_width { has_bit(whole, i) == has_bit(low, i) })
+    and every i in 0..high_width { has_bit(whole, low_width + i) == has_bit(high, i) }
+}
+
+spec fn are_sums(sums: [u8], widths: [u8]) -> Bool {
+  widths.size == 2 * sums.size
+    and every k in 0..sums.size { sums[k] == Int(widths[2 * k]) + widths[2 * k + 1] }
+}
+
+spec fn are_joined(pairs: [u64], sums: [u8], fields: [u64], widths: [u8]) -> Bool {
+  opaque
+
+  are_sums(sums, widths)
+    and fields.size == widths.size
+    and pairs.size == sums.size
+    and every k in 0..pairs.size {
+      is_joined(pairs[k], fields[2 * k], widths[2 * k], fields[2 * k + 1], widths[2 * k + 1])
+    }
+}
+
+proof fn parts_join(whole: u64, low: u64, low_width: Int, high: u64, high_width: Int) {
+  require fits(low, low_width), fits(high, high_width), low_width + high_width < 64
+  require whole == low | (high <<% low_width)
+  claim fits(whole, low_width + high_width) and is_joined(whole, low, low_width, high, high_width)
+
+  prove fits(whole, low_width + high_width) by bits
+  prove every i in 0..64 { i >= low_width or has_bit(whole, i) == has_bit(low, i) } by bits
+  prove every i in 0..64 {
+    i >= high_width or has_bit(whole, low_width + i) == has_bit(high, i)
+  } by bits
+}
+
+proof fn halves_fit(bits: u64, width: Int) {
+  require fits(bits, width), width >= 32
+  claim fits(bits & 0xffff_ffff, 32) and fits(bits >> 32, width - 32) by bits
+  claim is_joined(bits, bits & 0xffff_ffff, 32, bits >> 32, width - 32)
+
+  prove every i in 0..32 {
+    has_bit(bits, i) == has_bit(bits & 0xffff_ffff, i)
+      and has_bit(bits, 32 + i) == has_bit(bits >> 32, i)
+  } by bits
+}
+
+proof fn field_has_two_parts(
+  bytes: [u8],
+  position: Int,
+  whole: u64,
+  low: u64,
+  low_width: Int,
+  high: u64,
+  high_width: Int,
+) {
+  require is_joined(whole, low, low_width, high, high_width)
+  claim has_field(bytes, position, whole, low_width + high_width)
+    == (has_field(bytes, position, low, low_width)
+      and has_field(bytes, position + low_width, high, high_width))
+
+  unfold is_joined(whole, low, low_width, high, high_width)
+  prove every i in low_width..low_width + high_width {
+    has_bit(whole, i) == has_bit(high, i - low_width)
+  }
+}
+
+proof fn field_stays(bytes: [u8], before: [u8], count: Int, position: Int, field: u64, width: Int) {
+  require have_same_bits(bytes, before, count), 0 <= position, position + width <= count
+  require has_field(before, position, field, width)
+  claim has_field(bytes, position, field, width)
+}
+
+pub proof fn fields_stay(bytes: [u8], before: [u8], position: Int, fields: [u64], widths: [u8]) {
+  require 0 <= position, have_same_bits(bytes, before, position + widths.sum())
+  require has_fields(before, position, fields, widths)
+  claim has_fields(bytes, position, fields, widths)
+
+  unfold has_fields(before, position, fields, widths)
+  prove every k in 0..fields.size {
+    has_field(bytes, position + widths[..k].sum(), fields[k], widths[k])
+  } by {
+    prove widths[..k].sum() + widths[k] <= widths.sum()
+    field_stays(
+      bytes,
+      before,
+      position + widths.sum(),
+      position + widths[..k].sum(),
+      fields[k],
+      widths[k],
+    )
+  }
+}
+
+pub proof fn fields_follow(bytes: [u8], position: Int, fields: [u64], widths: [u8], count: Int) {
+  require 0 <= count <= fields.size, fields.size == widths.size
+  require has_fields(bytes, position, fields[..count], widths[..count])
+  require has_fields(bytes, position + widths[..count].sum(), fields[count..], widths[count..])
+  claim has_fields(bytes, position, fields, widths)
+
+  unfold has_fields(bytes, position, fields[..count], widths[..count])
+  unfold has_fields(bytes, position + widths[..count].sum(), fields[count..], widths[count..])
+  prove every k in 0..fields.size {
+    has_field(bytes, position + widths[..k].sum(), fields[k], widths[k])
+  } by {
+    if k < count {
+      prove widths[..count][..k] == widths[..k]
+      prove has_field(
+        bytes,
+        position + widths[..count][..k].sum(),
+        fields[..count][k],
+        widths[..count][k],
+      )
+    } else {
+      prove widths[..k] == widths[..count] + widths[count..][..k - count]
+      prove has_field(
+        bytes,
+        position + widths[..count].sum() + widths[count..][..k - count].sum(),
+        fields[count..][k - count],
+        widths[count..][k - count],
+      )
+    }
+  }
+}
+
+// The fields from `from` up to `to` were just written, after the earlier ones.
+pub proof fn more_fields(
+  bytes: [u8],
+  before: [u8],
+  position: Int,
+  fields: [u64],
+  widths: [u8],
+  from: Int,
+  to: Int,
+) {
+  spec start = position + widths[..from].sum()
+
+  require 0 <= position, 0 <= from <= to <= fields.size, fields.size == widths.size
+  require has_fields(before, position, fields[..from], widths[..from]),
+    have_same_bits(bytes, before, start)
+  require has_fields(bytes, start, fields[from..to], widths[from..to])
+
+  claim has_fields(bytes, position, fields[..to], widths[..to])
+  claim widths[..to].sum() == widths[..from].sum() + widths[from..to].sum()
+
+  fields_stay(bytes, before, position, fields[..from], widths[..from])
+  prove fields[..to][..from] == fields[..from] and widths[..to][..from] == widths[..from]
+  prove fields[..to][from..] == fields[from..to] and widths[..to][from..] == widths[from..to]
+  fields_follow(bytes, position, fields[..to], widths[..to], from)
+}
+
+pub proof fn one_more_field(
+  bytes: [u8],
+  before: [u8],
+  position: Int,
+  fields: [u64],
+  widths: [u8],
+  k: Int,
+) {
+  spec start = position + widths[..k].sum()
+
+  require 0 <= position, 0 <= k < fields.size, fields.size == widths.size
+  require has_fields(before, position, fields[..k], widths[..k]),
+    have_same_bits(bytes, before, start)
+  require has_field(bytes, start, fields[k], widths[k])
+
+  claim has_fields(bytes, position, fields[..k + 1], widths[..k + 1])
+
+  more_fields(bytes, before, position, fields, widths, k, k + 1)
+}
+
+proof fn pairs_start_together(sums: [u8], widths: [u8], k: Int) {
+  require are_sums(sums, widths), 0 <= k <= sums.size
+  claim sums[..k].sum() == widths[..2 * k].sum()
+
+  if k > 0 {
+    pairs_start_together(sums, widths, k - 1)
+    prove widths[..2 * k] == widths[..2 * k - 2] + [widths[2 * k - 2], widths[2 * k - 1]]
+  }
+}
+
+proof fn pairs_have_their_parts(
+  bytes: [u8],
+  position: Int,
+  pairs: [u64],
+  sums: [u8],
+  fields: [u64],
+  widths: [u8],
+) {
+  about are_joined(pairs, sums, fields, widths), has_fields(bytes, position, pairs, sums)
+
+  require are_joined(pairs, sums, fields, widths), has_fields(bytes, position, pairs, sums)
+
+  claim has_fields(bytes, position, fields, widths)
+
+  unfold are_joined(pairs, sums, fields, widths)
+  unfold has_fields(bytes, position, pairs, sums)
+  prove every i in 0..fields.size {
+    has_field(bytes, position + widths[..i].sum(), fields[i], widths[i])
+  } by {
+    k = i / 2
+    pairs_start_together(sums, widths, k)
+    field_has_two_parts(
+      bytes,
+      position + sums[..k].sum(),
+      pairs[k],
+      fields[2 * k],
+      widths[2 * k],
+      fields[2 * k + 1],
+      widths[2 * k + 1],
+    )
+    prove widths[..2 * k + 1].sum() == widths[..2 * k].sum() + widths[2 * k]
+    cases i == 2 * k
+  }
+}
+
+proof fn word_is_stored(
+  output: [u8],
+  before: [u8],
+  at: Int,
+  pending: u64,
+  pending_count: Int,
+  bits: u64,
+  width: Int,
+  word: u64,
+) {
+  spec count = pending_count + width
+
+  require 0 <= pending_count < 8,
+    0 <= width <= max_run,
+    fits(pending, pending_count),
+    fits(bits, width)
+  require word == pending | (bits <<% pending_count), has_le64(output, at, word)
+  require output.size == before.size, every i in 0..at { output[i] == before[i] }
+  require has_field(before, 8 * at, pending, pending_count)
+
+  claim have_same_bits(output, before, 8 * at + pending_count)
+  claim has_field(output, 8 * at + pending_count, bits, width)
+  claim fits(word >> (count & 56), count & 7)
+  claim has_field(output, 8 * (at + (count >> 3)), word >> (count & 56), count & 7)
+
+  parts_join(word, pending, pending_count, bits, width)
+  low_bits.stored_word_matches(word, output, at)
+  field_has_two_parts(output, 8 * at, word, pending, pending_count, bits, width)
+  prove count & 56 == 8 * (count >> 3)
+  low_bits.right_shift_matches(word, output, 8 * at, 64, count & 56)
+  rest_fits(word, count)
+  prove have_same_bits(output, before, 8 * at)
+  prove every i in 8 * at..8 * at + pending_count { bit_at(output, i) == bit_at(before, i) } by {
+    prove bit_at(output, i) == Int(has_bit(pending, i - 8 * at))
+  }
+}
+
+proof fn rest_fits(word: u64, count: Int) {
+  require fits(word, count)
+  claim fits(word >> (count & 56), count & 7) by bits
+}
