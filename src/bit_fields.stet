@@ -6,7 +6,7 @@
 part proofs/bit_fields
 
 import cursor/low_bits { bit_at, word_matches }
-import ./ordered { Word }
+import ./ordered { Word, wrapped }
 
 pub const row_size = 64
 
@@ -181,9 +181,12 @@ const row_reach = row_size * 256 / 8 + 8
 
 // Reads from a copy of the input that has zeros after it, so that a load needs no test. A caller
 // has to stop within a row of passing the end.
-pub type Reader { padded: List<u8>, size: Size, position: Size = 0 }
+pub type Reader { padded: List<u8>, size: Size, pub readonly position: Size = 0 }
+  claim @size <= @padded.size and every i in @size..@padded.size { @padded[i] == 0 }
 
 pub fn Reader.new(input: [u8]) -> Reader {
+  claim result.input() == input and result.position == 0
+
   var padded = List<u8>()
   padded.reserve_exact(input.size + row_reach)
   padded.extend(input)
@@ -191,61 +194,175 @@ pub fn Reader.new(input: [u8]) -> Reader {
   Reader { padded, size: input.size }
 }
 
+pub spec fn Reader.input(self) -> [u8] { @padded[..@size] }
+
 pub fn Reader.is_past_end(self) -> Bool { @position > 8 * @size }
 pub fn Reader.is_in_last_byte(self) -> Bool { @position.ceil_div(8) == @size }
 
 // Returns at least the next 56 bits.
-pub inline fn Reader.peek(self) -> u64 { load_run(@padded, @position) }
+pub inline fn Reader.peek(self) -> u64 {
+  claim has_field(@input(), @position, result, max_run)
+
+  proof padding_adds_no_bits(self)
+  load_run(@padded, @position)
+}
+
 pub inline fn Reader.skip(edit self, width: u8) { @position += width }
 
 // Returns the next field in the lowest bits. Those above it are whatever came next.
 pub inline fn Reader.read(edit self, width: u8) -> u64 {
+  proved require width <= 64
+  claim @input() == (old self).input() and @position == old @position + width
+  claim has_field(@input(), old @position, result, width)
+
   var bits = @peek()
   if width > max_run {
-    bits = (bits & 0xffff_ffff) | (load_run(@padded, @position + 32) <<% 32)
+    high = load_run(@padded, @position + 32)
+    proof padding_adds_no_bits(self)
+    proof halves_join(@input(), @position, bits, high)
+    bits = (bits & 0xffff_ffff) | (high <<% 32)
   }
 
   @skip(width)
   bits
 }
 
+// The words have these fields of the bytes in their lowest bits.
+pub spec fn are_read<W: Word>(bytes: [u8], position: Int, fields: [W], widths: [u8]) -> Bool {
+  fields.size == widths.size and every k in 0..fields.size {
+    has_field(bytes, position + widths[..k].sum(), u64.wrap(fields[k].widen()), widths[k])
+  }
+}
+
 // The same for a row, whose fields go in the lowest bits of `fields`.
 pub inline fn Reader.read_row<W: Word>(edit self, widths: [u8; row_size], edit fields: [W]) {
   require fields.size == row_size
+  proved require every width in widths { width <= W.width and width <= 64 }
+  claim @input() == (old self).input() and @position == old @position + widths[..].sum()
+  claim are_read(@input(), old @position, fields, widths)
 
   if are_within(widths, max_run / 4) {
     short = @read_short_row(widths)
-    for k in 0..row_size { fields[k] = W.narrow(short[k]) }
+    for k in 0..row_size {
+      invariant every j in 0..k {
+        has_field(
+          @input(),
+          old @position + widths[..j].sum(),
+          u64.wrap(fields[j].widen()),
+          widths[j],
+        )
+      }
+
+      fields[k] = W.narrow(short[k])
+      proof word_keeps_field(
+        @input(),
+        old @position + widths[..k].sum(),
+        short[k],
+        widths[k],
+        fields[k],
+      )
+    }
   } else if are_within(widths, max_run) {
-    @read_runs(widths, (k, bits) => { fields[k] = W.narrow(Int.wrap(bits)) })
+    @read_runs(widths, edit fields)
   } else {
-    for k in 0..row_size { fields[k] = W.narrow(Int.wrap(@read(widths[k]))) }
+    for k in 0..row_size {
+      invariant @input() == (old self).input() and @position == old @position + widths[..k].sum()
+      invariant every j in 0..k {
+        has_field(
+          @input(),
+          old @position + widths[..j].sum(),
+          u64.wrap(fields[j].widen()),
+          widths[j],
+        )
+      }
+
+      bits = @read(widths[k])
+      fields[k] = W.narrow(Int.wrap(bits))
+      proof word_keeps_field(
+        @input(),
+        old @position + widths[..k].sum(),
+        bits,
+        widths[k],
+        fields[k],
+      )
+    }
   }
 }
 
 // Loads four fields at a time, and then splits them in half twice.
 inline fn Reader.read_short_row(edit self, widths: [u8; row_size]) -> [u16; row_size] {
+  proved require every width in widths { width <= max_run / 4 }
+  claim @input() == (old self).input() and @position == old @position + widths[..].sum()
+  claim every k in 0..row_size {
+    has_field(@input(), old @position + widths[..k].sum(), result[k], widths[k])
+  }
+
   two_widths = paired_widths<64, 32>(widths)
-  var fours = [u64(0); 16], twos = [u32(0); 32], ones = [u16(0); 64]
-  @read_runs(paired_widths<32, 16>(two_widths), (k, bits) => { fours[k] = bits })
+  four_widths = paired_widths<32, 16>(two_widths)
+  var fours = [0; 16], twos = [u32(0); 32], ones = [u16(0); 64]
+  @read_runs(four_widths, edit fours)
   for k in 0..16 {
-    twos[2 * k] = u32.wrap(fours[k])
-    twos[2 * k + 1] = u32.wrap(fours[k] >> (two_widths[2 * k] & 63))
+    invariant every j in 0..2 * k {
+      has_field(@input(), old @position + two_widths[..j].sum(), twos[j], two_widths[j])
+    }
+
+    four = u64.wrap(fours[k])
+    twos[2 * k] = u32.wrap(four)
+    twos[2 * k + 1] = u32.wrap(four >> (two_widths[2 * k] & 63))
+    proof pair_splits(
+      @input(),
+      old @position,
+      four_widths,
+      two_widths,
+      k,
+      four,
+      twos[2 * k],
+      twos[2 * k + 1],
+      32,
+    )
   }
 
   for k in 0..32 {
+    invariant every j in 0..2 * k {
+      has_field(@input(), old @position + widths[..j].sum(), ones[j], widths[j])
+    }
+
     ones[2 * k] = u16.wrap(twos[k])
     ones[2 * k + 1] = u16.wrap(twos[k] >> (widths[2 * k] & 31))
+    proof pair_splits(
+      @input(),
+      old @position,
+      two_widths,
+      widths,
+      k,
+      twos[k],
+      ones[2 * k],
+      ones[2 * k + 1],
+      16,
+    )
   }
 
   ones
 }
 
-inline fn Reader.read_runs<n>(edit self, widths: [u8; n], store: fn(Int, u64)) {
+inline fn Reader.read_runs<n, W: Word>(edit self, widths: [u8; n], edit fields: [W]) {
+  require fields.size == n
+  proved require every width in widths { width <= W.width and width <= max_run }
+  claim @input() == (old self).input() and @position == old @position + widths[..].sum()
+  claim are_read(@input(), old @position, fields, widths)
+
   var offset = @position & 7
   window = @padded[@position / 8..][..row_reach]
   for k in 0..n {
-    store(k, load_run(window, offset))
+    invariant offset == (@position & 7) + widths[..k].sum()
+    invariant every j in 0..k {
+      has_field(@input(), @position + widths[..j].sum(), u64.wrap(fields[j].widen()), widths[j])
+    }
+
+    bits = load_run(window, offset)
+    fields[k] = W.narrow(Int.wrap(bits))
+    proof window_has_the_input(self, @position / 8, offset, bits)
+    proof word_keeps_field(@input(), @position + widths[..k].sum(), bits, widths[k], fields[k])
     offset += widths[k]
   }
 
@@ -253,7 +370,13 @@ inline fn Reader.read_runs<n>(edit self, widths: [u8; n], store: fn(Int, u64)) {
 }
 
 inline fn load_run(bytes: [u8], position: Int) -> u64 {
-  bytes.load_le64(position >> 3) >> (position & 7)
+  claim 0 <= position
+    and position + max_run <= 8 * bytes.size
+    and has_field(bytes, position, result, max_run)
+
+  word = bytes.load_le64(position >> 3)
+  proof low_bits.shifted_load_matches(bytes, position)
+  word >> (position & 7)
 }
 
 inline fn are_within<n>(widths: [u8; n], limit: u8) -> Bool {

@@ -13,7 +13,8 @@ part proofs/block
 
 import cursor
 import ./bit_fields {
-  Reader, Writer, all_fit, fits, has_field, has_fields, more_fields, one_more_field, row_size,
+  Reader, Writer, all_fit, are_read, fits, has_field, has_fields, more_fields, one_more_field,
+  row_size,
 }
 import ./huffman { Code, Codeword, Decoder, symbol_count }
 import ./ordered { Word, wrapped }
@@ -297,19 +298,41 @@ simd fn write_low_bits<W: Word>(errors: [W], sizes: [u8], edit output: [u8]) {
 
 // Returns false unless the low bits take up just the whole of `lows`.
 simd fn read_low_bits<W: Word>(sizes: [u8], lows: [u8], edit fields: [W]) -> Bool {
+  spec all_widths = low_counts(sizes)
+
   require sizes.size == fields.size
+  require sizes.all(size => size <= W.width and size <= 64)
+  claim result == (lows.size == all_widths.sum().ceil_div(8))
+  claim if result { are_read(lows, 0, fields, all_widths) }
 
   var reader = Reader.new(lows), at: Size = 0
   while at + row_size <= sizes.size {
+    invariant at <= sizes.size
+      and reader.input() == lows
+      and reader.position == all_widths[..at].sum()
+    invariant are_read(lows, 0, fields[..at], all_widths[..at])
+
     var widths = [u8(0); row_size]
     for k in 0..row_size { widths[k] = low_count(sizes[at + k]) }
+    prove widths[..] == all_widths[at..at + row_size]
+    spec before = fields
     reader.read_row(widths, edit fields[at..at + row_size])
+    prove identical(fields[..at], before[..at])
+    proof bit_fields.more_are_read(lows, fields, all_widths, at, at + row_size)
     if reader.is_past_end() { return false }
     at += row_size
   }
 
   for i in at..sizes.size {
-    fields[i] = W.narrow(Int.wrap(reader.read(low_count(sizes[i]))))
+    invariant reader.input() == lows and reader.position == all_widths[..i].sum()
+    invariant are_read(lows, 0, fields[..i], all_widths[..i])
+
+    bits = reader.read(low_count(sizes[i]))
+    spec before = fields
+    fields[i] = W.narrow(Int.wrap(bits))
+    prove identical(fields[..i], before[..i])
+    proof bit_fields.word_keeps_field(lows, all_widths[..i].sum(), bits, all_widths[i], fields[i])
+    proof bit_fields.more_are_read(lows, fields, all_widths, i, i + 1)
   }
 
   reader.is_in_last_byte()
@@ -318,16 +341,33 @@ simd fn read_low_bits<W: Word>(sizes: [u8], lows: [u8], edit fields: [W]) -> Boo
 // Replaces each field of low bits by its error.
 simd fn complete_errors<W: Word>(sizes: [u8], edit errors: [W]) {
   require sizes.size == errors.size
+  claim every i in 0..sizes.size { identical(errors[i], error_of(sizes[i], (old errors)[i])) }
 
   var at: Size = 0
   while at + 16 <= sizes.size {
+    invariant at <= sizes.size and every i in 0..sizes.size {
+      identical(
+        errors[i],
+        if i < at { error_of(sizes[i], (old errors)[i]) } else { (old errors)[i] },
+      )
+    }
+
     var row = [W.narrow(0); 16]
     for k in 0..16 { row[k] = error_of(sizes[at + k], errors[at + k]) }
     for k in 0..16 { errors[at + k] = row[k] }
     at += 16
   }
 
-  for i in at..sizes.size { errors[i] = error_of(sizes[i], errors[i]) }
+  for i in at..sizes.size {
+    invariant every j in 0..sizes.size {
+      identical(
+        errors[j],
+        if j < i { error_of(sizes[j], (old errors)[j]) } else { (old errors)[j] },
+      )
+    }
+
+    errors[i] = error_of(sizes[i], errors[i])
+  }
 }
 
 // Puts the leading 1 back above an error's low bits, in place of whatever is there.

@@ -265,3 +265,158 @@ proof fn rest_fits(word: u64, count: Int) {
   require fits(word, count)
   claim fits(word >> (count & 56), count & 7) by bits
 }
+
+proof fn padding_adds_no_bits(reader: Reader) {
+  claim every position: Int {
+    bit_at(reader.padded, position) == bit_at(reader.input(), position)
+  }
+}
+
+proof fn window_has_the_input(reader: Reader, start: Int, offset: Int, bits: u64) {
+  require 0 <= start,
+    start + row_reach <= reader.padded.size,
+    0 <= offset,
+    offset + max_run <= 8 * row_reach
+  require has_field(reader.padded[start..][..row_reach], offset, bits, max_run)
+  claim has_field(reader.input(), 8 * start + offset, bits, max_run)
+
+  slice_has_the_same_bits(reader.padded, start, start + row_reach)
+  prove reader.padded[start..][..row_reach] == reader.padded[start..start + row_reach]
+  padding_adds_no_bits(reader)
+}
+
+pub proof fn slice_has_the_same_bits(bytes: [u8], start: Int, end: Int) {
+  require 0 <= start <= end <= bytes.size
+  claim every position in 0..8 * (end - start) {
+    bit_at(bytes[start..end], position) == bit_at(bytes, 8 * start + position)
+  }
+}
+
+proof fn halves_join(bytes: [u8], position: Int, low: u64, high: u64) {
+  spec whole = (low & 0xffff_ffff) | (high <<% 32)
+
+  require has_field(bytes, position, low, 32), has_field(bytes, position + 32, high, 32)
+
+  claim has_field(bytes, position, whole, 64)
+
+  prove every i in 0..32 {
+    has_bit(whole, i) == has_bit(low, i) and has_bit(whole, 32 + i) == has_bit(high, i)
+  } by bits
+
+  field_has_two_parts(bytes, position, whole, low, 32, high, 32)
+}
+
+// Only a field's lowest bits matter.
+proof fn copy_keeps_field(
+  bytes: [u8],
+  position: Int,
+  field: u64,
+  width: Int,
+  copied: u64,
+  kept: Int,
+) {
+  require 0 <= width <= kept <= 64, has_field(bytes, position, field, width)
+  require copied & low_bits.low_mask(kept) == field & low_bits.low_mask(kept)
+  claim has_field(bytes, position, copied, width)
+
+  prove every i in 0..64 { i >= kept or has_bit(copied, i) == has_bit(field, i) } by bits
+}
+
+pub proof fn word_keeps_field<W: Word>(
+  bytes: [u8],
+  position: Int,
+  field: u64,
+  width: Int,
+  word: W,
+) {
+  require 0 <= width <= W.width, has_field(bytes, position, field, width)
+  require word.widen() == wrapped(Int.wrap(field), W.width)
+  claim has_field(bytes, position, u64.wrap(word.widen()), width)
+
+  prove u64.wrap(i32.wrap(Int.wrap(field))) & 0xffff_ffff == field & 0xffff_ffff by bits
+
+  copy_keeps_field(bytes, position, field, width, u64.wrap(word.widen()), W.width)
+}
+
+// `low` and `high` keep this many bits of the two parts of pair `k`.
+proof fn pair_splits(
+  bytes: [u8],
+  position: Int,
+  sums: [u8],
+  widths: [u8],
+  k: Int,
+  pair: u64,
+  low: u64,
+  high: u64,
+  kept: Int,
+) {
+  spec mask = low_bits.low_mask(kept)
+
+  require are_sums(sums, widths),
+    0 <= k < sums.size,
+    widths[2 * k] <= kept,
+    widths[2 * k + 1] <= kept,
+    kept <= 32
+  require has_field(bytes, position + sums[..k].sum(), pair, sums[k])
+  require low == pair & mask, high == (pair >> widths[2 * k]) & mask
+
+  claim has_field(bytes, position + widths[..2 * k].sum(), low, widths[2 * k])
+  claim has_field(bytes, position + widths[..2 * k + 1].sum(), high, widths[2 * k + 1])
+
+  start = position + widths[..2 * k].sum()
+  pairs_start_together(sums, widths, k)
+  prove widths[..2 * k + 1].sum() == widths[..2 * k].sum() + widths[2 * k]
+  low_bits.right_shift_matches(pair, bytes, start, sums[k], widths[2 * k])
+  copy_keeps_field(bytes, start, pair, widths[2 * k], low, kept)
+  copy_keeps_field(
+    bytes,
+    start + widths[2 * k],
+    pair >> widths[2 * k],
+    widths[2 * k + 1],
+    high,
+    kept,
+  )
+}
+
+// Two fields that are in the same place have the same low bits.
+pub proof fn fields_agree(bytes: [u8], position: Int, a: u64, b: u64, width: Int) {
+  require 0 <= width < 64,
+    has_field(bytes, position, a, width),
+    has_field(bytes, position, b, width)
+  claim a & low_bits.low_mask(width) == b & low_bits.low_mask(width)
+
+  low_bits.field_is_number(a, bytes, position, 0, width)
+  low_bits.field_is_number(b, bytes, position, 0, width)
+}
+
+pub proof fn more_are_read<W: Word>(bytes: [u8], fields: [W], widths: [u8], from: Int, to: Int) {
+  require 0 <= from <= to <= fields.size, fields.size == widths.size
+  require are_read(bytes, 0, fields[..from], widths[..from])
+  require are_read(bytes, widths[..from].sum(), fields[from..to], widths[from..to])
+  claim are_read(bytes, 0, fields[..to], widths[..to])
+  claim widths[..to].sum() == widths[..from].sum() + widths[from..to].sum() <= widths.sum()
+
+  prove every k in 0..to {
+    has_field(bytes, widths[..k].sum(), u64.wrap(fields[k].widen()), widths[k])
+  } by {
+    if k < from {
+      prove widths[..from][..k] == widths[..k]
+      prove has_field(
+        bytes,
+        widths[..from][..k].sum(),
+        u64.wrap(fields[..from][k].widen()),
+        widths[..from][k],
+      )
+    } else {
+      prove widths[..k] == widths[..from] + widths[from..to][..k - from]
+      prove has_field(
+        bytes,
+        widths[..from].sum() + widths[from..to][..k - from].sum(),
+        u64.wrap(fields[from..to][k - from].widen()),
+        widths[from..to][k - from],
+      )
+    }
+  }
+
+  prove every k in 0..to { widths[..to][..k] == widths[..k] }
+}
