@@ -184,7 +184,11 @@ spec fn ends_with_zero<W: Word>(changes: [W], point_count: Int) -> Bool {
 }
 
 spec fn header_for<T: Value>(plan: Plan, follows: u64?) -> Header {
-  Header { width: width_of<T.Integer>(), fingerprint: plan.fingerprint, follows }
+  Header {
+    width: if T.Integer.width == 32 { 32 } else { 64 },
+    fingerprint: plan.fingerprint,
+    follows,
+  }
 }
 
 // Returns false unless the blocks hold just that many errors.

@@ -4,9 +4,10 @@
 //   1 byte    the last one. If it's the first again, the symbol takes no bits and nothing follows
 //   the rest  a 4-bit codeword length for each symbol from first to last, low half of a byte first.
 //             An unused symbol's is 0
-part proofs/huffman
+part proofs/huffman, proofs/matches
 
 import cursor { Cursor }
+import cursor/low_bits
 import ./bit_fields { Reader, all_fit, has_field, has_fields }
 
 pub const symbol_count = 65
@@ -239,7 +240,11 @@ pub spec fn Code.length_of_each(self, symbols: [u8]) -> [u8] {
   symbols.map(symbol => @length_of(symbol))
 }
 
-inline fn backward(number: u16, length: u8) -> u16 { number.reverse_bits() >> (16 - length) }
+inline fn backward(number: u16, length: Length) -> u16 {
+  require length > 0
+
+  number.reverse_bits() >> (16 - length)
+}
 
 pub spec fn Code.has_codewords(self, codewords: [Codeword; symbol_count]) -> Bool {
   every symbol in 0..symbol_count {
@@ -315,15 +320,40 @@ pub proof fn Code.is_prefix_free(self, a: Int, b: Int) {
   unfold @bits_of(b)
 }
 
+// The bytes have these symbols' codewords, starting at this bit.
+pub spec fn Code.spells(self, bytes: [u8], position: Int, symbols: [u8]) -> Bool {
+  (every symbol in symbols { @has(symbol) })
+    and has_fields(bytes, position, @bits_of_each(symbols), @length_of_each(symbols))
+}
+
+pub spec fn Code.bit_count(self, symbols: [u8]) -> Int { @length_of_each(symbols).sum() }
+
+// The bytes have just these symbols' codewords, padded to a whole byte.
+pub spec fn Code.is_encoding(self, bytes: [u8], symbols: [u8]) -> Bool {
+  opaque
+
+  @spells(bytes, 0, symbols) and bytes.size == @bit_count(symbols).ceil_div(8)
+}
+
 // Decodes a known number of symbols. `advance` does most of them and `finish` does the rest, so
 // that a caller can have several decoders take turns. Each lookup has to wait for the one before,
 // and the processor can then work on another's in the meantime.
 pub type Decoder {
-  lengths: [Length; symbol_count],
+  code: Code,
   matches: List<Match>,
   input: Reader,
   symbols: List<u8>,
   decoded: Size,
+}
+  claim @decoded <= @symbols.size
+  claim if @code.first == @code.last { @decoded == @symbols.size } else { @code.is_table(@matches) }
+
+  // The symbols so far are those whose codewords have been read.
+  claim @code.spells(@input.input(), 0, @symbols[..@decoded])
+  claim @input.position == @code.bit_count(@symbols[..@decoded])
+
+pub spec fn Decoder.is_for(self, code: Code, input: [u8], count: Int) -> Bool {
+  @code == code and @input.input() == input and @symbols.size == count
 }
 
 // What some bits start with. Its lowest byte is how many of them that takes, the next is a count of
@@ -335,68 +365,188 @@ const lookups_per_turn = 5
 const room_for_turn = 8 * lookups_per_turn
 
 pub fn Decoder.new(code: Code, input: [u8], count: Size) -> Decoder {
+  claim result.is_for(code, input, count)
+
   is_lone = code.first == code.last
+  symbols = List.filled(count, u8(code.first))
+  decoded = if is_lone { count } else { 0 }
+  proof no_bits_are_needed(code, input, symbols[..decoded])
   Decoder {
-    lengths: code.lengths,
+    code,
     matches: if is_lone { [] } else { code.matches() },
     input: Reader.new(input),
-    symbols: List.filled(count, u8(code.first)),
-    decoded: if is_lone { count } else { 0 },
+    symbols,
+    decoded,
   }
 }
 
 // Returns false, and does nothing, if it's too near the end.
 pub inline fn Decoder.advance(edit self) -> Bool {
+  claim @is_for(old @code, (old @input).input(), old @symbols.size)
+
   if @decoded + room_for_turn > @symbols.size or @input.is_past_end() { return false }
-  matches = @matches[table_size..2 * table_size]
-  edit next = @symbols[@decoded..@decoded + room_for_turn]
-  var upcoming = @input.peek(), total = u64(0)
-  for _ in 0..lookups_per_turn {
+  spec done = @symbols[..@decoded]
+  (width, count) =
+    look_up(@matches, @input, edit @symbols[@decoded..@decoded + room_for_turn], proof_only(@code))
+  prove @symbols[..@decoded + count] == done + @symbols[@decoded..@decoded + room_for_turn][..count]
+  proof spelling_goes_on(
+    @code,
+    @input.input(),
+    0,
+    done,
+    @symbols[@decoded..@decoded + room_for_turn][..count],
+  )
+  @input.skip(width)
+  @decoded += count
+  true
+}
+
+// Puts the next few symbols in `next`, and returns how many bits they take and how many they are.
+inline fn look_up(
+  tables: [Match],
+  input: Reader,
+  edit next: [u8],
+  code: ProofOnly<Code>,
+) -> (u8, Int) {
+  proved require code.is_table(tables) and next.size == room_for_turn
+  claim 0 <= result.1 <= next.size and result.0 == code.bit_count(next[..result.1])
+  claim code.spells(input.input(), input.position, next[..result.1])
+
+  matches = tables[table_size..2 * table_size]
+  var upcoming = input.peek(), total = u64(0)
+  proof no_bits_are_needed(code, input.input(), [])
+  for turn in 0..lookups_per_turn {
+    // Neither sum outgrows its byte, and the load has enough bits left.
+    invariant width_of(total) <= max_length * turn and count_of(total) <= 5 * turn
+    invariant has_field(
+      input.input(),
+      input.position + width_of(total),
+      upcoming,
+      56 - width_of(total),
+    )
+    invariant width_of(total) == code.bit_count(next[..count_of(total)])
+    invariant code.spells(input.input(), input.position, next[..count_of(total)])
+
+    spec done = next[..count_of(total)]
     found = matches[upcoming % table_size]
+    proof match_is_in_input(
+      code,
+      tables,
+      input.input(),
+      input.position + width_of(total),
+      upcoming,
+      56 - width_of(total),
+    )
+    proof totals_add_up(total, found)
     upcoming >>= found & 63
     next.store_le64(Int((total >> 8) & 31), found >> 16)
+    proof symbols_are_stored(next, count_of(total), found)
+    prove next[..count_of(total) + count_of(found)] == done + symbols_of(found)
+    proof spelling_goes_on(code, input.input(), input.position, done, symbols_of(found))
 
     // This adds up the bits and the counts at once. What it makes of the symbols isn't used.
     total +%= found
   }
 
-  @input.skip(u8.wrap(total))
-  @decoded += Int((total >> 8) & 31)
-  true
+  prove (total >> 8) & 31 == count_of(total)
+  (u8.wrap(total), Int((total >> 8) & 31))
 }
 
 // Returns the symbols, or none unless their codewords take up just the whole input.
 pub fn Decoder.finish(take self) -> List<u8>? {
-  for edit symbol in @symbols[@decoded..] {
-    if @input.is_past_end() { return none }
-    symbol = u8.wrap(@matches[table_size + @input.peek() % table_size] >> 16)
-    @input.skip(@lengths[symbol])
+  claim if result is some(symbols) {
+    symbols.size == @symbols.size and every symbol in symbols { symbol <= @code.last }
   }
 
-  if @input.is_in_last_byte() { take @symbols } else { none }
+  // Any symbols come back from their codewords.
+  claim every wanted: List<u8> {
+    if wanted.size == @symbols.size and @code.is_encoding(@input.input(), wanted) {
+      result == wanted
+    }
+  }
+
+  Decoder { code, matches, input: reader, symbols: found, decoded } = take self
+  var input = take reader, symbols = take found
+  spec bytes = input.input()
+  spec count = symbols.size
+  prove every wanted: List<u8> {
+    if wanted.size == count and code.is_encoding(bytes, wanted) {
+      symbols[..decoded] == wanted[..decoded]
+    }
+  } by {
+    spellings_agree(code, bytes, symbols[..decoded], wanted, decoded)
+  }
+
+  for i in decoded..symbols.size {
+    invariant input.input() == bytes and symbols.size == count
+    invariant every j in 0..i { symbols[j] <= code.last }
+    invariant every wanted: List<u8> {
+      if wanted.size == count and code.is_encoding(bytes, wanted) {
+        symbols[..i] == wanted[..i] and input.position == code.bit_count(wanted[..i])
+      }
+    }
+
+    upcoming = input.peek()
+    prove every wanted: List<u8> {
+      if wanted.size == count and code.is_encoding(bytes, wanted) {
+        input.position <= 8 * bytes.size
+          and symbol_in(matches[table_size + upcoming % table_size], 0) == wanted[i]
+          and code.bit_count(wanted[..i + 1]) == input.position + code.length_of(wanted[i])
+      }
+    } by {
+      next_symbol_is_found(code, matches, bytes, wanted, i, upcoming)
+    }
+
+    if input.is_past_end() { return none }
+    proof first_symbol_is_in_range(code, matches, upcoming % table_size)
+    symbols[i] = u8.wrap(matches[table_size + upcoming % table_size] >> 16)
+    input.skip(code.lengths[symbols[i]])
+  }
+
+  if input.is_in_last_byte() { symbols } else { none }
 }
 
 // Returns a table for each number of bits, where the one for n bits starts at 2^n. An entry is a
 // first symbol followed by an entry of a smaller table.
 fn Code.matches(self) -> List<Match> {
+  claim @is_table(result)
+
   var matches = List.filled(2 * table_size, u64(0))
   codewords = @codewords()
-  for width in 1..=max_length {
+  proof empty_tables_are_true(self, matches)
+  for width in 1..max_length + 1 {
+    invariant @are_true(matches)
+    invariant width <= max_length or @are_found(matches, symbol_count)
+
     // Each codeword is taken to use up at least two bits, which keeps an entry to five symbols. So
     // nothing would read this table.
     if width == max_length - 1 { continue }
-    for symbol in @first..=@last {
+    for symbol in Int(@first)..Int(@last) + 1 {
+      invariant @are_true(matches)
+      invariant width < max_length or @are_found(matches, symbol)
+
       Codeword { bits, length } = codewords[symbol]
       if length == 0 or length > width { continue }
-      rest_size = 1 << max(width - max(Int(length), 2), 0)
-      head = (u64(symbol) << 16) | (1 << 8) | u64(length)
+      rest_size = 1 << rest_width(width, length)
       for i in 0..1 << (width - length) {
-        rest = matches[rest_size + (i & (rest_size - 1))]
-        matches[(1 << width) + bits + (i << length)] =
-          head +% (rest & 0xffff) +% ((rest >> 16) <<% 24)
+        invariant @are_true(matches)
+        invariant width < max_length or @are_found(matches, symbol)
+        invariant width < max_length or every j in 0..i { @is_found(matches, symbol, j) }
+
+        found = after(u8(symbol), length, matches[rest_size + (i & (rest_size - 1))])
+        proof tables_stay_true(self, matches, width, u8(symbol), i)
+        matches[(1 << width) + bits + (i << length)] = found
       }
     }
   }
 
   matches
+}
+
+inline fn rest_width(width: Size, length: u8) -> Int { max(width - max(Int(length), 2), 0) }
+
+// A symbol, and then the rest.
+inline fn after(symbol: u8, length: u8, rest: Match) -> Match {
+  head = (u64(symbol) << 16) | (1 << 8) | u64(length)
+  head +% (rest & 0xffff) +% ((rest >> 16) <<% 24)
 }
