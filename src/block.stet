@@ -12,11 +12,12 @@
 part proofs/block
 
 import cursor
+import cursor/low_bits { low_mask }
 import ./bit_fields {
   Reader, Writer, all_fit, are_read, fits, has_field, has_fields, more_fields, one_more_field,
   row_size,
 }
-import ./huffman { Code, Codeword, Decoder, symbol_count }
+import ./huffman { Code, Codeword, Decoder, Job, symbol_count }
 import ./ordered { Word, wrapped }
 
 // Each block has its own code, so it can follow the errors as they vary across a mesh, and can be
@@ -26,23 +27,40 @@ pub const max_errors = 8192
 // This many Huffman decoders keep a core busy, and their tables fit in its first cache.
 pub const blocks_at_once = 3
 
+// The block holds these errors, in the format above.
+pub spec fn is_block<W: Word>(block: [u8], errors: [W]) -> Bool {
+  opaque
+
+  any code: Code { is_block_in(code, block, errors) }
+}
+
 pub fn encode<W: Word>(errors: [W]) -> List<u8> {
   require 1 <= errors.size <= max_errors
+  claim is_block(result, errors)
 
   sizes = sizes_of(errors)
   counts = count_sizes(sizes)
   code = Code.for_counts(counts)
   codewords = code.codewords()
+  proof code_suits_errors(code, errors, counts)
 
   var size_bits = 0, low_bits = 0
   for size, count in counts {
+    invariant size_bits == total_below(sizes, code.length_of_each(sizes), size)
+    invariant low_bits == total_below(sizes, low_counts(sizes), size)
+
+    proof one_more_size(sizes, code.length_of_each(sizes), u8(size), codewords[size].length)
+    proof one_more_size(sizes, low_counts(sizes), u8(size), low_count(u8(size)))
     size_bits += Int(count) * codewords[size].length
     low_bits += Int(count) * low_count(u8(size))
   }
 
+  proof all_sizes_are_below(sizes, code.length_of_each(sizes))
+  proof all_sizes_are_below(sizes, low_counts(sizes))
   var header = List<u8>()
   code.write(edit header)
   header.put_le16(u16(size_bits.ceil_div(8)))
+  prove code.is_written_in(header) and header.le16(code.written_size()) == size_bits.ceil_div(8)
   lows_start = header.size + size_bits.ceil_div(8)
   end = lows_start + low_bits.ceil_div(8)
 
@@ -53,8 +71,21 @@ pub fn encode<W: Word>(errors: [W]) -> List<u8> {
     write_sizes(sizes, codewords, edit block[header.size..], proof_only(code))
   }
 
+  proof bit_fields.fields_are_in_their_bytes(
+    block[header.size..],
+    code.bits_of_each(sizes),
+    code.length_of_each(sizes),
+  )
+  spec codeword_part = block[header.size..][..size_bits.ceil_div(8)]
   if low_bits > 0 { write_low_bits(errors, sizes, edit block[lows_start..]) }
+  proof bit_fields.fields_are_in_their_bytes(
+    block[lows_start..],
+    low_bits_of_each(errors),
+    low_counts(sizes),
+  )
+  spec low_part = block[lows_start..][..low_bits.ceil_div(8)]
   block.truncate(end)
+  proof parts_make_a_block(code, errors, block, header, codeword_part, low_part)
   block
 }
 
@@ -63,35 +94,117 @@ pub fn encode<W: Word>(errors: [W]) -> List<u8> {
 pub fn decode<W: Word>(blocks: [[u8]], edit errors: [W]) -> Bool {
   require blocks.size == errors.size.ceil_div(max_errors)
 
+  // Any errors come back from their blocks.
+  claim if could_hold<W>(blocks, errors.size) { result }
+  claim if result {
+    every k, block in blocks { is_decoded(block, errors_of_block(errors, k)) }
+  }
+
   var decoders = List<Decoder>(), lows = List<[u8]>()
   for k, block in blocks {
-    var input = cursor.new(block)
-    code = Code.read(edit input) else return false
-    if code.last > W.width { return false }
-    codewords = input.bytes(input.le16()) catch _ { return false }
-    decoders.push(Decoder.new(code, codewords, errors.chunk_up_to(k, max_errors).size))
-    lows.push(input.rest)
+    invariant decoders.size == k and lows.size == k
+    invariant every j in 0..k {
+      is_opened<W>(blocks[j], decoders[j].job(), lows[j], count_in_block(errors.size, j))
+    }
+
+    (decoder, low_part) = open<W>(block, errors.chunk_up_to(k, max_errors).size) else return false
+    decoders.push(decoder)
+    lows.push(low_part)
   }
 
   take_turns(edit decoders)
   for k, decoder in take decoders {
-    sizes = decoder.finish() else return false
-    edit block_errors = errors.chunk_up_to(k, max_errors)
-    if not read_low_bits(sizes, lows[k], edit block_errors) { return false }
-    complete_errors(sizes, edit block_errors)
+    invariant every j in 0..k { is_decoded(blocks[j], errors_of_block(errors, j)) }
+
+    spec before = errors
+    if not finish(decoder, lows[k], edit errors.chunk_up_to(k, max_errors), proof_only(blocks[k])) {
+      return false
+    }
+
+    prove every j in 0..k {
+      identical(errors_of_block(errors, j), errors_of_block(before, j))
+    }
   }
 
   true
 }
 
+pub spec fn count_in_block(count: Int, k: Int) -> Int { min(count - k * max_errors, max_errors) }
+
+pub spec fn errors_of_block<W: Word>(errors: [W], k: Int) -> [W] {
+  require k >= 0
+
+  errors[min(k * max_errors, errors.size)..min(k * max_errors + max_errors, errors.size)]
+}
+
+// Each block holds its share of this many errors.
+pub spec fn could_hold<W: Word>(blocks: [[u8]], count: Int) -> Bool {
+  every k, block in blocks { holds_some<W>(block, count_in_block(count, k)) }
+}
+
+pub spec fn holds_some<W: Word>(block: [u8], count: Int) -> Bool {
+  any errors: List<W> { errors.size == count and is_block(block, errors) }
+}
+
+// If the block holds this many errors, then they're these.
+pub spec fn is_decoded<W: Word>(block: [u8], errors: [W]) -> Bool {
+  opaque
+
+  every wanted: List<W> {
+    not (wanted.size == errors.size and is_block(block, wanted)) or identical(errors, wanted[..])
+  }
+}
+
+// Returns a decoder for a block's sizes, and its low bits.
+fn open<W: Word>(block: [u8], count: Size) -> (Decoder, [u8])? {
+  claim if holds_some<W>(block, count) { result is not none }
+  claim if result is some((decoder, lows)) { is_opened<W>(block, decoder.job(), lows, count) }
+
+  var input = cursor.new(block)
+  code = try Code.read(edit input)
+  if code.last > W.width { return none }
+  codewords = input.bytes(input.le16()) catch _ { return none }
+  (Decoder.new(code, codewords, count), input.rest)
+}
+
 simd fn take_turns(edit decoders: [Decoder]) {
+  claim every k in 0..decoders.size { decoders[k].job() == (old decoders)[k].job() }
+
   var has_advanced = true
   while has_advanced {
+    invariant every k in 0..decoders.size { decoders[k].job() == (old decoders)[k].job() }
+
     has_advanced = false
     for edit decoder in decoders {
+      invariant every k in 0..decoders.size { decoders[k].job() == (old decoders)[k].job() }
+
       if decoder.advance() { has_advanced = true }
     }
   }
+}
+
+// Decodes the rest of a block's sizes, and joins them to its low bits.
+fn finish<W: Word>(
+  take decoder: Decoder,
+  lows: [u8],
+  edit errors: [W],
+  block: ProofOnly<List<u8>>,
+) -> Bool {
+  proved require is_opened<W>(block, decoder.job(), lows, errors.size)
+  claim if holds_some<W>(block, errors.size) { result }
+  claim if result { is_decoded(block, errors) }
+
+  sizes = decoder.finish() else return false
+  if not read_low_bits(sizes, lows, edit errors) { return false }
+  spec fields = errors
+  complete_errors(sizes, edit errors)
+  prove every wanted: List<W> {
+    not (wanted.size == errors.size and is_block(block, wanted)) or identical(errors, wanted[..])
+  } by {
+    errors_come_back(wanted, lows, fields, errors)
+  }
+
+  true
 }
 
 fn fold(error: Int) -> u64 {
@@ -301,7 +414,7 @@ simd fn read_low_bits<W: Word>(sizes: [u8], lows: [u8], edit fields: [W]) -> Boo
   spec all_widths = low_counts(sizes)
 
   require sizes.size == fields.size
-  require sizes.all(size => size <= W.width and size <= 64)
+  proved require every size in sizes { size <= W.width and size <= 64 }
   claim result == (lows.size == all_widths.sum().ceil_div(8))
   claim if result { are_read(lows, 0, fields, all_widths) }
 

@@ -352,8 +352,11 @@ pub type Decoder {
   claim @code.spells(@input.input(), 0, @symbols[..@decoded])
   claim @input.position == @code.bit_count(@symbols[..@decoded])
 
-pub spec fn Decoder.is_for(self, code: Code, input: [u8], count: Int) -> Bool {
-  @code == code and @input.input() == input and @symbols.size == count
+// What a decoder was made for, which never changes.
+pub spec data Job { code: Code, input: List<u8>, count: Int }
+
+pub spec fn Decoder.job(self) -> Job {
+  Job { code: @code, input: @input.input(), count: @symbols.size }
 }
 
 // What some bits start with. Its lowest byte is how many of them that takes, the next is a count of
@@ -365,7 +368,7 @@ const lookups_per_turn = 5
 const room_for_turn = 8 * lookups_per_turn
 
 pub fn Decoder.new(code: Code, input: [u8], count: Size) -> Decoder {
-  claim result.is_for(code, input, count)
+  claim result.job() == Job { code, input, count }
 
   is_lone = code.first == code.last
   symbols = List.filled(count, u8(code.first))
@@ -382,7 +385,7 @@ pub fn Decoder.new(code: Code, input: [u8], count: Size) -> Decoder {
 
 // Returns false, and does nothing, if it's too near the end.
 pub inline fn Decoder.advance(edit self) -> Bool {
-  claim @is_for(old @code, (old @input).input(), old @symbols.size)
+  claim @job() == (old self).job()
 
   if @decoded + room_for_turn > @symbols.size or @input.is_past_end() { return false }
   spec done = @symbols[..@decoded]

@@ -420,3 +420,20 @@ pub proof fn more_are_read<W: Word>(bytes: [u8], fields: [W], widths: [u8], from
 
   prove every k in 0..to { widths[..to][..k] == widths[..k] }
 }
+
+// Fields take just the bytes that they reach, and those with no bits need no writing.
+pub proof fn fields_are_in_their_bytes(bytes: [u8], fields: [u64], widths: [u8]) {
+  spec size = widths.sum().ceil_div(8)
+
+  require fields.size == widths.size, size <= bytes.size
+  require widths.sum() == 0 or has_fields(bytes, 0, fields, widths)
+
+  claim has_fields(bytes[..size], 0, fields, widths)
+
+  if widths.sum() == 0 {
+    prove every k in 0..widths.size { widths[k] == 0 }
+  } else {
+    slice_has_the_same_bits(bytes, 0, size)
+    fields_stay(bytes[..size], bytes, 0, fields, widths)
+  }
+}

@@ -68,3 +68,131 @@ spec fn low_bits_of_each<W: Word>(errors: [W]) -> [u64] {
 
   errors.map(error => low_bits_of(error, low_count(size_of(error))))
 }
+
+spec fn is_block_in<W: Word>(code: Code, block: [u8], errors: [W]) -> Bool {
+  start = code.written_size() + 2
+  length = block.le16(start - 2) else return false
+  code.is_written_in(block)
+    and code.last <= W.width
+    and start + length <= block.size
+    and are_parts(code, block[start..start + length], block[start + length..], errors)
+}
+
+spec fn are_parts<W: Word>(code: Code, codewords: [u8], lows: [u8], errors: [W]) -> Bool {
+  code.is_encoding(codewords, size_of_each(errors)) and are_lows(lows, errors)
+}
+
+spec fn are_lows<W: Word>(lows: [u8], errors: [W]) -> Bool {
+  widths = low_counts(size_of_each(errors))
+  has_fields(lows, 0, low_bits_of_each(errors), widths) and lows.size == widths.sum().ceil_div(8)
+}
+
+// Whatever errors the block holds, the job and the low bits are its two parts.
+spec fn is_opened<W: Word>(block: [u8], job: Job, lows: [u8], count: Int) -> Bool {
+  opaque
+
+  claim if result { job.count == count and job.code.last <= W.width }
+
+  job.count == count and job.code.last <= W.width and every errors: List<W> {
+    not is_block(block, errors) or are_parts(job.code, job.input, lows, errors)
+  }
+}
+
+// The sum of the widths whose sizes are below a limit.
+spec fn total_below(sizes: [u8], widths: [u8], limit: Int) -> Int {
+  claim if limit <= 0 { result == 0 }
+
+  last = sizes.last() else return 0
+  rest = total_below(sizes[..sizes.size - 1], widths, limit)
+  if last < limit { rest + (widths.get(sizes.size - 1) else 0) } else { rest }
+}
+
+proof fn one_more_size(sizes: [u8], widths: [u8], size: u8, width: Int) {
+  require sizes.size <= widths.size,
+    every i in 0..sizes.size { sizes[i] != size or widths[i] == width }
+  claim total_below(sizes, widths, size + 1)
+    == total_below(sizes, widths, size) + sizes.count_of(size) * width
+
+  if sizes.size > 0 { one_more_size(sizes[..sizes.size - 1], widths, size, width) }
+}
+
+proof fn all_sizes_are_below(sizes: [u8], widths: [u8]) {
+  require sizes.size <= widths.size, every size in sizes { size < symbol_count }
+  claim total_below(sizes, widths, symbol_count) == widths[..sizes.size].sum()
+
+  if sizes.size > 0 { all_sizes_are_below(sizes[..sizes.size - 1], widths) }
+}
+
+proof fn code_suits_errors<W: Word>(code: Code, errors: [W], counts: [u32; symbol_count]) {
+  spec sizes = size_of_each(errors)
+
+  require every size in 0..symbol_count { counts[size] == sizes.count_of(u8(size)) }
+  require counts[code.last] > 0, every size, count in counts { count == 0 or code.has(size) }
+
+  claim code.last <= W.width and every size in sizes { code.has(size) }
+
+  prove every i in 0..sizes.size { sizes[i] <= W.width } by {
+    if W.width == 32 { size_fits(i32(errors[i].widen())) }
+  }
+
+  prove sizes.has(code.last)
+  prove every size in sizes { counts[size] > 0 }
+}
+
+proof fn parts_make_a_block<W: Word>(
+  code: Code,
+  errors: [W],
+  block: [u8],
+  header: [u8],
+  codewords: [u8],
+  lows: [u8],
+) {
+  spec sizes = size_of_each(errors)
+
+  require block == header + codewords + lows, header.size == code.written_size() + 2
+  require code.is_written_in(header), header.le16(code.written_size()) == codewords.size
+  require code.last <= W.width,
+    code.spells(codewords, 0, sizes),
+    codewords.size == code.bit_count(sizes).ceil_div(8)
+  require are_lows(lows, errors)
+
+  claim is_block(block, errors)
+
+  prove block[header.size..header.size + codewords.size] == codewords
+    and block[header.size + codewords.size..] == lows
+  prove code.is_written_in(block) and block.le16(code.written_size()) == codewords.size
+  unfold code.is_encoding(codewords, sizes)
+  prove is_block_in(code, block, errors)
+  unfold is_block(block, errors)
+}
+
+proof fn errors_come_back<W: Word>(errors: [W], lows: [u8], fields: [W], found: [W]) {
+  spec sizes = size_of_each(errors)
+  spec widths = low_counts(sizes)
+
+  require are_lows(lows, errors), are_read(lows, 0, fields, widths), found.size == errors.size
+  require every i in 0..errors.size { identical(found[i], error_of(sizes[i], fields[i])) }
+
+  claim identical(found, errors)
+
+  unfold has_fields(lows, 0, low_bits_of_each(errors), widths)
+  prove every i in 0..errors.size { identical(found[i], errors[i]) } by {
+    (error, field) = (errors[i].widen(), fields[i].widen())
+    bit_fields.fields_agree(
+      lows,
+      widths[..i].sum(),
+      low_bits_of_each(errors)[i],
+      u64.wrap(field),
+      widths[i],
+    )
+    masks_keep_the_lowest(fold(error), u64.wrap(field), widths[i])
+    prove is_split(error, sizes[i], field) by { unfold is_split(error, sizes[i], field) }
+    prove found[i].widen() == error
+    prove identical(W.narrow(error), errors[i]) and identical(W.narrow(error), found[i])
+  }
+}
+
+proof fn masks_keep_the_lowest(folded: u64, field: u64, count: u8) {
+  require count < 64, lowest(folded, count) & low_mask(count) == field & low_mask(count)
+  claim lowest(field, count) == lowest(folded, count) by bits
+}
