@@ -11,6 +11,7 @@
 // Each checksum covers the one before it, so it stands for all the steps since the last key step.
 import crc
 import cursor
+import leb128
 
 const signature = "MPK1"
 const checksum_size = 8
@@ -53,9 +54,22 @@ pub spec fn has_header(bytes: [u8], header: Header) -> Bool {
     and (header.follows is none or bytes.le64(14) == header.follows)
 }
 
+// The bytes are a whole step that has this header and these blocks.
+pub spec fn is_step(bytes: [u8], header: Header, blocks: [List<u8>]) -> Bool {
+  start = if header.follows is none { 14 } else { 22 }
+  is_intact(bytes)
+    and has_header(bytes, header)
+    and start <= bytes.size - 8
+    and bytes[start..bytes.size - 8] == framed(blocks)
+}
+
+spec fn framed(blocks: [List<u8>]) -> [u8] {
+  blocks.flat_map(block => leb128.encoding(block.size) + block)
+}
+
 // Returns a step's bytes and its checksum.
 pub fn write(header: Header, blocks: [List<u8>]) -> (List<u8>, u64) {
-  claim is_intact(result.0) and has_header(result.0, header) and checksum_in(result.0) == result.1
+  claim is_step(result.0, header, blocks) and checksum_in(result.0) == result.1
 
   var bytes = copy signature.bytes
   bytes.push(header.width)
@@ -65,7 +79,13 @@ pub fn write(header: Header, blocks: [List<u8>]) -> (List<u8>, u64) {
 
   // A block's length takes at most three bytes.
   bytes.reserve_exact(blocks.sum(block => 3 + block.size) + checksum_size)
-  for block in blocks { cursor.put_length_prefixed(edit bytes, block) }
+  spec start = bytes
+  for k, block in blocks {
+    invariant bytes == start + framed(blocks[..k])
+
+    cursor.put_length_prefixed(edit bytes, block)
+  }
+
   checksum = crc.crc64(0, bytes)
   bytes.put_le64(checksum)
   (bytes, checksum)
@@ -80,6 +100,15 @@ pub fn parse(bytes: [u8]) -> Step fails UnpackError {
     is_intact(bytes) and has_header(bytes, result.header) and checksum_in(bytes) == result.checksum
   }
 
+  // Any step reads back.
+  claim every header: Header {
+    every blocks: List<List<u8>> {
+      if is_step(bytes, header, blocks) {
+        succeeds and result.header == header and result.blocks == blocks
+      }
+    }
+  }
+
   if not bytes.starts_with(signature) { fail :not_a_step }
   end = bytes.size - checksum_size
   if end < signature.size { fail :damaged }
@@ -90,7 +119,7 @@ pub fn parse(bytes: [u8]) -> Step fails UnpackError {
 }
 
 fn parse_body(body: [u8], checksum: u64) -> Step {
-  var input = cursor.new(body), blocks = List<[u8]>()
+  var input = cursor.new(body)
   width = input.u8()
   fingerprint = input.le64()
   follows: u64? = match input.u8() {
@@ -99,6 +128,58 @@ fn parse_body(body: [u8], checksum: u64) -> Step {
     else => fail UnpackError.damaged
   }
 
-  while not input.is_at_end() { blocks.push(input.length_prefixed()) }
-  Step { header: Header { width, fingerprint, follows }, blocks, checksum }
+  Step {
+    header: Header { width, fingerprint, follows },
+    blocks: parse_blocks(input.rest),
+    checksum,
+  }
+}
+
+fn parse_blocks(bytes: [u8]) -> List<[u8]> {
+  claim every wanted: List<List<u8>> {
+    if bytes == framed(wanted) { succeeds and result == wanted }
+  }
+
+  var input = cursor.new(bytes), blocks = List<[u8]>()
+  while not input.is_at_end() {
+    invariant every wanted: List<List<u8>> {
+      if bytes == framed(wanted) {
+        blocks.size <= wanted.size
+          and blocks == wanted[..blocks.size]
+          and input.rest == framed(wanted[blocks.size..])
+      }
+    }
+
+    prove every wanted: List<List<u8>> {
+      if bytes == framed(wanted) {
+        blocks.size < wanted.size
+          and starts_with_block(input.rest, wanted[blocks.size], wanted[blocks.size + 1..])
+      }
+    } by {
+      first_block_reads_back(wanted[blocks.size..])
+    }
+
+    blocks.push(input.length_prefixed())
+  }
+
+  blocks
+}
+
+spec fn starts_with_block(bytes: [u8], block: [u8], rest: [List<u8>]) -> Bool {
+  start = leb128.end(bytes, 0)
+  end = start + block.size
+  start > 0
+    and leb128.first(bytes) == block.size
+    and end <= bytes.size
+    and bytes[start..end] == block
+    and bytes[end..] == framed(rest)
+}
+
+proof fn first_block_reads_back(blocks: [List<u8>]) {
+  require framed(blocks).size > 0, every block in blocks { block.size < 1 << 64 }
+  claim blocks.size > 0 and starts_with_block(framed(blocks), blocks[0], blocks[1..])
+
+  prove framed(blocks) == leb128.encoding(blocks[0].size) + blocks[0] + framed(blocks[1..])
+
+  leb128.reads_back(framed(blocks), u64(blocks[0].size))
 }
