@@ -4,6 +4,8 @@
 
 pub module
 
+part src/proofs/meshpack
+
 import parallel
 import ./src/block
 import ./src/changes { zeros }
@@ -57,11 +59,15 @@ pub fn Packer.pack(edit self, values: [T]) -> List<u8> fails WrongValueCount {
   claim fails == (values.size != @plan.point_count())
   claim if fails { identical(self, old self) }
 
-  // The step names its width, its plan and the step before it, and the next one will name it.
+  // The step holds the values, and names its width, its plan and the step before it.
   claim if succeeds {
-    step.is_intact(result)
-      and step.has_header(result, header_for<T>(@plan, old @last_checksum))
-      and @last_checksum == step.checksum_in(result)
+    is_packed(result, values, @plan, old @last_checksum, old @last)
+  }
+
+  // The next step will follow it.
+  claim identical(@plan, old @plan)
+  claim if succeeds {
+    @last_checksum == step.checksum_in(result) and changes.are_ordered(@last, values)
   }
 
   count = @plan.point_count()
@@ -75,11 +81,7 @@ pub fn Packer.pack(edit self, values: [T]) -> List<u8> fails WrongValueCount {
     edit @grouped,
     edit @changes[..count],
   )
-  blocks = parallel.filled_by(block_count(count), k => {
-    start = k * block.max_errors
-    block.encode(prediction.errors(@changes, @plan, start, min(start + block.max_errors, count)))
-  })
-
+  blocks = encode_errors(@changes, @plan)
   header = Header {
     width: width_of<T.Integer>(),
     fingerprint: @plan.fingerprint,
@@ -87,6 +89,7 @@ pub fn Packer.pack(edit self, values: [T]) -> List<u8> fails WrongValueCount {
   }
 
   (packed, checksum) = step.write(header, blocks)
+  proof step_is_packed(packed, values, @plan, @last_checksum, old @last, @changes, blocks)
   @last_checksum = checksum
   packed
 }
@@ -132,6 +135,12 @@ pub fn Unpacker.unpack(edit self, packed: [u8]) -> List<T> fails UnpackError {
   }
 
   claim if fails { @remembers_the_same_as(old self) }
+  claim identical(@plan, old @plan)
+  claim every wanted: List<T> {
+    if (old self).is_next(packed, wanted) {
+      succeeds and identical(result, wanted) and changes.are_ordered(@last, wanted)
+    }
+  }
 
   var values = List<T>()
   @unpack_into(packed, edit values)
@@ -150,6 +159,14 @@ pub fn Unpacker.unpack_into(edit self, packed: [u8], edit values: List<T>) fails
 
   // A step that has the right header is only refused for what its blocks hold.
   claim if (old self).may_accept(packed) { succeeds or fails :damaged }
+  claim identical(@plan, old @plan)
+
+  // A step that was packed as a key step, or after the last one, is accepted and gives its values.
+  claim every wanted: List<T> {
+    if (old self).is_next(packed, wanted) {
+      succeeds and identical(values, wanted) and changes.are_ordered(@last, wanted)
+    }
+  }
 
   step.Step { header, blocks, checksum } = step.parse(packed)
   if header.width != width_of<T.Integer>() { fail :wrong_width(header.width) }
@@ -157,11 +174,25 @@ pub fn Unpacker.unpack_into(edit self, packed: [u8], edit values: List<T>) fails
   if header.follows is not none and header.follows != @last_checksum { fail :out_of_order }
 
   if not decode_errors(blocks, edit @changes[..@plan.point_count()]) { fail :damaged }
+  spec errors = @changes
+  prove every wanted: List<T> {
+    if (old self).is_next(packed, wanted) {
+      are_errors_of(errors[..@last.size], wanted, @plan, header.follows is none, @last)
+    }
+  }
+
   prediction.restore(edit @changes, @plan)
   @last_checksum = checksum
   values.truncate(@last.size)
   values.grow_to(@last.size, T.from_ordered(T.Integer.narrow(0)))
   changes.apply(edit @changes[..@last.size], @plan, header.follows is none, edit @last, edit values)
+  prove every wanted: List<T> {
+    if (old self).is_next(packed, wanted) {
+      identical(values, wanted) and changes.are_ordered(@last, wanted)
+    }
+  } by {
+    values_are_rebuilt(wanted, errors, values, @last, @plan, header.follows is none, old @last)
+  }
 }
 
 // The step is intact, is of this width and plan, and is a key step or follows the last one.
@@ -169,6 +200,12 @@ spec fn Unpacker.may_accept(self, packed: [u8]) -> Bool {
   step.is_intact(packed)
     and (step.has_header(packed, header_for<T>(@plan, none))
       or step.has_header(packed, header_for<T>(@plan, @last_checksum)))
+}
+
+// The step is a key step of these values, or else has them and follows the last one.
+spec fn Unpacker.is_next(self, packed: [u8], values: [T]) -> Bool {
+  is_packed(packed, values, @plan, none, @last)
+    or is_packed(packed, values, @plan, @last_checksum, @last)
 }
 
 // Only the scratch space may differ.
@@ -183,6 +220,24 @@ spec fn ends_with_zero<W: Word>(changes: [W], point_count: Int) -> Bool {
   changes.size - 1 == point_count >= 0 and identical(changes[point_count], W.narrow(0))
 }
 
+// The bytes are a step of these values. It follows the one with this checksum, if any, whose
+// ordered integers were `last`.
+spec fn is_packed<T: Value>(
+  packed: [u8],
+  values: [T],
+  plan: Plan,
+  follows: u64?,
+  last: [T.Integer],
+) -> Bool {
+  any blocks: List<List<u8>> {
+    step.is_step(packed, header_for<T>(plan, follows), blocks) and any errors: List<T.Integer> {
+      errors.size == plan.order.size
+        and are_blocks_of(blocks, errors)
+        and are_errors_of(errors, values, plan, follows is none, last)
+    }
+  }
+}
+
 spec fn header_for<T: Value>(plan: Plan, follows: u64?) -> Header {
   Header {
     width: if T.Integer.width == 32 { 32 } else { 64 },
@@ -191,13 +246,56 @@ spec fn header_for<T: Value>(plan: Plan, follows: u64?) -> Header {
   }
 }
 
+fn encode_errors<W: Word>(changes: [W], plan: Plan) -> List<List<u8>> {
+  claim are_blocks_of(result, all_errors(changes, plan))
+
+  parallel.filled_by(block_count(plan.point_count()), k => encode_block(changes, plan, k))
+}
+
+fn encode_block<W: Word>(changes: [W], plan: Plan, k: Size) -> List<u8> {
+  claim block.is_block(result, block.errors_of_block(all_errors(changes, plan), k))
+
+  start = k * block.max_errors
+  errors =
+    prediction.errors(changes, plan, start, min(start + block.max_errors, plan.point_count()))
+  prove identical(errors[..], block.errors_of_block(all_errors(changes, plan), k))
+  block.encode(errors)
+}
+
 // Returns false unless the blocks hold just that many errors.
 fn decode_errors<W: Word>(blocks: [[u8]], edit errors: [W]) -> Bool {
+  claim every wanted: List<W> {
+    if wanted.size == errors.size and are_blocks_of(blocks, wanted) {
+      result and identical(errors, wanted[..])
+    }
+  }
+
   if blocks.size != block_count(errors.size) { return false }
   var are_valid = List.filled(blocks.size.ceil_div(block.blocks_at_once), false)
   parallel.each_index(are_valid.size, k => {
+    invariant every wanted: List<W> {
+      if wanted.size == errors.size and are_blocks_of(blocks, wanted) {
+        (every j in 0..k { are_valid[j] })
+          and every i in 0..min(k * block.blocks_at_once * block.max_errors, errors.size) {
+            identical(errors[i], wanted[i])
+          }
+      }
+    }
+
+    some_blocks = blocks.chunk_up_to(k, block.blocks_at_once)
     edit some_errors = errors.chunk_up_to(k, block.blocks_at_once * block.max_errors)
-    are_valid[k] = block.decode(blocks.chunk_up_to(k, block.blocks_at_once), edit some_errors)
+    is_valid = block.decode(some_blocks, edit some_errors)
+    prove every wanted: List<W> {
+      if wanted.size == (old errors).size and are_blocks_of(blocks, wanted) {
+        is_valid and every i in 0..some_errors.size {
+          identical(some_errors[i], wanted[k * block.blocks_at_once * block.max_errors + i])
+        }
+      }
+    } by {
+      blocks_give_their_errors(blocks, wanted, k, some_blocks, some_errors, is_valid)
+    }
+
+    are_valid[k] = is_valid
   })
 
   not are_valid.has(false)
