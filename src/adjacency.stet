@@ -131,7 +131,7 @@ type Table { range_bits: RangeBits, rows: List<Row>, spills: List<List<Entry>> }
   claim every range, spill in @spills { is_spill_of(@rows, @range_bits, range, spill) }
 
 fn Table.new(point_count: u32) -> Table {
-  claim result.rows.size == point_count
+  claim result.rows.size == point_count and result.spills.size <= range_count
   claim every entry: Entry { key_of(entry) == 0 or not result.has(entry) }
 
   // A small mesh has fewer ranges, rather than tiny ones.

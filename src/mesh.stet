@@ -65,13 +65,13 @@ pub fn Mesh.visiting_order(self) -> VisitingOrder {
   var walk = Walk { tags: @materials.map(tag_of), are_tags_exact: spread < 128 }
   walk.order.reserve_exact(@point_count())
   for start in 0..@point_count() {
-    invariant walk.tags.size == @materials.size
+    invariant walk.has_tags_for(@materials)
     invariant every point in 0..start { walk.tags[point] == visited }
 
     if walk.tags[start] == visited { continue }
     walk.entrances.push_back(u32(start))
     while walk.entrances.pop_front() is some(entrance) {
-      invariant walk.tags.size == @materials.size
+      invariant walk.has_tags_for(@materials)
       invariant every point in 0..start { walk.tags[point] == visited }
       invariant walk.tags[start] == visited or walk.entrances.items().has(u32(start))
 
@@ -129,9 +129,20 @@ type Walk {
   }
   claim are_rising_below(@region_starts, @order.size)
 
+// Each point that isn't visited has its material's tag.
+spec fn Walk.has_tags_for(self, materials: [u32]) -> Bool {
+  @tags.size == materials.size
+    and (every point, tag in @tags { tag == visited or tag == tag_of(materials[point]) })
+    and (not @are_tags_exact or every a in materials {
+      every b in materials { a - b < 128 }
+    })
+}
+
 // The walk has only gone on: what was visited still is, and no entrance was dropped.
 spec fn Walk.continues(self, earlier: Walk) -> Bool {
   @tags.size == earlier.tags.size
+    and @are_tags_exact == earlier.are_tags_exact
+    and (every point, tag in @tags { tag == visited or tag == earlier.tags[point] })
     and (every point, tag in earlier.tags { tag != visited or @tags[point] == visited })
     and earlier.entrances.items().is_prefix_of(@entrances.items())
 }
@@ -139,7 +150,7 @@ spec fn Walk.continues(self, earlier: Walk) -> Bool {
 // Visits a region breadth first. What each point leads to is sorted, so that the order doesn't
 // depend on how the connections were listed.
 simd fn Walk.visit_region(edit self, mesh: Mesh, entrance: u32) {
-  proved require @tags.get(entrance) != visited
+  proved require @tags.get(entrance) != visited and @has_tags_for(mesh.materials)
   claim @continues(old self) and @tags[entrance] == visited
 
   material = mesh.materials[entrance]
@@ -175,16 +186,22 @@ simd fn Walk.visit_region(edit self, mesh: Mesh, entrance: u32) {
 }
 
 inline fn Walk.reach(edit self, mesh: Mesh, material: u32, edit points: [u32]) {
+  proved require @has_tags_for(mesh.materials) and mesh.materials.has(material)
   claim @continues(old self)
 
   if points.size > 1 { points.sort() }
   for point in points {
     invariant @continues(old self)
 
-    is_alike =
-      @tags[point] == tag_of(material) and (@are_tags_exact or mesh.materials[point] == material)
-    if is_alike { @visit(point) } else { @entrances.push_back(point) }
+    if @is_in_region(mesh, material, point) { @visit(point) } else { @entrances.push_back(point) }
   }
+}
+
+inline fn Walk.is_in_region(self, mesh: Mesh, material: u32, point: u32) -> Bool {
+  proved require @has_tags_for(mesh.materials) and mesh.materials.has(material)
+  claim result == (@tags[point] != visited and mesh.materials[point] == material)
+
+  @tags[point] == tag_of(material) and (@are_tags_exact or mesh.materials[point] == material)
 }
 
 inline fn Walk.visit(edit self, point: u32) {
