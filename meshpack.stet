@@ -175,11 +175,6 @@ pub fn Unpacker.unpack_into(edit self, packed: [u8], edit values: List<T>) fails
 
   if not decode_errors(blocks, edit @changes[..@plan.point_count()]) { fail :damaged }
   spec errors = @changes
-  prove every wanted: List<T> {
-    if (old self).is_next(packed, wanted) {
-      are_errors_of(errors[..@last.size], wanted, @plan, header.follows is none, @last)
-    }
-  }
 
   prediction.restore(edit @changes, @plan)
   @last_checksum = checksum
@@ -258,7 +253,6 @@ fn encode_block<W: Word>(changes: [W], plan: Plan, k: Size) -> List<u8> {
   start = k * block.max_errors
   errors =
     prediction.errors(changes, plan, start, min(start + block.max_errors, plan.point_count()))
-  prove identical(errors[..], block.errors_of_block(all_errors(changes, plan), k))
   block.encode(errors)
 }
 

@@ -98,13 +98,7 @@ pub inline fn Adjacency.first_neighbors(self, point: u32) -> Row {
   }
 
   var neighbors = @rows[point]
-  for k in 0..row_size {
-    invariant every j in 0..row_size {
-      neighbors[j] == @rows[point][j] ^ if j < k { point } else { 0 }
-    }
-
-    neighbors[k] ^= point
-  }
+  for k in 0..row_size { neighbors[k] ^= point }
 
   proof row_gives_neighbors(@rows[point], neighbors, point)
   neighbors
@@ -157,16 +151,9 @@ fn Table.add_owners(
 
   var done: Size = 0
   while done < connections.size {
-    invariant @rows.size == old @rows.size and done <= connections.size
-    invariant every entry: Entry {
-      not @may_have(entry)
-        or @has(entry) == ((old self).has(entry) or is_owners(connections[..done], entry))
-    }
-
     batch = connections[done..].first_items(piece_size * pieces_per_batch)
     sort_owners(batch, piece_size, @range_bits, edit pieces)
     @add(pieces)
-    prove connections[..done + batch.size] == connections[..done] + batch
     done += batch.size
   }
 }
@@ -184,7 +171,6 @@ fn sort_owners(
 
   resize(edit pieces, batch.size.ceil_div(piece_size))
   pieces.parallel_each((k, edit piece) => {
-    invariant every j in 0..k { pieces[j].is_sorted_by(range_bits) }
     invariant every entry: Entry {
       entry == 0
         or any_has(pieces[..k], range_of(entry, range_bits), entry)
@@ -200,6 +186,7 @@ fn Table.add_other_ends(edit self, edit pieces: List<Piece>) {
 
   var done: Size = 0
   while done < @spills.size {
+    // A copied entry isn't its connection's owner, so a later batch doesn't copy it back.
     invariant @has_other_ends_of(old self, done)
 
     count = min(pieces_per_batch, @spills.size - done)
@@ -218,7 +205,6 @@ fn Table.sort_other_ends(self, first: Size, count: Size, edit pieces: List<Piece
 
   resize(edit pieces, count)
   pieces.parallel_each((k, edit piece) => {
-    invariant every j in 0..k { pieces[j].is_sorted_by(@range_bits) }
     invariant every entry: Entry {
       any_has(pieces[..k], range_of(entry, @range_bits), entry)
         == @owns_other_end(entry, first, first + k)
@@ -272,12 +258,7 @@ fn Table.drop_repeated_spills(edit self) {
   claim @is_shaped_like(old self)
   claim every entry: Entry { @has(entry) == (old self).has(entry) }
 
-  spec before = @spills
-  @spills.parallel_each((_, edit spill) => {
-    invariant every r in 0..@spills.size { have_same_entries(@spills[r], before[r]) }
-
-    drop_repeats(edit spill)
-  })
+  @spills.parallel_each((_, edit spill) => drop_repeats(edit spill))
 }
 
 fn drop_repeats(edit entries: List<Entry>) {
@@ -299,14 +280,9 @@ simd fn Table.other_ends(self, range: Size) -> List<Entry> {
   var entries = List.filled(rows.size * row_size + spill.size, u64(0)), count = 0
   for i, row in rows {
     invariant 0 <= count <= entries.size
-    invariant every entry: Entry {
-      has_entry(entries[..count], flipped(entry))
-        == (is_owned(entry) and is_kept(rows[..i], [], first, entry))
-    }
 
     point = u32(first + i)
     for k, key in row {
-      invariant 0 <= count <= entries.size
       invariant every entry: Entry {
         has_entry(entries[..count], flipped(entry))
           == (is_owned(entry)
@@ -329,7 +305,6 @@ simd fn Table.other_ends(self, range: Size) -> List<Entry> {
   }
 
   entries.truncate(count)
-  proof range_has_its_entries(self, range)
   entries
 }
 
@@ -342,9 +317,7 @@ inline fn put_other_end(point: u32, key: u32, edit entries: [Entry], edit count:
         or is_owned(entry) and point_of(entry) == point and key_of(entry) == key)
   }
 
-  prove entry_of(point ^ key, key) == flipped(entry_of(point, key)) by {
-    unfold flipped(entry_of(point, key))
-  }
+  prove entry_of(point ^ key, key) == flipped(entry_of(point, key))
 
   entries[count] = entry_of(point ^ key, key)
   count += Int(owner(point, point ^ key) != (point ^ key))
@@ -360,9 +333,6 @@ fn Table.finish(take self) -> Adjacency {
   var spills = take all_spills
   var overflows = List.filled(spills.size, Overflow { points: [], starts: [] })
   parallel.each_index(spills.size, range => {
-    invariant every r in 0..range { overflows[r].holds_just(table.spills[r], range_bits) }
-    invariant every r in range..spills.size { spills[r] == table.spills[r] }
-
     overflows[range] = Overflow.of(spills[range].take(), range_bits)
   })
 
@@ -388,8 +358,6 @@ simd fn owners_entries(connections: [(u32, u32)]) -> List<Entry> {
   spec all = entries
   var recent = [u64(0); 1 << recent_bits], count = 0
   for i in 0..entries.size {
-    invariant entries.size == all.size and 0 <= count <= i
-    invariant every j in i..all.size { entries[j] == all[j] }
     invariant every j in 0..count { has_entry(all, entries[j]) }
     invariant every j in 0..i { all[j] == 0 or has_entry(entries[..count], all[j]) }
     invariant every seen in recent { seen == 0 or has_entry(entries[..count], seen) }
@@ -421,7 +389,6 @@ simd fn Piece.fill(edit self, entries: [Entry], range_bits: RangeBits) {
   @starts = starts
   @entries.clear()
   @entries.extend(sorted)
-  prove @entries == sorted
 }
 
 fn Piece.entries_for(self, range: Size) -> [Entry] {
@@ -438,10 +405,6 @@ inline fn gathered(pieces: [Piece], range: Size) -> List<Entry> {
   var entries = List<Entry>()
   entries.reserve(pieces.sum(piece => piece.entries_for(range).size))
   for k, piece in pieces {
-    invariant every entry: Entry {
-      has_entry(entries, entry) == any_has(pieces[..k], range, entry)
-    }
-
     if pieces.get(k + 2) is some(later) {
       soon = later.entries_for(range)
       for i in 0..min(soon.size, 256) by 8 { soon.prefetch(i) }
@@ -464,14 +427,6 @@ simd fn insert(entries: [Entry], first: Size, edit rows: [Row], edit spill: List
   claim if spills_from(old rows, old spill, first) { spills_from(rows, spill, first) }
 
   for i, entry in entries {
-    invariant every other: Entry {
-      key_of(other) == 0
-        or is_kept(rows, spill, first, other)
-          == (is_kept(old rows, old spill, first, other) or has_entry(entries[..i], other))
-    }
-
-    invariant if spills_from(old rows, old spill, first) { spills_from(rows, spill, first) }
-
     if entries.get(i + lookahead) is some(later) { rows.prefetch(Int(point_of(later)) - first) }
     insert_one(entry, first, edit rows, edit spill)
   }
@@ -504,8 +459,6 @@ inline fn is_in_row(row: Row, key: u32) -> Bool {
 
   var matches = u32(0)
   for k in 0..row_size {
-    invariant (matches != 0) == any j in 0..k { row[j] == key }
-
     matches |= if row[k] == key { u32(1) << k } else { 0 }
   }
 

@@ -84,27 +84,8 @@ pub inline fn Writer.put(edit self, edit output: [u8], bits: u64, width: u8) {
   if width <= max_run {
     @put_run(edit output, bits, width)
   } else {
-    proof halves_fit(bits, width)
     @put_run(edit output, bits & 0xffff_ffff, 32)
-    spec halfway = output
     @put_run(edit output, bits >> 32, width - 32)
-    proof field_stays(
-      output,
-      halfway,
-      (old self).position() + 32,
-      (old self).position(),
-      bits & 0xffff_ffff,
-      32,
-    )
-    proof field_has_two_parts(
-      output,
-      (old self).position(),
-      bits,
-      bits & 0xffff_ffff,
-      32,
-      bits >> 32,
-      width - 32,
-    )
   }
 }
 
@@ -127,9 +108,7 @@ pub inline fn Writer.put_row(
         invariant @has_advanced(output, old self, old output, widths[..k].sum())
         invariant has_fields(output, (old self).position(), bits[..k], widths[..k])
 
-        spec before = output
         @put(edit output, bits[k], widths[k])
-        proof one_more_field(output, before, (old self).position(), bits, widths, k)
       }
     }
 
@@ -156,9 +135,7 @@ inline fn Writer.put_runs<n>(edit self, edit output: [u8], bits: [u64; n], width
     invariant @has_advanced(output, old self, old output, widths[..k].sum())
     invariant has_fields(output, (old self).position(), bits[..k], widths[..k])
 
-    spec before = output
     @put_run(edit output, bits[k], widths[k])
-    proof one_more_field(output, before, (old self).position(), bits, widths, k)
   }
 }
 
@@ -203,7 +180,6 @@ pub fn Reader.is_in_last_byte(self) -> Bool { @position.ceil_div(8) == @size }
 pub inline fn Reader.peek(self) -> u64 {
   claim has_field(@input(), @position, result, max_run)
 
-  proof padding_adds_no_bits(self)
   load_run(@padded, @position)
 }
 
@@ -219,7 +195,6 @@ pub inline fn Reader.read(edit self, width: u8) -> u64 {
   if width > max_run {
     high = load_run(@padded, @position + 32)
     proof padding_adds_no_bits(self)
-    proof halves_join(@input(), @position, bits, high)
     bits = (bits & 0xffff_ffff) | (high <<% 32)
   }
 
@@ -243,48 +218,15 @@ pub inline fn Reader.read_row<W: Word>(edit self, widths: [u8; row_size], edit f
 
   if are_within(widths, max_run / 4) {
     short = @read_short_row(widths)
-    for k in 0..row_size {
-      invariant every j in 0..k {
-        has_field(
-          @input(),
-          old @position + widths[..j].sum(),
-          u64.wrap(fields[j].widen()),
-          widths[j],
-        )
-      }
-
-      fields[k] = W.narrow(short[k])
-      proof word_keeps_field(
-        @input(),
-        old @position + widths[..k].sum(),
-        short[k],
-        widths[k],
-        fields[k],
-      )
-    }
+    for k in 0..row_size { fields[k] = W.narrow(short[k]) }
   } else if are_within(widths, max_run) {
     @read_runs(widths, edit fields)
   } else {
     for k in 0..row_size {
       invariant @input() == (old self).input() and @position == old @position + widths[..k].sum()
-      invariant every j in 0..k {
-        has_field(
-          @input(),
-          old @position + widths[..j].sum(),
-          u64.wrap(fields[j].widen()),
-          widths[j],
-        )
-      }
 
       bits = @read(widths[k])
       fields[k] = W.narrow(Int.wrap(bits))
-      proof word_keeps_field(
-        @input(),
-        old @position + widths[..k].sum(),
-        bits,
-        widths[k],
-        fields[k],
-      )
     }
   }
 }
@@ -323,10 +265,6 @@ inline fn Reader.read_short_row(edit self, widths: [u8; row_size]) -> [u16; row_
   }
 
   for k in 0..32 {
-    invariant every j in 0..2 * k {
-      has_field(@input(), old @position + widths[..j].sum(), ones[j], widths[j])
-    }
-
     ones[2 * k] = u16.wrap(twos[k])
     ones[2 * k + 1] = u16.wrap(twos[k] >> (widths[2 * k] & 31))
     proof pair_splits(
@@ -355,9 +293,6 @@ inline fn Reader.read_runs<n, W: Word>(edit self, widths: [u8; n], edit fields: 
   window = @padded[@position / 8..][..row_reach]
   for k in 0..n {
     invariant offset == (@position & 7) + widths[..k].sum()
-    invariant every j in 0..k {
-      has_field(@input(), @position + widths[..j].sum(), u64.wrap(fields[j].widen()), widths[j])
-    }
 
     bits = load_run(window, offset)
     fields[k] = W.narrow(Int.wrap(bits))
@@ -384,8 +319,6 @@ inline fn are_within<n>(widths: [u8; n], limit: u8) -> Bool {
 
   var too_wide = u64(0)
   for k in 0..n {
-    invariant (too_wide == 0) == every j in 0..k { widths[j] <= limit }
-
     too_wide |= if widths[k] > limit { u64(1) << k } else { 0 }
   }
 
@@ -413,11 +346,6 @@ inline fn joined<n, half>(
 
   var pairs = [u64(0); half]
   for k in 0..half {
-    invariant every j in 0..k {
-      fits(pairs[j], sums[j])
-        and is_joined(pairs[j], bits[2 * j], widths[2 * j], bits[2 * j + 1], widths[2 * j + 1])
-    }
-
     pairs[k] = bits[2 * k] | (bits[2 * k + 1] <<% (widths[2 * k] & 63))
     proof parts_join(pairs[k], bits[2 * k], widths[2 * k], bits[2 * k + 1], widths[2 * k + 1])
   }

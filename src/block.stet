@@ -116,13 +116,8 @@ pub fn decode<W: Word>(blocks: [[u8]], edit errors: [W]) -> Bool {
   for k, decoder in take decoders {
     invariant every j in 0..k { is_decoded(blocks[j], errors_of_block(errors, j)) }
 
-    spec before = errors
     if not finish(decoder, lows[k], edit errors.chunk_up_to(k, max_errors), proof_only(blocks[k])) {
       return false
-    }
-
-    prove every j in 0..k {
-      identical(errors_of_block(errors, j), errors_of_block(before, j))
     }
   }
 
@@ -172,12 +167,8 @@ simd fn take_turns(edit decoders: [Decoder]) {
 
   var has_advanced = true
   while has_advanced {
-    invariant every k in 0..decoders.size { decoders[k].job() == (old decoders)[k].job() }
-
     has_advanced = false
     for edit decoder in decoders {
-      invariant every k in 0..decoders.size { decoders[k].job() == (old decoders)[k].job() }
-
       if decoder.advance() { has_advanced = true }
     }
   }
@@ -271,17 +262,8 @@ simd fn count_sizes(sizes: [u8]) -> [u32; symbol_count] {
     (least, most) = (min(least, size), max(most, size))
   }
 
-  prove every size in 0..symbol_count { least <= size <= most or rows.count_of(u8(size)) == 0 }
-  for size in Int(least)..Int(most) + 1 {
-    invariant every other in 0..symbol_count {
-      counts[other]
-        == rest.count_of(u8(other)) + if other < size { rows.count_of(u8(other)) } else { 0 }
-    }
+  for size in Int(least)..Int(most) + 1 { counts[size] += count_in_rows(rows, u8(size)) }
 
-    counts[size] += count_in_rows(rows, u8(size))
-  }
-
-  prove sizes == rows + rest
   counts
 }
 
@@ -293,11 +275,12 @@ inline fn count_in_rows(sizes: [u8], size: u8) -> u32 {
   var lanes = [u8(0); row_size], at: Size = 0
   while at + row_size <= sizes.size {
     invariant at <= sizes.size and at % row_size == 0
+
+    // A lane counts at most one for each row, and a block has too few rows to fill a byte.
     invariant every k in 0..row_size { lanes[k] <= at / row_size }
     invariant lanes[..].sum() == sizes[..at].count_of(size)
 
     for k in 0..row_size {
-      invariant every j in 0..row_size { lanes[j] <= at / row_size + Int(j < k) }
       invariant lanes[..].sum() == sizes[..at + k].count_of(size)
 
       lanes[k] +%= u8(sizes[at + k] == size)
@@ -307,11 +290,7 @@ inline fn count_in_rows(sizes: [u8], size: u8) -> u32 {
   }
 
   var count = u32(0)
-  for k in 0..row_size {
-    invariant count == lanes[..k].sum()
-
-    count += lanes[k]
-  }
+  for k in 0..row_size { count += lanes[k] }
 
   count
 }
@@ -331,11 +310,6 @@ simd fn write_sizes(
   // One shuffle can look up a row in a table of 64 bytes, which leaves out only the last size.
   var low_bytes = [u8(0); 64], high_bytes = [u8(0); 64], lengths = [u8(0); 64]
   for size, Codeword { bits, length } in codewords[..64] {
-    invariant every s in 0..size {
-      256 * Int(high_bytes[s]) + low_bytes[s] == codewords[s].bits
-        and lengths[s] == codewords[s].length
-    }
-
     (low_bytes[size], high_bytes[size], lengths[size]) = (u8.wrap(bits), u8(bits >> 8), length)
   }
 
@@ -423,14 +397,11 @@ simd fn read_low_bits<W: Word>(sizes: [u8], lows: [u8], edit fields: [W]) -> Boo
     invariant at <= sizes.size
       and reader.input() == lows
       and reader.position == all_widths[..at].sum()
-    invariant are_read(lows, 0, fields[..at], all_widths[..at])
 
     var widths = [u8(0); row_size]
     for k in 0..row_size { widths[k] = low_count(sizes[at + k]) }
     prove widths[..] == all_widths[at..at + row_size]
-    spec before = fields
     reader.read_row(widths, edit fields[at..at + row_size])
-    prove identical(fields[..at], before[..at])
     proof bit_fields.more_are_read(lows, fields, all_widths, at, at + row_size)
     if reader.is_past_end() { return false }
     at += row_size
@@ -441,11 +412,7 @@ simd fn read_low_bits<W: Word>(sizes: [u8], lows: [u8], edit fields: [W]) -> Boo
     invariant are_read(lows, 0, fields[..i], all_widths[..i])
 
     bits = reader.read(low_count(sizes[i]))
-    spec before = fields
     fields[i] = W.narrow(Int.wrap(bits))
-    prove identical(fields[..i], before[..i])
-    proof bit_fields.word_keeps_field(lows, all_widths[..i].sum(), bits, all_widths[i], fields[i])
-    proof bit_fields.more_are_read(lows, fields, all_widths, i, i + 1)
   }
 
   reader.is_in_last_byte()
@@ -471,16 +438,7 @@ simd fn complete_errors<W: Word>(sizes: [u8], edit errors: [W]) {
     at += 16
   }
 
-  for i in at..sizes.size {
-    invariant every j in 0..sizes.size {
-      identical(
-        errors[j],
-        if j < i { error_of(sizes[j], (old errors)[j]) } else { (old errors)[j] },
-      )
-    }
-
-    errors[i] = error_of(sizes[i], errors[i])
-  }
+  for i in at..sizes.size { errors[i] = error_of(sizes[i], errors[i]) }
 }
 
 // Puts the leading 1 back above an error's low bits, in place of whatever is there.

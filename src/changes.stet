@@ -69,10 +69,6 @@ pub proof fn values_come_back<T: Value>(
   require are_changes(changes, values, plan.order, is_key, last)
   require are_applied(found, now, changes, plan.positions, is_key, last)
   claim identical(found, values) and are_ordered(now, values)
-
-  prove every number in 0..values.size { identical(now[number], values[number].to_ordered()) } by {
-    prove plan.order[plan.positions[number]] == number
-  }
 }
 
 // Fills in `changes`, and brings `last` up to date. `grouped` is scratch space.
@@ -108,7 +104,6 @@ pub fn find<T: Value>(
     if is_key { tile_last.fill(T.Integer.narrow(0)) }
     var tile = zeros<T.Integer>(tile_last.size)
     subtract_last(values.chunk_up_to(k, size), edit tile_last, edit tile)
-    prove identical(tile[..], tile_of(by_number, size, k))
     plan.shuffle.send(:to_positions, k, tile, edit grouped.chunk_up_to(k, size))
   })
 
@@ -149,7 +144,6 @@ pub fn apply<T: Value>(
   claim are_applied(values, last, old changes, plan.positions, is_key, old last)
 
   size = plan.shuffle.tile_size()
-  proof plan.shuffle.tiles_cover(plan.order)
   parallel.each_index(plan.shuffle.tile_count(), k => {
     invariant every position in k * size..changes.size {
       identical(changes[position], (old changes)[position])
@@ -161,7 +155,6 @@ pub fn apply<T: Value>(
 
     edit grouped = changes.chunk_up_to(k, size)
     tile = copy grouped
-    prove identical(tile[..], tile_of(old changes, size, k))
     plan.shuffle.send(:to_numbers, k, tile, edit grouped)
   })
 

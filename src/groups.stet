@@ -41,6 +41,7 @@ pub inline fn sorted_into_groups<T: Plain>(
       starts[group] == below(keys, group) + tally(keys, group, i)
     }
 
+    // Each item has a slot of its own, so none is overwritten.
     invariant every j in i..keys.size { identical(sorted[slot_of(keys, j)], items[j]) }
 
     starts[key] -= 1
@@ -48,7 +49,6 @@ pub inline fn sorted_into_groups<T: Plain>(
     sorted[starts[key]] = items[i]
   }
 
-  prove every group in 0..starts.size { starts[group] == below(keys, group) }
   proof all_are_placed(items, keys, sorted, starts)
   sorted
 }

@@ -41,11 +41,6 @@ fn Code.of(first: Symbol, last: Symbol, lengths: [Length; symbol_count]) -> Code
 
   var covered = 0
   for symbol, length in lengths {
-    invariant covered == covered_by(lengths, symbol)
-    invariant every other in 0..symbol {
-      lengths[other] == 0 or first <= other <= last and first < last
-    }
-
     if length == 0 { continue }
     if symbol < first or symbol > last or first == last { return none }
     covered += table_size >> length
@@ -183,21 +178,8 @@ pub fn Code.read(edit input: Cursor) -> Code? {
   if first < last {
     pairs = input.bytes((last - first) / 2 + 1) catch _ { return none }
     for i in 0..Int(last - first) + 1 {
-      invariant every symbol in 0..symbol_count {
-        lengths[symbol]
-          == if first <= symbol < first + i {
-            half_byte(pairs[(symbol - first) / 2], symbol - first)
-          } else {
-            0
-          }
-      }
-
       lengths[first + i] = try Length.of(half_byte(pairs[i / 2], i))
     }
-  }
-
-  prove every code: Code {
-    if code.is_written_in(bytes) { code.lengths == lengths }
   }
 
   Code.of(first, last, lengths)
@@ -256,18 +238,10 @@ pub fn Code.codewords(self) -> [Codeword; symbol_count] {
   claim @has_codewords(result)
 
   var counts = [u16(0); max_length + 1], next = [u16(0); max_length + 1]
-  for symbol in Int(@first)..Int(@last) + 1 {
-    invariant every length in 1..max_length + 1 {
-      counts[length] == tally(@lengths, length, symbol)
-    }
-
-    counts[@lengths[symbol]] += 1
-  }
+  for symbol in Int(@first)..Int(@last) + 1 { counts[@lengths[symbol]] += 1 }
 
   prove every length in 1..max_length + 1 {
     counts[length] == tally(@lengths, length, symbol_count)
-  } by {
-    unused_add_nothing(@lengths, length, @last + 1, symbol_count)
   }
 
   for length in 1..max_length {
@@ -290,7 +264,6 @@ pub fn Code.codewords(self) -> [Codeword; symbol_count] {
     length = @lengths[symbol]
     if length == 0 { continue }
     codewords[symbol] = Codeword { bits: backward(next[length], length), length }
-    proof unfold @bits_of(symbol)
     next[length] += 1
   }
 
@@ -305,19 +278,14 @@ pub proof fn Code.is_prefix_free(self, a: Int, b: Int) {
   (short, long) = (@length_of(a), @length_of(b))
   (first, second) = (number_at(@lengths, short, a), number_at(@lengths, long, b))
   number_fits(self, a)
-  number_fits(self, b)
   if short == long {
     tally_grows(@lengths, short, min(a, b) + 1, max(a, b))
-    prove first != second
   } else {
     tally_grows(@lengths, short, a + 1, symbol_count)
     longer_numbers_come_later(@lengths, short, long)
-    prove second >= (first + 1) << (long - short)
   }
 
   prefixes_differ(u16(first), short, u16(second), long)
-  unfold @bits_of(a)
-  unfold @bits_of(b)
 }
 
 // The bytes have these symbols' codewords, starting at this bit.
@@ -373,7 +341,6 @@ pub fn Decoder.new(code: Code, input: [u8], count: Size) -> Decoder {
   is_lone = code.first == code.last
   symbols = List.filled(count, u8(code.first))
   decoded = if is_lone { count } else { 0 }
-  proof no_bits_are_needed(code, input, symbols[..decoded])
   Decoder {
     code,
     matches: if is_lone { [] } else { code.matches() },
@@ -391,7 +358,6 @@ pub inline fn Decoder.advance(edit self) -> Bool {
   spec done = @symbols[..@decoded]
   (width, count) =
     look_up(@matches, @input, edit @symbols[@decoded..@decoded + room_for_turn], proof_only(@code))
-  prove @symbols[..@decoded + count] == done + @symbols[@decoded..@decoded + room_for_turn][..count]
   proof spelling_goes_on(
     @code,
     @input.input(),
@@ -417,18 +383,10 @@ inline fn look_up(
 
   matches = tables[table_size..2 * table_size]
   var upcoming = input.peek(), total = u64(0)
-  proof no_bits_are_needed(code, input.input(), [])
   for turn in 0..lookups_per_turn {
     // Neither sum outgrows its byte, and the load has enough bits left.
     invariant width_of(total) <= max_length * turn and count_of(total) <= 5 * turn
-    invariant has_field(
-      input.input(),
-      input.position + width_of(total),
-      upcoming,
-      56 - width_of(total),
-    )
     invariant width_of(total) == code.bit_count(next[..count_of(total)])
-    invariant code.spells(input.input(), input.position, next[..count_of(total)])
 
     spec done = next[..count_of(total)]
     found = matches[upcoming % table_size]
@@ -444,14 +402,12 @@ inline fn look_up(
     upcoming >>= found & 63
     next.store_le64(Int((total >> 8) & 31), found >> 16)
     proof symbols_are_stored(next, count_of(total), found)
-    prove next[..count_of(total) + count_of(found)] == done + symbols_of(found)
     proof spelling_goes_on(code, input.input(), input.position, done, symbols_of(found))
 
     // This adds up the bits and the counts at once. What it makes of the symbols isn't used.
     total +%= found
   }
 
-  prove (total >> 8) & 31 == count_of(total)
   (u8.wrap(total), Int((total >> 8) & 31))
 }
 
@@ -481,8 +437,6 @@ pub fn Decoder.finish(take self) -> List<u8>? {
   }
 
   for i in decoded..symbols.size {
-    invariant input.input() == bytes and symbols.size == count
-    invariant every j in 0..i { symbols[j] <= code.last }
     invariant every wanted: List<u8> {
       if wanted.size == count and code.is_encoding(bytes, wanted) {
         symbols[..i] == wanted[..i] and input.position == code.bit_count(wanted[..i])
@@ -516,9 +470,7 @@ fn Code.matches(self) -> List<Match> {
 
   var matches = List.filled(2 * table_size, u64(0))
   codewords = @codewords()
-  proof empty_tables_are_true(self, matches)
   for width in 1..max_length + 1 {
-    invariant @are_true(matches)
     invariant width <= max_length or @are_found(matches, symbol_count)
 
     // Each codeword is taken to use up at least two bits, which keeps an entry to five symbols. So

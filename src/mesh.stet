@@ -158,8 +158,6 @@ simd fn Walk.visit_region(edit self, mesh: Mesh, entrance: u32) {
   @visit(entrance)
   @region_starts.push(u32(next))
   while next < @order.size {
-    invariant @continues(old self) and @tags[entrance] == visited
-
     if @order.get(next + lookahead) is some(later) { mesh.adjacency.prefetch(later) }
     point = @order[next]
     var count = 0
@@ -191,8 +189,6 @@ inline fn Walk.reach(edit self, mesh: Mesh, material: u32, edit points: [u32]) {
 
   if points.size > 1 { points.sort() }
   for point in points {
-    invariant @continues(old self)
-
     if @is_in_region(mesh, material, point) { @visit(point) } else { @entrances.push_back(point) }
   }
 }

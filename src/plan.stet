@@ -123,8 +123,6 @@ fn inverse(order: [u32]) -> List<u32> {
 
   var positions = List.filled(order.size, u32(0))
   for position, number in order {
-    invariant every done in 0..position { positions[order[done]] == done }
-
     if order.get(position + lookahead) is some(later) { positions.prefetch(later) }
     positions[number] = u32(position)
   }
@@ -202,7 +200,6 @@ simd fn choose_for(
   many.reserve_exact(row_size + more.size)
   for other in first { many.push(visits[other]) }
   for other in more { many.push(visits[other]) }
-  prove many.size == row_size + more.size
   prove every k in 0..row_size { many[k] == visits[first[k]] }
   prove every k in 0..more.size { many[row_size + k] == visits[more[k]] }
   prove are_neighbors(many, number, adjacency, visits)

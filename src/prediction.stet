@@ -54,15 +54,10 @@ pub fn errors<W: Word>(changes: [W], plan: Plan, start: Size, end: Size) -> List
   var errors = List.filled(end - start, W.narrow(0)), done = start
   predictors = plan.predictors[start..end]
   for region in plan.regions[plan.regions.partition_point(region => region.end <= start)..] {
-    invariant start <= done <= end and errors.size == end - start
     invariant are_errors(errors[..done - start], changes, start, predictors[..done - start])
 
     if region.entrance >= end { break }
-    prove region.has_true_offsets(plan.predictors)
     for span in max(start - region.entrance - 1, 0) / region.span_size..region.span_count() {
-      invariant start <= done <= end and errors.size == end - start
-      invariant are_errors(errors[..done - start], changes, start, predictors[..done - start])
-
       (span_start, span_end) = region.span(span)
       (from, to) = (max(span_start, start), min(span_end, end))
       if from >= to { break }
@@ -74,11 +69,9 @@ pub fn errors<W: Word>(changes: [W], plan: Plan, start: Size, end: Size) -> List
         plan.predictors[done..from],
         edit errors[done - start..from - start],
       )
-      prove are_errors(errors[..from - start], changes, start, predictors[..from - start])
       base = region.window_start(span)
       offsets = region.offsets[span][from - span_start..to - span_start]
       prove region.are_offsets_of(span, region.offsets[span], plan.predictors)
-      prove stand_for(offsets, base, plan.predictors[from..to])
       window = changes[base..base + window_size]
       subtract_near(window, from - base, offsets, edit errors[from - start..to - start])
       proof window_gives_the_same_errors(
@@ -108,26 +101,20 @@ pub fn restore<W: Word>(edit changes: [W], plan: Plan) {
   var time: Size = 0, done: Size = 0
   for k, region in plan.regions {
     invariant done == end_of(plan.regions[..k]) and has_progress(changes, goal, plan, done, time)
-    invariant every later in k..plan.regions.size { time <= plan.regions[later].delay }
 
     spec before = changes
-    proof spans_may_run(changes, goal, plan, k, time, region.delay)
     restore_spans(edit changes, plan, time, region.delay, goal)
     proof spans_have_run(changes, before, goal, plan, k, time, region.delay)
 
-    spec between = changes
     proof gap_may_run(changes, goal, plan, k)
     add_far(edit changes, 0, done, plan.predictors[done..region.entrance + 1], goal)
-    proof gap_has_run(changes, between, goal, plan, k)
     (time, done) = (region.delay, region.end)
   }
 
   finish = finishing_time(plan.regions, time)
   spec before = changes
-  proof spans_may_run(changes, goal, plan, plan.regions.size, time, finish)
   restore_spans(edit changes, plan, time, finish, goal)
   proof spans_have_run(changes, before, goal, plan, plan.regions.size, time, finish)
-  prove every position in 0..done { identical(changes[position], goal[position]) }
   add_far(edit changes, 0, done, plan.predictors[done..], goal)
 }
 
@@ -179,12 +166,7 @@ fn finishing_time(regions: [Region], time: Size) -> Size {
   claim result >= time and every region in regions { region.reached(result) == region.end }
 
   var finish = time
-  for k, region in regions {
-    invariant finish >= time and every j in 0..k { regions[j].reached(finish) == regions[j].end }
-
-    finish = max(finish, region.delay + region.span_count())
-  }
-
+  for region in regions { finish = max(finish, region.delay + region.span_count()) }
   finish
 }
 
@@ -201,16 +183,10 @@ fn restore_spans<W: Word>(
 
   if from == to { return }
   bounds = plan.regions.map(region => Int(region.entrance)) + [changes.size]
-  prove bounds.size == plan.regions.size + 1 and bounds[plan.regions.size] == changes.size
-  prove every k, region in plan.regions {
-    bounds[k] == region.entrance and region.end <= bounds[k + 1] <= changes.size
-  }
-
   parallel.parts(edit changes, bounds, (k, edit part) => {
+    // The earlier parts have had their spans done, and the later ones are as they were.
     invariant are_spans_done(changes, old changes, goal, plan.regions, from, to, bounds[k])
 
-    proof part_is_ready(part, old changes, goal, plan, k, from, to)
-    proof only_own_spans_are_due(plan.regions, k, bounds[k + 1], from, to)
     restore_region(edit part, plan.regions[k], plan.predictors, from, to, goal)
   })
 }
@@ -245,7 +221,8 @@ inline fn restore_region<W: Word>(
     }
 
     (start, end) = region.span(span)
-    prove start == region.span_start(span) and start <= end <= region.reached(to)
+
+    // Each predictor of this span is restored already, or comes earlier in the span.
     prove if was_ready {
       is_ready(part, goal, region.entrance, start, predictors[start..end])
     }
@@ -254,7 +231,6 @@ inline fn restore_region<W: Word>(
       add_far(edit part, region.entrance, start - region.entrance, predictors[start..end], goal)
     } else {
       base = region.window_start(span)
-      prove region.are_offsets_of(span, region.offsets[span], predictors)
       add_near(
         edit part[base - region.entrance..][..window_size],
         start - base,
@@ -333,8 +309,6 @@ fn add_far<W: Word>(
       }
     }
 
-    prove if was_ready { predicted == prediction(goal, chosen) }
-    proof change_comes_back(goal, base + start + i, chosen)
     changes[start + i] = W.narrow(changes[start + i].widen() +% predicted)
   }
 }
@@ -372,7 +346,6 @@ fn add_near<W: Word>(
       }
     }
 
-    prove if was_ready { predicted == prediction(goal, predictors[i]) }
     proof change_comes_back(goal, base + start + i, predictors[i])
     window[start + i] = W.narrow(window[start + i].widen() +% predicted)
   })

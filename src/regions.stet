@@ -123,7 +123,6 @@ pub fn large_regions(
 
   var regions = List<Region>()
   for k, entrance in entrances {
-    invariant is_timetable(regions, predictors)
     invariant k == entrances.size or end_of(regions) <= entrances[k]
 
     end = if entrances.get(k + 1) is some(next) { Int(next) } else { predictors.size }
@@ -134,8 +133,6 @@ pub fn large_regions(
     offsets = parallel.filled_by(bare.span_count(), span => bare.offsets_in(span, predictors))
     region = Region { entrance, end, span_size, delay, offsets }
     proof spans_ignore_offsets(bare, region)
-    prove region.has_true_offsets(predictors)
-    proof timetable_grows(regions, region, predictors)
     regions.push(region)
   }
 
@@ -187,18 +184,10 @@ fn earliest_start(earlier: [Region], entrance: Size, predictors: [Predictors]) -
 
   var (start, time) = if earlier.last() is some(last) { (last.end, last.delay) } else { (0, 0) }
   for i, chosen in predictors[start..entrance + 1] {
-    invariant every region in earlier { region.delay <= time }
-    invariant every position in start..start + i {
-      every other in predictors[position] { is_done_by(earlier, time, other) }
-    }
-
-    for k, position in chosen {
-      invariant every region in earlier { region.delay <= time }
+    for position in chosen {
       invariant every done in start..start + i {
         every other in predictors[done] { is_done_by(earlier, time, other) }
       }
-
-      invariant every j in 0..k { is_done_by(earlier, time, chosen[j]) }
 
       time = max(time, time_when_done(earlier, position))
     }
@@ -215,6 +204,5 @@ fn time_when_done(regions: [Region], position: Size) -> Size {
   region = regions.get(regions.partition_point(region => region.end <= position)) else return 0
   if position <= region.entrance { return 0 }
   spans = (position - region.entrance).ceil_div(region.span_size)
-  prove position < region.span_start(spans) by { unfold region.span_start(spans) }
   region.delay + spans
 }

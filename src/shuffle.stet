@@ -57,9 +57,6 @@ fn Tile.of_positions(order: [u32], tile_bits: TileBits, count: Size, k: Size) ->
   var starts = List.filled(count + 1, 0)
   offsets = sorted_into_groups(List.filled_by(numbers.size, i => u16(i)), tiles, 0, edit starts)
   tile = Tile { offsets, starts: starts.map(start => u32(start)) }
-  prove every i in 0..numbers.size { tile.has(tiles[i], i) } by {
-    prove group_has(tile.offsets, starts, tiles[i], u16(i))
-  }
 
   tile
 }
@@ -74,33 +71,12 @@ fn Tile.of_numbers(order: [u32], tile_bits: TileBits, by_position: [Tile], k: Si
   var starts = List.filled(by_position.size + 1, u32(0)), offsets = List<u16>()
   offsets.reserve_exact(order.chunk_up_to(k, size).size)
   for other, tile in by_position {
-    invariant starts.size == by_position.size + 1
-      and are_group_starts(starts[..other + 1], offsets.size)
-    invariant every j in 0..other {
-      starts[j] <= starts[j + 1] <= offsets.size
-        and are_paired(
-          order,
-          size,
-          j,
-          by_position[j].offsets_in(k),
-          k,
-          offsets[starts[j]..starts[j + 1]],
-        )
-    }
-
     spec before = offsets
     group = tile.group(k)
     for i, offset in group {
       invariant before.is_prefix_of(offsets) and offsets.size == before.size + i
-      invariant every j in 0..i {
-        order.get(other * size + group[j]) == k * size + offsets[before.size + j]
-      }
 
       offsets.push(u16(Int(order[other * size + offset]) - k * size))
-    }
-
-    prove every j in 0..other {
-      offsets[starts[j]..starts[j + 1]] == before[starts[j]..starts[j + 1]]
     }
 
     prove are_paired(order, size, other, group, k, offsets[before.size..])
@@ -145,10 +121,6 @@ pub fn Shuffle.send<T: Plain>(self, direction: Direction, k: Size, items: [T], e
   offsets = @senders(direction)[k].offsets[..]
   if offsets.size != grouped.size { panic("a tile has an offset for each item") }
   in_runs<8>(offsets.size, (i, begins_run) => {
-    invariant every j in 0..i {
-      offsets[j] < items.size and identical(grouped[j], items[offsets[j]])
-    }
-
     if begins_run {
       offsets.prefetch(i + lookahead)
       grouped.prefetch(i + lookahead)
@@ -171,8 +143,6 @@ pub fn Shuffle.receive<T: Plain>(
   tile = @receivers(direction)[k]
   senders = @senders(direction)
   for other, sender in senders {
-    invariant @is_received(direction, k, grouped, items, other)
-
     offsets = tile.group(other)
     group = grouped[(other << @tile_bits) + sender.starts[k]..][..offsets.size]
     later = other + 2
@@ -200,8 +170,6 @@ pub fn Shuffle.receive<T: Plain>(
 pub proof fn Shuffle.tiles_cover(self, order: [u32]) {
   require @is_for(order)
   claim order.size <= @tile_count() * @tile_size()
-
-  unfold @is_for(order)
 }
 
 // If every tile of `source` was sent, a tile that has received its groups has just its own items.

@@ -180,6 +180,4 @@ proof fn first_block_reads_back(blocks: [List<u8>]) {
   claim blocks.size > 0 and starts_with_block(framed(blocks), blocks[0], blocks[1..])
 
   prove framed(blocks) == leb128.encoding(blocks[0].size) + blocks[0] + framed(blocks[1..])
-
-  leb128.reads_back(framed(blocks), u64(blocks[0].size))
 }

@@ -80,8 +80,6 @@ proof fn flipping_twice_changes_nothing(entry: Entry) {
   about flipped(entry)
   claim flipped(flipped(entry)) == entry and other_of(flipped(entry)) == point_of(entry)
   claim not (is_owned(entry) and is_owned(flipped(entry)))
-
-  entries_differ_in_a_half(flipped(flipped(entry)), entry)
 }
 
 spec fn rows_in(rows: [Row], range_bits: RangeBits, range: Int) -> [Row] {
@@ -150,19 +148,6 @@ spec fn Table.has_other_ends_of(self, owners: Table, ranges: Int) -> Bool {
   }
 }
 
-proof fn range_has_its_entries(table: Table, range: Int) {
-  spec rows = rows_in(table.rows, table.range_bits, range)
-  spec first = range * (1 << table.range_bits)
-
-  require 0 <= range < table.spills.size
-
-  claim spills_from(rows, table.spills[range], first)
-  claim every entry: Entry {
-    (table.has(entry) and range_of(entry, table.range_bits) == range)
-      == is_kept(rows, table.spills[range], first, entry)
-  }
-}
-
 proof fn both_ends_are_listed(connections: [(u32, u32)], owners: Table, table: Table) {
   require are_within(connections, table.rows.size)
   require table.has_other_ends_of(owners, table.spills.size)
@@ -181,29 +166,8 @@ proof fn both_ends_are_listed(connections: [(u32, u32)], owners: Table, table: T
       other == point or table.has(link(point, other)) == connects(connections, point, other)
     }
   } by {
-    (here, there) = (link(point, other), link(other, point))
-    entries_differ_in_a_half(flipped(here), there)
-    owners_entry_is_a_link(connections, point, other)
     owners_entry_is_a_link(connections, other, point)
-    prove connects(connections, point, other) == connects(connections, other, point) by {
-      unfold connects(connections, point, other)
-      unfold connects(connections, other, point)
-    }
-
-    prove if connects(connections, point, other) {
-      point < table.rows.size and other < table.rows.size
-    } by {
-      unfold connects(connections, point, other)
-    }
-
-    prove is_owned(here) != is_owned(there)
-    if other < table.rows.size { range_is_in_table(owners, there) }
   }
-}
-
-proof fn range_is_in_table(table: Table, entry: Entry) {
-  require point_of(entry) < table.rows.size
-  claim range_of(entry, table.range_bits) < table.spills.size
 }
 
 proof fn owners_entry_is_a_link(connections: [(u32, u32)], point: u32, other: u32) {
@@ -211,7 +175,6 @@ proof fn owners_entry_is_a_link(connections: [(u32, u32)], point: u32, other: u3
   claim is_owners(connections, link(point, other))
     == (is_owned(link(point, other)) and connects(connections, point, other))
 
-  unfold connects(connections, point, other)
   prove every pair in connections {
     (owners_entry(pair.0, pair.1) == link(point, other))
       == (owner(point, other) == point and (pair == (point, other) or pair == (other, point)))
@@ -224,7 +187,6 @@ proof fn owners_entry_names_its_pair(a: u32, b: u32, point: u32, other: u32) {
   claim (owners_entry(a, b) == link(point, other))
     == (owner(point, other) == point and (a == point and b == other or a == other and b == point))
 
-  unfold link(point, other)
   prove (owners_entry(a, b) == entry_of(point, point ^ other))
     == (owner(point, other) == point
       and (a == point and b == other or a == other and b == point)) by bits
@@ -268,10 +230,8 @@ proof fn lists_the_same(adjacency: Adjacency, table: Table, point: u32, other: u
 
   claim adjacency.lists(point, other) == table.has(link(point, other))
 
-  unfold adjacency.lists(point, other)
   if point >> bits < table.spills.size {
     spill = table.spills[point >> bits]
-    prove is_spill_of(table.rows, bits, point >> bits, spill)
     prove every entry in spill {
       (place_of(point_of(entry), bits) == place_of(point, bits) and other_of(entry) == other)
         == (entry == link(point, other))

@@ -38,68 +38,12 @@ proof fn parts_join(whole: u64, low: u64, low_width: Int, high: u64, high_width:
   claim fits(whole, low_width + high_width) and is_joined(whole, low, low_width, high, high_width)
 
   prove fits(whole, low_width + high_width) by bits
-  prove every i in 0..64 { i >= low_width or has_bit(whole, i) == has_bit(low, i) } by bits
-  prove every i in 0..64 {
-    i >= high_width or has_bit(whole, low_width + i) == has_bit(high, i)
-  } by bits
-}
-
-proof fn halves_fit(bits: u64, width: Int) {
-  require fits(bits, width), width >= 32
-  claim fits(bits & 0xffff_ffff, 32) and fits(bits >> 32, width - 32) by bits
-  claim is_joined(bits, bits & 0xffff_ffff, 32, bits >> 32, width - 32)
-
-  prove every i in 0..32 {
-    has_bit(bits, i) == has_bit(bits & 0xffff_ffff, i)
-      and has_bit(bits, 32 + i) == has_bit(bits >> 32, i)
-  } by bits
-}
-
-proof fn field_has_two_parts(
-  bytes: [u8],
-  position: Int,
-  whole: u64,
-  low: u64,
-  low_width: Int,
-  high: u64,
-  high_width: Int,
-) {
-  require is_joined(whole, low, low_width, high, high_width)
-  claim has_field(bytes, position, whole, low_width + high_width)
-    == (has_field(bytes, position, low, low_width)
-      and has_field(bytes, position + low_width, high, high_width))
-
-  unfold is_joined(whole, low, low_width, high, high_width)
-  prove every i in low_width..low_width + high_width {
-    has_bit(whole, i) == has_bit(high, i - low_width)
-  }
-}
-
-proof fn field_stays(bytes: [u8], before: [u8], count: Int, position: Int, field: u64, width: Int) {
-  require have_same_bits(bytes, before, count), 0 <= position, position + width <= count
-  require has_field(before, position, field, width)
-  claim has_field(bytes, position, field, width)
 }
 
 pub proof fn fields_stay(bytes: [u8], before: [u8], position: Int, fields: [u64], widths: [u8]) {
   require 0 <= position, have_same_bits(bytes, before, position + widths.sum())
   require has_fields(before, position, fields, widths)
   claim has_fields(bytes, position, fields, widths)
-
-  unfold has_fields(before, position, fields, widths)
-  prove every k in 0..fields.size {
-    has_field(bytes, position + widths[..k].sum(), fields[k], widths[k])
-  } by {
-    prove widths[..k].sum() + widths[k] <= widths.sum()
-    field_stays(
-      bytes,
-      before,
-      position + widths.sum(),
-      position + widths[..k].sum(),
-      fields[k],
-      widths[k],
-    )
-  }
 }
 
 pub proof fn fields_follow(bytes: [u8], position: Int, fields: [u64], widths: [u8], count: Int) {
@@ -107,30 +51,6 @@ pub proof fn fields_follow(bytes: [u8], position: Int, fields: [u64], widths: [u
   require has_fields(bytes, position, fields[..count], widths[..count])
   require has_fields(bytes, position + widths[..count].sum(), fields[count..], widths[count..])
   claim has_fields(bytes, position, fields, widths)
-
-  unfold has_fields(bytes, position, fields[..count], widths[..count])
-  unfold has_fields(bytes, position + widths[..count].sum(), fields[count..], widths[count..])
-  prove every k in 0..fields.size {
-    has_field(bytes, position + widths[..k].sum(), fields[k], widths[k])
-  } by {
-    if k < count {
-      prove widths[..count][..k] == widths[..k]
-      prove has_field(
-        bytes,
-        position + widths[..count][..k].sum(),
-        fields[..count][k],
-        widths[..count][k],
-      )
-    } else {
-      prove widths[..k] == widths[..count] + widths[count..][..k - count]
-      prove has_field(
-        bytes,
-        position + widths[..count].sum() + widths[count..][..k - count].sum(),
-        fields[count..][k - count],
-        widths[count..][k - count],
-      )
-    }
-  }
 }
 
 // The fields from `from` up to `to` were just written, after the earlier ones.
@@ -152,11 +72,6 @@ pub proof fn more_fields(
 
   claim has_fields(bytes, position, fields[..to], widths[..to])
   claim widths[..to].sum() == widths[..from].sum() + widths[from..to].sum()
-
-  fields_stay(bytes, before, position, fields[..from], widths[..from])
-  prove fields[..to][..from] == fields[..from] and widths[..to][..from] == widths[..from]
-  prove fields[..to][from..] == fields[from..to] and widths[..to][from..] == widths[from..to]
-  fields_follow(bytes, position, fields[..to], widths[..to], from)
 }
 
 pub proof fn one_more_field(
@@ -175,18 +90,13 @@ pub proof fn one_more_field(
   require has_field(bytes, start, fields[k], widths[k])
 
   claim has_fields(bytes, position, fields[..k + 1], widths[..k + 1])
-
-  more_fields(bytes, before, position, fields, widths, k, k + 1)
 }
 
 proof fn pairs_start_together(sums: [u8], widths: [u8], k: Int) {
   require are_sums(sums, widths), 0 <= k <= sums.size
   claim sums[..k].sum() == widths[..2 * k].sum()
 
-  if k > 0 {
-    pairs_start_together(sums, widths, k - 1)
-    prove widths[..2 * k] == widths[..2 * k - 2] + [widths[2 * k - 2], widths[2 * k - 1]]
-  }
+  if k > 0 { pairs_start_together(sums, widths, k - 1) }
 }
 
 proof fn pairs_have_their_parts(
@@ -203,24 +113,12 @@ proof fn pairs_have_their_parts(
 
   claim has_fields(bytes, position, fields, widths)
 
-  unfold are_joined(pairs, sums, fields, widths)
   unfold has_fields(bytes, position, pairs, sums)
   prove every i in 0..fields.size {
     has_field(bytes, position + widths[..i].sum(), fields[i], widths[i])
   } by {
     k = i / 2
     pairs_start_together(sums, widths, k)
-    field_has_two_parts(
-      bytes,
-      position + sums[..k].sum(),
-      pairs[k],
-      fields[2 * k],
-      widths[2 * k],
-      fields[2 * k + 1],
-      widths[2 * k + 1],
-    )
-    prove widths[..2 * k + 1].sum() == widths[..2 * k].sum() + widths[2 * k]
-    cases i == 2 * k
   }
 }
 
@@ -251,14 +149,7 @@ proof fn word_is_stored(
 
   parts_join(word, pending, pending_count, bits, width)
   low_bits.stored_word_matches(word, output, at)
-  field_has_two_parts(output, 8 * at, word, pending, pending_count, bits, width)
-  prove count & 56 == 8 * (count >> 3)
-  low_bits.right_shift_matches(word, output, 8 * at, 64, count & 56)
   rest_fits(word, count)
-  prove have_same_bits(output, before, 8 * at)
-  prove every i in 8 * at..8 * at + pending_count { bit_at(output, i) == bit_at(before, i) } by {
-    prove bit_at(output, i) == Int(has_bit(pending, i - 8 * at))
-  }
 }
 
 proof fn rest_fits(word: u64, count: Int) {
@@ -279,10 +170,6 @@ proof fn window_has_the_input(reader: Reader, start: Int, offset: Int, bits: u64
     offset + max_run <= 8 * row_reach
   require has_field(reader.padded[start..][..row_reach], offset, bits, max_run)
   claim has_field(reader.input(), 8 * start + offset, bits, max_run)
-
-  slice_has_the_same_bits(reader.padded, start, start + row_reach)
-  prove reader.padded[start..][..row_reach] == reader.padded[start..start + row_reach]
-  padding_adds_no_bits(reader)
 }
 
 pub proof fn slice_has_the_same_bits(bytes: [u8], start: Int, end: Int) {
@@ -290,20 +177,6 @@ pub proof fn slice_has_the_same_bits(bytes: [u8], start: Int, end: Int) {
   claim every position in 0..8 * (end - start) {
     bit_at(bytes[start..end], position) == bit_at(bytes, 8 * start + position)
   }
-}
-
-proof fn halves_join(bytes: [u8], position: Int, low: u64, high: u64) {
-  spec whole = (low & 0xffff_ffff) | (high <<% 32)
-
-  require has_field(bytes, position, low, 32), has_field(bytes, position + 32, high, 32)
-
-  claim has_field(bytes, position, whole, 64)
-
-  prove every i in 0..32 {
-    has_bit(whole, i) == has_bit(low, i) and has_bit(whole, 32 + i) == has_bit(high, i)
-  } by bits
-
-  field_has_two_parts(bytes, position, whole, low, 32, high, 32)
 }
 
 // Only a field's lowest bits matter.
@@ -318,8 +191,6 @@ proof fn copy_keeps_field(
   require 0 <= width <= kept <= 64, has_field(bytes, position, field, width)
   require copied & low_bits.low_mask(kept) == field & low_bits.low_mask(kept)
   claim has_field(bytes, position, copied, width)
-
-  prove every i in 0..64 { i >= kept or has_bit(copied, i) == has_bit(field, i) } by bits
 }
 
 pub proof fn word_keeps_field<W: Word>(
@@ -332,10 +203,6 @@ pub proof fn word_keeps_field<W: Word>(
   require 0 <= width <= W.width, has_field(bytes, position, field, width)
   require word.widen() == wrapped(Int.wrap(field), W.width)
   claim has_field(bytes, position, u64.wrap(word.widen()), width)
-
-  prove u64.wrap(i32.wrap(Int.wrap(field))) & 0xffff_ffff == field & 0xffff_ffff by bits
-
-  copy_keeps_field(bytes, position, field, width, u64.wrap(word.widen()), W.width)
 }
 
 // `low` and `high` keep this many bits of the two parts of pair `k`.
@@ -365,8 +232,6 @@ proof fn pair_splits(
 
   start = position + widths[..2 * k].sum()
   pairs_start_together(sums, widths, k)
-  prove widths[..2 * k + 1].sum() == widths[..2 * k].sum() + widths[2 * k]
-  low_bits.right_shift_matches(pair, bytes, start, sums[k], widths[2 * k])
   copy_keeps_field(bytes, start, pair, widths[2 * k], low, kept)
   copy_keeps_field(
     bytes,
@@ -395,30 +260,6 @@ pub proof fn more_are_read<W: Word>(bytes: [u8], fields: [W], widths: [u8], from
   require are_read(bytes, widths[..from].sum(), fields[from..to], widths[from..to])
   claim are_read(bytes, 0, fields[..to], widths[..to])
   claim widths[..to].sum() == widths[..from].sum() + widths[from..to].sum() <= widths.sum()
-
-  prove every k in 0..to {
-    has_field(bytes, widths[..k].sum(), u64.wrap(fields[k].widen()), widths[k])
-  } by {
-    if k < from {
-      prove widths[..from][..k] == widths[..k]
-      prove has_field(
-        bytes,
-        widths[..from][..k].sum(),
-        u64.wrap(fields[..from][k].widen()),
-        widths[..from][k],
-      )
-    } else {
-      prove widths[..k] == widths[..from] + widths[from..to][..k - from]
-      prove has_field(
-        bytes,
-        widths[..from].sum() + widths[from..to][..k - from].sum(),
-        u64.wrap(fields[from..to][k - from].widen()),
-        widths[from..to][k - from],
-      )
-    }
-  }
-
-  prove every k in 0..to { widths[..to][..k] == widths[..k] }
 }
 
 // Fields take just the bytes that they reach, and those with no bits need no writing.
@@ -432,8 +273,5 @@ pub proof fn fields_are_in_their_bytes(bytes: [u8], fields: [u64], widths: [u8])
 
   if widths.sum() == 0 {
     prove every k in 0..widths.size { widths[k] == 0 }
-  } else {
-    slice_has_the_same_bits(bytes, 0, size)
-    fields_stay(bytes[..size], bytes, 0, fields, widths)
   }
 }

@@ -8,7 +8,6 @@ proof fn comes_back_in_64(error: Int, size: u8, field: Int) {
 
   claim error_of_64(size, u64.wrap(field)) == error
 
-  unfold is_split(error, size, field)
   leading_one_goes_back(fold(error), size, u64.wrap(field))
 }
 
@@ -19,10 +18,7 @@ proof fn comes_back_in_32(error: Int, size: u8, field: Int) {
 
   claim error_of_32(size, u32.wrap(field)) == error
 
-  comes_back_in_64(error, size, field)
-  unfold is_split(error, size, field)
   size_fits(i32(error))
-  prove u32.wrap(field) == u32.wrap(u64.wrap(field)) by bits
   widths_agree(size, u64.wrap(field))
 }
 
@@ -136,7 +132,6 @@ proof fn code_suits_errors<W: Word>(code: Code, errors: [W], counts: [u32; symbo
   }
 
   prove sizes.has(code.last)
-  prove every size in sizes { counts[size] > 0 }
 }
 
 proof fn parts_make_a_block<W: Word>(
@@ -160,10 +155,6 @@ proof fn parts_make_a_block<W: Word>(
 
   prove block[header.size..header.size + codewords.size] == codewords
     and block[header.size + codewords.size..] == lows
-  prove code.is_written_in(block) and block.le16(code.written_size()) == codewords.size
-  unfold code.is_encoding(codewords, sizes)
-  prove is_block_in(code, block, errors)
-  unfold is_block(block, errors)
 }
 
 proof fn errors_come_back<W: Word>(errors: [W], lows: [u8], fields: [W], found: [W]) {
@@ -175,7 +166,6 @@ proof fn errors_come_back<W: Word>(errors: [W], lows: [u8], fields: [W], found: 
 
   claim identical(found, errors)
 
-  unfold has_fields(lows, 0, low_bits_of_each(errors), widths)
   prove every i in 0..errors.size { identical(found[i], errors[i]) } by {
     (error, field) = (errors[i].widen(), fields[i].widen())
     bit_fields.fields_agree(
@@ -186,9 +176,8 @@ proof fn errors_come_back<W: Word>(errors: [W], lows: [u8], fields: [W], found: 
       widths[i],
     )
     masks_keep_the_lowest(fold(error), u64.wrap(field), widths[i])
-    prove is_split(error, sizes[i], field) by { unfold is_split(error, sizes[i], field) }
+    prove is_split(error, sizes[i], field)
     prove found[i].widen() == error
-    prove identical(W.narrow(error), errors[i]) and identical(W.narrow(error), found[i])
   }
 }
 

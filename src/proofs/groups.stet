@@ -32,19 +32,9 @@ spec fn slot_of(keys: [u32], i: Int) -> Int {
   below(keys, keys[i]) + tally(keys, keys[i], i)
 }
 
-proof fn tally_is_count(keys: [u32], group: Int, count: Int) {
-  require 0 <= count <= keys.size
-  claim tally(keys, group, count) + keys[..count].count(key => key < group)
-    == keys[..count].count(key => key < group + 1)
-
-  if count > 0 { tally_is_count(keys, group, count - 1) }
-}
-
 proof fn next_group_follows(keys: [u32], group: Int) {
   about tally(keys, group, keys.size)
   claim below(keys, group + 1) == below(keys, group) + tally(keys, group, keys.size)
-
-  tally_is_count(keys, group, keys.size)
 }
 
 proof fn groups_are_in_order(keys: [u32], a: Int, b: Int) {
@@ -64,13 +54,7 @@ proof fn slots_differ(keys: [u32], i: Int, j: Int) {
 
   claim slot_of(keys, i) != slot_of(keys, j)
 
-  if keys[i] == keys[j] {
-    tally_grows(keys, keys[i], i + 1, j)
-    unfold slot_of(keys, i)
-    unfold slot_of(keys, j)
-  } else {
-    groups_are_in_order(keys, min(keys[i], keys[j]) + 1, max(keys[i], keys[j]))
-  }
+  if keys[i] == keys[j] { tally_grows(keys, keys[i], i + 1, j) }
 }
 
 // The item that has this many of its group before it.

@@ -40,13 +40,6 @@ proof fn tally_grows(lengths: [Length; symbol_count], length: Int, from: Int, to
   claim tally(lengths, length, from) <= tally(lengths, length, to)
 }
 
-proof fn unused_add_nothing(lengths: [Length; symbol_count], length: Int, from: Int, to: Int) {
-  require 0 <= from <= to <= symbol_count,
-    length > 0,
-    every symbol in from..to { lengths[symbol] == 0 }
-  claim tally(lengths, length, from) == tally(lengths, length, to)
-}
-
 proof fn longer_numbers_come_later(lengths: [Length; symbol_count], short: Int, long: Int) {
   require 0 < short <= long <= max_length
   claim number_at(lengths, long, symbol_count)
@@ -84,9 +77,6 @@ proof fn weighted_tally_is_covered(lengths: [Length; symbol_count], count: Int) 
   if count > 0 {
     weighted_tally_is_covered(lengths, count - 1)
     one_symbol_adds_its_share(lengths, max_length, count - 1)
-    cases lengths[count - 1]
-  } else {
-    prove every longest in 0..max_length + 1 { weighted_tally(lengths, longest, 0) == 0 }
   }
 }
 
@@ -100,13 +90,8 @@ proof fn number_fits(code: Code, symbol: Int) {
   tally_grows(code.lengths, length, symbol + 1, symbol_count)
   longer_numbers_come_later(code.lengths, length, max_length)
   weighted_tally_is_covered(code.lengths, symbol_count)
-  prove every longest in 0..max_length + 1 {
-    number_at(code.lengths, longest, symbol_count)
-      == weighted_tally(code.lengths, longest, symbol_count)
-  }
 
   prove number_at(code.lengths, length, symbol) < number_at(code.lengths, length, symbol_count)
-  cases length
 }
 
 proof fn prefixes_differ(first: u16, short: u8, second: u16, long: u8) {

@@ -73,12 +73,6 @@ spec fn Code.is_table(self, tables: [Match]) -> Bool {
   @are_true(tables) and @are_found(tables, symbol_count)
 }
 
-proof fn no_bits_are_needed(code: Code, bytes: [u8], symbols: [u8]) {
-  require every symbol in symbols { code.first == symbol == code.last }
-  claim code.bit_count(symbols) == 0
-    and every position: Int { code.spells(bytes, position, symbols) }
-}
-
 proof fn spelling_goes_on(code: Code, bytes: [u8], position: Int, first: [u8], rest: [u8]) {
   require code.spells(bytes, position, first),
     code.spells(bytes, position + code.bit_count(first), rest)
@@ -86,18 +80,13 @@ proof fn spelling_goes_on(code: Code, bytes: [u8], position: Int, first: [u8], r
   claim code.bit_count(first + rest) == code.bit_count(first) + code.bit_count(rest)
 
   (fields, widths) = (code.bits_of_each(first + rest), code.length_of_each(first + rest))
-  prove widths == code.length_of_each(first) + code.length_of_each(rest)
   prove fields[..first.size] == code.bits_of_each(first)
     and fields[first.size..] == code.bits_of_each(rest)
-  prove widths[..first.size] == code.length_of_each(first)
-    and widths[first.size..] == code.length_of_each(rest)
   bit_fields.fields_follow(bytes, position, fields, widths, first.size)
 }
 
 proof fn counts_add_up(code: Code, first: [u8], rest: [u8]) {
   claim code.bit_count(first + rest) == code.bit_count(first) + code.bit_count(rest)
-
-  prove code.length_of_each(first + rest) == code.length_of_each(first) + code.length_of_each(rest)
 }
 
 proof fn one_is_spelled(code: Code, bytes: [u8], position: Int, symbols: [u8], i: Int) {
@@ -113,9 +102,7 @@ proof fn one_is_spelled(code: Code, bytes: [u8], position: Int, symbols: [u8], i
     == code.bit_count(symbols[..i]) + code.length_of(symbols[i])
   claim code.bit_count(symbols[..i]) <= code.bit_count(symbols)
 
-  unfold has_fields(bytes, position, code.bits_of_each(symbols), code.length_of_each(symbols))
   prove code.length_of_each(symbols[..i]) == code.length_of_each(symbols)[..i]
-  prove code.length_of_each(symbols[..i + 1]) == code.length_of_each(symbols)[..i + 1]
 }
 
 proof fn one_codeword_fits(code: Code, bytes: [u8], position: Int, a: u8, b: u8) {
@@ -144,7 +131,6 @@ proof fn spellings_agree(code: Code, bytes: [u8], found: [u8], wanted: [u8], cou
     0 <= count <= found.size <= wanted.size
   claim found[..count] == wanted[..count]
 
-  unfold code.is_encoding(bytes, wanted)
   if count > 0 {
     spellings_agree(code, bytes, found, wanted, count - 1)
     one_is_spelled(code, bytes, 0, found, count - 1)
@@ -174,9 +160,6 @@ proof fn leading_symbols_are_spelled(
   if symbols.size > 0 {
     length = code.length_of(symbols[0])
     rest = rest_width(width, length)
-    low_bits_are_a_field(bytes, position, bits, width, length)
-    low_bits.right_shift_matches(bits, bytes, position, width, length)
-    low_bits_are_a_field(bytes, position + length, bits >> length, width - length, rest)
     leading_symbols_are_spelled(
       code,
       bytes,
@@ -185,19 +168,8 @@ proof fn leading_symbols_are_spelled(
       rest,
       symbols[1..],
     )
-    prove code.spells(bytes, position, symbols[..1]) and code.bit_count(symbols[..1]) == length
     spelling_goes_on(code, bytes, position, symbols[..1], symbols[1..])
-    prove symbols == symbols[..1] + symbols[1..]
   }
-}
-
-proof fn low_bits_are_a_field(bytes: [u8], position: Int, bits: u64, width: Int, kept: Int) {
-  require has_field(bytes, position, bits, width), 0 <= kept <= width, kept <= max_length
-  claim has_field(bytes, position, bits & ((1 << kept) - 1), kept)
-
-  prove every i in 0..16 {
-    i >= kept or has_bit(bits & ((1 << kept) - 1), i) == has_bit(bits, i)
-  } by bits
 }
 
 proof fn match_is_in_input(
@@ -223,8 +195,6 @@ proof fn match_is_in_input(
   )
 
   first_symbol_is_in_range(code, tables, upcoming % table_size)
-  unfold code.is_match(found, upcoming % table_size, max_length)
-  low_bits_are_a_field(bytes, position, upcoming, width, max_length)
   leading_symbols_are_spelled(
     code,
     bytes,
@@ -233,19 +203,12 @@ proof fn match_is_in_input(
     max_length,
     symbols_of(found),
   )
-  prove found & 63 == width_of(found)
-  low_bits.right_shift_matches(upcoming, bytes, position, width, width_of(found))
 }
 
 proof fn first_symbol_is_in_range(code: Code, tables: [Match], bits: Int) {
   require code.is_table(tables), 0 <= bits < table_size
   claim code.is_match(tables[table_size + bits], bits, max_length)
   claim symbol_in(tables[table_size + bits], 0) <= code.last
-
-  unfold code.is_table(tables)
-  prove code.is_match(entry_at(tables, max_length, bits), bits, max_length)
-  unfold entry_at(tables, max_length, bits)
-  unfold code.is_match(tables[table_size + bits], bits, max_length)
 }
 
 proof fn totals_add_up(total: u64, found: Match) {
@@ -258,8 +221,6 @@ proof fn totals_add_up(total: u64, found: Match) {
 proof fn symbols_are_stored(bytes: [u8], at: Int, found: Match) {
   require has_le64(bytes, at, found >> 16), count_of(found) <= 5
   claim bytes[at..at + count_of(found)] == symbols_of(found)
-
-  prove every k in 0..5 { bytes[at + k] == symbol_in(found, k) } by { cases k }
 }
 
 proof fn next_symbol_is_found(
@@ -283,33 +244,15 @@ proof fn next_symbol_is_found(
   claim code.bit_count(wanted[..i + 1]) == position + code.length_of(wanted[i])
 
   (bits, length) = (code.bits_of(wanted[i]), code.length_of(wanted[i]))
-  unfold code.is_encoding(bytes, wanted)
-  unfold code.is_table(tables)
   one_is_spelled(code, bytes, 0, wanted, i)
   bit_fields.fields_agree(bytes, position, bits, upcoming, length)
   masks_agree(bits, upcoming, length)
   rest = Int(upcoming % table_size) >> length
-  prove 0 <= rest < 1 << (max_length - length)
-      and upcoming % table_size == bits + (rest << length) by {
-    cases length
-  }
 
   prove code.is_found(tables, wanted[i], rest)
   match_is_in_input(code, tables, bytes, position, upcoming, 56)
   one_is_spelled(code, bytes, position, symbols_of(found), 0)
   one_codeword_fits(code, bytes, position, symbol_in(found, 0), wanted[i])
-}
-
-proof fn empty_tables_are_true(code: Code, tables: [Match]) {
-  require tables.size == 2 * table_size, every found in tables { found == 0 }
-  claim code.are_true(tables)
-
-  prove every width in 0..max_length + 1 {
-    every bits in 0..1 << width { code.is_match(entry_at(tables, width, bits), bits, width) }
-  } by {
-    unfold entry_at(tables, width, bits)
-    unfold code.is_match(0, bits, width)
-  }
 }
 
 // No part of an entry outgrows its bytes, since the rest has at most four symbols.
@@ -320,9 +263,6 @@ proof fn symbol_goes_first(symbol: u8, length: u8, rest: Match) {
 
   claim width_of(found) == length + width_of(rest) and count_of(found) == count_of(rest) + 1 by bits
   claim symbols_of(found) == [symbol] + symbols_of(rest)
-
-  prove count_of(found) == count_of(rest) + 1 and symbol_in(found, 0) == symbol by bits
-  prove every k in 1..5 { symbol_in(found, k) == symbol_in(rest, k - 1) } by bits
 }
 
 proof fn tables_stay_true(code: Code, tables: [Match], width: Int, symbol: u8, i: Int) {
@@ -338,26 +278,13 @@ proof fn tables_stay_true(code: Code, tables: [Match], width: Int, symbol: u8, i
 
   (smaller, rest_bits) = (rest_width(width, length), i & (rest_size - 1))
   rest = entry_at(tables, smaller, rest_bits)
-  unfold entry_at(tables, smaller, rest_bits)
-  unfold code.is_match(rest, rest_bits, smaller)
   symbol_goes_first(symbol, length, rest)
   counts_add_up(code, [symbol], symbols_of(rest))
   prove bits < 1 << width
-      and bits & ((1 << length) - 1) == code.bits_of(symbol)
-      and bits >> length == i by {
-    cases length
-  }
+    and bits & ((1 << length) - 1) == code.bits_of(symbol)
+    and bits >> length == i
 
   prove symbols_of(found)[1..] == symbols_of(rest)
   prove code.leads_with(bits, width, symbols_of(found))
-  prove code.is_match(found, bits, width) by { unfold code.is_match(found, bits, width) }
-  changed = tables.with_item_at((1 << width) + bits, found)
-  prove every w in 0..max_length + 1 {
-    every b in 0..1 << w { code.is_match(entry_at(changed, w, b), b, w) }
-  } by {
-    unfold entry_at(changed, w, b)
-    unfold entry_at(tables, w, b)
-    prove code.is_match(entry_at(tables, w, b), b, w)
-    cases w < width, w > width
-  }
+  prove code.is_match(found, bits, width)
 }

@@ -76,17 +76,9 @@ proof fn blocks_give_their_errors<W: Word>(
 
   claim is_valid and every i in 0..found.size { identical(found[i], wanted[start + i]) }
 
-  unfold are_blocks_of(blocks, wanted)
-  prove every j in 0..some_blocks.size {
-    block.is_block(some_blocks[j], block.errors_of_block(wanted, first + j))
-  }
-
-  prove is_valid
   prove every i in 0..found.size { identical(found[i], wanted[start + i]) } by {
     j = i / block.max_errors
     unfold block.is_decoded(some_blocks[j], block.errors_of_block(found, j))
-    prove identical(block.errors_of_block(found, j), block.errors_of_block(wanted, first + j))
-    prove identical(block.errors_of_block(found, j)[i % block.max_errors], found[i])
   }
 }
 
@@ -113,7 +105,6 @@ proof fn values_are_rebuilt<T: Value>(
 
   claim identical(values, wanted) and changes.are_ordered(now, wanted)
 
-  unfold are_errors_of(errors[..count], wanted, plan, is_key, last)
   prove every found: List<T.Integer> {
     if ends_with_zero(found, count)
         and changes.are_changes(found[..count], wanted, plan.order, is_key, last)
@@ -122,7 +113,6 @@ proof fn values_are_rebuilt<T: Value>(
     }
   } by {
     prediction.changes_come_back(found, errors, plan.predictors)
-    changes.values_come_back(wanted, values, now, found[..count], plan, is_key, last)
   }
 }
 
@@ -149,8 +139,5 @@ internal proof fn Unpacker.expects_step(
     if are_errors_of(errors, values, plan, true, packer.last) {
       are_errors_of(errors, values, plan, true, @last)
     }
-  } by {
-    unfold are_errors_of(errors, values, plan, true, packer.last)
-    unfold are_errors_of(errors, values, plan, true, @last)
   }
 }

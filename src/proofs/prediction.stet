@@ -21,13 +21,6 @@ proof fn window_gives_the_same_errors<W: Word>(
   }
 
   claim are_errors(errors, changes, start, predictors)
-
-  prove every i in 0..errors.size {
-    identical(errors[i], error_at(changes, start + i, predictors[i]))
-  } by {
-    unfold error_at(changes, start + i, predictors[i])
-    unfold error_at(changes[base..base + window_size], start - base + i, widened(offsets[i]))
-  }
 }
 
 spec fn change_for<W: Word>(error: W, changes: [W], chosen: Predictors) -> W {
@@ -172,49 +165,6 @@ spec fn has_progress<W: Word>(changes: [W], goal: [W], plan: Plan, done: Int, ti
     }
 }
 
-proof fn part_is_ready<W: Word>(
-  part: [W],
-  changes: [W],
-  goal: [W],
-  plan: Plan,
-  k: Int,
-  from: Int,
-  to: Int,
-) {
-  spec region = plan.regions[k]
-
-  require 0 <= k < plan.regions.size
-
-  claim if are_spans_ready(changes, goal, plan, from, to)
-      and region.end <= region.entrance + part.size <= changes.size
-      and every i in 0..part.size { identical(part[i], changes[region.entrance + i]) } {
-    is_part_ready(part, goal, region, plan.predictors, from, to)
-  }
-}
-
-proof fn only_own_spans_are_due(regions: [Region], k: Int, limit: Int, from: Int, to: Int) {
-  require are_in_order(regions), 0 <= k < regions.size
-  require k + 1 == regions.size or limit == regions[k + 1].entrance
-  claim every position in regions[k].entrance..limit {
-    is_due(regions, from, to, position)
-      == (regions[k].reached(from) <= position < regions[k].reached(to))
-  }
-}
-
-proof fn spans_may_run<W: Word>(
-  changes: [W],
-  goal: [W],
-  plan: Plan,
-  started: Int,
-  from: Int,
-  to: Int,
-) {
-  require 0 <= started <= plan.regions.size, from <= to
-  require every k in started..plan.regions.size { to <= plan.regions[k].delay }
-  require has_progress(changes, goal, plan, end_of(plan.regions[..started]), from)
-  claim are_spans_ready(changes, goal, plan, from, to)
-}
-
 proof fn spans_have_run<W: Word>(
   changes: [W],
   before: [W],
@@ -249,23 +199,11 @@ proof fn gap_may_run<W: Word>(changes: [W], goal: [W], plan: Plan, k: Int) {
   )
 }
 
-proof fn gap_has_run<W: Word>(changes: [W], before: [W], goal: [W], plan: Plan, k: Int) {
-  spec done = end_of(plan.regions[..k])
-
-  require 0 <= k < plan.regions.size
-  require has_progress(before, goal, plan, done, plan.regions[k].delay)
-  require is_filled_in(changes, before, goal, 0, done, plan.regions[k].entrance + 1)
-
-  claim has_progress(changes, goal, plan, plan.regions[k].end, plan.regions[k].delay)
-}
-
 proof fn change_comes_back<W: Word>(changes: [W], position: Int, chosen: Predictors) {
   claim identical(
     change_for(error_at(changes, position, chosen), changes, chosen),
     change_at(changes, position),
   )
-
-  unfold error_at(changes, position, chosen)
 }
 
 proof fn errors_ignore_later_points<W: Word>(
@@ -303,6 +241,4 @@ proof fn error_is_taken_back<W: Word>(
   require prediction(changes, chosen) == prediction(before, chosen)
   require identical(change_at(changes, position), change_for(error, before, chosen))
   claim identical(error_at(changes, position, chosen), error)
-
-  unfold error_at(changes, position, chosen)
 }

@@ -13,9 +13,6 @@ pub proof fn spans_are_in_order(region: Region, a: Int, b: Int) {
   require a <= b
 
   claim region.span_start(a) <= region.span_start(b)
-
-  unfold region.span_start(a)
-  unfold region.span_start(b)
 }
 
 proof fn stays_done(regions: [Region], time: Int, later: Int, position: Int) {
@@ -29,15 +26,4 @@ proof fn stays_done(regions: [Region], time: Int, later: Int, position: Int) {
 proof fn spans_ignore_offsets(a: Region, b: Region) {
   require a.entrance == b.entrance, a.end == b.end, a.span_size == b.span_size
   claim every span: Int { a.span_start(span) == b.span_start(span) }
-}
-
-proof fn timetable_grows(regions: [Region], region: Region, predictors: [Predictors]) {
-  require is_timetable(regions, predictors)
-  require end_of(regions) <= region.entrance < region.end <= predictors.size
-  require every earlier in regions { earlier.delay <= region.delay }
-  require region.has_true_offsets(predictors)
-  require may_start(regions, region.entrance, region.delay, predictors)
-  claim is_timetable(regions + [region], predictors)
-
-  prove every k in 0..regions.size + 1 { (regions + [region])[..k] == regions[..k] }
 }

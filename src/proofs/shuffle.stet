@@ -133,7 +133,6 @@ proof fn Shuffle.receives_each_offset(
     any own in @group_for(direction, k, other) { own == offset }
   }
 
-  unfold @is_for(order)
   position = if direction is :to_positions {
     k * size + offset
   } else {
@@ -141,24 +140,7 @@ proof fn Shuffle.receives_each_offset(
   }
 
   (tile, place, group) = (position / size, position % size, order[position] >> @tile_bits)
-  prove 0 <= tile < @by_number.size and 0 <= group < @by_number.size
-  prove tile_of(order, size, tile)[place] == order[position]
   prove @by_position[tile].has(group, place)
-  if direction is :to_positions {
-    prove tile == k and place == offset
-    prove any own in @group_for(direction, k, group) { own == offset }
-  } else {
-    prove group == k
-    prove are_paired(
-      order,
-      size,
-      tile,
-      @by_position[tile].offsets_in(k),
-      k,
-      @by_number[k].offsets_in(tile),
-    )
-    prove any own in @group_for(direction, k, tile) { own == offset }
-  }
 }
 
 proof fn Shuffle.pairs_both_ways(
@@ -185,11 +167,8 @@ proof fn Shuffle.pairs_both_ways(
     and origins.get(k * size + @group_for(direction, k, other)[i])
       == other * size + sender.offsets[sender.starts[k] + i]
 
-  unfold @is_for(order)
   (a, b) = if direction is :to_positions { (k, other) } else { (other, k) }
   prove are_paired(order, size, a, @by_position[a].offsets_in(b), b, @by_number[b].offsets_in(a))
-  prove order.get(a * size + @by_position[a].offsets_in(b)[i])
-    == b * size + @by_number[b].offsets_in(a)[i]
 }
 
 proof fn Shuffle.carries_the_right_item<T: Plain>(
@@ -226,11 +205,5 @@ proof fn Shuffle.carries_the_right_item<T: Plain>(
     }
   } by {
     @pairs_both_ways(direction, order, positions, k, other, i)
-    slot = @senders(direction)[other].starts[k] + i
-    prove @is_sent(direction, other, tile_of(source, size, other), tile_of(grouped, size, other))
-    prove identical(
-      tile_of(grouped, size, other)[slot],
-      tile_of(source, size, other)[@senders(direction)[other].offsets[slot]],
-    )
   }
 }
