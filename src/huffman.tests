@@ -60,6 +60,18 @@ test "an impossible code is refused" {
   expect read_code([0, 2, 0x11, 0x0b]) is none  // A codeword is too long.
 }
 
+test "the deepest trees that a block's counts can make still give a complete code" {
+  // Each count is the sum of the two before, until they fill a block. Any other symbols occur once.
+  var counts = [u32(each(0, 1)); symbol_count], (a, b) = (u32(1), u32(1))
+  for symbol in 0..18 {
+    counts[symbol] = a
+    (a, b) = (b, a + b)
+  }
+
+  code = Code.for_counts(counts)
+  expect read_code(code.written()) == code
+}
+
 data Tree { weight: Int, symbols: List<Int> }
 
 // Joins the two lightest trees until one is left, and returns each symbol's depth in it.

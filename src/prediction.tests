@@ -49,6 +49,11 @@ test "any changes give the plain version's errors, and are restored from them" (
   }
 }
 
+test "so do those of a mesh with many regions, whose materials may share a tag" (seed: u64) {
+  sample = samples.crowd(seed)
+  expect_predicted<Int>(Plan.with_spans(sample.materials, sample.connections, each(1, 7)), seed)
+}
+
 test "so do those of a region that's longer than a window, with a span that doesn't fit one" {
   // Three points, a strip of 70,000, and three more. Point 4 predicts most of the strip.
   count = 70_006
