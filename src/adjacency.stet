@@ -57,7 +57,7 @@ pub spec fn are_within(connections: [(u32, u32)], point_count: Int) -> Bool {
   every pair in connections { pair.0 < point_count and pair.1 < point_count }
 }
 
-pub fn Adjacency.new(
+internal fn Adjacency.new(
   point_count: u32,
   connections: [(u32, u32)],
   piece_size: Size = usual_piece_size,

@@ -76,7 +76,7 @@ pub spec fn Writer.has_written(
     and has_fields(output, 0, fields[..count], widths[..count])
 }
 
-pub inline fn Writer.put(edit self, edit output: [u8], bits: u64, width: u8) {
+internal inline fn Writer.put(edit self, edit output: [u8], bits: u64, width: u8) {
   proved require @is_in_step_with(output) and fits(bits, width)
   claim @has_advanced(output, old self, old output, width)
   claim has_field(output, (old self).position(), bits, width)
@@ -89,7 +89,7 @@ pub inline fn Writer.put(edit self, edit output: [u8], bits: u64, width: u8) {
   }
 }
 
-pub inline fn Writer.put_row(
+internal inline fn Writer.put_row(
   edit self,
   edit output: [u8],
   bits: [u64; row_size],
@@ -186,7 +186,7 @@ pub inline fn Reader.peek(self) -> u64 {
 pub inline fn Reader.skip(edit self, width: u8) { @position += width }
 
 // Returns the next field in the lowest bits. Those above it are whatever came next.
-pub inline fn Reader.read(edit self, width: u8) -> u64 {
+internal inline fn Reader.read(edit self, width: u8) -> u64 {
   proved require width <= 64
   claim @input() == (old self).input() and @position == old @position + width
   claim has_field(@input(), old @position, result, width)
@@ -209,8 +209,8 @@ pub spec fn are_read<W: Word>(bytes: [u8], position: Int, fields: [W], widths: [
   }
 }
 
-// The same for a row, whose fields go in the lowest bits of `fields`.
-pub inline fn Reader.read_row<W: Word>(edit self, widths: [u8; row_size], edit fields: [W]) {
+// Reads a row, whose fields go in the lowest bits of `fields`.
+internal inline fn Reader.read_row<W: Word>(edit self, widths: [u8; row_size], edit fields: [W]) {
   require fields.size == row_size
   proved require every width in widths { width <= W.width and width <= 64 }
   claim @input() == (old self).input() and @position == old @position + widths[..].sum()

@@ -80,9 +80,7 @@ pub fn find<T: Value>(
   edit grouped: [T.Integer],
   edit changes: [T.Integer],
 ) {
-  proved require [values.size, last.size, grouped.size, changes.size].all(
-    size => size == plan.order.size
-  )
+  require values.size == last.size == grouped.size == changes.size == plan.order.size
   claim are_changes(changes, values, plan.order, is_key, old last) and are_ordered(last, values)
 
   spec by_number = changes_by_number(values, is_key, last)
@@ -140,7 +138,7 @@ pub fn apply<T: Value>(
   edit last: [T.Integer],
   edit values: [T],
 ) {
-  proved require [changes.size, last.size, values.size].all(size => size == plan.order.size)
+  require changes.size == last.size == values.size == plan.order.size
   claim are_applied(values, last, old changes, plan.positions, is_key, old last)
 
   size = plan.shuffle.tile_size()

@@ -3,7 +3,7 @@ part proofs/groups
 
 // Each item goes in the group that its key names. Group g is `result[starts[g]..starts[g + 1]]`,
 // and `starts` has to be all zeros at first.
-pub inline fn sorted_into_groups<T: Plain>(
+internal inline fn sorted_into_groups<T: Plain>(
   items: [T],
   keys: [u32],
   take blank: T,

@@ -113,7 +113,7 @@ pub spec fn stand_for(offsets: [Offsets], base: Int, predictors: [Predictors]) -
 }
 
 // `entrances` has every region's, in order.
-pub fn large_regions(
+internal fn large_regions(
   entrances: [u32],
   predictors: [Predictors],
   span_size: SpanSize,
