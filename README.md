@@ -75,22 +75,52 @@ over 16 neighbors. A Packer keeps three values a point, and an Unpacker two.
 
 ## What's proved
 
-- No plan predicts a point from itself, or from one that comes later in the visiting order. The
-  shorter copy of the predictors that packing mostly reads is only tested, and so is the timetable
-  by which regions are unpacked side by side.
-- Given a point's neighbors, only visited ones are chosen, some are chosen if there are any, and none
-  across a material boundary is chosen if one in the same material has been visited. Finding a
-  point's neighbors, with their materials and places in the order, is only tested.
-- Every 32-bit or 64-bit pattern can be recovered from its ordered integer, and every error from the
-  unsigned number that's coded for it. Splitting that number into a size and low bits is only tested.
+The proofs are about the tuned code itself. They cover calls that return, so they rule out wrong
+numbers and wrong refusals, but not a panic. They take it that a parallel loop gives a plain loop's
+result.
+
+**The round trip** (proved.stet, and `pack` and `unpack_into` in meshpack.stet)
+- With the plan that packed it, every step is accepted in its turn, and a key step at any time. Each
+  value comes back bit for bit and at its own point, for `F64`, `F32`, `u64` and `u32`.
+- That covers every stage between the values and the bytes: the ordered integers, the changes, the
+  move to and from the visiting order, the prediction, each error's size and low bits, the Huffman
+  decoder, the bit fields and the step's layout. So the counts and widths that are added in bytes,
+  or side by side in one word, never wrap or run into each other.
+
+**The plan** (src/plan.stet)
+- It visits each point once.
+- A point is predicted only from points that it's connected to, and that come earlier. It has
+  predictors if there's any such point, and none is across a boundary if one in its own material
+  comes earlier.
+- Packing takes each error from just those predictors, even where it reads their shorter copy.
+  Unpacking, with its regions side by side, gives what restoring one point after another would
+  (src/prediction.stet).
+
+**Refusals**
+- A mesh is refused just when it has 2^32 points or more, or a connection to a missing point.
+- `pack` refuses just the wrong number of values.
+- A step is only accepted if its signature and checksum are right, it has the reader's width and its
+  plan's fingerprint, and it's a key step or names the checksum of the last one that was unpacked.
+  Two plans or two steps can share a 64-bit CRC by chance or by forgery, and nothing rules that out.
+- A refused call changes neither the caller's list nor anything that a later call depends on.
+
+## What's checked at run time
+
+A bug in any of these would panic. The tests run them on generated meshes and values.
+
+- Each block's Huffman code is complete, and has all the block's sizes. Building it isn't proved.
+- A region's points, after its first, are predicted from inside it. Unpacking side by side needs that.
+- Indexes and sums that the compiler can't prove safe, such as the room left in a buffer.
 
 ## What's only tested
 
-- The round trip of whole steps, bit for bit and in the caller's numbering: on generated meshes and
-  values, on zeros, infinities and NaNs, and on the demo's million points.
-- That plans, errors and their bits match a slow, plain version (src/plain.tests), that saved steps
-  stay readable, and that the benchmark's steps have the bytes that the first version gave them.
-- That each point is visited once, and that a mesh gives one plan however it's written down.
-- That bad steps are refused, and that a refused call changes nothing.
-
-Indexes and sums that the compiler can't prove safe are checked at run time.
+- That a mesh gives one plan however it's written down, which a reader with its own plan relies on.
+- Which order the plan takes, which four of the fit neighbors it picks, and that its fingerprint
+  covers both. These are compared with a slow, plain version (src/plain.tests), as are the bytes of
+  each block.
+- That saved steps stay readable, and that the benchmark's steps have the bytes that the first version
+  gave them.
+- That the checksum catches a flipped bit or a missing byte, and that a bad block under a good
+  checksum is refused or decoded without a panic.
+- The built program on several cores, with a million points. The limit on points is tried only in the
+  function that checks it, since a mesh of that size needs hundreds of gigabytes to plan.
