@@ -76,3 +76,8 @@ test "so is one that's fingerprinted in several pieces" {
     connections: List.filled_by(count, point => (u32(point), u32((point * 7 + 1) % count))),
   })
 }
+
+test "so is that of a large mesh whose crowded points' connections repeat" {
+  // With a power of two, many neighbors' numbers differ only in their highest bits.
+  expect_plain_plan(samples.wide_crowd(each(499, 512)).restated(1))
+}

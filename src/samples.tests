@@ -33,6 +33,21 @@ pub fn crowd(seed: u64) -> Sample {
   }
 }
 
+// 140,000 points, of which only those at multiples of `stride` are connected, each to many others.
+// So it's quick to plan, though it has crowded points whose numbers need more than 16 bits.
+pub fn wide_crowd(stride: Size) -> Sample {
+  var rng = random.new(stride)
+  count = 140_000
+  hubs = List.filled_by(count / stride, k => u32(k * stride))
+  Sample {
+    materials: List.filled_by(count, _ => u32(rng.below(2))),
+    connections: List.filled_by(
+      40 * hubs.size,
+      _ => (hubs[rng.below(hubs.size)], hubs[rng.below(hubs.size)]),
+    ),
+  }
+}
+
 // The same mesh, with its connections shuffled, some reversed or repeated, and its materials
 // renamed.
 pub fn Sample.restated(self, seed: u64) -> Sample {
