@@ -1,3 +1,5 @@
+import random
+
 fn triangle() -> Plan { Plan.new([0, 0, 0], [(0, 1), (1, 2), (2, 0)]) }
 
 const warming = [[20.0, 21.0, 22.0], [20.5, 21.5, 22.75], [21.0, 22.25, 23.0]]
@@ -74,6 +76,43 @@ test "a step that's refused after some of its blocks were decoded changes nothin
   expect unpacker.unpack_into(step.write(parsed.header, blocks).0, edit values) fails :damaged
   expect values == first
   expect unpacker.unpack(packer.pack(second)) == second
+}
+
+// Spoils a step's one block in several ways, each under a good checksum.
+fn expect_spoiled_blocks_handled<T: Value + Equal>(first: [T], second: [T], seed: u64) {
+  plan = Plan.new(List.filled(first.size, u32(0)), [])
+  var rng = random.new(seed), packer = Packer<T>.new(plan), unpacker = Unpacker<T>.new(plan)
+  _ = unpacker.unpack(packer.pack(first))
+  packed = packer.pack(second)
+  step.Step { header, blocks, .. } = step.parse(packed)
+  for _ in 0..8 {
+    cut = blocks[0][..rng.below(blocks[0].size)].list()
+    expect unpacker.unpack(step.write(header, [cut]).0) fails :damaged
+
+    // The first 40 bytes have the Huffman code, so they're changed more often than the rest.
+    var changed = blocks[0].list(), other = copy unpacker
+    reach = if rng.chance(0.5) { min(changed.size, 40) } else { changed.size }
+    changed[rng.below(reach)] = u8.wrap(rng.next())
+
+    // The change may happen to make a good block of other values.
+    values = other.unpack(step.write(header, [changed]).0) catch :damaged { other.unpack(packed) }
+    expect values.size == second.size
+  }
+
+  expect unpacker.unpack(packed) == second.list()
+}
+
+test "at either width, a cut block is refused and a changed one causes no panic" (seed: u64) {
+  var rng = random.new(seed)
+  (least, spread) = (rng.below(64), 1 + rng.below(1 << rng.below(7)))
+  first = List.filled_by(1 + rng.below(400), _ => rng.next())
+  second = first.map(bits => bits ^ (rng.next() >> min(least + rng.below(spread), 63)))
+  expect_spoiled_blocks_handled(first, second, seed)
+  expect_spoiled_blocks_handled(
+    first.map(bits => u32.wrap(bits)),
+    second.map(bits => u32.wrap(bits)),
+    seed,
+  )
 }
 
 test "a reader can start at, skip to or go back to any key step" {
