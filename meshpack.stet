@@ -106,6 +106,11 @@ pub fn Packer.restart(edit self) {
 pub fn is_key_step(packed: [u8]) -> Bool fails UnpackError {
   claim if succeeds { step.is_intact(packed) and result == (packed[13] == 0) }
 
+  // Any whole step gets an answer.
+  claim every header: Header {
+    every blocks: List<List<u8>> { not step.is_step(packed, header, blocks) or succeeds }
+  }
+
   step.parse(packed).header.follows is none
 }
 
@@ -123,6 +128,9 @@ pub type Unpacker<T: Value> {
   claim @last.size == @plan.order.size and ends_with_zero(@changes, @last.size)
 
 pub fn Unpacker.new(take plan: Plan) -> Unpacker<T> {
+  // It can only start at a key step.
+  claim every packed: List<u8> { not result.may_accept(packed) or packed[13] == 0 }
+
   count = plan.point_count()
   Unpacker { plan, last: zeros(count), last_checksum: none, changes: zeros(count + 1) }
 }
