@@ -31,13 +31,16 @@ fn main() {
 | `Plan.new(materials, connections)` | Plans a mesh. Connections may come in any order and repeat, so you can list each element's edges. All fields can share one plan. |
 | `packer.pack(values)` | Returns the bytes of the next step. Save them with their length. |
 | `packer.restart()` | Makes the next step a *key step*, which like the first needs no earlier one. Call it now and then, and if a step couldn't be saved. |
-| `unpacker.unpack(bytes)` | Returns the values of the next step, or of any key step. It fails if the step is damaged, out of order or from another plan. |
+| `unpacker.unpack(bytes)` | Returns the values of the next step, or of any key step. It fails if the step is damaged or from another plan, or if it isn't a key step and is out of order. |
 | `unpacker.unpack_into(bytes, edit values)` | The same, into a list that you reuse, which is faster. |
 | `is_key_step(bytes)` | Says whether a reader can start at this step. |
 
 A field holds `F64` or `F32`, or their bit patterns as `u64` or `u32`. **Pass bit patterns if the
 floats come from a file or another language:** Stet's own floats have only one NaN, so converting to
 one loses a NaN's sign and payload.
+
+**Keep track of which field and time each step is for.** A step records neither, so a key step of
+another field on the same mesh is accepted, and so is one that comes early or twice.
 
 The format is described at the tops of src/step.stet, src/block.stet and src/huffman.stet.
 
@@ -50,8 +53,8 @@ It simulates a battery module warming up, packs 50 steps and checks that each co
 That's a million points, numbered at random, with 6.9 million connections. They take 35.1 bits a value
 as F64, and 6.1 as F32.
 
-Doubles shrink less because their low bits are close to noise. Pure noise grows by about 0.03%, and a
-step in which nothing changed takes 645 bytes.
+Doubles shrink less because their low bits are close to noise. Pure noise grows by about 0.03% as F64
+and 0.06% as F32, and a step in which nothing changed takes 645 bytes.
 
 ## Speed
 
@@ -102,6 +105,8 @@ result.
 - A step is only accepted if its signature and checksum are right, it has the reader's width and its
   plan's fingerprint, and it's a key step or names the checksum of the last one that was unpacked.
   Two plans or two steps can share a 64-bit CRC by chance or by forgery, and nothing rules that out.
+- A new Unpacker accepts only a key step, and `is_key_step` gives the right answer for any packed
+  step.
 - A refused call changes neither the caller's list nor anything that a later call depends on.
 
 ## What's checked at run time
@@ -120,6 +125,7 @@ A bug in any of these would panic. The tests run them on generated meshes and va
   each block.
 - That saved steps stay readable, and that the benchmark's steps have the bytes that the first version
   gave them.
+- Which reason a refused step is given.
 - That the checksum catches a flipped bit or a missing byte, and that a bad block under a good
   checksum is refused or decoded without a panic.
 - The built program on several cores, with a million points. The limit on points is tried only in the
