@@ -123,8 +123,8 @@ A bug in any of these would panic. The tests run them on generated meshes and va
 - Which order the plan takes, which four of the fit neighbors it picks, and that its fingerprint
   covers both. These are compared with a slow, plain version (src/plain.tests), as are the bytes of
   each block.
-- That saved steps stay readable, and that the benchmark's steps have the bytes that the first version
-  gave them.
+- That saved steps stay readable, and that the benchmark's steps have the plan and the blocks that the
+  first version gave them.
 - Which reason a refused step is given.
 - That the checksum catches a flipped bit or a missing byte, and that a bad block under a good
   checksum is refused or decoded without a panic.

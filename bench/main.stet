@@ -4,6 +4,7 @@
 import crc
 import io
 import meshpack { Packer, Plan, Unpacker, Value }
+import /src/step as layout
 import ./tetrahedra { Tetrahedra }
 
 const steps_per_key = 50
@@ -59,13 +60,20 @@ fn write_run(mesh: Tetrahedra, step_count: Size, folder: Path) -> Times {
     packed_singles = timed(edit times.singles, () => pack(edit narrow, singles, is_key))
     io.save("{folder}/{step}.f32", packed_singles, durable: false)
 
-    // A step ends with its checksum, so the digest shows whether two builds wrote the same bytes.
     byte_count += packed_doubles.size + packed_singles.size
-    digest = crc.crc64(digest, concat([packed_doubles.last_items(8), packed_singles.last_items(8)]))
+    digest = digest_with(digest_with(digest, packed_doubles), packed_singles)
   }
 
   Console.print("packed into {byte_count.with_commas()} bytes, with digest {digest.hex(16)}")
   times
+}
+
+// The digest shows whether two builds made the same plan and coded the errors in the same way.
+fn digest_with(earlier: u64, packed: [u8]) -> u64 {
+  parsed = layout.parse(packed)
+  var digest = crc.crc64(earlier, parsed.header.fingerprint.le_bytes())
+  for block in parsed.blocks { digest = crc.crc64(digest, block) }
+  digest
 }
 
 fn pack<T: Value>(edit packer: Packer<T>, values: [T], is_key: Bool) -> List<u8> {
