@@ -15,8 +15,11 @@ import ./src/plan as planning
 import ./src/prediction
 import ./src/step { Header }
 
+pub type StepNumber = step.StepNumber
+
 pub trait Value = ordered.Value
 pub type Plan = planning.Plan
+pub type Label = step.Label
 pub type MeshError = mesh.MeshError
 pub type UnpackError = step.UnpackError
 
@@ -31,6 +34,9 @@ WrongValueCount is Shown {
 pub type Packer<T: Value> {
   plan: Plan,
 
+  // The field's name, and the next step's number.
+  next: Label,
+
   // The last step's values in the caller's numbering, and its checksum.
   last: List<T.Integer>,
   last_checksum: u64?,
@@ -42,10 +48,14 @@ pub type Packer<T: Value> {
   claim @last.size == @plan.order.size and @grouped.size == @last.size
   claim ends_with_zero(@changes, @last.size)
 
-pub fn Packer.new(take plan: Plan) -> Packer<T> {
+// Each step will have this name, and they'll be numbered from 0.
+pub fn Packer.new(take plan: Plan, name: Str = "") -> Packer<T> {
+  claim result.next == Label { name, number: 0 }
+
   count = plan.point_count()
   Packer {
     plan,
+    next: Label { name, number: 0 },
     last: zeros(count),
     last_checksum: none,
     grouped: zeros(count),
@@ -59,15 +69,19 @@ pub fn Packer.pack(edit self, values: [T]) -> List<u8> fails WrongValueCount {
   claim fails == (values.size != @plan.point_count())
   claim if fails { identical(self, old self) }
 
-  // The step holds the values, and names its width, its plan and the step before it.
+  // The step holds the values, and names its width, its plan, its label and the step before it.
   claim if succeeds {
-    is_packed(result, values, @plan, old @last_checksum, old @last)
+    is_packed(result, values, @plan, old @next, old @last_checksum, old @last)
   }
 
   // The next step will follow it.
   claim identical(@plan, old @plan)
   claim if succeeds {
     @last_checksum == step.checksum_in(result) and changes.are_ordered(@last, values)
+  }
+
+  claim if succeeds {
+    @next.name == old @next.name and @next.number == old @next.number + 1
   }
 
   count = @plan.point_count()
@@ -86,11 +100,13 @@ pub fn Packer.pack(edit self, values: [T]) -> List<u8> fails WrongValueCount {
     width: width_of<T.Integer>(),
     fingerprint: @plan.fingerprint,
     follows: @last_checksum,
+    label: @next,
   }
 
   (packed, checksum) = step.write(header, blocks)
-  proof step_is_packed(packed, values, @plan, @last_checksum, old @last, @changes, blocks)
+  proof step_is_packed(packed, values, @plan, @next, @last_checksum, old @last, @changes, blocks)
   @last_checksum = checksum
+  @next.number += 1
   packed
 }
 
@@ -112,6 +128,20 @@ pub fn is_key_step(packed: [u8]) -> Bool fails UnpackError {
   }
 
   step.parse(packed).header.follows is none
+}
+
+// A packed step's name and number, or none if it was packed before steps had them.
+pub fn label_of(packed: [u8]) -> Label? fails UnpackError {
+  claim if succeeds { step.is_intact(packed) and step.has_label(packed, result) }
+
+  // Any whole step gets an answer.
+  claim every header: Header {
+    every blocks: List<List<u8>> {
+      if step.is_step(packed, header, blocks) { succeeds and result == header.label }
+    }
+  }
+
+  step.parse(packed).header.label
 }
 
 // Unpacks the steps of one field. T has to be as wide as the Packer's was.
@@ -200,15 +230,18 @@ pub fn Unpacker.unpack_into(edit self, packed: [u8], edit values: List<T>) fails
 
 // The step is intact, is of this width and plan, and is a key step or follows the last one.
 spec fn Unpacker.may_accept(self, packed: [u8]) -> Bool {
-  step.is_intact(packed)
-    and (step.has_header(packed, header_for<T>(@plan, none))
-      or step.has_header(packed, header_for<T>(@plan, @last_checksum)))
+  step.is_intact(packed) and any label: Label? {
+    step.has_header(packed, header_for<T>(@plan, label, none))
+      or step.has_header(packed, header_for<T>(@plan, label, @last_checksum))
+  }
 }
 
 // The step is a key step of these values, or else has them and follows the last one.
 spec fn Unpacker.is_next(self, packed: [u8], values: [T]) -> Bool {
-  is_packed(packed, values, @plan, none, @last)
-    or is_packed(packed, values, @plan, @last_checksum, @last)
+  any label: Label? {
+    is_packed(packed, values, @plan, label, none, @last)
+      or is_packed(packed, values, @plan, label, @last_checksum, @last)
+  }
 }
 
 // Only the scratch space may differ.
@@ -229,23 +262,26 @@ spec fn is_packed<T: Value>(
   packed: [u8],
   values: [T],
   plan: Plan,
+  label: Label?,
   follows: u64?,
   last: [T.Integer],
 ) -> Bool {
   any blocks: List<List<u8>> {
-    step.is_step(packed, header_for<T>(plan, follows), blocks) and any errors: List<T.Integer> {
-      errors.size == plan.order.size
-        and are_blocks_of(blocks, errors)
-        and are_errors_of(errors, values, plan, follows is none, last)
-    }
+    step.is_step(packed, header_for<T>(plan, label, follows), blocks)
+      and any errors: List<T.Integer> {
+        errors.size == plan.order.size
+          and are_blocks_of(blocks, errors)
+          and are_errors_of(errors, values, plan, follows is none, last)
+      }
   }
 }
 
-spec fn header_for<T: Value>(plan: Plan, follows: u64?) -> Header {
+spec fn header_for<T: Value>(plan: Plan, label: Label?, follows: u64?) -> Header {
   Header {
     width: if T.Integer.width == 32 { 32 } else { 64 },
     fingerprint: plan.fingerprint,
     follows,
+    label,
   }
 }
 

@@ -1,19 +1,26 @@
 // The bytes of one packed step. Its numbers are little-endian.
 //
-//   4 bytes   "MPK1"
+//   4 bytes   "MPK2"
 //   1 byte    the width of its floats, 32 or 64
 //   8 bytes   the plan's fingerprint
 //   1 byte    0 for a key step, or 1 for a step that needs the one before
 //   8 bytes   the checksum of the step before, unless this is a key step
+//   8 bytes   the step's number
+//   8 bytes   the length of the field's name
+//   the name  in UTF-8
 //   blocks    each after its length as a LEB128 number (block.stet)
 //   8 bytes   the checksum, which is the CRC-64 of all of the above
 //
 // Each checksum covers the one before it, so it stands for all the steps since the last key step.
+//
+// The number and the name are the step's label. The first version's steps begin with "MPK1" and
+// have no label, but are otherwise the same.
 import crc
 import cursor
 import leb128
 
-const signature = "MPK1"
+const signature = "MPK2"
+const unlabeled_signature = "MPK1"
 const checksum_size = 8
 
 pub type UnpackError =
@@ -35,13 +42,19 @@ UnpackError is Shown {
   }
 }
 
-pub data Header { width: u8, fingerprint: u64, follows: u64? }
+// No run gets near the upper limit, which only leaves room to work out the number after any step's.
+pub type StepNumber = Int where 0 <= it < Int.max_value()
+
+// Which field a step is of, and which of that field's steps it is.
+pub data Label { name: Text, number: StepNumber }
+
+pub data Header { width: u8, fingerprint: u64, follows: u64?, label: Label? }
 pub data Step { header: Header, blocks: List<[u8]>, checksum: u64 }
 
-// The bytes begin with the signature, and end with the checksum of all the others.
+// The bytes begin with a signature, and end with the checksum of all the others.
 pub spec fn is_intact(bytes: [u8]) -> Bool {
   bytes.size >= 22
-    and bytes[..4] == "MPK1".bytes
+    and (bytes[..4] == "MPK1".bytes or bytes[..4] == "MPK2".bytes)
     and checksum_in(bytes) == crc.crc64_of(0, bytes[..bytes.size - 8])
 }
 
@@ -52,11 +65,22 @@ pub spec fn has_header(bytes: [u8], header: Header) -> Bool {
     and bytes.le64(5) == header.fingerprint
     and bytes.get(13) == u8(header.follows is not none)
     and (header.follows is none or bytes.le64(14) == header.follows)
+    and has_label(bytes, header.label)
+}
+
+pub spec fn has_label(bytes: [u8], label: Label?) -> Bool {
+  Label { name, number } = label else return bytes.get(3) == '1'
+  at = if bytes.get(13) == 0 { 14 } else { 22 }
+  bytes.get(3) == '2'
+    and bytes.le64(at) == number
+    and bytes.le64(at + 8) == name.size
+    and bytes.slice(at + 16, at + 16 + name.size) == name.bytes
 }
 
 // The bytes are a whole step that has this header and these blocks.
 pub spec fn is_step(bytes: [u8], header: Header, blocks: [List<u8>]) -> Bool {
-  start = if header.follows is none { 14 } else { 22 }
+  label_size = if header.label is some(label) { 16 + label.name.size } else { 0 }
+  start = label_size + if header.follows is none { 14 } else { 22 }
   is_intact(bytes)
     and has_header(bytes, header)
     and start <= bytes.size - 8
@@ -71,11 +95,16 @@ spec fn framed(blocks: [List<u8>]) -> [u8] {
 pub fn write(header: Header, blocks: [List<u8>]) -> (List<u8>, u64) {
   claim is_step(result.0, header, blocks) and checksum_in(result.0) == result.1
 
-  var bytes = copy signature.bytes
+  var bytes = copy (if header.label is none { unlabeled_signature } else { signature }).bytes
   bytes.push(header.width)
   bytes.put_le64(header.fingerprint)
   bytes.push(u8(header.follows is not none))
   if header.follows is some(follows) { bytes.put_le64(follows) }
+  if header.label is some(label) {
+    bytes.put_le64(u64(label.number))
+    bytes.put_le64(u64(label.name.size))
+    bytes.extend(label.name)
+  }
 
   // A block's length takes at most three bytes.
   bytes.reserve_exact(blocks.sum(block => 3 + block.size) + checksum_size)
@@ -109,16 +138,19 @@ pub fn parse(bytes: [u8]) -> Step fails UnpackError {
     }
   }
 
-  if not bytes.starts_with(signature) { fail :not_a_step }
+  is_labeled = bytes.starts_with(signature)
+  if not is_labeled and not bytes.starts_with(unlabeled_signature) { fail :not_a_step }
   end = bytes.size - checksum_size
   if end < signature.size { fail :damaged }
   checksum = bytes.load_le64(end)
   if checksum != crc.crc64(0, bytes[..end]) { fail :damaged }
 
-  parse_body(bytes[signature.size..end], checksum) catch cursor.Error(_) { fail :damaged }
+  parse_body(bytes[signature.size..end], is_labeled, checksum) catch cursor.Error(_) {
+    fail :damaged
+  }
 }
 
-fn parse_body(body: [u8], checksum: u64) -> Step {
+fn parse_body(body: [u8], is_labeled: Bool, checksum: u64) -> Step {
   var input = cursor.new(body)
   width = input.u8()
   fingerprint = input.le64()
@@ -128,11 +160,19 @@ fn parse_body(body: [u8], checksum: u64) -> Step {
     else => fail UnpackError.damaged
   }
 
+  label: Label? = if is_labeled { parse_label(edit input) } else { none }
   Step {
-    header: Header { width, fingerprint, follows },
+    header: Header { width, fingerprint, follows, label },
     blocks: parse_blocks(input.rest),
     checksum,
   }
+}
+
+fn parse_label(edit input: cursor.Cursor) -> Label {
+  number = StepNumber.of(input.le64()) else fail UnpackError.damaged
+  name_size = Size.of(input.le64()) else fail UnpackError.damaged
+  name = input.bytes(name_size).utf8() else fail UnpackError.damaged
+  Label { name, number }
 }
 
 fn parse_blocks(bytes: [u8]) -> List<[u8]> {

@@ -1,5 +1,5 @@
-fn sample() -> List<u8> {
-  write(Header { width: 64, fingerprint: 5, follows: 6 }, [[7, 8], [9]]).0
+fn sample(label: Label?) -> List<u8> {
+  write(Header { width: 64, fingerprint: 5, follows: 6, label }, [[7, 8], [9]]).0
 }
 
 fn sealed(take bytes: List<u8>) -> List<u8> {
@@ -8,8 +8,14 @@ fn sealed(take bytes: List<u8>) -> List<u8> {
 }
 
 test "a step, worked by hand" {
+  header = concat(["MPK2", [64], u64(5).le_bytes(), [1], u64(6).le_bytes()])
+  label = concat([u64(4).le_bytes(), u64(3).le_bytes(), [0xc2, 0xb0, 'C']])
+  expect sample(Label { name: "°C", number: 4 }) == sealed(header + label + [2, 7, 8, 1, 9])
+}
+
+test "a step with no label, worked by hand" {
   header = concat(["MPK1", [64], u64(5).le_bytes(), [1], u64(6).le_bytes()])
-  expect sample() == sealed(header + [2, 7, 8, 1, 9])
+  expect sample(none) == sealed(header + [2, 7, 8, 1, 9])
 }
 
 test "a step reads back as it was written" (header: Header, blocks: List<List<u8>>) {
@@ -20,7 +26,7 @@ test "a step reads back as it was written" (header: Header, blocks: List<List<u8
 }
 
 test "a step that's cut short, too long or wrong in any bit is refused" {
-  bytes = sample()
+  bytes = sample(each(none, Label { name: "°C", number: 4 }))
   expect parse(bytes + [0]) fails :damaged
   for at in 0..bytes.size {
     var copies = [bytes[..at].list()].list()
@@ -43,4 +49,24 @@ test "a right checksum doesn't excuse a wrong layout" {
   expect parse(sealed(start)) fails :damaged
   expect parse(sealed(start + [2])) fails :damaged
   expect parse(sealed(start + [0, 9, 1])) fails :damaged
+}
+
+test "nor does it excuse a wrong label" {
+  expect parse(with_label(4, 2, "ab")).header.label == Label { name: "ab", number: 4 }
+  expect parse(with_label(4, each(3, 1 << 56, u64.max_value()), "ab")) fails :damaged
+  expect parse(with_label(each((1 << 63) - 1, u64.max_value()), 2, "ab")) fails :damaged
+  expect parse(with_label(4, 2, ['a', 0xff])) fails :damaged
+}
+
+// A key step that has no blocks.
+fn with_label(number: u64, name_size: u64, name: [u8]) -> List<u8> {
+  sealed(concat([
+    "MPK2",
+    [64],
+    u64(5).le_bytes(),
+    [0],
+    number.le_bytes(),
+    name_size.le_bytes(),
+    name,
+  ]))
 }

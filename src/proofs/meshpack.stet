@@ -40,6 +40,7 @@ proof fn step_is_packed<T: Value>(
   packed: [u8],
   values: [T],
   plan: Plan,
+  label: Label?,
   follows: u64?,
   last: [T.Integer],
   found: List<T.Integer>,
@@ -48,8 +49,8 @@ proof fn step_is_packed<T: Value>(
   require values.size == plan.order.size, ends_with_zero(found, values.size)
   require changes.are_changes(found[..values.size], values, plan.order, follows is none, last)
   require are_blocks_of(blocks, all_errors(found, plan))
-  require step.is_step(packed, header_for<T>(plan, follows), blocks)
-  claim is_packed(packed, values, plan, follows, last)
+  require step.is_step(packed, header_for<T>(plan, label, follows), blocks)
+  claim is_packed(packed, values, plan, label, follows, last)
 
   prove are_errors_of(all_errors(found, plan), values, plan, follows is none, last) by {
     unfold are_errors_of(all_errors(found, plan), values, plan, follows is none, last)
@@ -132,7 +133,7 @@ internal proof fn Unpacker.expects_step(
   values: [T],
 ) {
   require @can_follow(packer, plan),
-    is_packed(packed, values, plan, packer.last_checksum, packer.last)
+    is_packed(packed, values, plan, packer.next, packer.last_checksum, packer.last)
   claim @is_next(packed, values)
 
   prove every errors: List<T.Integer> {

@@ -1,0 +1,56 @@
+// Steps' names and numbers, as a user of the package sees them.
+import codec
+import meshpack { Label, Packer, Plan, label_of }
+
+fn plan() -> Plan { Plan.new([0, 0, 0, 1], [(0, 1), (1, 2), (2, 0), (2, 3)]) }
+fn everywhere(value: F64) -> List<F64> { List.filled(4, value) }
+
+// Six steps, of which the first and the fourth are key steps.
+fn run(name: Str, values: [F64; 6]) -> List<List<u8>> {
+  var packer = Packer<F64>.new(plan(), name), steps = List<List<u8>>()
+  for index, value in values {
+    if index == 3 { packer.restart() }
+    steps.push(packer.pack(everywhere(value)))
+  }
+
+  steps
+}
+
+fn temperatures() -> List<List<u8>> { run("temperature", [20.0, 21.0, 22.0, 23.0, 24.0, 25.0]) }
+
+// The first version saved these two steps, which hold 20 and 21.
+fn unlabeled() -> List<List<u8>> {
+  saved = [
+    "4d504b314097390564376fafbf002e004001000000000000000000000000000000000000000000000000000000"
+      + "00000000010100010000000000006800604dbf6fe7232d09",
+    "4d504b314097390564376fafbf01604dbf6fe7232d092600320100000000000000000000000000000000000000"
+      + "00000000000101000100000000000000ca4c3bd74b49dcec",
+  ]
+
+  saved.map(hex => codec.from_hex(hex) else panic("it's hex"))
+}
+
+test "steps are numbered from 0, and a plain restart leaves the counting alone" {
+  for number, packed in temperatures() {
+    expect label_of(packed) == Label { name: "temperature", number }
+  }
+}
+
+test "a damaged step can't be asked for its label" {
+  packed = temperatures()[4]
+  expect label_of(packed[..packed.size - 1]) fails :damaged
+  expect label_of("temperature") fails :not_a_step
+}
+
+test "a step that the first version saved has no label" {
+  for packed in unlabeled() { expect label_of(packed) is none }
+}
+
+test "a step keeps any name, and grows by just that and 16 bytes" (name: Text) {
+  var packer = Packer<F64>.new(plan(), name)
+  for number, saved in unlabeled() {
+    packed = packer.pack(everywhere(20.0 + F64(number)))
+    expect label_of(packed) == Label { name, number }
+    expect packed.size == saved.size + name.size + 16
+  }
+}
