@@ -31,7 +31,8 @@ fn main() {
 | `Plan.new(materials, connections)` | Plans a mesh. Connections may come in any order and repeat, so you can list each element's edges. All fields can share one plan. |
 | `Packer<T>.new(plan, name)` | Makes a writer for one field. The name is any text, and is empty if you leave it out. Steps are numbered from 0. |
 | `packer.pack(values)` | Returns the bytes of the next step. Save them with their length. |
-| `packer.restart()` | Makes the next step a *key step*, which like the first needs no earlier one. Call it now and then, and if a step couldn't be saved. |
+| `packer.restart()` | Makes the next step a *key step*, which like the first needs no earlier one. Call it now and then. The counting goes on. |
+| `packer.restart(number)` | The same, and sets the next step's number, up to 2^32 - 1. Use it to pack again a step that couldn't be saved, or to carry on from a checkpoint with a new Packer. |
 | `unpacker.unpack(bytes)` | Returns the values of the next step, or of any key step. It fails if the step is damaged or from another plan, or if it isn't a key step and is out of order. |
 | `unpacker.unpack_into(bytes, edit values)` | The same, into a list that you reuse, which is faster. |
 | `is_key_step(bytes)` | Says whether a reader can start at this step. |

@@ -15,11 +15,10 @@ import ./src/plan as planning
 import ./src/prediction
 import ./src/step { Header }
 
-pub type StepNumber = step.StepNumber
-
 pub trait Value = ordered.Value
 pub type Plan = planning.Plan
 pub type Label = step.Label
+pub type StepNumber = step.StepNumber
 pub type MeshError = mesh.MeshError
 pub type UnpackError = step.UnpackError
 
@@ -111,11 +110,15 @@ pub fn Packer.pack(edit self, values: [T]) -> List<u8> fails WrongValueCount {
 }
 
 // Makes the next step a key step. Call this now and then, so that a reader can start partway
-// through a run, and whenever a packed step couldn't be saved.
-pub fn Packer.restart(edit self) {
-  claim identical(self, Packer { ..old self, last_checksum: none })
+// through a run. If you give a number, the next step takes it and the counting goes on from there,
+// so you can pack again a step that couldn't be saved, or carry on from a checkpoint.
+pub fn Packer.restart(edit self, number: u32? = none) {
+  claim identical(self, Packer { ..old self, next: @next, last_checksum: none })
+  claim @next.name == old @next.name
+  claim @next.number == if number is some(given) { Int(given) } else { old @next.number }
 
   @last_checksum = none
+  if number is some(given) { @next.number = given }
 }
 
 // Whether a packed step can be unpacked without any before it.

@@ -1,6 +1,6 @@
 // Steps' names and numbers, as a user of the package sees them.
 import codec
-import meshpack { Label, Packer, Plan, label_of }
+import meshpack { Label, Packer, Plan, Unpacker, WrongValueCount, is_key_step, label_of }
 
 fn plan() -> Plan { Plan.new([0, 0, 0, 1], [(0, 1), (1, 2), (2, 0), (2, 3)]) }
 fn everywhere(value: F64) -> List<F64> { List.filled(4, value) }
@@ -53,4 +53,25 @@ test "a step keeps any name, and grows by just that and 16 bytes" (name: Text) {
     expect label_of(packed) == Label { name, number }
     expect packed.size == saved.size + name.size + 16
   }
+}
+
+test "a restart can set the next number, forward or back, and a plain one then keeps it" {
+  var packer = Packer<F64>.new(plan(), "temperature")
+  for number in [u32(7), 0, 2] {
+    packer.restart(number)
+    if each(false, true) { packer.restart() }
+    packed = packer.pack(everywhere(20.0))
+    expect is_key_step(packed) and label_of(packed) == Label { name: "temperature", number }
+  }
+}
+
+test "counting goes on past 2^32 - 1, and a refused call takes no number" {
+  var packer = Packer<F64>.new(plan()), reader = Unpacker<F64>.new(plan())
+  packer.restart(4_294_967_295)
+  expect packer.pack([1.0, 2.0, 3.0]) fails WrongValueCount { points: 4, values: 3 }
+  (first, second) = (packer.pack(everywhere(20.0)), packer.pack(everywhere(21.0)))
+  expect label_of(first) == Label { name: "", number: 4_294_967_295 }
+  expect label_of(second) == Label { name: "", number: 4_294_967_296 }
+  expect reader.unpack(first) == everywhere(20.0)
+  expect reader.unpack(second) == everywhere(21.0)
 }
