@@ -75,3 +75,21 @@ test "counting goes on past 2^32 - 1, and a refused call takes no number" {
   expect reader.unpack(first) == everywhere(20.0)
   expect reader.unpack(second) == everywhere(21.0)
 }
+
+test "a lost step is noticed, even just before a key step" {
+  t = temperatures()
+  var reader = Unpacker<F64>.new(plan())
+  expect reader.unpack(t[0]) == everywhere(20.0)
+  expect reader.unpack(t[1]) == everywhere(21.0)
+  expect reader.unpack(t[3]) fails _
+  expect reader.unpack(t[2]) == everywhere(22.0)
+  expect reader.unpack(t[3]) == everywhere(23.0)
+}
+
+test "a key step can't be read twice" {
+  t = temperatures()
+  var reader = Unpacker<F64>.new(plan())
+  for packed in t[..4] { _ = reader.unpack(packed) }
+  expect reader.unpack(t[3]) fails _
+  expect reader.unpack(t[0]) fails _
+}
