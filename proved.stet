@@ -1,6 +1,6 @@
-// The rule that spans several calls. This file is only here for its proof, and the package's users
-// can't import it.
-import ./meshpack { Packer, Plan, Unpacker, Value }
+// The rules that span several calls. This file is only here for their proofs, and the package's
+// users can't import it.
+import ./meshpack { Label, Packer, Plan, Unpacker, Value, label_of }
 
 pub data Saved<T: Value> { values: List<T>, is_key: Bool }
 
@@ -26,4 +26,26 @@ pub fn round_trip<T: Value>(plan: Plan, steps: [Saved<T>]) -> List<List<T>> {
   }
 
   found
+}
+
+// Gives a reader any bytes in any order, and returns the labels of the steps that it accepts.
+pub fn accepted_labels<T: Value>(plan: Plan, arrivals: [List<u8>]) -> List<Label?> {
+  claim succeeds and are_consecutive(result)
+
+  var unpacker = Unpacker<T>.new(plan), labels = List<Label?>()
+  for packed in arrivals {
+    invariant are_consecutive(labels)
+
+    _ = unpacker.unpack(packed) catch _ { continue }
+    labels.push(label_of(packed))
+  }
+
+  labels
+}
+
+// From the first numbered step on, none is missed, repeated or swapped.
+spec fn are_consecutive(labels: [Label?]) -> Bool {
+  every k in 1..labels.size {
+    if labels[k - 1] is some(before) { labels[k]?.number == before.number + 1 }
+  }
 }

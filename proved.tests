@@ -14,3 +14,21 @@ test "a run with key steps comes back, on a mesh with crowded points" (seed: u64
 
   expect round_trip(plan, steps) == steps.map(step => step.values)
 }
+
+test "of steps that arrive in any order, a reader accepts just the one that's due" (seed: u64) {
+  plan = Plan.new([0, 0], [(0, 1)])
+  var rng = random.new(seed), packer = Packer<u64>.new(plan), steps = List<List<u8>>()
+  for _ in 0..5 {
+    if rng.chance(0.5) { packer.restart() }
+    steps.push(packer.pack([rng.next(), rng.next()]))
+  }
+
+  var arrivals = [steps[0]].list(), expected: List<Label?> = [Label { name: "", number: 0 }]
+  for _ in 0..12 {
+    number = rng.below(steps.size)
+    arrivals.push(steps[number])
+    if number == expected.size { expected.push(Label { name: "", number }) }
+  }
+
+  expect accepted_labels<u64>(plan, arrivals) == expected
+}
