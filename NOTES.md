@@ -22,7 +22,7 @@
 4. A neighbor across a material boundary is never chosen ahead of one in the same material.
 5. The same mesh always gives the same plan, so I can read tomorrow what I packed today.
 6. A step that's damaged by accident or from another plan is refused, and never gives wrong numbers.
-   So is one that's out of order, unless it's a key step.
+   So is one that's out of order.
 7. A call that's refused changes nothing, so I can carry on with the right input.
 
 ## Other rules

@@ -33,8 +33,9 @@ fn main() {
 | `packer.pack(values)` | Returns the bytes of the next step. Save them with their length. |
 | `packer.restart()` | Makes the next step a *key step*, which like the first needs no earlier one. Call it now and then. The counting goes on. |
 | `packer.restart(number)` | The same, and sets the next step's number, up to 2^32 - 1. Use it to pack again a step that couldn't be saved, or to carry on from a checkpoint with a new Packer. |
-| `unpacker.unpack(bytes)` | Returns the values of the next step, or of any key step. It fails if the step is damaged or from another plan, or if it isn't a key step and is out of order. |
+| `unpacker.unpack(bytes)` | Returns the values of the next step. A new reader can start at any key step, and after that accepts only the next number. |
 | `unpacker.unpack_into(bytes, edit values)` | The same, into a list that you reuse, which is faster. |
+| `unpacker.restart()` | Makes the reader like a new one. Call it to jump, or to get past a lost or damaged step. |
 | `is_key_step(bytes)` | Says whether a reader can start at this step. |
 | `label_of(bytes)` | Returns a step's `name` and `number`, with no plan, or none if it was saved before steps had them. |
 
@@ -42,8 +43,8 @@ A field holds `F64` or `F32`, or their bit patterns as `u64` or `u32`. **Pass bi
 floats come from a file or another language:** Stet's own floats have only one NaN, so converting to
 one loses a NaN's sign and payload.
 
-**Keep track of which field and time each step is for.** A step records neither, so a key step of
-another field on the same mesh is accepted, and so is one that comes early or twice.
+**Keep track of which field each step is for.** A key step of another field on the same mesh is
+accepted.
 
 The format is described at the tops of src/step.stet, src/block.stet and src/huffman.stet.
 

@@ -155,25 +155,36 @@ pub type Unpacker<T: Value> {
   last: List<T.Integer>,
   last_checksum: u64?,
 
+  // The number that the next step has to have, if the last one had a number.
+  due: Int?,
+
   // Scratch space. A step is decoded here in full before anything else is changed.
   changes: List<T.Integer>,
 }
   claim @last.size == @plan.order.size and ends_with_zero(@changes, @last.size)
 
 pub fn Unpacker.new(take plan: Plan) -> Unpacker<T> {
-  // It can only start at a key step.
+  // It can only start at a key step, which may have any number.
   claim every packed: List<u8> { not result.may_accept(packed) or packed[13] == 0 }
+  claim result.due is none
 
   count = plan.point_count()
-  Unpacker { plan, last: zeros(count), last_checksum: none, changes: zeros(count + 1) }
+  Unpacker { plan, last: zeros(count), last_checksum: none, due: none, changes: zeros(count + 1) }
 }
 
-// Returns a step's values in the caller's numbering. It has to be a key step, or follow the last
-// one that was unpacked. A step that's refused changes nothing.
+// Lets the next step be any key step, as for a new Unpacker. Call this to jump, or to get past a
+// step that's lost or damaged.
+pub fn Unpacker.restart(edit self) {
+  claim identical(self, Unpacker { ..old self, last_checksum: none, due: none })
+
+  @last_checksum = none
+  @due = none
+}
+
+// Returns a step's values in the caller's numbering. It has to have the next number, and be a key
+// step or follow the last one that was unpacked. A step that's refused changes nothing.
 pub fn Unpacker.unpack(edit self, packed: [u8]) -> List<T> fails UnpackError {
-  claim if succeeds {
-    (old self).may_accept(packed) and @last_checksum == step.checksum_in(packed)
-  }
+  claim if succeeds { (old self).may_accept(packed) and @has_just_read(packed) }
 
   claim if fails { @remembers_the_same_as(old self) }
   claim identical(@plan, old @plan)
@@ -190,9 +201,7 @@ pub fn Unpacker.unpack(edit self, packed: [u8]) -> List<T> fails UnpackError {
 
 // The same, but replaces the contents of `values`, which saves allocating a list for each step.
 pub fn Unpacker.unpack_into(edit self, packed: [u8], edit values: List<T>) fails UnpackError {
-  claim if succeeds {
-    (old self).may_accept(packed) and @last_checksum == step.checksum_in(packed)
-  }
+  claim if succeeds { (old self).may_accept(packed) and @has_just_read(packed) }
 
   claim if fails {
     @remembers_the_same_as(old self) and identical(values, old values)
@@ -202,7 +211,8 @@ pub fn Unpacker.unpack_into(edit self, packed: [u8], edit values: List<T>) fails
   claim if (old self).may_accept(packed) { succeeds or fails :damaged }
   claim identical(@plan, old @plan)
 
-  // A step that was packed as a key step, or after the last one, is accepted and gives its values.
+  // The step that's due is accepted and gives its values, if it was packed as a key step or after
+  // the last one.
   claim every wanted: List<T> {
     if (old self).is_next(packed, wanted) {
       succeeds and identical(values, wanted) and changes.are_ordered(@last, wanted)
@@ -212,6 +222,11 @@ pub fn Unpacker.unpack_into(edit self, packed: [u8], edit values: List<T>) fails
   step.Step { header, blocks, checksum } = step.parse(packed)
   if header.width != width_of<T.Integer>() { fail :wrong_width(header.width) }
   if header.fingerprint != @plan.fingerprint { fail :wrong_mesh }
+  if @due is some(due) {
+    label = header.label else fail :out_of_order
+    if label.number != due { fail :wrong_number(due, label.number) }
+  }
+
   if header.follows is not none and header.follows != @last_checksum { fail :out_of_order }
 
   if not decode_errors(blocks, edit @changes[..@plan.point_count()]) { fail :damaged }
@@ -219,6 +234,7 @@ pub fn Unpacker.unpack_into(edit self, packed: [u8], edit values: List<T>) fails
 
   prediction.restore(edit @changes, @plan)
   @last_checksum = checksum
+  @due = header.label.map(label => label.number + 1)
   values.truncate(@last.size)
   values.grow_to(@last.size, T.from_ordered(T.Integer.narrow(0)))
   changes.apply(edit @changes[..@last.size], @plan, header.follows is none, edit @last, edit values)
@@ -231,20 +247,37 @@ pub fn Unpacker.unpack_into(edit self, packed: [u8], edit values: List<T>) fails
   }
 }
 
-// The step is intact, is of this width and plan, and is a key step or follows the last one.
+// After a numbered step, only the next number will do.
+spec fn Unpacker.expects(self, label: Label?) -> Bool { @due is none or label?.number == @due }
+
+// The step is intact, is of this width and plan, has a label that's expected, and is a key step or
+// follows the last one.
 spec fn Unpacker.may_accept(self, packed: [u8]) -> Bool {
   step.is_intact(packed) and any label: Label? {
-    step.has_header(packed, header_for<T>(@plan, label, none))
-      or step.has_header(packed, header_for<T>(@plan, label, @last_checksum))
+    @expects(label)
+      and (step.has_header(packed, header_for<T>(@plan, label, none))
+        or step.has_header(packed, header_for<T>(@plan, label, @last_checksum)))
   }
 }
 
-// The step is a key step of these values, or else has them and follows the last one.
+// The step has these values and a label that's expected, and is a key step or follows the last one.
 spec fn Unpacker.is_next(self, packed: [u8], values: [T]) -> Bool {
   any label: Label? {
-    is_packed(packed, values, @plan, label, none, @last)
-      or is_packed(packed, values, @plan, label, @last_checksum, @last)
+    @expects(label)
+      and (is_packed(packed, values, @plan, label, none, @last)
+        or is_packed(packed, values, @plan, label, @last_checksum, @last))
   }
+}
+
+// The next step has to come after this one.
+spec fn Unpacker.has_just_read(self, packed: [u8]) -> Bool {
+  @last_checksum == step.checksum_in(packed) and every label: Label? {
+    if step.has_label(packed, label) { @is_after(label) }
+  }
+}
+
+internal spec fn Unpacker.is_after(self, last_label: Label?) -> Bool {
+  if last_label is some(label) { @due == label.number + 1 } else { @due is none }
 }
 
 // Only the scratch space may differ.
@@ -252,6 +285,7 @@ spec fn Unpacker.remembers_the_same_as(self, other: Unpacker<T>) -> Bool {
   identical(@plan, other.plan)
     and identical(@last, other.last)
     and @last_checksum == other.last_checksum
+    and @due == other.due
 }
 
 // A point that has no predictors is predicted from this extra change.

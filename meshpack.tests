@@ -22,10 +22,10 @@ test "a step that's early, repeated or from another run is refused, and changes 
   var unpacker = Unpacker<F64>.new(triangle())
   expect unpacker.unpack(steps[1]) fails :out_of_order
   expect unpacker.unpack(steps[0]) == warming[0]
-  expect unpacker.unpack(steps[2]) fails :out_of_order
+  expect unpacker.unpack(steps[2]) fails :wrong_number(1, 2)
   expect unpacker.unpack(packed_run(warming[1..])[1]) fails :out_of_order
   expect unpacker.unpack(steps[1]) == warming[1]
-  expect unpacker.unpack(steps[1]) fails :out_of_order
+  expect unpacker.unpack(steps[1]) fails :wrong_number(2, 1)
   expect unpacker.unpack(steps[2]) == warming[2]
 }
 
@@ -69,6 +69,7 @@ test "a step that's refused after some of its blocks were decoded changes nothin
 
   // A key step is the worst case, since accepting one forgets the last step.
   var other_packer = Packer<u32>.new(plan)
+  other_packer.restart(1)
   key_step = other_packer.pack(second)
   parsed = step.parse(key_step)
   var blocks = parsed.blocks.map(block => block.list())
@@ -115,7 +116,7 @@ test "at either width, a cut block is refused and a changed one causes no panic"
   )
 }
 
-test "a reader can start at, skip to or go back to any key step" {
+test "a reader can start at any key step, and skip or go back to one after a restart" {
   var packer = Packer<F64>.new(triangle())
   first = packer.pack(warming[0])
   packer.restart()
@@ -127,7 +128,9 @@ test "a reader can start at, skip to or go back to any key step" {
   for _ in 0..2 {
     expect unpacker.unpack(second) == warming[1]
     expect unpacker.unpack(third) == warming[2]
+    unpacker.restart()
     expect unpacker.unpack(first) == warming[0]
+    unpacker.restart()
   }
 }
 
@@ -147,4 +150,15 @@ test "a failure's message has its numbers the right way round" {
   expect MeshError.no_such_point(4, 9).text()
     == "connection 4 names point 9, which isn't in the mesh"
   expect UnpackError.wrong_width(64).text() == "the step was packed from 64-bit floats"
+  expect UnpackError.wrong_number(2, 3).text()
+    == "the step is out of order: number 2 was due, and it's number 3"
+}
+
+test "a step with the greatest number causes no panic, and is the last that can be read" {
+  step.Step { header, blocks, .. } = step.parse(packed_run(warming)[0])
+  label = Label { name: "", number: Int.max_value() - 1 }
+  packed = step.write(Header { ..header, label }, [blocks[0].list()]).0
+  var unpacker = Unpacker<F64>.new(triangle())
+  expect unpacker.unpack(packed) == warming[0]
+  expect unpacker.unpack(packed) fails :wrong_number(due, _) and due == Int.max_value()
 }

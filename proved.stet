@@ -35,6 +35,7 @@ pub fn accepted_labels<T: Value>(plan: Plan, arrivals: [List<u8>]) -> List<Label
   var unpacker = Unpacker<T>.new(plan), labels = List<Label?>()
   for packed in arrivals {
     invariant are_consecutive(labels)
+    invariant labels.is_empty() or unpacker.is_after(labels[labels.size - 1])
 
     _ = unpacker.unpack(packed) catch _ { continue }
     labels.push(label_of(packed))

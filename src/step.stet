@@ -28,6 +28,9 @@ pub type UnpackError =
   | damaged
   | wrong_width(packed_width: u8)
   | wrong_mesh
+  // These two both mean that the step is out of order. The first is for when another number was
+  // due.
+  | wrong_number(due: Int, packed_number: Int)
   | out_of_order
 
 UnpackError is Shown {
@@ -37,6 +40,8 @@ UnpackError is Shown {
       :damaged => "the step is damaged or incomplete"
       :wrong_width(packed_width) => "the step was packed from {packed_width}-bit floats"
       :wrong_mesh => "the step was packed for another mesh"
+      :wrong_number(due, packed_number) =>
+        "the step is out of order: number {due} was due, and it's number {packed_number}"
       :out_of_order => "the step doesn't follow the last one that was unpacked"
     }
   }

@@ -81,15 +81,52 @@ test "a lost step is noticed, even just before a key step" {
   var reader = Unpacker<F64>.new(plan())
   expect reader.unpack(t[0]) == everywhere(20.0)
   expect reader.unpack(t[1]) == everywhere(21.0)
-  expect reader.unpack(t[3]) fails _
+  expect reader.unpack(t[3]) fails :wrong_number(2, 3)
   expect reader.unpack(t[2]) == everywhere(22.0)
   expect reader.unpack(t[3]) == everywhere(23.0)
 }
 
-test "a key step can't be read twice" {
+test "a key step can't be read twice, until the reader is restarted" {
   t = temperatures()
   var reader = Unpacker<F64>.new(plan())
   for packed in t[..4] { _ = reader.unpack(packed) }
-  expect reader.unpack(t[3]) fails _
-  expect reader.unpack(t[0]) fails _
+  expect reader.unpack(t[3]) fails :wrong_number(4, 3)
+  expect reader.unpack(t[0]) fails :wrong_number(4, 0)
+  reader.restart()
+  expect reader.unpack(t[4]) fails :out_of_order
+  expect reader.unpack(t[0]) == everywhere(20.0)
+}
+
+test "a new reader can start at a later key step" {
+  var reader = Unpacker<F64>.new(plan())
+  expect temperatures()[3..].map(packed => reader.unpack(packed))
+    == [everywhere(23.0), everywhere(24.0), everywhere(25.0)]
+}
+
+test "a new Packer can carry on a run, but its steps don't follow those that they replace" {
+  t = temperatures()
+  var packer = Packer<F64>.new(plan(), "temperature")
+  packer.restart(2)
+  (a, b) = (packer.pack(everywhere(30.0)), packer.pack(everywhere(31.0)))
+
+  var reader = Unpacker<F64>.new(plan()), other = copy reader
+  expect [t[0], t[1], a, b].map(packed => reader.unpack(packed))
+    == [20.0, 21.0, 30.0, 31.0].map(everywhere)
+
+  for packed in t[..3] { _ = other.unpack(packed) }
+  expect other.unpack(b) fails :out_of_order
+}
+
+test "steps with no label read as they did, but not after a numbered step" {
+  (t, saved) = (temperatures(), unlabeled())
+  var reader = Unpacker<F64>.new(plan())
+  expect reader.unpack(saved[0]) == everywhere(20.0)
+  expect reader.unpack(saved[1]) == everywhere(21.0)
+  expect reader.unpack(saved[1]) fails :out_of_order
+  expect reader.unpack(saved[0]) == everywhere(20.0)
+  expect reader.unpack(t[3]) == everywhere(23.0)
+  expect reader.unpack(saved[0]) fails :out_of_order
+  expect reader.unpack(t[4]) == everywhere(24.0)
+  reader.restart()
+  expect reader.unpack(saved[0]) == everywhere(20.0)
 }

@@ -117,10 +117,12 @@ proof fn values_are_rebuilt<T: Value>(
   }
 }
 
-// Both have this plan, and the packer's next step is a key step or follows the unpacker's last.
+// Both have this plan. The packer's next step is expected, and is a key step or follows the
+// unpacker's last.
 internal spec fn Unpacker.can_follow(self, packer: Packer<T>, plan: Plan) -> Bool {
   identical(@plan, plan)
     and identical(packer.plan, plan)
+    and @expects(packer.next)
     and (packer.last_checksum is none
       or packer.last_checksum == @last_checksum and identical(packer.last, @last))
 }
