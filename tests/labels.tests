@@ -18,6 +18,8 @@ fn run(name: Str, values: [F64; 6]) -> List<List<u8>> {
 
 fn temperatures() -> List<List<u8>> { run("temperature", [20.0, 21.0, 22.0, 23.0, 24.0, 25.0]) }
 
+fn voltages() -> List<List<u8>> { run("voltage", [3.5; 6]) }
+
 // The first version saved these two steps, which hold 20 and 21.
 fn unlabeled() -> List<List<u8>> {
   saved = [
@@ -129,4 +131,12 @@ test "steps with no label read as they did, but not after a numbered step" {
   expect reader.unpack(t[4]) == everywhere(24.0)
   reader.restart()
   expect reader.unpack(saved[0]) == everywhere(20.0)
+}
+
+test "another field's key step is refused, even if it has the number that's due" {
+  mine = run("", [20.0, 21.0, 22.0, 23.0, 24.0, 25.0])
+  var reader = Unpacker<F64>.new(plan())
+  for packed in mine[..3] { _ = reader.unpack(packed) }
+  expect reader.unpack(voltages()[3]) fails _
+  expect reader.unpack(mine[3]) == everywhere(23.0)
 }
