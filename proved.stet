@@ -30,11 +30,12 @@ pub fn round_trip<T: Value>(plan: Plan, steps: [Saved<T>]) -> List<List<T>> {
 
 // Gives a reader any bytes in any order, and returns the labels of the steps that it accepts.
 pub fn accepted_labels<T: Value>(plan: Plan, arrivals: [List<u8>]) -> List<Label?> {
-  claim succeeds and are_consecutive(result)
+  claim succeeds and are_consecutive(result) and are_of_field(result, "")
 
   var unpacker = Unpacker<T>.new(plan), labels = List<Label?>()
   for packed in arrivals {
     invariant are_consecutive(labels)
+    invariant are_of_field(labels, "")
     invariant labels.is_empty() or unpacker.is_after(labels[labels.size - 1])
 
     _ = unpacker.unpack(packed) catch _ { continue }
@@ -49,4 +50,9 @@ spec fn are_consecutive(labels: [Label?]) -> Bool {
   every k in 1..labels.size {
     if labels[k - 1] is some(before) { labels[k]?.number == before.number + 1 }
   }
+}
+
+// Each step that has a name has this one.
+spec fn are_of_field(labels: [Label?], name: Str) -> Bool {
+  every label in labels { label is none or label?.name == name }
 }
