@@ -7,10 +7,6 @@
 - **May a neighbor across a boundary fill a spare place?** SPEC.md only says that the same material
   comes first. We take it that one such neighbor beats any number across the boundary, since
   materials warm at different rates and mixing them spoils the prediction.
-- **Should a step say which field and time it's for?** SPEC.md doesn't ask for that, so a reader
-  accepts any key step of its plan and width. A step that's lost just before a key step goes
-  unnoticed, and so does a key step of another field. A field's name and a step's number in the
-  header would catch both, but would change the format.
 - **Do steps have to resist tampering?** We take it that they don't. Whoever can write a step can
   give it a right CRC, or the CRC of another step, and the reader then gets wrong numbers. Stopping
   that needs a keyed hash, which would change the format and slow each step.
@@ -21,8 +17,9 @@
 3. A point is predicted only from connected points that are decoded before it.
 4. A neighbor across a material boundary is never chosen ahead of one in the same material.
 5. The same mesh always gives the same plan, so I can read tomorrow what I packed today.
-6. A step that's damaged by accident or from another plan is refused, and never gives wrong numbers.
-   So is one that's out of order.
+6. A step that's damaged by accident, from another plan, of another field or out of order is refused,
+   and never gives wrong numbers. Until I restart my reader, I get my own field's numbered steps one
+   after another, with none missed, repeated or swapped, or else a refusal.
 7. A call that's refused changes nothing, so I can carry on with the right input.
 
 ## Other rules

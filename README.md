@@ -15,12 +15,12 @@ fn main() {
   // Four points, with a material for each, and the pairs that are connected.
   plan = Plan.new([0, 0, 0, 1], [(0, 1), (1, 2), (2, 0), (2, 3)])
 
-  var packer = Packer<F64>.new(plan)
+  var packer = Packer<F64>.new(plan, "temperature")
   first = packer.pack([25.0, 25.5, 26.0, 21.5])
   second = packer.pack([25.25, 25.75, 26.25, F64.nan()])
 
   // A reader makes its own plan from the same mesh, and unpacks the steps in order.
-  var unpacker = Unpacker<F64>.new(plan)
+  var unpacker = Unpacker<F64>.new(plan, "temperature")
   Console.print("{unpacker.unpack(first)}")
   Console.print("{unpacker.unpack(second)}")
 }
@@ -33,6 +33,7 @@ fn main() {
 | `packer.pack(values)` | Returns the bytes of the next step. Save them with their length. |
 | `packer.restart()` | Makes the next step a *key step*, which like the first needs no earlier one. Call it now and then. The counting goes on. |
 | `packer.restart(number)` | The same, and sets the next step's number, up to 2^32 - 1. Use it to pack again a step that couldn't be saved, or to carry on from a checkpoint with a new Packer. |
+| `Unpacker<T>.new(plan, name)` | Makes a reader, which refuses steps of any other name. Names are compared exactly. |
 | `unpacker.unpack(bytes)` | Returns the values of the next step. A new reader can start at any key step, and after that accepts only the next number. |
 | `unpacker.unpack_into(bytes, edit values)` | The same, into a list that you reuse, which is faster. |
 | `unpacker.restart()` | Makes the reader like a new one. Call it to jump, or to get past a lost or damaged step. |
@@ -43,8 +44,7 @@ A field holds `F64` or `F32`, or their bit patterns as `u64` or `u32`. **Pass bi
 floats come from a file or another language:** Stet's own floats have only one NaN, so converting to
 one loses a NaN's sign and payload.
 
-**Keep track of which field each step is for.** A key step of another field on the same mesh is
-accepted.
+**Give each field its own name.** That's all that tells two fields' key steps apart on one mesh.
 
 The format is described at the tops of src/step.stet, src/block.stet and src/huffman.stet.
 

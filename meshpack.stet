@@ -150,6 +150,7 @@ pub fn label_of(packed: [u8]) -> Label? fails UnpackError {
 // Unpacks the steps of one field. T has to be as wide as the Packer's was.
 pub type Unpacker<T: Value> {
   plan: Plan,
+  name: Text,
 
   // The last step's values in the caller's numbering, and its checksum.
   last: List<T.Integer>,
@@ -163,13 +164,21 @@ pub type Unpacker<T: Value> {
 }
   claim @last.size == @plan.order.size and ends_with_zero(@changes, @last.size)
 
-pub fn Unpacker.new(take plan: Plan) -> Unpacker<T> {
+// It will refuse any step that was packed under another name.
+pub fn Unpacker.new(take plan: Plan, name: Str = "") -> Unpacker<T> {
   // It can only start at a key step, which may have any number.
   claim every packed: List<u8> { not result.may_accept(packed) or packed[13] == 0 }
-  claim result.due is none
+  claim result.name == name and result.due is none
 
   count = plan.point_count()
-  Unpacker { plan, last: zeros(count), last_checksum: none, due: none, changes: zeros(count + 1) }
+  Unpacker {
+    plan,
+    name,
+    last: zeros(count),
+    last_checksum: none,
+    due: none,
+    changes: zeros(count + 1),
+  }
 }
 
 // Lets the next step be any key step, as for a new Unpacker. Call this to jump, or to get past a
@@ -187,7 +196,7 @@ pub fn Unpacker.unpack(edit self, packed: [u8]) -> List<T> fails UnpackError {
   claim if succeeds { (old self).may_accept(packed) and @has_just_read(packed) }
 
   claim if fails { @remembers_the_same_as(old self) }
-  claim identical(@plan, old @plan)
+  claim identical(@plan, old @plan) and @name == old @name
   claim every wanted: List<T> {
     if (old self).is_next(packed, wanted) {
       succeeds and identical(result, wanted) and changes.are_ordered(@last, wanted)
@@ -209,7 +218,7 @@ pub fn Unpacker.unpack_into(edit self, packed: [u8], edit values: List<T>) fails
 
   // A step that has the right header is only refused for what its blocks hold.
   claim if (old self).may_accept(packed) { succeeds or fails :damaged }
-  claim identical(@plan, old @plan)
+  claim identical(@plan, old @plan) and @name == old @name
 
   // The step that's due is accepted and gives its values, if it was packed as a key step or after
   // the last one.
@@ -222,6 +231,7 @@ pub fn Unpacker.unpack_into(edit self, packed: [u8], edit values: List<T>) fails
   step.Step { header, blocks, checksum } = step.parse(packed)
   if header.width != width_of<T.Integer>() { fail :wrong_width(header.width) }
   if header.fingerprint != @plan.fingerprint { fail :wrong_mesh }
+  if header.label is some(label) and label.name != @name { fail :wrong_field(label.name) }
   if @due is some(due) {
     label = header.label else fail :out_of_order
     if label.number != due { fail :wrong_number(due, label.number) }
@@ -247,8 +257,10 @@ pub fn Unpacker.unpack_into(edit self, packed: [u8], edit values: List<T>) fails
   }
 }
 
-// After a numbered step, only the next number will do.
-spec fn Unpacker.expects(self, label: Label?) -> Bool { @due is none or label?.number == @due }
+// A label has to name this field. After a numbered step, only the next number will do.
+spec fn Unpacker.expects(self, label: Label?) -> Bool {
+  (label is none or label?.name == @name) and (@due is none or label?.number == @due)
+}
 
 // The step is intact, is of this width and plan, has a label that's expected, and is a key step or
 // follows the last one.
@@ -280,9 +292,12 @@ internal spec fn Unpacker.is_after(self, last_label: Label?) -> Bool {
   if last_label is some(label) { @due == label.number + 1 } else { @due is none }
 }
 
+internal spec fn Unpacker.has_name(self, name: Str) -> Bool { @name == name }
+
 // Only the scratch space may differ.
 spec fn Unpacker.remembers_the_same_as(self, other: Unpacker<T>) -> Bool {
   identical(@plan, other.plan)
+    and @name == other.name
     and identical(@last, other.last)
     and @last_checksum == other.last_checksum
     and @due == other.due

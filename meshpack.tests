@@ -150,6 +150,7 @@ test "a failure's message has its numbers the right way round" {
   expect MeshError.no_such_point(4, 9).text()
     == "connection 4 names point 9, which isn't in the mesh"
   expect UnpackError.wrong_width(64).text() == "the step was packed from 64-bit floats"
+  expect UnpackError.wrong_field("voltage").text() == `the step was packed for the field "voltage"`
   expect UnpackError.wrong_number(2, 3).text()
     == "the step is out of order: number 2 was due, and it's number 3"
 }

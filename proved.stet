@@ -5,13 +5,15 @@ import ./meshpack { Label, Packer, Plan, Unpacker, Value, label_of }
 pub data Saved<T: Value> { values: List<T>, is_key: Bool }
 
 // Every value of every step comes back, bit for bit and at its own point.
-pub fn round_trip<T: Value>(plan: Plan, steps: [Saved<T>]) -> List<List<T>> {
+pub fn round_trip<T: Value>(plan: Plan, name: Str, steps: [Saved<T>]) -> List<List<T>> {
   claim succeeds == every step in steps { step.values.size == plan.point_count() }
   claim if succeeds {
     result.size == steps.size and every k, step in steps { identical(result[k], step.values) }
   }
 
-  var packer = Packer<T>.new(plan), unpacker = Unpacker<T>.new(plan), found = List<List<T>>()
+  var packer = Packer<T>.new(plan, name)
+  var unpacker = Unpacker<T>.new(plan, name)
+  var found = List<List<T>>()
   for k, step in steps {
     invariant unpacker.can_follow(packer, plan)
     invariant found.size == k and every j in 0..k {
@@ -29,13 +31,13 @@ pub fn round_trip<T: Value>(plan: Plan, steps: [Saved<T>]) -> List<List<T>> {
 }
 
 // Gives a reader any bytes in any order, and returns the labels of the steps that it accepts.
-pub fn accepted_labels<T: Value>(plan: Plan, arrivals: [List<u8>]) -> List<Label?> {
-  claim succeeds and are_consecutive(result) and are_of_field(result, "")
+pub fn accepted_labels<T: Value>(plan: Plan, name: Str, arrivals: [List<u8>]) -> List<Label?> {
+  claim succeeds and are_consecutive(result) and are_of_field(result, name)
 
-  var unpacker = Unpacker<T>.new(plan), labels = List<Label?>()
+  var unpacker = Unpacker<T>.new(plan, name), labels = List<Label?>()
   for packed in arrivals {
     invariant are_consecutive(labels)
-    invariant are_of_field(labels, "")
+    invariant are_of_field(labels, name) and unpacker.has_name(name)
     invariant labels.is_empty() or unpacker.is_after(labels[labels.size - 1])
 
     _ = unpacker.unpack(packed) catch _ { continue }

@@ -12,7 +12,7 @@ test "a run with key steps comes back, on a mesh with crowded points" (seed: u64
     steps.push(Saved { values, is_key: rng.chance(0.3) })
   }
 
-  expect round_trip(plan, steps) == steps.map(step => step.values)
+  expect round_trip(plan, "temperature", steps) == steps.map(step => step.values)
 }
 
 test "of steps that arrive in any order, a reader accepts just the one that's due" (seed: u64) {
@@ -30,5 +30,5 @@ test "of steps that arrive in any order, a reader accepts just the one that's du
     if number == expected.size { expected.push(Label { name: "", number }) }
   }
 
-  expect accepted_labels<u64>(plan, arrivals) == expected
+  expect accepted_labels<u64>(plan, "", arrivals) == expected
 }

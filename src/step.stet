@@ -28,6 +28,7 @@ pub type UnpackError =
   | damaged
   | wrong_width(packed_width: u8)
   | wrong_mesh
+  | wrong_field(packed_name: Text)
   // These two both mean that the step is out of order. The first is for when another number was
   // due.
   | wrong_number(due: Int, packed_number: Int)
@@ -40,6 +41,7 @@ UnpackError is Shown {
       :damaged => "the step is damaged or incomplete"
       :wrong_width(packed_width) => "the step was packed from {packed_width}-bit floats"
       :wrong_mesh => "the step was packed for another mesh"
+      :wrong_field(packed_name) => "the step was packed for the field \"{packed_name}\""
       :wrong_number(due, packed_number) =>
         "the step is out of order: number {due} was due, and it's number {packed_number}"
       :out_of_order => "the step doesn't follow the last one that was unpacked"

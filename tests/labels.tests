@@ -3,6 +3,7 @@ import codec
 import meshpack { Label, Packer, Plan, Unpacker, WrongValueCount, is_key_step, label_of }
 
 fn plan() -> Plan { Plan.new([0, 0, 0, 1], [(0, 1), (1, 2), (2, 0), (2, 3)]) }
+fn new_reader() -> Unpacker<F64> { Unpacker<F64>.new(plan(), "temperature") }
 fn everywhere(value: F64) -> List<F64> { List.filled(4, value) }
 
 // Six steps, of which the first and the fourth are key steps.
@@ -80,7 +81,7 @@ test "counting goes on past 2^32 - 1, and a refused call takes no number" {
 
 test "a lost step is noticed, even just before a key step" {
   t = temperatures()
-  var reader = Unpacker<F64>.new(plan())
+  var reader = new_reader()
   expect reader.unpack(t[0]) == everywhere(20.0)
   expect reader.unpack(t[1]) == everywhere(21.0)
   expect reader.unpack(t[3]) fails :wrong_number(2, 3)
@@ -90,7 +91,7 @@ test "a lost step is noticed, even just before a key step" {
 
 test "a key step can't be read twice, until the reader is restarted" {
   t = temperatures()
-  var reader = Unpacker<F64>.new(plan())
+  var reader = new_reader()
   for packed in t[..4] { _ = reader.unpack(packed) }
   expect reader.unpack(t[3]) fails :wrong_number(4, 3)
   expect reader.unpack(t[0]) fails :wrong_number(4, 0)
@@ -100,7 +101,7 @@ test "a key step can't be read twice, until the reader is restarted" {
 }
 
 test "a new reader can start at a later key step" {
-  var reader = Unpacker<F64>.new(plan())
+  var reader = new_reader()
   expect temperatures()[3..].map(packed => reader.unpack(packed))
     == [everywhere(23.0), everywhere(24.0), everywhere(25.0)]
 }
@@ -111,7 +112,7 @@ test "a new Packer can carry on a run, but its steps don't follow those that the
   packer.restart(2)
   (a, b) = (packer.pack(everywhere(30.0)), packer.pack(everywhere(31.0)))
 
-  var reader = Unpacker<F64>.new(plan()), other = copy reader
+  var reader = new_reader(), other = copy reader
   expect [t[0], t[1], a, b].map(packed => reader.unpack(packed))
     == [20.0, 21.0, 30.0, 31.0].map(everywhere)
 
@@ -121,7 +122,7 @@ test "a new Packer can carry on a run, but its steps don't follow those that the
 
 test "steps with no label read as they did, but not after a numbered step" {
   (t, saved) = (temperatures(), unlabeled())
-  var reader = Unpacker<F64>.new(plan())
+  var reader = new_reader()
   expect reader.unpack(saved[0]) == everywhere(20.0)
   expect reader.unpack(saved[1]) == everywhere(21.0)
   expect reader.unpack(saved[1]) fails :out_of_order
@@ -134,9 +135,36 @@ test "steps with no label read as they did, but not after a numbered step" {
 }
 
 test "another field's key step is refused, even if it has the number that's due" {
-  mine = run("", [20.0, 21.0, 22.0, 23.0, 24.0, 25.0])
-  var reader = Unpacker<F64>.new(plan())
-  for packed in mine[..3] { _ = reader.unpack(packed) }
-  expect reader.unpack(voltages()[3]) fails _
-  expect reader.unpack(mine[3]) == everywhere(23.0)
+  t = temperatures()
+  var reader = new_reader()
+  for packed in t[..3] { _ = reader.unpack(packed) }
+  expect reader.unpack(voltages()[3]) fails :wrong_field("voltage")
+  expect reader.unpack(voltages()[0]) fails :wrong_field("voltage")
+  expect reader.unpack(t[3]) == everywhere(23.0)
+}
+
+test "names are compared exactly, and a restart keeps the reader's" {
+  var reader =
+    each(Unpacker<F64>.new(plan()), Unpacker<F64>.new(plan(), each("Temperature", "temperature ")))
+  expect reader.unpack(temperatures()[0]) fails :wrong_field("temperature")
+
+  var named = new_reader()
+  named.restart()
+  expect named.unpack(run("", [20.0; 6])[0]) fails :wrong_field("")
+}
+
+test "reasons are tried in the order damage, width, mesh, field, order" {
+  (packed, other_mesh) = (temperatures()[1], Plan.new([0, 0, 0, 1], []))
+  var narrow = Unpacker<F32>.new(other_mesh, "voltage")
+  expect narrow.unpack(packed[..packed.size - 1]) fails :damaged
+  expect narrow.unpack(packed) fails :wrong_width(64)
+
+  var elsewhere = Unpacker<F64>.new(other_mesh, "voltage")
+  expect elsewhere.unpack(packed) fails :wrong_mesh
+
+  var reader = Unpacker<F64>.new(plan(), "voltage")
+  expect reader.unpack(packed) fails :wrong_field("temperature")
+
+  var narrow_here = Unpacker<F32>.new(plan(), "voltage")
+  expect narrow_here.unpack(temperatures()[0]) fails :wrong_width(64)
 }
