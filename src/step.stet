@@ -76,12 +76,15 @@ pub spec fn has_header(bytes: [u8], header: Header) -> Bool {
 }
 
 pub spec fn has_label(bytes: [u8], label: Label?) -> Bool {
-  Label { name, number } = label else return bytes.get(3) == '1'
-  at = if bytes.get(13) == 0 { 14 } else { 22 }
-  bytes.get(3) == '2'
-    and bytes.le64(at) == number
-    and bytes.le64(at + 8) == name.size
-    and bytes.slice(at + 16, at + 16 + name.size) == name.bytes
+  given = label else return bytes.get(3) == '1'
+  start = if bytes.get(13) == 0 { 14 } else { 22 }
+  bytes.get(3) == '2' and start <= bytes.size and starts_with_label(bytes[start..], given)
+}
+
+spec fn starts_with_label(bytes: [u8], label: Label) -> Bool {
+  bytes.le64(0) == label.number
+    and bytes.le64(8) == label.name.size
+    and bytes.slice(16, 16 + label.name.size) == label.name.bytes
 }
 
 // The bytes are a whole step that has this header and these blocks.
@@ -176,6 +179,15 @@ fn parse_body(body: [u8], is_labeled: Bool, checksum: u64) -> Step {
 }
 
 fn parse_label(edit input: cursor.Cursor) -> Label {
+  claim if succeeds {
+    starts_with_label(old input.rest, result)
+      and input.rest == (old input.rest)[16 + result.name.size..]
+  }
+
+  claim every label: Label {
+    if starts_with_label(old input.rest, label) { succeeds and result == label }
+  }
+
   number = StepNumber.of(input.le64()) else fail UnpackError.damaged
   name_size = Size.of(input.le64()) else fail UnpackError.damaged
   name = input.bytes(name_size).utf8() else fail UnpackError.damaged
