@@ -168,3 +168,11 @@ test "reasons are tried in the order damage, width, mesh, field, order" {
   var narrow_here = Unpacker<F32>.new(plan(), "voltage")
   expect narrow_here.unpack(temperatures()[0]) fails :wrong_width(64)
 }
+
+test "a name may be long, or hold any character" {
+  name = each("a\0b\n", "温度 🌡", "x".repeat(100_000))
+  var reader = Unpacker<F64>.new(plan(), name), other = Unpacker<F64>.new(plan(), name + "x")
+  packed = run(name, [20.0; 6])[0]
+  expect reader.unpack(packed) == everywhere(20.0)
+  expect other.unpack(packed) fails :wrong_field(found) and found == name
+}
