@@ -57,3 +57,24 @@ test "steps that the first version packed still unpack" {
     expect unpacker.unpack(packed) == expected
   }
 }
+
+test "steps with a name and a number keep their bytes" {
+  saved = [
+    "4d504b324097390564376fafbf0000000000000000000b0000000000000074656d70657261747572"
+      + "652e0040010000000000000000000000000000000000000000000000000000000000000001010001"
+      + "00000000000068006843a5838914a02a",
+    "4d504b324097390564376fafbf016843a5838914a02a01000000000000000b000000000000007465"
+      + "6d706572617475726526003201000000000000000000000000000000000000000000000000010100"
+      + "0100000000000000432005c78a0edc63",
+  ]
+
+  plan = Plan.new([0, 0, 0, 1], [(0, 1), (1, 2), (2, 0), (2, 3)])
+  var packer = Packer<F64>.new(plan, "temperature")
+  var unpacker = Unpacker<F64>.new(plan, "temperature")
+  for index, hex in saved {
+    (packed, values) =
+      (codec.from_hex(hex) else panic("it's hex"), List.filled(4, 20.0 + F64(index)))
+    expect packer.pack(values) == packed
+    expect unpacker.unpack(packed) == values
+  }
+}
