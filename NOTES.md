@@ -1,15 +1,9 @@
 # Notes
 
 ## Open questions
-- **How should a caller pass a not-a-number whose bits matter?** Stet's `F64` and `F32` have only one
-  NaN, so a sign or a payload is gone before this package sees it. A field can therefore also be
-  given as IEEE 754 bit patterns, in `u64` or `u32`, and then every pattern comes back.
-- **May a neighbor across a boundary fill a spare place?** SPEC.md only says that the same material
-  comes first. We take it that one such neighbor beats any number across the boundary, since
-  materials warm at different rates and mixing them spoils the prediction.
-- **Do steps have to resist tampering?** We take it that they don't. Whoever can write a step can
-  give it a right CRC, or the CRC of another step, and the reader then gets wrong numbers. Stopping
-  that needs a keyed hash, which would change the format and slow each step.
+- **Should "out of order" be one case of `UnpackError`?** It's two: `:wrong_number` gives both numbers,
+  and `:out_of_order` is for the rest. Adding the numbers to `:out_of_order` would stop an existing
+  `catch :out_of_order` from compiling. As it is, that compiles, but lets `:wrong_number` pass up.
 
 ## Rules that must always hold
 1. Every float comes back bit for bit, including negative zero and not-a-number values.
@@ -21,6 +15,7 @@
    and never gives wrong numbers. Until I restart my reader, I get my own field's numbered steps one
    after another, with none missed, repeated or swapped, or else a refusal.
 7. A call that's refused changes nothing, so I can carry on with the right input.
+8. Every step that I've already saved still reads back bit for bit.
 
 ## Other rules
 - A step doesn't hold its plan. The reader plans again, so the planner's choices are part of the
@@ -31,4 +26,10 @@
   last step alone.
 - A point's connection to itself is ignored, and one to a point that isn't there is refused.
 - A mesh has at most 2^32 - 1 points.
-- A lost or damaged step makes those after it unreadable, up to the next key step.
+- No neighbor across a boundary is used while one of the same material has been visited, even to fill
+  a spare place.
+- A lost or damaged step makes those after it unreadable, up to the next key step, and the reader has
+  to be restarted to accept that.
+- A key step isn't tied to the run before it. Any that has the right name and number is accepted.
+- Bad blocks under a good checksum are only found by decoding them, so that damage is reported after
+  the other reasons.

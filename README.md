@@ -46,6 +46,25 @@ one loses a NaN's sign and payload.
 
 **Give each field its own name.** That's all that tells two fields' key steps apart on one mesh.
 
+**A refused step says why.** The reasons are tried in this order. To handle every step that's out of
+order, catch both of the last two.
+
+| Reason | The step |
+|-|-|
+| `:not_a_step`, `:damaged` | isn't one, or has been cut or changed |
+| `:wrong_width(packed_width)` | holds floats of the other width |
+| `:wrong_mesh` | is from another plan |
+| `:wrong_field(packed_name)` | has another name |
+| `:wrong_number(due, packed_number)` | is out of order, since another number was due |
+| `:out_of_order` | isn't a key step and doesn't follow the last one, or has no number when the last one had |
+
+**Steps that were saved before names and numbers** still read, under any name, and their key steps
+in any order. After a numbered step they need a restart. After one of them, the reader accepts any
+numbered key step of its field.
+
+**Only unpack steps from a source that you trust.** A forged one can give wrong numbers, or take 16
+times its size in memory.
+
 The format is described at the tops of src/step.stet, src/block.stet and src/huffman.stet.
 
 ## The demo
@@ -58,7 +77,7 @@ That's a million points, numbered at random, with 6.9 million connections. They 
 as F64, and 6.1 as F32.
 
 Doubles shrink less because their low bits are close to noise. Pure noise grows by about 0.03% as F64
-and 0.06% as F32, and a step in which nothing changed takes 645 bytes.
+and 0.06% as F32, and a step in which nothing changed takes 661 bytes plus its name.
 
 ## Speed
 
@@ -87,12 +106,19 @@ numbers and wrong refusals, but not a panic. They take it that a parallel loop g
 result.
 
 **The round trip** (proved.stet, and `pack` and `unpack_into` in meshpack.stet)
-- With the plan that packed it, every step is accepted in its turn, and a key step at any time. Each
-  value comes back bit for bit and at its own point, for `F64`, `F32`, `u64` and `u32`.
+- With the plan and the name that packed it, every step is accepted in its turn, and any key step by
+  a reader that's new or restarted. Each value comes back bit for bit and at its own point, for
+  `F64`, `F32`, `u64` and `u32`. That holds for the layout with no name or number too.
 - That covers every stage between the values and the bytes: the ordered integers, the changes, the
   move to and from the visiting order, the prediction, each error's size and low bits, the Huffman
   decoder, the bit fields and the step's layout. So the counts and widths that are added in bytes,
   or side by side in one word, never wrap or run into each other.
+
+**Names and numbers** (proved.stet, and the Packer's calls in meshpack.stet)
+- Each step has its Packer's name. The numbers start at 0, or where a restart sets them, and go up by
+  one for each step that's packed. `label_of` gives both back.
+- Whatever bytes a reader is given, each named step that it accepts has the reader's name. Once it
+  has accepted a numbered step, and until it's restarted, each one that it accepts has the next number.
 
 **The plan** (src/plan.stet)
 - It visits each point once.
@@ -109,7 +135,7 @@ result.
 - A step is only accepted if its signature and checksum are right, it has the reader's width and its
   plan's fingerprint, and it's a key step or names the checksum of the last one that was unpacked.
   Two plans or two steps can share a 64-bit CRC by chance or by forgery, and nothing rules that out.
-- A new Unpacker accepts only a key step, and `is_key_step` gives the right answer for any packed
+- A new or restarted Unpacker accepts only a key step, and `is_key_step` gives the right answer for any packed
   step.
 - A refused call changes neither the caller's list nor anything that a later call depends on.
 
@@ -119,7 +145,8 @@ A bug in any of these would panic. The tests run them on generated meshes and va
 
 - Each block's Huffman code is complete, and has all the block's sizes. Building it isn't proved.
 - A region's points, after its first, are predicted from inside it. Unpacking side by side needs that.
-- Indexes and sums that the compiler can't prove safe, such as the room left in a buffer.
+- Indexes and sums that the compiler can't prove safe, such as the room left in a buffer, or a step's
+  number staying below 2^63 - 1.
 
 ## What's only tested
 
@@ -129,7 +156,8 @@ A bug in any of these would panic. The tests run them on generated meshes and va
   each block.
 - That saved steps stay readable, and that the benchmark's steps have the plan and the blocks that the
   first version gave them.
-- Which reason a refused step is given.
+- Which reason a refused step is given. Those for its field and its order are compared with a plain
+  model (tests/reading.tests).
 - That the checksum catches a flipped bit or a missing byte, and that a bad block under a good
   checksum is refused or decoded without a panic.
 - The built program on several cores, with a million points. The limit on points is tried only in the
