@@ -118,7 +118,8 @@ result.
 - Each step has its Packer's name. The numbers start at 0, or where a restart sets them, and go up by
   one for each step that's packed. `label_of` gives both back.
 - Whatever bytes a reader is given, each named step that it accepts has the reader's name. Once it
-  has accepted a numbered step, and until it's restarted, each one that it accepts has the next number.
+  has accepted a numbered step, and until it's restarted, each one that it accepts has the next
+  number.
 
 **The plan** (src/plan.stet)
 - It visits each point once.

@@ -288,11 +288,10 @@ spec fn Unpacker.has_just_read(self, packed: [u8]) -> Bool {
   }
 }
 
+// The number that's due is the one after this label's.
 internal spec fn Unpacker.is_after(self, last_label: Label?) -> Bool {
   if last_label is some(label) { @due == label.number + 1 } else { @due is none }
 }
-
-internal spec fn Unpacker.has_name(self, name: Str) -> Bool { @name == name }
 
 // Only the scratch space may differ.
 spec fn Unpacker.remembers_the_same_as(self, other: Unpacker<T>) -> Bool {

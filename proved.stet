@@ -36,8 +36,6 @@ pub fn accepted_labels<T: Value>(plan: Plan, name: Str, arrivals: [List<u8>]) ->
 
   var unpacker = Unpacker<T>.new(plan, name), labels = List<Label?>()
   for packed in arrivals {
-    invariant are_consecutive(labels)
-    invariant are_of_field(labels, name) and unpacker.has_name(name)
     invariant labels.is_empty() or unpacker.is_after(labels[labels.size - 1])
 
     _ = unpacker.unpack(packed) catch _ { continue }
