@@ -1,12 +1,11 @@
 # Notes
 
 ## Open questions
-- **Should "out of order" be one case of `UnpackError`?** It's two: `:wrong_number` gives both numbers,
-  and `:out_of_order` is for the rest. Adding the numbers to `:out_of_order` would stop an existing
-  `catch :out_of_order` from compiling. As it is, that compiles, but lets `:wrong_number` pass up.
+None.
 
 ## Rules that must always hold
-1. Every float comes back bit for bit, including negative zero and not-a-number values.
+1. Every float comes back bit for bit, including negative zero and not-a-number values. That holds at
+   every depth, whatever the earlier steps held, and whichever key step I start from.
 2. Every value comes back at the point number that I gave it, however my mesh is connected.
 3. A point is predicted only from connected points that are decoded before it.
 4. A neighbor across a material boundary is never chosen ahead of one in the same material.
@@ -14,8 +13,12 @@
 6. A step that's damaged by accident, from another plan, of another field or out of order is refused,
    and never gives wrong numbers. Until I restart my reader, I get my own field's numbered steps one
    after another, with none missed, repeated or swapped, or else a refusal.
-7. A call that's refused changes nothing, so I can carry on with the right input.
+7. A call that's refused changes nothing, including what later steps look back on, so I can carry on
+   with the right input.
 8. Every step that I've already saved still reads back bit for bit.
+9. Raising the depth never makes any step of my run larger, except by up to 4 bytes against depth 1.
+10. A step that claims to look back further than its depth, or beyond the last key step, is refused as
+    damaged, even under a good checksum.
 
 ## Other rules
 - A step doesn't hold its plan. The reader plans again, so the planner's choices are part of the
@@ -23,7 +26,7 @@
 - Two meshes that give the same plan can read each other's steps.
 - A material's number means nothing, except that points with the same number are of one material.
 - A mesh may be empty or in several pieces. The first point of each piece is predicted from its own
-  last step alone.
+  earlier steps alone.
 - A point's connection to itself is ignored, and one to a point that isn't there is refused.
 - A mesh has at most 2^32 - 1 points.
 - No neighbor across a boundary is used while one of the same material has been visited, even to fill
@@ -33,3 +36,8 @@
 - A key step isn't tied to the run before it. Any that has the right name and number is accepted.
 - Bad blocks under a good checksum are only found by decoding them, so that damage is reported after
   the other reasons.
+- The depth only changes at a key step. Any other step with a new depth is refused as damaged, and so
+  is one that has no label and a depth over 1.
+- Only a reader knows where the last key step was. So a look beyond it, or a new depth, is reported
+  after the other reasons too, and isn't noticed when I just ask a step for its depth.
+- The bytes that a Packer compares to choose a look are the whole step's, and all points share one look.
