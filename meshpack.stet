@@ -17,6 +17,8 @@ import ./src/step { Header }
 
 pub trait Value = ordered.Value
 pub type Plan = planning.Plan
+pub type Depth = step.Depth
+pub type LookBack = step.LookBack
 pub type Label = step.Label
 pub type StepNumber = step.StepNumber
 pub type MeshError = mesh.MeshError
@@ -98,6 +100,7 @@ pub fn Packer.pack(edit self, values: [T]) -> List<u8> fails WrongValueCount {
   header = Header {
     width: width_of<T.Integer>(),
     fingerprint: @plan.fingerprint,
+    look_back: LookBack { depth: 1, steps: if @last_checksum is none { 0 } else { 1 } },
     follows: @last_checksum,
     label: @next,
   }
@@ -123,7 +126,7 @@ pub fn Packer.restart(edit self, number: u32? = none) {
 
 // Whether a packed step can be unpacked without any before it.
 pub fn is_key_step(packed: [u8]) -> Bool fails UnpackError {
-  claim if succeeds { step.is_intact(packed) and result == (packed[13] == 0) }
+  claim if succeeds { step.is_intact(packed) and result == step.is_key(packed) }
 
   // Any whole step gets an answer.
   claim every header: Header {
@@ -147,6 +150,22 @@ pub fn label_of(packed: [u8]) -> Label? fails UnpackError {
   step.parse(packed).header.label
 }
 
+// The depth that a step was packed at, and how many earlier steps it looked back on.
+pub fn look_back_of(packed: [u8]) -> LookBack fails UnpackError {
+  claim if succeeds {
+    step.is_intact(packed) and step.has_look_back(packed, result)
+  }
+
+  // Any whole step gets an answer.
+  claim every header: Header {
+    every blocks: List<List<u8>> {
+      if step.is_step(packed, header, blocks) { succeeds and result == header.look_back }
+    }
+  }
+
+  step.parse(packed).header.look_back
+}
+
 // Unpacks the steps of one field. T has to be as wide as the Packer's was.
 pub type Unpacker<T: Value> {
   plan: Plan,
@@ -167,7 +186,7 @@ pub type Unpacker<T: Value> {
 // It will refuse any step that was packed under another name.
 pub fn Unpacker.new(take plan: Plan, name: Str = "") -> Unpacker<T> {
   // It can only start at a key step, which may have any number.
-  claim every packed: List<u8> { not result.may_accept(packed) or packed[13] == 0 }
+  claim every packed: List<u8> { not result.may_accept(packed) or step.is_key(packed) }
   claim result.name == name and result.due is none
 
   count = plan.point_count()
@@ -239,6 +258,7 @@ pub fn Unpacker.unpack_into(edit self, packed: [u8], edit values: List<T>) fails
 
   if header.follows is not none and header.follows != @last_checksum { fail :out_of_order }
 
+  if header.look_back.depth > 1 { fail :damaged }
   if not decode_errors(blocks, edit @changes[..@plan.point_count()]) { fail :damaged }
   spec errors = @changes
 
@@ -331,6 +351,7 @@ spec fn header_for<T: Value>(plan: Plan, label: Label?, follows: u64?) -> Header
   Header {
     width: if T.Integer.width == 32 { 32 } else { 64 },
     fingerprint: plan.fingerprint,
+    look_back: LookBack { depth: 1, steps: if follows is none { 0 } else { 1 } },
     follows,
     label,
   }

@@ -3,7 +3,8 @@
 //   4 bytes   "MPK2"
 //   1 byte    the width of its floats, 32 or 64
 //   8 bytes   the plan's fingerprint
-//   1 byte    0 for a key step, or 1 for a step that needs the one before
+//   1 byte    in its low half, how many steps it looks back on, which is 0 for a key step.
+//             In its high half, the depth that it was packed at, less 1
 //   8 bytes   the checksum of the step before, unless this is a key step
 //   8 bytes   the step's number
 //   8 bytes   the length of the field's name
@@ -14,7 +15,7 @@
 // Each checksum covers the one before it, so it stands for all the steps since the last key step.
 //
 // The number and the name are the step's label. The first version's steps begin with "MPK1" and
-// have no label, but are otherwise the same.
+// have no label, but are otherwise the same. Their depth is always 1.
 import crc
 import cursor
 import leb128
@@ -55,7 +56,15 @@ pub type StepNumber = Int where 0 <= it < Int.max_value()
 // Which field a step is of, and which of that field's steps it is.
 pub data Label { name: Text, number: StepNumber }
 
-pub data Header { width: u8, fingerprint: u64, follows: u64?, label: Label? }
+// The most earlier steps that a step may look back on.
+pub type Depth = Int where 1 <= it <= 8
+
+// The depth that a step was packed at, and how many earlier steps it looked back on.
+pub data LookBack { depth: Depth, steps: Int } where 0 <= steps <= depth
+
+pub data Header { width: u8, fingerprint: u64, look_back: LookBack, follows: u64?, label: Label? }
+  where (follows is none) == (look_back.steps == 0) and (label is not none or look_back.depth == 1)
+
 pub data Step { header: Header, blocks: List<[u8]>, checksum: u64 }
 
 // The bytes begin with a signature, and end with the checksum of all the others.
@@ -70,14 +79,20 @@ pub spec fn checksum_in(bytes: [u8]) -> u64 { bytes.le64(bytes.size - 8) else 0 
 pub spec fn has_header(bytes: [u8], header: Header) -> Bool {
   bytes.get(4) == header.width
     and bytes.le64(5) == header.fingerprint
-    and bytes.get(13) == u8(header.follows is not none)
+    and has_look_back(bytes, header.look_back)
     and (header.follows is none or bytes.le64(14) == header.follows)
     and has_label(bytes, header.label)
 }
 
+pub spec fn has_look_back(bytes: [u8], look_back: LookBack) -> Bool {
+  bytes.get(13) == 16 * (look_back.depth - 1) + look_back.steps
+}
+
+pub spec fn is_key(bytes: [u8]) -> Bool { bytes.get(13) is some(byte) and byte % 16 == 0 }
+
 pub spec fn has_label(bytes: [u8], label: Label?) -> Bool {
   given = label else return bytes.get(3) == '1'
-  start = if bytes.get(13) == 0 { 14 } else { 22 }
+  start = if is_key(bytes) { 14 } else { 22 }
   bytes.get(3) == '2' and start <= bytes.size and starts_with_label(bytes[start..], given)
 }
 
@@ -108,7 +123,7 @@ pub fn write(header: Header, blocks: [List<u8>]) -> (List<u8>, u64) {
   var bytes = copy (if header.label is none { unlabeled_signature } else { signature }).bytes
   bytes.push(header.width)
   bytes.put_le64(header.fingerprint)
-  bytes.push(u8(header.follows is not none))
+  bytes.push(u8(16 * (header.look_back.depth - 1) + header.look_back.steps))
   if header.follows is some(follows) { bytes.put_le64(follows) }
   if header.label is some(label) {
     bytes.put_le64(u64(label.number))
@@ -164,18 +179,22 @@ fn parse_body(body: [u8], is_labeled: Bool, checksum: u64) -> Step {
   var input = cursor.new(body)
   width = input.u8()
   fingerprint = input.le64()
-  follows: u64? = match input.u8() {
-    0 => none
-    1 => input.le64()
-    else => fail UnpackError.damaged
-  }
-
+  look_back = parse_look_back(input.u8())
+  if look_back.depth > 1 and not is_labeled { fail UnpackError.damaged }
+  follows: u64? = if look_back.steps == 0 { none } else { input.le64() }
   label: Label? = if is_labeled { parse_label(edit input) } else { none }
   Step {
-    header: Header { width, fingerprint, follows, label },
+    header: Header { width, fingerprint, look_back, follows, label },
     blocks: parse_blocks(input.rest),
     checksum,
   }
+}
+
+fn parse_look_back(byte: u8) -> LookBack {
+  depth = Depth.of(byte / 16 + 1) else fail UnpackError.damaged
+  steps = byte % 16
+  if steps > depth { fail UnpackError.damaged }
+  LookBack { depth, steps }
 }
 
 fn parse_label(edit input: cursor.Cursor) -> Label {

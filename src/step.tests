@@ -1,5 +1,5 @@
-fn sample(label: Label?) -> List<u8> {
-  write(Header { width: 64, fingerprint: 5, follows: 6, label }, [[7, 8], [9]]).0
+fn sample(label: Label?, look_back: LookBack = LookBack { depth: 1, steps: 1 }) -> List<u8> {
+  write(Header { width: 64, fingerprint: 5, look_back, follows: 6, label }, [[7, 8], [9]]).0
 }
 
 fn sealed(take bytes: List<u8>) -> List<u8> {
@@ -16,6 +16,13 @@ test "a step, worked by hand" {
 test "a step with no label, worked by hand" {
   header = concat(["MPK1", [64], u64(5).le_bytes(), [1], u64(6).le_bytes()])
   expect sample(none) == sealed(header + [2, 7, 8, 1, 9])
+}
+
+test "a step that looks back on three of eight, worked by hand" {
+  header = concat(["MPK2", [64], u64(5).le_bytes(), [0x73], u64(6).le_bytes()])
+  label = concat([u64(4).le_bytes(), u64(0).le_bytes()])
+  expect sample(Label { name: "", number: 4 }, LookBack { depth: 8, steps: 3 })
+    == sealed(header + label + [2, 7, 8, 1, 9])
 }
 
 test "a step reads back as it was written" (header: Header, blocks: List<List<u8>>) {
@@ -56,6 +63,24 @@ test "nor does it excuse a wrong label" {
   expect parse(with_label(4, each(3, 1 << 56, u64.max_value()), "ab")) fails :damaged
   expect parse(with_label(each((1 << 63) - 1, u64.max_value()), 2, "ab")) fails :damaged
   expect parse(with_label(4, 2, ['a', 0xff])) fails :damaged
+}
+
+test "nor a depth over 8, a look beyond the depth, or a depth over 1 with no label" {
+  (is_labeled, depth, steps) = (each(false, true), each(1..=16), each(0..16))
+  bytes = sealed(concat([
+    if is_labeled { "MPK2" } else { "MPK1" },
+    [64],
+    u64(5).le_bytes(),
+    [u8(16 * (depth - 1) + steps)],
+    List.filled(if steps > 0 { 8 } else { 0 }, u8(6)),
+    List.filled(if is_labeled { 16 } else { 0 }, u8(0)),
+  ]))
+
+  if steps <= depth <= (if is_labeled { 8 } else { 1 }) {
+    expect parse(bytes).header.look_back == LookBack { depth, steps }
+  } else {
+    expect parse(bytes) fails :damaged
+  }
 }
 
 // A key step that has no blocks.

@@ -1,6 +1,8 @@
 // Steps' names and numbers, as a user of the package sees them.
 import codec
-import meshpack { Label, Packer, Plan, Unpacker, WrongValueCount, is_key_step, label_of }
+import meshpack {
+  Label, LookBack, Packer, Plan, Unpacker, WrongValueCount, is_key_step, label_of, look_back_of,
+}
 
 fn plan() -> Plan { Plan.new([0, 0, 0, 1], [(0, 1), (1, 2), (2, 0), (2, 3)]) }
 fn new_reader() -> Unpacker<F64> { Unpacker<F64>.new(plan(), "temperature") }
@@ -47,6 +49,16 @@ test "a damaged step can't be asked for its label" {
 
 test "a step that the first version saved has no label" {
   for packed in unlabeled() { expect label_of(packed) is none }
+}
+
+test "it has depth 1, and looked back on one step unless it's a key step" {
+  for steps, packed in unlabeled() { expect look_back_of(packed) == LookBack { depth: 1, steps } }
+}
+
+test "a damaged step can't be asked how far it looked back" {
+  packed = temperatures()[4]
+  expect look_back_of(packed[..packed.size - 1]) fails :damaged
+  expect look_back_of("temperature") fails :not_a_step
 }
 
 test "a step keeps any name, and grows by just that and 16 bytes" (name: Text) {
