@@ -53,6 +53,21 @@ pub fn errors(plan: Plan, last: [u64], now: [u64]) -> List<i128> {
   })
 }
 
+// The next number on the polynomial through the last `count` of these, by Lagrange's formula.
+pub fn extended(numbers: [i128], count: Int) -> i128 {
+  var next = i128(0)
+  for back in 1..=count {
+    var above = 1, below = 1
+    for other in 1..=count {
+      if other != back { (above, below) = (above * other, below * (other - back)) }
+    }
+
+    next += numbers[numbers.size - back] * above / below
+  }
+
+  next
+}
+
 fn ordered(bits: u64) -> i128 {
   magnitude = i128(bits % (1 << 63))
   if bits >= 1 << 63 { -1 - magnitude } else { magnitude }
