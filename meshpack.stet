@@ -9,6 +9,7 @@ part src/proofs/meshpack
 import parallel
 import ./src/block
 import ./src/changes { zeros }
+import ./src/curves { Curves }
 import ./src/mesh
 import ./src/ordered { Word }
 import ./src/plan as planning
@@ -41,6 +42,7 @@ pub type Packer<T: Value> {
   // The last step's values in the caller's numbering, and its checksum.
   last: List<T.Integer>,
   last_checksum: u64?,
+  curves: Curves<T.Integer>,
 
   // Scratch space, which is kept to save allocating it at every step.
   grouped: List<T.Integer>,
@@ -49,8 +51,9 @@ pub type Packer<T: Value> {
   claim @last.size == @plan.order.size and @grouped.size == @last.size
   claim ends_with_zero(@changes, @last.size)
 
-// Each step will have this name, and they'll be numbered from 0.
-pub fn Packer.new(take plan: Plan, name: Str = "") -> Packer<T> {
+// Each step will have this name, and they'll be numbered from 0. Each looks back on as many earlier
+// steps as pack it smallest, up to `depth`. For a depth that comes from input, use `Depth.of`.
+pub fn Packer.new(take plan: Plan, name: Str = "", depth: Depth = 1) -> Packer<T> {
   claim result.next == Label { name, number: 0 }
 
   count = plan.point_count()
@@ -59,6 +62,7 @@ pub fn Packer.new(take plan: Plan, name: Str = "") -> Packer<T> {
     next: Label { name, number: 0 },
     last: zeros(count),
     last_checksum: none,
+    curves: Curves.new(depth),
     grouped: zeros(count),
     changes: zeros(count + 1),
   }
@@ -96,11 +100,19 @@ pub fn Packer.pack(edit self, values: [T]) -> List<u8> fails WrongValueCount {
     edit @grouped,
     edit @changes[..count],
   )
-  blocks = encode_errors(@changes, @plan)
+  (steps, blocks) = if @last_checksum is none {
+    @curves = Curves.new(@curves.depth)
+    (0, encode_errors(@changes, @plan))
+  } else {
+    reach = @curves.reach()
+    @curves.advance(edit @changes)
+    encode_smallest(@curves, reach, @changes, @plan)
+  }
+
   header = Header {
     width: width_of<T.Integer>(),
     fingerprint: @plan.fingerprint,
-    look_back: LookBack { depth: 1, steps: if @last_checksum is none { 0 } else { 1 } },
+    look_back: LookBack { depth: @curves.depth, steps },
     follows: @last_checksum,
     label: @next,
   }
@@ -174,6 +186,7 @@ pub type Unpacker<T: Value> {
   // The last step's values in the caller's numbering, and its checksum.
   last: List<T.Integer>,
   last_checksum: u64?,
+  curves: Curves<T.Integer>,
 
   // The number that the next step has to have, if the last one had a number.
   due: Int?,
@@ -195,6 +208,7 @@ pub fn Unpacker.new(take plan: Plan, name: Str = "") -> Unpacker<T> {
     name,
     last: zeros(count),
     last_checksum: none,
+    curves: Curves.new(1),
     due: none,
     changes: zeros(count + 1),
   }
@@ -258,11 +272,13 @@ pub fn Unpacker.unpack_into(edit self, packed: [u8], edit values: List<T>) fails
 
   if header.follows is not none and header.follows != @last_checksum { fail :out_of_order }
 
-  if header.look_back.depth > 1 { fail :damaged }
+  LookBack { depth, steps } = header.look_back
+  if steps > 0 and (depth != @curves.depth or steps > @curves.reach()) { fail :damaged }
   if not decode_errors(blocks, edit @changes[..@plan.point_count()]) { fail :damaged }
   spec errors = @changes
 
   prediction.restore(edit @changes, @plan)
+  if steps == 0 { @curves = Curves.new(depth) } else { @curves.follow(steps, edit @changes) }
   @last_checksum = checksum
   @due = header.label.map(label => label.number + 1)
   values.truncate(@last.size)
@@ -355,6 +371,23 @@ spec fn header_for<T: Value>(plan: Plan, label: Label?, follows: u64?) -> Header
     follows,
     label,
   }
+}
+
+// Returns the number of steps to look back on that gives the fewest bytes, and its blocks. The
+// curves have just been advanced, and left `highest`.
+fn encode_smallest<W: Word>(
+  curves: Curves<W>,
+  reach: Depth,
+  highest: [W],
+  plan: Plan,
+) -> (Int, List<List<u8>>) {
+  var best_steps = 1, best = encode_errors(curves.last_strays(1, highest), plan)
+  for steps in 2..reach + 1 {
+    blocks = encode_errors(curves.last_strays(steps, highest), plan)
+    if step.framed_size(blocks) < step.framed_size(best) { (best_steps, best) = (steps, blocks) }
+  }
+
+  (best_steps, best)
 }
 
 fn encode_errors<W: Word>(changes: [W], plan: Plan) -> List<List<u8>> {

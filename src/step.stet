@@ -116,6 +116,11 @@ spec fn framed(blocks: [List<u8>]) -> [u8] {
   blocks.flat_map(block => leb128.encoding(block.size) + block)
 }
 
+// How many bytes these blocks add to a step.
+pub fn framed_size(blocks: [List<u8>]) -> Int {
+  blocks.sum(block => max(u64(block.size).bit_width(), 1).ceil_div(7) + block.size)
+}
+
 // Returns a step's bytes and its checksum.
 pub fn write(header: Header, blocks: [List<u8>]) -> (List<u8>, u64) {
   claim is_step(result.0, header, blocks) and checksum_in(result.0) == result.1

@@ -32,6 +32,12 @@ test "a step reads back as it was written" (header: Header, blocks: List<List<u8
   expect step.blocks.map(block => block.list()) == blocks
 }
 
+test "a block takes as many bytes as is said, with its length" {
+  header = parse(sample(none)).header
+  blocks = [List.filled(each(0, 1, 127, 128, 16_383, 16_384), u8(7)), [9]]
+  expect framed_size(blocks) == write(header, blocks).0.size - write(header, []).0.size
+}
+
 test "a step that's cut short, too long or wrong in any bit is refused" {
   bytes = sample(each(none, Label { name: "°C", number: 4 }))
   expect parse(bytes + [0]) fails :damaged
