@@ -1,14 +1,20 @@
 // Simulates a battery warming up, packs each step's temperatures, and checks that they come back.
 //
-// Its argument is the number of points along each side of the mesh, so 100 makes a million.
-import meshpack { Packer, Plan, Unpacker, Value }
+// Its arguments are the number of points along each side of the mesh, so 100 makes a million, and
+// the depth.
+import meshpack { Depth, Packer, Plan, Unpacker, Value }
 import ./battery { Battery }
 
 const step_count = 50
 
+// A mesh of 1625 points each way is the largest that a plan can number.
+type Side = Int where 3 <= it <= 1625
+
 fn main() -> u8 {
-  side = side_from_arguments() else {
-    Log.line("usage: demo [POINTS_PER_SIDE], from 3 to 1625")
+  (side, depth) = settings_from_arguments() else {
+    Log.line(
+      "usage: demo [POINTS_PER_SIDE [DEPTH]], with a side from 3 to 1625 and a depth from 1 to 8"
+    )
     return 2
   }
 
@@ -22,7 +28,7 @@ fn main() -> u8 {
   plan = Plan.new(battery.material_numbers(), battery.connections)
   Console.print("planned in {milliseconds(Clock.monotonic() - start)}")
 
-  var doubles = Trial<F64>.new(plan), singles = Trial<F32>.new(plan)
+  var doubles = Trial<F64>.new(plan, depth), singles = Trial<F32>.new(plan, depth)
   for _ in 0..step_count {
     battery.advance()
     doubles.add_step(battery.kelvin)
@@ -35,11 +41,11 @@ fn main() -> u8 {
   0
 }
 
-// A mesh of 1625 points each way is the largest that a plan can number.
-fn side_from_arguments() -> Size? {
+fn settings_from_arguments() -> (Side, Depth)? {
   match Env.args() {
-    [] => 30
-    [argument] if argument.to_int() is some(side) and 3 <= side <= 1625 => side
+    [] => (30, 1)
+    [side] => (try Side.of(try side.to_int()), 1)
+    [side, depth] => (try Side.of(try side.to_int()), try Depth.of(try depth.to_int()))
     else => none
   }
 }
@@ -53,8 +59,8 @@ type Trial<T: Value> {
   unpacking: Duration = 0s,
 }
 
-fn Trial.new(plan: Plan) -> Trial<T> {
-  Trial { packer: Packer<T>.new(plan), unpacker: Unpacker<T>.new(plan) }
+fn Trial.new(plan: Plan, depth: Depth) -> Trial<T> {
+  Trial { packer: Packer<T>.new(plan, depth: depth), unpacker: Unpacker<T>.new(plan) }
 }
 
 fn Trial.add_step<T: Value + Equal>(edit self, values: [T]) {
