@@ -43,13 +43,18 @@ fn to_bytes(bits: [Bool]) -> List<u8> {
   bytes
 }
 
-// The errors of a step of 64-bit floats in visiting order, given the bits of it and of the last.
-pub fn errors(plan: Plan, last: [u64], now: [u64]) -> List<i128> {
-  changes = plan.order.map(point => wrapped(ordered(now[point]) - ordered(last[point])))
-  List.filled_by(changes.size, position => {
-    theirs = plan.predictors[position].map(chosen => changes.get(chosen) else 0)
+// The errors of a step of 64-bit floats in visiting order, given the bits of it and of the steps
+// that it looks back on.
+pub fn errors(plan: Plan, earlier: [List<u64>], now: [u64]) -> List<i128> {
+  strays = plan.order.map(point => {
+    expected = extended(earlier.map(values => ordered(values[point])), earlier.size)
+    wrapped(ordered(now[point]) - expected)
+  })
+
+  List.filled_by(strays.size, position => {
+    theirs = plan.predictors[position].map(chosen => strays.get(chosen) else 0)
     mean = theirs[0] + wrapped(theirs.sum() - 4 * theirs[0] + 2).floor_div(4)
-    wrapped(changes[position] - mean)
+    wrapped(strays[position] - mean)
   })
 }
 

@@ -1,4 +1,4 @@
-// Meshes for the other tests.
+// Meshes and runs for the other tests.
 import random
 
 pub data Sample { materials: List<u32>, connections: List<(u32, u32)> }
@@ -60,6 +60,34 @@ pub fn Sample.restated(self, seed: u64) -> Sample {
 
   rng.shuffle(edit connections)
   Sample { materials: @materials.map(material => ~material), connections }
+}
+
+pub data Step { values: List<u64>, is_key: Bool }
+
+// Twelve steps in which each point's bits follow a polynomial, of a degree up to 8. There may be
+// noise, jumps, repeated steps and further key steps.
+pub fn run(point_count: Size, seed: u64) -> List<Step> {
+  var rng = random.new(seed), steps = List<Step>()
+  (degree, noise_bits, upsets) =
+    (rng.below(9), rng.below(3) * rng.below(20), 0.1 * F64(rng.below(3)))
+  var factors = List.filled_by(point_count, _ => List.filled_by(degree + 1, _ => rng.next() >> 40))
+  var t = u64(0)
+  for number in 0..12 {
+    if not rng.chance(upsets) { t += 1 }
+    if rng.chance(upsets) {
+      for edit row in factors { row[degree] = rng.next() }
+    }
+
+    values = factors.map(row => {
+      var bits = u64(0)
+      for factor in row { bits = bits *% t +% factor }
+      bits ^ u64(rng.below(1 << noise_bits))
+    })
+
+    steps.push(Step { values, is_key: number == 0 or rng.chance(upsets) })
+  }
+
+  steps
 }
 
 pub fn Sample.connects(self, a: u32, b: u32) -> Bool {

@@ -11,7 +11,7 @@ fn expect_plain_blocks(plan: Plan, seed: u64) {
   var last = List.filled(plan.point_count(), u64(0))
   for _ in 0..2 {
     now = last.map(bits => bits ^ (rng.next() >> rng.below(64)))
-    expected = plain.errors(plan, last, now).chunks(8192).map(errors => plain.block(errors))
+    expected = plain.errors(plan, [last], now).chunks(8192).map(errors => plain.block(errors))
     packed = packer.pack(now)
     expect step.parse(packed).blocks.map(block => block.list()) == expected
     last = now

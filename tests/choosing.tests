@@ -1,0 +1,97 @@
+// Which look a Packer takes, on generated meshes and runs.
+import meshpack { Depth, LookBack, Packer, Plan, Unpacker, Value, look_back_of }
+import /src/plain
+import /src/samples { Step }
+import /src/step
+
+fn pack_run<T: Value>(
+  plan: Plan,
+  depth: Depth,
+  run: [Step],
+  convert: fn(u64) -> T,
+) -> List<List<u8>> {
+  var packer = Packer<T>.new(plan, depth: depth)
+  run.map(saved => {
+    if saved.is_key { packer.restart() }
+    packer.pack(saved.values.map(convert))
+  })
+}
+
+fn expect_plain_choices(plan: Plan, depth: Depth, run: [Step]) {
+  var earlier = List<List<u64>>()
+  for t, packed in pack_run(plan, depth, run, bits => bits) {
+    if run[t].is_key { earlier.clear() }
+    header = step.parse(packed).header
+    choices = List.filled_by(min(earlier.size, depth) + 1, steps => {
+      errors = plain.errors(plan, earlier.last_items(steps), run[t].values)
+      step.write(header, errors.chunks(8192).map(chunk => plain.block(chunk))).0
+    })
+
+    var steps = if run[t].is_key { 0 } else { 1 }
+    for other in steps..choices.size {
+      if choices[other].size < choices[steps].size { steps = other }
+    }
+
+    expect look_back_of(packed) == LookBack { depth, steps }
+    expect packed == choices[steps]
+    earlier.push(run[t].values)
+  }
+}
+
+test "a step is the first of the smallest that the plain version can write" (
+  seed: u64,
+  depth: Depth,
+) {
+  sample = samples.tangle(seed)
+  plan = Plan.new(sample.materials, sample.connections)
+  expect_plain_choices(plan, depth, samples.run(plan.point_count(), seed))
+}
+
+test "a look is chosen for all of a step's blocks together" {
+  // The last block's points move in lines. The first block's stand still, or else jump once.
+  plan = Plan.new(List.filled(8192 + 100, u32(0)), [])
+  jump = each(0, 1000)
+  run = List.filled_by(3, t => {
+    values = List.filled_by(8192 + 100, p => u64(if p < 8192 { min(t, 1) * jump } else { t * p }))
+    Step { values, is_key: t == 0 }
+  })
+
+  expect look_back_of(pack_run(plan, 2, run, bits => bits)[2]).steps
+    == if jump == 0 { 2 } else { 1 }
+}
+
+fn expect_no_harm_from_depth<T: Value + Equal>(plan: Plan, run: [Step], convert: fn(u64) -> T) {
+  var shallower = pack_run(plan, 1, run, convert)
+  for depth in 2..=8 {
+    deeper = pack_run(plan, depth, run, convert)
+    var reader = Unpacker<T>.new(plan), latecomer = Unpacker<T>.new(plan)
+    for t, packed in deeper {
+      expect packed.size <= shallower[t].size
+      if run[t].is_key { latecomer = Unpacker<T>.new(plan) }
+      values = run[t].values.map(convert)
+      expect reader.unpack(packed) == values and latecomer.unpack(packed) == values
+    }
+
+    shallower = deeper
+  }
+}
+
+test "a greater depth makes no step larger, and each comes back from any key step" (seed: u64) {
+  sample = samples.tangle(seed)
+  plan = Plan.new(sample.materials, sample.connections)
+  run = samples.run(plan.point_count(), seed)
+  expect_no_harm_from_depth(plan, run, bits => bits)
+  expect_no_harm_from_depth(plan, run, bits => u32.wrap(bits))
+}
+
+test "the generated runs call for every look" {
+  var looks = Set<Int>()
+  plan = Plan.new(List.filled(20, u32(0)), [])
+  for seed in 0..40 {
+    for packed in pack_run(plan, 8, samples.run(20, u64(seed)), bits => bits) {
+      looks.add(look_back_of(packed).steps)
+    }
+  }
+
+  expect looks.size == 9
+}
