@@ -79,6 +79,68 @@ test "a step that's refused after some of its blocks were decoded changes nothin
   expect unpacker.unpack(packer.pack(second)) == second
 }
 
+// The same step under a good checksum, but claiming another depth or look.
+fn with_look_back(packed: [u8], look_back: LookBack) -> List<u8> {
+  step.Step { header, blocks, .. } = step.parse(packed)
+  step.write(Header { ..header, look_back }, blocks.map(block => block.list())).0
+}
+
+fn quickening(t: Int) -> [F64; 3] {
+  [20.0, 21.0 + F64(t * t) / 64.0, 22.0 + F64(t * t * t) / 512.0]
+}
+
+test "a look beyond the last key step, or a new depth, is damage and changes nothing" {
+  own_depth = each(1, 3, 8)
+  var packer = Packer<F64>.new(triangle(), depth: own_depth)
+  var unpacker = Unpacker<F64>.new(triangle()), key_number = 0
+  for t in 0..14 {
+    if t == 10 {
+      packer.restart()
+      key_number = t
+    }
+
+    packed = packer.pack(quickening(t))
+    for depth in 1..=8 {
+      for steps in 1..=depth {
+        if t == key_number { continue }
+        forged = with_look_back(packed, LookBack { depth, steps })
+        if depth != own_depth or steps > t - key_number {
+          expect unpacker.unpack(forged) fails :damaged
+        } else {
+          var other = copy unpacker
+          expect other.unpack(forged).size == 3
+        }
+      }
+    }
+
+    expect unpacker.unpack(packed) == quickening(t)
+  }
+}
+
+test "bad blocks don't change what later steps look back on, even in a key step of another depth" {
+  var packer = Packer<F64>.new(triangle(), depth: 8), unpacker = Unpacker<F64>.new(triangle())
+  for t in 0..8 {
+    packed = packer.pack(quickening(t))
+    header = step.parse(packed).header
+    key_header = Header { ..header, look_back: LookBack { depth: 2, steps: 0 }, follows: none }
+    bad = block.encode([5, -6, 700]) + [0]
+    expect unpacker.unpack(step.write(each(header, key_header), [bad]).0) fails :damaged
+    expect unpacker.unpack(packed) == quickening(t)
+    expect t < 4 or header.look_back.steps == 4
+  }
+}
+
+test "a deep step that's out of order is called that, and not damaged" {
+  var packer = Packer<F64>.new(triangle(), depth: 8), unpacker = Unpacker<F64>.new(triangle())
+  steps = List.filled_by(6, t => packer.pack(quickening(t)))
+  expect unpacker.unpack(steps[5]) fails :out_of_order
+  _ = unpacker.unpack(steps[0])
+  expect unpacker.unpack(steps[5]) fails :wrong_number(1, 5)
+  for packed in steps[1..5] { _ = unpacker.unpack(packed) }
+  unpacker.restart()
+  expect unpacker.unpack(steps[5]) fails :out_of_order
+}
+
 // Spoils a step's one block in several ways, each under a good checksum.
 fn expect_spoiled_blocks_handled<T: Value + Equal>(first: [T], second: [T], seed: u64) {
   plan = Plan.new(List.filled(first.size, u32(0)), [])

@@ -1,5 +1,5 @@
 // Compares a reader with a plain model of which steps it accepts, and why it refuses the others.
-import meshpack { Label, Packer, Plan, UnpackError, Unpacker }
+import meshpack { Depth, Label, Packer, Plan, UnpackError, Unpacker }
 import random
 import /src/step { Header }
 
@@ -19,8 +19,8 @@ fn refusal(name: Str, last: Saved?, next: Saved) -> UnpackError? {
 
 // Six steps that hold the values from `first` on. Some are key steps, and some of those are given a
 // number.
-fn run(plan: Plan, name: Str, first: u64, edit rng: random.Rng) -> List<Saved> {
-  var packer = Packer<u64>.new(plan, name), steps = List<Saved>()
+fn run(plan: Plan, name: Str, depth: Depth, first: u64, edit rng: random.Rng) -> List<Saved> {
+  var packer = Packer<u64>.new(plan, name, depth), steps = List<Saved>()
   var number = 0, follows: u64? = none
   for value in first..first + 6 {
     if rng.chance(0.15) {
@@ -61,13 +61,16 @@ fn without_labels(steps: [Saved]) -> List<Saved> {
   })
 }
 
-test "a reader agrees with the model on a mix of fields, runs and versions" (seed: u64) {
+test "a reader agrees with the model on a mix of fields, runs and versions" (
+  seed: u64,
+  depths: [Depth; 3],
+) {
   plan = Plan.new([0], [])
   var rng = random.new(seed)
-  steps = run(plan, "mine", 0, edit rng)
-    + run(plan, "mine", 10, edit rng)
-    + run(plan, "other", 20, edit rng)
-    + without_labels(run(plan, "", 30, edit rng))
+  steps = run(plan, "mine", depths[0], 0, edit rng)
+    + run(plan, "mine", depths[1], 10, edit rng)
+    + run(plan, "other", depths[2], 20, edit rng)
+    + without_labels(run(plan, "", 1, 30, edit rng))
 
   var reader = Unpacker<u64>.new(plan, "mine"), last: Saved? = none, at = 0
   for _ in 0..60 {
