@@ -8,7 +8,7 @@ part src/proofs/meshpack
 
 import parallel
 import ./src/block
-import ./src/changes { zeros }
+import ./src/changes { ends_with_zero, zeros }
 import ./src/curves { Curves }
 import ./src/mesh
 import ./src/ordered { Word }
@@ -49,12 +49,12 @@ pub type Packer<T: Value> {
   changes: List<T.Integer>,
 }
   claim @last.size == @plan.order.size and @grouped.size == @last.size
-  claim ends_with_zero(@changes, @last.size)
+  claim ends_with_zero(@changes, @last.size) and @curves.are_for(@last.size)
 
 // Each step will have this name, and they'll be numbered from 0. Each looks back on as many earlier
 // steps as pack it smallest, up to `depth`. For a depth that comes from input, use `Depth.of`.
 pub fn Packer.new(take plan: Plan, name: Str = "", depth: Depth = 1) -> Packer<T> {
-  claim result.next == Label { name, number: 0 }
+  claim result.next == Label { name, number: 0 } and result.curves.depth == depth
 
   count = plan.point_count()
   Packer {
@@ -74,15 +74,23 @@ pub fn Packer.pack(edit self, values: [T]) -> List<u8> fails WrongValueCount {
   claim fails == (values.size != @plan.point_count())
   claim if fails { identical(self, old self) }
 
-  // The step holds the values, and names its width, its plan, its label and the step before it.
+  // The step holds the values, and has the header that's due.
   claim if succeeds {
-    is_packed(result, values, @plan, old @next, old @last_checksum, old @last)
+    any header: Header {
+      (old self).may_write(header)
+        and is_packed(result, values, @plan, header, old @last, old @curves)
+    }
   }
 
   // The next step will follow it.
   claim identical(@plan, old @plan)
   claim if succeeds {
     @last_checksum == step.checksum_in(result) and changes.are_ordered(@last, values)
+  }
+
+  claim @curves.depth == old @curves.depth
+  claim if succeeds {
+    have_moved_on(@curves, old @curves, values, @plan, old @last_checksum is none, old @last)
   }
 
   claim if succeeds {
@@ -100,6 +108,7 @@ pub fn Packer.pack(edit self, values: [T]) -> List<u8> fails WrongValueCount {
     edit @grouped,
     edit @changes[..count],
   )
+  proof changes_are_unique(@changes, values, @plan, @last_checksum is none, old @last)
   (steps, blocks) = if @last_checksum is none {
     @curves = Curves.new(@curves.depth)
     (0, encode_errors(@changes, @plan))
@@ -118,7 +127,7 @@ pub fn Packer.pack(edit self, values: [T]) -> List<u8> fails WrongValueCount {
   }
 
   (packed, checksum) = step.write(header, blocks)
-  proof step_is_packed(packed, values, @plan, @next, @last_checksum, old @last, @changes, blocks)
+  proof step_is_packed(packed, values, @plan, header, old @last, old @curves, blocks)
   @last_checksum = checksum
   @next.number += 1
   packed
@@ -195,6 +204,7 @@ pub type Unpacker<T: Value> {
   changes: List<T.Integer>,
 }
   claim @last.size == @plan.order.size and ends_with_zero(@changes, @last.size)
+  claim @curves.are_for(@last.size)
 
 // It will refuse any step that was packed under another name.
 pub fn Unpacker.new(take plan: Plan, name: Str = "") -> Unpacker<T> {
@@ -226,13 +236,17 @@ pub fn Unpacker.restart(edit self) {
 // Returns a step's values in the caller's numbering. It has to have the next number, and be a key
 // step or follow the last one that was unpacked. A step that's refused changes nothing.
 pub fn Unpacker.unpack(edit self, packed: [u8]) -> List<T> fails UnpackError {
-  claim if succeeds { (old self).may_accept(packed) and @has_just_read(packed) }
+  claim if succeeds {
+    (old self).may_accept(packed) and @has_just_read(packed, old self)
+  }
 
   claim if fails { @remembers_the_same_as(old self) }
   claim identical(@plan, old @plan) and @name == old @name
   claim every wanted: List<T> {
     if (old self).is_next(packed, wanted) {
-      succeeds and identical(result, wanted) and changes.are_ordered(@last, wanted)
+      succeeds
+        and identical(result, wanted)
+        and @has_taken_in(wanted, step.is_key(packed), old self)
     }
   }
 
@@ -243,7 +257,9 @@ pub fn Unpacker.unpack(edit self, packed: [u8]) -> List<T> fails UnpackError {
 
 // The same, but replaces the contents of `values`, which saves allocating a list for each step.
 pub fn Unpacker.unpack_into(edit self, packed: [u8], edit values: List<T>) fails UnpackError {
-  claim if succeeds { (old self).may_accept(packed) and @has_just_read(packed) }
+  claim if succeeds {
+    (old self).may_accept(packed) and @has_just_read(packed, old self)
+  }
 
   claim if fails {
     @remembers_the_same_as(old self) and identical(values, old values)
@@ -257,7 +273,9 @@ pub fn Unpacker.unpack_into(edit self, packed: [u8], edit values: List<T>) fails
   // the last one.
   claim every wanted: List<T> {
     if (old self).is_next(packed, wanted) {
-      succeeds and identical(values, wanted) and changes.are_ordered(@last, wanted)
+      succeeds
+        and identical(values, wanted)
+        and @has_taken_in(wanted, step.is_key(packed), old self)
     }
   }
 
@@ -279,6 +297,7 @@ pub fn Unpacker.unpack_into(edit self, packed: [u8], edit values: List<T>) fails
 
   prediction.restore(edit @changes, @plan)
   if steps == 0 { @curves = Curves.new(depth) } else { @curves.follow(steps, edit @changes) }
+  spec found = @changes
   @last_checksum = checksum
   @due = header.label.map(label => label.number + 1)
   values.truncate(@last.size)
@@ -286,10 +305,20 @@ pub fn Unpacker.unpack_into(edit self, packed: [u8], edit values: List<T>) fails
   changes.apply(edit @changes[..@last.size], @plan, header.follows is none, edit @last, edit values)
   prove every wanted: List<T> {
     if (old self).is_next(packed, wanted) {
-      identical(values, wanted) and changes.are_ordered(@last, wanted)
+      identical(values, wanted) and @has_taken_in(wanted, steps == 0, old self)
     }
   } by {
-    values_are_rebuilt(wanted, errors, values, @last, @plan, header.follows is none, old @last)
+    strays_are_rebuilt(wanted, errors, @plan, steps, old @last, old @curves)
+    prove identical(found[..], changes_of(wanted, @plan, steps == 0, old @last))
+    changes.values_come_back(
+      wanted,
+      values,
+      @last,
+      found[..@last.size],
+      @plan,
+      steps == 0,
+      old @last,
+    )
   }
 }
 
@@ -298,30 +327,44 @@ spec fn Unpacker.expects(self, label: Label?) -> Bool {
   (label is none or label?.name == @name) and (@due is none or label?.number == @due)
 }
 
-// The step is intact, is of this width and plan, has a label that's expected, and is a key step or
-// follows the last one.
+// The header is of this width and plan, and has a label that's expected. It's a key step's, or else
+// follows the last step, at the same depth and with a look that's within reach.
+spec fn Unpacker.may_read(self, header: Header) -> Bool {
+  is_for<T>(header, @plan)
+    and @expects(header.label)
+    and (header.follows is none
+      or header.follows == @last_checksum and is_allowed(header.look_back, @curves))
+}
+
+// The step is intact, and has such a header.
 spec fn Unpacker.may_accept(self, packed: [u8]) -> Bool {
-  step.is_intact(packed) and any label: Label? {
-    @expects(label)
-      and (step.has_header(packed, header_for<T>(@plan, label, none))
-        or step.has_header(packed, header_for<T>(@plan, label, @last_checksum)))
-  }
+  step.is_intact(packed)
+    and any header: Header { @may_read(header) and step.has_header(packed, header) }
 }
 
-// The step has these values and a label that's expected, and is a key step or follows the last one.
+// The step has these values, and such a header.
 spec fn Unpacker.is_next(self, packed: [u8], values: [T]) -> Bool {
-  any label: Label? {
-    @expects(label)
-      and (is_packed(packed, values, @plan, label, none, @last)
-        or is_packed(packed, values, @plan, label, @last_checksum, @last))
+  any header: Header {
+    @may_read(header) and is_packed(packed, values, @plan, header, @last, @curves)
   }
 }
 
-// The next step has to come after this one.
-spec fn Unpacker.has_just_read(self, packed: [u8]) -> Bool {
-  @last_checksum == step.checksum_in(packed) and every label: Label? {
-    if step.has_label(packed, label) { @is_after(label) }
-  }
+// The next step has to come after this one, and can look back on at most one more than it could.
+spec fn Unpacker.has_just_read(self, packed: [u8], before: Unpacker<T>) -> Bool {
+  @last_checksum == step.checksum_in(packed)
+    and (every label: Label? {
+      if step.has_label(packed, label) { @is_after(label) }
+    })
+    and (every look_back: LookBack {
+      if step.has_look_back(packed, look_back) { @curves.depth == look_back.depth }
+    })
+    and @curves.reach() <= if step.is_key(packed) { 1 } else { before.curves.reach() + 1 }
+}
+
+// The next step will look back on these values.
+spec fn Unpacker.has_taken_in(self, values: [T], is_key: Bool, before: Unpacker<T>) -> Bool {
+  changes.are_ordered(@last, values)
+    and have_moved_on(@curves, before.curves, values, @plan, is_key, before.last)
 }
 
 // The number that's due is the one after this label's.
@@ -335,41 +378,43 @@ spec fn Unpacker.remembers_the_same_as(self, other: Unpacker<T>) -> Bool {
     and @name == other.name
     and identical(@last, other.last)
     and @last_checksum == other.last_checksum
+    and identical(@curves, other.curves)
     and @due == other.due
 }
 
-// A point that has no predictors is predicted from this extra change.
-spec fn ends_with_zero<W: Word>(changes: [W], point_count: Int) -> Bool {
-  changes.size - 1 == point_count >= 0 and identical(changes[point_count], W.narrow(0))
+// The header names the Packer's width, its plan, its label, its depth and the step before.
+internal spec fn Packer.may_write(self, header: Header) -> Bool {
+  is_for<T>(header, @plan)
+    and header.label == @next
+    and header.follows == @last_checksum
+    and is_allowed(header.look_back, @curves)
 }
 
-// The bytes are a step of these values. It follows the one with this checksum, if any, whose
-// ordered integers were `last`.
+spec fn is_for<T: Value>(header: Header, plan: Plan) -> Bool {
+  header.width == (if T.Integer.width == 32 { 32 } else { 64 })
+    and header.fingerprint == plan.fingerprint
+}
+
+spec fn is_allowed<W: Word>(look_back: LookBack, curves: Curves<W>) -> Bool {
+  look_back.depth == curves.depth and look_back.steps <= curves.reach()
+}
+
+// The bytes are a step that has this header and these values. Unless it's a key step, the one
+// before it left these ordered integers and curves.
 spec fn is_packed<T: Value>(
   packed: [u8],
   values: [T],
   plan: Plan,
-  label: Label?,
-  follows: u64?,
+  header: Header,
   last: [T.Integer],
+  curves: Curves<T.Integer>,
 ) -> Bool {
   any blocks: List<List<u8>> {
-    step.is_step(packed, header_for<T>(plan, label, follows), blocks)
-      and any errors: List<T.Integer> {
-        errors.size == plan.order.size
-          and are_blocks_of(blocks, errors)
-          and are_errors_of(errors, values, plan, follows is none, last)
-      }
-  }
-}
-
-spec fn header_for<T: Value>(plan: Plan, label: Label?, follows: u64?) -> Header {
-  Header {
-    width: if T.Integer.width == 32 { 32 } else { 64 },
-    fingerprint: plan.fingerprint,
-    look_back: LookBack { depth: 1, steps: if follows is none { 0 } else { 1 } },
-    follows,
-    label,
+    step.is_step(packed, header, blocks) and any errors: List<T.Integer> {
+      errors.size == plan.order.size
+        and are_blocks_of(blocks, errors)
+        and are_errors_of(errors, values, plan, header.look_back.steps, last, curves)
+    }
   }
 }
 
@@ -381,6 +426,9 @@ fn encode_smallest<W: Word>(
   highest: [W],
   plan: Plan,
 ) -> (Int, List<List<u8>>) {
+  claim 1 <= result.0 <= reach
+  claim are_blocks_of(result.1, all_errors(curves.last_strays(result.0, highest), plan))
+
   var best_steps = 1, best = encode_errors(curves.last_strays(1, highest), plan)
   for steps in 2..reach + 1 {
     blocks = encode_errors(curves.last_strays(steps, highest), plan)

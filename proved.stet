@@ -1,17 +1,22 @@
 // The rules that span several calls. This file is only here for their proofs, and the package's
 // users can't import it.
-import ./meshpack { Label, Packer, Plan, Unpacker, Value, label_of }
+import ./meshpack { Depth, Label, Packer, Plan, Unpacker, Value, label_of }
 
 pub data Saved<T: Value> { values: List<T>, is_key: Bool }
 
 // Every value of every step comes back, bit for bit and at its own point.
-pub fn round_trip<T: Value>(plan: Plan, name: Str, steps: [Saved<T>]) -> List<List<T>> {
+pub fn round_trip<T: Value>(
+  plan: Plan,
+  name: Str,
+  depth: Depth,
+  steps: [Saved<T>],
+) -> List<List<T>> {
   claim succeeds == every step in steps { step.values.size == plan.point_count() }
   claim if succeeds {
     result.size == steps.size and every k, step in steps { identical(result[k], step.values) }
   }
 
-  var packer = Packer<T>.new(plan, name)
+  var packer = Packer<T>.new(plan, name, depth)
   var unpacker = Unpacker<T>.new(plan, name)
   var found = List<List<T>>()
   for k, step in steps {

@@ -2,7 +2,7 @@ import random
 import ./src/samples
 
 // The proof says nothing about a call that panics, so this shows that calls do return.
-test "a run with key steps comes back, on a mesh with crowded points" (seed: u64) {
+test "a run with key steps comes back, on a mesh with crowded points" (seed: u64, depth: Depth) {
   sample = samples.crowd(seed)
   plan = Plan.new(sample.materials, sample.connections)
   var rng = random.new(seed), steps = List<Saved<u64>>()
@@ -12,7 +12,7 @@ test "a run with key steps comes back, on a mesh with crowded points" (seed: u64
     steps.push(Saved { values, is_key: rng.chance(0.3) })
   }
 
-  expect round_trip(plan, "temperature", steps) == steps.map(step => step.values)
+  expect round_trip(plan, "temperature", depth, steps) == steps.map(step => step.values)
 }
 
 test "of steps that arrive in any order, a reader accepts just the one that's due" (seed: u64) {

@@ -32,6 +32,11 @@ pub spec fn previous<W: Word>(last: [W], is_key: Bool, number: Int) -> W {
   if is_key { W.narrow(0) } else { last.get(number) else W.narrow(0) }
 }
 
+// A point that has no predictors is predicted from this extra change.
+pub spec fn ends_with_zero<W: Word>(changes: [W], point_count: Int) -> Bool {
+  changes.size - 1 == point_count >= 0 and identical(changes[point_count], W.narrow(0))
+}
+
 pub spec fn are_ordered<T: Value>(integers: [T.Integer], values: [T]) -> Bool {
   integers.size == values.size
     and every number, value in values { identical(integers[number], value.to_ordered()) }

@@ -6,6 +6,7 @@
 //
 // The lists here are laid out as changes are (prediction.stet), and wrap as they do.
 import parallel
+import ./changes { ends_with_zero }
 import ./ordered { Word }
 import ./step { Depth }
 
@@ -21,6 +22,42 @@ pub type Curves<W: Word> {
 }
   claim @differences.size < @depth
 
+// How far each point strays, if the next step has these changes and looks back on this many.
+pub spec fn Curves.strays_of(self, changes: [W], steps: Int) -> [W] {
+  claim result.size == changes.size
+
+  if steps <= 1 or steps > @reach() { return changes }
+  less(@strays_of(changes, steps - 1), @differences[steps - 2])
+}
+
+spec fn less<W: Word>(now: [W], before: [W]) -> [W] {
+  opaque
+
+  claim result.size == now.size and every i in 0..now.size {
+    identical(result[i], now[i].minus(before.get(i) else W.narrow(0)))
+  }
+
+  range_list(0, now.size).map(i => now[i].minus(before.get(i) else W.narrow(0)))
+}
+
+// These are what the earlier curves become after a step that has these changes.
+pub spec fn Curves.come_after(self, earlier: Curves<W>, changes: [W]) -> Bool {
+  @depth == earlier.depth
+    and @reach() == min(earlier.reach() + 1, @depth)
+    and every k, difference in @differences {
+      identical(difference[..], earlier.strays_of(changes, k + 1))
+    }
+}
+
+pub spec fn Curves.are_for(self, point_count: Int) -> Bool {
+  every difference in @differences { ends_with_zero(difference, point_count) }
+}
+
+pub proof fn Curves.strays_end_with_zero(self, changes: [W], steps: Int) {
+  require @are_for(changes.size - 1), ends_with_zero(changes, changes.size - 1)
+  claim ends_with_zero(@strays_of(changes, steps), changes.size - 1)
+}
+
 // The curves just after a key step.
 pub fn Curves.new(depth: Depth) -> Curves<W> { Curves { depth, differences: [] } }
 
@@ -30,7 +67,22 @@ pub fn Curves.reach(self) -> Depth { @differences.size + 1 }
 // Moves on by a step that has these changes. It leaves the step's highest difference in their
 // place.
 pub fn Curves.advance(edit self, edit changes: List<W>) {
-  for edit difference in @differences {
+  spec count = (old changes).size - 1
+
+  proved require @are_for(changes.size - 1) and ends_with_zero(changes, changes.size - 1)
+  claim @are_for(count) and ends_with_zero(changes, count)
+  claim @come_after(old self, old changes)
+  claim every steps in 1..(old self).reach() + 1 {
+    identical(@last_strays(steps, changes), (old self).strays_of(old changes, steps))
+  }
+
+  for k, edit difference in @differences {
+    invariant identical(changes[..], (old self).strays_of(old changes, k + 1))
+    invariant @are_for(count) and ends_with_zero(changes, count)
+    invariant every j in 0..k {
+      identical(@differences[j][..], (old self).strays_of(old changes, j + 1))
+    }
+
     combine(edit difference, changes, (before, now) => now.minus(before))
     swap(edit difference, edit changes)
   }
@@ -45,7 +97,27 @@ pub fn Curves.last_strays(self, steps: Depth, highest: [W]) -> [W] {
 
 // Moves on by a step that looked back on this many, and replaces its strays by its changes.
 pub fn Curves.follow(edit self, steps: Depth, edit strays: List<W>) {
-  for difference in reverse @differences[..steps - 1] {
+  spec count = (old strays).size - 1
+
+  proved require steps <= @reach()
+  proved require @are_for(strays.size - 1) and ends_with_zero(strays, strays.size - 1)
+  claim @are_for(count) and ends_with_zero(strays, count) and @come_after(old self, strays)
+
+  // Any changes come back from their strays.
+  claim every changes: List<W> {
+    if identical((old self).strays_of(changes, steps), (old strays)[..]) {
+      identical(strays, changes)
+    }
+  }
+
+  for k, difference in reverse @differences[..steps - 1] {
+    invariant ends_with_zero(strays, count)
+    invariant every changes: List<W> {
+      if identical(@strays_of(changes, steps), (old strays)[..]) {
+        identical(@strays_of(changes, k + 1), strays[..])
+      }
+    }
+
     combine(edit strays, difference, (higher, before) => before.plus(higher))
   }
 
@@ -55,8 +127,16 @@ pub fn Curves.follow(edit self, steps: Depth, edit strays: List<W>) {
 
 inline fn combine<W: Word>(edit items: [W], others: [W], operation: pure fn(W, W) -> W) {
   require items.size == others.size
+  claim every i in 0..items.size { identical(items[i], operation((old items)[i], others[i])) }
 
   parallel.each_index(items.size.ceil_div(chunk_size), k => {
+    invariant every i in 0..items.size {
+      identical(
+        items[i],
+        if i < k * chunk_size { operation((old items)[i], others[i]) } else { (old items)[i] },
+      )
+    }
+
     edit chunk = items.chunk_up_to(k, chunk_size)
     for i, other in others.chunk_up_to(k, chunk_size) { chunk[i] = operation(chunk[i], other) }
   })

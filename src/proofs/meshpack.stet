@@ -10,21 +10,71 @@ spec fn are_blocks_of<W: Word>(blocks: [List<u8>], errors: [W]) -> Bool {
     and every k in 0..blocks.size { block.is_block(blocks[k], block.errors_of_block(errors, k)) }
 }
 
-// These are what's left of the values' changes once they're predicted.
-spec fn are_errors_of<T: Value>(
-  errors: [T.Integer],
+// The values' changes in visiting order, with a zero after them.
+spec fn changes_of<T: Value>(
+  values: [T],
+  plan: Plan,
+  is_key: Bool,
+  last: [T.Integer],
+) -> [T.Integer] {
+  opaque
+
+  require values.size == plan.order.size
+  claim ends_with_zero(result, values.size)
+  claim changes.are_changes(result[..values.size], values, plan.order, is_key, last)
+
+  plan.order.map(
+    number => values[number].to_ordered().minus(changes.previous(last, is_key, number))
+  ) + [T.Integer.narrow(0)]
+}
+
+proof fn changes_are_unique<T: Value>(
+  found: [T.Integer],
+  values: [T],
+  plan: Plan,
+  is_key: Bool,
+  last: [T.Integer],
+) {
+  require values.size == plan.order.size, ends_with_zero(found, values.size)
+  require changes.are_changes(found[..values.size], values, plan.order, is_key, last)
+  claim identical(found, changes_of(values, plan, is_key, last))
+}
+
+// These are what the earlier curves become after a step of these values.
+spec fn have_moved_on<T: Value>(
+  curves: Curves<T.Integer>,
+  earlier: Curves<T.Integer>,
   values: [T],
   plan: Plan,
   is_key: Bool,
   last: [T.Integer],
 ) -> Bool {
+  values.size == plan.order.size
+    and if is_key {
+      curves.reach() == 1
+    } else {
+      curves.come_after(earlier, changes_of(values, plan, false, last))
+    }
+}
+
+// These are what's left of the values' strays once they're predicted.
+spec fn are_errors_of<T: Value>(
+  errors: [T.Integer],
+  values: [T],
+  plan: Plan,
+  steps: Int,
+  last: [T.Integer],
+  curves: Curves<T.Integer>,
+) -> Bool {
   opaque
 
-  values.size == plan.order.size and any found: List<T.Integer> {
-    ends_with_zero(found, values.size)
-      and changes.are_changes(found[..values.size], values, plan.order, is_key, last)
-      and prediction.are_errors(errors, found, 0, plan.predictors)
-  }
+  values.size == plan.order.size
+    and prediction.are_errors(
+      errors,
+      curves.strays_of(changes_of(values, plan, steps == 0, last), steps),
+      0,
+      plan.predictors,
+    )
 }
 
 spec fn all_errors<W: Word>(found: [W], plan: Plan) -> [W] {
@@ -40,20 +90,22 @@ proof fn step_is_packed<T: Value>(
   packed: [u8],
   values: [T],
   plan: Plan,
-  label: Label?,
-  follows: u64?,
+  header: Header,
   last: [T.Integer],
-  found: List<T.Integer>,
+  curves: Curves<T.Integer>,
   blocks: List<List<u8>>,
 ) {
-  require values.size == plan.order.size, ends_with_zero(found, values.size)
-  require changes.are_changes(found[..values.size], values, plan.order, follows is none, last)
-  require are_blocks_of(blocks, all_errors(found, plan))
-  require step.is_step(packed, header_for<T>(plan, label, follows), blocks)
-  claim is_packed(packed, values, plan, label, follows, last)
+  spec steps = header.look_back.steps
+  spec errors =
+    all_errors(curves.strays_of(changes_of(values, plan, steps == 0, last), steps), plan)
 
-  prove are_errors_of(all_errors(found, plan), values, plan, follows is none, last) by {
-    unfold are_errors_of(all_errors(found, plan), values, plan, follows is none, last)
+  require values.size == plan.order.size
+  require are_blocks_of(blocks, errors), step.is_step(packed, header, blocks)
+
+  claim is_packed(packed, values, plan, header, last, curves)
+
+  prove are_errors_of(errors, values, plan, steps, last, curves) by {
+    unfold are_errors_of(errors, values, plan, steps, last, curves)
   }
 }
 
@@ -83,38 +135,25 @@ proof fn blocks_give_their_errors<W: Word>(
   }
 }
 
-proof fn values_are_rebuilt<T: Value>(
+proof fn strays_are_rebuilt<T: Value>(
   wanted: [T],
   errors: [T.Integer],
-  values: [T],
-  now: [T.Integer],
   plan: Plan,
-  is_key: Bool,
+  steps: Int,
   last: [T.Integer],
+  curves: Curves<T.Integer>,
 ) {
   spec count = plan.order.size
+  spec strays = curves.strays_of(changes_of(wanted, plan, steps == 0, last), steps)
 
-  require ends_with_zero(errors, count), are_errors_of(errors[..count], wanted, plan, is_key, last)
-  require changes.are_applied(
-    values,
-    now,
-    prediction.restored(errors, plan.predictors)[..count],
-    plan.positions,
-    is_key,
-    last,
-  )
+  require ends_with_zero(errors, count), curves.are_for(count)
+  require are_errors_of(errors[..count], wanted, plan, steps, last, curves)
 
-  claim identical(values, wanted) and changes.are_ordered(now, wanted)
+  claim wanted.size == count and identical(prediction.restored(errors, plan.predictors), strays)
 
-  prove every found: List<T.Integer> {
-    if ends_with_zero(found, count)
-        and changes.are_changes(found[..count], wanted, plan.order, is_key, last)
-        and prediction.are_errors(errors[..count], found, 0, plan.predictors) {
-      identical(values, wanted) and changes.are_ordered(now, wanted)
-    }
-  } by {
-    prediction.changes_come_back(found, errors, plan.predictors)
-  }
+  unfold are_errors_of(errors[..count], wanted, plan, steps, last, curves)
+  curves.strays_end_with_zero(changes_of(wanted, plan, steps == 0, last), steps)
+  prediction.changes_come_back(strays, errors, plan.predictors)
 }
 
 // Both have this plan. The packer's next step is expected, and is a key step or follows the
@@ -124,7 +163,9 @@ internal spec fn Unpacker.can_follow(self, packer: Packer<T>, plan: Plan) -> Boo
     and identical(packer.plan, plan)
     and @expects(packer.next)
     and (packer.last_checksum is none
-      or packer.last_checksum == @last_checksum and identical(packer.last, @last))
+      or packer.last_checksum == @last_checksum
+        and identical(packer.last, @last)
+        and identical(packer.curves, @curves))
 }
 
 internal proof fn Unpacker.expects_step(
@@ -134,13 +175,19 @@ internal proof fn Unpacker.expects_step(
   packed: [u8],
   values: [T],
 ) {
-  require @can_follow(packer, plan),
-    is_packed(packed, values, plan, packer.next, packer.last_checksum, packer.last)
+  require @can_follow(packer, plan)
+  require any header: Header {
+    packer.may_write(header) and is_packed(packed, values, plan, header, packer.last, packer.curves)
+  }
+
   claim @is_next(packed, values)
 
   prove every errors: List<T.Integer> {
-    if are_errors_of(errors, values, plan, true, packer.last) {
-      are_errors_of(errors, values, plan, true, @last)
+    if are_errors_of(errors, values, plan, 0, packer.last, packer.curves) {
+      are_errors_of(errors, values, plan, 0, @last, @curves)
     }
+  } by {
+    unfold are_errors_of(errors, values, plan, 0, packer.last, packer.curves)
+    changes_are_unique(changes_of(values, plan, true, packer.last), values, plan, true, @last)
   }
 }
