@@ -1,6 +1,6 @@
 // The rules that span several calls. This file is only here for their proofs, and the package's
 // users can't import it.
-import ./meshpack { Depth, Label, Packer, Plan, Unpacker, Value, label_of }
+import ./meshpack { Depth, Label, LookBack, Packer, Plan, Unpacker, Value, label_of, look_back_of }
 
 pub data Saved<T: Value> { values: List<T>, is_key: Bool }
 
@@ -48,6 +48,30 @@ pub fn accepted_labels<T: Value>(plan: Plan, name: Str, arrivals: [List<u8>]) ->
   }
 
   labels
+}
+
+// The same, but returns how far each step that it accepts says that it looked back.
+pub fn accepted_looks<T: Value>(plan: Plan, name: Str, arrivals: [List<u8>]) -> List<LookBack> {
+  claim succeeds and stay_within_their_runs(result)
+
+  var unpacker = Unpacker<T>.new(plan, name), looks = List<LookBack>()
+  for packed in arrivals {
+    invariant unpacker.has_read(looks) and stay_within_their_runs(looks)
+
+    _ = unpacker.unpack(packed) catch _ { continue }
+    looks.push(look_back_of(packed))
+  }
+
+  looks
+}
+
+// No step looks back beyond its depth, the first step or a key step, or on a step of another depth.
+spec fn stay_within_their_runs(looks: [LookBack]) -> Bool {
+  every k, look in looks {
+    look.steps <= min(look.depth, k)
+      and (every j in k - look.steps + 1..k { looks[j].steps > 0 })
+      and every j in k - look.steps..k { looks[j].depth == look.depth }
+  }
 }
 
 // From the first numbered step on, none is missed, repeated or swapped.

@@ -1,3 +1,4 @@
+import crc
 import random
 import ./src/samples
 
@@ -31,4 +32,17 @@ test "of steps that arrive in any order, a reader accepts just the one that's du
   }
 
   expect accepted_labels<u64>(plan, "", arrivals) == expected
+}
+
+test "a reader skips a step that claims to look back beyond the key step" {
+  plan = Plan.new([0], [])
+  var packer = Packer<u64>.new(plan, depth: 8)
+  steps = List.filled_by(3, t => packer.pack([u64(t) << 40]))
+  var forged = steps[1][..steps[1].size - 8].list()
+  forged[13] += 1
+  forged.put_le64(crc.crc64(0, forged))
+  expect look_back_of(forged) == LookBack { depth: 8, steps: 2 }
+  expect accepted_looks<u64>(plan, "", [steps[0], forged, steps[1], steps[2]])
+      .map(look => look.steps)
+    == [0, 1, 2]
 }

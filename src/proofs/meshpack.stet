@@ -191,3 +191,13 @@ internal proof fn Unpacker.expects_step(
     changes_are_unique(changes_of(values, plan, true, packer.last), values, plan, true, @last)
   }
 }
+
+// The steps within reach are the last of these, are of one depth, and have no key step after the
+// first.
+internal spec fn Unpacker.has_read(self, looks: [LookBack]) -> Bool {
+  start = looks.size - @curves.reach()
+  @last_checksum is none
+    or start >= 0
+      and (every j in start + 1..looks.size { looks[j].steps > 0 })
+      and every j in start..looks.size { looks[j].depth == @curves.depth }
+}
