@@ -82,6 +82,16 @@ pub fn Packer.pack(edit self, values: [T]) -> List<u8> fails WrongValueCount {
     }
   }
 
+  // No other look that's within reach would have made it smaller, nor a shorter one as small.
+  claim if succeeds {
+    every look_back: LookBack {
+      if step.has_look_back(result, look_back) {
+        result.size == (old self).size_with(values, look_back.steps)
+          and (old self).is_best(values, look_back.steps)
+      }
+    }
+  }
+
   // The next step will follow it.
   claim identical(@plan, old @plan)
   claim if succeeds {
@@ -390,6 +400,27 @@ internal spec fn Packer.may_write(self, header: Header) -> Bool {
     and is_allowed(header.look_back, @curves)
 }
 
+// The size of the next step, if it had these values and looked back on this many.
+spec fn Packer.size_with(self, values: [T], steps: Int) -> Int {
+  require values.size == @plan.order.size
+
+  strays = @curves.strays_of(changes_of(values, @plan, steps == 0, @last), steps)
+  step.header_size(steps == 0, @next) + coded_size(strays, @plan) + 8
+}
+
+spec fn coded_size<W: Word>(strays: [W], plan: Plan) -> Int {
+  step.framed(encode_errors(strays, plan)).size
+}
+
+spec fn Packer.is_best(self, values: [T], steps: Int) -> Bool {
+  require values.size == @plan.order.size
+
+  steps == 0 or every other in 1..@curves.reach() + 1 {
+    @size_with(values, steps) < @size_with(values, other)
+      or steps <= other and @size_with(values, steps) == @size_with(values, other)
+  }
+}
+
 spec fn is_for<T: Value>(header: Header, plan: Plan) -> Bool {
   header.width == (if T.Integer.width == 32 { 32 } else { 64 })
     and header.fingerprint == plan.fingerprint
@@ -428,9 +459,22 @@ fn encode_smallest<W: Word>(
 ) -> (Int, List<List<u8>>) {
   claim 1 <= result.0 <= reach
   claim are_blocks_of(result.1, all_errors(curves.last_strays(result.0, highest), plan))
+  claim step.framed(result.1).size == coded_size(curves.last_strays(result.0, highest), plan)
+  claim every other in 1..reach + 1 {
+    step.framed(result.1).size + Int(other < result.0)
+      <= coded_size(curves.last_strays(other, highest), plan)
+  }
 
   var best_steps = 1, best = encode_errors(curves.last_strays(1, highest), plan)
   for steps in 2..reach + 1 {
+    invariant 1 <= best_steps < steps
+    invariant are_blocks_of(best, all_errors(curves.last_strays(best_steps, highest), plan))
+    invariant step.framed(best).size == coded_size(curves.last_strays(best_steps, highest), plan)
+    invariant every other in 1..steps {
+      step.framed(best).size + Int(other < best_steps)
+        <= coded_size(curves.last_strays(other, highest), plan)
+    }
+
     blocks = encode_errors(curves.last_strays(steps, highest), plan)
     if step.framed_size(blocks) < step.framed_size(best) { (best_steps, best) = (steps, blocks) }
   }

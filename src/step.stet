@@ -104,21 +104,35 @@ spec fn starts_with_label(bytes: [u8], label: Label) -> Bool {
 
 // The bytes are a whole step that has this header and these blocks.
 pub spec fn is_step(bytes: [u8], header: Header, blocks: [List<u8>]) -> Bool {
-  label_size = if header.label is some(label) { 16 + label.name.size } else { 0 }
-  start = label_size + if header.follows is none { 14 } else { 22 }
+  start = header_size(header.follows is none, header.label)
   is_intact(bytes)
     and has_header(bytes, header)
     and start <= bytes.size - 8
     and bytes[start..bytes.size - 8] == framed(blocks)
 }
 
-spec fn framed(blocks: [List<u8>]) -> [u8] {
+pub spec fn header_size(is_key_step: Bool, label: Label?) -> Int {
+  label_size = if label is some(given) { 16 + given.name.size } else { 0 }
+  label_size + if is_key_step { 14 } else { 22 }
+}
+
+pub spec fn framed(blocks: [List<u8>]) -> [u8] {
   blocks.flat_map(block => leb128.encoding(block.size) + block)
 }
 
 // How many bytes these blocks add to a step.
 pub fn framed_size(blocks: [List<u8>]) -> Int {
-  blocks.sum(block => max(u64(block.size).bit_width(), 1).ceil_div(7) + block.size)
+  claim result == framed(blocks).size
+
+  var lengths = List<u8>(), contents = 0
+  for k, block in blocks {
+    invariant lengths.size + contents == framed(blocks[..k]).size
+
+    leb128.put(edit lengths, u64(block.size))
+    contents += block.size
+  }
+
+  lengths.size + contents
 }
 
 // Returns a step's bytes and its checksum.
