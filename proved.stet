@@ -35,6 +35,39 @@ pub fn round_trip<T: Value>(
   found
 }
 
+// Packs a run at two depths, and returns how many bytes the greater one saves on each step.
+pub fn savings<T: Value>(
+  plan: Plan,
+  name: Str,
+  less: Depth,
+  more: Depth,
+  steps: [Saved<T>],
+) -> List<Int> {
+  require less <= more
+  claim succeeds == every step in steps { step.values.size == plan.point_count() }
+  claim if succeeds {
+    result.size == steps.size and every saving in result { saving >= 0 }
+  }
+
+  var shallow = Packer<T>.new(plan, name, less), deep = Packer<T>.new(plan, name, more)
+  var found = List<Int>()
+  for k, step in steps {
+    invariant deep.knows_as_much_as(shallow, plan)
+    invariant found.size == k
+      and every j in 0..k { found[j] >= 0 and steps[j].values.size == plan.point_count() }
+
+    if step.is_key {
+      shallow.restart()
+      deep.restart()
+    }
+
+    proof deep.has_the_same_choices(shallow, plan, step.values)
+    found.push(shallow.pack(step.values).size - deep.pack(step.values).size)
+  }
+
+  found
+}
+
 // Gives a reader any bytes in any order, and returns the labels of the steps that it accepts.
 pub fn accepted_labels<T: Value>(plan: Plan, name: Str, arrivals: [List<u8>]) -> List<Label?> {
   claim succeeds and are_consecutive(result) and are_of_field(result, name)

@@ -46,3 +46,10 @@ test "a reader skips a step that claims to look back beyond the key step" {
       .map(look => look.steps)
     == [0, 1, 2]
 }
+
+test "a greater depth saves bytes on a run that moves in lines, once it has two steps to go by" {
+  plan = Plan.new([0, 0], [(0, 1)])
+  steps =
+    List.filled_by(4, t => Saved { values: [u64(t) << 40, u64(t) << 50].list(), is_key: false })
+  expect savings(plan, "", 1, 8, steps).map(saving => saving.sign()) == [0, 0, 1, 1]
+}

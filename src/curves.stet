@@ -53,6 +53,13 @@ pub spec fn Curves.are_for(self, point_count: Int) -> Bool {
   every difference in @differences { ends_with_zero(difference, point_count) }
 }
 
+// These have each of the other's differences, and no less a depth.
+pub spec fn Curves.include(self, other: Curves<W>) -> Bool {
+  @depth >= other.depth
+    and @reach() >= other.reach()
+    and every k, difference in other.differences { identical(@differences[k], difference) }
+}
+
 pub proof fn Curves.strays_end_with_zero(self, changes: [W], steps: Int) {
   require @are_for(changes.size - 1), ends_with_zero(changes, changes.size - 1)
   claim ends_with_zero(@strays_of(changes, steps), changes.size - 1)

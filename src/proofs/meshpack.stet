@@ -201,3 +201,25 @@ internal spec fn Unpacker.has_read(self, looks: [LookBack]) -> Bool {
       and (every j in start + 1..looks.size { looks[j].steps > 0 })
       and every j in start..looks.size { looks[j].depth == @curves.depth }
 }
+
+// Both have this plan and have packed the same steps, and this one's depth is no less.
+internal spec fn Packer.knows_as_much_as(self, other: Packer<T>, plan: Plan) -> Bool {
+  identical(@plan, plan)
+    and identical(other.plan, plan)
+    and @next == other.next
+    and identical(@last, other.last)
+    and (@last_checksum is none) == (other.last_checksum is none)
+    and @curves.include(other.curves)
+}
+
+internal proof fn Packer.has_the_same_choices(self, other: Packer<T>, plan: Plan, values: [T]) {
+  require @knows_as_much_as(other, plan)
+  claim if values.size == plan.order.size {
+    every steps in 0..other.curves.reach() + 1 {
+      identical(
+        @curves.strays_of(changes_of(values, plan, steps == 0, @last), steps),
+        other.curves.strays_of(changes_of(values, plan, steps == 0, @last), steps),
+      )
+    }
+  }
+}
