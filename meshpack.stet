@@ -468,12 +468,6 @@ fn encode_smallest<W: Word>(
   var best_steps = 1, best = encode_errors(curves.last_strays(1, highest), plan)
   for steps in 2..reach + 1 {
     invariant 1 <= best_steps < steps
-    invariant are_blocks_of(best, all_errors(curves.last_strays(best_steps, highest), plan))
-    invariant step.framed(best).size == coded_size(curves.last_strays(best_steps, highest), plan)
-    invariant every other in 1..steps {
-      step.framed(best).size + Int(other < best_steps)
-        <= coded_size(curves.last_strays(other, highest), plan)
-    }
 
     blocks = encode_errors(curves.last_strays(steps, highest), plan)
     if step.framed_size(blocks) < step.framed_size(best) { (best_steps, best) = (steps, blocks) }

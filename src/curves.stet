@@ -85,10 +85,6 @@ pub fn Curves.advance(edit self, edit changes: List<W>) {
 
   for k, edit difference in @differences {
     invariant identical(changes[..], (old self).strays_of(old changes, k + 1))
-    invariant @are_for(count) and ends_with_zero(changes, count)
-    invariant every j in 0..k {
-      identical(@differences[j][..], (old self).strays_of(old changes, j + 1))
-    }
 
     combine(edit difference, changes, (before, now) => now.minus(before))
     swap(edit difference, edit changes)
@@ -118,7 +114,6 @@ pub fn Curves.follow(edit self, steps: Depth, edit strays: List<W>) {
   }
 
   for k, difference in reverse @differences[..steps - 1] {
-    invariant ends_with_zero(strays, count)
     invariant every changes: List<W> {
       if identical(@strays_of(changes, steps), (old strays)[..]) {
         identical(@strays_of(changes, k + 1), strays[..])

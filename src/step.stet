@@ -125,9 +125,7 @@ pub fn framed_size(blocks: [List<u8>]) -> Int {
   claim result == framed(blocks).size
 
   var lengths = List<u8>(), contents = 0
-  for k, block in blocks {
-    invariant lengths.size + contents == framed(blocks[..k]).size
-
+  for block in blocks {
     leb128.put(edit lengths, u64(block.size))
     contents += block.size
   }

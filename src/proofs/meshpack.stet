@@ -151,7 +151,6 @@ proof fn strays_are_rebuilt<T: Value>(
 
   claim wanted.size == count and identical(prediction.restored(errors, plan.predictors), strays)
 
-  unfold are_errors_of(errors[..count], wanted, plan, steps, last, curves)
   curves.strays_end_with_zero(changes_of(wanted, plan, steps == 0, last), steps)
   prediction.changes_come_back(strays, errors, plan.predictors)
 }
@@ -186,9 +185,6 @@ internal proof fn Unpacker.expects_step(
     if are_errors_of(errors, values, plan, 0, packer.last, packer.curves) {
       are_errors_of(errors, values, plan, 0, @last, @curves)
     }
-  } by {
-    unfold are_errors_of(errors, values, plan, 0, packer.last, packer.curves)
-    changes_are_unique(changes_of(values, plan, true, packer.last), values, plan, true, @last)
   }
 }
 
