@@ -2,7 +2,8 @@
 
 A lossless compressor for the floats that a simulation saves on an irregular mesh. It plans a
 visiting order once from the mesh's connections. At each step it predicts a point's change from up to
-four visited neighbors, and stores only the size and low bits of each error.
+four visited neighbors, and stores only the size and low bits of each error. Given a depth, it also
+follows each point's curve through up to eight earlier steps.
 
 ## Using it
 
@@ -29,16 +30,17 @@ fn main() {
 | Call | What it does |
 |-|-|
 | `Plan.new(materials, connections)` | Plans a mesh. Connections may come in any order and repeat, so you can list each element's edges. All fields can share one plan. |
-| `Packer<T>.new(plan, name)` | Makes a writer for one field. The name is any text, and is empty if you leave it out. Steps are numbered from 0. |
+| `Packer<T>.new(plan, name, depth)` | Makes a writer for one field. The name is any text, and is empty if you leave it out. The depth is from 1 to 8, and is 1 if you leave it out. Steps are numbered from 0. |
 | `packer.pack(values)` | Returns the bytes of the next step. Save them with their length. |
 | `packer.restart()` | Makes the next step a *key step*, which like the first needs no earlier one. Call it now and then. The counting goes on. |
 | `packer.restart(number)` | The same, and sets the next step's number, up to 2^32 - 1. Use it to pack again a step that couldn't be saved, or to carry on from a checkpoint with a new Packer. |
-| `Unpacker<T>.new(plan, name)` | Makes a reader, which refuses steps of any other name. Names are compared exactly. |
+| `Unpacker<T>.new(plan, name)` | Makes a reader, which refuses steps of any other name. Names are compared exactly. It learns the depth from each key step. |
 | `unpacker.unpack(bytes)` | Returns the values of the next step. A new reader can start at any key step, and after that accepts only the next number. |
 | `unpacker.unpack_into(bytes, edit values)` | The same, into a list that you reuse, which is faster. |
 | `unpacker.restart()` | Makes the reader like a new one. Call it to jump, or to get past a lost or damaged step. |
 | `is_key_step(bytes)` | Says whether a reader can start at this step. |
 | `label_of(bytes)` | Returns a step's `name` and `number`, with no plan, or none if it was saved before steps had them. |
+| `look_back_of(bytes)` | Returns the `depth` that a step was packed at, and how many `steps` it looked back on, with no plan. A key step looked back on 0, and one that was saved before there were depths has depth 1. |
 
 A field holds `F64` or `F32`, or their bit patterns as `u64` or `u32`. **Pass bit patterns if the
 floats come from a file or another language:** Stet's own floats have only one NaN, so converting to
@@ -51,7 +53,7 @@ order, catch both of the last two.
 
 | Reason | The step |
 |-|-|
-| `:not_a_step`, `:damaged` | isn't one, or has been cut or changed |
+| `:not_a_step`, `:damaged` | isn't one, has been cut or changed, or claims to look back further than it may |
 | `:wrong_width(packed_width)` | holds floats of the other width |
 | `:wrong_mesh` | is from another plan |
 | `:wrong_field(packed_name)` | has another name |
@@ -63,18 +65,52 @@ in any order. After a numbered step they need a restart. After one of them, the 
 numbered key step of its field.
 
 **Only unpack steps from a source that you trust.** A forged one can give wrong numbers, or take 16
-times its size in memory.
+times its size in memory. A forged run can also make a reader keep the memory for depth 8.
 
 The format is described at the tops of src/step.stet, src/block.stet and src/huffman.stet.
+
+## Choosing a depth
+
+The depth is the most earlier steps that a step may look back on. Looking back on one expects each
+point to stay level, on two to follow a line, on three a parabola, and so on. The neighbors predict how
+far it strays from that. Steps are taken as evenly spaced, so uneven ones only cost bytes.
+
+For each step, a Packer tries every look from 1 up to its depth, but none beyond the last key step. It
+takes the one with the fewest bytes, and the least on a tie. So a greater depth never makes a step
+larger, and costs only time and memory.
+
+These are the demo's million points over 50 steps, on four shared cores. Times are for one step, and
+memory is in values a point, of 8 bytes for F64 and 4 for F32.
+
+| Depth | F64 bits a value | F64 pack, unpack | F32 bits a value | F32 pack, unpack | Packer's memory | Unpacker's memory |
+|-|-|-|-|-|-|-|
+| 1 | 35.08 | 2.3 ms, 2.2 ms | 6.09 | 1.2 ms, 1.6 ms | 3 | 2 |
+| 2 | 30.33 | 3.1 ms, 3.0 ms | 2.91 | 1.7 ms, 1.9 ms | 4 | 3 |
+| 4 | 23.72 | 4.5 ms, 3.6 ms | 2.87 | 2.9 ms, 2.3 ms | 6 | 5 |
+| 8 | 15.51 | 7.2 ms, 4.6 ms | 2.87 | 5.1 ms, 2.6 ms | 10 | 9 |
+
+**For smooth runs, use depth 8 for F64 and depth 2 for F32,** as in
+`Packer<F64>.new(plan, "temperature", depth: 8)`. An F32's rounding soon hides any more of the curve.
+To check on your own run, ask `look_back_of`: if few steps look back as far as the depth, lower it.
+
+**Frequent key steps cost more at a greater depth,** since the looks have to build up again after each.
+With a key step every ten steps, the demo's F64 goes from 35.08 bits to 35.53 at depth 1, but from 15.51
+to 23.48 at depth 8. Its F32 goes from 2.91 to 3.91 at depth 2.
+
+A depth of 0 or 9 doesn't compile. For a number from input, `Depth.of(number)` returns none unless it's
+from 1 to 8, while passing a bad one straight to `Packer.new` panics.
+
+Versions of this package from before there were depths read steps of depth 1, and call deeper ones
+damaged.
 
 ## The demo
 
 It simulates a battery module warming up, packs 50 steps and checks that each comes back.
 
-    stet build demo/main.stet -o tmp/demo && tmp/demo 100
+    stet build demo/main.stet -o tmp/demo && tmp/demo 100 8
 
-That's a million points, numbered at random, with 6.9 million connections. They take 35.1 bits a value
-as F64, and 6.1 as F32.
+That's a million points, numbered at random, with 6.9 million connections, at depth 8. Without the second
+argument the depth is 1.
 
 Doubles shrink less because their low bits are close to noise. Pure noise grows by about 0.03% as F64
 and 0.06% as F32, and a step in which nothing changed takes 661 bytes plus its name.
@@ -86,7 +122,7 @@ of an F64 field and an F32 field into temporary files (2.5 GB), and a reader unp
 
     stet build bench/main.stet -o tmp/bench && tmp/bench
 
-These are typical times on four shared cores. They vary with the machine's load.
+These are typical times at depth 1, on four shared cores. They vary with the machine's load.
 
 | Job | F64 | F32 |
 |-|-|-|
@@ -97,7 +133,8 @@ Planning takes 0.18 s, and the whole run spends 3.6 s in the package. Unpacking 
 has several large regions of one material each, since those are restored side by side.
 
 A plan keeps about 36 bytes a point. Making one needs about 110 at its peak, and more where points have
-over 16 neighbors. A Packer keeps three values a point, and an Unpacker two.
+over 16 neighbors. A Packer keeps three values a point, and an Unpacker two. Each keeps one more for
+each level of depth above 1.
 
 ## What's proved
 
@@ -106,13 +143,13 @@ numbers and wrong refusals, but not a panic. They take it that a parallel loop g
 result.
 
 **The round trip** (proved.stet, and `pack` and `unpack_into` in meshpack.stet)
-- With the plan and the name that packed it, every step is accepted in its turn, and any key step by
-  a reader that's new or restarted. Each value comes back bit for bit and at its own point, for
-  `F64`, `F32`, `u64` and `u32`. That holds for the layout with no name or number too.
+- With the plan and the name that packed it, every step is accepted in its turn, and any key step by a
+  reader that's new or restarted. Each value comes back bit for bit and at its own point, for `F64`,
+  `F32`, `u64` and `u32`, and at every depth. That holds for the layout with no name or number too.
 - That covers every stage between the values and the bytes: the ordered integers, the changes, the
-  move to and from the visiting order, the prediction, each error's size and low bits, the Huffman
-  decoder, the bit fields and the step's layout. So the counts and widths that are added in bytes,
-  or side by side in one word, never wrap or run into each other.
+  curves, the move to and from the visiting order, the prediction, each error's size and low bits, the
+  Huffman decoder, the bit fields and the step's layout. So the counts and widths that are added in
+  bytes, or side by side in one word, never wrap or run into each other.
 
 **Names and numbers** (proved.stet, and the Packer's calls in meshpack.stet)
 - Each step has its Packer's name. The numbers start at 0, or where a restart sets them, and go up by
@@ -120,6 +157,13 @@ result.
 - Whatever bytes a reader is given, each named step that it accepts has the reader's name. Once it
   has accepted a numbered step, and until it's restarted, each one that it accepts has the next
   number.
+
+**Depth** (proved.stet, and `pack` in meshpack.stet)
+- Each step has its Packer's depth, and `look_back_of` gives back that and its look.
+- No other look that's allowed would have made a step smaller, nor a shorter one as small.
+- Raising the depth makes no step of a run larger, even against depth 1.
+- Whatever bytes a reader is given, no step that it accepts looks back beyond its depth or the last key
+  step, or on a step of another depth.
 
 **The plan** (src/plan.stet)
 - It visits each point once.
@@ -155,6 +199,8 @@ A bug in any of these would panic. The tests run them on generated meshes and va
 - Which order the plan takes, which four of the fit neighbors it picks, and that its fingerprint
   covers both. These are compared with a slow, plain version (src/plain.tests), as are the bytes of
   each block.
+- That the curve which a look follows is the polynomial through the earlier steps. It's compared with
+  Lagrange's formula (src/curves.tests and tests/choosing.tests).
 - That saved steps stay readable, and that the benchmark's steps have the plan and the blocks that the
   first version gave them.
 - Which reason a refused step is given. Those for its field and its order are compared with a plain
@@ -163,3 +209,5 @@ A bug in any of these would panic. The tests run them on generated meshes and va
   checksum is refused or decoded without a panic.
 - The built program on several cores, with a million points. The limit on points is tried only in the
   function that checks it, since a mesh of that size needs hundreds of gigabytes to plan.
+
+The times and the memory are only measured, by hand.
