@@ -12,13 +12,18 @@ None.
 5. The same mesh always gives the same plan, so I can read tomorrow what I packed today.
 6. A step that's damaged by accident, from another plan, of another field or out of order is refused,
    and never gives wrong numbers. Until I restart my reader, I get my own field's numbered steps one
-   after another, with none missed, repeated or swapped, or else a refusal.
-7. A call that's refused changes nothing, including what later steps look back on, so I can carry on
-   with the right input.
+   after another, with none missed, repeated or swapped, or else a refusal. That holds however many
+   numbers I skip.
+7. A call that's refused changes nothing, including the next step's number and what later steps look
+   back on, so I can carry on with the right input.
 8. Every step that I've already saved still reads back bit for bit.
 9. Raising the depth never makes any step of my run larger, except by up to 4 bytes against depth 1.
 10. A step that claims to look back further than its depth, or beyond the last key step, is refused as
     damaged, even under a good checksum.
+11. Each step has the number that I gave it, or else the one that was next. A number that's less than
+    the next is refused.
+12. A run that skips no number has the bytes that it had before I could give numbers.
+13. Giving a number makes no key step, changes no look, and costs a step at most 16 bytes.
 
 ## Other rules
 - A step doesn't hold its plan. The reader plans again, so the planner's choices are part of the
@@ -33,7 +38,9 @@ None.
   a spare place.
 - A lost or damaged step makes those after it unreadable, up to the next key step, and the reader has
   to be restarted to accept that.
-- A key step isn't tied to the run before it. Any that has the right name and number is accepted.
+- A key step isn't tied to the run before it. Any that has the right name is accepted if it has the
+  number that's due, or skipped ahead from exactly that number.
+- A step that claims to have skipped more numbers than there are below its own is refused as damaged.
 - Bad blocks under a good checksum are only found by decoding them, so that damage is reported after
   the other reasons.
 - The depth only changes at a key step. Any other step with a new depth is refused as damaged, and so
