@@ -405,7 +405,7 @@ spec fn Packer.size_with(self, values: [T], steps: Int) -> Int {
   require values.size == @plan.order.size
 
   strays = @curves.strays_of(changes_of(values, @plan, steps == 0, @last), steps)
-  step.header_size(steps == 0, @next) + coded_size(strays, @plan) + 8
+  step.header_size(steps == 0, @next, 0) + coded_size(strays, @plan) + 8
 }
 
 spec fn coded_size<W: Word>(strays: [W], plan: Plan) -> Int {

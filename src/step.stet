@@ -1,6 +1,6 @@
 // The bytes of one packed step. Its numbers are little-endian.
 //
-//   4 bytes   "MPK2"
+//   4 bytes   "MPK2", or "MPKS" if it skipped any numbers
 //   1 byte    the width of its floats, 32 or 64
 //   8 bytes   the plan's fingerprint
 //   1 byte    in its low half, how many steps it looks back on, which is 0 for a key step.
@@ -9,10 +9,13 @@
 //   8 bytes   the step's number
 //   8 bytes   the length of the field's name
 //   the name  in UTF-8
+//   4 bytes   how many numbers it skipped, unless that's none
 //   blocks    each after its length as a LEB128 number (block.stet)
 //   8 bytes   the checksum, which is the CRC-64 of all of the above
 //
 // Each checksum covers the one before it, so it stands for all the steps since the last key step.
+//
+// The count of skipped numbers is what lets a reader tell a gap that was meant from a lost step.
 //
 // The number and the name are the step's label. The first version's steps begin with "MPK1" and
 // have no label, but are otherwise the same. Their depth is always 1.
@@ -21,6 +24,7 @@ import cursor
 import leb128
 
 const signature = "MPK2"
+const skipping_signature = "MPKS"
 const unlabeled_signature = "MPK1"
 const checksum_size = 8
 
@@ -62,15 +66,26 @@ pub type Depth = Int where 1 <= it <= 8
 // The depth that a step was packed at, and how many earlier steps it looked back on.
 pub data LookBack { depth: Depth, steps: Int } where 0 <= steps <= depth
 
-pub data Header { width: u8, fingerprint: u64, look_back: LookBack, follows: u64?, label: Label? }
-  where (follows is none) == (look_back.steps == 0) and (label is not none or look_back.depth == 1)
+pub data Header {
+  width: u8,
+  fingerprint: u64,
+  look_back: LookBack,
+  follows: u64?,
+  label: Label?,
+
+  // How much greater its number is than the one that it would have had.
+  skipped: u32 = 0,
+}
+  where (follows is none) == (look_back.steps == 0)
+    and (label is not none or look_back.depth == 1)
+    and skipped <= (label?.number else 0)
 
 pub data Step { header: Header, blocks: List<[u8]>, checksum: u64 }
 
 // The bytes begin with a signature, and end with the checksum of all the others.
 pub spec fn is_intact(bytes: [u8]) -> Bool {
   bytes.size >= 22
-    and (bytes[..4] == "MPK1".bytes or bytes[..4] == "MPK2".bytes)
+    and (bytes[..4] == "MPK1".bytes or bytes[..4] == "MPK2".bytes or bytes[..4] == "MPKS".bytes)
     and checksum_in(bytes) == crc.crc64_of(0, bytes[..bytes.size - 8])
 }
 
@@ -82,6 +97,7 @@ pub spec fn has_header(bytes: [u8], header: Header) -> Bool {
     and has_look_back(bytes, header.look_back)
     and (header.follows is none or bytes.le64(14) == header.follows)
     and has_label(bytes, header.label)
+    and has_skipped(bytes, header.skipped)
 }
 
 pub spec fn has_look_back(bytes: [u8], look_back: LookBack) -> Bool {
@@ -93,7 +109,14 @@ pub spec fn is_key(bytes: [u8]) -> Bool { bytes.get(13) is some(byte) and byte %
 pub spec fn has_label(bytes: [u8], label: Label?) -> Bool {
   given = label else return bytes.get(3) == '1'
   start = if is_key(bytes) { 14 } else { 22 }
-  bytes.get(3) == '2' and start <= bytes.size and starts_with_label(bytes[start..], given)
+  bytes.get(3) != '1' and start <= bytes.size and starts_with_label(bytes[start..], given)
+}
+
+pub spec fn has_skipped(bytes: [u8], skipped: u32) -> Bool {
+  if skipped == 0 { return bytes.get(3) != 'S' }
+  name_start = if is_key(bytes) { 30 } else { 38 }
+  name_size = bytes.le64(name_start - 8) else return false
+  bytes.get(3) == 'S' and bytes.le32(name_start + name_size) == skipped
 }
 
 spec fn starts_with_label(bytes: [u8], label: Label) -> Bool {
@@ -104,16 +127,17 @@ spec fn starts_with_label(bytes: [u8], label: Label) -> Bool {
 
 // The bytes are a whole step that has this header and these blocks.
 pub spec fn is_step(bytes: [u8], header: Header, blocks: [List<u8>]) -> Bool {
-  start = header_size(header.follows is none, header.label)
+  start = header_size(header.follows is none, header.label, header.skipped)
   is_intact(bytes)
     and has_header(bytes, header)
     and start <= bytes.size - 8
     and bytes[start..bytes.size - 8] == framed(blocks)
 }
 
-pub spec fn header_size(is_key_step: Bool, label: Label?) -> Int {
+pub spec fn header_size(is_key_step: Bool, label: Label?, skipped: u32) -> Int {
   label_size = if label is some(given) { 16 + given.name.size } else { 0 }
-  label_size + if is_key_step { 14 } else { 22 }
+  skip_size = if skipped > 0 { 4 } else { 0 }
+  label_size + skip_size + if is_key_step { 14 } else { 22 }
 }
 
 pub spec fn framed(blocks: [List<u8>]) -> [u8] {
@@ -137,7 +161,7 @@ pub fn framed_size(blocks: [List<u8>]) -> Int {
 pub fn write(header: Header, blocks: [List<u8>]) -> (List<u8>, u64) {
   claim is_step(result.0, header, blocks) and checksum_in(result.0) == result.1
 
-  var bytes = copy (if header.label is none { unlabeled_signature } else { signature }).bytes
+  var bytes = copy signature_for(header).bytes
   bytes.push(header.width)
   bytes.put_le64(header.fingerprint)
   bytes.push(u8(16 * (header.look_back.depth - 1) + header.look_back.steps))
@@ -147,6 +171,8 @@ pub fn write(header: Header, blocks: [List<u8>]) -> (List<u8>, u64) {
     bytes.put_le64(u64(label.name.size))
     bytes.extend(label.name)
   }
+
+  if header.skipped > 0 { bytes.put_le32(header.skipped) }
 
   // A block's length takes at most three bytes.
   bytes.reserve_exact(blocks.sum(block => 3 + block.size) + checksum_size)
@@ -160,6 +186,11 @@ pub fn write(header: Header, blocks: [List<u8>]) -> (List<u8>, u64) {
   checksum = crc.crc64(0, bytes)
   bytes.put_le64(checksum)
   (bytes, checksum)
+}
+
+fn signature_for(header: Header) -> Str {
+  if header.label is none { return unlabeled_signature }
+  if header.skipped > 0 { skipping_signature } else { signature }
 }
 
 pub fn parse(bytes: [u8]) -> Step fails UnpackError {
@@ -180,19 +211,20 @@ pub fn parse(bytes: [u8]) -> Step fails UnpackError {
     }
   }
 
-  is_labeled = bytes.starts_with(signature)
+  skips = bytes.starts_with(skipping_signature)
+  is_labeled = skips or bytes.starts_with(signature)
   if not is_labeled and not bytes.starts_with(unlabeled_signature) { fail :not_a_step }
   end = bytes.size - checksum_size
   if end < signature.size { fail :damaged }
   checksum = bytes.load_le64(end)
   if checksum != crc.crc64(0, bytes[..end]) { fail :damaged }
 
-  parse_body(bytes[signature.size..end], is_labeled, checksum) catch cursor.Error(_) {
+  parse_body(bytes[signature.size..end], is_labeled, skips, checksum) catch cursor.Error(_) {
     fail :damaged
   }
 }
 
-fn parse_body(body: [u8], is_labeled: Bool, checksum: u64) -> Step {
+fn parse_body(body: [u8], is_labeled: Bool, skips: Bool, checksum: u64) -> Step {
   var input = cursor.new(body)
   width = input.u8()
   fingerprint = input.le64()
@@ -200,8 +232,10 @@ fn parse_body(body: [u8], is_labeled: Bool, checksum: u64) -> Step {
   if look_back.depth > 1 and not is_labeled { fail UnpackError.damaged }
   follows: u64? = if look_back.steps == 0 { none } else { input.le64() }
   label: Label? = if is_labeled { parse_label(edit input) } else { none }
+  skipped: u32 = if skips { input.le32() } else { 0 }
+  if skips and not (1 <= skipped <= (label?.number else 0)) { fail UnpackError.damaged }
   Step {
-    header: Header { width, fingerprint, look_back, follows, label },
+    header: Header { width, fingerprint, look_back, follows, label, skipped },
     blocks: parse_blocks(input.rest),
     checksum,
   }

@@ -2,6 +2,13 @@ fn sample(label: Label?, look_back: LookBack = LookBack { depth: 1, steps: 1 }) 
   write(Header { width: 64, fingerprint: 5, look_back, follows: 6, label }, [[7, 8], [9]]).0
 }
 
+fn skipping_sample() -> List<u8> {
+  write(Header { ..parse(sample(Label { name: "°C", number: 4 })).header, skipped: 3 }, [
+    [7, 8],
+    [9],
+  ]).0
+}
+
 fn sealed(take bytes: List<u8>) -> List<u8> {
   bytes.put_le64(crc.crc64(0, bytes))
   bytes
@@ -25,6 +32,12 @@ test "a step that looks back on three of eight, worked by hand" {
     == sealed(header + label + [2, 7, 8, 1, 9])
 }
 
+test "a step that skipped three numbers, worked by hand" {
+  header = concat(["MPKS", [64], u64(5).le_bytes(), [1], u64(6).le_bytes()])
+  label = concat([u64(4).le_bytes(), u64(3).le_bytes(), [0xc2, 0xb0, 'C']])
+  expect skipping_sample() == sealed(header + label + [3, 0, 0, 0] + [2, 7, 8, 1, 9])
+}
+
 test "a step reads back as it was written" (header: Header, blocks: List<List<u8>>) {
   (bytes, checksum) = write(header, blocks)
   step = parse(bytes)
@@ -39,7 +52,7 @@ test "a block takes as many bytes as is said, with its length" {
 }
 
 test "a step that's cut short, too long or wrong in any bit is refused" {
-  bytes = sample(each(none, Label { name: "°C", number: 4 }))
+  bytes = each(sample(each(none, Label { name: "°C", number: 4 })), skipping_sample())
   expect parse(bytes + [0]) fails :damaged
   for at in 0..bytes.size {
     var copies = [bytes[..at].list()].list()
@@ -86,6 +99,18 @@ test "nor a depth over 8, a look beyond the depth, or a depth over 1 with no lab
     expect parse(bytes).header.look_back == LookBack { depth, steps }
   } else {
     expect parse(bytes) fails :damaged
+  }
+}
+
+test "nor a count of skipped numbers that's 0, more than the step's number or cut short" {
+  (number, skipped) = (each(u32(0), 4, u32.max_value()), each(u32(0), 1, 4, 5, u32.max_value()))
+  start = concat(["MPKS", [64], u64(5).le_bytes(), [0], u64(number).le_bytes(), u64(0).le_bytes()])
+  bytes = concat([start, skipped.le_bytes()])
+  expect parse(sealed(bytes[..bytes.size - each(1..=4)].list())) fails :damaged
+  if 1 <= skipped <= number {
+    expect parse(sealed(bytes)).header.skipped == skipped
+  } else {
+    expect parse(sealed(bytes)) fails :damaged
   }
 }
 
