@@ -207,7 +207,7 @@ pub type Unpacker<T: Value> {
   last_checksum: u64?,
   curves: Curves<T.Integer>,
 
-  // The number that the next step has to have, if the last one had a number.
+  // The number that the next step has to have or skip ahead from, if the last one had a number.
   due: Int?,
 
   // Scratch space. A step is decoded here in full before anything else is changed.
@@ -243,8 +243,9 @@ pub fn Unpacker.restart(edit self) {
   @due = none
 }
 
-// Returns a step's values in the caller's numbering. It has to have the next number, and be a key
-// step or follow the last one that was unpacked. A step that's refused changes nothing.
+// Returns a step's values in the caller's numbering. It has to have the next number or have skipped
+// ahead from that, and be a key step or follow the last one that was unpacked. A step that's
+// refused changes nothing.
 pub fn Unpacker.unpack(edit self, packed: [u8]) -> List<T> fails UnpackError {
   claim if succeeds {
     (old self).may_accept(packed) and @has_just_read(packed, old self)
@@ -295,7 +296,9 @@ pub fn Unpacker.unpack_into(edit self, packed: [u8], edit values: List<T>) fails
   if header.label is some(label) and label.name != @name { fail :wrong_field(label.name) }
   if @due is some(due) {
     label = header.label else fail :out_of_order
-    if label.number != due { fail :wrong_number(due, label.number) }
+    if label.number != due and label.number - header.skipped != due {
+      fail :wrong_number(due, label.number)
+    }
   }
 
   if header.follows is not none and header.follows != @last_checksum { fail :out_of_order }
@@ -332,16 +335,19 @@ pub fn Unpacker.unpack_into(edit self, packed: [u8], edit values: List<T>) fails
   }
 }
 
-// A label has to name this field. After a numbered step, only the next number will do.
-spec fn Unpacker.expects(self, label: Label?) -> Bool {
-  (label is none or label?.name == @name) and (@due is none or label?.number == @due)
+// A label has to name this field. After a numbered step, only the next number will do, or a skip
+// that starts there.
+spec fn Unpacker.expects(self, label: Label?, skipped: u32) -> Bool {
+  given = label else return @due is none
+  due = @due else return given.name == @name
+  given.name == @name and (given.number == due or given.number == due + skipped)
 }
 
 // The header is of this width and plan, and has a label that's expected. It's a key step's, or else
 // follows the last step, at the same depth and with a look that's within reach.
 spec fn Unpacker.may_read(self, header: Header) -> Bool {
   is_for<T>(header, @plan)
-    and @expects(header.label)
+    and @expects(header.label, header.skipped)
     and (header.follows is none
       or header.follows == @last_checksum and is_allowed(header.look_back, @curves))
 }

@@ -141,6 +141,26 @@ test "a deep step that's out of order is called that, and not damaged" {
   expect unpacker.unpack(steps[5]) fails :out_of_order
 }
 
+test "a key step is in order if it has the number that's due, or skipped ahead from just there" {
+  var unpacker = Unpacker<F64>.new(triangle())
+  steps = packed_run(warming)
+  for packed in steps { _ = unpacker.unpack(packed) }
+
+  number = each(0..7)
+  skipped = each(0..=number)
+  step.Step { header, blocks, .. } = step.parse(steps[0])
+  (packed, _) = step.write(
+    Header { ..header, label: Label { name: "", number }, skipped: u32(skipped) },
+    [blocks[0].list()],
+  )
+
+  if number == 3 or [(4, 1), (5, 2), (6, 3)].has((number, skipped)) {
+    expect unpacker.unpack(packed) == warming[0]
+  } else {
+    expect unpacker.unpack(packed) fails :wrong_number(3, found) and found == number
+  }
+}
+
 // Spoils a step's one block in several ways, each under a good checksum.
 fn expect_spoiled_blocks_handled<T: Value + Equal>(first: [T], second: [T], seed: u64) {
   plan = Plan.new(List.filled(first.size, u32(0)), [])

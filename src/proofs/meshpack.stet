@@ -160,7 +160,7 @@ proof fn strays_are_rebuilt<T: Value>(
 internal spec fn Unpacker.can_follow(self, packer: Packer<T>, plan: Plan) -> Bool {
   identical(@plan, plan)
     and identical(packer.plan, plan)
-    and @expects(packer.next)
+    and @expects(packer.next, 0)
     and (packer.last_checksum is none
       or packer.last_checksum == @last_checksum
         and identical(packer.last, @last)
