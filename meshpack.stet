@@ -31,6 +31,15 @@ WrongValueCount is Shown {
   fn text(self) -> Text { "there are {@values} values for a mesh of {@points} points" }
 }
 
+// A step was given a number that's less than the one that it would have had.
+pub data NumberTooSmall { least: StepNumber, number: u32 }
+
+NumberTooSmall is Shown {
+  fn text(self) -> Text {
+    "the step can't be number {@number}, since the least that would do is {@least}"
+  }
+}
+
 // Packs the steps of one field. T is F64 or F32, or else u64 or u32 for the bits of those floats.
 // Stet's own floats have only one NaN, so pass bits if a NaN's sign or payload matters.
 pub type Packer<T: Value> {
@@ -73,42 +82,41 @@ pub fn Packer.new(take plan: Plan, name: Str = "", depth: Depth = 1) -> Packer<T
 pub fn Packer.pack(edit self, values: [T]) -> List<u8> fails WrongValueCount {
   claim fails == (values.size != @plan.point_count())
   claim if fails { identical(self, old self) }
+  claim if succeeds { @has_just_packed(result, values, 0, old self) }
 
-  // The step holds the values, and has the header that's due.
-  claim if succeeds {
-    any header: Header {
-      (old self).may_write(header)
-        and is_packed(result, values, @plan, header, old @last, old @curves)
-    }
+  @check_count(values)
+  @pack_skipping(values, 0)
+}
+
+// The same, but gives the step a number, from which the counting goes on. That can be the one that
+// it would have had, or any greater one. It doesn't make a key step.
+pub fn Packer.pack_numbered(edit self, values: [T], number: u32) -> List<u8>
+    fails WrongValueCount | NumberTooSmall {
+  spec least = old @next.number
+
+  claim if values.size != @plan.point_count() {
+    fails WrongValueCount
+  } else if number < least {
+    fails NumberTooSmall(refusal) and refusal.least == least
+  } else {
+    succeeds and @has_just_packed(result, values, u32(number - least), old self)
   }
 
-  // No other look that's within reach would have made it smaller, nor a shorter one as small.
-  claim if succeeds {
-    every look_back: LookBack {
-      if step.has_look_back(result, look_back) {
-        result.size == (old self).size_with(values, look_back.steps)
-          and (old self).is_best(values, look_back.steps)
-      }
-    }
-  }
+  claim if fails { identical(self, old self) }
 
-  // The next step will follow it.
-  claim identical(@plan, old @plan)
-  claim if succeeds {
-    @last_checksum == step.checksum_in(result) and changes.are_ordered(@last, values)
-  }
+  @check_count(values)
+  if number < @next.number { fail NumberTooSmall { least: @next.number, number } }
+  @pack_skipping(values, u32(number - @next.number))
+}
 
-  claim @curves.depth == old @curves.depth
-  claim if succeeds {
-    have_moved_on(@curves, old @curves, values, @plan, old @last_checksum is none, old @last)
-  }
+fn Packer.check_count(self, values: [T]) fails WrongValueCount {
+  points = @plan.point_count()
+  if values.size != points { fail WrongValueCount { points, values: values.size } }
+}
 
-  claim if succeeds {
-    @next.name == old @next.name and @next.number == old @next.number + 1
-  }
-
-  count = @plan.point_count()
-  if values.size != count { fail WrongValueCount { points: count, values: values.size } }
+fn Packer.pack_skipping(edit self, values: [T], skipped: u32) -> List<u8> {
+  proved require values.size == @plan.point_count()
+  claim @has_just_packed(result, values, skipped, old self)
 
   changes.find(
     values,
@@ -116,7 +124,7 @@ pub fn Packer.pack(edit self, values: [T]) -> List<u8> fails WrongValueCount {
     @last_checksum is none,
     edit @last,
     edit @grouped,
-    edit @changes[..count],
+    edit @changes[..values.size],
   )
   proof changes_are_unique(@changes, values, @plan, @last_checksum is none, old @last)
   (steps, blocks) = if @last_checksum is none {
@@ -128,12 +136,14 @@ pub fn Packer.pack(edit self, values: [T]) -> List<u8> fails WrongValueCount {
     encode_smallest(@curves, reach, @changes, @plan)
   }
 
+  @next.number += skipped
   header = Header {
     width: width_of<T.Integer>(),
     fingerprint: @plan.fingerprint,
     look_back: LookBack { depth: @curves.depth, steps },
     follows: @last_checksum,
     label: @next,
+    skipped,
   }
 
   (packed, checksum) = step.write(header, blocks)
@@ -398,15 +408,63 @@ spec fn Unpacker.remembers_the_same_as(self, other: Unpacker<T>) -> Bool {
     and @due == other.due
 }
 
+// These bytes are the next step of `before`, which skipped this many numbers and became this
+// Packer.
+spec fn Packer.has_just_packed(
+  self,
+  packed: [u8],
+  values: [T],
+  skipped: u32,
+  before: Packer<T>,
+) -> Bool {
+  before.may_pack(packed, values, skipped)
+    and before.has_best_look(packed, values, skipped)
+    and identical(@plan, before.plan)
+    and @last_checksum == step.checksum_in(packed)
+    and changes.are_ordered(@last, values)
+    and @curves.depth == before.curves.depth
+    and have_moved_on(
+      @curves,
+      before.curves,
+      values,
+      @plan,
+      before.last_checksum is none,
+      before.last,
+    )
+    and @next.name == before.next.name
+    and @next.number == before.next.number + skipped + 1
+}
+
+// The step holds the values, and has the header that's due.
+internal spec fn Packer.may_pack(self, packed: [u8], values: [T], skipped: u32) -> Bool {
+  any header: Header {
+    @may_write(header, skipped) and is_packed(packed, values, @plan, header, @last, @curves)
+  }
+}
+
+// No other look that's within reach would have made the step smaller, nor a shorter one as small.
+// Skipping numbers adds four bytes to it, and has no part in the choice.
+spec fn Packer.has_best_look(self, packed: [u8], values: [T], skipped: u32) -> Bool {
+  values.size == @plan.order.size and every look_back: LookBack {
+    if step.has_look_back(packed, look_back) {
+      packed.size == @size_with(values, look_back.steps) + (if skipped > 0 { 4 } else { 0 })
+        and @is_best(values, look_back.steps)
+    }
+  }
+}
+
 // The header names the Packer's width, its plan, its label, its depth and the step before.
-internal spec fn Packer.may_write(self, header: Header) -> Bool {
+spec fn Packer.may_write(self, header: Header, skipped: u32) -> Bool {
   is_for<T>(header, @plan)
-    and header.label == @next
+    and header.label?.name == @next.name
+    and header.label?.number == @next.number + skipped
+    and header.skipped == skipped
     and header.follows == @last_checksum
     and is_allowed(header.look_back, @curves)
 }
 
-// The size of the next step, if it had these values and looked back on this many.
+// The size of the next step, if it had these values, looked back on this many and skipped no
+// number.
 spec fn Packer.size_with(self, values: [T], steps: Int) -> Int {
   require values.size == @plan.order.size
 

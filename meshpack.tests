@@ -229,6 +229,8 @@ test "unpack_into resizes the caller's list, and leaves it alone if the step is 
 test "a failure's message has its numbers the right way round" {
   expect WrongValueCount { points: 3, values: 2 }.text()
     == "there are 2 values for a mesh of 3 points"
+  expect NumberTooSmall { least: 21, number: 7 }.text()
+    == "the step can't be number 7, since the least that would do is 21"
   expect MeshError.no_such_point(4, 9).text()
     == "connection 4 names point 9, which isn't in the mesh"
   expect UnpackError.wrong_width(64).text() == "the step was packed from 64-bit floats"

@@ -1,24 +1,7 @@
 // Looking back on more than the last step, as a user of the package sees it.
 import codec
 import meshpack { Depth, LookBack, Packer, Plan, Unpacker, Value, WrongValueCount, look_back_of }
-
-fn chain() -> Plan {
-  Plan.new(List.filled(1000, u32(0)), List.filled_by(999, p => (u32(p), u32(p + 1))))
-}
-
-// Twelve steps in which each point follows a cubic. The values are exact at both widths.
-fn cubic() -> List<List<F64>> {
-  List.filled_by(12, t => List.filled_by(1000, p => 300.0 + F64(p * p % 1009 * t.pow(3)) / 32768.0))
-}
-
-const cubic_looks = [0, 1, 2, 3, 4, 4, 4, 4, 4, 4, 4, 4]
-
-fn looks(steps: [List<u8>]) -> List<Int> { steps.map(packed => look_back_of(packed).steps) }
-
-fn expect_reads<T: Value + Equal>(steps: [List<u8>], run: [List<T>]) {
-  var reader = Unpacker<T>.new(chain())
-  expect steps.map(packed => reader.unpack(packed)) == run
-}
+import ./helpers { chain, cubic, cubic_looks, expect_reads, looks }
 
 // Packs a run, and expects it to come back.
 fn packed_at<T: Value + Equal>(depth: Depth, run: [List<T>]) -> List<List<u8>> {

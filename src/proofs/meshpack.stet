@@ -174,11 +174,7 @@ internal proof fn Unpacker.expects_step(
   packed: [u8],
   values: [T],
 ) {
-  require @can_follow(packer, plan)
-  require any header: Header {
-    packer.may_write(header) and is_packed(packed, values, plan, header, packer.last, packer.curves)
-  }
-
+  require @can_follow(packer, plan), any skipped: u32 { packer.may_pack(packed, values, skipped) }
   claim @is_next(packed, values)
 
   prove every errors: List<T.Integer> {
