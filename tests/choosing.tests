@@ -1,5 +1,6 @@
 // Which look a Packer takes, on generated meshes and runs.
-import meshpack { Depth, LookBack, Packer, Plan, Unpacker, Value, look_back_of }
+import meshpack { Depth, LookBack, Packer, Plan, Unpacker, Value, label_of, look_back_of }
+import random
 import /src/plain
 import /src/samples { Step }
 import /src/step
@@ -82,6 +83,42 @@ test "a greater depth makes no step larger, and each comes back from any key ste
   run = samples.run(plan.point_count(), seed)
   expect_no_harm_from_depth(plan, run, bits => bits)
   expect_no_harm_from_depth(plan, run, bits => u32.wrap(bits))
+}
+
+fn expect_no_harm_from_numbers<T: Value + Equal>(
+  plan: Plan,
+  depth: Depth,
+  run: [Step],
+  seed: u64,
+  convert: fn(u64) -> T,
+) {
+  var rng = random.new(seed), packer = Packer<T>.new(plan, depth: depth), number = -1
+  var reader = Unpacker<T>.new(plan), latecomer = Unpacker<T>.new(plan)
+  for t, unnumbered in pack_run(plan, depth, run, convert) {
+    if run[t].is_key {
+      packer.restart()
+      latecomer = Unpacker<T>.new(plan)
+    }
+
+    number += 1 + rng.below(2) * rng.below(1 << rng.below(29))
+    values = run[t].values.map(convert)
+    packed = packer.pack_numbered(values, u32(number))
+    expect label_of(packed)?.number == number
+    expect look_back_of(packed) == look_back_of(unnumbered) and packed.size <= unnumbered.size + 4
+    expect number > t or packed == unnumbered
+    expect reader.unpack(packed) == values and latecomer.unpack(packed) == values
+  }
+}
+
+test "numbers change no look, cost at most four bytes, and come back with the values" (
+  seed: u64,
+  depth: Depth,
+) {
+  sample = samples.tangle(seed)
+  plan = Plan.new(sample.materials, sample.connections)
+  run = samples.run(plan.point_count(), seed)
+  expect_no_harm_from_numbers(plan, depth, run, seed, bits => bits)
+  expect_no_harm_from_numbers(plan, depth, run, seed, bits => u32.wrap(bits))
 }
 
 test "the generated runs call for every look" {

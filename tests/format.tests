@@ -78,3 +78,24 @@ test "steps with a name and a number keep their bytes" {
     expect unpacker.unpack(packed) == values
   }
 }
+
+test "so do steps that skipped numbers" {
+  saved = [
+    "4d504b534097390564376fafbf0005000000000000000b0000000000000074656d70657261747572"
+      + "65050000002e00400100000000000000000000000000000000000000000000000000000000000000"
+      + "010100010000000000006800e867c5f53e9bff02",
+    "4d504b534097390564376fafbf01e867c5f53e9bff02fa000000000000000b000000000000007465"
+      + "6d7065726174757265f4000000260032010000000000000000000000000000000000000000000000"
+      + "00010100010000000000000032da4ce7bed9c868",
+  ]
+
+  plan = Plan.new([0, 0, 0, 1], [(0, 1), (1, 2), (2, 0), (2, 3)])
+  var packer = Packer<F64>.new(plan, "temperature")
+  var unpacker = Unpacker<F64>.new(plan, "temperature")
+  for index, number in [u32(5), 250] {
+    packed = codec.from_hex(saved[index]) else panic("it's hex")
+    values = List.filled(4, 20.0 + F64(index))
+    expect packer.pack_numbered(values, number) == packed
+    expect unpacker.unpack(packed) == values
+  }
+}

@@ -4,22 +4,30 @@ import random
 import /src/step { Header }
 
 // What the model knows of a step. No two steps hold the same value, so that tells them apart.
-data Saved { packed: List<u8>, value: u64, follows: u64?, label: Label? }
+// `least` is the number that it would have had if it hadn't been given one.
+data Saved { packed: List<u8>, value: u64, follows: u64?, label: Label?, least: Int }
 
 fn refusal(name: Str, last: Saved?, next: Saved) -> UnpackError? {
   if next.label is some(label) and label.name != name { return :wrong_field(label.name) }
   if last?.label is some(before) {
     label = next.label else return :out_of_order
     due = before.number + 1
-    if label.number != due { return :wrong_number(due, label.number) }
+    if due != label.number and due != next.least { return :wrong_number(due, label.number) }
   }
 
   if next.follows is none or next.follows == last?.value { none } else { :out_of_order }
 }
 
-// Six steps that hold the values from `first` on. Some are key steps, and some of those are given a
-// number.
-fn run(plan: Plan, name: Str, depth: Depth, first: u64, edit rng: random.Rng) -> List<Saved> {
+// Six steps that hold the values from `first` on. Some are key steps, and some of those are
+// restarted at a number. Any step may be packed with a number that's up to `max_skip` ahead.
+fn run(
+  plan: Plan,
+  name: Str,
+  depth: Depth,
+  first: u64,
+  max_skip: Size,
+  edit rng: random.Rng,
+) -> List<Saved> {
   var packer = Packer<u64>.new(plan, name, depth), steps = List<Saved>()
   var number = 0, follows: u64? = none
   for value in first..first + 6 {
@@ -32,12 +40,15 @@ fn run(plan: Plan, name: Str, depth: Depth, first: u64, edit rng: random.Rng) ->
       follows = none
     }
 
-    steps.push(Saved {
-      packed: packer.pack([value]),
-      value,
-      follows,
-      label: Label { name, number },
-    })
+    least = number
+    packed = if rng.chance(0.5) {
+      packer.pack([value])
+    } else {
+      number += rng.below(max_skip + 1)
+      packer.pack_numbered([value], u32(number))
+    }
+
+    steps.push(Saved { packed, value, follows, label: Label { name, number }, least })
 
     number += 1
     follows = value
@@ -67,10 +78,11 @@ test "a reader agrees with the model on a mix of fields, runs and versions" (
 ) {
   plan = Plan.new([0], [])
   var rng = random.new(seed)
-  steps = run(plan, "mine", depths[0], 0, edit rng)
-    + run(plan, "mine", depths[1], 10, edit rng)
-    + run(plan, "other", depths[2], 20, edit rng)
-    + without_labels(run(plan, "", 1, 30, edit rng))
+  max_skip = each(0, 3)
+  steps = run(plan, "mine", depths[0], 0, max_skip, edit rng)
+    + run(plan, "mine", depths[1], 10, max_skip, edit rng)
+    + run(plan, "other", depths[2], 20, max_skip, edit rng)
+    + without_labels(run(plan, "", 1, 30, 0, edit rng))
 
   var reader = Unpacker<u64>.new(plan, "mine"), last: Saved? = none, at = 0
   for _ in 0..60 {
