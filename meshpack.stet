@@ -410,7 +410,7 @@ spec fn Unpacker.remembers_the_same_as(self, other: Unpacker<T>) -> Bool {
 
 // These bytes are the next step of `before`, which skipped this many numbers and became this
 // Packer.
-spec fn Packer.has_just_packed(
+internal spec fn Packer.has_just_packed(
   self,
   packed: [u8],
   values: [T],

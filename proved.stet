@@ -1,8 +1,22 @@
 // The rules that span several calls. This file is only here for their proofs, and the package's
 // users can't import it.
 import ./meshpack { Depth, Label, LookBack, Packer, Plan, Unpacker, Value, label_of, look_back_of }
+import ./src/step as format
 
-pub data Saved<T: Value> { values: List<T>, is_key: Bool }
+pub data Saved<T: Value> { values: List<T>, is_key: Bool, number: u32? = none }
+
+fn pack<T: Value>(edit packer: Packer<T>, step: Saved<T>) -> List<u8> {
+  claim succeeds == (old packer).takes(step.values, step.number)
+  claim if succeeds {
+    packer.has_just_packed(result, step.values, skipped_by(step, old packer), old packer)
+  }
+
+  if step.number is some(number) {
+    packer.pack_numbered(step.values, number)
+  } else {
+    packer.pack(step.values)
+  }
+}
 
 // Every value of every step comes back, bit for bit and at its own point.
 pub fn round_trip<T: Value>(
@@ -11,7 +25,7 @@ pub fn round_trip<T: Value>(
   depth: Depth,
   steps: [Saved<T>],
 ) -> List<List<T>> {
-  claim succeeds == every step in steps { step.values.size == plan.point_count() }
+  claim succeeds == are_fit(steps, plan)
   claim if succeeds {
     result.size == steps.size and every k, step in steps { identical(result[k], step.values) }
   }
@@ -21,13 +35,14 @@ pub fn round_trip<T: Value>(
   var found = List<List<T>>()
   for k, step in steps {
     invariant unpacker.can_follow(packer, plan)
+    invariant packer.next_number() == number_of(steps, k - 1) + 1
     invariant found.size == k and every j in 0..k {
-      identical(found[j], steps[j].values) and steps[j].values.size == plan.point_count()
+      identical(found[j], steps[j].values) and is_fit(steps, j, plan)
     }
 
     if step.is_key { packer.restart() }
     spec earlier = packer
-    packed = packer.pack(step.values)
+    packed = pack(edit packer, step)
     proof unpacker.expects_step(earlier, plan, packed, step.values)
     found.push(unpacker.unpack(packed))
   }
@@ -44,7 +59,7 @@ pub fn savings<T: Value>(
   steps: [Saved<T>],
 ) -> List<Int> {
   require less <= more
-  claim succeeds == every step in steps { step.values.size == plan.point_count() }
+  claim succeeds == are_fit(steps, plan)
   claim if succeeds {
     result.size == steps.size and every saving in result { saving >= 0 }
   }
@@ -53,34 +68,48 @@ pub fn savings<T: Value>(
   var found = List<Int>()
   for k, step in steps {
     invariant deep.knows_as_much_as(shallow, plan)
-    invariant found.size == k
-      and every j in 0..k { found[j] >= 0 and steps[j].values.size == plan.point_count() }
+    invariant deep.next_number() == number_of(steps, k - 1) + 1
+    invariant found.size == k and every j in 0..k { found[j] >= 0 and is_fit(steps, j, plan) }
 
     if step.is_key {
       shallow.restart()
       deep.restart()
     }
 
-    proof deep.has_the_same_choices(shallow, plan, step.values)
-    found.push(shallow.pack(step.values).size - deep.pack(step.values).size)
+    spec earlier = (shallow, deep)
+    (larger, smaller) = (pack(edit shallow, step), pack(edit deep, step))
+    proof earlier.1.packs_no_larger(
+      earlier.0,
+      plan,
+      step.values,
+      skipped_by(step, earlier.0),
+      smaller,
+      larger,
+    )
+    found.push(larger.size - smaller.size)
   }
 
   found
 }
 
+pub data Accepted { label: Label?, skipped: u32 }
+
 // Gives a reader any bytes in any order, and returns the labels of the steps that it accepts.
-pub fn accepted_labels<T: Value>(plan: Plan, name: Str, arrivals: [List<u8>]) -> List<Label?> {
+pub fn accepted_labels<T: Value>(plan: Plan, name: Str, arrivals: [List<u8>]) -> List<Accepted> {
   claim succeeds and are_consecutive(result) and are_of_field(result, name)
 
-  var unpacker = Unpacker<T>.new(plan, name), labels = List<Label?>()
+  var unpacker = Unpacker<T>.new(plan, name), accepted = List<Accepted>()
   for packed in arrivals {
-    invariant labels.is_empty() or unpacker.is_after(labels[labels.size - 1])
+    invariant accepted.is_empty() or unpacker.is_after(accepted[accepted.size - 1].label)
 
     _ = unpacker.unpack(packed) catch _ { continue }
-    labels.push(label_of(packed))
+    accepted.push(Accepted {
+      label: label_of(packed),
+      skipped: format.parse(packed).header.skipped,
+    })
   }
 
-  labels
+  accepted
 }
 
 // The same, but returns how far each step that it accepts says that it looked back.
@@ -98,6 +127,26 @@ pub fn accepted_looks<T: Value>(plan: Plan, name: Str, arrivals: [List<u8>]) -> 
   looks
 }
 
+spec fn skipped_by<T: Value>(step: Saved<T>, packer: Packer<T>) -> u32 {
+  number = step.number else return 0
+  u32(max(number - packer.next_number(), 0))
+}
+
+// The number that step k should have: the one that it's given, or else one more than the last.
+spec fn number_of<T: Value>(steps: [Saved<T>], k: Int) -> Int {
+  step = steps.get(k) else return -1
+  if step.number is some(given) { Int(given) } else { number_of(steps, k - 1) + 1 }
+}
+
+// Step k has a value for each point, and a greater number than the last.
+spec fn is_fit<T: Value>(steps: [Saved<T>], k: Int, plan: Plan) -> Bool {
+  steps.get(k)?.values.size == plan.point_count() and number_of(steps, k) > number_of(steps, k - 1)
+}
+
+spec fn are_fit<T: Value>(steps: [Saved<T>], plan: Plan) -> Bool {
+  every k in 0..steps.size { is_fit(steps, k, plan) }
+}
+
 // No step looks back beyond its depth, the first step or a key step, or on a step of another depth.
 spec fn stay_within_their_runs(looks: [LookBack]) -> Bool {
   every k, look in looks {
@@ -107,14 +156,18 @@ spec fn stay_within_their_runs(looks: [LookBack]) -> Bool {
   }
 }
 
-// From the first numbered step on, none is missed, repeated or swapped.
-spec fn are_consecutive(labels: [Label?]) -> Bool {
-  every k in 1..labels.size {
-    if labels[k - 1] is some(before) { labels[k]?.number == before.number + 1 }
+// From the first numbered step on, each has the next number, or says that it skipped just those
+// between.
+spec fn are_consecutive(accepted: [Accepted]) -> Bool {
+  every k in 1..accepted.size {
+    if accepted[k - 1].label is some(before) {
+      accepted[k].label?.number == before.number + 1
+        or accepted[k].label?.number == before.number + 1 + accepted[k].skipped
+    }
   }
 }
 
 // Each step that has a name has this one.
-spec fn are_of_field(labels: [Label?], name: Str) -> Bool {
-  every label in labels { label is none or label?.name == name }
+spec fn are_of_field(accepted: [Accepted], name: Str) -> Bool {
+  every step in accepted { step.label is none or step.label?.name == name }
 }

@@ -8,9 +8,10 @@ test "a run with key steps comes back, on a mesh with crowded points" (seed: u64
   plan = Plan.new(sample.materials, sample.connections)
   var rng = random.new(seed), steps = List<Saved<u64>>()
   var values = List.filled(plan.point_count(), rng.next())
-  for _ in 0..4 {
+  for t in 0..4 {
     for edit bits in values { bits ^= rng.next() >> rng.below(64) }
-    steps.push(Saved { values, is_key: rng.chance(0.3) })
+    number: u32? = if rng.chance(0.5) { u32(10 * t) } else { none }
+    steps.push(Saved { values, is_key: rng.chance(0.3), number })
   }
 
   expect round_trip(plan, "temperature", depth, steps) == steps.map(step => step.values)
@@ -31,7 +32,7 @@ test "of steps that arrive in any order, a reader accepts just the one that's du
     if number == expected.size { expected.push(Label { name: "", number }) }
   }
 
-  expect accepted_labels<u64>(plan, "", arrivals) == expected
+  expect accepted_labels<u64>(plan, "", arrivals).map(step => step.label) == expected
 }
 
 test "a reader skips a step that claims to look back beyond the key step" {

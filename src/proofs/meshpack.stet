@@ -155,6 +155,12 @@ proof fn strays_are_rebuilt<T: Value>(
   prediction.changes_come_back(strays, errors, plan.predictors)
 }
 
+internal spec fn Packer.next_number(self) -> Int { @next.number }
+
+internal spec fn Packer.takes(self, values: [T], number: u32?) -> Bool {
+  values.size == @plan.order.size and not (number is some(given) and given < @next.number)
+}
+
 // Both have this plan. The packer's next step is expected, and is a key step or follows the
 // unpacker's last.
 internal spec fn Unpacker.can_follow(self, packer: Packer<T>, plan: Plan) -> Bool {
@@ -204,7 +210,24 @@ internal spec fn Packer.knows_as_much_as(self, other: Packer<T>, plan: Plan) -> 
     and @curves.include(other.curves)
 }
 
-internal proof fn Packer.has_the_same_choices(self, other: Packer<T>, plan: Plan, values: [T]) {
+internal proof fn Packer.packs_no_larger(
+  self,
+  other: Packer<T>,
+  plan: Plan,
+  values: [T],
+  skipped: u32,
+  mine: [u8],
+  theirs: [u8],
+) {
+  require @knows_as_much_as(other, plan)
+  require @may_pack(mine, values, skipped), @has_best_look(mine, values, skipped)
+  require other.may_pack(theirs, values, skipped), other.has_best_look(theirs, values, skipped)
+  claim mine.size <= theirs.size
+
+  @has_the_same_choices(other, plan, values)
+}
+
+proof fn Packer.has_the_same_choices(self, other: Packer<T>, plan: Plan, values: [T]) {
   require @knows_as_much_as(other, plan)
   claim if values.size == plan.order.size {
     every steps in 0..other.curves.reach() + 1 {
