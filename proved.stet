@@ -92,6 +92,61 @@ pub fn savings<T: Value>(
   found
 }
 
+// Returns the bytes of a run's steps, each of which has the number that it should.
+pub fn packed_run<T: Value>(
+  plan: Plan,
+  name: Str,
+  depth: Depth,
+  steps: [Saved<T>],
+) -> List<List<u8>> {
+  claim succeeds == are_fit(steps, plan)
+  claim if succeeds { result.size == steps.size and are_numbered(result, steps) }
+
+  var packer = Packer<T>.new(plan, name, depth), run = List<List<u8>>()
+  for k, step in steps {
+    invariant packer.has_plan(plan) and packer.next_number() == number_of(steps, k - 1) + 1
+    invariant run.size == k
+      and are_numbered(run, steps)
+      and every j in 0..k { is_fit(steps, j, plan) }
+
+    if step.is_key { packer.restart() }
+    run.push(pack(edit packer, step))
+  }
+
+  run
+}
+
+// Gives a reader a run's steps in any order, by their places in the run, and returns the places of
+// those that it accepts. Whatever numbers they were given, none is missed, repeated or swapped.
+pub fn accepted_places<T: Value>(
+  plan: Plan,
+  name: Str,
+  depth: Depth,
+  steps: [Saved<T>],
+  arrivals: [Size],
+) -> List<Size> {
+  require arrivals.all(place => place < steps.size)
+  claim succeeds == are_fit(steps, plan)
+  claim if succeeds {
+    every k in 1..result.size { result[k] == result[k - 1] + 1 }
+  }
+
+  run = packed_run(plan, name, depth, steps)
+  proof numbers_rise(steps, plan, steps.size)
+  var unpacker = Unpacker<T>.new(plan, name), places = List<Size>()
+  for place in arrivals {
+    invariant every k in 1..places.size { places[k] == places[k - 1] + 1 }
+    invariant if places.last() is some(last) {
+      last < steps.size and unpacker.due_number() == number_of(steps, last) + 1
+    }
+
+    _ = unpacker.unpack(run[place]) catch _ { continue }
+    places.push(place)
+  }
+
+  places
+}
+
 pub data Accepted { label: Label?, skipped: u32 }
 
 // Gives a reader any bytes in any order, and returns the labels of the steps that it accepts.
@@ -145,6 +200,26 @@ spec fn is_fit<T: Value>(steps: [Saved<T>], k: Int, plan: Plan) -> Bool {
 
 spec fn are_fit<T: Value>(steps: [Saved<T>], plan: Plan) -> Bool {
   every k in 0..steps.size { is_fit(steps, k, plan) }
+}
+
+// Each step says that it has its number, and that it skipped those since the last step's.
+spec fn are_numbered<T: Value>(run: [List<u8>], steps: [Saved<T>]) -> Bool {
+  every k, packed in run {
+    any header: format.Header {
+      format.has_header(packed, header)
+        and header.label?.number == number_of(steps, k)
+        and header.skipped == number_of(steps, k) - number_of(steps, k - 1) - 1
+    }
+  }
+}
+
+proof fn numbers_rise<T: Value>(steps: [Saved<T>], plan: Plan, end: Int) {
+  require are_fit(steps, plan), 0 <= end <= steps.size
+  claim every k in 0..end {
+    every j in -1..k { number_of(steps, j) < number_of(steps, k) }
+  }
+
+  if end > 0 { numbers_rise(steps, plan, end - 1) }
 }
 
 // No step looks back beyond its depth, the first step or a key step, or on a step of another depth.

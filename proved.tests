@@ -35,6 +35,23 @@ test "of steps that arrive in any order, a reader accepts just the one that's du
   expect accepted_labels<u64>(plan, "", arrivals).map(step => step.label) == expected
 }
 
+test "of numbered steps that arrive in any order, a reader accepts just the next" (seed: u64) {
+  var rng = random.new(seed), steps = List<Saved<u64>>(), number = u32(0)
+  for _ in 0..5 {
+    number += u32(1 + rng.below(3))
+    steps.push(Saved { values: [rng.next(), rng.next()], is_key: rng.chance(0.5), number })
+  }
+
+  var arrivals: List<Size> = [0], expected: List<Size> = [0]
+  for _ in 0..12 {
+    place = rng.below(steps.size)
+    arrivals.push(place)
+    if place == expected.size { expected.push(place) }
+  }
+
+  expect accepted_places(Plan.new([0, 0], [(0, 1)]), "", 8, steps, arrivals) == expected
+}
+
 test "a reader skips a step that claims to look back beyond the key step" {
   plan = Plan.new([0], [])
   var packer = Packer<u64>.new(plan, depth: 8)

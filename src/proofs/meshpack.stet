@@ -157,6 +157,9 @@ proof fn strays_are_rebuilt<T: Value>(
 
 internal spec fn Packer.next_number(self) -> Int { @next.number }
 
+internal spec fn Unpacker.due_number(self) -> Int? { @due }
+internal spec fn Packer.has_plan(self, plan: Plan) -> Bool { identical(@plan, plan) }
+
 internal spec fn Packer.takes(self, values: [T], number: u32?) -> Bool {
   values.size == @plan.order.size and not (number is some(given) and given < @next.number)
 }
