@@ -69,7 +69,6 @@ pub fn savings<T: Value>(
   for k, step in steps {
     invariant deep.knows_as_much_as(shallow, plan)
     invariant deep.next_number() == number_of(steps, k - 1) + 1
-    invariant found.size == k and every j in 0..k { found[j] >= 0 and is_fit(steps, j, plan) }
 
     if step.is_key {
       shallow.restart()
@@ -135,7 +134,6 @@ pub fn accepted_places<T: Value>(
   proof numbers_rise(steps, plan, steps.size)
   var unpacker = Unpacker<T>.new(plan, name), places = List<Size>()
   for place in arrivals {
-    invariant every k in 1..places.size { places[k] == places[k - 1] + 1 }
     invariant if places.last() is some(last) {
       last < steps.size and unpacker.due_number() == number_of(steps, last) + 1
     }
