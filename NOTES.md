@@ -40,6 +40,8 @@ None.
   to be restarted to accept that.
 - A key step isn't tied to the run before it. Any that has the right name is accepted if it has the
   number that's due, or skipped ahead from exactly that number.
+- Once a step has the number 2^32 - 1, only plain counting goes further. A new Packer can't be
+  restarted at the number after it.
 - A step that claims to have skipped more numbers than there are below its own is refused as damaged.
 - Bad blocks under a good checksum are only found by decoding them, so that damage is reported after
   the other reasons.

@@ -32,10 +32,11 @@ fn main() {
 | `Plan.new(materials, connections)` | Plans a mesh. Connections may come in any order and repeat, so you can list each element's edges. All fields can share one plan. |
 | `Packer<T>.new(plan, name, depth)` | Makes a writer for one field. The name is any text, and is empty if you leave it out. The depth is from 1 to 8, and is 1 if you leave it out. Steps are numbered from 0. |
 | `packer.pack(values)` | Returns the bytes of the next step. Save them with their length. |
+| `packer.pack_numbered(values, number)` | The same, and gives the step your own number, up to 2^32 - 1. It can be the one that the step would have had, or any greater one. The counting goes on from there. |
 | `packer.restart()` | Makes the next step a *key step*, which like the first needs no earlier one. Call it now and then. The counting goes on. |
 | `packer.restart(number)` | The same, and sets the next step's number, up to 2^32 - 1. Use it to pack again a step that couldn't be saved, or to carry on from a checkpoint with a new Packer. |
 | `Unpacker<T>.new(plan, name)` | Makes a reader, which refuses steps of any other name. Names are compared exactly. It learns the depth from each key step. |
-| `unpacker.unpack(bytes)` | Returns the values of the next step. A new reader can start at any key step, and after that accepts only the next number. |
+| `unpacker.unpack(bytes)` | Returns the values of the next step. A new reader can start at any key step, and after that accepts only the next step, whatever number you gave it. |
 | `unpacker.unpack_into(bytes, edit values)` | The same, into a list that you reuse, which is faster. |
 | `unpacker.restart()` | Makes the reader like a new one. Call it to jump, or to get past a lost or damaged step. |
 | `is_key_step(bytes)` | Says whether a reader can start at this step. |
@@ -53,11 +54,11 @@ order, catch both of the last two.
 
 | Reason | The step |
 |-|-|
-| `:not_a_step`, `:damaged` | isn't one, has been cut or changed, or claims to look back further than it may |
+| `:not_a_step`, `:damaged` | isn't one, has been cut or changed, or claims to look back or skip further than it may |
 | `:wrong_width(packed_width)` | holds floats of the other width |
 | `:wrong_mesh` | is from another plan |
 | `:wrong_field(packed_name)` | has another name |
-| `:wrong_number(due, packed_number)` | is out of order, since another number was due |
+| `:wrong_number(due, packed_number)` | is out of order, since it neither has the number that was due nor skipped ahead from there. `due` is one more than the last number read |
 | `:out_of_order` | isn't a key step and doesn't follow the last one, or has no number when the last one had |
 
 **Steps that were saved before names and numbers** still read, under any name, and their key steps
@@ -68,6 +69,47 @@ numbered key step of its field.
 times its size in memory. A forged run can also make a reader keep the memory for depth 8.
 
 The format is described at the tops of src/step.stet, src/block.stet and src/huffman.stet.
+
+## Giving steps your own numbers
+
+If your solver saves only every tenth step, the steps can still carry its numbers.
+
+```stet
+import local/meshpack { Packer, Plan, Unpacker, label_of }
+
+fn main() {
+  plan = Plan.new([0, 0], [(0, 1)])
+  var packer = Packer<F64>.new(plan, "temperature", depth: 8)
+  var saved = List<List<u8>>()
+  saved.push(packer.pack_numbered([25.0, 25.5], 0))
+  saved.push(packer.pack_numbered([25.25, 25.75], 10))
+  saved.push(packer.pack_numbered([25.5, 26.0], 20))
+
+  // After a checkpoint or a failed save, restart at one more than the last saved step's number.
+  packer.restart(21)
+  saved.push(packer.pack_numbered([25.75, 26.25], 30))
+
+  // The reader is told nothing about the numbers. This prints steps 0, 10, 20 and 30.
+  var unpacker = Unpacker<F64>.new(plan, "temperature")
+  for packed in saved {
+    values = unpacker.unpack(packed)
+    if label_of(packed) is some(label) { Console.print("step {label.number}: {values}") }
+  }
+}
+```
+
+A number makes no key step and changes no look, since steps are taken as evenly spaced whatever their
+numbers. A step that skips numbers takes 4 more bytes to say how many, so a reader still notices a lost
+step. A run that skips none has the bytes that `pack` gives it.
+
+`pack_numbered` fails with `WrongValueCount` as `pack` does, or else with `NumberTooSmall`, whose `least`
+is the least number that would do. Neither changes anything.
+
+**Restart at 21 there, and not at 30.** A reader can't tell a restart at 30 from the loss of steps 21 to
+29, so it would refuse that step until it was restarted too.
+
+Versions of this package from before `pack_numbered` refuse a step that skipped numbers, as
+`:not_a_step`.
 
 ## Choosing a depth
 
@@ -142,23 +184,28 @@ The proofs are about the tuned code itself. They cover calls that return, so the
 numbers and wrong refusals, but not a panic. They take it that a parallel loop gives a plain loop's
 result.
 
-**The round trip** (proved.stet, and `pack` and `unpack_into` in meshpack.stet)
+**The round trip** (proved.stet, and `pack`, `pack_numbered` and `unpack_into` in meshpack.stet)
 - With the plan and the name that packed it, every step is accepted in its turn, and any key step by a
   reader that's new or restarted. Each value comes back bit for bit and at its own point, for `F64`,
-  `F32`, `u64` and `u32`, and at every depth. That holds for the layout with no name or number too.
+  `F32`, `u64` and `u32`, at every depth and whatever numbers the steps were given. That holds for the
+  layout with no name or number too.
 - That covers every stage between the values and the bytes: the ordered integers, the changes, the
   curves, the move to and from the visiting order, the prediction, each error's size and low bits, the
   Huffman decoder, the bit fields and the step's layout. So the counts and widths that are added in
   bytes, or side by side in one word, never wrap or run into each other.
 
 **Names and numbers** (proved.stet, and the Packer's calls in meshpack.stet)
-- Each step has its Packer's name. The numbers start at 0, or where a restart sets them, and go up by
-  one for each step that's packed. `label_of` gives both back.
+- Each step has its Packer's name, and the number that it was given. If it was given none, it has 0
+  at first, or the one that a restart set, or else one more than the last. `label_of` gives both back.
+- Giving a number makes no key step. Skipping numbers adds four bytes to a step, and has no part in
+  choosing its look.
 - Whatever bytes a reader is given, each named step that it accepts has the reader's name. Once it
   has accepted a numbered step, and until it's restarted, each one that it accepts has the next
-  number.
+  number, or says that it skipped just the numbers between.
+- In whatever order the steps of one Packer's run arrive, a reader that isn't restarted accepts none
+  but the one after the last that it accepted. That covers runs with any numbers and plain restarts.
 
-**Depth** (proved.stet, and `pack` in meshpack.stet)
+**Depth** (proved.stet, and the Packer's calls in meshpack.stet)
 - Each step has its Packer's depth, and `look_back_of` gives back that and its look.
 - No other look that's allowed would have made a step smaller, nor a shorter one as small.
 - Raising the depth makes no step of a run larger, even against depth 1.
@@ -176,7 +223,8 @@ result.
 
 **Refusals**
 - A mesh is refused just when it has 2^32 points or more, or a connection to a missing point.
-- `pack` refuses just the wrong number of values.
+- `pack` refuses just the wrong number of values. `pack_numbered` refuses that first, and otherwise
+  just a number that's too small, for which it gives the least that would do.
 - A step is only accepted if its signature and checksum are right, it has the reader's width and its
   plan's fingerprint, and it's a key step or names the checksum of the last one that was unpacked.
   Two plans or two steps can share a 64-bit CRC by chance or by forgery, and nothing rules that out.
@@ -203,6 +251,9 @@ A bug in any of these would panic. The tests run them on generated meshes and va
   Lagrange's formula (src/curves.tests and tests/choosing.tests).
 - That saved steps stay readable, and that the benchmark's steps have the plan and the blocks that the
   first version gave them.
+- That a run which skips no number has the bytes that earlier versions gave it, and that one reader
+  reads on through a restart at one more than the last saved number (tests/numbers.tests and
+  tests/format.tests).
 - Which reason a refused step is given. Those for its field and its order are compared with a plain
   model (tests/reading.tests).
 - That the checksum catches a flipped bit or a missing byte, and that a bad block under a good
