@@ -180,56 +180,60 @@ each level of depth above 1.
 
 ## What's proved
 
-The proofs are about the tuned code itself. They cover calls that return, so they rule out wrong
-numbers and wrong refusals, but not a panic. They take it that a parallel loop gives a plain loop's
-result.
+The proofs are about the code that runs. They don't rule out a panic, and they assume that a parallel
+loop gives the same result as a plain one.
+
+A *run* here is the steps of one Packer, with any numbers and any plain `restart()`. Reading on through
+a `restart(number)`, or into a new Packer's steps, is only tested. **Nothing ties a key step to its
+run,** so a reader accepts one from another run if its plan, width, name and number fit. When you go
+back to a checkpoint, delete the steps that were saved after it.
 
 **The round trip** (proved.stet, and `pack`, `pack_numbered` and `unpack_into` in meshpack.stet)
-- With the plan and the name that packed it, every step is accepted in its turn, and any key step by a
-  reader that's new or restarted. Each value comes back bit for bit and at its own point, for `F64`,
-  `F32`, `u64` and `u32`, at every depth and whatever numbers the steps were given. That holds for the
-  layout with no name or number too.
-- That covers every stage between the values and the bytes: the ordered integers, the changes, the
-  curves, the move to and from the visiting order, the prediction, each error's size and low bits, the
-  Huffman decoder, the bit fields and the step's layout. So the counts and widths that are added in
-  bytes, or side by side in one word, never wrap or run into each other.
+- A new or restarted reader that has the Packer's plan and name can start at any key step of a run, and
+  then accepts each later step in its turn.
+- Each value comes back bit for bit and at its own point, at every depth, for `F64`, `F32`, `u64` and
+  `u32`. Only the last two can hold a NaN's sign and payload.
+- So do the values of a step in the old layout, which has no name or number.
+- That covers every stage between the values and the bytes, except building each block's Huffman code,
+  which is checked on every call.
 
 **Names and numbers** (proved.stet, and the Packer's calls in meshpack.stet)
-- Each step has its Packer's name, and the number that it was given. If it was given none, it has 0
-  at first, or the one that a restart set, or else one more than the last. `label_of` gives both back.
+- Each step has its Packer's name and the number that you gave it, and `label_of` gives both back.
+- A step that you give no number has one more than the last. The counting starts at 0, or at the number
+  that a restart set.
 - Giving a number makes no key step. Skipping numbers adds four bytes to a step, and has no part in
   choosing its look.
-- Whatever bytes a reader is given, each named step that it accepts has the reader's name. Once it
-  has accepted a numbered step, and until it's restarted, each one that it accepts has the next
-  number, or says that it skipped just the numbers between.
-- In whatever order the steps of one Packer's run arrive, a reader that isn't restarted accepts none
-  but the one after the last that it accepted. That covers runs with any numbers and plain restarts.
+- Whatever bytes a reader is given, it accepts no step of another name. Steps in the old layout have no
+  name to check.
+- After a numbered step, and until it's restarted, a reader accepts only a step that has the next
+  number, or says that it skipped ahead from there.
+- However a run's steps arrive, a reader misses, repeats and swaps none, from the first that it accepts
+  until it's restarted. It refuses any that's out of turn.
 
 **Depth** (proved.stet, and the Packer's calls in meshpack.stet)
 - Each step has its Packer's depth, and `look_back_of` gives back that and its look.
-- No other look that's allowed would have made a step smaller, nor a shorter one as small.
+- Of the looks that are allowed, a Packer takes the one with the fewest bytes, and the shortest on a tie.
 - Raising the depth makes no step of a run larger, even against depth 1.
 - Whatever bytes a reader is given, no step that it accepts looks back beyond its depth or the last key
   step, or on a step of another depth.
 
 **The plan** (src/plan.stet)
 - It visits each point once.
-- A point is predicted only from points that it's connected to, and that come earlier. It has
-  predictors if there's any such point, and none is across a boundary if one in its own material
-  comes earlier.
-- Packing takes each error from just those predictors, even where it reads their shorter copy.
-  Unpacking, with its regions side by side, gives what restoring one point after another would
-  (src/prediction.stet).
+- A point is predicted from up to four of its neighbors that are visited earlier, and from at least one
+  if there are any. If one of those is of its own material, none across a boundary is used.
+- Packing and unpacking use just the neighbors that the plan picked. Unpacking regions side by side
+  gives the same values as going one point at a time (src/prediction.stet).
 
 **Refusals**
 - A mesh is refused just when it has 2^32 points or more, or a connection to a missing point.
 - `pack` refuses just the wrong number of values. `pack_numbered` refuses that first, and otherwise
   just a number that's too small, for which it gives the least that would do.
-- A step is only accepted if its signature and checksum are right, it has the reader's width and its
-  plan's fingerprint, and it's a key step or names the checksum of the last one that was unpacked.
-  Two plans or two steps can share a 64-bit CRC by chance or by forgery, and nothing rules that out.
-- A new or restarted Unpacker accepts only a key step, and `is_key_step` gives the right answer for any packed
-  step.
+- A step is only accepted if its signature and checksum are right, and it has the reader's width and
+  its plan's fingerprint. Unless it's a key step, it also has to carry the last step's checksum.
+  Checksums and fingerprints are 64-bit CRCs, so two steps or two plans can share one by chance or by
+  forgery.
+- A new or restarted Unpacker accepts only a key step, and `is_key_step` gives the right answer for any
+  packed step.
 - A refused call changes neither the caller's list nor anything that a later call depends on.
 
 ## What's checked at run time
