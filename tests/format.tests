@@ -1,6 +1,6 @@
 // Saved steps have to stay readable, so these fail if the format or the planning ever changes.
 import codec
-import meshpack { Packer, Plan, Unpacker }
+import meshpack { LookBack, Packer, Plan, Unpacker, label_of, look_back_of }
 import random
 import /src/plain
 import /src/samples
@@ -98,4 +98,34 @@ test "so do steps that skipped numbers" {
     expect packer.pack_numbered(values, number) == packed
     expect unpacker.unpack(packed) == values
   }
+}
+
+// One point's 20, 21, 22 and 23, saved with CRCs. There was a plain restart before the last.
+fn saved_in_tens() -> List<List<u8>> {
+  saved = [
+    "4d504b3240b9cdca4429201fb97000000000000000000b0000000000000074656d70657261747572"
+      + "650c4040000000000000000068009d0310e37c15db93",
+    "4d504b5340b9cdca4429201fb9719d0310e37c15db930a000000000000000b000000000000007465"
+      + "6d7065726174757265090000000b323200000000000000000071568d29c61ba61a",
+    "4d504b5340b9cdca4429201fb97271568d29c61ba61a14000000000000000b000000000000007465"
+      + "6d706572617475726509000000040000000075b6c099e9857257",
+    "4d504b5340b9cdca4429201fb9701e000000000000000b0000000000000074656d70657261747572"
+      + "65090000000c404000000000000000006e00ac81409736a188ae",
+  ]
+
+  saved.map(hex => codec.from_hex(hex) else panic("it's hex"))
+}
+
+test "a new Packer carries on a deep run that was saved with CRCs, and one reader reads it all" {
+  (plan, saved) = (Plan.new([0], []), saved_in_tens())
+  for t, steps in [0, 1, 2, 0] {
+    expect label_of(saved[t])?.number == 10 * t
+    expect look_back_of(saved[t]) == LookBack { depth: 8, steps }
+  }
+
+  var packer = Packer<F64>.new(plan, "temperature", 8)
+  packer.restart(31)
+  run = saved + [packer.pack_numbered([24.0], 40), packer.pack_numbered([25.0], 50)]
+  var reader = Unpacker<F64>.new(plan, "temperature")
+  expect run.flat_map(packed => reader.unpack(packed)) == [20.0, 21.0, 22.0, 23.0, 24.0, 25.0]
 }
