@@ -13,7 +13,9 @@ None.
 6. A step that's damaged by accident, from another plan, of another field or out of order is refused,
    and never gives wrong numbers. Until I restart my reader, I get my own field's numbered steps one
    after another, with none missed, repeated or swapped, or else a refusal. That holds however many
-   numbers I skip.
+   numbers I skip. Short of forgery or a 64-bit chance, a step that isn't a key step is accepted only
+   right after the very step that it was packed after, however alike my runs are. Steps that were saved
+   with CRCs don't gain that.
 7. A call that's refused changes nothing, including the next step's number and what later steps look
    back on, so I can carry on with the right input.
 8. Every step that I've already saved still reads back bit for bit.
@@ -22,7 +24,7 @@ None.
     damaged, even under a good checksum.
 11. Each step has the number that I gave it, or else the one that was next. A number that's less than
     the next is refused.
-12. A run that skips no number has the bytes that it had before I could give numbers.
+12. The same calls give the same bytes, and giving a step the number that it would have had changes none.
 13. Giving a number makes no key step, changes no look, and costs a step at most 16 bytes.
 
 ## Other rules

@@ -144,6 +144,7 @@ fn Packer.pack_skipping(edit self, values: [T], skipped: u32) -> List<u8> {
     follows: @last_checksum,
     label: @next,
     skipped,
+    is_hashed: true,
   }
 
   (packed, checksum) = step.write(header, blocks)
@@ -459,6 +460,7 @@ spec fn Packer.may_write(self, header: Header, skipped: u32) -> Bool {
     and header.label?.name == @next.name
     and header.label?.number == @next.number + skipped
     and header.skipped == skipped
+    and header.is_hashed
     and header.follows == @last_checksum
     and is_allowed(header.look_back, @curves)
 }

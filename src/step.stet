@@ -1,6 +1,6 @@
 // The bytes of one packed step. Its numbers are little-endian.
 //
-//   4 bytes   "MPK2", or "MPKS" if it skipped any numbers
+//   4 bytes   "MPK4", or "MPKT" if it skipped any numbers
 //   1 byte    the width of its floats, 32 or 64
 //   8 bytes   the plan's fingerprint
 //   1 byte    in its low half, how many steps it looks back on, which is 0 for a key step.
@@ -11,22 +11,33 @@
 //   the name  in UTF-8
 //   4 bytes   how many numbers it skipped, unless that's none
 //   blocks    each after its length as a LEB128 number (block.stet)
-//   8 bytes   the checksum, which is the CRC-64 of all of the above
+//   8 bytes   the checksum, which is the hash of all of the above
 //
 // Each checksum covers the one before it, so it stands for all the steps since the last key step.
+// That takes a hash. A CRC is linear, so a difference between two runs' steps can cancel the
+// difference between the checksums that they carry.
 //
 // The count of skipped numbers is what lets a reader tell a gap that was meant from a lost step.
 //
-// The number and the name are the step's label. The first version's steps begin with "MPK1" and
-// have no label, but are otherwise the same. Their depth is always 1.
+// Earlier versions' steps are the same, except that their checksum is a CRC-64. They begin with
+// "MPK2", or "MPKS" if they skipped any numbers. The first version's begin with "MPK1", have depth
+// 1 and have no *label*, which is the number and the name.
 import crc
 import cursor
 import leb128
+import parallel
+import xxh
 
-const signature = "MPK2"
-const skipping_signature = "MPKS"
+// No flipped bit turns one of these into another.
+const signature = "MPK4"
+const skipping_signature = "MPKT"
+const crc_signature = "MPK2"
+const skipping_crc_signature = "MPKS"
 const unlabeled_signature = "MPK1"
 const checksum_size = 8
+
+// How many bytes a core hashes at a time. It's part of the format.
+const piece_size = 65_536
 
 pub type UnpackError =
   | not_a_step
@@ -75,18 +86,31 @@ pub data Header {
 
   // How much greater its number is than the one that it would have had.
   skipped: u32 = 0,
+
+  // Whether its checksum is a hash, or else a CRC.
+  is_hashed: Bool,
 }
   where (follows is none) == (look_back.steps == 0)
-    and (label is not none or look_back.depth == 1)
+    and (label is not none or look_back.depth == 1 and not is_hashed)
     and skipped <= (label?.number else 0)
 
 pub data Step { header: Header, blocks: List<[u8]>, checksum: u64 }
 
 // The bytes begin with a signature, and end with the checksum of all the others.
 pub spec fn is_intact(bytes: [u8]) -> Bool {
-  bytes.size >= 22
-    and (bytes[..4] == "MPK1".bytes or bytes[..4] == "MPK2".bytes or bytes[..4] == "MPKS".bytes)
-    and checksum_in(bytes) == crc.crc64_of(0, bytes[..bytes.size - 8])
+  bytes.size >= 22 and bytes[..3] == "MPK".bytes and match bytes[3] {
+    '4' | 'T' => checksum_in(bytes) == hash_of(bytes[..bytes.size - 8])
+    '1' | '2' | 'S' => checksum_in(bytes) == crc.crc64_of(0, bytes[..bytes.size - 8])
+    else => false
+  }
+}
+
+spec fn hash_of(bytes: [u8]) -> u64 {
+  opaque
+
+  pieces = range_list(0, bytes.size.ceil_div(piece_size))
+    .map(k => xxh.xxh64_spec(bytes[k * piece_size..min((k + 1) * piece_size, bytes.size)], 0))
+  xxh.xxh64_spec(pieces.flat_map(piece => piece.le_bytes()), 0)
 }
 
 pub spec fn checksum_in(bytes: [u8]) -> u64 { bytes.le64(bytes.size - 8) else 0 }
@@ -98,6 +122,7 @@ pub spec fn has_header(bytes: [u8], header: Header) -> Bool {
     and (header.follows is none or bytes.le64(14) == header.follows)
     and has_label(bytes, header.label)
     and has_skipped(bytes, header.skipped)
+    and header.is_hashed == (bytes.get(3) is some('4' | 'T'))
 }
 
 pub spec fn has_look_back(bytes: [u8], look_back: LookBack) -> Bool {
@@ -113,10 +138,11 @@ pub spec fn has_label(bytes: [u8], label: Label?) -> Bool {
 }
 
 pub spec fn has_skipped(bytes: [u8], skipped: u32) -> Bool {
-  if skipped == 0 { return bytes.get(3) != 'S' }
+  skips = bytes.get(3) is some('S' | 'T')
+  if skipped == 0 { return not skips }
   name_start = if is_key(bytes) { 30 } else { 38 }
   name_size = bytes.le64(name_start - 8) else return false
-  bytes.get(3) == 'S' and bytes.le32(name_start + name_size) == skipped
+  skips and bytes.le32(name_start + name_size) == skipped
 }
 
 spec fn starts_with_label(bytes: [u8], label: Label) -> Bool {
@@ -183,14 +209,35 @@ pub fn write(header: Header, blocks: [List<u8>]) -> (List<u8>, u64) {
     cursor.put_length_prefixed(edit bytes, block)
   }
 
-  checksum = crc.crc64(0, bytes)
+  checksum = checksum_of(bytes, header.is_hashed)
   bytes.put_le64(checksum)
   (bytes, checksum)
 }
 
 fn signature_for(header: Header) -> Str {
   if header.label is none { return unlabeled_signature }
-  if header.skipped > 0 { skipping_signature } else { signature }
+  if header.skipped > 0 {
+    if header.is_hashed { skipping_signature } else { skipping_crc_signature }
+  } else {
+    if header.is_hashed { signature } else { crc_signature }
+  }
+}
+
+fn checksum_of(bytes: [u8], is_hashed: Bool) -> u64 {
+  if is_hashed { hash(bytes) } else { crc.crc64(0, bytes) }
+}
+
+// The XXH64 of the XXH64s of the pieces. One XXH64 of all the bytes would keep the other cores
+// idle.
+fn hash(bytes: [u8]) -> u64 {
+  claim result == hash_of(bytes)
+
+  pieces = parallel.filled_by(
+    bytes.size.ceil_div(piece_size),
+    k => xxh.xxh64(bytes.chunk_up_to(k, piece_size)),
+  )
+
+  xxh.xxh64(pieces.flat_map(piece => piece.le_bytes().list()))
 }
 
 pub fn parse(bytes: [u8]) -> Step fails UnpackError {
@@ -211,20 +258,20 @@ pub fn parse(bytes: [u8]) -> Step fails UnpackError {
     }
   }
 
-  skips = bytes.starts_with(skipping_signature)
-  is_labeled = skips or bytes.starts_with(signature)
+  is_hashed = bytes.starts_with(signature) or bytes.starts_with(skipping_signature)
+  skips = bytes.starts_with(skipping_signature) or bytes.starts_with(skipping_crc_signature)
+  is_labeled = is_hashed or skips or bytes.starts_with(crc_signature)
   if not is_labeled and not bytes.starts_with(unlabeled_signature) { fail :not_a_step }
   end = bytes.size - checksum_size
   if end < signature.size { fail :damaged }
   checksum = bytes.load_le64(end)
-  if checksum != crc.crc64(0, bytes[..end]) { fail :damaged }
+  if checksum != checksum_of(bytes[..end], is_hashed) { fail :damaged }
 
-  parse_body(bytes[signature.size..end], is_labeled, skips, checksum) catch cursor.Error(_) {
-    fail :damaged
-  }
+  body = bytes[signature.size..end]
+  parse_body(body, is_labeled, skips, is_hashed, checksum) catch cursor.Error(_) { fail :damaged }
 }
 
-fn parse_body(body: [u8], is_labeled: Bool, skips: Bool, checksum: u64) -> Step {
+fn parse_body(body: [u8], is_labeled: Bool, skips: Bool, is_hashed: Bool, checksum: u64) -> Step {
   var input = cursor.new(body)
   width = input.u8()
   fingerprint = input.le64()
@@ -235,7 +282,7 @@ fn parse_body(body: [u8], is_labeled: Bool, skips: Bool, checksum: u64) -> Step 
   skipped: u32 = if skips { input.le32() } else { 0 }
   if skips and not (1 <= skipped <= (label?.number else 0)) { fail UnpackError.damaged }
   Step {
-    header: Header { width, fingerprint, look_back, follows, label, skipped },
+    header: Header { width, fingerprint, look_back, follows, label, skipped, is_hashed },
     blocks: parse_blocks(input.rest),
     checksum,
   }

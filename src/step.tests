@@ -1,41 +1,60 @@
-fn sample(label: Label?, look_back: LookBack = LookBack { depth: 1, steps: 1 }) -> List<u8> {
-  write(Header { width: 64, fingerprint: 5, look_back, follows: 6, label }, [[7, 8], [9]]).0
+fn sample(
+  label: Label?,
+  is_hashed: Bool,
+  look_back: LookBack = LookBack { depth: 1, steps: 1 },
+  skipped: u32 = 0,
+) -> List<u8> {
+  header = Header { width: 64, fingerprint: 5, look_back, follows: 6, label, skipped, is_hashed }
+  write(header, [[7, 8], [9]]).0
 }
 
-fn skipping_sample() -> List<u8> {
-  write(Header { ..parse(sample(Label { name: "°C", number: 4 })).header, skipped: 3 }, [
-    [7, 8],
-    [9],
-  ]).0
-}
-
+// Adds the checksum that the signature calls for.
 fn sealed(take bytes: List<u8>) -> List<u8> {
-  bytes.put_le64(crc.crc64(0, bytes))
+  if bytes[3] is '4' | 'T' {
+    var hashes = List<u8>()
+    for piece in bytes.chunks(65_536) { hashes.put_le64(xxh.xxh64(piece)) }
+    bytes.put_le64(xxh.xxh64(hashes))
+  } else {
+    bytes.put_le64(crc.crc64(0, bytes))
+  }
+
   bytes
 }
 
 test "a step, worked by hand" {
-  header = concat(["MPK2", [64], u64(5).le_bytes(), [1], u64(6).le_bytes()])
+  (start, is_hashed) = each(("MPK4", true), ("MPK2", false))
+  header = concat([start, [64], u64(5).le_bytes(), [1], u64(6).le_bytes()])
   label = concat([u64(4).le_bytes(), u64(3).le_bytes(), [0xc2, 0xb0, 'C']])
-  expect sample(Label { name: "°C", number: 4 }) == sealed(header + label + [2, 7, 8, 1, 9])
+  expect sample(Label { name: "°C", number: 4 }, is_hashed)
+    == sealed(header + label + [2, 7, 8, 1, 9])
 }
 
 test "a step with no label, worked by hand" {
   header = concat(["MPK1", [64], u64(5).le_bytes(), [1], u64(6).le_bytes()])
-  expect sample(none) == sealed(header + [2, 7, 8, 1, 9])
+  expect sample(none, false) == sealed(header + [2, 7, 8, 1, 9])
 }
 
 test "a step that looks back on three of eight, worked by hand" {
-  header = concat(["MPK2", [64], u64(5).le_bytes(), [0x73], u64(6).le_bytes()])
+  (start, is_hashed) = each(("MPK4", true), ("MPK2", false))
+  header = concat([start, [64], u64(5).le_bytes(), [0x73], u64(6).le_bytes()])
   label = concat([u64(4).le_bytes(), u64(0).le_bytes()])
-  expect sample(Label { name: "", number: 4 }, LookBack { depth: 8, steps: 3 })
+  expect sample(Label { name: "", number: 4 }, is_hashed, LookBack { depth: 8, steps: 3 })
     == sealed(header + label + [2, 7, 8, 1, 9])
 }
 
 test "a step that skipped three numbers, worked by hand" {
-  header = concat(["MPKS", [64], u64(5).le_bytes(), [1], u64(6).le_bytes()])
+  (start, is_hashed) = each(("MPKT", true), ("MPKS", false))
+  header = concat([start, [64], u64(5).le_bytes(), [1], u64(6).le_bytes()])
   label = concat([u64(4).le_bytes(), u64(3).le_bytes(), [0xc2, 0xb0, 'C']])
-  expect skipping_sample() == sealed(header + label + [3, 0, 0, 0] + [2, 7, 8, 1, 9])
+  expect sample(Label { name: "°C", number: 4 }, is_hashed, skipped: 3)
+    == sealed(header + label + [3, 0, 0, 0] + [2, 7, 8, 1, 9])
+}
+
+test "a step that ends at the edge of a piece is hashed in full" {
+  header = parse(sample(Label { name: "", number: 4 }, true)).header
+  size = each(65_535, 65_536, 65_537, 3 * 65_536 + 1)
+  (bytes, _) = write(header, [List.filled_by(size - 41, i => u8(i % 251))])
+  expect bytes.size == size + 8 and bytes == sealed(bytes[..size].list())
 }
 
 test "a step reads back as it was written" (header: Header, blocks: List<List<u8>>) {
@@ -46,13 +65,18 @@ test "a step reads back as it was written" (header: Header, blocks: List<List<u8
 }
 
 test "a block takes as many bytes as is said, with its length" {
-  header = parse(sample(none)).header
+  header = parse(sample(none, false)).header
   blocks = [List.filled(each(0, 1, 127, 128, 16_383, 16_384), u8(7)), [9]]
   expect framed_size(blocks) == write(header, blocks).0.size - write(header, []).0.size
 }
 
 test "a step that's cut short, too long or wrong in any bit is refused" {
-  bytes = each(sample(each(none, Label { name: "°C", number: 4 })), skipping_sample())
+  bytes = if each(false, true) {
+    sample(Label { name: "°C", number: 4 }, each(false, true), skipped: each(0, 3))
+  } else {
+    sample(none, false)
+  }
+
   expect parse(bytes + [0]) fails :damaged
   for at in 0..bytes.size {
     var copies = [bytes[..at].list()].list()
@@ -85,9 +109,10 @@ test "nor does it excuse a wrong label" {
 }
 
 test "nor a depth over 8, a look beyond the depth, or a depth over 1 with no label" {
-  (is_labeled, depth, steps) = (each(false, true), each(1..=16), each(0..16))
+  (start, depth, steps) = (each("MPK1", "MPK2", "MPK4"), each(1..=16), each(0..16))
+  is_labeled = start != "MPK1"
   bytes = sealed(concat([
-    if is_labeled { "MPK2" } else { "MPK1" },
+    start,
     [64],
     u64(5).le_bytes(),
     [u8(16 * (depth - 1) + steps)],
@@ -104,8 +129,8 @@ test "nor a depth over 8, a look beyond the depth, or a depth over 1 with no lab
 
 test "nor a count of skipped numbers that's 0, more than the step's number or cut short" {
   (number, skipped) = (each(u32(0), 4, u32.max_value()), each(u32(0), 1, 4, 5, u32.max_value()))
-  start = concat(["MPKS", [64], u64(5).le_bytes(), [0], u64(number).le_bytes(), u64(0).le_bytes()])
-  bytes = concat([start, skipped.le_bytes()])
+  start = concat([each("MPKS", "MPKT"), [64], u64(5).le_bytes(), [0]])
+  bytes = concat([start, u64(number).le_bytes(), u64(0).le_bytes(), skipped.le_bytes()])
   expect parse(sealed(bytes[..bytes.size - each(1..=4)].list())) fails :damaged
   if 1 <= skipped <= number {
     expect parse(sealed(bytes)).header.skipped == skipped
@@ -117,7 +142,7 @@ test "nor a count of skipped numbers that's 0, more than the step's number or cu
 // A key step that has no blocks.
 fn with_label(number: u64, name_size: u64, name: [u8]) -> List<u8> {
   sealed(concat([
-    "MPK2",
+    each("MPK2", "MPK4"),
     [64],
     u64(5).le_bytes(),
     [0],

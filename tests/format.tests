@@ -5,6 +5,7 @@ import random
 import /src/plain
 import /src/samples
 import /src/step
+import ./helpers { with_crcs }
 
 fn expect_plain_blocks(plan: Plan, seed: u64) {
   var rng = random.new(seed), packer = Packer<u64>.new(plan)
@@ -58,8 +59,35 @@ test "steps that the first version packed still unpack" {
   }
 }
 
+// Two steps, of 20 and 21, are as `saved` says. They only differ from the `earlier` version's in
+// their signatures and checksums, and both can be read.
+fn expect_bytes(numbers: [u32; 2], saved: [Str], earlier: [Str]) {
+  plan = Plan.new([0, 0, 0, 1], [(0, 1), (1, 2), (2, 0), (2, 3)])
+  run = [List.filled(4, 20.0), List.filled(4, 21.0)]
+  var packer = Packer<F64>.new(plan, "temperature")
+  steps = List.filled_by(2, t => packer.pack_numbered(run[t], numbers[t]))
+  expect steps == from_hex(saved) and with_crcs(steps) == from_hex(earlier)
+  for version in [saved, earlier] {
+    var unpacker = Unpacker<F64>.new(plan, "temperature")
+    expect from_hex(version).map(packed => unpacker.unpack(packed)) == run
+  }
+}
+
+fn from_hex(steps: [Str]) -> List<List<u8>> {
+  steps.map(hex => codec.from_hex(hex) else panic("it's hex"))
+}
+
 test "steps with a name and a number keep their bytes" {
   saved = [
+    "4d504b344097390564376fafbf0000000000000000000b0000000000000074656d70657261747572"
+      + "652e0040010000000000000000000000000000000000000000000000000000000000000001010001"
+      + "0000000000006800389fc8df0726cb0e",
+    "4d504b344097390564376fafbf01389fc8df0726cb0e01000000000000000b000000000000007465"
+      + "6d706572617475726526003201000000000000000000000000000000000000000000000000010100"
+      + "0100000000000000aff44135284bcee5",
+  ]
+
+  earlier = [
     "4d504b324097390564376fafbf0000000000000000000b0000000000000074656d70657261747572"
       + "652e0040010000000000000000000000000000000000000000000000000000000000000001010001"
       + "00000000000068006843a5838914a02a",
@@ -68,19 +96,20 @@ test "steps with a name and a number keep their bytes" {
       + "0100000000000000432005c78a0edc63",
   ]
 
-  plan = Plan.new([0, 0, 0, 1], [(0, 1), (1, 2), (2, 0), (2, 3)])
-  var packer = Packer<F64>.new(plan, "temperature")
-  var unpacker = Unpacker<F64>.new(plan, "temperature")
-  for index, hex in saved {
-    (packed, values) =
-      (codec.from_hex(hex) else panic("it's hex"), List.filled(4, 20.0 + F64(index)))
-    expect packer.pack(values) == packed
-    expect unpacker.unpack(packed) == values
-  }
+  expect_bytes([0, 1], saved, earlier)
 }
 
 test "so do steps that skipped numbers" {
   saved = [
+    "4d504b544097390564376fafbf0005000000000000000b0000000000000074656d70657261747572"
+      + "65050000002e00400100000000000000000000000000000000000000000000000000000000000000"
+      + "0101000100000000000068009905ddaa3c8b1c4e",
+    "4d504b544097390564376fafbf019905ddaa3c8b1c4efa000000000000000b000000000000007465"
+      + "6d7065726174757265f4000000260032010000000000000000000000000000000000000000000000"
+      + "0001010001000000000000004be2749fe3b3585c",
+  ]
+
+  earlier = [
     "4d504b534097390564376fafbf0005000000000000000b0000000000000074656d70657261747572"
       + "65050000002e00400100000000000000000000000000000000000000000000000000000000000000"
       + "010100010000000000006800e867c5f53e9bff02",
@@ -89,15 +118,7 @@ test "so do steps that skipped numbers" {
       + "00010100010000000000000032da4ce7bed9c868",
   ]
 
-  plan = Plan.new([0, 0, 0, 1], [(0, 1), (1, 2), (2, 0), (2, 3)])
-  var packer = Packer<F64>.new(plan, "temperature")
-  var unpacker = Unpacker<F64>.new(plan, "temperature")
-  for index, number in [u32(5), 250] {
-    packed = codec.from_hex(saved[index]) else panic("it's hex")
-    values = List.filled(4, 20.0 + F64(index))
-    expect packer.pack_numbered(values, number) == packed
-    expect unpacker.unpack(packed) == values
-  }
+  expect_bytes([5, 250], saved, earlier)
 }
 
 // One point's 20, 21, 22 and 23, saved with CRCs. There was a plain restart before the last.
@@ -113,7 +134,7 @@ fn saved_in_tens() -> List<List<u8>> {
       + "65090000000c404000000000000000006e00ac81409736a188ae",
   ]
 
-  saved.map(hex => codec.from_hex(hex) else panic("it's hex"))
+  from_hex(saved)
 }
 
 test "a new Packer carries on a deep run that was saved with CRCs, and one reader reads it all" {

@@ -63,7 +63,12 @@ fn without_labels(steps: [Saved]) -> List<Saved> {
   steps.map(saved => {
     step.Step { header, blocks, .. } = step.parse(saved.packed)
     (packed, checksum) = step.write(
-      Header { ..header, follows: header.follows.map(_ => last_checksum), label: none },
+      Header {
+        ..header,
+        follows: header.follows.map(_ => last_checksum),
+        label: none,
+        is_hashed: false,
+      },
       blocks.map(block => block.list()),
     )
 
