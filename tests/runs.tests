@@ -1,5 +1,5 @@
 // A reader that's given the steps of two runs of its field, as a user of the package sees it.
-import meshpack { Depth, Packer, Plan, Unpacker, Value }
+import meshpack { Depth, LookBack, Packer, Plan, Unpacker, Value, is_key_step, look_back_of }
 import ./helpers { chain }
 
 fn plan() -> Plan { Plan.new([0, 0, 0, 1], [(0, 1), (1, 2), (2, 0), (2, 3)]) }
@@ -53,4 +53,64 @@ test "of 441 runs that differ by half degrees, a reader follows only its own" {
 
     expect reader.unpack(own[3]) == List.filled(4, 350.0)
   }
+}
+
+// The steps 0 = 20, 10 = 21, 20 = 22, a key step 30 = 23, and 40 = 24.
+fn abandoned(depth: Depth) -> List<List<u8>> {
+  var packer = Packer<F64>.new(plan(), "temperature", depth)
+  List.filled_by(5, t => {
+    if t == 3 { packer.restart() }
+    packer.pack_numbered(everywhere(20.0 + F64(t)), u32(10 * t))
+  })
+}
+
+// Goes back to that run's 10, and packs 52 with this number, and then a key step 30 = 53.
+fn resumed(depth: Depth, number: u32) -> List<List<u8>> {
+  var packer = Packer<F64>.new(plan(), "temperature", depth)
+  packer.restart(11)
+  first = packer.pack_numbered(everywhere(52.0), number)
+  packer.restart()
+  [first, packer.pack_numbered(everywhere(53.0), 30)]
+}
+
+fn everywhere(value: F64) -> List<F64> { List.filled(4, value) }
+
+test "an abandoned run's key step doesn't follow the step that replaced the one before it" {
+  (depth, number) = (each(8, 1), each(u32(20), 29))
+  (a, b) = (abandoned(depth), resumed(depth, number))
+  var reader = reader_after(plan(), [a[0], a[1], b[0]], [20.0, 21.0, 52.0])
+  expect reader.unpack(a[3]) fails :out_of_order
+  expect reader.unpack(a[4]) fails :wrong_number(due, 40) and due == number + 1
+  expect reader.unpack(b[1]) == everywhere(53.0)
+}
+
+test "it's still a key step, at which a new or restarted reader can start" {
+  (a, b) = (abandoned(8), resumed(8, 20))
+  _ = reader_after(plan(), a, [20.0, 21.0, 22.0, 23.0, 24.0])
+  expect is_key_step(a[3]) and look_back_of(a[3]) == LookBack { depth: 8, steps: 0 }
+  _ = reader_after(plan(), a[3..], [23.0, 24.0])
+
+  var reader = reader_after(plan(), a[..2], [20.0, 21.0])
+  expect reader.unpack(a[3]) fails :wrong_number(11, 30)
+  expect reader.unpack(b[0]) == everywhere(52.0)
+  reader.restart()
+  expect a[3..].map(packed => reader.unpack(packed)) == [23.0, 24.0].map(everywhere)
+}
+
+test "a step after a restart at a number follows any run, even if a plain restart came too" {
+  var packer = Packer<F64>.new(plan(), "temperature", 8)
+  before = [20.0, 21.0, 22.0].map(value => packer.pack(everywhere(value)))
+  if each(false, true) { packer.restart() }
+  packer.restart(2)
+  if each(true, false) { packer.restart() }
+  after = [32.0, 33.0].map(value => packer.pack(everywhere(value)))
+  _ = reader_after(plan(), before[..2] + after, [20.0, 21.0, 32.0, 33.0])
+  _ = reader_after(plan(), run(plan(), 8, [20.0, 41.0]) + after, [20.0, 41.0, 32.0, 33.0])
+}
+
+test "so does a Packer's first step, wherever its number fits" {
+  var packer = Packer<F64>.new(plan(), "temperature", 8)
+  if each(false, true) { packer.restart() }
+  first = packer.pack_numbered(everywhere(32.0), 2)
+  _ = reader_after(plan(), run(plan(), 8, [20.0, 41.0]) + [first], [20.0, 41.0, 32.0])
 }
