@@ -145,6 +145,29 @@ pub fn accepted_places<T: Value>(
   places
 }
 
+// Any Packer packs two steps, with or without a plain restart between them. Any reader is given
+// some other bytes, and then the second step. If it accepts both, this returns the first step.
+pub fn step_replaced<T: Value>(
+  edit packer: Packer<T>,
+  first: Saved<T>,
+  second: Saved<T>,
+  edit unpacker: Unpacker<T>,
+  other: [u8],
+) -> List<u8>? {
+  // No other run's numbered step can stand in for it, short of having its checksum.
+  claim if succeeds and result is some(own) {
+    format.has_label(other, none) or format.checksum_in(other) == format.checksum_in(own)
+  }
+
+  if first.is_key { packer.restart() }
+  own = pack(edit packer, first)
+  if second.is_key { packer.restart() }
+  next = pack(edit packer, second)
+  _ = unpacker.unpack(other) catch _ { return none }
+  _ = unpacker.unpack(next) catch _ { return none }
+  own
+}
+
 pub data Accepted { label: Label?, skipped: u32 }
 
 // Gives a reader any bytes in any order, and returns the labels of the steps that it accepts.

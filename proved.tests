@@ -51,6 +51,19 @@ test "of numbered steps that arrive in any order, a reader accepts just the next
   expect accepted_places(Plan.new([0, 0], [(0, 1)]), "", 8, steps, arrivals) == expected
 }
 
+test "only a step itself leads on to the next, even if that's a key step" {
+  plan = Plan.new([0], [])
+  var packer = Packer<u64>.new(plan), other_packer = copy packer, unpacker = Unpacker<u64>.new(plan)
+  (first, second) = (
+    Saved { values: [u64(5)], is_key: true },
+    Saved { values: [u64(6)], is_key: each(false, true) },
+  )
+  value = each(u64(5), 7)
+  other = other_packer.pack([value])
+  found = step_replaced(edit packer, first, second, edit unpacker, other)
+  expect if value == 5 { found == other } else { found is none }
+}
+
 test "a reader skips a step that claims to look back beyond the key step" {
   plan = Plan.new([0], [])
   var packer = Packer<u64>.new(plan, depth: 8)

@@ -4,8 +4,9 @@ import random
 import /src/step { Header }
 
 // What the model knows of a step. No two steps hold the same value, so that tells them apart.
-// `least` is the number that it would have had if it hadn't been given one.
-data Saved { packed: List<u8>, value: u64, follows: u64?, label: Label?, least: Int }
+// `follows` is the value of the step that it's tied to, and `least` is the number that it would
+// have had if it hadn't been given one.
+data Saved { packed: List<u8>, value: u64, is_key: Bool, follows: u64?, label: Label?, least: Int }
 
 fn refusal(name: Str, last: Saved?, next: Saved) -> UnpackError? {
   if next.label is some(label) and label.name != name { return :wrong_field(label.name) }
@@ -15,6 +16,7 @@ fn refusal(name: Str, last: Saved?, next: Saved) -> UnpackError? {
     if due != label.number and due != next.least { return :wrong_number(due, label.number) }
   }
 
+  if next.is_key and last?.label is none { return none }
   if next.follows is none or next.follows == last?.value { none } else { :out_of_order }
 }
 
@@ -31,13 +33,16 @@ fn run(
   var packer = Packer<u64>.new(plan, name, depth), steps = List<Saved>()
   var number = 0, follows: u64? = none
   for value in first..first + 6 {
+    var is_key = value == first
     if rng.chance(0.15) {
       number = rng.below(6)
       packer.restart(u32(number))
-      follows = none
-    } else if rng.chance(0.3) {
+      (is_key, follows) = (true, none)
+    }
+
+    if rng.chance(0.3) {
       packer.restart()
-      follows = none
+      is_key = true
     }
 
     least = number
@@ -48,7 +53,7 @@ fn run(
       packer.pack_numbered([value], u32(number))
     }
 
-    steps.push(Saved { packed, value, follows, label: Label { name, number }, least })
+    steps.push(Saved { packed, value, is_key, follows, label: Label { name, number }, least })
 
     number += 1
     follows = value
@@ -57,23 +62,25 @@ fn run(
   steps
 }
 
-// The same steps as the first version would have saved them.
-fn without_labels(steps: [Saved]) -> List<Saved> {
+// The same steps as an earlier version would have saved them. None of those tied a key step to the
+// step before, and the first gave steps no label.
+fn as_earlier(steps: [Saved], is_labeled: Bool) -> List<Saved> {
   var last_checksum = u64(0)
   steps.map(saved => {
+    label: Label? = if is_labeled { saved.label } else { none }
     step.Step { header, blocks, .. } = step.parse(saved.packed)
     (packed, checksum) = step.write(
       Header {
         ..header,
-        follows: header.follows.map(_ => last_checksum),
-        label: none,
+        follows: if saved.is_key { none } else { last_checksum },
+        label,
         is_hashed: false,
       },
       blocks.map(block => block.list()),
     )
 
     last_checksum = checksum
-    Saved { ..saved, packed, label: none }
+    Saved { ..saved, packed, follows: if saved.is_key { none } else { saved.follows }, label }
   })
 }
 
@@ -87,7 +94,8 @@ test "a reader agrees with the model on a mix of fields, runs and versions" (
   steps = run(plan, "mine", depths[0], 0, max_skip, edit rng)
     + run(plan, "mine", depths[1], 10, max_skip, edit rng)
     + run(plan, "other", depths[2], 20, max_skip, edit rng)
-    + without_labels(run(plan, "", 1, 30, 0, edit rng))
+    + as_earlier(run(plan, "", 1, 30, 0, edit rng), false)
+    + as_earlier(run(plan, "mine", depths[2], 40, max_skip, edit rng), true)
 
   var reader = Unpacker<u64>.new(plan, "mine"), last: Saved? = none, at = 0
   for _ in 0..60 {
@@ -96,7 +104,16 @@ test "a reader agrees with the model on a mix of fields, runs and versions" (
       last = none
     }
 
-    at = if rng.chance(0.6) { (at + 1) % steps.size } else { rng.below(steps.size) }
+    // The next place in another run is where a reader is likeliest to slip.
+    leap = if rng.chance(0.6) {
+      0
+    } else if rng.chance(0.5) {
+      6 * rng.below(5)
+    } else {
+      rng.below(steps.size)
+    }
+
+    at = (at + 1 + leap) % steps.size
     if refusal("mine", last, steps[at]) is some(expected) {
       expect reader.unpack(steps[at].packed) fails reason and reason == expected
     } else {
