@@ -13,9 +13,7 @@ None.
 6. A step that's damaged by accident, from another plan, of another field or out of order is refused,
    and never gives wrong numbers. Until I restart my reader, I get my own field's numbered steps one
    after another, with none missed, repeated or swapped, or else a refusal. That holds however many
-   numbers I skip. Short of forgery or a 64-bit chance, a step that isn't a key step is accepted only
-   right after the very step that it was packed after, however alike my runs are. Steps that were saved
-   with CRCs don't gain that.
+   numbers I skip. Rules 14 and 15 say how far it holds when two runs' steps are mixed.
 7. A call that's refused changes nothing, including the next step's number and what later steps look
    back on, so I can carry on with the right input.
 8. Every step that I've already saved still reads back bit for bit.
@@ -26,6 +24,10 @@ None.
     the next is refused.
 12. The same calls give the same bytes, and giving a step the number that it would have had changes none.
 13. Giving a number makes no key step, changes no look, and costs a step at most 16 bytes.
+14. Short of forgery or a 64-bit chance, a reader gives a step's own values or refuses it, however my
+    runs' steps are mixed and however alike they are. Steps that were saved with CRCs don't gain this.
+15. Until I restart my reader, it passes from one run into another only at a Packer's first step, at a
+    restart at a number, or where both runs have the same steps. Nor do steps with CRCs gain this.
 
 ## Other rules
 - A step doesn't hold its plan. The reader plans again, so the planner's choices are part of the
@@ -40,8 +42,9 @@ None.
   a spare place.
 - A lost or damaged step makes those after it unreadable, up to the next key step, and the reader has
   to be restarted to accept that.
-- A key step isn't tied to the run before it. Any that has the right name is accepted if it has the
-  number that's due, or skipped ahead from exactly that number.
+- A key step that isn't tied to the step before is accepted if it has the right name and the number
+  that's due, or skipped ahead from exactly that number.
+- A restart at a number unties the next step, even if that's the number that it would have had.
 - Once a step has the number 2^32 - 1, only plain counting goes further. A new Packer can't be
   restarted at the number after it.
 - A step that claims to have skipped more numbers than there are below its own is refused as damaged.

@@ -48,10 +48,12 @@ pub type Packer<T: Value> {
   // The field's name, and the next step's number.
   next: Label,
 
-  // The last step's values in the caller's numbering, and its checksum.
+  // The last step's values in the caller's numbering, and its checksum. A restart at a number
+  // forgets the checksum, since the next step may then come after an earlier one.
   last: List<T.Integer>,
   last_checksum: u64?,
   curves: Curves<T.Integer>,
+  is_key_next: Bool,
 
   // Scratch space, which is kept to save allocating it at every step.
   grouped: List<T.Integer>,
@@ -59,11 +61,13 @@ pub type Packer<T: Value> {
 }
   claim @last.size == @plan.order.size and @grouped.size == @last.size
   claim ends_with_zero(@changes, @last.size) and @curves.are_for(@last.size)
+  claim @is_key_next or @last_checksum is not none
 
 // Each step will have this name, and they'll be numbered from 0. Each looks back on as many earlier
 // steps as pack it smallest, up to `depth`. For a depth that comes from input, use `Depth.of`.
 pub fn Packer.new(take plan: Plan, name: Str = "", depth: Depth = 1) -> Packer<T> {
   claim result.next == Label { name, number: 0 } and result.curves.depth == depth
+  claim result.last_checksum is none
 
   count = plan.point_count()
   Packer {
@@ -72,6 +76,7 @@ pub fn Packer.new(take plan: Plan, name: Str = "", depth: Depth = 1) -> Packer<T
     last: zeros(count),
     last_checksum: none,
     curves: Curves.new(depth),
+    is_key_next: true,
     grouped: zeros(count),
     changes: zeros(count + 1),
   }
@@ -118,16 +123,9 @@ fn Packer.pack_skipping(edit self, values: [T], skipped: u32) -> List<u8> {
   proved require values.size == @plan.point_count()
   claim @has_just_packed(result, values, skipped, old self)
 
-  changes.find(
-    values,
-    @plan,
-    @last_checksum is none,
-    edit @last,
-    edit @grouped,
-    edit @changes[..values.size],
-  )
-  proof changes_are_unique(@changes, values, @plan, @last_checksum is none, old @last)
-  (steps, blocks) = if @last_checksum is none {
+  changes.find(values, @plan, @is_key_next, edit @last, edit @grouped, edit @changes[..values.size])
+  proof changes_are_unique(@changes, values, @plan, @is_key_next, old @last)
+  (steps, blocks) = if @is_key_next {
     @curves = Curves.new(@curves.depth)
     (0, encode_errors(@changes, @plan))
   } else {
@@ -150,20 +148,29 @@ fn Packer.pack_skipping(edit self, values: [T], skipped: u32) -> List<u8> {
   (packed, checksum) = step.write(header, blocks)
   proof step_is_packed(packed, values, @plan, header, old @last, old @curves, blocks)
   @last_checksum = checksum
+  @is_key_next = false
   @next.number += 1
   packed
 }
 
 // Makes the next step a key step. Call this now and then, so that a reader can start partway
-// through a run. If you give a number, the next step takes it and the counting goes on from there,
-// so you can pack again a step that couldn't be saved, or carry on from a checkpoint.
+// through a run. A reader that's already under way still only accepts it after this Packer's last.
+//
+// If you give a number, the next step takes it and the counting goes on from there, so you can pack
+// again a step that couldn't be saved, or carry on from a checkpoint. A reader accepts that step
+// wherever its number fits, even after another run's.
 pub fn Packer.restart(edit self, number: u32? = none) {
-  claim identical(self, Packer { ..old self, next: @next, last_checksum: none })
+  spec last_checksum = if number is none { old @last_checksum } else { none }
+
+  claim identical(self, Packer { ..old self, next: @next, last_checksum, is_key_next: true })
   claim @next.name == old @next.name
   claim @next.number == if number is some(given) { Int(given) } else { old @next.number }
 
-  @last_checksum = none
-  if number is some(given) { @next.number = given }
+  @is_key_next = true
+  if number is some(given) {
+    @next.number = given
+    @last_checksum = none
+  }
 }
 
 // Whether a packed step can be unpacked without any before it.
@@ -175,7 +182,7 @@ pub fn is_key_step(packed: [u8]) -> Bool fails UnpackError {
     every blocks: List<List<u8>> { not step.is_step(packed, header, blocks) or succeeds }
   }
 
-  step.parse(packed).header.follows is none
+  step.parse(packed).header.is_key()
 }
 
 // A packed step's name and number, or none if it was packed before steps had them.
@@ -255,8 +262,9 @@ pub fn Unpacker.restart(edit self) {
 }
 
 // Returns a step's values in the caller's numbering. It has to have the next number or have skipped
-// ahead from that, and be a key step or follow the last one that was unpacked. A step that's
-// refused changes nothing.
+// ahead from that, and to have been packed right after the last one that was unpacked. A key step
+// needn't have been if it's where the reader starts, or if it's a Packer's first step or came after
+// a restart at a number. A step that's refused changes nothing.
 pub fn Unpacker.unpack(edit self, packed: [u8]) -> List<T> fails UnpackError {
   claim if succeeds {
     (old self).may_accept(packed) and @has_just_read(packed, old self)
@@ -312,7 +320,8 @@ pub fn Unpacker.unpack_into(edit self, packed: [u8], edit values: List<T>) fails
     }
   }
 
-  if header.follows is not none and header.follows != @last_checksum { fail :out_of_order }
+  starts_afresh = header.follows is none or header.is_key() and @due is none
+  if not starts_afresh and header.follows != @last_checksum { fail :out_of_order }
 
   LookBack { depth, steps } = header.look_back
   if steps > 0 and (depth != @curves.depth or steps > @curves.reach()) { fail :damaged }
@@ -326,7 +335,7 @@ pub fn Unpacker.unpack_into(edit self, packed: [u8], edit values: List<T>) fails
   @due = header.label.map(label => label.number + 1)
   values.truncate(@last.size)
   values.grow_to(@last.size, T.from_ordered(T.Integer.narrow(0)))
-  changes.apply(edit @changes[..@last.size], @plan, header.follows is none, edit @last, edit values)
+  changes.apply(edit @changes[..@last.size], @plan, header.is_key(), edit @last, edit values)
   prove every wanted: List<T> {
     if (old self).is_next(packed, wanted) {
       identical(values, wanted) and @has_taken_in(wanted, steps == 0, old self)
@@ -354,13 +363,17 @@ spec fn Unpacker.expects(self, label: Label?, skipped: u32) -> Bool {
   given.name == @name and (given.number == due or given.number == due + skipped)
 }
 
-// The header is of this width and plan, and has a label that's expected. It's a key step's, or else
-// follows the last step, at the same depth and with a look that's within reach.
+// The header is of this width and plan, and has a label that's expected. It follows the last step,
+// at the same depth and with a look that's within reach. A key step's may have any depth, and only
+// has to follow the last step if it's tied and that had a number.
 spec fn Unpacker.may_read(self, header: Header) -> Bool {
   is_for<T>(header, @plan)
     and @expects(header.label, header.skipped)
-    and (header.follows is none
-      or header.follows == @last_checksum and is_allowed(header.look_back, @curves))
+    and if header.look_back.steps == 0 {
+      header.follows is none or @due is none or header.follows == @last_checksum
+    } else {
+      header.follows == @last_checksum and is_allowed(header.look_back, @curves)
+    }
 }
 
 // The step is intact, and has such a header.
@@ -422,16 +435,10 @@ internal spec fn Packer.has_just_packed(
     and before.has_best_look(packed, values, skipped)
     and identical(@plan, before.plan)
     and @last_checksum == step.checksum_in(packed)
+    and not @is_key_next
     and changes.are_ordered(@last, values)
     and @curves.depth == before.curves.depth
-    and have_moved_on(
-      @curves,
-      before.curves,
-      values,
-      @plan,
-      before.last_checksum is none,
-      before.last,
-    )
+    and have_moved_on(@curves, before.curves, values, @plan, before.is_key_next, before.last)
     and @next.name == before.next.name
     and @next.number == before.next.number + skipped + 1
 }
@@ -462,6 +469,7 @@ spec fn Packer.may_write(self, header: Header, skipped: u32) -> Bool {
     and header.skipped == skipped
     and header.is_hashed
     and header.follows == @last_checksum
+    and (header.look_back.steps == 0) == @is_key_next
     and is_allowed(header.look_back, @curves)
 }
 
@@ -471,7 +479,7 @@ spec fn Packer.size_with(self, values: [T], steps: Int) -> Int {
   require values.size == @plan.order.size
 
   strays = @curves.strays_of(changes_of(values, @plan, steps == 0, @last), steps)
-  step.header_size(steps == 0, @next, 0) + coded_size(strays, @plan) + 8
+  step.header_size(@last_checksum is none, @next, 0) + coded_size(strays, @plan) + 8
 }
 
 spec fn coded_size<W: Word>(strays: [W], plan: Plan) -> Int {

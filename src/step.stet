@@ -4,8 +4,9 @@
 //   1 byte    the width of its floats, 32 or 64
 //   8 bytes   the plan's fingerprint
 //   1 byte    in its low half, how many steps it looks back on, which is 0 for a key step.
-//             In its high half, the depth that it was packed at, less 1
-//   8 bytes   the checksum of the step before, unless this is a key step
+//             In the next three bits, the depth that it was packed at, less 1.
+//             In the top bit, whether it's a key step that's *tied* to the step before
+//   8 bytes   the checksum of the step before, unless this is a key step that isn't tied
 //   8 bytes   the step's number
 //   8 bytes   the length of the field's name
 //   the name  in UTF-8
@@ -13,15 +14,15 @@
 //   blocks    each after its length as a LEB128 number (block.stet)
 //   8 bytes   the checksum, which is the hash of all of the above
 //
-// Each checksum covers the one before it, so it stands for all the steps since the last key step.
-// That takes a hash. A CRC is linear, so a difference between two runs' steps can cancel the
-// difference between the checksums that they carry.
+// Each checksum covers the one before it, so it stands for all the steps since the last key step
+// that isn't tied. That takes a hash. A CRC is linear, so a difference between two runs' steps can
+// cancel the difference between the checksums that they carry.
 //
 // The count of skipped numbers is what lets a reader tell a gap that was meant from a lost step.
 //
-// Earlier versions' steps are the same, except that their checksum is a CRC-64. They begin with
-// "MPK2", or "MPKS" if they skipped any numbers. The first version's begin with "MPK1", have depth
-// 1 and have no *label*, which is the number and the name.
+// Earlier versions' steps are the same, except that their checksum is a CRC-64 and no key step is
+// tied. They begin with "MPK2", or "MPKS" if they skipped any numbers. The first version's begin
+// with "MPK1", have depth 1 and have no *label*, which is the number and the name.
 import crc
 import cursor
 import leb128
@@ -35,6 +36,7 @@ const crc_signature = "MPK2"
 const skipping_crc_signature = "MPKS"
 const unlabeled_signature = "MPK1"
 const checksum_size = 8
+const tied_bit = 128
 
 // How many bytes a core hashes at a time. It's part of the format.
 const piece_size = 65_536
@@ -90,9 +92,11 @@ pub data Header {
   // Whether its checksum is a hash, or else a CRC.
   is_hashed: Bool,
 }
-  where (follows is none) == (look_back.steps == 0)
+  where (if follows is none { look_back.steps == 0 } else { look_back.steps > 0 or is_hashed })
     and (label is not none or look_back.depth == 1 and not is_hashed)
     and skipped <= (label?.number else 0)
+
+pub fn Header.is_key(self) -> Bool { @look_back.steps == 0 }
 
 pub data Step { header: Header, blocks: List<[u8]>, checksum: u64 }
 
@@ -119,28 +123,41 @@ pub spec fn has_header(bytes: [u8], header: Header) -> Bool {
   bytes.get(4) == header.width
     and bytes.le64(5) == header.fingerprint
     and has_look_back(bytes, header.look_back)
-    and (header.follows is none or bytes.le64(14) == header.follows)
+    and has_follows(bytes, header.follows)
     and has_label(bytes, header.label)
     and has_skipped(bytes, header.skipped)
     and header.is_hashed == (bytes.get(3) is some('4' | 'T'))
 }
 
 pub spec fn has_look_back(bytes: [u8], look_back: LookBack) -> Bool {
-  bytes.get(13) == 16 * (look_back.depth - 1) + look_back.steps
+  byte = 16 * (look_back.depth - 1) + look_back.steps
+  bytes.get(13) == byte or look_back.steps == 0 and bytes.get(13) == 128 + byte
 }
 
 pub spec fn is_key(bytes: [u8]) -> Bool { bytes.get(13) is some(byte) and byte % 16 == 0 }
 
+spec fn has_follows(bytes: [u8], follows: u64?) -> Bool {
+  if follows is none {
+    label_start(bytes) == 14
+  } else {
+    label_start(bytes) == 22 and bytes.le64(14) == follows
+  }
+}
+
+spec fn label_start(bytes: [u8]) -> Int {
+  if is_key(bytes) and bytes[13] < 128 { 14 } else { 22 }
+}
+
 pub spec fn has_label(bytes: [u8], label: Label?) -> Bool {
   given = label else return bytes.get(3) == '1'
-  start = if is_key(bytes) { 14 } else { 22 }
+  start = label_start(bytes)
   bytes.get(3) != '1' and start <= bytes.size and starts_with_label(bytes[start..], given)
 }
 
 pub spec fn has_skipped(bytes: [u8], skipped: u32) -> Bool {
   skips = bytes.get(3) is some('S' | 'T')
   if skipped == 0 { return not skips }
-  name_start = if is_key(bytes) { 30 } else { 38 }
+  name_start = label_start(bytes) + 16
   name_size = bytes.le64(name_start - 8) else return false
   skips and bytes.le32(name_start + name_size) == skipped
 }
@@ -160,10 +177,10 @@ pub spec fn is_step(bytes: [u8], header: Header, blocks: [List<u8>]) -> Bool {
     and bytes[start..bytes.size - 8] == framed(blocks)
 }
 
-pub spec fn header_size(is_key_step: Bool, label: Label?, skipped: u32) -> Int {
+pub spec fn header_size(follows_none: Bool, label: Label?, skipped: u32) -> Int {
   label_size = if label is some(given) { 16 + given.name.size } else { 0 }
   skip_size = if skipped > 0 { 4 } else { 0 }
-  label_size + skip_size + if is_key_step { 14 } else { 22 }
+  label_size + skip_size + if follows_none { 14 } else { 22 }
 }
 
 pub spec fn framed(blocks: [List<u8>]) -> [u8] {
@@ -190,7 +207,8 @@ pub fn write(header: Header, blocks: [List<u8>]) -> (List<u8>, u64) {
   var bytes = copy signature_for(header).bytes
   bytes.push(header.width)
   bytes.put_le64(header.fingerprint)
-  bytes.push(u8(16 * (header.look_back.depth - 1) + header.look_back.steps))
+  tie = if header.is_key() and header.follows is not none { tied_bit } else { 0 }
+  bytes.push(u8(tie + 16 * (header.look_back.depth - 1) + header.look_back.steps))
   if header.follows is some(follows) { bytes.put_le64(follows) }
   if header.label is some(label) {
     bytes.put_le64(u64(label.number))
@@ -275,9 +293,11 @@ fn parse_body(body: [u8], is_labeled: Bool, skips: Bool, is_hashed: Bool, checks
   var input = cursor.new(body)
   width = input.u8()
   fingerprint = input.le64()
-  look_back = parse_look_back(input.u8())
+  look_byte = input.u8()
+  (is_tied, look_back) = (look_byte >= tied_bit, parse_look_back(look_byte % tied_bit))
+  if is_tied and (look_back.steps > 0 or not is_hashed) { fail UnpackError.damaged }
   if look_back.depth > 1 and not is_labeled { fail UnpackError.damaged }
-  follows: u64? = if look_back.steps == 0 { none } else { input.le64() }
+  follows: u64? = if look_back.steps == 0 and not is_tied { none } else { input.le64() }
   label: Label? = if is_labeled { parse_label(edit input) } else { none }
   skipped: u32 = if skips { input.le32() } else { 0 }
   if skips and not (1 <= skipped <= (label?.number else 0)) { fail UnpackError.damaged }
@@ -289,8 +309,9 @@ fn parse_body(body: [u8], is_labeled: Bool, skips: Bool, is_hashed: Bool, checks
 }
 
 fn parse_look_back(byte: u8) -> LookBack {
-  depth = Depth.of(byte / 16 + 1) else fail UnpackError.damaged
-  steps = byte % 16
+  require byte < tied_bit
+
+  (depth, steps) = (byte / 16 + 1, byte % 16)
   if steps > depth { fail UnpackError.damaged }
   LookBack { depth, steps }
 }

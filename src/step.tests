@@ -50,6 +50,13 @@ test "a step that skipped three numbers, worked by hand" {
     == sealed(header + label + [3, 0, 0, 0] + [2, 7, 8, 1, 9])
 }
 
+test "a key step that's tied to the step before, worked by hand" {
+  header = concat(["MPK4", [64], u64(5).le_bytes(), [0xf0], u64(6).le_bytes()])
+  label = concat([u64(4).le_bytes(), u64(0).le_bytes()])
+  expect sample(Label { name: "", number: 4 }, true, LookBack { depth: 8, steps: 0 })
+    == sealed(header + label + [2, 7, 8, 1, 9])
+}
+
 test "a step that ends at the edge of a piece is hashed in full" {
   header = parse(sample(Label { name: "", number: 4 }, true)).header
   size = each(65_535, 65_536, 65_537, 3 * 65_536 + 1)
@@ -108,19 +115,20 @@ test "nor does it excuse a wrong label" {
   expect parse(with_label(4, 2, ['a', 0xff])) fails :damaged
 }
 
-test "nor a depth over 8, a look beyond the depth, or a depth over 1 with no label" {
-  (start, depth, steps) = (each("MPK1", "MPK2", "MPK4"), each(1..=16), each(0..16))
-  is_labeled = start != "MPK1"
+test "nor a look beyond the depth, a depth over 1 with no label, or a tie that can't be" {
+  (start, depth, steps) = (each("MPK1", "MPK2", "MPK4"), each(1..=8), each(0..16))
+  (is_labeled, is_tied) = (start != "MPK1", each(false, true))
   bytes = sealed(concat([
     start,
     [64],
     u64(5).le_bytes(),
-    [u8(16 * (depth - 1) + steps)],
-    List.filled(if steps > 0 { 8 } else { 0 }, u8(6)),
+    [u8(128 * Int(is_tied) + 16 * (depth - 1) + steps)],
+    List.filled(if steps > 0 or is_tied { 8 } else { 0 }, u8(6)),
     List.filled(if is_labeled { 16 } else { 0 }, u8(0)),
   ]))
 
-  if steps <= depth <= (if is_labeled { 8 } else { 1 }) {
+  may_be_tied = start == "MPK4" and steps == 0
+  if steps <= depth <= (if is_labeled { 8 } else { 1 }) and (may_be_tied or not is_tied) {
     expect parse(bytes).header.look_back == LookBack { depth, steps }
   } else {
     expect parse(bytes) fails :damaged

@@ -150,3 +150,38 @@ test "a new Packer carries on a deep run that was saved with CRCs, and one reade
   var reader = Unpacker<F64>.new(plan, "temperature")
   expect run.flat_map(packed => reader.unpack(packed)) == [20.0, 21.0, 22.0, 23.0, 24.0, 25.0]
 }
+
+// The same run as it's packed today.
+fn packed_in_tens() -> List<List<u8>> {
+  var packer = Packer<F64>.new(Plan.new([0], []), "temperature", 8)
+  List.filled_by(4, t => {
+    if t == 3 { packer.restart() }
+    packer.pack_numbered([20.0 + F64(t)], u32(10 * t))
+  })
+}
+
+test "a run with a tied key step keeps its bytes" {
+  saved = [
+    "4d504b3440b9cdca4429201fb97000000000000000000b0000000000000074656d70657261747572"
+      + "650c4040000000000000000068005e2b6d1de160cb5b",
+    "4d504b5440b9cdca4429201fb9715e2b6d1de160cb5b0a000000000000000b000000000000007465"
+      + "6d7065726174757265090000000b3232000000000000000000c0780042742c8b59",
+    "4d504b5440b9cdca4429201fb972c0780042742c8b5914000000000000000b000000000000007465"
+      + "6d7065726174757265090000000400000000212b833bd9d68d59",
+    "4d504b5440b9cdca4429201fb9f0212b833bd9d68d591e000000000000000b000000000000007465"
+      + "6d7065726174757265090000000c404000000000000000006e00886f3e282611d032",
+  ]
+
+  expect packed_in_tens() == from_hex(saved) and with_crcs(packed_in_tens()) == saved_in_tens()
+  var reader = Unpacker<F64>.new(Plan.new([0], []), "temperature")
+  expect from_hex(saved).flat_map(packed => reader.unpack(packed)) == [20.0, 21.0, 22.0, 23.0]
+}
+
+test "a key step that was saved with a CRC isn't tied, and a tied one doesn't follow such steps" {
+  var reader = Unpacker<F64>.new(Plan.new([0], []), "temperature"), other = copy reader
+  for packed in packed_in_tens()[..3] { _ = reader.unpack(packed) }
+  expect reader.unpack(saved_in_tens()[3]) == [23.0]
+
+  for packed in saved_in_tens()[..3] { _ = other.unpack(packed) }
+  expect other.unpack(packed_in_tens()[3]) fails :out_of_order
+}

@@ -26,7 +26,11 @@ pub fn with_crcs(steps: [List<u8>]) -> List<List<u8>> {
   steps.map(packed => {
     step.Step { header, blocks, .. } = step.parse(packed)
     (earlier, checksum) = step.write(
-      Header { ..header, follows: header.follows.map(_ => last_checksum), is_hashed: false },
+      Header {
+        ..header,
+        follows: if header.is_key() { none } else { last_checksum },
+        is_hashed: false,
+      },
       blocks.map(block => block.list()),
     )
 

@@ -164,13 +164,14 @@ internal spec fn Packer.takes(self, values: [T], number: u32?) -> Bool {
   values.size == @plan.order.size and not (number is some(given) and given < @next.number)
 }
 
-// Both have this plan. The packer's next step is expected, and is a key step or follows the
-// unpacker's last.
+// Both have this plan. The packer's next step is expected, and follows the unpacker's last, or is a
+// key step that needn't.
 internal spec fn Unpacker.can_follow(self, packer: Packer<T>, plan: Plan) -> Bool {
   identical(@plan, plan)
     and identical(packer.plan, plan)
     and @expects(packer.next, 0)
     and (packer.last_checksum is none
+      or packer.is_key_next and @due is none
       or packer.last_checksum == @last_checksum
         and identical(packer.last, @last)
         and identical(packer.curves, @curves))
@@ -210,6 +211,7 @@ internal spec fn Packer.knows_as_much_as(self, other: Packer<T>, plan: Plan) -> 
     and @next == other.next
     and identical(@last, other.last)
     and (@last_checksum is none) == (other.last_checksum is none)
+    and @is_key_next == other.is_key_next
     and @curves.include(other.curves)
 }
 
