@@ -112,9 +112,12 @@ pub spec fn is_intact(bytes: [u8]) -> Bool {
 spec fn hash_of(bytes: [u8]) -> u64 {
   opaque
 
-  pieces = range_list(0, bytes.size.ceil_div(piece_size))
+  xxh.xxh64_spec(piece_hashes(bytes).flat_map(piece => piece.le_bytes()), 0)
+}
+
+spec fn piece_hashes(bytes: [u8]) -> [u64] {
+  range_list(0, bytes.size.ceil_div(piece_size))
     .map(k => xxh.xxh64_spec(bytes[k * piece_size..min((k + 1) * piece_size, bytes.size)], 0))
-  xxh.xxh64_spec(pieces.flat_map(piece => piece.le_bytes()), 0)
 }
 
 pub spec fn checksum_in(bytes: [u8]) -> u64 { bytes.le64(bytes.size - 8) else 0 }
@@ -255,7 +258,10 @@ fn hash(bytes: [u8]) -> u64 {
     k => xxh.xxh64(bytes.chunk_up_to(k, piece_size)),
   )
 
-  xxh.xxh64(pieces.flat_map(piece => piece.le_bytes().list()))
+  prove pieces == piece_hashes(bytes)
+  joined = pieces.flat_map(piece => piece.le_bytes().list())
+  prove joined == piece_hashes(bytes).flat_map(piece => piece.le_bytes())
+  xxh.xxh64(joined)
 }
 
 pub fn parse(bytes: [u8]) -> Step fails UnpackError {
