@@ -174,9 +174,29 @@ These are typical times at depth 1, on four shared cores. They vary with the mac
 Planning takes 0.18 s, and the whole run spends 3.6 s in the package. Unpacking is fastest if the mesh
 has several large regions of one material each, since those are restored side by side.
 
-A plan keeps about 36 bytes a point. Making one needs about 110 at its peak, and more where points have
-over 16 neighbors. A Packer keeps three values a point, and an Unpacker two. Each keeps one more for
-each level of depth above 1.
+## Memory
+
+A plan keeps about 36 bytes a point. A Packer keeps three values a point, and an Unpacker two. Each
+keeps one more for each level of depth above 1.
+
+Making a plan takes much more for a moment, and how much depends on the number of neighbors. These are
+the measured peaks for about a million points, with every pair of each element's points listed. The
+input, at 8 bytes a pair and 4 a point, comes on top.
+
+| Mesh | Neighbors a point, on average | Pairs listed | Input | Planning, beyond the input |
+|-|-|-|-|-|
+| A chain | 2 | 1 million | 0.01 GB | 0.10 GB |
+| Tetrahedra | 14 | 35 million | 0.28 GB | 0.12 GB |
+| Hexahedra of order 1 | 25 | 27 million | 0.22 GB | 0.25 GB |
+| Hexahedra of order 2 | 62 | 44 million | 0.36 GB | 0.68 GB |
+| Hexahedra of order 3 | 121 | 72 million | 0.58 GB | 1.5 GB |
+| Hexahedra of order 4 | 210 | 121 million | 0.97 GB | 2.6 GB |
+
+**To size a job, allow 120 bytes a point, 14 more for each of a point's neighbors past 16, and 30 MB,**
+besides your input. That covered each mesh that was measured, from 9,000 to 8 million points and up to
+order 6, numbered in order or at random. Listing each pair both ways took no more. But where points have
+over 16 neighbors, allow 8 bytes for each further repeat of a pair: listing the order 2 mesh four times
+over took 1.0 GB.
 
 ## What's proved
 
