@@ -33,8 +33,8 @@ fn main() {
 | `Packer<T>.new(plan, name, depth)` | Makes a writer for one field. The name is any text, and is empty if you leave it out. The depth is from 1 to 8, and is 1 if you leave it out. Steps are numbered from 0. |
 | `packer.pack(values)` | Returns the bytes of the next step. Save them with their length. |
 | `packer.pack_numbered(values, number)` | The same, and gives the step your own number, up to 2^32 - 1. It can be the one that the step would have had, or any greater one. The counting goes on from there. |
-| `packer.restart()` | Makes the next step a *key step*, which like the first needs no earlier one. Call it now and then. The counting goes on. |
-| `packer.restart(number)` | The same, and sets the next step's number, up to 2^32 - 1. Use it to pack again a step that couldn't be saved, or to carry on from a checkpoint with a new Packer. |
+| `packer.restart()` | Makes the next step a *key step*, at which a reader can start. Call it now and then. The counting goes on. |
+| `packer.restart(number)` | The same, and sets the next step's number, up to 2^32 - 1. Use it to pack again a step that couldn't be saved, or to carry on from a checkpoint with a new Packer. That step isn't tied to the one before (see below). |
 | `Unpacker<T>.new(plan, name)` | Makes a reader, which refuses steps of any other name. Names are compared exactly. It learns the depth from each key step. |
 | `unpacker.unpack(bytes)` | Returns the values of the next step. A new reader can start at any key step, and after that accepts only the next step, whatever number you gave it. |
 | `unpacker.unpack_into(bytes, edit values)` | The same, into a list that you reuse, which is faster. |
@@ -59,7 +59,7 @@ order, catch both of the last two.
 | `:wrong_mesh` | is from another plan |
 | `:wrong_field(packed_name)` | has another name |
 | `:wrong_number(due, packed_number)` | is out of order, since it neither has the number that was due nor skipped ahead from there. `due` is one more than the last number read |
-| `:out_of_order` | isn't a key step and doesn't follow the last one, or has no number when the last one had |
+| `:out_of_order` | wasn't packed right after the last one that was read, though it had to be (see below), or has no number when the last one had |
 
 **Steps that were saved before names and numbers** still read, under any name, and their key steps
 in any order. After a numbered step they need a restart. After one of them, the reader accepts any
@@ -69,6 +69,27 @@ numbered key step of its field.
 times its size in memory. A forged run can also make a reader keep the memory for depth 8.
 
 The format is described at the tops of src/step.stet, src/block.stet and src/huffman.stet.
+
+## When two runs meet
+
+If you run a job again, or go back to a checkpoint, a folder can hold the steps of two runs. A reader
+refuses the step where they meet, however alike the runs are. Each step is *tied* to the one that it was
+packed after, by a 64-bit hash, and is accepted only right after that very step.
+
+A key step that a plain `restart()` made is tied too, which takes 8 bytes. A reader that's new or
+restarted, or whose last step had no number, can still start there.
+
+**Two steps aren't tied:** a Packer's first, and the first after `restart(number)`, even if a plain
+`restart()` came too. A reader accepts those wherever their number fits, so there it can pass from one
+run into another with no warning. If you've gone back to a checkpoint before, delete the steps that were
+saved after the one that you go back to now.
+
+**Steps that earlier versions saved don't gain this protection.** They read as they always did. None of
+their key steps is tied, and their other steps are tied by a CRC, which two much-alike runs can share at
+a depth over 1. A reader can then give values that nobody packed, so keep such runs apart. They begin
+with "MPK1", "MPK2" or "MPKS".
+
+Earlier versions refuse all of this version's steps, as `:not_a_step`.
 
 ## Giving steps your own numbers
 
@@ -108,9 +129,6 @@ is the least number that would do. Neither changes anything.
 **Restart at 21 there, and not at 30.** A reader can't tell a restart at 30 from the loss of steps 21 to
 29, so it would refuse that step until it was restarted too.
 
-Versions of this package from before `pack_numbered` refuse a step that skipped numbers, as
-`:not_a_step`.
-
 ## Choosing a depth
 
 The depth is the most earlier steps that a step may look back on. Looking back on one expects each
@@ -141,9 +159,6 @@ to 23.48 at depth 8. Its F32 goes from 2.91 to 3.91 at depth 2.
 
 A depth of 0 or 9 doesn't compile. For a number from input, `Depth.of(number)` returns none unless it's
 from 1 to 8, while passing a bad one straight to `Packer.new` panics.
-
-Versions of this package from before there were depths read steps of depth 1, and call deeper ones
-damaged.
 
 ## The demo
 
@@ -204,9 +219,7 @@ The proofs are about the code that runs. They don't rule out a panic, and they a
 loop gives the same result as a plain one.
 
 A *run* here is the steps of one Packer, with any numbers and any plain `restart()`. Reading on through
-a `restart(number)`, or into a new Packer's steps, is only tested. **Nothing ties a key step to its
-run,** so a reader accepts one from another run if its plan, width, name and number fit. When you go
-back to a checkpoint, delete the steps that were saved after it.
+a `restart(number)`, or into a new Packer's steps, is only tested.
 
 **The round trip** (proved.stet, and `pack`, `pack_numbered` and `unpack_into` in meshpack.stet)
 - A new or restarted reader that has the Packer's plan and name can start at any key step of a run, and
@@ -230,6 +243,13 @@ back to a checkpoint, delete the steps that were saved after it.
 - However a run's steps arrive, a reader misses, repeats and swaps none, from the first that it accepts
   until it's restarted. It refuses any that's out of turn.
 
+**Two runs** (proved.stet, and the Packer's calls in meshpack.stet)
+- A Packer ends each step with a hash of its bytes, as its checksum. The next step carries that, unless
+  there was a restart at a number between them.
+- Whatever numbered step a reader has just accepted, it accepts a tied step only if that one has the
+  checksum of the step that the tied one was packed after. That includes a plain restart's key step.
+  That different steps have different checksums is only tested.
+
 **Depth** (proved.stet, and the Packer's calls in meshpack.stet)
 - Each step has its Packer's depth, and `look_back_of` gives back that and its look.
 - Of the looks that are allowed, a Packer takes the one with the fewest bytes, and the shortest on a tie.
@@ -250,8 +270,8 @@ back to a checkpoint, delete the steps that were saved after it.
   just a number that's too small, for which it gives the least that would do.
 - A step is only accepted if its signature and checksum are right, and it has the reader's width and
   its plan's fingerprint. Unless it's a key step, it also has to carry the last step's checksum.
-  Checksums and fingerprints are 64-bit CRCs, so two steps or two plans can share one by chance or by
-  forgery.
+  Checksums and fingerprints have 64 bits, so two steps or two plans can share one by chance or by
+  forgery. Earlier versions' steps share one more often than that, as "When two runs meet" says.
 - A new or restarted Unpacker accepts only a key step, and `is_key_step` gives the right answer for any
   packed step.
 - A refused call changes neither the caller's list nor anything that a later call depends on.
@@ -275,9 +295,10 @@ A bug in any of these would panic. The tests run them on generated meshes and va
   Lagrange's formula (src/curves.tests and tests/choosing.tests).
 - That saved steps stay readable, and that the benchmark's steps have the plan and the blocks that the
   first version gave them.
-- That a run which skips no number has the bytes that earlier versions gave it, and that one reader
-  reads on through a restart at one more than the last saved number (tests/numbers.tests and
-  tests/format.tests).
+- That the same calls keep giving the same bytes, and that one reader reads on through a restart at one
+  more than the last saved number (tests/format.tests and tests/numbers.tests).
+- That much-alike runs get different checksums, so that a reader gives each step's own values or
+  refuses it, however runs are mixed (tests/alike.tests, tests/runs.tests and tests/reading.tests).
 - Which reason a refused step is given. Those for its field and its order are compared with a plain
   model (tests/reading.tests).
 - That the checksum catches a flipped bit or a missing byte, and that a bad block under a good
