@@ -180,10 +180,10 @@ pub spec fn is_step(bytes: [u8], header: Header, blocks: [List<u8>]) -> Bool {
     and bytes[start..bytes.size - 8] == framed(blocks)
 }
 
-pub spec fn header_size(follows_none: Bool, label: Label?, skipped: u32) -> Int {
+pub spec fn header_size(is_untied: Bool, label: Label?, skipped: u32) -> Int {
   label_size = if label is some(given) { 16 + given.name.size } else { 0 }
   skip_size = if skipped > 0 { 4 } else { 0 }
-  label_size + skip_size + if follows_none { 14 } else { 22 }
+  label_size + skip_size + if is_untied { 14 } else { 22 }
 }
 
 pub spec fn framed(blocks: [List<u8>]) -> [u8] {
@@ -259,9 +259,7 @@ fn hash(bytes: [u8]) -> u64 {
   )
 
   prove pieces == piece_hashes(bytes)
-  joined = pieces.flat_map(piece => piece.le_bytes().list())
-  prove joined == piece_hashes(bytes).flat_map(piece => piece.le_bytes())
-  xxh.xxh64(joined)
+  xxh.xxh64(pieces.flat_map(piece => piece.le_bytes().list()))
 }
 
 pub fn parse(bytes: [u8]) -> Step fails UnpackError {
