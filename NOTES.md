@@ -25,9 +25,9 @@ None.
 12. The same calls give the same bytes, and giving a step the number that it would have had changes none.
 13. Giving a number makes no key step, changes no look, and costs a step at most 16 bytes.
 14. Short of forgery or a 64-bit chance, a reader gives a step's own values or refuses it, however my
-    runs' steps are mixed and however alike they are. Steps that were saved with CRCs don't gain this.
+    runs' steps are mixed and however alike they are. Earlier versions' steps don't gain this.
 15. Until I restart my reader, it passes from one run into another only at a Packer's first step, at a
-    restart at a number, or where both runs have the same steps. Nor do steps with CRCs gain this.
+    restart at a number, or where both runs have the same steps. Earlier versions' steps don't gain this.
 
 ## Other rules
 - A step doesn't hold its plan. The reader plans again, so the planner's choices are part of the

@@ -74,15 +74,16 @@ The format is described at the tops of src/step.stet, src/block.stet and src/huf
 
 If you run a job again, or go back to a checkpoint, a folder can hold the steps of two runs. A reader
 refuses the step where they meet, however alike the runs are. Each step is *tied* to the one that it was
-packed after, by a 64-bit hash, and is accepted only right after that very step.
+packed after, by a 64-bit hash, and is accepted only right after that very step. Two runs that have
+had the same steps so far count as one.
 
 A key step that a plain `restart()` made is tied too, which takes 8 bytes. A reader that's new or
 restarted, or whose last step had no number, can still start there.
 
 **Two steps aren't tied:** a Packer's first, and the first after `restart(number)`, even if a plain
 `restart()` came too. A reader accepts those wherever their number fits, so there it can pass from one
-run into another with no warning. If you've gone back to a checkpoint before, delete the steps that were
-saved after the one that you go back to now.
+run into another with no warning. So when you go back to a checkpoint, it's still safest to delete the
+steps that were saved after it.
 
 **Steps that earlier versions saved don't gain this protection.** They read as they always did. None of
 their key steps is tied, and their other steps are tied by a CRC, which two much-alike runs can share at
