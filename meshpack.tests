@@ -52,11 +52,10 @@ test "bad blocks under a good checksum are refused, and change nothing" {
   var unpacker = Unpacker<F64>.new(triangle())
   _ = unpacker.unpack(steps[0])
 
-  header = step.parse(steps[1]).header
   good = block.encode([5, -6, 700])
-  expect unpacker.unpack(step.write(header, []).0) fails :damaged
-  expect unpacker.unpack(step.write(header, [good, good]).0) fails :damaged
-  expect unpacker.unpack(step.write(header, [good + [0]]).0) fails :damaged
+  expect unpacker.unpack(step.with_blocks(steps[1], [])) fails :damaged
+  expect unpacker.unpack(step.with_blocks(steps[1], [good, good])) fails :damaged
+  expect unpacker.unpack(step.with_blocks(steps[1], [good + [0]])) fails :damaged
   expect unpacker.unpack(steps[1]) == warming[1]
 }
 
@@ -71,18 +70,11 @@ test "a step that's refused after some of its blocks were decoded changes nothin
   var other_packer = Packer<u32>.new(plan)
   other_packer.restart(1)
   key_step = other_packer.pack(second)
-  parsed = step.parse(key_step)
-  var blocks = parsed.blocks.map(block => block.list())
+  var blocks = step.blocks_of(key_step)
   blocks[block.blocks_at_once].push(0)
-  expect unpacker.unpack_into(step.write(parsed.header, blocks).0, edit values) fails :damaged
+  expect unpacker.unpack_into(step.with_blocks(key_step, blocks), edit values) fails :damaged
   expect values == first
   expect unpacker.unpack(packer.pack(second)) == second
-}
-
-// The same step under a good checksum, but claiming another depth or look.
-fn with_look_back(packed: [u8], look_back: LookBack) -> List<u8> {
-  step.Step { header, blocks, .. } = step.parse(packed)
-  step.write(Header { ..header, look_back }, blocks.map(block => block.list())).0
 }
 
 fn quickening(t: Int) -> [F64; 3] {
@@ -103,7 +95,7 @@ test "a look beyond the last key step, or a new depth, is damage and changes not
     for depth in 1..=8 {
       for steps in 1..=depth {
         if t == key_number { continue }
-        forged = with_look_back(packed, LookBack { depth, steps })
+        forged = step.with_look_back(packed, LookBack { depth, steps })
         if depth != own_depth or steps > t - key_number {
           expect unpacker.unpack(forged) fails :damaged
         } else {
@@ -121,12 +113,14 @@ test "bad blocks don't change what later steps look back on, even in a key step 
   var packer = Packer<F64>.new(triangle(), depth: 8), unpacker = Unpacker<F64>.new(triangle())
   for t in 0..8 {
     packed = packer.pack(quickening(t))
-    header = step.parse(packed).header
-    key_header = Header { ..header, look_back: LookBack { depth: 2, steps: 0 }, follows: none }
+    key_step = step.with_header(packed, header => {
+      Header { ..header, look_back: LookBack { depth: 2, steps: 0 }, follows: none }
+    })
+
     bad = block.encode([5, -6, 700]) + [0]
-    expect unpacker.unpack(step.write(each(header, key_header), [bad]).0) fails :damaged
+    expect unpacker.unpack(step.with_blocks(each(packed, key_step), [bad])) fails :damaged
     expect unpacker.unpack(packed) == quickening(t)
-    expect t < 4 or header.look_back.steps == 4
+    expect t < 4 or look_back_of(packed).steps == 4
   }
 }
 
@@ -148,12 +142,7 @@ test "a key step is in order if it has the number that's due, or skipped ahead f
 
   number = each(0..7)
   skipped = each(0..=number)
-  step.Step { header, blocks, .. } = step.parse(steps[0])
-  (packed, _) = step.write(
-    Header { ..header, label: Label { name: "", number }, skipped: u32(skipped) },
-    [blocks[0].list()],
-  )
-
+  packed = step.with_label(steps[0], Label { name: "", number }, u32(skipped))
   if number == 3 or [(4, 1), (5, 2), (6, 3)].has((number, skipped)) {
     expect unpacker.unpack(packed) == warming[0]
   } else {
@@ -167,18 +156,21 @@ fn expect_spoiled_blocks_handled<T: Value + Equal>(first: [T], second: [T], seed
   var rng = random.new(seed), packer = Packer<T>.new(plan), unpacker = Unpacker<T>.new(plan)
   _ = unpacker.unpack(packer.pack(first))
   packed = packer.pack(second)
-  step.Step { header, blocks, .. } = step.parse(packed)
+  blocks = step.blocks_of(packed)
   for _ in 0..8 {
     cut = blocks[0][..rng.below(blocks[0].size)].list()
-    expect unpacker.unpack(step.write(header, [cut]).0) fails :damaged
+    expect unpacker.unpack(step.with_blocks(packed, [cut])) fails :damaged
 
     // The first 40 bytes have the Huffman code, so they're changed more often than the rest.
-    var changed = blocks[0].list(), other = copy unpacker
+    var changed = copy blocks[0], other = copy unpacker
     reach = if rng.chance(0.5) { min(changed.size, 40) } else { changed.size }
     changed[rng.below(reach)] = u8.wrap(rng.next())
 
     // The change may happen to make a good block of other values.
-    values = other.unpack(step.write(header, [changed]).0) catch :damaged { other.unpack(packed) }
+    values = other.unpack(step.with_blocks(packed, [changed])) catch :damaged {
+      other.unpack(packed)
+    }
+
     expect values.size == second.size
   }
 
@@ -240,9 +232,8 @@ test "a failure's message has its numbers the right way round" {
 }
 
 test "a step with the greatest number causes no panic, and is the last that can be read" {
-  step.Step { header, blocks, .. } = step.parse(packed_run(warming)[0])
   label = Label { name: "", number: Int.max_value() - 1 }
-  packed = step.write(Header { ..header, label }, [blocks[0].list()]).0
+  packed = step.with_label(packed_run(warming)[0], label)
   var unpacker = Unpacker<F64>.new(triangle())
   expect unpacker.unpack(packed) == warming[0]
   expect unpacker.unpack(packed) fails :wrong_number(due, _) and due == Int.max_value()

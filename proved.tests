@@ -68,12 +68,7 @@ test "a reader skips a step that claims to look back beyond the key step" {
   plan = Plan.new([0], [])
   var packer = Packer<u64>.new(plan, depth: 8)
   steps = List.filled_by(3, t => packer.pack([u64(t) << 40]))
-  format.Step { header, blocks, .. } = format.parse(steps[1])
-  (forged, _) = format.write(
-    format.Header { ..header, look_back: LookBack { depth: 8, steps: 2 } },
-    blocks.map(block => block.list()),
-  )
-
+  forged = format.with_look_back(steps[1], LookBack { depth: 8, steps: 2 })
   expect look_back_of(forged) == LookBack { depth: 8, steps: 2 }
   expect accepted_looks<u64>(plan, "", [steps[0], forged, steps[1], steps[2]])
       .map(look => look.steps)

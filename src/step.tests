@@ -1,3 +1,26 @@
+// The same step under a good checksum, but with a header that's been changed.
+pub fn with_header(packed: [u8], change: fn(Header) -> Header) -> List<u8> {
+  Step { header, blocks, .. } = parse(packed)
+  write(change(header), blocks.map(block => block.list())).0
+}
+
+// The same, but claiming another depth or look.
+pub fn with_look_back(packed: [u8], look_back: LookBack) -> List<u8> {
+  with_header(packed, header => Header { ..header, look_back })
+}
+
+// The same, but with another label and count of skipped numbers.
+pub fn with_label(packed: [u8], label: Label, skipped: u32 = 0) -> List<u8> {
+  with_header(packed, header => Header { ..header, label, skipped })
+}
+
+// The same, but with other blocks.
+pub fn with_blocks(packed: [u8], blocks: [List<u8>]) -> List<u8> {
+  write(parse(packed).header, blocks).0
+}
+
+pub fn blocks_of(packed: [u8]) -> List<List<u8>> { parse(packed).blocks.map(block => block.list()) }
+
 fn sample(
   label: Label?,
   is_hashed: Bool,
@@ -109,10 +132,10 @@ test "a right checksum doesn't excuse a wrong layout" {
 }
 
 test "nor does it excuse a wrong label" {
-  expect parse(with_label(4, 2, "ab")).header.label == Label { name: "ab", number: 4 }
-  expect parse(with_label(4, each(3, 1 << 56, u64.max_value()), "ab")) fails :damaged
-  expect parse(with_label(each((1 << 63) - 1, u64.max_value()), 2, "ab")) fails :damaged
-  expect parse(with_label(4, 2, ['a', 0xff])) fails :damaged
+  expect parse(labeled(4, 2, "ab")).header.label == Label { name: "ab", number: 4 }
+  expect parse(labeled(4, each(3, 1 << 56, u64.max_value()), "ab")) fails :damaged
+  expect parse(labeled(each((1 << 63) - 1, u64.max_value()), 2, "ab")) fails :damaged
+  expect parse(labeled(4, 2, ['a', 0xff])) fails :damaged
 }
 
 test "nor a look beyond the depth, a depth over 1 with no label, or a tie that can't be" {
@@ -148,7 +171,7 @@ test "nor a count of skipped numbers that's 0, more than the step's number or cu
 }
 
 // A key step that has no blocks.
-fn with_label(number: u64, name_size: u64, name: [u8]) -> List<u8> {
+fn labeled(number: u64, name_size: u64, name: [u8]) -> List<u8> {
   sealed(concat([
     each("MPK2", "MPK4"),
     [64],

@@ -22,10 +22,9 @@ fn expect_plain_choices(plan: Plan, depth: Depth, run: [Step]) {
   var earlier = List<List<u64>>()
   for t, packed in pack_run(plan, depth, run, bits => bits) {
     if run[t].is_key { earlier.clear() }
-    header = step.parse(packed).header
     choices = List.filled_by(min(earlier.size, depth) + 1, steps => {
       errors = plain.errors(plan, earlier.last_items(steps), run[t].values)
-      step.write(header, errors.chunks(8192).map(chunk => plain.block(chunk))).0
+      step.with_blocks(packed, errors.chunks(8192).map(chunk => plain.block(chunk)))
     })
 
     var steps = if run[t].is_key { 0 } else { 1 }

@@ -1,7 +1,7 @@
 // Looking back on more than the last step, as a user of the package sees it.
 import codec
 import meshpack { Depth, LookBack, Packer, Plan, Unpacker, Value, WrongValueCount, look_back_of }
-import ./helpers { chain, cubic, cubic_looks, expect_reads, looks, with_crcs }
+import ./helpers { chain, cubic, cubic_looks, expect_reads, looks, as_earlier }
 
 // Packs a run, and expects it to come back.
 fn packed_at<T: Value + Equal>(depth: Depth, run: [List<T>]) -> List<List<u8>> {
@@ -118,7 +118,7 @@ test "with no depth, or depth 1, only signatures and checksums differ from befor
   plan = Plan.new([0, 0, 0, 1], [(0, 1), (1, 2), (2, 0), (2, 3)])
   var packer = each(Packer<F64>.new(plan), Packer<F64>.new(plan, depth: 1))
   run = [20.0, 21.0].map(value => packer.pack(List.filled(4, value)))
-  expect with_crcs(run).map(packed => codec.hex(packed)) == saved
+  expect as_earlier(run).map(packed => codec.hex(packed)) == saved
   for steps, packed in run { expect look_back_of(packed) == LookBack { depth: 1, steps } }
 }
 

@@ -5,7 +5,7 @@ import random
 import /src/plain
 import /src/samples
 import /src/step
-import ./helpers { with_crcs }
+import ./helpers { as_earlier }
 
 fn expect_plain_blocks(plan: Plan, seed: u64) {
   var rng = random.new(seed), packer = Packer<u64>.new(plan)
@@ -14,7 +14,7 @@ fn expect_plain_blocks(plan: Plan, seed: u64) {
     now = last.map(bits => bits ^ (rng.next() >> rng.below(64)))
     expected = plain.errors(plan, [last], now).chunks(8192).map(errors => plain.block(errors))
     packed = packer.pack(now)
-    expect step.parse(packed).blocks.map(block => block.list()) == expected
+    expect step.blocks_of(packed) == expected
     last = now
   }
 }
@@ -66,7 +66,7 @@ fn expect_bytes(numbers: [u32; 2], saved: [Str], earlier: [Str]) {
   run = [List.filled(4, 20.0), List.filled(4, 21.0)]
   var packer = Packer<F64>.new(plan, "temperature")
   steps = List.filled_by(2, t => packer.pack_numbered(run[t], numbers[t]))
-  expect steps == from_hex(saved) and with_crcs(steps) == from_hex(earlier)
+  expect steps == from_hex(saved) and as_earlier(steps) == from_hex(earlier)
   for version in [saved, earlier] {
     var unpacker = Unpacker<F64>.new(plan, "temperature")
     expect from_hex(version).map(packed => unpacker.unpack(packed)) == run
@@ -172,7 +172,7 @@ test "a run with a tied key step keeps its bytes" {
       + "6d7065726174757265090000000c404000000000000000006e00886f3e282611d032",
   ]
 
-  expect packed_in_tens() == from_hex(saved) and with_crcs(packed_in_tens()) == saved_in_tens()
+  expect packed_in_tens() == from_hex(saved) and as_earlier(packed_in_tens()) == saved_in_tens()
   var reader = Unpacker<F64>.new(Plan.new([0], []), "temperature")
   expect from_hex(saved).flat_map(packed => reader.unpack(packed)) == [20.0, 21.0, 22.0, 23.0]
 }

@@ -20,21 +20,19 @@ pub fn expect_reads<T: Value + Equal>(steps: [List<u8>], run: [List<T>]) {
   expect steps.map(packed => reader.unpack(packed)) == run
 }
 
-// The same run as it would have been saved before checksums were hashes.
-pub fn with_crcs(steps: [List<u8>]) -> List<List<u8>> {
+// The same run as an earlier version would have saved it. Those ended a step with a CRC and tied no
+// key step to the step before, and the first gave steps no label.
+pub fn as_earlier(steps: [List<u8>], is_labeled: Bool = true) -> List<List<u8>> {
   var last_checksum = u64(0)
   steps.map(packed => {
-    step.Step { header, blocks, .. } = step.parse(packed)
-    (earlier, checksum) = step.write(
-      Header {
-        ..header,
-        follows: if header.is_key() { none } else { last_checksum },
-        is_hashed: false,
-      },
-      blocks.map(block => block.list()),
-    )
+    earlier = step.with_header(packed, header => Header {
+      ..header,
+      follows: if header.is_key() { none } else { last_checksum },
+      label: if is_labeled { header.label } else { none },
+      is_hashed: false,
+    })
 
-    last_checksum = checksum
+    last_checksum = step.parse(earlier).checksum
     earlier
   })
 }

@@ -1,7 +1,7 @@
 // Compares a reader with a plain model of which steps it accepts, and why it refuses the others.
 import meshpack { Depth, Label, Packer, Plan, UnpackError, Unpacker }
 import random
-import /src/step { Header }
+import ./helpers { as_earlier }
 
 // What the model knows of a step. No two steps hold the same value, so that tells them apart.
 // `follows` is the value of the step that it's tied to, and `least` is the number that it would
@@ -62,25 +62,14 @@ fn run(
   steps
 }
 
-// The same steps as an earlier version would have saved them. None of those tied a key step to the
-// step before, and the first gave steps no label.
-fn as_earlier(steps: [Saved], is_labeled: Bool) -> List<Saved> {
-  var last_checksum = u64(0)
-  steps.map(saved => {
-    label: Label? = if is_labeled { saved.label } else { none }
-    step.Step { header, blocks, .. } = step.parse(saved.packed)
-    (packed, checksum) = step.write(
-      Header {
-        ..header,
-        follows: if saved.is_key { none } else { last_checksum },
-        label,
-        is_hashed: false,
-      },
-      blocks.map(block => block.list()),
-    )
-
-    last_checksum = checksum
-    Saved { ..saved, packed, follows: if saved.is_key { none } else { saved.follows }, label }
+// What the model knows of the same steps, if an earlier version had saved them.
+fn from_earlier_version(steps: [Saved], is_labeled: Bool) -> List<Saved> {
+  earlier = as_earlier(steps.map(saved => saved.packed), is_labeled)
+  List.filled_by(steps.size, t => Saved {
+    ..steps[t],
+    packed: earlier[t],
+    follows: if steps[t].is_key { none } else { steps[t].follows },
+    label: if is_labeled { steps[t].label } else { none },
   })
 }
 
@@ -94,8 +83,8 @@ test "a reader agrees with the model on a mix of fields, runs and versions" (
   steps = run(plan, "mine", depths[0], 0, max_skip, edit rng)
     + run(plan, "mine", depths[1], 10, max_skip, edit rng)
     + run(plan, "other", depths[2], 20, max_skip, edit rng)
-    + as_earlier(run(plan, "", 1, 30, 0, edit rng), false)
-    + as_earlier(run(plan, "mine", depths[2], 40, max_skip, edit rng), true)
+    + from_earlier_version(run(plan, "", 1, 30, 0, edit rng), false)
+    + from_earlier_version(run(plan, "mine", depths[2], 40, max_skip, edit rng), true)
 
   var reader = Unpacker<u64>.new(plan, "mine"), last: Saved? = none, at = 0
   for _ in 0..60 {
