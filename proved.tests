@@ -1,5 +1,6 @@
 import random
 import ./src/samples
+import ./tests/helpers { pack_run }
 
 // The proof says nothing about a call that panics, so this shows that calls do return.
 test "a run with key steps comes back, on a mesh with crowded points" (seed: u64, depth: Depth) {
@@ -18,11 +19,9 @@ test "a run with key steps comes back, on a mesh with crowded points" (seed: u64
 
 test "of steps that arrive in any order, a reader accepts just the one that's due" (seed: u64) {
   plan = Plan.new([0, 0], [(0, 1)])
-  var rng = random.new(seed), packer = Packer<u64>.new(plan), steps = List<List<u8>>()
-  for _ in 0..5 {
-    if rng.chance(0.5) { packer.restart() }
-    steps.push(packer.pack([rng.next(), rng.next()]))
-  }
+  var rng = random.new(seed), packer = Packer<u64>.new(plan)
+  run = List.filled_by(5, _ => [rng.next(), rng.next()].list())
+  steps = pack_run(edit packer, run, restarts: [0, 1, 2, 3, 4].filter(_ => rng.chance(0.5)))
 
   var arrivals = [steps[0]].list(), expected: List<Label?> = [Label { name: "", number: 0 }]
   for _ in 0..12 {

@@ -4,23 +4,22 @@ import random
 import /src/plain
 import /src/samples { Step }
 import /src/step
+import ./helpers { pack_run }
 
-fn pack_run<T: Value>(
+fn packed_sample<T: Value>(
   plan: Plan,
   depth: Depth,
   run: [Step],
   convert: fn(u64) -> T,
 ) -> List<List<u8>> {
   var packer = Packer<T>.new(plan, depth: depth)
-  run.map(saved => {
-    if saved.is_key { packer.restart() }
-    packer.pack(saved.values.map(convert))
-  })
+  restarts = List.filled_by(run.size, t => t).filter(t => run[t].is_key)
+  pack_run(edit packer, run.map(saved => saved.values.map(convert)), restarts: restarts)
 }
 
 fn expect_plain_choices(plan: Plan, depth: Depth, run: [Step]) {
   var earlier = List<List<u64>>()
-  for t, packed in pack_run(plan, depth, run, bits => bits) {
+  for t, packed in packed_sample(plan, depth, run, bits => bits) {
     if run[t].is_key { earlier.clear() }
     choices = List.filled_by(min(earlier.size, depth) + 1, steps => {
       errors = plain.errors(plan, earlier.last_items(steps), run[t].values)
@@ -56,14 +55,14 @@ test "a look is chosen for all of a step's blocks together" {
     Step { values, is_key: t == 0 }
   })
 
-  expect look_back_of(pack_run(plan, 2, run, bits => bits)[2]).steps
+  expect look_back_of(packed_sample(plan, 2, run, bits => bits)[2]).steps
     == if jump == 0 { 2 } else { 1 }
 }
 
 fn expect_no_harm_from_depth<T: Value + Equal>(plan: Plan, run: [Step], convert: fn(u64) -> T) {
-  var shallower = pack_run(plan, 1, run, convert)
+  var shallower = packed_sample(plan, 1, run, convert)
   for depth in 2..=8 {
-    deeper = pack_run(plan, depth, run, convert)
+    deeper = packed_sample(plan, depth, run, convert)
     var reader = Unpacker<T>.new(plan), latecomer = Unpacker<T>.new(plan)
     for t, packed in deeper {
       expect packed.size <= shallower[t].size
@@ -93,7 +92,7 @@ fn expect_no_harm_from_numbers<T: Value + Equal>(
 ) {
   var rng = random.new(seed), packer = Packer<T>.new(plan, depth: depth), number = -1
   var reader = Unpacker<T>.new(plan), latecomer = Unpacker<T>.new(plan)
-  for t, unnumbered in pack_run(plan, depth, run, convert) {
+  for t, unnumbered in packed_sample(plan, depth, run, convert) {
     if run[t].is_key {
       packer.restart()
       latecomer = Unpacker<T>.new(plan)
@@ -124,7 +123,7 @@ test "the generated runs call for every look" {
   var looks = Set<Int>()
   plan = Plan.new(List.filled(20, u32(0)), [])
   for seed in 0..40 {
-    for packed in pack_run(plan, 8, samples.run(20, u64(seed)), bits => bits) {
+    for packed in packed_sample(plan, 8, samples.run(20, u64(seed)), bits => bits) {
       looks.add(look_back_of(packed).steps)
     }
   }

@@ -1,12 +1,14 @@
 // Looking back on more than the last step, as a user of the package sees it.
 import codec
 import meshpack { Depth, LookBack, Packer, Plan, Unpacker, Value, WrongValueCount, look_back_of }
-import ./helpers { chain, cubic, cubic_looks, expect_reads, looks, as_earlier }
+import ./helpers {
+  as_earlier, chain, cubic, cubic_looks, expect_reads, four_points, looks, odd_doubles, pack_run,
+}
 
 // Packs a run, and expects it to come back.
 fn packed_at<T: Value + Equal>(depth: Depth, run: [List<T>]) -> List<List<u8>> {
   var packer = Packer<T>.new(chain(), depth: depth)
-  steps = run.map(values => packer.pack(values))
+  steps = pack_run(edit packer, run)
   expect_reads(steps, run)
   steps
 }
@@ -27,12 +29,8 @@ test "no step looks back further than the depth" {
 }
 
 test "nor beyond the last key step, at which a new reader can start" {
-  var packer = Packer<F64>.new(chain(), depth: 8), steps = List<List<u8>>()
-  for t, values in cubic() {
-    if t == 6 { packer.restart() }
-    steps.push(packer.pack(values))
-  }
-
+  var packer = Packer<F64>.new(chain(), depth: 8)
+  steps = pack_run(edit packer, cubic(), restarts: [6])
   expect looks(steps) == [0, 1, 2, 3, 4, 4, 0, 1, 2, 3, 4, 4]
   expect_reads(steps, cubic())
   expect_reads(steps[6..], cubic()[6..])
@@ -57,13 +55,11 @@ test "a point that's never a number doesn't change the looks" {
   expect looks(packed_at(8, run.map(values => values.map(value => value.bits())))) == cubic_looks
 }
 
-const odd_doubles: List<u64> = [
-  0, 0x8000_0000_0000_0000, 0x7ff0_0000_0000_0000, 0xfff0_0000_0000_0000,
-  0x7ff8_0000_0000_0001, 0xffff_ffff_ffff_ffff, 0x7fef_ffff_ffff_ffff, 1,
-]
-
 test "jumps between odd floats come back at every depth" {
-  run = List.filled_by(20, t => List.filled_by(1000, p => odd_doubles[(p + t * t) % 8]))
+  run = List.filled_by(
+    20,
+    t => List.filled_by(1000, p => odd_doubles[(p + t * t) % odd_doubles.size]),
+  )
   _ = packed_at(each(1..=8), run)
 }
 
@@ -115,7 +111,7 @@ test "with no depth, or depth 1, only signatures and checksums differ from befor
       + "00000000000000000000000000000000000000000101000100000000000000dedacf826c7960ed",
   ]
 
-  plan = Plan.new([0, 0, 0, 1], [(0, 1), (1, 2), (2, 0), (2, 3)])
+  plan = four_points()
   var packer = each(Packer<F64>.new(plan), Packer<F64>.new(plan, depth: 1))
   run = [20.0, 21.0].map(value => packer.pack(List.filled(4, value)))
   expect as_earlier(run).map(packed => codec.hex(packed)) == saved

@@ -5,7 +5,7 @@ import random
 import /src/plain
 import /src/samples
 import /src/step
-import ./helpers { as_earlier }
+import ./helpers { as_earlier, everywhere, four_points, pack_run }
 
 fn expect_plain_blocks(plan: Plan, seed: u64) {
   var rng = random.new(seed), packer = Packer<u64>.new(plan)
@@ -62,10 +62,10 @@ test "steps that the first version packed still unpack" {
 // Two steps, of 20 and 21, are as `saved` says. They only differ from the `earlier` version's in
 // their signatures and checksums, and both can be read.
 fn expect_bytes(numbers: [u32; 2], saved: [Str], earlier: [Str]) {
-  plan = Plan.new([0, 0, 0, 1], [(0, 1), (1, 2), (2, 0), (2, 3)])
-  run = [List.filled(4, 20.0), List.filled(4, 21.0)]
+  plan = four_points()
+  run = [20.0, 21.0].map(everywhere)
   var packer = Packer<F64>.new(plan, "temperature")
-  steps = List.filled_by(2, t => packer.pack_numbered(run[t], numbers[t]))
+  steps = pack_run(edit packer, run, numbers)
   expect steps == from_hex(saved) and as_earlier(steps) == from_hex(earlier)
   for version in [saved, earlier] {
     var unpacker = Unpacker<F64>.new(plan, "temperature")
@@ -154,10 +154,7 @@ test "a new Packer carries on a deep run that was saved with CRCs, and one reade
 // The same run as it's packed today.
 fn packed_in_tens() -> List<List<u8>> {
   var packer = Packer<F64>.new(Plan.new([0], []), "temperature", 8)
-  List.filled_by(4, t => {
-    if t == 3 { packer.restart() }
-    packer.pack_numbered([20.0 + F64(t)], u32(10 * t))
-  })
+  pack_run(edit packer, [[20.0], [21.0], [22.0], [23.0]], [0, 10, 20, 30], restarts: [3])
 }
 
 test "a run with a tied key step keeps its bytes" {

@@ -3,20 +3,14 @@ import codec
 import meshpack {
   Label, LookBack, Packer, Plan, Unpacker, WrongValueCount, is_key_step, label_of, look_back_of,
 }
+import ./helpers { everywhere, four_points, pack_run }
 
-fn plan() -> Plan { Plan.new([0, 0, 0, 1], [(0, 1), (1, 2), (2, 0), (2, 3)]) }
-fn new_reader() -> Unpacker<F64> { Unpacker<F64>.new(plan(), "temperature") }
-fn everywhere(value: F64) -> List<F64> { List.filled(4, value) }
+fn new_reader() -> Unpacker<F64> { Unpacker<F64>.new(four_points(), "temperature") }
 
 // Six steps, of which the first and the fourth are key steps.
 fn run(name: Str, values: [F64; 6]) -> List<List<u8>> {
-  var packer = Packer<F64>.new(plan(), name), steps = List<List<u8>>()
-  for index, value in values {
-    if index == 3 { packer.restart() }
-    steps.push(packer.pack(everywhere(value)))
-  }
-
-  steps
+  var packer = Packer<F64>.new(four_points(), name)
+  pack_run(edit packer, values.map(everywhere), restarts: [3])
 }
 
 fn temperatures() -> List<List<u8>> { run("temperature", [20.0, 21.0, 22.0, 23.0, 24.0, 25.0]) }
@@ -62,7 +56,7 @@ test "a damaged step can't be asked how far it looked back" {
 }
 
 test "a step keeps any name, and grows by just that and 16 bytes" (name: Text) {
-  var packer = Packer<F64>.new(plan(), name)
+  var packer = Packer<F64>.new(four_points(), name)
   for number, saved in unlabeled() {
     packed = packer.pack(everywhere(20.0 + F64(number)))
     expect label_of(packed) == Label { name, number }
@@ -71,7 +65,7 @@ test "a step keeps any name, and grows by just that and 16 bytes" (name: Text) {
 }
 
 test "a restart can set the next number, forward or back, and a plain one then keeps it" {
-  var packer = Packer<F64>.new(plan(), "temperature")
+  var packer = Packer<F64>.new(four_points(), "temperature")
   for number in [u32(7), 0, 2] {
     packer.restart(number)
     if each(false, true) { packer.restart() }
@@ -81,7 +75,7 @@ test "a restart can set the next number, forward or back, and a plain one then k
 }
 
 test "counting goes on past 2^32 - 1, and a refused call takes no number" {
-  var packer = Packer<F64>.new(plan()), reader = Unpacker<F64>.new(plan())
+  var packer = Packer<F64>.new(four_points()), reader = Unpacker<F64>.new(four_points())
   packer.restart(4_294_967_295)
   expect packer.pack([1.0, 2.0, 3.0]) fails WrongValueCount { points: 4, values: 3 }
   (first, second) = (packer.pack(everywhere(20.0)), packer.pack(everywhere(21.0)))
@@ -120,7 +114,7 @@ test "a new reader can start at a later key step" {
 
 test "a new Packer can carry on a run, but its steps don't follow those that they replace" {
   t = temperatures()
-  var packer = Packer<F64>.new(plan(), "temperature")
+  var packer = Packer<F64>.new(four_points(), "temperature")
   packer.restart(2)
   (a, b) = (packer.pack(everywhere(30.0)), packer.pack(everywhere(31.0)))
 
@@ -156,8 +150,10 @@ test "another field's key step is refused, even if it has the number that's due"
 }
 
 test "names are compared exactly, and a restart keeps the reader's" {
-  var reader =
-    each(Unpacker<F64>.new(plan()), Unpacker<F64>.new(plan(), each("Temperature", "temperature ")))
+  var reader = each(
+    Unpacker<F64>.new(four_points()),
+    Unpacker<F64>.new(four_points(), each("Temperature", "temperature ")),
+  )
   expect reader.unpack(temperatures()[0]) fails :wrong_field("temperature")
 
   var named = new_reader()
@@ -174,16 +170,17 @@ test "reasons are tried in the order damage, width, mesh, field, order" {
   var elsewhere = Unpacker<F64>.new(other_mesh, "voltage")
   expect elsewhere.unpack(packed) fails :wrong_mesh
 
-  var reader = Unpacker<F64>.new(plan(), "voltage")
+  var reader = Unpacker<F64>.new(four_points(), "voltage")
   expect reader.unpack(packed) fails :wrong_field("temperature")
 
-  var narrow_here = Unpacker<F32>.new(plan(), "voltage")
+  var narrow_here = Unpacker<F32>.new(four_points(), "voltage")
   expect narrow_here.unpack(temperatures()[0]) fails :wrong_width(64)
 }
 
 test "a name may be long, or hold any character" {
   name = each("a\0b\n", "温度 🌡", "x".repeat(100_000))
-  var reader = Unpacker<F64>.new(plan(), name), other = Unpacker<F64>.new(plan(), name + "x")
+  var reader = Unpacker<F64>.new(four_points(), name)
+  var other = Unpacker<F64>.new(four_points(), name + "x")
   packed = run(name, [20.0; 6])[0]
   expect reader.unpack(packed) == everywhere(20.0)
   expect other.unpack(packed) fails :wrong_field(found) and found == name

@@ -2,7 +2,7 @@
 import meshpack {
   Depth, Label, NumberTooSmall, Packer, Unpacker, Value, WrongValueCount, is_key_step, label_of,
 }
-import ./helpers { chain, cubic, cubic_looks, expect_reads, looks }
+import ./helpers { chain, cubic, cubic_looks, expect_reads, looks, pack_run }
 
 const tens: List<u32> = [0, 10, 20, 30, 40, 50, 60, 70, 80, 90, 100, 110]
 
@@ -10,13 +10,9 @@ fn numbers(steps: [List<u8>]) -> List<Int> {
   steps.map(packed => Int(label_of(packed)?.number else panic("it has a label")))
 }
 
-fn pack_all<T: Value>(edit packer: Packer<T>, run: [List<T>], given: [u32]) -> List<List<u8>> {
-  List.filled_by(run.size, t => packer.pack_numbered(run[t], given[t]))
-}
-
 fn in_tens<T: Value>(run: [List<T>]) -> List<List<u8>> {
   var packer = Packer<T>.new(chain(), depth: 8)
-  pack_all(edit packer, run, tens)
+  pack_run(edit packer, run, tens)
 }
 
 fn expect_tens<T: Value + Equal>(run: [List<T>]) {
@@ -55,9 +51,7 @@ test "the counting goes on from a number that was given, which makes no key step
 // The run in tens, with a key step at number 60.
 fn with_key_step() -> List<List<u8>> {
   var packer = Packer<F64>.new(chain(), depth: 8)
-  before = pack_all(edit packer, cubic()[..6], tens)
-  packer.restart()
-  before + pack_all(edit packer, cubic()[6..], tens[6..])
+  pack_run(edit packer, cubic(), tens, restarts: [6])
 }
 
 test "a reader reads through a key step that skipped numbers, and a new one can start there" {
@@ -84,7 +78,7 @@ test "a step that's lost, repeated or swapped is noticed, even just before a key
 test "a number that's too small is refused, after a wrong count, and neither changes anything" {
   run = cubic()
   var packer = Packer<F64>.new(chain(), depth: 8)
-  before = pack_all(edit packer, run[..3], tens)
+  before = pack_run(edit packer, run[..3], tens)
   expect packer.pack_numbered(run[3], 20) fails NumberTooSmall { least: 21, number: 20 }
   expect packer.pack_numbered(run[3], 7) fails NumberTooSmall { least: 21, number: 7 }
   for number in [u32(500), 7] {
@@ -96,13 +90,13 @@ test "a number that's too small is refused, after a wrong count, and neither cha
 
   var other = copy packer
   expect numbers([other.pack(run[3])]) == [21]
-  expect before + pack_all(edit packer, run[3..], tens[3..]) == in_tens(run)
+  expect before + pack_run(edit packer, run[3..], tens[3..]) == in_tens(run)
 }
 
 test "after a checkpoint or a failed save, a restart at one past the last saved number reads on" {
   run = cubic()
   var packer = Packer<F64>.new(chain(), depth: 8)
-  before = pack_all(edit packer, run[..3], tens)
+  before = pack_run(edit packer, run[..3], tens)
   if each(true, false) {
     packer = Packer<F64>.new(chain(), depth: 8)
   } else {
@@ -112,7 +106,7 @@ test "after a checkpoint or a failed save, a restart at one past the last saved 
   packer.restart(21)
   expect packer.pack_numbered(run[3], 20) fails NumberTooSmall { least: 21, number: 20 }
   first = each(30, 21)
-  steps = before + pack_all(edit packer, run[3..6], [u32(first), 40, 50])
+  steps = before + pack_run(edit packer, run[3..6], [u32(first), 40, 50])
   expect numbers(steps) == [0, 10, 20, first, 40, 50]
   expect looks(steps) == [0, 1, 2, 0, 1, 2]
   expect_reads(steps, run[..6])
@@ -121,7 +115,7 @@ test "after a checkpoint or a failed save, a restart at one past the last saved 
 test "a restart at any other number leaves a step that only a restarted reader accepts" {
   run = cubic()
   var packer = Packer<F64>.new(chain()), reader = Unpacker<F64>.new(chain())
-  for packed in pack_all(edit packer, run[..3], tens) { _ = reader.unpack(packed) }
+  for packed in pack_run(edit packer, run[..3], tens) { _ = reader.unpack(packed) }
   packer.restart(each(0, 20, 22, 30))
   packed = packer.pack_numbered(run[3], 30)
   expect reader.unpack(packed) fails :wrong_number(21, 30)
@@ -132,7 +126,7 @@ test "a restart at any other number leaves a step that only a restarted reader a
 test "giving the numbers that steps would have had changes no byte" {
   depth: Depth = each(1, 8)
   var numbered = Packer<F64>.new(chain(), depth: depth), plain = copy numbered
-  steps = pack_all(edit numbered, cubic(), List.filled_by(12, t => u32(t)))
+  steps = pack_run(edit numbered, cubic(), List.filled_by(12, t => u32(t)))
   expect steps == cubic().map(values => plain.pack(values))
   expect_reads(steps, cubic())
   if depth == 8 {
@@ -144,7 +138,7 @@ test "giving the numbers that steps would have had changes no byte" {
 test "the counting goes on past the greatest number that can be given" {
   run = cubic()[..3].list()
   var packer = Packer<F64>.new(chain(), depth: 8)
-  var steps = pack_all(edit packer, run[..2], [0, 4_294_967_295])
+  var steps = pack_run(edit packer, run[..2], [0, 4_294_967_295])
   expect packer.pack_numbered(run[2], 4_294_967_295) fails NumberTooSmall {
     least: 4_294_967_296,
     number: 4_294_967_295,

@@ -2,10 +2,7 @@
 import meshpack { Packer, Plan, Unpacker }
 import random
 import /src/samples
-
-fn chain(count: Size) -> Plan {
-  Plan.new(List.filled(count, u32(0)), List.filled_by(max(count - 1, 0), i => (u32(i), u32(i + 1))))
-}
+import ./helpers { chain, odd_doubles, odd_singles }
 
 test "any bits on any mesh come back at their own points" (seed: u64) {
   sample = samples.tangle(seed)
@@ -22,17 +19,6 @@ test "any bits on any mesh come back at their own points" (seed: u64) {
     expect narrow_reader.unpack(narrow.pack(singles)) == singles
   }
 }
-
-// Both zeros, the least subnormal, the largest float, both infinities, and four kinds of NaN.
-const odd_doubles: List<u64> = [
-  0, 0x8000_0000_0000_0000, 1, 0x7fef_ffff_ffff_ffff, 0x7ff0_0000_0000_0000, 0xfff0_0000_0000_0000,
-  0x7ff8_0000_0000_0000, 0x7ff0_0000_0000_0001, 0x7fff_ffff_ffff_ffff, 0xffff_ffff_ffff_ffff,
-]
-
-const odd_singles: List<u32> = [
-  0, 0x8000_0000, 1, 0x7f7f_ffff, 0x7f80_0000, 0xff80_0000,
-  0x7fc0_0000, 0x7f80_0001, 0x7fff_ffff, 0xffff_ffff,
-]
 
 test "each odd float comes back, beside and after every other" {
   plan = chain(2)

@@ -1,8 +1,6 @@
 // A reader that's given the steps of two runs of its field, as a user of the package sees it.
 import meshpack { Depth, LookBack, Packer, Plan, Unpacker, Value, is_key_step, look_back_of }
-import ./helpers { chain }
-
-fn plan() -> Plan { Plan.new([0, 0, 0, 1], [(0, 1), (1, 2), (2, 0), (2, 3)]) }
+import ./helpers { chain, everywhere, four_points, pack_run }
 
 // Each step gives every point one value, and they're numbered `gap` apart.
 fn run<T: Value>(mesh: Plan, depth: Depth, values: [T], gap: Size = 1) -> List<List<u8>> {
@@ -21,7 +19,7 @@ fn reader_after<T: Value + Equal>(mesh: Plan, steps: [List<u8>], values: [T]) ->
 }
 
 test "a run's later steps don't follow those of a second run that replaced its first three" {
-  mesh = if each(false, true) { chain() } else { plan() }
+  mesh = if each(false, true) { chain() } else { four_points() }
   (depth, gap) = (each(8, 2, 1), each(1, 10))
   a = run(mesh, depth, [20.0, 23.0, 23.0, 24.0, 25.0], gap)
   b = run(mesh, depth, [20.0, 22.5, 25.0, 28.0], gap)
@@ -34,14 +32,14 @@ test "a run's later steps don't follow those of a second run that replaced its f
 }
 
 test "nor do they as F32" {
-  first = run<F32>(plan(), 2, [300.0, 305.0, 308.0, 350.0])
-  second = run<F32>(plan(), 2, [300.0, 306.0, 304.0])
-  var reader = reader_after<F32>(plan(), second, [300.0, 306.0, 304.0])
+  first = run<F32>(four_points(), 2, [300.0, 305.0, 308.0, 350.0])
+  second = run<F32>(four_points(), 2, [300.0, 306.0, 304.0])
+  var reader = reader_after<F32>(four_points(), second, [300.0, 306.0, 304.0])
   expect reader.unpack(first[3]) fails :out_of_order
 }
 
 test "of 441 runs that differ by half degrees, a reader follows only its own" {
-  (mesh, depth) = (plan(), each(1..=8))
+  (mesh, depth) = (four_points(), each(1..=8))
   values =
     List.filled_by(441, k => [20.0, 20.0 + F64(k / 21) / 2.0, 20.0 + F64(k % 21) / 2.0, 350.0])
   runs = values.map(own => run(mesh, depth, own))
@@ -51,34 +49,28 @@ test "of 441 runs that differ by half degrees, a reader follows only its own" {
       if j != k { expect reader.unpack(other[3]) fails :out_of_order }
     }
 
-    expect reader.unpack(own[3]) == List.filled(4, 350.0)
+    expect reader.unpack(own[3]) == everywhere(350.0)
   }
 }
 
 // The steps 0 = 20, 10 = 21, 20 = 22, a key step 30 = 23, and 40 = 24.
 fn abandoned(depth: Depth) -> List<List<u8>> {
-  var packer = Packer<F64>.new(plan(), "temperature", depth)
-  List.filled_by(5, t => {
-    if t == 3 { packer.restart() }
-    packer.pack_numbered(everywhere(20.0 + F64(t)), u32(10 * t))
-  })
+  var packer = Packer<F64>.new(four_points(), "temperature", depth)
+  values = [20.0, 21.0, 22.0, 23.0, 24.0].map(everywhere)
+  pack_run(edit packer, values, [0, 10, 20, 30, 40], restarts: [3])
 }
 
 // Goes back to that run's 10, and packs 52 with this number, and then a key step 30 = 53.
 fn resumed(depth: Depth, number: u32) -> List<List<u8>> {
-  var packer = Packer<F64>.new(plan(), "temperature", depth)
+  var packer = Packer<F64>.new(four_points(), "temperature", depth)
   packer.restart(11)
-  first = packer.pack_numbered(everywhere(52.0), number)
-  packer.restart()
-  [first, packer.pack_numbered(everywhere(53.0), 30)]
+  pack_run(edit packer, [52.0, 53.0].map(everywhere), [number, 30], restarts: [1])
 }
-
-fn everywhere(value: F64) -> List<F64> { List.filled(4, value) }
 
 test "an abandoned run's key step doesn't follow the step that replaced the one before it" {
   (depth, number) = (each(8, 1), each(u32(20), 29))
   (a, b) = (abandoned(depth), resumed(depth, number))
-  var reader = reader_after(plan(), [a[0], a[1], b[0]], [20.0, 21.0, 52.0])
+  var reader = reader_after(four_points(), [a[0], a[1], b[0]], [20.0, 21.0, 52.0])
   expect reader.unpack(a[3]) fails :out_of_order
   expect reader.unpack(a[4]) fails :wrong_number(due, 40) and due == number + 1
   expect reader.unpack(b[1]) == everywhere(53.0)
@@ -86,11 +78,11 @@ test "an abandoned run's key step doesn't follow the step that replaced the one 
 
 test "it's still a key step, at which a new or restarted reader can start" {
   (a, b) = (abandoned(8), resumed(8, 20))
-  _ = reader_after(plan(), a, [20.0, 21.0, 22.0, 23.0, 24.0])
+  _ = reader_after(four_points(), a, [20.0, 21.0, 22.0, 23.0, 24.0])
   expect is_key_step(a[3]) and look_back_of(a[3]) == LookBack { depth: 8, steps: 0 }
-  _ = reader_after(plan(), a[3..], [23.0, 24.0])
+  _ = reader_after(four_points(), a[3..], [23.0, 24.0])
 
-  var reader = reader_after(plan(), a[..2], [20.0, 21.0])
+  var reader = reader_after(four_points(), a[..2], [20.0, 21.0])
   expect reader.unpack(a[3]) fails :wrong_number(11, 30)
   expect reader.unpack(b[0]) == everywhere(52.0)
   reader.restart()
@@ -98,19 +90,21 @@ test "it's still a key step, at which a new or restarted reader can start" {
 }
 
 test "a step after a restart at a number follows any run, even if a plain restart came too" {
-  var packer = Packer<F64>.new(plan(), "temperature", 8)
+  var packer = Packer<F64>.new(four_points(), "temperature", 8)
   before = [20.0, 21.0, 22.0].map(value => packer.pack(everywhere(value)))
   if each(false, true) { packer.restart() }
   packer.restart(2)
   if each(true, false) { packer.restart() }
   after = [32.0, 33.0].map(value => packer.pack(everywhere(value)))
-  _ = reader_after(plan(), before[..2] + after, [20.0, 21.0, 32.0, 33.0])
-  _ = reader_after(plan(), run(plan(), 8, [20.0, 41.0]) + after, [20.0, 41.0, 32.0, 33.0])
+  _ = reader_after(four_points(), before[..2] + after, [20.0, 21.0, 32.0, 33.0])
+  _ = reader_after(four_points(), run(four_points(), 8, [20.0, 41.0]) + after, [
+    20.0, 41.0, 32.0, 33.0,
+  ])
 }
 
 test "so does a Packer's first step, wherever its number fits" {
-  var packer = Packer<F64>.new(plan(), "temperature", 8)
+  var packer = Packer<F64>.new(four_points(), "temperature", 8)
   if each(false, true) { packer.restart() }
   first = packer.pack_numbered(everywhere(32.0), 2)
-  _ = reader_after(plan(), run(plan(), 8, [20.0, 41.0]) + [first], [20.0, 41.0, 32.0])
+  _ = reader_after(four_points(), run(four_points(), 8, [20.0, 41.0]) + [first], [20.0, 41.0, 32.0])
 }
