@@ -1,9 +1,6 @@
 // Looking back on more than the last step, as a user of the package sees it.
-import codec
 import meshpack { Depth, LookBack, Packer, Plan, Unpacker, Value, WrongValueCount, look_back_of }
-import ./helpers {
-  as_earlier, chain, cubic, cubic_looks, expect_reads, four_points, looks, odd_doubles, pack_run,
-}
+import ./helpers { chain, cubic, cubic_looks, expect_reads, looks, odd_doubles, pack_run }
 
 // Packs a run, and expects it to come back.
 fn packed_at<T: Value + Equal>(depth: Depth, run: [List<T>]) -> List<List<u8>> {
@@ -103,19 +100,10 @@ test "one reader follows a field whose depth changes at its key steps" {
   expect_reads(steps, cubic())
 }
 
-test "with no depth, or depth 1, only signatures and checksums differ from before there were depths" {
-  saved = [
-    "4d504b324097390564376fafbf00000000000000000000000000000000002e004001000000000000000000000000"
-      + "000000000000000000000000000000000000000101000100000000000068009eae6b5c7a481ddd",
-    "4d504b324097390564376fafbf019eae6b5c7a481ddd010000000000000000000000000000002600320100000000"
-      + "00000000000000000000000000000000000000000101000100000000000000dedacf826c7960ed",
-  ]
-
-  plan = four_points()
-  var packer = each(Packer<F64>.new(plan), Packer<F64>.new(plan, depth: 1))
-  run = [20.0, 21.0].map(value => packer.pack(List.filled(4, value)))
-  expect as_earlier(run).map(packed => codec.hex(packed)) == saved
-  for steps, packed in run { expect look_back_of(packed) == LookBack { depth: 1, steps } }
+test "a damaged step can't be asked how far it looked back" {
+  packed = packed_at(each(1, 8), cubic())[4]
+  expect look_back_of(packed[..packed.size - 1]) fails :damaged
+  expect look_back_of("temperature") fails :not_a_step
 }
 
 test "the depths are 1 to 8" {

@@ -1,11 +1,15 @@
 // Saved steps have to stay readable, so these fail if the format or the planning ever changes.
 import codec
-import meshpack { LookBack, Packer, Plan, Unpacker, label_of, look_back_of }
+import meshpack { Label, LookBack, Packer, Plan, Unpacker, label_of, look_back_of }
 import random
 import /src/plain
 import /src/samples
 import /src/step
-import ./helpers { as_earlier, everywhere, four_points, pack_run }
+import ./helpers { as_earlier, everywhere, four_points, pack_run, temperatures }
+
+fn from_hex(steps: [Str]) -> List<List<u8>> {
+  steps.map(hex => codec.from_hex(hex) else panic("it's hex"))
+}
 
 fn expect_plain_blocks(plan: Plan, seed: u64) {
   var rng = random.new(seed), packer = Packer<u64>.new(plan)
@@ -52,11 +56,53 @@ test "steps that the first version packed still unpack" {
   ]
 
   var unpacker = Unpacker<F32>.new(scattered(9))
-  for index, hex in saved {
-    packed = codec.from_hex(hex) else panic("it's hex")
+  for index, packed in from_hex(saved) {
     expected = List.filled_by(9, point => 300.0 + F32(point * point * (index + 1)) / 4096.0)
     expect unpacker.unpack(packed) == expected
   }
+}
+
+// The first version saved these two steps, which hold 20 and 21.
+fn unlabeled() -> List<List<u8>> {
+  saved = [
+    "4d504b314097390564376fafbf002e004001000000000000000000000000000000000000000000000000000000"
+      + "00000000010100010000000000006800604dbf6fe7232d09",
+    "4d504b314097390564376fafbf01604dbf6fe7232d092600320100000000000000000000000000000000000000"
+      + "00000000000101000100000000000000ca4c3bd74b49dcec",
+  ]
+
+  from_hex(saved)
+}
+
+test "a step that the first version saved has no label" {
+  for packed in unlabeled() { expect label_of(packed) is none }
+}
+
+test "it has depth 1, and looked back on one step unless it's a key step" {
+  for steps, packed in unlabeled() { expect look_back_of(packed) == LookBack { depth: 1, steps } }
+}
+
+test "a step keeps any name, and grows by just that and 16 bytes" (name: Text) {
+  var packer = Packer<F64>.new(four_points(), name)
+  for number, saved in unlabeled() {
+    packed = packer.pack(everywhere(20.0 + F64(number)))
+    expect label_of(packed) == Label { name, number }
+    expect packed.size == saved.size + name.size + 16
+  }
+}
+
+test "steps with no label read as they did, but not after a numbered step" {
+  (t, saved) = (temperatures(), unlabeled())
+  var reader = Unpacker<F64>.new(four_points(), "temperature")
+  expect reader.unpack(saved[0]) == everywhere(20.0)
+  expect reader.unpack(saved[1]) == everywhere(21.0)
+  expect reader.unpack(saved[1]) fails :out_of_order
+  expect reader.unpack(saved[0]) == everywhere(20.0)
+  expect reader.unpack(t[3]) == everywhere(23.0)
+  expect reader.unpack(saved[0]) fails :out_of_order
+  expect reader.unpack(t[4]) == everywhere(24.0)
+  reader.restart()
+  expect reader.unpack(saved[0]) == everywhere(20.0)
 }
 
 // Two steps, of 20 and 21, are as `saved` says. They only differ from the `earlier` version's in
@@ -71,10 +117,6 @@ fn expect_bytes(numbers: [u32; 2], saved: [Str], earlier: [Str]) {
     var unpacker = Unpacker<F64>.new(plan, "temperature")
     expect from_hex(version).map(packed => unpacker.unpack(packed)) == run
   }
-}
-
-fn from_hex(steps: [Str]) -> List<List<u8>> {
-  steps.map(hex => codec.from_hex(hex) else panic("it's hex"))
 }
 
 test "steps with a name and a number keep their bytes" {
@@ -119,6 +161,20 @@ test "so do steps that skipped numbers" {
   ]
 
   expect_bytes([5, 250], saved, earlier)
+}
+
+test "with no depth, or depth 1, only signatures and checksums differ from before there were depths" {
+  saved = [
+    "4d504b324097390564376fafbf00000000000000000000000000000000002e004001000000000000000000000000"
+      + "000000000000000000000000000000000000000101000100000000000068009eae6b5c7a481ddd",
+    "4d504b324097390564376fafbf019eae6b5c7a481ddd010000000000000000000000000000002600320100000000"
+      + "00000000000000000000000000000000000000000101000100000000000000dedacf826c7960ed",
+  ]
+
+  var packer = each(Packer<F64>.new(four_points()), Packer<F64>.new(four_points(), depth: 1))
+  run = [20.0, 21.0].map(value => packer.pack(everywhere(value)))
+  expect as_earlier(run) == from_hex(saved)
+  for steps, packed in run { expect look_back_of(packed) == LookBack { depth: 1, steps } }
 }
 
 // One point's 20, 21, 22 and 23, saved with CRCs. There was a plain restart before the last.

@@ -47,6 +47,16 @@ pub fn pack_run<T: Value>(
   })
 }
 
+// Six steps of the four points, of which the first and the fourth are key steps.
+pub fn six_steps(name: Str, values: [F64; 6]) -> List<List<u8>> {
+  var packer = Packer<F64>.new(four_points(), name)
+  pack_run(edit packer, values.map(everywhere), restarts: [3])
+}
+
+pub fn temperatures() -> List<List<u8>> {
+  six_steps("temperature", [20.0, 21.0, 22.0, 23.0, 24.0, 25.0])
+}
+
 pub fn looks(steps: [List<u8>]) -> List<Int> { steps.map(packed => look_back_of(packed).steps) }
 
 pub fn expect_reads<T: Value + Equal>(steps: [List<u8>], run: [List<T>]) {

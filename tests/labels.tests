@@ -1,33 +1,10 @@
 // Steps' names and numbers, as a user of the package sees them.
-import codec
-import meshpack {
-  Label, LookBack, Packer, Plan, Unpacker, WrongValueCount, is_key_step, label_of, look_back_of,
-}
-import ./helpers { everywhere, four_points, pack_run }
+import meshpack { Label, Packer, Plan, Unpacker, WrongValueCount, is_key_step, label_of }
+import ./helpers { everywhere, four_points, six_steps, temperatures }
 
 fn new_reader() -> Unpacker<F64> { Unpacker<F64>.new(four_points(), "temperature") }
 
-// Six steps, of which the first and the fourth are key steps.
-fn run(name: Str, values: [F64; 6]) -> List<List<u8>> {
-  var packer = Packer<F64>.new(four_points(), name)
-  pack_run(edit packer, values.map(everywhere), restarts: [3])
-}
-
-fn temperatures() -> List<List<u8>> { run("temperature", [20.0, 21.0, 22.0, 23.0, 24.0, 25.0]) }
-
-fn voltages() -> List<List<u8>> { run("voltage", [3.5; 6]) }
-
-// The first version saved these two steps, which hold 20 and 21.
-fn unlabeled() -> List<List<u8>> {
-  saved = [
-    "4d504b314097390564376fafbf002e004001000000000000000000000000000000000000000000000000000000"
-      + "00000000010100010000000000006800604dbf6fe7232d09",
-    "4d504b314097390564376fafbf01604dbf6fe7232d092600320100000000000000000000000000000000000000"
-      + "00000000000101000100000000000000ca4c3bd74b49dcec",
-  ]
-
-  saved.map(hex => codec.from_hex(hex) else panic("it's hex"))
-}
+fn voltages() -> List<List<u8>> { six_steps("voltage", [3.5; 6]) }
 
 test "steps are numbered from 0, and a plain restart leaves the counting alone" {
   for number, packed in temperatures() {
@@ -39,29 +16,6 @@ test "a damaged step can't be asked for its label" {
   packed = temperatures()[4]
   expect label_of(packed[..packed.size - 1]) fails :damaged
   expect label_of("temperature") fails :not_a_step
-}
-
-test "a step that the first version saved has no label" {
-  for packed in unlabeled() { expect label_of(packed) is none }
-}
-
-test "it has depth 1, and looked back on one step unless it's a key step" {
-  for steps, packed in unlabeled() { expect look_back_of(packed) == LookBack { depth: 1, steps } }
-}
-
-test "a damaged step can't be asked how far it looked back" {
-  packed = temperatures()[4]
-  expect look_back_of(packed[..packed.size - 1]) fails :damaged
-  expect look_back_of("temperature") fails :not_a_step
-}
-
-test "a step keeps any name, and grows by just that and 16 bytes" (name: Text) {
-  var packer = Packer<F64>.new(four_points(), name)
-  for number, saved in unlabeled() {
-    packed = packer.pack(everywhere(20.0 + F64(number)))
-    expect label_of(packed) == Label { name, number }
-    expect packed.size == saved.size + name.size + 16
-  }
 }
 
 test "a restart can set the next number, forward or back, and a plain one then keeps it" {
@@ -126,20 +80,6 @@ test "a new Packer can carry on a run, but its steps don't follow those that the
   expect other.unpack(b) fails :out_of_order
 }
 
-test "steps with no label read as they did, but not after a numbered step" {
-  (t, saved) = (temperatures(), unlabeled())
-  var reader = new_reader()
-  expect reader.unpack(saved[0]) == everywhere(20.0)
-  expect reader.unpack(saved[1]) == everywhere(21.0)
-  expect reader.unpack(saved[1]) fails :out_of_order
-  expect reader.unpack(saved[0]) == everywhere(20.0)
-  expect reader.unpack(t[3]) == everywhere(23.0)
-  expect reader.unpack(saved[0]) fails :out_of_order
-  expect reader.unpack(t[4]) == everywhere(24.0)
-  reader.restart()
-  expect reader.unpack(saved[0]) == everywhere(20.0)
-}
-
 test "another field's key step is refused, even if it has the number that's due" {
   t = temperatures()
   var reader = new_reader()
@@ -158,7 +98,7 @@ test "names are compared exactly, and a restart keeps the reader's" {
 
   var named = new_reader()
   named.restart()
-  expect named.unpack(run("", [20.0; 6])[0]) fails :wrong_field("")
+  expect named.unpack(six_steps("", [20.0; 6])[0]) fails :wrong_field("")
 }
 
 test "reasons are tried in the order damage, width, mesh, field, order" {
@@ -181,7 +121,7 @@ test "a name may be long, or hold any character" {
   name = each("a\0b\n", "温度 🌡", "x".repeat(100_000))
   var reader = Unpacker<F64>.new(four_points(), name)
   var other = Unpacker<F64>.new(four_points(), name + "x")
-  packed = run(name, [20.0; 6])[0]
+  packed = six_steps(name, [20.0; 6])[0]
   expect reader.unpack(packed) == everywhere(20.0)
   expect other.unpack(packed) fails :wrong_field(found) and found == name
 }
