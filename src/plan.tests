@@ -48,6 +48,16 @@ test "the same mesh gives the same plan, however it's written down" (seed: u64) 
     == Plan.new(other.materials, other.connections)
 }
 
+test "of several bad connections, the first is the one that's reported" {
+  materials: List<u32> = [0, 0, 0, 1]
+  expect Plan.new(materials, [(0, 1), (5, 9), (4, 0)]) fails :no_such_point(1, 9)
+
+  var many = List.filled(1_000_000, (u32(0), u32(1)))
+  many[300_000] = (7, 2)
+  many[900_000] = (2, 8)
+  expect Plan.new(materials, many) fails :no_such_point(300_000, 7)
+}
+
 test "the fingerprint covers both the order and the predictors" {
   chain = Plan.new([0, 0, 0], [(0, 1), (1, 2)])
   renumbered = Plan.new([0, 0, 0], [(0, 2), (2, 1)])

@@ -1,6 +1,8 @@
 // Saved steps have to stay readable, so these fail if the format or the planning ever changes.
 import codec
-import meshpack { Label, LookBack, Packer, Plan, Unpacker, label_of, look_back_of }
+import meshpack {
+  Label, LookBack, Packer, Plan, UnpackError, Unpacker, is_key_step, label_of, look_back_of,
+}
 import random
 import /src/plain
 import /src/samples
@@ -237,4 +239,29 @@ test "a key step that was saved with a CRC isn't tied, and a tied one doesn't fo
 
   for packed in saved_in_tens()[..3] { _ = other.unpack(packed) }
   expect other.unpack(packed_in_tens()[3]) fails :out_of_order
+}
+
+test "every call gives the same reason for bytes that aren't one whole step" {
+  var packer = Packer<F64>.new(four_points(), "temperature", 8)
+  steps = pack_run(edit packer, [20.0, 21.0].map(everywhere))
+  unsigned = steps[0][4..]
+  var reader = Unpacker<F64>.new(four_points(), "temperature")
+  for bytes in [List<u8>(), concat(["MPK"]), concat(["MPK3", unsigned])] {
+    expect_refused(edit reader, bytes, :not_a_step)
+  }
+
+  expect_refused(edit reader, "MPK4", :damaged)
+  expect_refused(edit reader, steps[0] + steps[1], :damaged)
+  for signature in ["MPK1", "MPK2", "MPKS", "MPKT"] {
+    expect_refused(edit reader, concat([signature, unsigned]), :damaged)
+  }
+
+  expect reader.unpack(steps[0]) == everywhere(20.0)
+}
+
+fn expect_refused(edit reader: Unpacker<F64>, bytes: [u8], expected: UnpackError) {
+  expect reader.unpack(bytes) fails reason and reason == expected
+  expect is_key_step(bytes) fails reason and reason == expected
+  expect label_of(bytes) fails reason and reason == expected
+  expect look_back_of(bytes) fails reason and reason == expected
 }

@@ -156,3 +156,16 @@ test "a caller that gives no number has just one failure to handle" {
   var packer = Packer<F64>.new(chain())
   expect pack_nothing(edit packer) fails WrongValueCount { points: 1000, values: 0 }
 }
+
+test "a mesh with no points still has numbered steps, which are read in order" {
+  var packer = Packer<F64>.new(chain(0), "temperature", 8)
+  var steps = [packer.pack([]), packer.pack([]), packer.pack_numbered([], 10)].list()
+  packer.restart()
+  steps.push(packer.pack([]))
+  expect steps.map(packed => Int(packed.size)) == [49, 57, 61, 57]
+  expect numbers(steps) == [0, 1, 10, 11] and looks(steps) == [0, 1, 1, 0]
+
+  var reader = Unpacker<F64>.new(chain(0), "temperature")
+  for packed in steps { expect reader.unpack(packed).is_empty() }
+  expect reader.unpack(steps[1]) fails :wrong_number(12, 1)
+}

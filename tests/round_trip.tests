@@ -1,8 +1,8 @@
 // These see only what a user of the package does.
-import meshpack { Packer, Plan, Unpacker }
+import meshpack { Packer, Plan, Unpacker, Value }
 import random
 import /src/samples
-import ./helpers { chain, odd_doubles, odd_singles }
+import ./helpers { chain, everywhere, four_points, odd_doubles, odd_singles, pack_run }
 
 test "any bits on any mesh come back at their own points" (seed: u64) {
   sample = samples.tangle(seed)
@@ -59,4 +59,38 @@ test "meshes that end at the edges of a block" {
     values = List.filled_by(count, _ => rng.normal())
     expect unpacker.unpack(packer.pack(values)) == values
   }
+}
+
+test "another mesh can read the steps just when it has the same plan" {
+  line: List<(u32, u32)> = [(0, 1), (1, 2), (2, 3)]
+  run = [20.0, 21.0].map(everywhere)
+  var packer = Packer<F64>.new(Plan.new([0, 0, 0, 0], line), "temperature", 8)
+  steps = pack_run(edit packer, run)
+  for plan in [Plan.new([7, 7, 9, 9], line), Plan.new([0, 0, 1, 1], line + [(1, 3)])] {
+    var reader = Unpacker<F64>.new(plan, "temperature")
+    expect steps.map(packed => reader.unpack(packed)) == run
+  }
+
+  var other = Unpacker<F64>.new(Plan.new([0, 0, 0, 0], line + [(1, 3)]), "temperature")
+  for packed in steps { expect other.unpack(packed) fails :wrong_mesh }
+}
+
+fn packed_at_depth_8<T: Value>(run: [List<T>]) -> List<List<u8>> {
+  var packer = Packer<T>.new(four_points(), "temperature", 8)
+  pack_run(edit packer, run)
+}
+
+test "floats and their bits are packed into the same bytes" {
+  doubles: List<List<F64>> = [
+    [20.0, -0.0, 0.0, -3.5],
+    [21.0, 0.0, -0.0, F64.infinity()],
+    [22.0, -0.0, 0.0, -4.5],
+  ]
+
+  singles = doubles.map(values => values.map(x => F32(x)))
+  expect doubles[0][1].bits() == 1 << 63 and singles[0][1].bits() == 1 << 31
+  expect packed_at_depth_8(doubles)
+    == packed_at_depth_8(doubles.map(values => values.map(x => x.bits())))
+  expect packed_at_depth_8(singles)
+    == packed_at_depth_8(singles.map(values => values.map(x => x.bits())))
 }

@@ -108,3 +108,62 @@ test "so does a Packer's first step, wherever its number fits" {
   first = packer.pack_numbered(everywhere(32.0), 2)
   _ = reader_after(four_points(), run(four_points(), 8, [20.0, 41.0]) + [first], [20.0, 41.0, 32.0])
 }
+
+test "a tie takes eight bytes, and a restart at a number leaves no trace of the earlier steps" {
+  var packer = Packer<F64>.new(four_points(), "temperature", 8)
+  var eager = copy packer, untied = copy packer, fresh = copy packer
+  values = [20.0, 21.0].map(everywhere)
+  steps = pack_run(edit packer, values, restarts: [1])
+  expect steps.map(packed => Int(packed.size)) == [96, 104]
+
+  eager.restart()
+  first = eager.pack(values[0])
+  eager.restart()
+  eager.restart()
+  expect steps == [first, eager.pack(values[1])]
+
+  _ = untied.pack(values[0])
+  untied.restart(1)
+  fresh.restart(1)
+  second = untied.pack(values[1])
+  expect second.size == 96 and second == fresh.pack(values[1])
+}
+
+test "two runs count as one for as long as they have the same steps" {
+  a = run(four_points(), 8, [20.0, 21.0, 22.0, 23.0])
+  b = run(four_points(), 8, [20.0, 21.0, 52.0, 53.0])
+  expect a[..2] == b[..2]
+  var reader = reader_after(four_points(), [a[0], a[1], b[2]], [20.0, 21.0, 52.0])
+  expect reader.unpack(a[3]) fails :out_of_order
+  expect reader.unpack(b[3]) == everywhere(53.0)
+}
+
+test "the same values at another depth are another run, and aren't called damaged" {
+  values = [20.0, 21.0, 22.0, 23.0]
+  (deep, shallow) = (run(four_points(), 8, values), run(four_points(), 2, values))
+  var reader = reader_after(four_points(), deep[..1], [20.0])
+  expect reader.unpack(shallow[1]) fails :out_of_order
+  expect reader.unpack(deep[1]) == everywhere(21.0)
+}
+
+// The steps `first`, 21, 22 and 23. The 21 comes after a restart, at this number if there is one,
+// and the 23 comes after a plain restart.
+fn twice_restarted(first: F64, number: u32?) -> List<List<u8>> {
+  var packer = Packer<F64>.new(four_points(), "temperature", 8)
+  packed = packer.pack(everywhere(first))
+  packer.restart(number)
+  [packed].list() + pack_run(edit packer, [21.0, 22.0, 23.0].map(everywhere), restarts: [2])
+}
+
+test "runs that began differently stay apart, however many plain restarts come after" {
+  (a, b) = (twice_restarted(20.0, none), twice_restarted(50.0, none))
+  var reader = reader_after(four_points(), a[..3], [20.0, 21.0, 22.0])
+  expect reader.unpack(b[3]) fails :out_of_order
+  expect reader.unpack(a[3]) == everywhere(23.0)
+}
+
+test "but they're one run from a restart at a number on" {
+  (a, b) = (twice_restarted(20.0, 1), twice_restarted(50.0, 1))
+  expect a[1..] == b[1..]
+  _ = reader_after(four_points(), a[..3] + b[3..], [20.0, 21.0, 22.0, 23.0])
+}
