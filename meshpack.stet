@@ -451,11 +451,11 @@ internal spec fn Packer.may_pack(self, packed: [u8], values: [T], skipped: u32) 
 }
 
 // No other look that's within reach would have made the step smaller, nor a shorter one as small.
-// Skipping numbers adds four bytes to it, and has no part in the choice.
+// Skipping numbers adds just their count to it, and has no part in the choice.
 spec fn Packer.has_best_look(self, packed: [u8], values: [T], skipped: u32) -> Bool {
   values.size == @plan.order.size and every look_back: LookBack {
     if step.has_look_back(packed, look_back) {
-      packed.size == @size_with(values, look_back.steps) + (if skipped > 0 { 4 } else { 0 })
+      packed.size == @size_with(values, look_back.steps) + step.skip_size(skipped)
         and @is_best(values, look_back.steps)
     }
   }
@@ -479,7 +479,7 @@ spec fn Packer.size_with(self, values: [T], steps: Int) -> Int {
   require values.size == @plan.order.size
 
   strays = @curves.strays_of(changes_of(values, @plan, steps == 0, @last), steps)
-  step.header_size(@last_checksum is none, @next, 0) + coded_size(strays, @plan) + 8
+  step.overhead(@last_checksum is not none, @next) + coded_size(strays, @plan)
 }
 
 spec fn coded_size<W: Word>(strays: [W], plan: Plan) -> Int {

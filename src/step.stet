@@ -23,6 +23,8 @@
 // Earlier versions' steps are the same, except that their checksum is a CRC-64 and no key step is
 // tied. They begin with "MPK2", or "MPKS" if they skipped any numbers. The first version's begin
 // with "MPK1", have depth 1 and have no *label*, which is the number and the name.
+part specs/step, proofs/step
+
 import crc
 import cursor
 import leb128
@@ -99,96 +101,6 @@ pub data Header {
 pub fn Header.is_key(self) -> Bool { @look_back.steps == 0 }
 
 pub data Step { header: Header, blocks: List<[u8]>, checksum: u64 }
-
-// The bytes begin with a signature, and end with the checksum of all the others.
-pub spec fn is_intact(bytes: [u8]) -> Bool {
-  bytes.size >= 22 and bytes[..3] == "MPK".bytes and match bytes[3] {
-    '4' | 'T' => checksum_in(bytes) == hash_of(bytes[..bytes.size - 8])
-    '1' | '2' | 'S' => checksum_in(bytes) == crc.crc64_of(0, bytes[..bytes.size - 8])
-    else => false
-  }
-}
-
-spec fn hash_of(bytes: [u8]) -> u64 {
-  opaque
-
-  xxh.xxh64_spec(piece_hashes(bytes).flat_map(piece => piece.le_bytes()), 0)
-}
-
-spec fn piece_hashes(bytes: [u8]) -> [u64] {
-  range_list(0, bytes.size.ceil_div(piece_size))
-    .map(k => xxh.xxh64_spec(bytes[k * piece_size..min((k + 1) * piece_size, bytes.size)], 0))
-}
-
-pub spec fn checksum_in(bytes: [u8]) -> u64 { bytes.le64(bytes.size - 8) else 0 }
-
-pub spec fn has_header(bytes: [u8], header: Header) -> Bool {
-  bytes.get(4) == header.width
-    and bytes.le64(5) == header.fingerprint
-    and has_look_back(bytes, header.look_back)
-    and has_follows(bytes, header.follows)
-    and has_label(bytes, header.label)
-    and has_skipped(bytes, header.skipped)
-    and header.is_hashed == (bytes.get(3) is some('4' | 'T'))
-}
-
-pub spec fn has_look_back(bytes: [u8], look_back: LookBack) -> Bool {
-  byte = 16 * (look_back.depth - 1) + look_back.steps
-  bytes.get(13) == byte or look_back.steps == 0 and bytes.get(13) == 128 + byte
-}
-
-pub spec fn is_key(bytes: [u8]) -> Bool { bytes.get(13) is some(byte) and byte % 16 == 0 }
-
-spec fn has_follows(bytes: [u8], follows: u64?) -> Bool {
-  if follows is none {
-    label_start(bytes) == 14
-  } else {
-    label_start(bytes) == 22 and bytes.le64(14) == follows
-  }
-}
-
-spec fn label_start(bytes: [u8]) -> Int {
-  if is_key(bytes) and bytes[13] < 128 { 14 } else { 22 }
-}
-
-pub spec fn has_label(bytes: [u8], label: Label?) -> Bool {
-  given = label else return bytes.get(3) == '1'
-  start = label_start(bytes)
-  bytes.get(3) != '1' and start <= bytes.size and starts_with_label(bytes[start..], given)
-}
-
-pub spec fn has_skipped(bytes: [u8], skipped: u32) -> Bool {
-  skips = bytes.get(3) is some('S' | 'T')
-  if skipped == 0 { return not skips }
-  name_start = label_start(bytes) + 16
-  name_size = bytes.le64(name_start - 8) else return false
-  skips and bytes.le32(name_start + name_size) == skipped
-}
-
-spec fn starts_with_label(bytes: [u8], label: Label) -> Bool {
-  bytes.le64(0) == label.number
-    and bytes.le64(8) == label.name.size
-    and bytes.slice(16, 16 + label.name.size) == label.name.bytes
-}
-
-// The bytes are a whole step that has this header and these blocks.
-pub spec fn is_step(bytes: [u8], header: Header, blocks: [List<u8>]) -> Bool {
-  start = header_size(header.follows is none, header.label, header.skipped)
-  is_intact(bytes)
-    and has_header(bytes, header)
-    and start <= bytes.size - 8
-    and bytes[start..bytes.size - 8] == framed(blocks)
-}
-
-pub spec fn header_size(is_untied: Bool, label: Label?, skipped: u32) -> Int {
-  label_size = if label is some(given) { 16 + given.name.size } else { 0 }
-  skip_size = if skipped > 0 { 4 } else { 0 }
-  label_size + skip_size + if is_untied { 14 } else { 22 }
-}
-
-pub spec fn framed(blocks: [List<u8>]) -> [u8] {
-  blocks.flat_map(block => leb128.encoding(block.size) + block)
-}
 
 // How many bytes these blocks add to a step.
 pub fn framed_size(blocks: [List<u8>]) -> Int {
@@ -323,7 +235,7 @@ fn parse_look_back(byte: u8) -> LookBack {
 fn parse_label(edit input: cursor.Cursor) -> Label {
   claim if succeeds {
     starts_with_label(old input.rest, result)
-      and input.rest == (old input.rest)[16 + result.name.size..]
+      and input.rest == (old input.rest)[label_size(result)..]
   }
 
   claim every label: Label {
@@ -364,21 +276,4 @@ fn parse_blocks(bytes: [u8]) -> List<[u8]> {
   }
 
   blocks
-}
-
-spec fn starts_with_block(bytes: [u8], block: [u8], rest: [List<u8>]) -> Bool {
-  start = leb128.end(bytes, 0)
-  end = start + block.size
-  start > 0
-    and leb128.first(bytes) == block.size
-    and end <= bytes.size
-    and bytes[start..end] == block
-    and bytes[end..] == framed(rest)
-}
-
-proof fn first_block_reads_back(blocks: [List<u8>]) {
-  require framed(blocks).size > 0, every block in blocks { block.size < 1 << 64 }
-  claim blocks.size > 0 and starts_with_block(framed(blocks), blocks[0], blocks[1..])
-
-  prove framed(blocks) == leb128.encoding(blocks[0].size) + blocks[0] + framed(blocks[1..])
 }
