@@ -142,7 +142,7 @@ fn Packer.pack_skipping(edit self, values: [T], skipped: u32) -> List<u8> {
     follows: @last_checksum,
     label: @next,
     skipped,
-    is_hashed: true,
+    checksum_type: :hash,
   }
 
   (packed, checksum) = step.write(header, blocks)
@@ -467,7 +467,7 @@ spec fn Packer.may_write(self, header: Header, skipped: u32) -> Bool {
     and header.label?.name == @next.name
     and header.label?.number == @next.number + skipped
     and header.skipped == skipped
-    and header.is_hashed
+    and header.checksum_type is :hash
     and header.follows == @last_checksum
     and (header.look_back.steps == 0) == @is_key_next
     and is_allowed(header.look_back, @curves)

@@ -31,12 +31,18 @@ import leb128
 import parallel
 import xxh
 
-// No flipped bit turns one of these into another.
-const signature = "MPK4"
-const skipping_signature = "MPKT"
-const crc_signature = "MPK2"
-const skipping_crc_signature = "MPKS"
-const unlabeled_signature = "MPK1"
+pub type ChecksumType = hash | crc
+
+// The ways that a step can be laid out. No flipped bit turns one signature into another.
+table Layout | signature: Str | has_label: Bool | has_skip_count: Bool
+    | checksum_type: ChecksumType {
+  hashed          | "MPK4" | true  | false | :hash
+  hashed_skipping | "MPKT" | true  | true  | :hash
+  crc             | "MPK2" | true  | false | :crc
+  crc_skipping    | "MPKS" | true  | true  | :crc
+  unlabeled       | "MPK1" | false | false | :crc
+}
+
 const checksum_size = 8
 const tied_bit = 128
 
@@ -91,14 +97,25 @@ pub data Header {
   // How much greater its number is than the one that it would have had.
   skipped: u32 = 0,
 
-  // Whether its checksum is a hash, or else a CRC.
-  is_hashed: Bool,
+  checksum_type: ChecksumType,
 }
-  where (if follows is none { look_back.steps == 0 } else { look_back.steps > 0 or is_hashed })
-    and (label is not none or look_back.depth == 1 and not is_hashed)
+  where (if follows is none {
+    look_back.steps == 0
+  } else {
+    look_back.steps > 0 or checksum_type is :hash
+  })
+    and (label is not none or look_back.depth == 1 and checksum_type is :crc)
     and skipped <= (label?.number else 0)
 
 pub fn Header.is_key(self) -> Bool { @look_back.steps == 0 }
+
+fn Header.layout(self) -> Layout {
+  if @label is none { return :unlabeled }
+  match @checksum_type {
+    :hash => if @skipped > 0 { :hashed_skipping } else { :hashed }
+    :crc => if @skipped > 0 { :crc_skipping } else { :crc }
+  }
+}
 
 pub data Step { header: Header, blocks: List<[u8]>, checksum: u64 }
 
@@ -119,7 +136,7 @@ pub fn framed_size(blocks: [List<u8>]) -> Int {
 pub fn write(header: Header, blocks: [List<u8>]) -> (List<u8>, u64) {
   claim is_step(result.0, header, blocks) and checksum_in(result.0) == result.1
 
-  var bytes = copy signature_for(header).bytes
+  var bytes = copy header.layout().signature.bytes
   bytes.push(header.width)
   bytes.put_le64(header.fingerprint)
   tie = if header.is_key() and header.follows is not none { tied_bit } else { 0 }
@@ -142,22 +159,16 @@ pub fn write(header: Header, blocks: [List<u8>]) -> (List<u8>, u64) {
     cursor.put_length_prefixed(edit bytes, block)
   }
 
-  checksum = checksum_of(bytes, header.is_hashed)
+  checksum = checksum_of(bytes, header.checksum_type)
   bytes.put_le64(checksum)
   (bytes, checksum)
 }
 
-fn signature_for(header: Header) -> Str {
-  if header.label is none { return unlabeled_signature }
-  if header.skipped > 0 {
-    if header.is_hashed { skipping_signature } else { skipping_crc_signature }
-  } else {
-    if header.is_hashed { signature } else { crc_signature }
+fn checksum_of(bytes: [u8], checksum_type: ChecksumType) -> u64 {
+  match checksum_type {
+    :hash => hash(bytes)
+    :crc => crc.crc64(0, bytes)
   }
-}
-
-fn checksum_of(bytes: [u8], is_hashed: Bool) -> u64 {
-  if is_hashed { hash(bytes) } else { crc.crc64(0, bytes) }
 }
 
 // The XXH64 of the XXH64s of the pieces. One XXH64 of all the bytes would keep the other cores
@@ -192,33 +203,40 @@ pub fn parse(bytes: [u8]) -> Step fails UnpackError {
     }
   }
 
-  is_hashed = bytes.starts_with(signature) or bytes.starts_with(skipping_signature)
-  skips = bytes.starts_with(skipping_signature) or bytes.starts_with(skipping_crc_signature)
-  is_labeled = is_hashed or skips or bytes.starts_with(crc_signature)
-  if not is_labeled and not bytes.starts_with(unlabeled_signature) { fail :not_a_step }
-  end = bytes.size - checksum_size
-  if end < signature.size { fail :damaged }
+  layout = Layout.all.first_where(known => bytes.starts_with(known.signature)) else fail :not_a_step
+  (start, end) = (layout.signature.size, bytes.size - checksum_size)
+  if end < start { fail :damaged }
   checksum = bytes.load_le64(end)
-  if checksum != checksum_of(bytes[..end], is_hashed) { fail :damaged }
+  if checksum != checksum_of(bytes[..end], layout.checksum_type) { fail :damaged }
 
-  body = bytes[signature.size..end]
-  parse_body(body, is_labeled, skips, is_hashed, checksum) catch cursor.Error(_) { fail :damaged }
+  parse_body(bytes[start..end], layout, checksum) catch cursor.Error(_) { fail :damaged }
 }
 
-fn parse_body(body: [u8], is_labeled: Bool, skips: Bool, is_hashed: Bool, checksum: u64) -> Step {
+fn parse_body(body: [u8], layout: Layout, checksum: u64) -> Step {
   var input = cursor.new(body)
   width = input.u8()
   fingerprint = input.le64()
   look_byte = input.u8()
   (is_tied, look_back) = (look_byte >= tied_bit, parse_look_back(look_byte % tied_bit))
-  if is_tied and (look_back.steps > 0 or not is_hashed) { fail UnpackError.damaged }
-  if look_back.depth > 1 and not is_labeled { fail UnpackError.damaged }
+  if is_tied and (look_back.steps > 0 or layout.checksum_type is :crc) { fail UnpackError.damaged }
+  if look_back.depth > 1 and not layout.has_label { fail UnpackError.damaged }
   follows: u64? = if look_back.steps == 0 and not is_tied { none } else { input.le64() }
-  label: Label? = if is_labeled { parse_label(edit input) } else { none }
-  skipped: u32 = if skips { input.le32() } else { 0 }
-  if skips and not (1 <= skipped <= (label?.number else 0)) { fail UnpackError.damaged }
+  label: Label? = if layout.has_label { parse_label(edit input) } else { none }
+  skipped: u32 = if layout.has_skip_count { input.le32() } else { 0 }
+  if layout.has_skip_count and not (1 <= skipped <= (label?.number else 0)) {
+    fail UnpackError.damaged
+  }
+
   Step {
-    header: Header { width, fingerprint, look_back, follows, label, skipped, is_hashed },
+    header: Header {
+      width,
+      fingerprint,
+      look_back,
+      follows,
+      label,
+      skipped,
+      checksum_type: layout.checksum_type,
+    },
     blocks: parse_blocks(input.rest),
     checksum,
   }

@@ -23,11 +23,20 @@ pub fn blocks_of(packed: [u8]) -> List<List<u8>> { parse(packed).blocks.map(bloc
 
 fn sample(
   label: Label?,
-  is_hashed: Bool,
+  checksum_type: ChecksumType,
   look_back: LookBack = LookBack { depth: 1, steps: 1 },
   skipped: u32 = 0,
 ) -> List<u8> {
-  header = Header { width: 64, fingerprint: 5, look_back, follows: 6, label, skipped, is_hashed }
+  header = Header {
+    width: 64,
+    fingerprint: 5,
+    look_back,
+    follows: 6,
+    label,
+    skipped,
+    checksum_type,
+  }
+
   write(header, [[7, 8], [9]]).0
 }
 
@@ -45,43 +54,43 @@ fn sealed(take bytes: List<u8>) -> List<u8> {
 }
 
 test "a step, worked by hand" {
-  (start, is_hashed) = each(("MPK4", true), ("MPK2", false))
+  (start, checksum_type) = each(("MPK4", ChecksumType.hash), ("MPK2", ChecksumType.crc))
   header = concat([start, [64], u64(5).le_bytes(), [1], u64(6).le_bytes()])
   label = concat([u64(4).le_bytes(), u64(3).le_bytes(), [0xc2, 0xb0, 'C']])
-  expect sample(Label { name: "°C", number: 4 }, is_hashed)
+  expect sample(Label { name: "°C", number: 4 }, checksum_type)
     == sealed(header + label + [2, 7, 8, 1, 9])
 }
 
 test "a step with no label, worked by hand" {
   header = concat(["MPK1", [64], u64(5).le_bytes(), [1], u64(6).le_bytes()])
-  expect sample(none, false) == sealed(header + [2, 7, 8, 1, 9])
+  expect sample(none, :crc) == sealed(header + [2, 7, 8, 1, 9])
 }
 
 test "a step that looks back on three of eight, worked by hand" {
-  (start, is_hashed) = each(("MPK4", true), ("MPK2", false))
+  (start, checksum_type) = each(("MPK4", ChecksumType.hash), ("MPK2", ChecksumType.crc))
   header = concat([start, [64], u64(5).le_bytes(), [0x73], u64(6).le_bytes()])
   label = concat([u64(4).le_bytes(), u64(0).le_bytes()])
-  expect sample(Label { name: "", number: 4 }, is_hashed, LookBack { depth: 8, steps: 3 })
+  expect sample(Label { name: "", number: 4 }, checksum_type, LookBack { depth: 8, steps: 3 })
     == sealed(header + label + [2, 7, 8, 1, 9])
 }
 
 test "a step that skipped three numbers, worked by hand" {
-  (start, is_hashed) = each(("MPKT", true), ("MPKS", false))
+  (start, checksum_type) = each(("MPKT", ChecksumType.hash), ("MPKS", ChecksumType.crc))
   header = concat([start, [64], u64(5).le_bytes(), [1], u64(6).le_bytes()])
   label = concat([u64(4).le_bytes(), u64(3).le_bytes(), [0xc2, 0xb0, 'C']])
-  expect sample(Label { name: "°C", number: 4 }, is_hashed, skipped: 3)
+  expect sample(Label { name: "°C", number: 4 }, checksum_type, skipped: 3)
     == sealed(header + label + [3, 0, 0, 0] + [2, 7, 8, 1, 9])
 }
 
 test "a key step that's tied to the step before, worked by hand" {
   header = concat(["MPK4", [64], u64(5).le_bytes(), [0xf0], u64(6).le_bytes()])
   label = concat([u64(4).le_bytes(), u64(0).le_bytes()])
-  expect sample(Label { name: "", number: 4 }, true, LookBack { depth: 8, steps: 0 })
+  expect sample(Label { name: "", number: 4 }, :hash, LookBack { depth: 8, steps: 0 })
     == sealed(header + label + [2, 7, 8, 1, 9])
 }
 
 test "a step that ends at the edge of a piece is hashed in full" {
-  header = parse(sample(Label { name: "", number: 4 }, true)).header
+  header = parse(sample(Label { name: "", number: 4 }, :hash)).header
   size = each(65_535, 65_536, 65_537, 3 * 65_536 + 1)
   (bytes, _) = write(header, [List.filled_by(size - 41, i => u8(i % 251))])
   expect bytes.size == size + 8 and bytes == sealed(bytes[..size].list())
@@ -95,16 +104,16 @@ test "a step reads back as it was written" (header: Header, blocks: List<List<u8
 }
 
 test "a block takes as many bytes as is said, with its length" {
-  header = parse(sample(none, false)).header
+  header = parse(sample(none, :crc)).header
   blocks = [List.filled(each(0, 1, 127, 128, 16_383, 16_384), u8(7)), [9]]
   expect framed_size(blocks) == write(header, blocks).0.size - write(header, []).0.size
 }
 
 test "a step that's cut short, too long or wrong in any bit is refused" {
   bytes = if each(false, true) {
-    sample(Label { name: "°C", number: 4 }, each(false, true), skipped: each(0, 3))
+    sample(Label { name: "°C", number: 4 }, each(ChecksumType.all), skipped: each(0, 3))
   } else {
-    sample(none, false)
+    sample(none, :crc)
   }
 
   expect parse(bytes + [0]) fails :damaged

@@ -73,7 +73,7 @@ pub fn as_earlier(steps: [List<u8>], is_labeled: Bool = true) -> List<List<u8>> 
       ..header,
       follows: if header.is_key() { none } else { last_checksum },
       label: if is_labeled { header.label } else { none },
-      is_hashed: false,
+      checksum_type: :crc,
     })
 
     last_checksum = step.parse(earlier).checksum

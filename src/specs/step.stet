@@ -54,7 +54,7 @@ pub spec fn has_header(bytes: [u8], header: Header) -> Bool {
     and has_tie(bytes, header.follows)
     and has_label(bytes, header.label)
     and has_skipped(bytes, header.skipped)
-    and header.is_hashed == (bytes.get(letter_at) is some('4' | 'T'))
+    and (header.checksum_type is :hash) == (bytes.get(letter_at) is some('4' | 'T'))
 }
 
 pub spec fn has_look_back(bytes: [u8], look_back: LookBack) -> Bool {
