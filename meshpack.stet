@@ -40,6 +40,24 @@ NumberTooSmall is Shown {
   }
 }
 
+// The kind of step that a Packer will pack next. A tie is the checksum of the last that it packed.
+type NextKind =
+  // At the start, and after a restart at a number, since it may then come after any earlier step.
+  | untied_key
+  // After a plain restart.
+  | tied_key(tie: u64)
+  // Straight after another step.
+  | delta(tie: u64)
+
+fn NextKind.is_key(self) -> Bool { self is not :delta(_) }
+
+fn NextKind.tie(self) -> u64? {
+  match self {
+    :untied_key => none
+    :tied_key(tie) | :delta(tie) => tie
+  }
+}
+
 // Packs the steps of one field. T is F64 or F32, or else u64 or u32 for the bits of those floats.
 // Stet's own floats have only one NaN, so pass bits if a NaN's sign or payload matters.
 pub type Packer<T: Value> {
@@ -47,13 +65,11 @@ pub type Packer<T: Value> {
 
   // The field's name, and the next step's number.
   next: Label,
+  next_kind: NextKind,
 
-  // The last step's values in the caller's numbering, and its checksum. A restart at a number
-  // forgets the checksum, since the next step may then come after an earlier one.
+  // The last step's values in the caller's numbering.
   last: List<T.Integer>,
-  last_checksum: u64?,
   curves: Curves<T.Integer>,
-  is_key_next: Bool,
 
   // Scratch space, which is kept to save allocating it at every step.
   grouped: List<T.Integer>,
@@ -61,22 +77,20 @@ pub type Packer<T: Value> {
 }
   claim @last.size == @plan.order.size and @grouped.size == @last.size
   claim ends_with_zero(@changes, @last.size) and @curves.are_for(@last.size)
-  claim @is_key_next or @last_checksum is not none
 
 // Each step will have this name, and they'll be numbered from 0. Each looks back on as many earlier
 // steps as pack it smallest, up to `depth`. For a depth that comes from input, use `Depth.of`.
 pub fn Packer.new(take plan: Plan, name: Str = "", depth: Depth = 1) -> Packer<T> {
   claim result.next == Label { name, number: 0 } and result.curves.depth == depth
-  claim result.last_checksum is none
+  claim result.next_kind is :untied_key
 
   count = plan.point_count()
   Packer {
     plan,
     next: Label { name, number: 0 },
+    next_kind: :untied_key,
     last: zeros(count),
-    last_checksum: none,
     curves: Curves.new(depth),
-    is_key_next: true,
     grouped: zeros(count),
     changes: zeros(count + 1),
   }
@@ -123,9 +137,10 @@ fn Packer.pack_skipping(edit self, values: [T], skipped: u32) -> List<u8> {
   proved require values.size == @plan.point_count()
   claim @has_just_packed(result, values, skipped, old self)
 
-  changes.find(values, @plan, @is_key_next, edit @last, edit @grouped, edit @changes[..values.size])
-  proof changes_are_unique(@changes, values, @plan, @is_key_next, old @last)
-  (steps, blocks) = if @is_key_next {
+  is_key = @next_kind.is_key()
+  changes.find(values, @plan, is_key, edit @last, edit @grouped, edit @changes[..values.size])
+  proof changes_are_unique(@changes, values, @plan, is_key, old @last)
+  (steps, blocks) = if is_key {
     @curves = Curves.new(@curves.depth)
     (0, encode_errors(@changes, @plan))
   } else {
@@ -139,7 +154,7 @@ fn Packer.pack_skipping(edit self, values: [T], skipped: u32) -> List<u8> {
     width: width_of<T.Integer>(),
     fingerprint: @plan.fingerprint,
     look_back: LookBack { depth: @curves.depth, steps },
-    follows: @last_checksum,
+    follows: @next_kind.tie(),
     label: @next,
     skipped,
     checksum_type: :hash,
@@ -147,8 +162,7 @@ fn Packer.pack_skipping(edit self, values: [T], skipped: u32) -> List<u8> {
 
   (packed, checksum) = step.write(header, blocks)
   proof step_is_packed(packed, values, @plan, header, old @last, old @curves, blocks)
-  @last_checksum = checksum
-  @is_key_next = false
+  @next_kind = :delta(checksum)
   @next.number += 1
   packed
 }
@@ -160,16 +174,17 @@ fn Packer.pack_skipping(edit self, values: [T], skipped: u32) -> List<u8> {
 // again a step that couldn't be saved, or carry on from a checkpoint. A reader accepts that step
 // wherever its number fits, even after another run's.
 pub fn Packer.restart(edit self, number: u32? = none) {
-  spec last_checksum = if number is none { old @last_checksum } else { none }
-
-  claim identical(self, Packer { ..old self, next: @next, last_checksum, is_key_next: true })
+  claim identical(self, Packer { ..old self, next: @next, next_kind: @next_kind })
+  claim @next_kind.is_key()
+  claim @next_kind.tie() == if number is none { (old @next_kind).tie() } else { none }
   claim @next.name == old @next.name
   claim @next.number == if number is some(given) { Int(given) } else { old @next.number }
 
-  @is_key_next = true
   if number is some(given) {
     @next.number = given
-    @last_checksum = none
+    @next_kind = :untied_key
+  } else if @next_kind is :delta(tie) {
+    @next_kind = :tied_key(tie)
   }
 }
 
@@ -434,11 +449,10 @@ internal spec fn Packer.has_just_packed(
   before.may_pack(packed, values, skipped)
     and before.has_best_look(packed, values, skipped)
     and identical(@plan, before.plan)
-    and @last_checksum == step.checksum_in(packed)
-    and not @is_key_next
+    and @next_kind == :delta(step.checksum_in(packed))
     and changes.are_ordered(@last, values)
     and @curves.depth == before.curves.depth
-    and have_moved_on(@curves, before.curves, values, @plan, before.is_key_next, before.last)
+    and have_moved_on(@curves, before.curves, values, @plan, before.next_kind.is_key(), before.last)
     and @next.name == before.next.name
     and @next.number == before.next.number + skipped + 1
 }
@@ -468,8 +482,8 @@ spec fn Packer.may_write(self, header: Header, skipped: u32) -> Bool {
     and header.label?.number == @next.number + skipped
     and header.skipped == skipped
     and header.checksum_type is :hash
-    and header.follows == @last_checksum
-    and (header.look_back.steps == 0) == @is_key_next
+    and header.follows == @next_kind.tie()
+    and (header.look_back.steps == 0) == @next_kind.is_key()
     and is_allowed(header.look_back, @curves)
 }
 
@@ -479,7 +493,7 @@ spec fn Packer.size_with(self, values: [T], steps: Int) -> Int {
   require values.size == @plan.order.size
 
   strays = @curves.strays_of(changes_of(values, @plan, steps == 0, @last), steps)
-  step.overhead(@last_checksum is not none, @next) + coded_size(strays, @plan)
+  step.overhead(@next_kind is not :untied_key, @next) + coded_size(strays, @plan)
 }
 
 spec fn coded_size<W: Word>(strays: [W], plan: Plan) -> Int {

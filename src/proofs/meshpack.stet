@@ -170,9 +170,9 @@ internal spec fn Unpacker.can_follow(self, packer: Packer<T>, plan: Plan) -> Boo
   identical(@plan, plan)
     and identical(packer.plan, plan)
     and @expects(packer.next, 0)
-    and (packer.last_checksum is none
-      or packer.is_key_next and @due is none
-      or packer.last_checksum == @last_checksum
+    and (packer.next_kind is :untied_key
+      or packer.next_kind is :tied_key(_) and @due is none
+      or packer.next_kind.tie() == @last_checksum
         and identical(packer.last, @last)
         and identical(packer.curves, @curves))
 }
@@ -210,8 +210,8 @@ internal spec fn Packer.knows_as_much_as(self, other: Packer<T>, plan: Plan) -> 
     and identical(other.plan, plan)
     and @next == other.next
     and identical(@last, other.last)
-    and (@last_checksum is none) == (other.last_checksum is none)
-    and @is_key_next == other.is_key_next
+    and (@next_kind is :untied_key) == (other.next_kind is :untied_key)
+    and @next_kind.is_key() == other.next_kind.is_key()
     and @curves.include(other.curves)
 }
 
