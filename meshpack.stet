@@ -14,7 +14,7 @@ import ./src/mesh
 import ./src/ordered { Word }
 import ./src/plan as planning
 import ./src/prediction
-import ./src/step { Header }
+import ./src/step { Header, Kind, Stamp }
 
 pub trait Value = ordered.Value
 pub type Plan = planning.Plan
@@ -55,6 +55,14 @@ fn NextKind.tie(self) -> u64? {
   match self {
     :untied_key => none
     :tied_key(tie) | :delta(tie) => tie
+  }
+}
+
+fn NextKind.with_look(self, look: Int) -> Kind {
+  match self {
+    :untied_key => :untied_key
+    :tied_key(tie) => :tied_key(tie)
+    :delta(tie) => :delta(tie, look)
   }
 }
 
@@ -153,11 +161,8 @@ fn Packer.pack_skipping(edit self, values: [T], skipped: u32) -> List<u8> {
   header = Header {
     width: width_of<T.Integer>(),
     fingerprint: @plan.fingerprint,
-    look_back: LookBack { depth: @curves.depth, steps },
-    follows: @next_kind.tie(),
-    label: @next,
-    skipped,
-    checksum_type: :hash,
+    kind: @next_kind.with_look(steps),
+    stamp: Stamp { label: @next, skipped, depth: @curves.depth, checksum_type: :hash },
   }
 
   (packed, checksum) = step.write(header, blocks)
@@ -197,7 +202,7 @@ pub fn is_key_step(packed: [u8]) -> Bool fails UnpackError {
     every blocks: List<List<u8>> { not step.is_step(packed, header, blocks) or succeeds }
   }
 
-  step.parse(packed).header.is_key()
+  step.parse(packed).header.kind.is_key()
 }
 
 // A packed step's name and number, or none if it was packed before steps had them.
@@ -207,11 +212,11 @@ pub fn label_of(packed: [u8]) -> Label? fails UnpackError {
   // Any whole step gets an answer.
   claim every header: Header {
     every blocks: List<List<u8>> {
-      if step.is_step(packed, header, blocks) { succeeds and result == header.label }
+      if step.is_step(packed, header, blocks) { succeeds and result == header.stamp?.label }
     }
   }
 
-  step.parse(packed).header.label
+  step.parse(packed).header.stamp?.label
 }
 
 // The depth that a step was packed at, and how many earlier steps it looked back on.
@@ -223,11 +228,11 @@ pub fn look_back_of(packed: [u8]) -> LookBack fails UnpackError {
   // Any whole step gets an answer.
   claim every header: Header {
     every blocks: List<List<u8>> {
-      if step.is_step(packed, header, blocks) { succeeds and result == header.look_back }
+      if step.is_step(packed, header, blocks) { succeeds and result == header.look_back() }
     }
   }
 
-  step.parse(packed).header.look_back
+  step.parse(packed).header.look_back()
 }
 
 // Unpacks the steps of one field. T has to be as wide as the Packer's was.
@@ -327,18 +332,18 @@ pub fn Unpacker.unpack_into(edit self, packed: [u8], edit values: List<T>) fails
   step.Step { header, blocks, checksum } = step.parse(packed)
   if header.width != width_of<T.Integer>() { fail :wrong_width(header.width) }
   if header.fingerprint != @plan.fingerprint { fail :wrong_mesh }
-  if header.label is some(label) and label.name != @name { fail :wrong_field(label.name) }
+  if header.stamp?.label is some(label) and label.name != @name { fail :wrong_field(label.name) }
   if @due is some(due) {
-    label = header.label else fail :out_of_order
-    if label.number != due and label.number - header.skipped != due {
+    label = header.stamp?.label else fail :out_of_order
+    if label.number != due and label.number - header.skipped() != due {
       fail :wrong_number(due, label.number)
     }
   }
 
-  starts_afresh = header.follows is none or header.is_key() and @due is none
-  if not starts_afresh and header.follows != @last_checksum { fail :out_of_order }
+  starts_afresh = header.kind.tie() is none or header.kind.is_key() and @due is none
+  if not starts_afresh and header.kind.tie() != @last_checksum { fail :out_of_order }
 
-  LookBack { depth, steps } = header.look_back
+  LookBack { depth, steps } = header.look_back()
   if steps > 0 and (depth != @curves.depth or steps > @curves.reach()) { fail :damaged }
   if not decode_errors(blocks, edit @changes[..@plan.point_count()]) { fail :damaged }
   spec errors = @changes
@@ -347,10 +352,10 @@ pub fn Unpacker.unpack_into(edit self, packed: [u8], edit values: List<T>) fails
   if steps == 0 { @curves = Curves.new(depth) } else { @curves.follow(steps, edit @changes) }
   spec found = @changes
   @last_checksum = checksum
-  @due = header.label.map(label => label.number + 1)
+  @due = header.stamp.map(stamp => stamp.label.number + 1)
   values.truncate(@last.size)
   values.grow_to(@last.size, T.from_ordered(T.Integer.narrow(0)))
-  changes.apply(edit @changes[..@last.size], @plan, header.is_key(), edit @last, edit values)
+  changes.apply(edit @changes[..@last.size], @plan, header.kind.is_key(), edit @last, edit values)
   prove every wanted: List<T> {
     if (old self).is_next(packed, wanted) {
       identical(values, wanted) and @has_taken_in(wanted, steps == 0, old self)
@@ -383,11 +388,11 @@ spec fn Unpacker.expects(self, label: Label?, skipped: u32) -> Bool {
 // has to follow the last step if it's tied and that had a number.
 spec fn Unpacker.may_read(self, header: Header) -> Bool {
   is_for<T>(header, @plan)
-    and @expects(header.label, header.skipped)
-    and if header.look_back.steps == 0 {
-      header.follows is none or @due is none or header.follows == @last_checksum
+    and @expects(header.stamp?.label, header.skipped())
+    and if header.kind.look() == 0 {
+      header.kind.tie() is none or @due is none or header.kind.tie() == @last_checksum
     } else {
-      header.follows == @last_checksum and is_allowed(header.look_back, @curves)
+      header.kind.tie() == @last_checksum and is_allowed(header.look_back(), @curves)
     }
 }
 
@@ -478,13 +483,13 @@ spec fn Packer.has_best_look(self, packed: [u8], values: [T], skipped: u32) -> B
 // The header names the Packer's width, its plan, its label, its depth and the step before.
 spec fn Packer.may_write(self, header: Header, skipped: u32) -> Bool {
   is_for<T>(header, @plan)
-    and header.label?.name == @next.name
-    and header.label?.number == @next.number + skipped
-    and header.skipped == skipped
-    and header.checksum_type is :hash
-    and header.follows == @next_kind.tie()
-    and (header.look_back.steps == 0) == @next_kind.is_key()
-    and is_allowed(header.look_back, @curves)
+    and header.stamp?.label.name == @next.name
+    and header.stamp?.label.number == @next.number + skipped
+    and header.skipped() == skipped
+    and header.stamp?.checksum_type is some(:hash)
+    and header.kind.tie() == @next_kind.tie()
+    and (header.kind.look() == 0) == @next_kind.is_key()
+    and is_allowed(header.look_back(), @curves)
 }
 
 // The size of the next step, if it had these values, looked back on this many and skipped no
@@ -532,7 +537,7 @@ spec fn is_packed<T: Value>(
     step.is_step(packed, header, blocks) and any errors: List<T.Integer> {
       errors.size == plan.order.size
         and are_blocks_of(blocks, errors)
-        and are_errors_of(errors, values, plan, header.look_back.steps, last, curves)
+        and are_errors_of(errors, values, plan, header.kind.look(), last, curves)
     }
   }
 }

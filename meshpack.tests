@@ -113,10 +113,7 @@ test "bad blocks don't change what later steps look back on, even in a key step 
   var packer = Packer<F64>.new(triangle(), depth: 8), unpacker = Unpacker<F64>.new(triangle())
   for t in 0..8 {
     packed = packer.pack(quickening(t))
-    key_step = step.with_header(packed, header => {
-      Header { ..header, look_back: LookBack { depth: 2, steps: 0 }, follows: none }
-    })
-
+    key_step = step.with_look_back(packed, LookBack { depth: 2, steps: 0 })
     bad = block.encode([5, -6, 700]) + [0]
     expect unpacker.unpack(step.with_blocks(each(packed, key_step), [bad])) fails :damaged
     expect unpacker.unpack(packed) == quickening(t)

@@ -181,7 +181,7 @@ pub fn accepted_labels<T: Value>(plan: Plan, name: Str, arrivals: [List<u8>]) ->
     _ = unpacker.unpack(packed) catch _ { continue }
     accepted.push(Accepted {
       label: label_of(packed),
-      skipped: format.parse(packed).header.skipped,
+      skipped: format.parse(packed).header.skipped(),
     })
   }
 
@@ -228,8 +228,8 @@ spec fn are_numbered<T: Value>(run: [List<u8>], steps: [Saved<T>]) -> Bool {
   every k, packed in run {
     any header: format.Header {
       format.has_header(packed, header)
-        and header.label?.number == number_of(steps, k)
-        and header.skipped == number_of(steps, k) - number_of(steps, k - 1) - 1
+        and header.stamp?.label.number == number_of(steps, k)
+        and header.skipped() == number_of(steps, k) - number_of(steps, k - 1) - 1
     }
   }
 }

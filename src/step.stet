@@ -1,12 +1,16 @@
 // The bytes of one packed step. Its numbers are little-endian.
 //
-//   4 bytes   "MPK4", or "MPKT" if it skipped any numbers
+// A step's *look* is how many earlier steps it looks back on. A *key step* has a look of 0, and any
+// other is a *delta step*. A step is *tied* if it carries the checksum of the step before, which is
+// its *tie*. Every delta step is tied, and a key step may be.
+//
+//   4 bytes   the signature, which is "MPK4", or "MPKT" if it skipped any numbers
 //   1 byte    the width of its floats, 32 or 64
 //   8 bytes   the plan's fingerprint
-//   1 byte    in its low half, how many steps it looks back on, which is 0 for a key step.
+//   1 byte    in its low half, the look.
 //             In the next three bits, the depth that it was packed at, less 1.
-//             In the top bit, whether it's a key step that's *tied* to the step before
-//   8 bytes   the checksum of the step before, unless this is a key step that isn't tied
+//             In the top bit, whether it's both a key step and tied
+//   8 bytes   the tie, if it's tied
 //   8 bytes   the step's number
 //   8 bytes   the length of the field's name
 //   the name  in UTF-8
@@ -21,8 +25,8 @@
 // The count of skipped numbers is what lets a reader tell a gap that was meant from a lost step.
 //
 // Earlier versions' steps are the same, except that their checksum is a CRC-64 and no key step is
-// tied. They begin with "MPK2", or "MPKS" if they skipped any numbers. The first version's begin
-// with "MPK1", have depth 1 and have no *label*, which is the number and the name.
+// tied. The first version's also have depth 1 and have no *label*, which is the number and the
+// name. `Layout` has the signatures of them all.
 part specs/step, proofs/step
 
 import crc
@@ -44,7 +48,10 @@ table Layout | signature: Str | has_label: Bool | has_skip_count: Bool
 }
 
 const checksum_size = 8
-const tied_bit = 128
+
+// Where the depth and the mark of a tied key step go in the look's byte.
+const depth_unit = 16
+const tied_key_bit = 128
 
 // How many bytes a core hashes at a time. It's part of the format.
 const piece_size = 65_536
@@ -87,33 +94,50 @@ pub type Depth = Int where 1 <= it <= 8
 // The depth that a step was packed at, and how many earlier steps it looked back on.
 pub data LookBack { depth: Depth, steps: Int } where 0 <= steps <= depth
 
-pub data Header {
-  width: u8,
-  fingerprint: u64,
-  look_back: LookBack,
-  follows: u64?,
-  label: Label?,
+// How a step depends on those before it. No look is greater than the greatest depth.
+pub type Kind = untied_key | tied_key(tie: u64) | delta(tie: u64, look: Depth)
 
-  // How much greater its number is than the one that it would have had.
-  skipped: u32 = 0,
+pub fn Kind.is_key(self) -> Bool { self is not :delta(_, _) }
 
-  checksum_type: ChecksumType,
+pub fn Kind.look(self) -> Int {
+  if self is :delta(_, look) { look } else { 0 }
 }
-  where (if follows is none {
-    look_back.steps == 0
-  } else {
-    look_back.steps > 0 or checksum_type is :hash
-  })
-    and (label is not none or look_back.depth == 1 and checksum_type is :crc)
-    and skipped <= (label?.number else 0)
 
-pub fn Header.is_key(self) -> Bool { @look_back.steps == 0 }
+pub fn Kind.tie(self) -> u64? {
+  match self {
+    :untied_key => none
+    :tied_key(tie) | :delta(tie, _) => tie
+  }
+}
+
+// What every version but the first says of a step. `skipped` is how much greater its number is than
+// the one that it would have had.
+pub data Stamp { label: Label, skipped: u32 = 0, depth: Depth, checksum_type: ChecksumType }
+  where skipped <= label.number
+
+pub data Header { width: u8, fingerprint: u64, kind: Kind, stamp: Stamp? }
+  where is_possible(kind, stamp)
+
+// No version that wrote CRCs tied a key step, and no step looks back beyond its depth.
+fn is_possible(kind: Kind, stamp: Stamp?) -> Bool {
+  match kind {
+    :untied_key => true
+    :tied_key(_) => stamp?.checksum_type is some(:hash)
+    :delta(_, look) => look <= (stamp?.depth else 1)
+  }
+}
+
+pub fn Header.skipped(self) -> u32 { @stamp?.skipped else 0 }
+
+pub fn Header.look_back(self) -> LookBack {
+  LookBack { depth: @stamp?.depth else 1, steps: @kind.look() }
+}
 
 fn Header.layout(self) -> Layout {
-  if @label is none { return :unlabeled }
-  match @checksum_type {
-    :hash => if @skipped > 0 { :hashed_skipping } else { :hashed }
-    :crc => if @skipped > 0 { :crc_skipping } else { :crc }
+  stamp = @stamp else return :unlabeled
+  match stamp.checksum_type {
+    :hash => if stamp.skipped > 0 { :hashed_skipping } else { :hashed }
+    :crc => if stamp.skipped > 0 { :crc_skipping } else { :crc }
   }
 }
 
@@ -136,19 +160,20 @@ pub fn framed_size(blocks: [List<u8>]) -> Int {
 pub fn write(header: Header, blocks: [List<u8>]) -> (List<u8>, u64) {
   claim is_step(result.0, header, blocks) and checksum_in(result.0) == result.1
 
-  var bytes = copy header.layout().signature.bytes
+  layout = header.layout()
+  var bytes = copy layout.signature.bytes
   bytes.push(header.width)
   bytes.put_le64(header.fingerprint)
-  tie = if header.is_key() and header.follows is not none { tied_bit } else { 0 }
-  bytes.push(u8(tie + 16 * (header.look_back.depth - 1) + header.look_back.steps))
-  if header.follows is some(follows) { bytes.put_le64(follows) }
-  if header.label is some(label) {
-    bytes.put_le64(u64(label.number))
-    bytes.put_le64(u64(label.name.size))
-    bytes.extend(label.name)
+  LookBack { depth, steps: look } = header.look_back()
+  flag = if header.kind is :tied_key(_) { tied_key_bit } else { 0 }
+  bytes.push(u8(flag + depth_unit * (depth - 1) + look))
+  if header.kind.tie() is some(tie) { bytes.put_le64(tie) }
+  if header.stamp is some(stamp) {
+    bytes.put_le64(u64(stamp.label.number))
+    bytes.put_le64(u64(stamp.label.name.size))
+    bytes.extend(stamp.label.name)
+    if layout.has_skip_count { bytes.put_le32(stamp.skipped) }
   }
-
-  if header.skipped > 0 { bytes.put_le32(header.skipped) }
 
   // A block's length takes at most three bytes.
   bytes.reserve_exact(blocks.sum(block => 3 + block.size) + checksum_size)
@@ -159,7 +184,7 @@ pub fn write(header: Header, blocks: [List<u8>]) -> (List<u8>, u64) {
     cursor.put_length_prefixed(edit bytes, block)
   }
 
-  checksum = checksum_of(bytes, header.checksum_type)
+  checksum = checksum_of(bytes, layout.checksum_type)
   bytes.put_le64(checksum)
   (bytes, checksum)
 }
@@ -217,37 +242,29 @@ fn parse_body(body: [u8], layout: Layout, checksum: u64) -> Step {
   width = input.u8()
   fingerprint = input.le64()
   look_byte = input.u8()
-  (is_tied, look_back) = (look_byte >= tied_bit, parse_look_back(look_byte % tied_bit))
-  if is_tied and (look_back.steps > 0 or layout.checksum_type is :crc) { fail UnpackError.damaged }
-  if look_back.depth > 1 and not layout.has_label { fail UnpackError.damaged }
-  follows: u64? = if look_back.steps == 0 and not is_tied { none } else { input.le64() }
-  label: Label? = if layout.has_label { parse_label(edit input) } else { none }
-  skipped: u32 = if layout.has_skip_count { input.le32() } else { 0 }
-  if layout.has_skip_count and not (1 <= skipped <= (label?.number else 0)) {
-    fail UnpackError.damaged
-  }
+  kind = parse_kind(edit input, look_byte)
+  depth = look_byte % tied_key_bit / depth_unit + 1
+  if depth > 1 and not layout.has_label { fail UnpackError.damaged }
+  stamp: Stamp? = if layout.has_label { parse_stamp(edit input, layout, depth) } else { none }
+  if not is_possible(kind, stamp) { fail UnpackError.damaged }
+  header = Header { width, fingerprint, kind, stamp }
+  Step { header, blocks: parse_blocks(input.rest), checksum }
+}
 
-  Step {
-    header: Header {
-      width,
-      fingerprint,
-      look_back,
-      follows,
-      label,
-      skipped,
-      checksum_type: layout.checksum_type,
-    },
-    blocks: parse_blocks(input.rest),
-    checksum,
+fn parse_kind(edit input: cursor.Cursor, look_byte: u8) -> Kind {
+  match (look_byte >= tied_key_bit, look_byte % depth_unit) {
+    (false, 0) => :untied_key
+    (true, 0) => :tied_key(input.le64())
+    (false, look) => :delta(input.le64(), Depth.of(look) else fail UnpackError.damaged)
+    (true, _) => fail UnpackError.damaged
   }
 }
 
-fn parse_look_back(byte: u8) -> LookBack {
-  require byte < tied_bit
-
-  (depth, steps) = (byte / 16 + 1, byte % 16)
-  if steps > depth { fail UnpackError.damaged }
-  LookBack { depth, steps }
+fn parse_stamp(edit input: cursor.Cursor, layout: Layout, depth: Depth) -> Stamp {
+  label = parse_label(edit input)
+  skipped: u32 = if layout.has_skip_count { input.le32() } else { 0 }
+  if layout.has_skip_count and not (1 <= skipped <= label.number) { fail UnpackError.damaged }
+  Stamp { label, skipped, depth, checksum_type: layout.checksum_type }
 }
 
 fn parse_label(edit input: cursor.Cursor) -> Label {

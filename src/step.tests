@@ -4,14 +4,21 @@ pub fn with_header(packed: [u8], change: fn(Header) -> Header) -> List<u8> {
   write(change(header), blocks.map(block => block.list())).0
 }
 
-// The same, but claiming another depth or look.
+// The same, but claiming another depth or look. With a look of 0, it's a key step that isn't tied.
 pub fn with_look_back(packed: [u8], look_back: LookBack) -> List<u8> {
-  with_header(packed, header => Header { ..header, look_back })
+  with_header(packed, header => {
+    tie = header.kind.tie() else 0
+    kind: Kind = if look_back.steps == 0 { :untied_key } else { :delta(tie, look_back.steps) }
+    Header { ..header, kind, stamp: Stamp { ..stamp_of(header), depth: look_back.depth } }
+  })
 }
 
 // The same, but with another label and count of skipped numbers.
 pub fn with_label(packed: [u8], label: Label, skipped: u32 = 0) -> List<u8> {
-  with_header(packed, header => Header { ..header, label, skipped })
+  with_header(packed, header => Header {
+    ..header,
+    stamp: Stamp { ..stamp_of(header), label, skipped },
+  })
 }
 
 // The same, but with other blocks.
@@ -21,22 +28,17 @@ pub fn with_blocks(packed: [u8], blocks: [List<u8>]) -> List<u8> {
 
 pub fn blocks_of(packed: [u8]) -> List<List<u8>> { parse(packed).blocks.map(block => block.list()) }
 
+pub fn stamp_of(header: Header) -> Stamp { header.stamp else panic("it has a label") }
+
 fn sample(
   label: Label?,
   checksum_type: ChecksumType,
   look_back: LookBack = LookBack { depth: 1, steps: 1 },
   skipped: u32 = 0,
 ) -> List<u8> {
-  header = Header {
-    width: 64,
-    fingerprint: 5,
-    look_back,
-    follows: 6,
-    label,
-    skipped,
-    checksum_type,
-  }
-
+  kind: Kind = if look_back.steps == 0 { :tied_key(6) } else { :delta(6, look_back.steps) }
+  stamp = label.map(given => Stamp { label: given, skipped, depth: look_back.depth, checksum_type })
+  header = Header { width: 64, fingerprint: 5, kind, stamp }
   write(header, [[7, 8], [9]]).0
 }
 
@@ -141,7 +143,7 @@ test "a right checksum doesn't excuse a wrong layout" {
 }
 
 test "nor does it excuse a wrong label" {
-  expect parse(labeled(4, 2, "ab")).header.label == Label { name: "ab", number: 4 }
+  expect parse(labeled(4, 2, "ab")).header.stamp?.label == Label { name: "ab", number: 4 }
   expect parse(labeled(4, each(3, 1 << 56, u64.max_value()), "ab")) fails :damaged
   expect parse(labeled(each((1 << 63) - 1, u64.max_value()), 2, "ab")) fails :damaged
   expect parse(labeled(4, 2, ['a', 0xff])) fails :damaged
@@ -161,7 +163,7 @@ test "nor a look beyond the depth, a depth over 1 with no label, or a tie that c
 
   may_be_tied = start == "MPK4" and steps == 0
   if steps <= depth <= (if is_labeled { 8 } else { 1 }) and (may_be_tied or not is_tied) {
-    expect parse(bytes).header.look_back == LookBack { depth, steps }
+    expect parse(bytes).header.look_back() == LookBack { depth, steps }
   } else {
     expect parse(bytes) fails :damaged
   }
@@ -173,7 +175,7 @@ test "nor a count of skipped numbers that's 0, more than the step's number or cu
   bytes = concat([start, u64(number).le_bytes(), u64(0).le_bytes(), skipped.le_bytes()])
   expect parse(sealed(bytes[..bytes.size - each(1..=4)].list())) fails :damaged
   if 1 <= skipped <= number {
-    expect parse(sealed(bytes)).header.skipped == skipped
+    expect parse(sealed(bytes)).header.skipped() == skipped
   } else {
     expect parse(sealed(bytes)) fails :damaged
   }

@@ -1,6 +1,6 @@
 // The meshes, values and helpers that several files of tests share.
 import meshpack { Packer, Plan, Unpacker, Value, look_back_of }
-import /src/step { Header }
+import /src/step { Header, Stamp }
 
 // A triangle of one material, and a point of another that hangs from it.
 pub fn four_points() -> Plan { Plan.new([0, 0, 0, 1], [(0, 1), (1, 2), (2, 0), (2, 3)]) }
@@ -71,9 +71,8 @@ pub fn as_earlier(steps: [List<u8>], is_labeled: Bool = true) -> List<List<u8>> 
   steps.map(packed => {
     earlier = step.with_header(packed, header => Header {
       ..header,
-      follows: if header.is_key() { none } else { last_checksum },
-      label: if is_labeled { header.label } else { none },
-      checksum_type: :crc,
+      kind: if header.kind is :delta(_, look) { :delta(last_checksum, look) } else { :untied_key },
+      stamp: if is_labeled { Stamp { ..step.stamp_of(header), checksum_type: :crc } } else { none },
     })
 
     last_checksum = step.parse(earlier).checksum

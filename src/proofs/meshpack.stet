@@ -95,7 +95,7 @@ proof fn step_is_packed<T: Value>(
   curves: Curves<T.Integer>,
   blocks: List<List<u8>>,
 ) {
-  spec steps = header.look_back.steps
+  spec steps = header.kind.look()
   spec errors =
     all_errors(curves.strays_of(changes_of(values, plan, steps == 0, last), steps), plan)
 

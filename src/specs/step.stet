@@ -50,11 +50,11 @@ pub spec fn checksum_in(bytes: [u8]) -> u64 { bytes.le64(bytes.size - checksum_b
 pub spec fn has_header(bytes: [u8], header: Header) -> Bool {
   bytes.get(width_at) == header.width
     and bytes.le64(fingerprint_at) == header.fingerprint
-    and has_look_back(bytes, header.look_back)
-    and has_tie(bytes, header.follows)
-    and has_label(bytes, header.label)
-    and has_skipped(bytes, header.skipped)
-    and (header.checksum_type is :hash) == (bytes.get(letter_at) is some('4' | 'T'))
+    and has_look_back(bytes, header.look_back())
+    and has_tie(bytes, header.kind.tie())
+    and has_label(bytes, header.stamp?.label)
+    and has_skipped(bytes, header.skipped())
+    and (header.stamp?.checksum_type is some(:hash)) == (bytes.get(letter_at) is some('4' | 'T'))
 }
 
 pub spec fn has_look_back(bytes: [u8], look_back: LookBack) -> Bool {
@@ -100,7 +100,8 @@ spec fn starts_with_label(bytes: [u8], label: Label) -> Bool {
 
 // The bytes are a whole step that has this header and these blocks.
 pub spec fn is_step(bytes: [u8], header: Header, blocks: [List<u8>]) -> Bool {
-  start = header_size(header.follows is not none, header.label) + skip_size(header.skipped)
+  start =
+    header_size(header.kind.tie() is not none, header.stamp?.label) + skip_size(header.skipped())
   end = bytes.size - checksum_bytes
   is_intact(bytes)
     and has_header(bytes, header)
