@@ -6,9 +6,8 @@ pub module
 
 part src/proofs/meshpack
 
-import parallel
-import ./src/block
 import ./src/changes { ends_with_zero, zeros }
+import ./src/coding
 import ./src/curves { Curves }
 import ./src/mesh
 import ./src/ordered { Word }
@@ -150,11 +149,11 @@ fn Packer.pack_skipping(edit self, values: [T], skipped: u32) -> List<u8> {
   proof changes_are_unique(@changes, values, @plan, is_key, old @last)
   (steps, blocks) = if is_key {
     @curves = Curves.new(@curves.depth)
-    (0, encode_errors(@changes, @plan))
+    (0, coding.encode_errors(@changes, @plan))
   } else {
     reach = @curves.reach()
     @curves.advance(edit @changes)
-    encode_smallest(@curves, reach, @changes, @plan)
+    coding.encode_smallest(@curves, reach, @changes, @plan)
   }
 
   @next.number += skipped
@@ -345,7 +344,7 @@ pub fn Unpacker.unpack_into(edit self, packed: [u8], edit values: List<T>) fails
 
   LookBack { depth, steps } = header.look_back()
   if steps > 0 and (depth != @curves.depth or steps > @curves.reach()) { fail :damaged }
-  if not decode_errors(blocks, edit @changes[..@plan.point_count()]) { fail :damaged }
+  if not coding.decode_errors(blocks, edit @changes[..@plan.point_count()]) { fail :damaged }
   spec errors = @changes
 
   prediction.restore(edit @changes, @plan)
@@ -498,11 +497,7 @@ spec fn Packer.size_with(self, values: [T], steps: Int) -> Int {
   require values.size == @plan.order.size
 
   strays = @curves.strays_of(changes_of(values, @plan, steps == 0, @last), steps)
-  step.overhead(@next_kind is not :untied_key, @next) + coded_size(strays, @plan)
-}
-
-spec fn coded_size<W: Word>(strays: [W], plan: Plan) -> Int {
-  step.framed(encode_errors(strays, plan)).size
+  step.overhead(@next_kind is not :untied_key, @next) + coding.coded_size(strays, @plan)
 }
 
 spec fn Packer.is_best(self, values: [T], steps: Int) -> Bool {
@@ -536,92 +531,10 @@ spec fn is_packed<T: Value>(
   any blocks: List<List<u8>> {
     step.is_step(packed, header, blocks) and any errors: List<T.Integer> {
       errors.size == plan.order.size
-        and are_blocks_of(blocks, errors)
+        and coding.are_blocks_of(blocks, errors)
         and are_errors_of(errors, values, plan, header.kind.look(), last, curves)
     }
   }
 }
 
-// Returns the number of steps to look back on that gives the fewest bytes, and its blocks. The
-// curves have just been advanced, and left `highest`.
-fn encode_smallest<W: Word>(
-  curves: Curves<W>,
-  reach: Depth,
-  highest: [W],
-  plan: Plan,
-) -> (Int, List<List<u8>>) {
-  claim 1 <= result.0 <= reach
-  claim are_blocks_of(result.1, all_errors(curves.last_strays(result.0, highest), plan))
-  claim step.framed(result.1).size == coded_size(curves.last_strays(result.0, highest), plan)
-  claim every other in 1..reach + 1 {
-    step.framed(result.1).size + Int(other < result.0)
-      <= coded_size(curves.last_strays(other, highest), plan)
-  }
-
-  var best_steps = 1, best = encode_errors(curves.last_strays(1, highest), plan)
-  for steps in 2..reach + 1 {
-    invariant 1 <= best_steps < steps
-
-    blocks = encode_errors(curves.last_strays(steps, highest), plan)
-    if step.framed_size(blocks) < step.framed_size(best) { (best_steps, best) = (steps, blocks) }
-  }
-
-  (best_steps, best)
-}
-
-fn encode_errors<W: Word>(changes: [W], plan: Plan) -> List<List<u8>> {
-  claim are_blocks_of(result, all_errors(changes, plan))
-
-  parallel.filled_by(block_count(plan.point_count()), k => encode_block(changes, plan, k))
-}
-
-fn encode_block<W: Word>(changes: [W], plan: Plan, k: Size) -> List<u8> {
-  claim block.is_block(result, block.errors_of_block(all_errors(changes, plan), k))
-
-  start = k * block.max_errors
-  errors =
-    prediction.errors(changes, plan, start, min(start + block.max_errors, plan.point_count()))
-  block.encode(errors)
-}
-
-// Returns false unless the blocks hold just that many errors.
-fn decode_errors<W: Word>(blocks: [[u8]], edit errors: [W]) -> Bool {
-  claim every wanted: List<W> {
-    if wanted.size == errors.size and are_blocks_of(blocks, wanted) {
-      result and identical(errors, wanted[..])
-    }
-  }
-
-  if blocks.size != block_count(errors.size) { return false }
-  var are_valid = List.filled(blocks.size.ceil_div(block.blocks_at_once), false)
-  parallel.each_index(are_valid.size, k => {
-    invariant every wanted: List<W> {
-      if wanted.size == errors.size and are_blocks_of(blocks, wanted) {
-        (every j in 0..k { are_valid[j] })
-          and every i in 0..min(k * block.blocks_at_once * block.max_errors, errors.size) {
-            identical(errors[i], wanted[i])
-          }
-      }
-    }
-
-    some_blocks = blocks.chunk_up_to(k, block.blocks_at_once)
-    edit some_errors = errors.chunk_up_to(k, block.blocks_at_once * block.max_errors)
-    is_valid = block.decode(some_blocks, edit some_errors)
-    prove every wanted: List<W> {
-      if wanted.size == (old errors).size and are_blocks_of(blocks, wanted) {
-        is_valid and every i in 0..some_errors.size {
-          identical(some_errors[i], wanted[k * block.blocks_at_once * block.max_errors + i])
-        }
-      }
-    } by {
-      blocks_give_their_errors(blocks, wanted, k, some_blocks, some_errors, is_valid)
-    }
-
-    are_valid[k] = is_valid
-  })
-
-  not are_valid.has(false)
-}
-
-fn block_count(point_count: Size) -> Size { point_count.ceil_div(block.max_errors) }
 fn width_of<W: Word>() -> u8 { u8(W.width) }

@@ -1,4 +1,5 @@
 import random
+import ./src/block
 
 fn triangle() -> Plan { Plan.new([0, 0, 0], [(0, 1), (1, 2), (2, 0)]) }
 

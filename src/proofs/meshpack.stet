@@ -1,15 +1,6 @@
 // The words and lemmas for meshpack.stet's proofs, which join those of the other modules.
 part of meshpack
 
-spec fn are_blocks_of<W: Word>(blocks: [List<u8>], errors: [W]) -> Bool {
-  opaque
-
-  claim if result { blocks.size == errors.size.ceil_div(block.max_errors) }
-
-  blocks.size == errors.size.ceil_div(block.max_errors)
-    and every k in 0..blocks.size { block.is_block(blocks[k], block.errors_of_block(errors, k)) }
-}
-
 // The values' changes in visiting order, with a zero after them.
 spec fn changes_of<T: Value>(
   values: [T],
@@ -77,15 +68,6 @@ spec fn are_errors_of<T: Value>(
     )
 }
 
-spec fn all_errors<W: Word>(found: [W], plan: Plan) -> [W] {
-  opaque
-
-  claim prediction.are_errors(result, found, 0, plan.predictors)
-
-  range_list(0, plan.predictors.size)
-    .map(position => prediction.error_at(found, position, plan.predictors[position]))
-}
-
 proof fn step_is_packed<T: Value>(
   packed: [u8],
   values: [T],
@@ -97,41 +79,15 @@ proof fn step_is_packed<T: Value>(
 ) {
   spec steps = header.kind.look()
   spec errors =
-    all_errors(curves.strays_of(changes_of(values, plan, steps == 0, last), steps), plan)
+    coding.all_errors(curves.strays_of(changes_of(values, plan, steps == 0, last), steps), plan)
 
   require values.size == plan.order.size
-  require are_blocks_of(blocks, errors), step.is_step(packed, header, blocks)
+  require coding.are_blocks_of(blocks, errors), step.is_step(packed, header, blocks)
 
   claim is_packed(packed, values, plan, header, last, curves)
 
   prove are_errors_of(errors, values, plan, steps, last, curves) by {
     unfold are_errors_of(errors, values, plan, steps, last, curves)
-  }
-}
-
-proof fn blocks_give_their_errors<W: Word>(
-  blocks: [List<u8>],
-  wanted: [W],
-  k: Int,
-  some_blocks: [List<u8>],
-  found: [W],
-  is_valid: Bool,
-) {
-  spec first = k * block.blocks_at_once
-  spec start = first * block.max_errors
-
-  require are_blocks_of(blocks, wanted), 0 <= first < blocks.size
-  require some_blocks == blocks[first..min(first + block.blocks_at_once, blocks.size)]
-  require found.size == min(block.blocks_at_once * block.max_errors, wanted.size - start)
-  require is_valid or not block.could_hold<W>(some_blocks, found.size)
-  require not is_valid
-    or every j, bytes in some_blocks { block.is_decoded(bytes, block.errors_of_block(found, j)) }
-
-  claim is_valid and every i in 0..found.size { identical(found[i], wanted[start + i]) }
-
-  prove every i in 0..found.size { identical(found[i], wanted[start + i]) } by {
-    j = i / block.max_errors
-    unfold block.is_decoded(some_blocks[j], block.errors_of_block(found, j))
   }
 }
 
