@@ -1,23 +1,6 @@
-// The words and lemmas for meshpack.stet's proofs, which join those of the other modules.
+// The lemmas that join the other modules' proofs, and the spec functions that only lemmas and
+// invariants need. Those that say what a claim means are in src/specs/meshpack.stet.
 part of meshpack
-
-// The values' changes in visiting order, with a zero after them.
-spec fn changes_of<T: Value>(
-  values: [T],
-  plan: Plan,
-  is_key: Bool,
-  last: [T.Integer],
-) -> [T.Integer] {
-  opaque
-
-  require values.size == plan.order.size
-  claim ends_with_zero(result, values.size)
-  claim changes.are_changes(result[..values.size], values, plan.order, is_key, last)
-
-  plan.order.map(
-    number => values[number].to_ordered().minus(changes.previous(last, is_key, number))
-  ) + [T.Integer.narrow(0)]
-}
 
 proof fn changes_are_unique<T: Value>(
   found: [T.Integer],
@@ -29,43 +12,6 @@ proof fn changes_are_unique<T: Value>(
   require values.size == plan.order.size, ends_with_zero(found, values.size)
   require changes.are_changes(found[..values.size], values, plan.order, is_key, last)
   claim identical(found, changes_of(values, plan, is_key, last))
-}
-
-// These are what the earlier curves become after a step of these values.
-spec fn have_moved_on<T: Value>(
-  curves: Curves<T.Integer>,
-  earlier: Curves<T.Integer>,
-  values: [T],
-  plan: Plan,
-  is_key: Bool,
-  last: [T.Integer],
-) -> Bool {
-  values.size == plan.order.size
-    and if is_key {
-      curves.reach() == 1
-    } else {
-      curves.come_after(earlier, changes_of(values, plan, false, last))
-    }
-}
-
-// These are what's left of the values' strays once they're predicted.
-spec fn are_errors_of<T: Value>(
-  errors: [T.Integer],
-  values: [T],
-  plan: Plan,
-  steps: Int,
-  last: [T.Integer],
-  curves: Curves<T.Integer>,
-) -> Bool {
-  opaque
-
-  values.size == plan.order.size
-    and prediction.are_errors(
-      errors,
-      curves.strays_of(changes_of(values, plan, steps == 0, last), steps),
-      0,
-      plan.predictors,
-    )
 }
 
 proof fn step_is_packed<T: Value>(
@@ -115,10 +61,6 @@ internal spec fn Packer.next_number(self) -> Int { @next.number }
 
 internal spec fn Unpacker.due_number(self) -> Int? { @due }
 internal spec fn Packer.has_plan(self, plan: Plan) -> Bool { identical(@plan, plan) }
-
-internal spec fn Packer.takes(self, values: [T], number: u32?) -> Bool {
-  values.size == @plan.order.size and not (number is some(given) and given < @next.number)
-}
 
 // Both have this plan. The packer's next step is expected, and follows the unpacker's last, or is a
 // key step that needn't.
