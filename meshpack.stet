@@ -330,48 +330,77 @@ pub fn Unpacker.unpack_into(edit self, packed: [u8], edit values: List<T>) fails
   }
 
   step.Step { header, blocks, checksum } = step.parse(packed)
+  @check_field(header)
+  @check_number(header.stamp)
+  if not @may_come_next(header.kind) { fail :out_of_order }
+  look_back = header.look_back()
+  if not @can_reach(look_back) { fail :damaged }
+  if not coding.decode_errors(blocks, edit @changes[..@plan.point_count()]) { fail :damaged }
+
+  // Nothing is refused from here on.
+  @rebuild_values(look_back, edit values)
+  @last_checksum = checksum
+  @due = header.stamp.map(stamp => stamp.label.number + 1)
+}
+
+fn Unpacker.check_field(self, header: Header) fails UnpackError {
   if header.width != width_of<T.Integer>() { fail :wrong_width(header.width) }
   if header.fingerprint != @plan.fingerprint { fail :wrong_mesh }
   if header.stamp?.label is some(label) and label.name != @name { fail :wrong_field(label.name) }
-  if @due is some(due) {
-    label = header.stamp?.label else fail :out_of_order
-    if label.number != due and label.number - header.skipped() != due {
-      fail :wrong_number(due, label.number)
+}
+
+fn Unpacker.check_number(self, stamp: Stamp?) fails UnpackError {
+  due = @due else return
+  Stamp { label, skipped, .. } = stamp else fail :out_of_order
+  if label.number != due and label.number - skipped != due { fail :wrong_number(due, label.number) }
+}
+
+// A tie has to be the last step's checksum. But a reader that has no number to go by can start at
+// any key step.
+fn Unpacker.may_come_next(self, kind: Kind) -> Bool {
+  match kind {
+    :untied_key => true
+    :tied_key(tie) => @due is none or tie == @last_checksum
+    :delta(tie, _) => tie == @last_checksum
+  }
+}
+
+// Only a key step can change the depth, and no step can look back beyond one.
+fn Unpacker.can_reach(self, look_back: LookBack) -> Bool {
+  look_back.steps == 0 or look_back.depth == @curves.depth and look_back.steps <= @curves.reach()
+}
+
+// Turns the errors that were just decoded into strays, then changes and then values, and keeps what
+// the next step will look back on.
+fn Unpacker.rebuild_values(edit self, look_back: LookBack, edit values: List<T>) {
+  spec errors = old @changes
+  spec count = errors.size - 1
+
+  proved require @can_reach(look_back)
+  claim @curves.depth == look_back.depth
+  claim @curves.reach() <= if look_back.steps == 0 { 1 } else { (old @curves).reach() + 1 }
+  claim every wanted: List<T> {
+    if are_errors_of(errors[..count], wanted, @plan, look_back.steps, old @last, old @curves) {
+      identical(values, wanted) and @has_taken_in(wanted, look_back.steps == 0, old self)
     }
   }
 
-  starts_afresh = header.kind.tie() is none or header.kind.is_key() and @due is none
-  if not starts_afresh and header.kind.tie() != @last_checksum { fail :out_of_order }
-
-  LookBack { depth, steps } = header.look_back()
-  if steps > 0 and (depth != @curves.depth or steps > @curves.reach()) { fail :damaged }
-  if not coding.decode_errors(blocks, edit @changes[..@plan.point_count()]) { fail :damaged }
-  spec errors = @changes
-
+  LookBack { depth, steps } = look_back
+  is_key = steps == 0
   prediction.restore(edit @changes, @plan)
-  if steps == 0 { @curves = Curves.new(depth) } else { @curves.follow(steps, edit @changes) }
+  if is_key { @curves = Curves.new(depth) } else { @curves.follow(steps, edit @changes) }
   spec found = @changes
-  @last_checksum = checksum
-  @due = header.stamp.map(stamp => stamp.label.number + 1)
   values.truncate(@last.size)
   values.grow_to(@last.size, T.from_ordered(T.Integer.narrow(0)))
-  changes.apply(edit @changes[..@last.size], @plan, header.kind.is_key(), edit @last, edit values)
+  changes.apply(edit @changes[..@last.size], @plan, is_key, edit @last, edit values)
   prove every wanted: List<T> {
-    if (old self).is_next(packed, wanted) {
-      identical(values, wanted) and @has_taken_in(wanted, steps == 0, old self)
+    if are_errors_of(errors[..count], wanted, @plan, steps, old @last, old @curves) {
+      identical(values, wanted) and @has_taken_in(wanted, is_key, old self)
     }
   } by {
     strays_are_rebuilt(wanted, errors, @plan, steps, old @last, old @curves)
-    prove identical(found[..], changes_of(wanted, @plan, steps == 0, old @last))
-    changes.values_come_back(
-      wanted,
-      values,
-      @last,
-      found[..@last.size],
-      @plan,
-      steps == 0,
-      old @last,
-    )
+    prove identical(found[..], changes_of(wanted, @plan, is_key, old @last))
+    changes.values_come_back(wanted, values, @last, found[..count], @plan, is_key, old @last)
   }
 }
 
