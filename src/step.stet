@@ -47,6 +47,7 @@ table Layout | signature: Str | has_label: Bool | has_skip_count: Bool
   unlabeled       | "MPK1" | false | false | :crc
 }
 
+const signature_size = 4
 const checksum_size = 8
 
 // Where the depth and the mark of a tied key step go in the look's byte.
@@ -228,13 +229,20 @@ pub fn parse(bytes: [u8]) -> Step fails UnpackError {
     }
   }
 
-  layout = Layout.all.first_where(known => bytes.starts_with(known.signature)) else fail :not_a_step
-  (start, end) = (layout.signature.size, bytes.size - checksum_size)
+  layout = layout_of(bytes) else fail :not_a_step
+  (start, end) = (signature_size, bytes.size - checksum_size)
   if end < start { fail :damaged }
   checksum = bytes.load_le64(end)
   if checksum != checksum_of(bytes[..end], layout.checksum_type) { fail :damaged }
 
   parse_body(bytes[start..end], layout, checksum) catch cursor.Error(_) { fail :damaged }
+}
+
+fn layout_of(bytes: [u8]) -> Layout? {
+  claim (result is not none) == has_signature(bytes)
+  claim if result is some(layout) { has_layout(bytes, layout) }
+
+  Layout.all.first_where(layout => bytes.starts_with(layout.signature))
 }
 
 fn parse_body(body: [u8], layout: Layout, checksum: u64) -> Step {

@@ -24,6 +24,17 @@ const name_at = number_bytes + name_length_bytes
 const per_depth = 16
 const for_tied_key = 128
 
+spec fn has_signature(bytes: [u8]) -> Bool {
+  bytes.get(letter_at) is some('4' | 'T' | '1' | '2' | 'S') and bytes[..letter_at] == "MPK".bytes
+}
+
+spec fn has_layout(bytes: [u8], layout: Layout) -> Bool {
+  letter = bytes.get(letter_at) else return false
+  layout.has_label == (letter != '1')
+    and layout.has_skip_count == (letter is 'S' | 'T')
+    and (layout.checksum_type is :hash) == (letter is '4' | 'T')
+}
+
 // The bytes begin with a signature, and end with the checksum of all the others.
 pub spec fn is_intact(bytes: [u8]) -> Bool {
   end = bytes.size - checksum_bytes
