@@ -148,7 +148,7 @@ fn Packer.pack_skipping(edit self, values: [T], skipped: u32) -> List<u8> {
   is_key = @next_kind.is_key()
   changes.find(values, @plan, is_key, edit @last, edit @grouped, edit @changes[..values.size])
   proof changes_are_unique(@changes, values, @plan, is_key, old @last)
-  (steps, blocks) = if is_key {
+  (look, blocks) = if is_key {
     @curves = Curves.new(@curves.depth)
     (0, coding.encode_errors(@changes, @plan))
   } else {
@@ -161,7 +161,7 @@ fn Packer.pack_skipping(edit self, values: [T], skipped: u32) -> List<u8> {
   header = Header {
     width: width_of<T.Integer>(),
     fingerprint: @plan.fingerprint,
-    kind: @next_kind.with_look(steps),
+    kind: @next_kind.with_look(look),
     stamp: Stamp { label: @next, skipped, depth: @curves.depth, checksum_type: :hash },
   }
 
@@ -385,20 +385,20 @@ fn Unpacker.rebuild_values(edit self, look_back: LookBack, edit values: List<T>)
     }
   }
 
-  LookBack { depth, steps } = look_back
-  is_key = steps == 0
+  LookBack { depth, steps: look } = look_back
+  is_key = look == 0
   prediction.restore(edit @changes, @plan)
-  if is_key { @curves = Curves.new(depth) } else { @curves.follow(steps, edit @changes) }
+  if is_key { @curves = Curves.new(depth) } else { @curves.follow(look, edit @changes) }
   spec found = @changes
   values.truncate(@last.size)
   values.grow_to(@last.size, T.from_ordered(T.Integer.narrow(0)))
   changes.apply(edit @changes[..@last.size], @plan, is_key, edit @last, edit values)
   prove every wanted: List<T> {
-    if are_errors_of(errors[..count], wanted, @plan, steps, old @last, old @curves) {
+    if are_errors_of(errors[..count], wanted, @plan, look, old @last, old @curves) {
       identical(values, wanted) and @has_taken_in(wanted, is_key, old self)
     }
   } by {
-    strays_are_rebuilt(wanted, errors, @plan, steps, old @last, old @curves)
+    strays_are_rebuilt(wanted, errors, @plan, look, old @last, old @curves)
     prove identical(found[..], changes_of(wanted, @plan, is_key, old @last))
     changes.values_come_back(wanted, values, @last, found[..count], @plan, is_key, old @last)
   }

@@ -94,10 +94,10 @@ test "a look beyond the last key step, or a new depth, is damage and changes not
 
     packed = packer.pack(quickening(t))
     for depth in 1..=8 {
-      for steps in 1..=depth {
+      for look in 1..=depth {
         if t == key_number { continue }
-        forged = step.with_look_back(packed, LookBack { depth, steps })
-        if depth != own_depth or steps > t - key_number {
+        forged = step.with_look_back(packed, LookBack { depth, steps: look })
+        if depth != own_depth or look > t - key_number {
           expect unpacker.unpack(forged) fails :damaged
         } else {
           var other = copy unpacker

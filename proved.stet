@@ -192,15 +192,15 @@ pub fn accepted_labels<T: Value>(plan: Plan, name: Str, arrivals: [List<u8>]) ->
 pub fn accepted_looks<T: Value>(plan: Plan, name: Str, arrivals: [List<u8>]) -> List<LookBack> {
   claim succeeds and stay_within_their_runs(result)
 
-  var unpacker = Unpacker<T>.new(plan, name), looks = List<LookBack>()
+  var unpacker = Unpacker<T>.new(plan, name), look_backs = List<LookBack>()
   for packed in arrivals {
-    invariant unpacker.has_read(looks) and stay_within_their_runs(looks)
+    invariant unpacker.has_read(look_backs) and stay_within_their_runs(look_backs)
 
     _ = unpacker.unpack(packed) catch _ { continue }
-    looks.push(look_back_of(packed))
+    look_backs.push(look_back_of(packed))
   }
 
-  looks
+  look_backs
 }
 
 spec fn skipped_by<T: Value>(step: Saved<T>, packer: Packer<T>) -> u32 {
@@ -244,11 +244,11 @@ proof fn numbers_rise<T: Value>(steps: [Saved<T>], plan: Plan, end: Int) {
 }
 
 // No step looks back beyond its depth, the first step or a key step, or on a step of another depth.
-spec fn stay_within_their_runs(looks: [LookBack]) -> Bool {
-  every k, look in looks {
-    look.steps <= min(look.depth, k)
-      and (every j in k - look.steps + 1..k { looks[j].steps > 0 })
-      and every j in k - look.steps..k { looks[j].depth == look.depth }
+spec fn stay_within_their_runs(look_backs: [LookBack]) -> Bool {
+  every k, look_back in look_backs {
+    look_back.steps <= min(look_back.depth, k)
+      and (every j in k - look_back.steps + 1..k { look_backs[j].steps > 0 })
+      and every j in k - look_back.steps..k { look_backs[j].depth == look_back.depth }
   }
 }
 

@@ -70,7 +70,7 @@ test "a reader skips a step that claims to look back beyond the key step" {
   forged = format.with_look_back(steps[1], LookBack { depth: 8, steps: 2 })
   expect look_back_of(forged) == LookBack { depth: 8, steps: 2 }
   expect accepted_looks<u64>(plan, "", [steps[0], forged, steps[1], steps[2]])
-      .map(look => look.steps)
+      .map(look_back => look_back.steps)
     == [0, 1, 2]
 }
 

@@ -34,8 +34,8 @@ pub spec fn coded_size<W: Word>(strays: [W], plan: Plan) -> Int {
   step.framed(encode_errors(strays, plan)).size
 }
 
-// Returns the number of steps to look back on that gives the fewest bytes, and its blocks. The
-// curves have just been advanced, and left `highest`.
+// Returns the look that gives the fewest bytes, and its blocks. The curves have just been advanced,
+// and left `highest`.
 pub fn encode_smallest<W: Word>(
   curves: Curves<W>,
   reach: Depth,
@@ -50,15 +50,15 @@ pub fn encode_smallest<W: Word>(
       <= coded_size(curves.last_strays(other, highest), plan)
   }
 
-  var best_steps = 1, best = encode_errors(curves.last_strays(1, highest), plan)
-  for steps in 2..reach + 1 {
-    invariant 1 <= best_steps < steps
+  var best_look = 1, best = encode_errors(curves.last_strays(1, highest), plan)
+  for look in 2..reach + 1 {
+    invariant 1 <= best_look < look
 
-    blocks = encode_errors(curves.last_strays(steps, highest), plan)
-    if step.framed_size(blocks) < step.framed_size(best) { (best_steps, best) = (steps, blocks) }
+    blocks = encode_errors(curves.last_strays(look, highest), plan)
+    if step.framed_size(blocks) < step.framed_size(best) { (best_look, best) = (look, blocks) }
   }
 
-  (best_steps, best)
+  (best_look, best)
 }
 
 pub fn encode_errors<W: Word>(changes: [W], plan: Plan) -> List<List<u8>> {

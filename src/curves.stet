@@ -22,12 +22,12 @@ pub type Curves<W: Word> {
 }
   claim @differences.size < @depth
 
-// How far each point strays, if the next step has these changes and looks back on this many.
-pub spec fn Curves.strays_of(self, changes: [W], steps: Int) -> [W] {
+// How far each point strays, if the next step has these changes and this look.
+pub spec fn Curves.strays_of(self, changes: [W], look: Int) -> [W] {
   claim result.size == changes.size
 
-  if steps <= 1 or steps > @reach() { return changes }
-  less(@strays_of(changes, steps - 1), @differences[steps - 2])
+  if look <= 1 or look > @reach() { return changes }
+  less(@strays_of(changes, look - 1), @differences[look - 2])
 }
 
 spec fn less<W: Word>(now: [W], before: [W]) -> [W] {
@@ -60,9 +60,9 @@ pub spec fn Curves.include(self, other: Curves<W>) -> Bool {
     and every k, difference in other.differences { identical(@differences[k], difference) }
 }
 
-pub proof fn Curves.strays_end_with_zero(self, changes: [W], steps: Int) {
+pub proof fn Curves.strays_end_with_zero(self, changes: [W], look: Int) {
   require @are_for(changes.size - 1), ends_with_zero(changes, changes.size - 1)
-  claim ends_with_zero(@strays_of(changes, steps), changes.size - 1)
+  claim ends_with_zero(@strays_of(changes, look), changes.size - 1)
 }
 
 // The curves just after a key step.
@@ -79,8 +79,8 @@ pub fn Curves.advance(edit self, edit changes: List<W>) {
   proved require @are_for(changes.size - 1) and ends_with_zero(changes, changes.size - 1)
   claim @are_for(count) and ends_with_zero(changes, count)
   claim @come_after(old self, old changes)
-  claim every steps in 1..(old self).reach() + 1 {
-    identical(@last_strays(steps, changes), (old self).strays_of(old changes, steps))
+  claim every look in 1..(old self).reach() + 1 {
+    identical(@last_strays(look, changes), (old self).strays_of(old changes, look))
   }
 
   for k, edit difference in @differences {
@@ -93,29 +93,29 @@ pub fn Curves.advance(edit self, edit changes: List<W>) {
   if @reach() < @depth { @differences.push(changes) }
 }
 
-// How far the last step strayed, had it looked back on this many. `highest` is what `advance` left.
-pub fn Curves.last_strays(self, steps: Depth, highest: [W]) -> [W] {
-  if steps <= @differences.size { @differences[steps - 1] } else { highest }
+// How far the last step strayed, if it had this look. `highest` is what `advance` left.
+pub fn Curves.last_strays(self, look: Depth, highest: [W]) -> [W] {
+  if look <= @differences.size { @differences[look - 1] } else { highest }
 }
 
-// Moves on by a step that looked back on this many, and replaces its strays by its changes.
-pub fn Curves.follow(edit self, steps: Depth, edit strays: List<W>) {
+// Moves on by a step that had this look, and replaces its strays by its changes.
+pub fn Curves.follow(edit self, look: Depth, edit strays: List<W>) {
   spec count = (old strays).size - 1
 
-  proved require steps <= @reach()
+  proved require look <= @reach()
   proved require @are_for(strays.size - 1) and ends_with_zero(strays, strays.size - 1)
   claim @are_for(count) and ends_with_zero(strays, count) and @come_after(old self, strays)
 
   // Any changes come back from their strays.
   claim every changes: List<W> {
-    if identical((old self).strays_of(changes, steps), (old strays)[..]) {
+    if identical((old self).strays_of(changes, look), (old strays)[..]) {
       identical(strays, changes)
     }
   }
 
-  for k, difference in reverse @differences[..steps - 1] {
+  for k, difference in reverse @differences[..look - 1] {
     invariant every changes: List<W> {
-      if identical(@strays_of(changes, steps), (old strays)[..]) {
+      if identical(@strays_of(changes, look), (old strays)[..]) {
         identical(@strays_of(changes, k + 1), strays[..])
       }
     }

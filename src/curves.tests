@@ -26,9 +26,9 @@ fn expect_plain_strays<W: Word + Equal>(depth: Depth, count: Size, step_count: S
     writer.advance(edit highest)
     for k, strays in expected { expect writer.last_strays(k + 1, highest) == strays }
 
-    steps = 1 + rng.below(expected.size)
-    var found = copy expected[steps - 1]
-    reader.follow(steps, edit found)
+    look = 1 + rng.below(expected.size)
+    var found = copy expected[look - 1]
+    reader.follow(look, edit found)
     expect found == expected[0]
     for i in 0..count { pasts[i].push(now[i]) }
   }

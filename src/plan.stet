@@ -32,14 +32,14 @@ pub type Plan {
 
   // A point is predicted only from points that are decoded before it, or else from nothing.
   claim @predictors.size == @order.size
-  claim look_back(@predictors)
+  claim come_earlier(@predictors)
 
   // That also holds when they're read as offsets, and when regions are unpacked side by side.
   claim is_timetable(@regions, @predictors)
 
 pub Plan is Equal
 
-pub spec fn look_back(predictors: [Predictors]) -> Bool {
+pub spec fn come_earlier(predictors: [Predictors]) -> Bool {
   every position in 0..predictors.size {
     every chosen in predictors[position] { chosen < position or chosen == predictors.size }
   }
@@ -146,7 +146,7 @@ fn choose_all(
 ) -> List<Predictors> {
   proved require order.size == mesh.materials.size and is_inverse(positions, order)
   proved require mesh.adjacency.is_of(connections)
-  claim result.size == order.size and look_back(result)
+  claim result.size == order.size and come_earlier(result)
   claim every position, predictors in result {
     are_well_chosen(predictors, position, order, mesh.materials, connections)
   }

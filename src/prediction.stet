@@ -8,7 +8,7 @@ part proofs/prediction
 import parallel
 import ./loops { in_runs }
 import ./ordered { Word, wrapped }
-import ./plan { Plan, Predictors, look_back }
+import ./plan { Plan, Predictors, come_earlier }
 import ./regions {
   Offsets, Region, are_in_order, end_of, is_timetable, is_waiting, may_start, stand_for,
   window_size,
@@ -122,7 +122,7 @@ pub fn restore<W: Word>(edit changes: [W], plan: Plan) {
 pub spec fn restored<W: Word>(errors: [W], predictors: [Predictors]) -> [W] {
   opaque
 
-  require errors.size == predictors.size + 1, look_back(predictors)
+  require errors.size == predictors.size + 1, come_earlier(predictors)
   claim result.size == errors.size and identical(result[predictors.size], errors[predictors.size])
   claim are_errors(errors[..predictors.size], result, 0, predictors)
 
@@ -147,7 +147,7 @@ pub spec fn restored<W: Word>(errors: [W], predictors: [Predictors]) -> [W] {
 pub proof fn changes_come_back<W: Word>(changes: [W], errors: [W], predictors: [Predictors]) {
   spec count = predictors.size
 
-  require look_back(predictors), changes.size == count + 1, errors.size == count + 1
+  require come_earlier(predictors), changes.size == count + 1, errors.size == count + 1
   require are_errors(errors[..count], changes, 0, predictors),
     identical(errors[count], changes[count])
 
@@ -203,7 +203,7 @@ inline fn restore_region<W: Word>(
   spec was_ready = is_part_ready(old part, goal, region, predictors, from, to)
 
   proved require from <= to and region.entrance < region.end <= predictors.size
-  proved require look_back(predictors) and region.has_true_offsets(predictors)
+  proved require come_earlier(predictors) and region.has_true_offsets(predictors)
   claim if was_ready {
     is_filled_in(part, old part, goal, region.entrance, region.reached(from), region.reached(to))
   }

@@ -92,7 +92,7 @@ pub data Label { name: Text, number: StepNumber }
 // The most earlier steps that a step may look back on.
 pub type Depth = Int where 1 <= it <= 8
 
-// The depth that a step was packed at, and how many earlier steps it looked back on.
+// The depth that a step was packed at, and its look. Users know the look as `steps`.
 pub data LookBack { depth: Depth, steps: Int } where 0 <= steps <= depth
 
 // How a step depends on those before it. No look is greater than the greatest depth.

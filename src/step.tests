@@ -150,20 +150,20 @@ test "nor does it excuse a wrong label" {
 }
 
 test "nor a look beyond the depth, a depth over 1 with no label, or a tie that can't be" {
-  (start, depth, steps) = (each("MPK1", "MPK2", "MPK4"), each(1..=8), each(0..16))
+  (start, depth, look) = (each("MPK1", "MPK2", "MPK4"), each(1..=8), each(0..16))
   (is_labeled, is_tied) = (start != "MPK1", each(false, true))
   bytes = sealed(concat([
     start,
     [64],
     u64(5).le_bytes(),
-    [u8(128 * Int(is_tied) + 16 * (depth - 1) + steps)],
-    List.filled(if steps > 0 or is_tied { 8 } else { 0 }, u8(6)),
+    [u8(128 * Int(is_tied) + 16 * (depth - 1) + look)],
+    List.filled(if look > 0 or is_tied { 8 } else { 0 }, u8(6)),
     List.filled(if is_labeled { 16 } else { 0 }, u8(0)),
   ]))
 
-  may_be_tied = start == "MPK4" and steps == 0
-  if steps <= depth <= (if is_labeled { 8 } else { 1 }) and (may_be_tied or not is_tied) {
-    expect parse(bytes).header.look_back() == LookBack { depth, steps }
+  may_be_tied = start == "MPK4" and look == 0
+  if look <= depth <= (if is_labeled { 8 } else { 1 }) and (may_be_tied or not is_tied) {
+    expect parse(bytes).header.look_back() == LookBack { depth, steps: look }
   } else {
     expect parse(bytes) fails :damaged
   }

@@ -21,18 +21,18 @@ fn expect_plain_choices(plan: Plan, depth: Depth, run: [Step]) {
   var earlier = List<List<u64>>()
   for t, packed in packed_sample(plan, depth, run, bits => bits) {
     if run[t].is_key { earlier.clear() }
-    choices = List.filled_by(min(earlier.size, depth) + 1, steps => {
-      errors = plain.errors(plan, earlier.last_items(steps), run[t].values)
+    choices = List.filled_by(min(earlier.size, depth) + 1, look => {
+      errors = plain.errors(plan, earlier.last_items(look), run[t].values)
       step.with_blocks(packed, errors.chunks(8192).map(chunk => plain.block(chunk)))
     })
 
-    var steps = if run[t].is_key { 0 } else { 1 }
-    for other in steps..choices.size {
-      if choices[other].size < choices[steps].size { steps = other }
+    var look = if run[t].is_key { 0 } else { 1 }
+    for other in look..choices.size {
+      if choices[other].size < choices[look].size { look = other }
     }
 
-    expect look_back_of(packed) == LookBack { depth, steps }
-    expect packed == choices[steps]
+    expect look_back_of(packed) == LookBack { depth, steps: look }
+    expect packed == choices[look]
     earlier.push(run[t].values)
   }
 }

@@ -81,7 +81,9 @@ test "a step that the first version saved has no label" {
 }
 
 test "it has depth 1, and looked back on one step unless it's a key step" {
-  for steps, packed in unlabeled() { expect look_back_of(packed) == LookBack { depth: 1, steps } }
+  for look, packed in unlabeled() {
+    expect look_back_of(packed) == LookBack { depth: 1, steps: look }
+  }
 }
 
 test "a step keeps any name, and grows by just that and 16 bytes" (name: Text) {
@@ -176,7 +178,9 @@ test "with no depth, or depth 1, only signatures and checksums differ from befor
   var packer = each(Packer<F64>.new(four_points()), Packer<F64>.new(four_points(), depth: 1))
   run = [20.0, 21.0].map(value => packer.pack(everywhere(value)))
   expect as_earlier(run) == from_hex(saved)
-  for steps, packed in run { expect look_back_of(packed) == LookBack { depth: 1, steps } }
+  for look, packed in run {
+    expect look_back_of(packed) == LookBack { depth: 1, steps: look }
+  }
 }
 
 // One point's 20, 21, 22 and 23, saved with CRCs. There was a plain restart before the last.
@@ -197,9 +201,9 @@ fn saved_in_tens() -> List<List<u8>> {
 
 test "a new Packer carries on a deep run that was saved with CRCs, and one reader reads it all" {
   (plan, saved) = (Plan.new([0], []), saved_in_tens())
-  for t, steps in [0, 1, 2, 0] {
+  for t, look in [0, 1, 2, 0] {
     expect label_of(saved[t])?.number == 10 * t
-    expect look_back_of(saved[t]) == LookBack { depth: 8, steps }
+    expect look_back_of(saved[t]) == LookBack { depth: 8, steps: look }
   }
 
   var packer = Packer<F64>.new(plan, "temperature", 8)

@@ -23,17 +23,17 @@ proof fn step_is_packed<T: Value>(
   curves: Curves<T.Integer>,
   blocks: List<List<u8>>,
 ) {
-  spec steps = header.kind.look()
+  spec look = header.kind.look()
   spec errors =
-    coding.all_errors(curves.strays_of(changes_of(values, plan, steps == 0, last), steps), plan)
+    coding.all_errors(curves.strays_of(changes_of(values, plan, look == 0, last), look), plan)
 
   require values.size == plan.order.size
   require coding.are_blocks_of(blocks, errors), step.is_step(packed, header, blocks)
 
   claim is_packed(packed, values, plan, header, last, curves)
 
-  prove are_errors_of(errors, values, plan, steps, last, curves) by {
-    unfold are_errors_of(errors, values, plan, steps, last, curves)
+  prove are_errors_of(errors, values, plan, look, last, curves) by {
+    unfold are_errors_of(errors, values, plan, look, last, curves)
   }
 }
 
@@ -41,19 +41,19 @@ proof fn strays_are_rebuilt<T: Value>(
   wanted: [T],
   errors: [T.Integer],
   plan: Plan,
-  steps: Int,
+  look: Int,
   last: [T.Integer],
   curves: Curves<T.Integer>,
 ) {
   spec count = plan.order.size
-  spec strays = curves.strays_of(changes_of(wanted, plan, steps == 0, last), steps)
+  spec strays = curves.strays_of(changes_of(wanted, plan, look == 0, last), look)
 
   require ends_with_zero(errors, count), curves.are_for(count)
-  require are_errors_of(errors[..count], wanted, plan, steps, last, curves)
+  require are_errors_of(errors[..count], wanted, plan, look, last, curves)
 
   claim wanted.size == count and identical(prediction.restored(errors, plan.predictors), strays)
 
-  curves.strays_end_with_zero(changes_of(wanted, plan, steps == 0, last), steps)
+  curves.strays_end_with_zero(changes_of(wanted, plan, look == 0, last), look)
   prediction.changes_come_back(strays, errors, plan.predictors)
 }
 
@@ -94,12 +94,12 @@ internal proof fn Unpacker.expects_step(
 
 // The steps within reach are the last of these, are of one depth, and have no key step after the
 // first.
-internal spec fn Unpacker.has_read(self, looks: [LookBack]) -> Bool {
-  start = looks.size - @curves.reach()
+internal spec fn Unpacker.has_read(self, look_backs: [LookBack]) -> Bool {
+  start = look_backs.size - @curves.reach()
   @last_checksum is none
     or start >= 0
-      and (every j in start + 1..looks.size { looks[j].steps > 0 })
-      and every j in start..looks.size { looks[j].depth == @curves.depth }
+      and (every j in start + 1..look_backs.size { look_backs[j].steps > 0 })
+      and every j in start..look_backs.size { look_backs[j].depth == @curves.depth }
 }
 
 // Both have this plan and have packed the same steps, and this one's depth is no less.
@@ -133,10 +133,10 @@ internal proof fn Packer.packs_no_larger(
 proof fn Packer.has_the_same_choices(self, other: Packer<T>, plan: Plan, values: [T]) {
   require @knows_as_much_as(other, plan)
   claim if values.size == plan.order.size {
-    every steps in 0..other.curves.reach() + 1 {
+    every look in 0..other.curves.reach() + 1 {
       identical(
-        @curves.strays_of(changes_of(values, plan, steps == 0, @last), steps),
-        other.curves.strays_of(changes_of(values, plan, steps == 0, @last), steps),
+        @curves.strays_of(changes_of(values, plan, look == 0, @last), look),
+        other.curves.strays_of(changes_of(values, plan, look == 0, @last), look),
       )
     }
   }

@@ -212,7 +212,7 @@ proof fn errors_ignore_later_points<W: Word>(
   predictors: [Predictors],
   position: Int,
 ) {
-  require look_back(predictors),
+  require come_earlier(predictors),
     0 <= position < predictors.size,
     before.size == predictors.size + 1,
     changes.size == before.size

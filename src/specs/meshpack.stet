@@ -58,21 +58,20 @@ spec fn Packer.may_write(self, header: Header, skipped: u32) -> Bool {
     and is_allowed(header.look_back(), @curves)
 }
 
-// The size of the next step, if it had these values, looked back on this many and skipped no
-// number.
-spec fn Packer.size_with(self, values: [T], steps: Int) -> Int {
+// The size of the next step, if it had these values and this look, and skipped no number.
+spec fn Packer.size_with(self, values: [T], look: Int) -> Int {
   require values.size == @plan.order.size
 
-  strays = @curves.strays_of(changes_of(values, @plan, steps == 0, @last), steps)
+  strays = @curves.strays_of(changes_of(values, @plan, look == 0, @last), look)
   step.overhead(@next_kind is not :untied_key, @next) + coding.coded_size(strays, @plan)
 }
 
-spec fn Packer.is_best(self, values: [T], steps: Int) -> Bool {
+spec fn Packer.is_best(self, values: [T], look: Int) -> Bool {
   require values.size == @plan.order.size
 
-  steps == 0 or every other in 1..@curves.reach() + 1 {
-    @size_with(values, steps) < @size_with(values, other)
-      or steps <= other and @size_with(values, steps) == @size_with(values, other)
+  look == 0 or every other in 1..@curves.reach() + 1 {
+    @size_with(values, look) < @size_with(values, other)
+      or look <= other and @size_with(values, look) == @size_with(values, other)
   }
 }
 
@@ -211,7 +210,7 @@ spec fn are_errors_of<T: Value>(
   errors: [T.Integer],
   values: [T],
   plan: Plan,
-  steps: Int,
+  look: Int,
   last: [T.Integer],
   curves: Curves<T.Integer>,
 ) -> Bool {
@@ -220,7 +219,7 @@ spec fn are_errors_of<T: Value>(
   values.size == plan.order.size
     and prediction.are_errors(
       errors,
-      curves.strays_of(changes_of(values, plan, steps == 0, last), steps),
+      curves.strays_of(changes_of(values, plan, look == 0, last), look),
       0,
       plan.predictors,
     )
