@@ -112,7 +112,7 @@ pub fn Packer.pack(edit self, values: [T]) -> List<u8> fails WrongValueCount {
   claim if succeeds { @has_just_packed(result, values, 0, old self) }
 
   @check_count(values)
-  @pack_skipping(values, 0)
+  @pack_next(values, 0)
 }
 
 // The same, but gives the step a number, from which the counting goes on. That can be the one that
@@ -133,7 +133,7 @@ pub fn Packer.pack_numbered(edit self, values: [T], number: u32) -> List<u8>
 
   @check_count(values)
   if number < @next.number { fail NumberTooSmall { least: @next.number, number } }
-  @pack_skipping(values, u32(number - @next.number))
+  @pack_next(values, u32(number - @next.number))
 }
 
 fn Packer.check_count(self, values: [T]) fails WrongValueCount {
@@ -141,7 +141,8 @@ fn Packer.check_count(self, values: [T]) fails WrongValueCount {
   if values.size != points { fail WrongValueCount { points, values: values.size } }
 }
 
-fn Packer.pack_skipping(edit self, values: [T], skipped: u32) -> List<u8> {
+// Packs the next step, whose number is `skipped` more than the one that it would have had.
+fn Packer.pack_next(edit self, values: [T], skipped: u32) -> List<u8> {
   proved require values.size == @plan.point_count()
   claim @has_just_packed(result, values, skipped, old self)
 

@@ -1,20 +1,21 @@
 // The rules that span several calls. This file is only here for their proofs, and the package's
 // users can't import it.
 import ./meshpack { Depth, Label, LookBack, Packer, Plan, Unpacker, Value, label_of, look_back_of }
-import ./src/step as format
+import ./src/step
 
-pub data Saved<T: Value> { values: List<T>, is_key: Bool, number: u32? = none }
+// What a caller asks of one step: its values, whether to restart before it, and any number for it.
+pub data Request<T: Value> { values: List<T>, is_key: Bool, number: u32? = none }
 
-fn pack<T: Value>(edit packer: Packer<T>, step: Saved<T>) -> List<u8> {
-  claim succeeds == (old packer).takes(step.values, step.number)
+fn pack<T: Value>(edit packer: Packer<T>, request: Request<T>) -> List<u8> {
+  claim succeeds == (old packer).takes(request.values, request.number)
   claim if succeeds {
-    packer.has_just_packed(result, step.values, skipped_by(step, old packer), old packer)
+    packer.has_just_packed(result, request.values, skipped_by(request, old packer), old packer)
   }
 
-  if step.number is some(number) {
-    packer.pack_numbered(step.values, number)
+  if request.number is some(number) {
+    packer.pack_numbered(request.values, number)
   } else {
-    packer.pack(step.values)
+    packer.pack(request.values)
   }
 }
 
@@ -23,27 +24,28 @@ pub fn round_trip<T: Value>(
   plan: Plan,
   name: Str,
   depth: Depth,
-  steps: [Saved<T>],
+  requests: [Request<T>],
 ) -> List<List<T>> {
-  claim succeeds == are_fit(steps, plan)
+  claim succeeds == are_fit(requests, plan)
   claim if succeeds {
-    result.size == steps.size and every k, step in steps { identical(result[k], step.values) }
+    result.size == requests.size
+      and every k, request in requests { identical(result[k], request.values) }
   }
 
   var packer = Packer<T>.new(plan, name, depth)
   var unpacker = Unpacker<T>.new(plan, name)
   var found = List<List<T>>()
-  for k, step in steps {
+  for k, request in requests {
     invariant unpacker.can_follow(packer, plan)
-    invariant packer.next_number() == number_of(steps, k - 1) + 1
+    invariant packer.next_number() == number_of(requests, k - 1) + 1
     invariant found.size == k and every j in 0..k {
-      identical(found[j], steps[j].values) and is_fit(steps, j, plan)
+      identical(found[j], requests[j].values) and is_fit(requests, j, plan)
     }
 
-    if step.is_key { packer.restart() }
+    if request.is_key { packer.restart() }
     spec earlier = packer
-    packed = pack(edit packer, step)
-    proof unpacker.expects_step(earlier, plan, packed, step.values)
+    packed = pack(edit packer, request)
+    proof unpacker.expects_step(earlier, plan, packed, request.values)
     found.push(unpacker.unpack(packed))
   }
 
@@ -56,32 +58,32 @@ pub fn savings<T: Value>(
   name: Str,
   less: Depth,
   more: Depth,
-  steps: [Saved<T>],
+  requests: [Request<T>],
 ) -> List<Int> {
   require less <= more
-  claim succeeds == are_fit(steps, plan)
+  claim succeeds == are_fit(requests, plan)
   claim if succeeds {
-    result.size == steps.size and every saving in result { saving >= 0 }
+    result.size == requests.size and every saving in result { saving >= 0 }
   }
 
   var shallow = Packer<T>.new(plan, name, less), deep = Packer<T>.new(plan, name, more)
   var found = List<Int>()
-  for k, step in steps {
+  for k, request in requests {
     invariant deep.knows_as_much_as(shallow, plan)
-    invariant deep.next_number() == number_of(steps, k - 1) + 1
+    invariant deep.next_number() == number_of(requests, k - 1) + 1
 
-    if step.is_key {
+    if request.is_key {
       shallow.restart()
       deep.restart()
     }
 
     spec earlier = (shallow, deep)
-    (larger, smaller) = (pack(edit shallow, step), pack(edit deep, step))
+    (larger, smaller) = (pack(edit shallow, request), pack(edit deep, request))
     proof earlier.1.packs_no_larger(
       earlier.0,
       plan,
-      step.values,
-      skipped_by(step, earlier.0),
+      request.values,
+      skipped_by(request, earlier.0),
       smaller,
       larger,
     )
@@ -96,20 +98,22 @@ pub fn packed_run<T: Value>(
   plan: Plan,
   name: Str,
   depth: Depth,
-  steps: [Saved<T>],
+  requests: [Request<T>],
 ) -> List<List<u8>> {
-  claim succeeds == are_fit(steps, plan)
-  claim if succeeds { result.size == steps.size and are_numbered(result, steps) }
+  claim succeeds == are_fit(requests, plan)
+  claim if succeeds {
+    result.size == requests.size and are_numbered(result, requests)
+  }
 
   var packer = Packer<T>.new(plan, name, depth), run = List<List<u8>>()
-  for k, step in steps {
-    invariant packer.has_plan(plan) and packer.next_number() == number_of(steps, k - 1) + 1
+  for k, request in requests {
+    invariant packer.has_plan(plan) and packer.next_number() == number_of(requests, k - 1) + 1
     invariant run.size == k
-      and are_numbered(run, steps)
-      and every j in 0..k { is_fit(steps, j, plan) }
+      and are_numbered(run, requests)
+      and every j in 0..k { is_fit(requests, j, plan) }
 
-    if step.is_key { packer.restart() }
-    run.push(pack(edit packer, step))
+    if request.is_key { packer.restart() }
+    run.push(pack(edit packer, request))
   }
 
   run
@@ -121,21 +125,21 @@ pub fn accepted_places<T: Value>(
   plan: Plan,
   name: Str,
   depth: Depth,
-  steps: [Saved<T>],
+  requests: [Request<T>],
   arrivals: [Size],
 ) -> List<Size> {
-  require arrivals.all(place => place < steps.size)
-  claim succeeds == are_fit(steps, plan)
+  require arrivals.all(place => place < requests.size)
+  claim succeeds == are_fit(requests, plan)
   claim if succeeds {
     every k in 1..result.size { result[k] == result[k - 1] + 1 }
   }
 
-  run = packed_run(plan, name, depth, steps)
-  proof numbers_rise(steps, plan, steps.size)
+  run = packed_run(plan, name, depth, requests)
+  proof numbers_rise(requests, plan, requests.size)
   var unpacker = Unpacker<T>.new(plan, name), places = List<Size>()
   for place in arrivals {
     invariant if places.last() is some(last) {
-      last < steps.size and unpacker.due_number() == number_of(steps, last) + 1
+      last < requests.size and unpacker.due_number() == number_of(requests, last) + 1
     }
 
     _ = unpacker.unpack(run[place]) catch _ { continue }
@@ -149,14 +153,14 @@ pub fn accepted_places<T: Value>(
 // some other bytes, and then the second step. If it accepts both, this returns the first step.
 pub fn step_replaced<T: Value>(
   edit packer: Packer<T>,
-  first: Saved<T>,
-  second: Saved<T>,
+  first: Request<T>,
+  second: Request<T>,
   edit unpacker: Unpacker<T>,
   other: [u8],
 ) -> List<u8>? {
   // No other run's numbered step can stand in for it, short of having its checksum.
   claim if succeeds and result is some(own) {
-    format.has_label(other, none) or format.checksum_in(other) == format.checksum_in(own)
+    step.has_label(other, none) or step.checksum_in(other) == step.checksum_in(own)
   }
 
   if first.is_key { packer.restart() }
@@ -181,7 +185,7 @@ pub fn accepted_labels<T: Value>(plan: Plan, name: Str, arrivals: [List<u8>]) ->
     _ = unpacker.unpack(packed) catch _ { continue }
     accepted.push(Accepted {
       label: label_of(packed),
-      skipped: format.parse(packed).header.skipped(),
+      skipped: step.parse(packed).header.skipped(),
     })
   }
 
@@ -203,44 +207,45 @@ pub fn accepted_looks<T: Value>(plan: Plan, name: Str, arrivals: [List<u8>]) -> 
   look_backs
 }
 
-spec fn skipped_by<T: Value>(step: Saved<T>, packer: Packer<T>) -> u32 {
-  number = step.number else return 0
+spec fn skipped_by<T: Value>(request: Request<T>, packer: Packer<T>) -> u32 {
+  number = request.number else return 0
   u32(max(number - packer.next_number(), 0))
 }
 
 // The number that step k should have: the one that it's given, or else one more than the last.
-spec fn number_of<T: Value>(steps: [Saved<T>], k: Int) -> Int {
-  step = steps.get(k) else return -1
-  if step.number is some(given) { Int(given) } else { number_of(steps, k - 1) + 1 }
+spec fn number_of<T: Value>(requests: [Request<T>], k: Int) -> Int {
+  request = requests.get(k) else return -1
+  if request.number is some(given) { Int(given) } else { number_of(requests, k - 1) + 1 }
 }
 
 // Step k has a value for each point, and a greater number than the last.
-spec fn is_fit<T: Value>(steps: [Saved<T>], k: Int, plan: Plan) -> Bool {
-  steps.get(k)?.values.size == plan.point_count() and number_of(steps, k) > number_of(steps, k - 1)
+spec fn is_fit<T: Value>(requests: [Request<T>], k: Int, plan: Plan) -> Bool {
+  requests.get(k)?.values.size == plan.point_count()
+    and number_of(requests, k) > number_of(requests, k - 1)
 }
 
-spec fn are_fit<T: Value>(steps: [Saved<T>], plan: Plan) -> Bool {
-  every k in 0..steps.size { is_fit(steps, k, plan) }
+spec fn are_fit<T: Value>(requests: [Request<T>], plan: Plan) -> Bool {
+  every k in 0..requests.size { is_fit(requests, k, plan) }
 }
 
 // Each step says that it has its number, and that it skipped those since the last step's.
-spec fn are_numbered<T: Value>(run: [List<u8>], steps: [Saved<T>]) -> Bool {
+spec fn are_numbered<T: Value>(run: [List<u8>], requests: [Request<T>]) -> Bool {
   every k, packed in run {
-    any header: format.Header {
-      format.has_header(packed, header)
-        and header.stamp?.label.number == number_of(steps, k)
-        and header.skipped() == number_of(steps, k) - number_of(steps, k - 1) - 1
+    any header: step.Header {
+      step.has_header(packed, header)
+        and header.stamp?.label.number == number_of(requests, k)
+        and header.skipped() == number_of(requests, k) - number_of(requests, k - 1) - 1
     }
   }
 }
 
-proof fn numbers_rise<T: Value>(steps: [Saved<T>], plan: Plan, end: Int) {
-  require are_fit(steps, plan), 0 <= end <= steps.size
+proof fn numbers_rise<T: Value>(requests: [Request<T>], plan: Plan, end: Int) {
+  require are_fit(requests, plan), 0 <= end <= requests.size
   claim every k in 0..end {
-    every j in -1..k { number_of(steps, j) < number_of(steps, k) }
+    every j in -1..k { number_of(requests, j) < number_of(requests, k) }
   }
 
-  if end > 0 { numbers_rise(steps, plan, end - 1) }
+  if end > 0 { numbers_rise(requests, plan, end - 1) }
 }
 
 // No step looks back beyond its depth, the first step or a key step, or on a step of another depth.
@@ -265,5 +270,5 @@ spec fn are_consecutive(accepted: [Accepted]) -> Bool {
 
 // Each step that has a name has this one.
 spec fn are_of_field(accepted: [Accepted], name: Str) -> Bool {
-  every step in accepted { step.label is none or step.label?.name == name }
+  every one in accepted { one.label is none or one.label?.name == name }
 }

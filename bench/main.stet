@@ -4,7 +4,7 @@
 import crc
 import io
 import meshpack { Packer, Plan, Unpacker, Value }
-import /src/step as layout
+import /src/step
 import ./tetrahedra { Tetrahedra }
 
 const steps_per_key = 50
@@ -52,13 +52,13 @@ fn write_run(mesh: Tetrahedra, step_count: Size, folder: Path) -> Times {
   plan = timed(edit times.planning, () => Plan.new(mesh.materials, mesh.connections))
   var wide = Packer<F64>.new(plan), doubles = List.filled(plan.point_count(), 0.0)
   var narrow = Packer<F32>.new(plan), singles = List.filled(plan.point_count(), F32(0))
-  for step in 0..step_count {
-    mesh.temperatures(step, edit doubles, edit singles)
-    is_key = step % steps_per_key == 0
+  for number in 0..step_count {
+    mesh.temperatures(number, edit doubles, edit singles)
+    is_key = number % steps_per_key == 0
     packed_doubles = timed(edit times.doubles, () => pack(edit wide, doubles, is_key))
-    io.save("{folder}/{step}.f64", packed_doubles, durable: false)
+    io.save("{folder}/{number}.f64", packed_doubles, durable: false)
     packed_singles = timed(edit times.singles, () => pack(edit narrow, singles, is_key))
-    io.save("{folder}/{step}.f32", packed_singles, durable: false)
+    io.save("{folder}/{number}.f32", packed_singles, durable: false)
 
     byte_count += packed_doubles.size + packed_singles.size
     digest = digest_with(digest_with(digest, packed_doubles), packed_singles)
@@ -70,7 +70,7 @@ fn write_run(mesh: Tetrahedra, step_count: Size, folder: Path) -> Times {
 
 // The digest shows whether two builds made the same plan and coded the errors in the same way.
 fn digest_with(earlier: u64, packed: [u8]) -> u64 {
-  parsed = layout.parse(packed)
+  parsed = step.parse(packed)
   var digest = crc.crc64(earlier, parsed.header.fingerprint.le_bytes())
   for block in parsed.blocks { digest = crc.crc64(digest, block) }
   digest
@@ -88,13 +88,13 @@ fn read_run(mesh: Tetrahedra, step_count: Size, folder: Path) -> Times {
   var narrow = Unpacker<F32>.new(plan), singles = List<F32>()
   var true_doubles = List.filled(plan.point_count(), 0.0)
   var true_singles = List.filled(plan.point_count(), F32(0))
-  for step in 0..step_count {
-    packed_doubles = io.read("{folder}/{step}.f64")
+  for number in 0..step_count {
+    packed_doubles = io.read("{folder}/{number}.f64")
     timed(edit times.doubles, () => wide.unpack_into(packed_doubles, edit doubles))
-    packed_singles = io.read("{folder}/{step}.f32")
+    packed_singles = io.read("{folder}/{number}.f32")
     timed(edit times.singles, () => narrow.unpack_into(packed_singles, edit singles))
 
-    mesh.temperatures(step, edit true_doubles, edit true_singles)
+    mesh.temperatures(number, edit true_doubles, edit true_singles)
     if doubles != true_doubles or singles != true_singles { panic("a step didn't come back") }
   }
 

@@ -62,12 +62,13 @@ pub fn Sample.restated(self, seed: u64) -> Sample {
   Sample { materials: @materials.map(material => ~material), connections }
 }
 
-pub data Step { values: List<u64>, is_key: Bool }
+// The values of a step that hasn't been packed yet, and whether it's to be a key step.
+pub data Snapshot { values: List<u64>, is_key: Bool }
 
 // Twelve steps in which each point's bits follow a polynomial, of a degree up to 8. There may be
 // noise, jumps, repeated steps and further key steps.
-pub fn run(point_count: Size, seed: u64) -> List<Step> {
-  var rng = random.new(seed), steps = List<Step>()
+pub fn run(point_count: Size, seed: u64) -> List<Snapshot> {
+  var rng = random.new(seed), steps = List<Snapshot>()
   (degree, noise_bits, upsets) =
     (rng.below(9), rng.below(3) * rng.below(20), 0.1 * F64(rng.below(3)))
   var factors = List.filled_by(point_count, _ => List.filled_by(degree + 1, _ => rng.next() >> 40))
@@ -84,7 +85,7 @@ pub fn run(point_count: Size, seed: u64) -> List<Step> {
       bits ^ u64(rng.below(1 << noise_bits))
     })
 
-    steps.push(Step { values, is_key: number == 0 or rng.chance(upsets) })
+    steps.push(Snapshot { values, is_key: number == 0 or rng.chance(upsets) })
   }
 
   steps

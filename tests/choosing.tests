@@ -2,22 +2,22 @@
 import meshpack { Depth, LookBack, Packer, Plan, Unpacker, Value, label_of, look_back_of }
 import random
 import /src/plain
-import /src/samples { Step }
+import /src/samples { Snapshot }
 import /src/step
 import ./helpers { pack_run }
 
 fn packed_sample<T: Value>(
   plan: Plan,
   depth: Depth,
-  run: [Step],
+  run: [Snapshot],
   convert: fn(u64) -> T,
 ) -> List<List<u8>> {
   var packer = Packer<T>.new(plan, depth: depth)
   restarts = List.filled_by(run.size, t => t).filter(t => run[t].is_key)
-  pack_run(edit packer, run.map(saved => saved.values.map(convert)), restarts: restarts)
+  pack_run(edit packer, run.map(snapshot => snapshot.values.map(convert)), restarts: restarts)
 }
 
-fn expect_plain_choices(plan: Plan, depth: Depth, run: [Step]) {
+fn expect_plain_choices(plan: Plan, depth: Depth, run: [Snapshot]) {
   var earlier = List<List<u64>>()
   for t, packed in packed_sample(plan, depth, run, bits => bits) {
     if run[t].is_key { earlier.clear() }
@@ -52,14 +52,14 @@ test "a look is chosen for all of a step's blocks together" {
   jump = each(0, 1000)
   run = List.filled_by(3, t => {
     values = List.filled_by(8192 + 100, p => u64(if p < 8192 { min(t, 1) * jump } else { t * p }))
-    Step { values, is_key: t == 0 }
+    Snapshot { values, is_key: t == 0 }
   })
 
   expect look_back_of(packed_sample(plan, 2, run, bits => bits)[2]).steps
     == if jump == 0 { 2 } else { 1 }
 }
 
-fn expect_no_harm_from_depth<T: Value + Equal>(plan: Plan, run: [Step], convert: fn(u64) -> T) {
+fn expect_no_harm_from_depth<T: Value + Equal>(plan: Plan, run: [Snapshot], convert: fn(u64) -> T) {
   var shallower = packed_sample(plan, 1, run, convert)
   for depth in 2..=8 {
     deeper = packed_sample(plan, depth, run, convert)
@@ -86,7 +86,7 @@ test "a greater depth makes no step larger, and each comes back from any key ste
 fn expect_no_harm_from_numbers<T: Value + Equal>(
   plan: Plan,
   depth: Depth,
-  run: [Step],
+  run: [Snapshot],
   seed: u64,
   convert: fn(u64) -> T,
 ) {

@@ -6,9 +6,16 @@ import ./helpers { as_earlier }
 // What the model knows of a step. No two steps hold the same value, so that tells them apart.
 // `follows` is the value of the step that it's tied to, and `least` is the number that it would
 // have had if it hadn't been given one.
-data Saved { packed: List<u8>, value: u64, is_key: Bool, follows: u64?, label: Label?, least: Int }
+data Modeled {
+  packed: List<u8>,
+  value: u64,
+  is_key: Bool,
+  follows: u64?,
+  label: Label?,
+  least: Int,
+}
 
-fn refusal(name: Str, last: Saved?, next: Saved) -> UnpackError? {
+fn refusal(name: Str, last: Modeled?, next: Modeled) -> UnpackError? {
   if next.label is some(label) and label.name != name { return :wrong_field(label.name) }
   if last?.label is some(before) {
     label = next.label else return :out_of_order
@@ -29,8 +36,8 @@ fn run(
   first: u64,
   max_skip: Size,
   edit rng: random.Rng,
-) -> List<Saved> {
-  var packer = Packer<u64>.new(plan, name, depth), steps = List<Saved>()
+) -> List<Modeled> {
+  var packer = Packer<u64>.new(plan, name, depth), steps = List<Modeled>()
   var number = 0, follows: u64? = none
   for value in first..first + 6 {
     var is_key = value == first
@@ -53,7 +60,7 @@ fn run(
       packer.pack_numbered([value], u32(number))
     }
 
-    steps.push(Saved { packed, value, is_key, follows, label: Label { name, number }, least })
+    steps.push(Modeled { packed, value, is_key, follows, label: Label { name, number }, least })
 
     number += 1
     follows = value
@@ -63,9 +70,9 @@ fn run(
 }
 
 // What the model knows of the same steps, if an earlier version had saved them.
-fn from_earlier_version(steps: [Saved], is_labeled: Bool) -> List<Saved> {
-  earlier = as_earlier(steps.map(saved => saved.packed), is_labeled)
-  List.filled_by(steps.size, t => Saved {
+fn from_earlier_version(steps: [Modeled], is_labeled: Bool) -> List<Modeled> {
+  earlier = as_earlier(steps.map(modeled => modeled.packed), is_labeled)
+  List.filled_by(steps.size, t => Modeled {
     ..steps[t],
     packed: earlier[t],
     follows: if steps[t].is_key { none } else { steps[t].follows },
@@ -86,7 +93,7 @@ test "a reader agrees with the model on a mix of fields, runs and versions" (
     + from_earlier_version(run(plan, "", 1, 30, 0, edit rng), false)
     + from_earlier_version(run(plan, "mine", depths[2], 40, max_skip, edit rng), true)
 
-  var reader = Unpacker<u64>.new(plan, "mine"), last: Saved? = none, at = 0
+  var reader = Unpacker<u64>.new(plan, "mine"), last: Modeled? = none, at = 0
   for _ in 0..60 {
     if rng.chance(0.1) {
       reader.restart()
