@@ -32,7 +32,7 @@ pub spec fn previous<W: Word>(last: [W], is_key: Bool, number: Int) -> W {
   if is_key { W.narrow(0) } else { last.get(number) else W.narrow(0) }
 }
 
-// A point that has no predictors is predicted from this extra change.
+// Changes and strays end with an extra zero, which predicts the points that have no predictors.
 pub spec fn ends_with_zero<W: Word>(changes: [W], point_count: Int) -> Bool {
   changes.size - 1 == point_count >= 0 and identical(changes[point_count], W.narrow(0))
 }

@@ -1,4 +1,5 @@
 // Turns a step's strays into blocks, and its blocks back into errors, on all the cores.
+// prediction.stet says how a stray differs from a change.
 part proofs/coding
 
 import parallel
@@ -61,18 +62,17 @@ pub fn encode_smallest<W: Word>(
   (best_look, best)
 }
 
-pub fn encode_errors<W: Word>(changes: [W], plan: Plan) -> List<List<u8>> {
-  claim are_blocks_of(result, all_errors(changes, plan))
+pub fn encode_errors<W: Word>(strays: [W], plan: Plan) -> List<List<u8>> {
+  claim are_blocks_of(result, all_errors(strays, plan))
 
-  parallel.filled_by(block_count(plan.point_count()), k => encode_block(changes, plan, k))
+  parallel.filled_by(block_count(plan.point_count()), k => encode_block(strays, plan, k))
 }
 
-fn encode_block<W: Word>(changes: [W], plan: Plan, k: Size) -> List<u8> {
-  claim block.is_block(result, block.errors_of_block(all_errors(changes, plan), k))
+fn encode_block<W: Word>(strays: [W], plan: Plan, k: Size) -> List<u8> {
+  claim block.is_block(result, block.errors_of_block(all_errors(strays, plan), k))
 
   start = k * block.max_errors
-  errors =
-    prediction.errors(changes, plan, start, min(start + block.max_errors, plan.point_count()))
+  errors = prediction.errors(strays, plan, start, min(start + block.max_errors, plan.point_count()))
   block.encode(errors)
 }
 

@@ -4,7 +4,7 @@
 // k-th difference is just how far the point *strays* from the curve through its last k integers. So
 // the last step's differences stand for all of those curves, and each costs one subtraction.
 //
-// The lists here are laid out as changes are (prediction.stet), and wrap as they do.
+// The lists here are laid out as strays are (prediction.stet), and wrap as they do.
 import parallel
 import ./changes { ends_with_zero }
 import ./ordered { Word }

@@ -9,7 +9,7 @@ import ./regions { Region, SpanSize, is_timetable, large_regions, usual_span_siz
 import ./shuffle { Shuffle, usual_tile_bits }
 
 // The positions of the four neighbors that predict a point. If it has fewer, they repeat. If it has
-// none, all four are the number of points, which is a position whose change is always zero.
+// none, all four are the number of points, which is a position whose stray is always zero.
 pub type Predictors = [u32; 4]
 
 // How many points ahead to prefetch.

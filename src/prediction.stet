@@ -1,7 +1,10 @@
-// Turns changes into prediction errors, and back.
+// Turns strays into prediction errors, and back.
 //
-// A list of changes is in visiting order, and ends with an extra zero for the points that have no
-// predictor. Changes and errors wrap at the float's width, so even a jump from one NaN to another
+// A point's *stray* is how far it is from the curve through its earlier steps (curves.stet). That's
+// the same as its change (changes.stet) with a look of 0 or 1, but not with a longer one.
+//
+// A list of strays is in visiting order, and ends with an extra zero for the points that have no
+// predictor. Strays and errors wrap at the float's width, so even a jump from one NaN to another
 // fits.
 part proofs/prediction
 
@@ -17,44 +20,44 @@ import ./regions {
 // How many points ahead to prefetch. The predictors of a large mesh don't stay in the cache.
 const lookahead = 256
 
-// What's coded for a point: its change, less the mean of its predictors' changes.
-pub spec fn error_at<W: Word>(changes: [W], position: Int, chosen: Predictors) -> W {
+// What's coded for a point: its stray, less the mean of its predictors' strays.
+pub spec fn error_at<W: Word>(strays: [W], position: Int, chosen: Predictors) -> W {
   opaque
 
-  W.narrow(change_at(changes, position).widen() -% prediction(changes, chosen))
+  W.narrow(stray_at(strays, position).widen() -% prediction(strays, chosen))
 }
 
-spec fn prediction<W: Word>(changes: [W], chosen: Predictors) -> Int {
+spec fn prediction<W: Word>(strays: [W], chosen: Predictors) -> Int {
   claim Int.min_value() <= result <= Int.max_value()
 
-  predict(k => change_at(changes, chosen.get(k) else 0))
+  predict(k => stray_at(strays, chosen.get(k) else 0))
 }
 
-pub spec fn change_at<W: Word>(changes: [W], position: Int) -> W {
-  changes.get(position) else W.narrow(0)
+pub spec fn stray_at<W: Word>(strays: [W], position: Int) -> W {
+  strays.get(position) else W.narrow(0)
 }
 
 // These are the errors of the points that have these predictors, the first of which is at `start`.
 pub spec fn are_errors<W: Word>(
   errors: [W],
-  changes: [W],
+  strays: [W],
   start: Int,
   predictors: [Predictors],
 ) -> Bool {
   errors.size == predictors.size and every i in 0..errors.size {
-    identical(errors[i], error_at(changes, start + i, predictors[i]))
+    identical(errors[i], error_at(strays, start + i, predictors[i]))
   }
 }
 
 // Returns the errors of the points from `start` up to `end`.
-pub fn errors<W: Word>(changes: [W], plan: Plan, start: Size, end: Size) -> List<W> {
+pub fn errors<W: Word>(strays: [W], plan: Plan, start: Size, end: Size) -> List<W> {
   claim start <= end <= plan.predictors.size
-    and are_errors(result, changes, start, plan.predictors[start..end])
+    and are_errors(result, strays, start, plan.predictors[start..end])
 
   var errors = List.filled(end - start, W.narrow(0)), done = start
   predictors = plan.predictors[start..end]
   for region in plan.regions[plan.regions.partition_point(region => region.end <= start)..] {
-    invariant are_errors(errors[..done - start], changes, start, predictors[..done - start])
+    invariant are_errors(errors[..done - start], strays, start, predictors[..done - start])
 
     if region.entrance >= end { break }
     for span in max(start - region.entrance - 1, 0) / region.span_size..region.span_count() {
@@ -64,7 +67,7 @@ pub fn errors<W: Word>(changes: [W], plan: Plan, start: Size, end: Size) -> List
       if region.offsets[span].is_empty() { continue }
 
       subtract_far(
-        changes,
+        strays,
         done,
         plan.predictors[done..from],
         edit errors[done - start..from - start],
@@ -72,11 +75,11 @@ pub fn errors<W: Word>(changes: [W], plan: Plan, start: Size, end: Size) -> List
       base = region.window_start(span)
       offsets = region.offsets[span][from - span_start..to - span_start]
       prove region.are_offsets_of(span, region.offsets[span], plan.predictors)
-      window = changes[base..base + window_size]
+      window = strays[base..base + window_size]
       subtract_near(window, from - base, offsets, edit errors[from - start..to - start])
       proof window_gives_the_same_errors(
         errors[from - start..to - start],
-        changes,
+        strays,
         base,
         from,
         offsets,
@@ -86,36 +89,36 @@ pub fn errors<W: Word>(changes: [W], plan: Plan, start: Size, end: Size) -> List
     }
   }
 
-  subtract_far(changes, done, plan.predictors[done..end], edit errors[done - start..])
+  subtract_far(strays, done, plan.predictors[done..end], edit errors[done - start..])
   errors
 }
 
-// Replaces each error by its change. A point's predictors are done before it, so they're changes by
+// Replaces each error by its stray. A point's predictors are done before it, so they're strays by
 // then.
-pub fn restore<W: Word>(edit changes: [W], plan: Plan) {
-  require changes.size == plan.predictors.size + 1
-  claim identical(changes, restored(old changes, plan.predictors))
+pub fn restore<W: Word>(edit strays: [W], plan: Plan) {
+  require strays.size == plan.predictors.size + 1
+  claim identical(strays, restored(old strays, plan.predictors))
 
   // The helpers are given the answer, to prove that they read only points that already have it.
-  goal: ProofOnly<List<W>> = proof_only(restored(changes, plan.predictors))
+  goal: ProofOnly<List<W>> = proof_only(restored(strays, plan.predictors))
   var time: Size = 0, done: Size = 0
   for k, region in plan.regions {
-    invariant done == end_of(plan.regions[..k]) and has_progress(changes, goal, plan, done, time)
+    invariant done == end_of(plan.regions[..k]) and has_progress(strays, goal, plan, done, time)
 
-    spec before = changes
-    restore_spans(edit changes, plan, time, region.delay, goal)
-    proof spans_have_run(changes, before, goal, plan, k, time, region.delay)
+    spec before = strays
+    restore_spans(edit strays, plan, time, region.delay, goal)
+    proof spans_have_run(strays, before, goal, plan, k, time, region.delay)
 
-    proof gap_may_run(changes, goal, plan, k)
-    add_far(edit changes, 0, done, plan.predictors[done..region.entrance + 1], goal)
+    proof gap_may_run(strays, goal, plan, k)
+    add_far(edit strays, 0, done, plan.predictors[done..region.entrance + 1], goal)
     (time, done) = (region.delay, region.end)
   }
 
   finish = finishing_time(plan.regions, time)
-  spec before = changes
-  restore_spans(edit changes, plan, time, finish, goal)
-  proof spans_have_run(changes, before, goal, plan, plan.regions.size, time, finish)
-  add_far(edit changes, 0, done, plan.predictors[done..], goal)
+  spec before = strays
+  restore_spans(edit strays, plan, time, finish, goal)
+  proof spans_have_run(strays, before, goal, plan, plan.regions.size, time, finish)
+  add_far(edit strays, 0, done, plan.predictors[done..], goal)
 }
 
 // The plain version of `restore`, which does one point after another.
@@ -126,38 +129,38 @@ pub spec fn restored<W: Word>(errors: [W], predictors: [Predictors]) -> [W] {
   claim result.size == errors.size and identical(result[predictors.size], errors[predictors.size])
   claim are_errors(errors[..predictors.size], result, 0, predictors)
 
-  var changes = errors
+  var strays = errors
   for position, chosen in predictors {
-    invariant changes.size == errors.size
-    invariant every later in position..errors.size { identical(changes[later], errors[later]) }
+    invariant strays.size == errors.size
+    invariant every later in position..errors.size { identical(strays[later], errors[later]) }
     invariant every done in 0..position {
-      identical(errors[done], error_at(changes, done, predictors[done]))
+      identical(errors[done], error_at(strays, done, predictors[done]))
     }
 
-    spec before = changes
-    changes = changes.with_item_at(position, change_for(errors[position], changes, chosen))
-    proof errors_ignore_later_points(before, changes, predictors, position)
-    proof error_is_taken_back(errors[position], before, changes, position, chosen)
+    spec before = strays
+    strays = strays.with_item_at(position, stray_for(errors[position], strays, chosen))
+    proof errors_ignore_later_points(before, strays, predictors, position)
+    proof error_is_taken_back(errors[position], before, strays, position, chosen)
   }
 
-  changes
+  strays
 }
 
 // Restoring undoes predicting.
-pub proof fn changes_come_back<W: Word>(changes: [W], errors: [W], predictors: [Predictors]) {
+pub proof fn strays_come_back<W: Word>(strays: [W], errors: [W], predictors: [Predictors]) {
   spec count = predictors.size
 
-  require come_earlier(predictors), changes.size == count + 1, errors.size == count + 1
-  require are_errors(errors[..count], changes, 0, predictors),
-    identical(errors[count], changes[count])
+  require come_earlier(predictors), strays.size == count + 1, errors.size == count + 1
+  require are_errors(errors[..count], strays, 0, predictors),
+    identical(errors[count], strays[count])
 
-  claim identical(restored(errors, predictors), changes)
+  claim identical(restored(errors, predictors), strays)
 
   found = restored(errors, predictors)
-  prove every position in 0..count { identical(found[position], changes[position]) } by {
-    change_comes_back(found, position, predictors[position])
-    change_comes_back(changes, position, predictors[position])
-    prove prediction(found, predictors[position]) == prediction(changes, predictors[position])
+  prove every position in 0..count { identical(found[position], strays[position]) } by {
+    stray_comes_back(found, position, predictors[position])
+    stray_comes_back(strays, position, predictors[position])
+    prove prediction(found, predictors[position]) == prediction(strays, predictors[position])
   }
 }
 
@@ -172,20 +175,20 @@ fn finishing_time(regions: [Region], time: Size) -> Size {
 
 // Does the spans that are due from one time up to another, with a core for each region.
 fn restore_spans<W: Word>(
-  edit changes: [W],
+  edit strays: [W],
   plan: Plan,
   from: Size,
   to: Size,
   goal: ProofOnly<List<W>>,
 ) {
-  proved require from <= to and are_spans_ready(changes, goal, plan, from, to)
-  claim are_spans_done(changes, old changes, goal, plan.regions, from, to, changes.size)
+  proved require from <= to and are_spans_ready(strays, goal, plan, from, to)
+  claim are_spans_done(strays, old strays, goal, plan.regions, from, to, strays.size)
 
   if from == to { return }
-  bounds = plan.regions.map(region => Int(region.entrance)) + [changes.size]
-  parallel.parts(edit changes, bounds, (k, edit part) => {
+  bounds = plan.regions.map(region => Int(region.entrance)) + [strays.size]
+  parallel.parts(edit strays, bounds, (k, edit part) => {
     // The earlier parts have had their spans done, and the later ones are as they were.
-    invariant are_spans_done(changes, old changes, goal, plan.regions, from, to, bounds[k])
+    invariant are_spans_done(strays, old strays, goal, plan.regions, from, to, bounds[k])
 
     restore_region(edit part, plan.regions[k], plan.predictors, from, to, goal)
   })
@@ -244,18 +247,18 @@ inline fn restore_region<W: Word>(
 }
 
 // These four work on the points that have these predictors, the first of which is at `start`.
-fn subtract_far<W: Word>(changes: [W], start: Size, predictors: [Predictors], edit errors: [W]) {
+fn subtract_far<W: Word>(strays: [W], start: Size, predictors: [Predictors], edit errors: [W]) {
   require errors.size == predictors.size
-  claim are_errors(errors, changes, start, predictors)
+  claim are_errors(errors, strays, start, predictors)
 
-  own = changes[start..start + errors.size]
+  own = strays[start..start + errors.size]
   for i, chosen in predictors {
     invariant every j in 0..i {
-      identical(errors[j], error_at(changes, start + j, predictors[j]))
+      identical(errors[j], error_at(strays, start + j, predictors[j]))
     }
 
     predictors.prefetch(i + lookahead)
-    errors[i] = W.narrow(own[i].widen() -% predict(k => changes[chosen[k]]))
+    errors[i] = W.narrow(own[i].widen() -% predict(k => strays[chosen[k]]))
   }
 }
 
@@ -280,36 +283,36 @@ fn subtract_near<W: Word>(window: [W], start: Size, offsets: [Offsets], edit err
   })
 }
 
-// Here `changes` begins at position `base`.
+// Here `strays` begins at position `base`.
 fn add_far<W: Word>(
-  edit changes: [W],
+  edit strays: [W],
   base: Size,
   start: Size,
   predictors: [Predictors],
   goal: ProofOnly<List<W>>,
 ) {
-  spec was_ready = is_ready(old changes, goal, base, base + start, predictors)
+  spec was_ready = is_ready(old strays, goal, base, base + start, predictors)
 
-  require start + predictors.size <= changes.size
+  require start + predictors.size <= strays.size
   claim if was_ready {
-    is_filled_in(changes, old changes, goal, base, base + start, base + start + predictors.size)
+    is_filled_in(strays, old strays, goal, base, base + start, base + start + predictors.size)
   }
 
   for i, chosen in predictors {
     invariant if was_ready {
-      is_filled_in(changes, old changes, goal, base, base + start, base + start + i)
+      is_filled_in(strays, old strays, goal, base, base + start, base + start + i)
     }
 
     predictors.prefetch(i + lookahead)
-    changes.prefetch(start + i + lookahead)
-    predicted = predict(k => changes[Int(chosen[k]) - base])
+    strays.prefetch(start + i + lookahead)
+    predicted = predict(k => strays[Int(chosen[k]) - base])
     prove if was_ready {
       every k in 0..4 {
-        identical(changes[chosen[k] - base], change_at(goal, chosen[k]))
+        identical(strays[chosen[k] - base], stray_at(goal, chosen[k]))
       }
     }
 
-    changes[start + i] = W.narrow(changes[start + i].widen() +% predicted)
+    strays[start + i] = W.narrow(strays[start + i].widen() +% predicted)
   }
 }
 
@@ -342,20 +345,20 @@ fn add_near<W: Word>(
     predicted = predict(k => window[offsets[i][k]])
     prove if was_ready {
       every k in 0..4 {
-        identical(window[offsets[i][k]], change_at(goal, predictors[i][k]))
+        identical(window[offsets[i][k]], stray_at(goal, predictors[i][k]))
       }
     }
 
-    proof change_comes_back(goal, base + start + i, predictors[i])
+    proof stray_comes_back(goal, base + start + i, predictors[i])
     window[start + i] = W.narrow(window[start + i].widen() +% predicted)
   })
 }
 
-// The rounded mean of four changes. For 64 bits it's worked out from their differences, because in
-// a key step the changes are whole floats, and their sum would overflow.
-inline fn predict<W: Word>(change: fn(Int) -> W) -> Int {
-  first = change(0).widen()
-  others = change(1).widen() +% change(2).widen() +% change(3).widen()
+// The rounded mean of four strays. For 64 bits it's worked out from their differences, because in
+// a key step the strays are whole floats, and their sum would overflow.
+inline fn predict<W: Word>(stray: fn(Int) -> W) -> Int {
+  first = stray(0).widen()
+  others = stray(1).widen() +% stray(2).widen() +% stray(3).widen()
   if W.width == 32 {
     (first +% others +% 2) >> 2
   } else {
@@ -363,10 +366,10 @@ inline fn predict<W: Word>(change: fn(Int) -> W) -> Int {
   }
 }
 
-// No sum wraps for 32 bits. For 64, none does if the changes are within 2^61 of the first.
+// No sum wraps for 32 bits. For 64, none does if the strays are within 2^61 of the first.
 pub proof fn prediction_is_the_rounded_mean(narrow: [i32; 4], wide: [Int; 4]) {
   claim is_rounded_mean(predict(k => narrow[k & 3]), narrow[0], narrow[1], narrow[2], narrow[3])
-  claim if every change in wide { -(1 << 61) <= change - wide[0] <= 1 << 61 } {
+  claim if every stray in wide { -(1 << 61) <= stray - wide[0] <= 1 << 61 } {
     is_rounded_mean(predict(k => wide[k & 3]), wide[0], wide[1], wide[2], wide[3])
   }
 }

@@ -2,7 +2,7 @@ import random
 import ./plan { Plan }
 import ./samples
 
-fn mean(changes: [Int]) -> Int { predict(k => changes[k]) }
+fn mean(strays: [Int]) -> Int { predict(k => strays[k]) }
 
 test mean {
   [10, 20, 30, 40]                           => 25
@@ -19,28 +19,28 @@ test "a point with no predictor is expected to stay as it was" {
 }
 
 // One point after another, as the first version did it.
-fn plain_errors<W: Word>(changes: [W], plan: Plan) -> List<W> {
+fn plain_errors<W: Word>(strays: [W], plan: Plan) -> List<W> {
   List.filled_by(plan.point_count(), position => {
-    theirs = plan.predictors[position].map(chosen => changes[chosen].widen())
+    theirs = plan.predictors[position].map(chosen => strays[chosen].widen())
     mean = theirs[0] +% ((theirs[1] +% theirs[2] +% theirs[3] -% 3 *% theirs[0] +% 2) >> 2)
-    W.narrow(changes[position].widen() -% mean)
+    W.narrow(strays[position].widen() -% mean)
   })
 }
 
 fn expect_predicted<W: Word + Equal>(plan: Plan, seed: u64) {
   var rng = random.new(seed)
   count = plan.point_count()
-  changes = List.filled_by(count, _ => W.narrow(Int.wrap(rng.next()))) + [W.narrow(0)]
+  strays = List.filled_by(count, _ => W.narrow(Int.wrap(rng.next()))) + [W.narrow(0)]
   cut = rng.below(count + 1)
-  found = errors(changes, plan, 0, cut) + errors(changes, plan, cut, count)
-  expect found == plain_errors(changes, plan)
+  found = errors(strays, plan, 0, cut) + errors(strays, plan, cut, count)
+  expect found == plain_errors(strays, plan)
 
   var restored = found + [W.narrow(0)]
   restore(edit restored, plan)
-  expect restored == changes
+  expect restored == strays
 }
 
-test "any changes give the plain version's errors, and are restored from them" (seed: u64) {
+test "any strays give the plain version's errors, and are restored from them" (seed: u64) {
   sample = samples.tangle(seed)
   for span_size in [1, 2, 5, 8192] {
     plan = Plan.with_spans(sample.materials, sample.connections, span_size)

@@ -1,5 +1,5 @@
 #!/bin/sh
-# Runs the demo on a million points, which is the only test of optimized code on several cores.
+# Runs the demo on a million points, which tests optimized code on several cores, at three depths.
 set -e
 
 mkdir -p tmp

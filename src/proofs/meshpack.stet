@@ -54,7 +54,7 @@ proof fn strays_are_rebuilt<T: Value>(
   claim wanted.size == count and identical(prediction.restored(errors, plan.predictors), strays)
 
   curves.strays_end_with_zero(changes_of(wanted, plan, look == 0, last), look)
-  prediction.changes_come_back(strays, errors, plan.predictors)
+  prediction.strays_come_back(strays, errors, plan.predictors)
 }
 
 internal spec fn Packer.next_number(self) -> Int { @next.number }
