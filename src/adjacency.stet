@@ -10,7 +10,7 @@
 part proofs/adjacency
 
 import parallel
-import ./groups { are_starts, group_has, is_item_of, sorted_into_groups }
+import ./groups { are_starts, group_has, sorted_into_groups }
 
 pub const row_size = 16
 pub type Row = [u32; row_size]

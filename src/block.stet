@@ -14,8 +14,7 @@ part proofs/block
 import cursor
 import cursor/low_bits { low_mask }
 import ./bit_fields {
-  Reader, Writer, all_fit, are_read, fits, has_field, has_fields, more_fields, one_more_field,
-  row_size,
+  Reader, Writer, all_fit, are_read, fits, has_fields, more_fields, one_more_field, row_size,
 }
 import ./huffman { Code, Codeword, Decoder, Job, symbol_count }
 import ./ordered { Word, wrapped }

@@ -10,12 +10,9 @@ part proofs/prediction
 
 import parallel
 import ./loops { in_runs }
-import ./ordered { Word, wrapped }
+import ./ordered { Word }
 import ./plan { Plan, Predictors, come_earlier }
-import ./regions {
-  Offsets, Region, are_in_order, end_of, is_timetable, is_waiting, may_start, stand_for,
-  window_size,
-}
+import ./regions { Offsets, Region, end_of, is_waiting, may_start, stand_for, window_size }
 
 // How many points ahead to prefetch. The predictors of a large mesh don't stay in the cache.
 const lookahead = 256

@@ -10,7 +10,7 @@
 part proofs/shuffle
 
 import parallel
-import ./groups { group_has, sorted_into_groups }
+import ./groups { sorted_into_groups }
 import ./loops { in_runs }
 import ./plan { is_inverse }
 
@@ -56,9 +56,7 @@ fn Tile.of_positions(order: [u32], tile_bits: TileBits, count: Size, k: Size) ->
   tiles = numbers.map(number => number >> tile_bits)
   var starts = List.filled(count + 1, 0)
   offsets = sorted_into_groups(List.filled_by(numbers.size, i => u16(i)), tiles, 0, edit starts)
-  tile = Tile { offsets, starts: starts.map(start => u32(start)) }
-
-  tile
+  Tile { offsets, starts: starts.map(start => u32(start)) }
 }
 
 fn Tile.of_numbers(order: [u32], tile_bits: TileBits, by_position: [Tile], k: Size) -> Tile {

@@ -40,12 +40,6 @@ proof fn parts_join(whole: u64, low: u64, low_width: Int, high: u64, high_width:
   prove fits(whole, low_width + high_width) by bits
 }
 
-pub proof fn fields_stay(bytes: [u8], before: [u8], position: Int, fields: [u64], widths: [u8]) {
-  require 0 <= position, have_same_bits(bytes, before, position + widths.sum())
-  require has_fields(before, position, fields, widths)
-  claim has_fields(bytes, position, fields, widths)
-}
-
 pub proof fn fields_follow(bytes: [u8], position: Int, fields: [u64], widths: [u8], count: Int) {
   require 0 <= count <= fields.size, fields.size == widths.size
   require has_fields(bytes, position, fields[..count], widths[..count])
@@ -170,13 +164,6 @@ proof fn window_has_the_input(reader: Reader, start: Int, offset: Int, bits: u64
     offset + max_run <= 8 * row_reach
   require has_field(reader.padded[start..][..row_reach], offset, bits, max_run)
   claim has_field(reader.input(), 8 * start + offset, bits, max_run)
-}
-
-pub proof fn slice_has_the_same_bits(bytes: [u8], start: Int, end: Int) {
-  require 0 <= start <= end <= bytes.size
-  claim every position in 0..8 * (end - start) {
-    bit_at(bytes[start..end], position) == bit_at(bytes, 8 * start + position)
-  }
 }
 
 // Only a field's lowest bits matter.
