@@ -6,7 +6,7 @@
 part proofs/bit_fields
 
 import cursor/low_bits { bit_at, word_matches }
-import ./ordered { Word, wrapped }
+import ./ordered { Word }
 
 pub const row_size = 64
 
@@ -297,7 +297,6 @@ inline fn Reader.read_runs<n, W: Word>(edit self, widths: [u8; n], edit fields: 
     bits = load_run(window, offset)
     fields[k] = W.narrow(Int.wrap(bits))
     proof window_has_the_input(self, @position / 8, offset, bits)
-    proof word_keeps_field(@input(), @position + widths[..k].sum(), bits, widths[k], fields[k])
     offset += widths[k]
   }
 

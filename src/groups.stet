@@ -30,7 +30,6 @@ internal inline fn sorted_into_groups<T: Plain>(
   // Each start begins at its group's end, and moves back as the group is filled.
   for group in 0..group_count {
     invariant every g in 0..group + 1 { starts[g] == below(keys, g + 1) }
-    invariant every g in group + 1..starts.size { starts[g] == tally(keys, g, keys.size) }
 
     starts[group + 1] += starts[group]
   }

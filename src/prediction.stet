@@ -346,7 +346,6 @@ fn add_near<W: Word>(
       }
     }
 
-    proof stray_comes_back(goal, base + start + i, predictors[i])
     window[start + i] = W.narrow(window[start + i].widen() +% predicted)
   })
 }

@@ -1,5 +1,5 @@
 // Looking back on more than the last step, as a user of the package sees it.
-import meshpack { Depth, LookBack, Packer, Plan, Unpacker, Value, WrongValueCount, look_back_of }
+import meshpack { Depth, Packer, Unpacker, Value, WrongValueCount, look_back_of }
 import ./helpers { chain, cubic, cubic_looks, expect_reads, looks, odd_doubles, pack_run }
 
 // Packs a run, and expects it to come back.

@@ -186,10 +186,6 @@ proof fn owners_entry_is_a_link(connections: [(u32, u32)], point: u32, other: u3
 proof fn owners_entry_names_its_pair(a: u32, b: u32, point: u32, other: u32) {
   claim (owners_entry(a, b) == link(point, other))
     == (owner(point, other) == point and (a == point and b == other or a == other and b == point))
-
-  prove (owners_entry(a, b) == entry_of(point, point ^ other))
-    == (owner(point, other) == point
-      and (a == point and b == other or a == other and b == point)) by bits
 }
 
 spec fn Overflow.has(self, place: Int, other: u32) -> Bool {
@@ -238,9 +234,6 @@ proof fn lists_the_same(adjacency: Adjacency, table: Table, point: u32, other: u
     } by {
       place_names_a_point(entry, point, other, bits)
     }
-
-    prove adjacency.overflows[point >> bits].has(place_of(point, bits), other)
-      == has_entry(spill, link(point, other))
   }
 }
 

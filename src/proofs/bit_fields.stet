@@ -107,7 +107,6 @@ proof fn pairs_have_their_parts(
 
   claim has_fields(bytes, position, fields, widths)
 
-  unfold has_fields(bytes, position, pairs, sums)
   prove every i in 0..fields.size {
     has_field(bytes, position + widths[..i].sum(), fields[i], widths[i])
   } by {
@@ -178,18 +177,6 @@ proof fn copy_keeps_field(
   require 0 <= width <= kept <= 64, has_field(bytes, position, field, width)
   require copied & low_bits.low_mask(kept) == field & low_bits.low_mask(kept)
   claim has_field(bytes, position, copied, width)
-}
-
-pub proof fn word_keeps_field<W: Word>(
-  bytes: [u8],
-  position: Int,
-  field: u64,
-  width: Int,
-  word: W,
-) {
-  require 0 <= width <= W.width, has_field(bytes, position, field, width)
-  require word.widen() == wrapped(Int.wrap(field), W.width)
-  claim has_field(bytes, position, u64.wrap(word.widen()), width)
 }
 
 // `low` and `high` keep this many bits of the two parts of pair `k`.

@@ -53,8 +53,6 @@ proof fn slots_differ(keys: [u32], i: Int, j: Int) {
   require 0 <= i < j < keys.size
 
   claim slot_of(keys, i) != slot_of(keys, j)
-
-  if keys[i] == keys[j] { tally_grows(keys, keys[i], i + 1, j) }
 }
 
 // The item that has this many of its group before it.
