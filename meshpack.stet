@@ -49,15 +49,6 @@ type NextKind =
   // Straight after another step.
   | delta(tie: u64)
 
-fn NextKind.is_key(self) -> Bool { self is not :delta(_) }
-
-fn NextKind.tie(self) -> u64? {
-  match self {
-    :untied_key => none
-    :tied_key(tie) | :delta(tie) => tie
-  }
-}
-
 fn NextKind.with_look(self, look: Int) -> Kind {
   match self {
     :untied_key => :untied_key
@@ -146,7 +137,7 @@ fn Packer.pack_next(edit self, values: [T], skipped: u32) -> List<u8> {
   proved require values.size == @plan.point_count()
   claim @has_just_packed(result, values, skipped, old self)
 
-  is_key = @next_kind.is_key()
+  is_key = @next_kind is not :delta(_)
   changes.find(values, @plan, is_key, edit @last, edit @grouped, edit @changes[..values.size])
   proof changes_are_unique(@changes, values, @plan, is_key, old @last)
   (look, blocks) = if is_key {

@@ -119,7 +119,8 @@ pub data Stamp { label: Label, skipped: u32 = 0, depth: Depth, checksum_type: Ch
 pub data Header { width: u8, fingerprint: u64, kind: Kind, stamp: Stamp? }
   where is_possible(kind, stamp)
 
-// No version that wrote CRCs tied a key step, and no step looks back beyond its depth.
+// No version that wrote CRCs tied a key step, and no step looks back beyond its depth. `parse`
+// claims to accept all of these headers, so it doesn't share this test.
 fn is_possible(kind: Kind, stamp: Stamp?) -> Bool {
   match kind {
     :untied_key => true
@@ -252,9 +253,10 @@ fn parse_body(body: [u8], layout: Layout, checksum: u64) -> Step {
   look_byte = input.u8()
   kind = parse_kind(edit input, look_byte)
   depth = look_byte % tied_key_bit / depth_unit + 1
+  if kind.look() > depth { fail UnpackError.damaged }
+  if kind is :tied_key(_) and layout.checksum_type is :crc { fail UnpackError.damaged }
   if depth > 1 and not layout.has_label { fail UnpackError.damaged }
   stamp: Stamp? = if layout.has_label { parse_stamp(edit input, layout, depth) } else { none }
-  if not is_possible(kind, stamp) { fail UnpackError.damaged }
   header = Header { width, fingerprint, kind, stamp }
   Step { header, blocks: parse_blocks(input.rest), checksum }
 }

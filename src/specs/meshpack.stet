@@ -3,6 +3,15 @@
 // only a lemma or an invariant needs goes in src/proofs/meshpack.stet.
 part of meshpack
 
+spec fn NextKind.is_key(self) -> Bool { self is not :delta(_) }
+
+spec fn NextKind.tie(self) -> u64? {
+  match self {
+    :untied_key => none
+    :tied_key(tie) | :delta(tie) => tie
+  }
+}
+
 // The Packer has no reason to refuse these values, with this number if one is given.
 internal spec fn Packer.takes(self, values: [T], number: u32?) -> Bool {
   values.size == @plan.order.size and not (number is some(given) and given < @next.number)
