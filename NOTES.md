@@ -14,8 +14,8 @@ None.
    one that's damaged, from another plan, of another field or out of order. Until I restart it, I get
    my field's numbered steps with none missed, repeated or swapped, however many numbers I skip.
    However alike my runs are, it passes from one into another only at a Packer's first step, at a
-   restart at a number, or where both have the same steps. It may not tell two runs apart if an
-   earlier version saved them.
+   restart at a number, or where both have the same steps. Runs that earlier versions saved aren't
+   always told apart.
 7. A call that's refused changes nothing, including the next step's number and what later steps look
    back on, so I can carry on with the right input.
 8. Every step that I've already saved still reads back bit for bit.
