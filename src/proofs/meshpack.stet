@@ -57,8 +57,6 @@ proof fn strays_are_rebuilt<T: Value>(
   prediction.strays_come_back(strays, errors, plan.predictors)
 }
 
-internal spec fn Packer.next_number(self) -> Int { @next.number }
-
 internal spec fn Unpacker.due_number(self) -> Int? { @due }
 internal spec fn Packer.has_plan(self, plan: Plan) -> Bool { identical(@plan, plan) }
 

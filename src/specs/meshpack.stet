@@ -1,6 +1,6 @@
-// What the claims on the Packer's and the Unpacker's calls mean. A spec function goes here if such
-// a claim names it, directly or through another, so editing one changes what's promised. One that
-// only a lemma or an invariant needs goes in src/proofs/meshpack.stet.
+// What the claims about a Packer or an Unpacker mean. A spec function goes here if a claim in
+// meshpack.stet or proved.stet names it, directly or through another, so editing one changes what's
+// promised. One that only a lemma or an invariant needs goes in src/proofs/meshpack.stet.
 part of meshpack
 
 spec fn NextKind.is_key(self) -> Bool { self is not :delta(_) }
@@ -11,6 +11,8 @@ spec fn NextKind.tie(self) -> u64? {
     :tied_key(tie) | :delta(tie) => tie
   }
 }
+
+internal spec fn Packer.next_number(self) -> Int { @next.number }
 
 // The Packer has no reason to refuse these values, with this number if one is given.
 internal spec fn Packer.takes(self, values: [T], number: u32?) -> Bool {
