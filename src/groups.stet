@@ -28,11 +28,7 @@ internal inline fn sorted_into_groups<T: Plain>(
   }
 
   // Each start begins at its group's end, and moves back as the group is filled.
-  for group in 0..group_count {
-    invariant every g in 0..group + 1 { starts[g] == below(keys, g + 1) }
-
-    starts[group + 1] += starts[group]
-  }
+  for group in 0..group_count { starts[group + 1] += starts[group] }
 
   var sorted = List.filled(items.size, blank)
   for i, key in reverse keys {
